@@ -1,0 +1,34 @@
+# Notes
+
+## Open questions about the spec
+- **Does "never holds two confirmed appointments" mean for life?** We took it to mean at one time. Once a member's visit is over, they may put their name down again.
+- **Who counts as a union member?** Anyone who can confirm an email address may join, and counts toward a minimum. Counselors see the names and can disable an account. To have counselors invite everyone instead, set `anyone_may_join` to false in share/joining.stet.
+- **May a counselor lower a minimum to the names already down?** We allow it, and the visit is then confirmed just as a sign-up would have confirmed it.
+- **Do names go back on their other choices if an appointment is given up or canceled?** No. The member may no longer be free then, so they choose again.
+
+## Rules that always hold
+
+### Who may see and do what
+- A **visitor** can join and sign in, and sees nothing else.
+- A **member** sees every visit, how many names it has, and their own choices, appointment and updates. Of other members they see only counts.
+- A **counselor** proposes, edits and cancels visits, sees whose names are on each, and invites and disables members. Counselors can't put their own names down.
+- An **admin** is a counselor who also gives out roles.
+- A member's phone number and what they'd like to talk about are shown only to them, and to counselors while that member has an appointment.
+
+### Names and appointments
+- Nobody holds two appointments, even if two visits reach their minimum at the same moment.
+- Nobody who has an appointment has their name down anywhere else.
+- A visit is confirmed as soon as it has its minimum, and never with fewer.
+- When a visit is confirmed, everyone whose name was on it gets an appointment there.
+- Only you can put your name down, and you only get an appointment at a visit that you chose.
+- You keep your place. No other member can take your name off, or move or end your appointment.
+- No visit has more appointments than its limit, and no two people have the same time.
+- A confirmed visit stays on, however many people withdraw. Only a counselor can call it off.
+- Nobody signs up for a visit that has started.
+
+### Visits
+- Only a counselor proposes or edits a visit.
+- A visit's place and time don't change while anyone's name is on it.
+- A visit that's canceled or over stays that way.
+
+## Other rules that a user would notice
