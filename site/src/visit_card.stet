@@ -1,0 +1,26 @@
+// A visit as it's shown in a list.
+import icons { Icon }
+import locale
+import time
+import ../../src/visits { Listing }
+import ./when
+
+pub view VisitCard(visit: Listing) {
+  <li class="card visit">
+    <DateBlock date={visit.details.occasion.date}/>
+    <div class="about">
+      <h3>{visit.details.occasion.site}</h3>
+      <p><Icon name={icons.clock}/>{when.hours(visit)}</p>
+      <p><Icon name={icons.map_pin}/>{visit.details.occasion.address}</p>
+    </div>
+  </li>
+}
+
+// A leaf from a desk calendar.
+pub view DateBlock(date: time.Date) {
+  <time class="date-block" datetime="{date}">
+    <span>{locale.date(date, :short_weekday)}</span>
+    <strong>"{date.day}"</strong>
+    <span>{locale.date(date, :short_month)}</span>
+  </time>
+}

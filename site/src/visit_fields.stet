@@ -1,0 +1,66 @@
+// The fields of a visit's form.
+import editing { Draft }
+import locale
+import ../../share/details { Details, Occasion, time_before_slot }
+import ./layout { Field }
+
+pub view OccasionFields(edit occasion: Draft<Occasion>) {
+  <h2>"Where and when"</h2>
+  <div class="columns">
+    <Field label="Job site" value={edit @occasion.site} required autocomplete="off"/>
+    <Field label="Address" value={edit @occasion.address} required autocomplete="off"/>
+  </div>
+  <div class="columns short-fields">
+    <Field label="Date" type="date" value={edit @occasion.date} required/>
+    <Field label="First appointment" type="time" value={edit @occasion.first_time} required/>
+    <Field label="Minutes each" type="number" value={edit @occasion.minutes_each} required/>
+    <Field label="Time zone" list="zones" value={edit @occasion.zone} required/>
+  </div>
+  <datalist id="zones">
+    for name in common_zones key name { <option value={name}></option> }
+  </datalist>
+}
+
+// These are only suggestions, since the server knows every zone.
+const common_zones: List<Text> = [
+  "America/New_York", "America/Chicago", "America/Denver", "America/Phoenix", "America/Los_Angeles",
+  "America/Anchorage", "Pacific/Honolulu",
+]
+
+pub view TurnoutFields(edit details: Draft<Details>) {
+  <div>
+    <label>
+      "Directions on site (optional)"
+      <textarea
+        value={edit @details.directions}
+        placeholder="Which gate to use, and where to find you"
+      ></textarea>
+    </label>
+  </div>
+  <h2>"Turnout"</h2>
+  <div class="columns">
+    <Field
+      label="Minimum turnout"
+      hint="The visit is confirmed as soon as it has this many names."
+      type="number"
+      value={edit @details.minimum}
+      required
+    />
+    <Field
+      label="Limit on appointments"
+      hint="The most people that you can see."
+      type="number"
+      value={edit @details.limit}
+      required
+    />
+  </div>
+  if describe_hours(@details) is some(hours) { <p class="alert" role="status">{hours}</p> }
+}
+
+// Returns none until the fields that it needs are filled in.
+fn describe_hours(draft: Draft<Details>) -> Text? {
+  (first, limit) = (try draft.occasion.first_time.value(), try draft.limit.value())
+  last = first.plus(time_before_slot(limit, try draft.occasion.minutes_each.value()))
+  count = limit.with_noun("appointment", "appointments")
+  "{count} would run from {locale.time(first)} to {locale.time(last)}."
+}

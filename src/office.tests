@@ -1,0 +1,34 @@
+// What the scenes share. A scene starts on Monday, March 1, 2027, at 09:00 UTC, which is 3 AM in
+// Chicago, where these visits are.
+import calls { CallError }
+import time
+import server/scenarios { TestClient }
+import ../share/details { Details, Occasion }
+import ./people { invited }
+import ./scheduling
+
+pub fn counselor(name: Str = "Carmen") -> TestClient { invited(name, :counselor).0 }
+
+// A visit in March, with appointments of 20 minutes from `hour` o'clock.
+pub fn details_for(site: Str, minimum: Int, limit: Int, day: Int = 3, hour: Int = 11) -> Details {
+  occasion = Occasion {
+    site,
+    address: "1 {site} Road",
+    date: time.Date { year: 2027, month: 3, day },
+    first_time: time.TimeOfDay { hour, minute: 0, second: 0, ms: 0 },
+    zone: "America/Chicago",
+  }
+
+  Details { occasion, minimum, limit }
+}
+
+// Returns the visit's id.
+pub fn propose(by: TestClient, site: Str, minimum: Int, limit: Int, day: Int = 3) -> Text {
+  by.send(Server.scheduling.propose(details_for(site, minimum, limit, day: day)))
+}
+
+// Returns what the person is told when the call is refused, or "" if it's accepted.
+pub fn refusal<T: Owned>(client: TestClient, call: calls.ExportCall<T>) -> Text {
+  _ = client.send(call) catch error { return error.message }
+  ""
+}

@@ -1,0 +1,62 @@
+// What counselors do to visits.
+import calls
+import tzdata
+import zone { LocalTime }
+import server/backend { Staff, Tx }
+import ../share/details { Details, Occasion }
+import ./state { State }
+import ./visit { Visit }
+
+// These catch a slip of the keyboard, such as the wrong year.
+const furthest_ahead = 24h * 366
+const longest_visit = 12h
+
+// Returns the new visit's id.
+export mutation propose(staff: Staff, edit db: State, edit tx: Tx, details: Details) -> Text {
+  proposed = Visit { details, counselor_id: staff.id, starts: start_of(details.occasion) }
+  id = tx.new_id()
+  check_start(proposed, tx.now)
+  check_fits(db, id, proposed)
+  db.put_visit(id, proposed)
+  id
+}
+
+fn start_of(occasion: Occasion) -> Moment {
+  site_zone = tzdata.load(occasion.zone)
+    else fail calls.invalid("Choose a time zone from the list.", field: "occasion.zone")
+
+  match site_zone.to_moment(LocalTime { date: occasion.date, time: occasion.first_time }) {
+    :unique(starts) | :ambiguous(starts, _) => starts
+    :skipped(_, _) => fail calls.invalid(
+      "The clocks go forward then, so there's no such time that day.",
+      field: "occasion.first_time",
+    )
+  }
+}
+
+fn check_start(proposed: Visit, now: Moment) {
+  if proposed.starts <= now {
+    fail calls.invalid("That date and time have already passed.", field: "occasion.date")
+  }
+
+  if proposed.starts > now + furthest_ahead {
+    fail calls.invalid("Choose a date within the next year.", field: "occasion.date")
+  }
+}
+
+// Any two proposals may both be confirmed, so a counselor's can't overlap.
+fn check_fits(db: State, id: Str, proposed: Visit) {
+  if proposed.ends() - proposed.starts > longest_visit {
+    fail calls.invalid("That many appointments would take over 12 hours.", field: "limit")
+  }
+
+  for other_id in db.active_visit_ids() {
+    other = db.visit(other_id)
+    if other_id == id or other.counselor_id != proposed.counselor_id { continue }
+    if other.starts < proposed.ends() and proposed.starts < other.ends() {
+      fail calls.invalid(
+        "That overlaps the visit to {other.site()}, and a counselor can't be at both."
+      )
+    }
+  }
+}
