@@ -11,3 +11,15 @@ pub fn State.visit(self, id: Str) -> Visit {
 
 // The ids of the visits that are gathering names or confirmed, soonest first.
 pub fn State.active_visit_ids(self) -> List<Text> { @visits.all_by(it => it.active).keys() }
+
+// ## Plans
+// A member sees only their own.
+
+pub fn State.own_plan(self, user: User) -> Plan { @plan_of(user.id) }
+
+// A counselor's name would count toward a minimum that they set themselves.
+fn check_is_member(tx: Tx) {
+  if is_counselor(tx) {
+    fail calls.forbidden("Only union members can put their names down.")
+  }
+}

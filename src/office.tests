@@ -1,11 +1,13 @@
 // What the scenes share. A scene starts on Monday, March 1, 2027, at 09:00 UTC, which is 3 AM in
 // Chicago, where these visits are.
-import calls { CallError }
+import calls { ExportCall, Seen }
 import time
 import server/scenarios { TestClient }
 import ../share/details { Details, Occasion }
 import ./people { invited }
 import ./scheduling
+import ./sign_ups
+import ./visits { Listing, Standing }
 
 pub fn counselor(name: Str = "Carmen") -> TestClient { invited(name, :counselor).0 }
 
@@ -28,7 +30,22 @@ pub fn propose(by: TestClient, site: Str, minimum: Int, limit: Int, day: Int = 3
 }
 
 // Returns what the person is told when the call is refused, or "" if it's accepted.
-pub fn refusal<T: Owned>(client: TestClient, call: calls.ExportCall<T>) -> Text {
+pub fn refusal<T: Owned>(client: TestClient, call: ExportCall<T>) -> Text {
   _ = client.send(call) catch error { return error.message }
   ""
+}
+
+// The upcoming visit with this id, as the client is shown it.
+pub fn seen_by(client: TestClient, id: Str) -> Listing {
+  listed = client.send(Server.visits.upcoming())
+  copy (listed.first_where(it => it.id == id) else panic("that visit isn't listed"))
+}
+
+// The call that a member's page would send, were they to look at the visit now.
+pub fn signing_up(member: TestClient, id: Str) -> ExportCall<Standing> {
+  Server.sign_ups.put_name_down(id, Seen.of(seen_by(member, id).details.occasion))
+}
+
+pub fn sign_up(member: TestClient, ids: [Text]) {
+  for id in ids { _ = member.send(signing_up(member, id)) }
 }

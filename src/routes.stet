@@ -7,6 +7,7 @@ import ./people
 import ./reset
 import ./state { database }
 import ./scheduling
+import ./sign_ups
 import ./visits
 
 // To keep one user from filling the server, add `calls_per_tenant` (`stet doc OVERLOAD`).
@@ -21,6 +22,7 @@ pub fn add(edit router: backend.Router) {
   account.add_routes(edit router)
   visits.add_routes(edit router)
   scheduling.add_routes(edit router)
+  sign_ups.add_routes(edit router)
   people.add_routes(edit router)
   reset.add_routes(edit router)
   backend.add_sign_out(edit router, database)

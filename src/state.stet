@@ -1,12 +1,15 @@
 // What the server saves. Rows are held in memory, and each change is synced to a log on disk before
 // the reply is sent. Only this module's parts can reach the tables that aren't `pub`.
 part access
+part booking
 part rules
 
 import calls
+import server/backend { User }
 import server/members
-import server/saved_state
+import server/saved_state { Tx }
 import server/store
+import ./plan { Appointment, Plan, PlanIndexes }
 import ./roles { Role }
 import ./visit { Visit, VisitIndexes }
 
@@ -18,6 +21,7 @@ pub type State {
   // By user id. Show these to others, and not email addresses.
   pub names: store.Table<Text, UserName> = store.Table(),
   visits: store.Table<Text, Visit, store.InMemory, VisitIndexes> = store.Table(),  // by id
+  plans: store.Table<Text, Plan, store.InMemory, PlanIndexes> = store.Table(),     // by member id
 }
 
 pub State is store.Tables
@@ -42,9 +46,9 @@ pub State is saved_state.Stored {
 
   // This runs after every change, whichever mutation, job or sign-up made it. If a rule is broken,
   // nothing is saved.
-  fn rules(before: State, after: State, edit tx: saved_state.Tx) {
+  fn rules(before: State, after: State, edit tx: Tx) {
     // A new table won't compile until it's listed here, as a reminder to give it rules.
-    State { names: _, visits: _ } = after
+    State { names: _, visits: _, plans: _ } = after
     account_rules(before, after, edit tx)
     visit_rules(before, after, edit tx)
   }

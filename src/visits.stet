@@ -2,9 +2,14 @@
 import server/backend { User }
 import ../share/details { Details }
 import ./account
+import ./plan { Plan }
 import ./state { State }
 import ./visit { Status }
 
+// The user's own part in a visit.
+pub type Standing = not_down | name_down | booked(slot: Size)
+
+// `count` is of the names that are down, or of the appointments once the visit is confirmed.
 pub data Listing {
   key id: Text,
   details: Details,
@@ -12,9 +17,11 @@ pub data Listing {
   starts: Moment,
   ends: Moment,
   status: Status,
+  count: Int,
+  mine: Standing,
 }
 
-pub fn listing(db: State, id: Str) -> Listing {
+pub fn listing(db: State, user: User, id: Str) -> Listing {
   saved = db.visit(id)
   Listing {
     id,
@@ -23,9 +30,19 @@ pub fn listing(db: State, id: Str) -> Listing {
     starts: saved.starts,
     ends: saved.ends(),
     status: saved.status,
+    count: db.choice_count(id) + db.appointment_count(id),
+    mine: standing(db.own_plan(user), id),
   }
 }
 
-export query upcoming(_user: User, db: State) -> List<Listing> {
-  db.active_visit_ids().map(id => listing(db, id))
+pub fn standing(own_plan: Plan, visit_id: Str) -> Standing {
+  match own_plan {
+    :appointment(held) if held.visit_id == visit_id => :booked(held.slot)
+    :choices(chosen) if chosen.has(visit_id) => :name_down
+    else => :not_down
+  }
+}
+
+export query upcoming(user: User, db: State) -> List<Listing> {
+  db.active_visit_ids().map(id => listing(db, user, id))
 }

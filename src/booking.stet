@@ -1,0 +1,107 @@
+// How names go down, and become appointments. Each call is part of one transaction, and the store
+// runs those one at a time, so of two sign-ups that race, the second sees all that the first did.
+part of state
+
+fn State.plan_of(self, member_id: Str) -> Plan { @plans.get(member_id) else :choices(Map()) }
+
+// How many names are down for a visit that's still gathering them.
+pub fn State.choice_count(self, visit_id: Str) -> Int { @plans.count_by(it => it.choice, visit_id) }
+
+pub fn State.appointment_count(self, visit_id: Str) -> Int {
+  @plans.count_by(it => it.appointment, visit_id)
+}
+
+// The slots of a confirmed visit that nobody has, earliest first.
+pub fn State.free_slots(self, visit_id: Str) -> List<Size> {
+  var free = List<Size>()
+  for slot in 0..@visit(visit_id).details.limit {
+    if @plans.count_by(it => it.slot, (visit_id, slot)) == 0 { free.push(slot) }
+  }
+
+  free
+}
+
+// Puts the caller's name down. If the visit is confirmed already, or this confirms it, they get an
+// appointment.
+pub fn State.sign_up(edit self, tx: Tx, visit_id: Str) {
+  check_is_member(tx)
+  wanted = @visit(visit_id)
+  wanted.check_is_open(tx.now)
+  match @plan_of(tx.user_id) {
+    :appointment(held) if held.visit_id == visit_id => return
+    :appointment(held) => fail calls.invalid(
+      "You already have an appointment at {@visit(held.visit_id).site()}, and can only hold one."
+    )
+    :choices(chosen) if wanted.status is :gathering => {
+      var more = copy chosen
+      if not more.has(visit_id) { more[visit_id] = tx.now }
+      @plans.put(tx.user_id, :choices(more))
+      @confirm_if_ready(visit_id)
+    }
+    :choices(_) => {
+      slot = @free_slots(visit_id).first()
+        else fail calls.invalid("Sorry, the last appointment at {wanted.site()} has been taken.")
+      @book(tx.user_id, Appointment { visit_id, slot })
+    }
+  }
+}
+
+// Confirms a visit that has reached its minimum. Times go in the order that names were put down.
+fn State.confirm_if_ready(edit self, visit_id: Str) {
+  wanted = @visit(visit_id)
+  if wanted.status is not :gathering or @choice_count(visit_id) < wanted.details.minimum { return }
+
+  @visits.put(visit_id, Visit { ..wanted, status: :confirmed })
+  for slot, member_id in @names_in_order(visit_id) {
+    @book(member_id, Appointment { visit_id, slot })
+  }
+}
+
+fn State.names_in_order(self, visit_id: Str) -> List<Text> {
+  member_ids = @plans.all_with_key(it => it.choice, visit_id).keys()
+  member_ids.sorted_by(id => @plan_of(id).chosen_at(visit_id) else Moment.epoch())
+}
+
+// The appointment takes the place of the member's choices, so their name comes off all the others.
+fn State.book(edit self, member_id: Str, appointment: Appointment) {
+  @plans.put(member_id, :appointment(appointment))
+}
+
+// Takes the caller's name off a visit that's gathering names. If it was confirmed while their
+// screen was out of date, they're told so, and don't lose an appointment that they haven't seen.
+pub fn State.take_name_off(edit self, tx: Tx, visit_id: Str) {
+  if @plan_of(tx.user_id).appointment_held()?.visit_id == visit_id {
+    fail calls.invalid(
+      "That visit has just been confirmed, and you have an appointment. If you can't make it, give the appointment up."
+    )
+  }
+
+  @remove_choice(tx.user_id, visit_id)
+}
+
+fn State.remove_choice(edit self, member_id: Str, visit_id: Str) {
+  some(:choices(chosen)) = @plans.get(member_id) else return
+  var rest = copy chosen
+  _ = rest.swap_remove(visit_id)
+  if rest.is_empty() { @plans.remove(member_id) } else { @plans.put(member_id, :choices(rest)) }
+}
+
+// The visit stays on, even if this leaves it under its minimum.
+pub fn State.give_up_appointment(edit self, tx: Tx, visit_id: Str) {
+  if @plan_of(tx.user_id).appointment_held()?.visit_id == visit_id { @plans.remove(tx.user_id) }
+}
+
+pub fn State.change_time(edit self, tx: Tx, wanted: Appointment) {
+  held = @plan_of(tx.user_id).appointment_held()
+  if held?.visit_id != wanted.visit_id {
+    fail calls.invalid("You don't have an appointment at that visit.")
+  }
+
+  if held == wanted { return }
+  @visit(wanted.visit_id).check_is_open(tx.now)
+  if not @free_slots(wanted.visit_id).has(wanted.slot) {
+    fail calls.invalid("That time is no longer free. Please choose another.")
+  }
+
+  @plans.put(tx.user_id, :appointment(wanted))
+}

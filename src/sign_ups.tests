@@ -1,0 +1,98 @@
+// These scenes call the server directly, as anyone could.
+import server/scenarios { anonymous }
+import ./account { joined }
+import ./main { play }
+import ./office { counselor, propose, refusal, seen_by, sign_up, signing_up }
+
+with scenarios
+
+test "the name that reaches the minimum confirms a visit, and takes those names off the others" {
+  play(() => {
+    (carmen, ann, bo, cy, di) =
+      (counselor(), joined("ann"), joined("bo"), joined("cy"), joined("di"))
+    (pier, mill) = (propose(carmen, "Pier", 3, 5), propose(carmen, "Mill", 4, 5, day: 4))
+    sign_up(di, [mill])
+    sign_up(bo, [mill, pier])
+    sign_up(ann, [pier, mill, pier])
+    sign_up(bo, [pier])
+    expect seen_by(ann, pier).status is :gathering and seen_by(ann, pier).count == 2
+    expect seen_by(ann, mill).count == 3
+
+    expect cy.send(signing_up(cy, pier)) == :booked(2)
+    expect seen_by(di, pier).status is :confirmed and seen_by(di, pier).count == 3
+    expect (seen_by(bo, pier).mine, seen_by(ann, pier).mine) == (:booked(0), :booked(1))
+    expect seen_by(ann, mill).mine is :not_down and seen_by(bo, mill).mine is :not_down
+    expect seen_by(di, mill).count == 1 and seen_by(di, mill).mine is :name_down
+  })
+}
+
+test "a member who has an appointment can't put their name down anywhere else" {
+  play(() => {
+    (carmen, ann) = (counselor(), joined("ann"))
+    (pier, mill) = (propose(carmen, "Pier", 1, 5), propose(carmen, "Mill", 1, 5, day: 4))
+    sign_up(ann, [pier, pier])
+    expect refusal(ann, signing_up(ann, mill))
+      == "You already have an appointment at Pier, and can only hold one."
+
+    ann.send(Server.sign_ups.give_up(mill))
+    expect seen_by(ann, pier).mine == :booked(0) and seen_by(ann, mill).count == 0
+  })
+}
+
+test "a confirmed visit stays on when people withdraw, and takes others up to its limit" {
+  play(() => {
+    (carmen, ann, bo, cy) = (counselor(), joined("ann"), joined("bo"), joined("cy"))
+    (pier, mill) = (propose(carmen, "Pier", 2, 2), propose(carmen, "Mill", 2, 5, day: 4))
+    sign_up(cy, [mill])
+    for member in [copy ann, copy bo] { sign_up(member, [pier]) }
+    expect refusal(cy, signing_up(cy, pier))
+      == "Sorry, the last appointment at Pier has been taken."
+    expect seen_by(cy, mill).mine is :name_down
+
+    for member in [ann, bo] { member.send(Server.sign_ups.give_up(pier)) }
+    expect seen_by(cy, pier).status is :confirmed and seen_by(cy, pier).count == 0
+    expect cy.send(signing_up(cy, pier)) == :booked(0)
+    expect seen_by(cy, mill).count == 0
+  })
+}
+
+test "taking a name off leaves the member's other choices, and never gives up an appointment" {
+  play(() => {
+    (carmen, ann, bo) = (counselor(), joined("ann"), joined("bo"))
+    (pier, mill) = (propose(carmen, "Pier", 2, 5), propose(carmen, "Mill", 2, 5, day: 4))
+    sign_up(ann, [pier, mill])
+    ann.send(Server.sign_ups.take_name_off(pier))
+    expect seen_by(ann, pier).count == 0 and seen_by(ann, mill).mine is :name_down
+
+    sign_up(bo, [mill])
+    expect refusal(ann, Server.sign_ups.take_name_off(mill)).contains("has just been confirmed")
+    expect seen_by(ann, mill).mine == :booked(0)
+  })
+}
+
+test "a member can move only to a time that's free" {
+  play(() => {
+    (carmen, ann, bo, cy) = (counselor(), joined("ann"), joined("bo"), joined("cy"))
+    pier = propose(carmen, "Pier", 2, 3)
+    for member in [copy ann, copy bo] { sign_up(member, [pier]) }
+    for slot in [1, 3] {
+      expect refusal(ann, Server.sign_ups.change_time(pier, slot))
+        == "That time is no longer free. Please choose another."
+    }
+
+    expect refusal(cy, Server.sign_ups.change_time(pier, 2))
+      == "You don't have an appointment at that visit."
+    ann.send(Server.sign_ups.change_time(pier, 2))
+    expect seen_by(ann, pier).mine == :booked(2)
+    expect cy.send(signing_up(cy, pier)) == :booked(0)
+  })
+}
+
+test "neither a counselor nor a visitor can put a name down" {
+  play(() => {
+    carmen = counselor()
+    call = signing_up(carmen, propose(carmen, "Pier", 1, 3))
+    expect refusal(carmen, call) == "Only union members can put their names down."
+    expect anonymous().send(call) fails e and e.kind is :signed_out
+  })
+}
