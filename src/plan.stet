@@ -11,6 +11,11 @@ pub fn Plan.has_choice(self, visit_id: Str) -> Bool {
   self is :choices(chosen) and chosen.has(visit_id)
 }
 
+// Whether the member's name is on this visit, as a choice or as an appointment.
+pub fn Plan.is_on(self, visit_id: Str) -> Bool {
+  @has_choice(visit_id) or @appointment_held()?.visit_id == visit_id
+}
+
 pub fn Plan.chosen_at(self, visit_id: Str) -> Moment? {
   if self is :choices(chosen) { chosen.get(visit_id) } else { none }
 }
@@ -29,6 +34,10 @@ pub data PlanIndexes {
 
 pub PlanIndexes is store.Indexes<Text, Plan> {
   fn add_keys(edit self, _member_id: Text, plan: Plan) {
+    claim every id: Text {
+      @choice.has(id) == (old @choice.has(id) or plan.has_choice(id))
+    }
+
     match plan {
       :choices(chosen) => for visit_id, _ in chosen { @choice.add(visit_id) }
       :appointment(held) => {

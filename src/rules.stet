@@ -1,20 +1,57 @@
-// The rules that every change has to follow. `stet prove` shows that no mutation or job can break
-// one that has a `proved require`.
+// The rules that the store tests after every change, whichever mutation, job or sign-up made it. If
+// one is broken, nothing is saved.
 part of state
 
+pub State is saved_state.Stored {
+  keeps_members = true
+  keeps_jobs = true
+  staff_role = Role.counselor.rank()  // The lowest rank for an export that takes `Staff`.
+
+  fn rules(before: State, after: State, edit tx: Tx) {
+    // A new table won't compile until it's listed here, as a reminder to give it rules.
+    State { names, visits: _, plans: _ } = after
+
+    only_own_name = names.all_changes(before.names, (id, _, _) => id == tx.user_id)
+    tx.guard_rule("only a counselor can set someone else's name", only_own_name or is_counselor(tx))
+
+    tx.guard_rule(
+      "only a counselor proposes or edits a visit",
+      is_counselor(tx) or only_statuses_change(before, after),
+    )
+
+    tx.guard_rule(
+      "a confirmed visit stays on unless a counselor cancels it",
+      confirmed_visits_stay_on(before, after, tx),
+    )
+
+    tx.guard_rule(
+      "a visit isn't confirmed with fewer than its minimum",
+      confirmations_have_minimum(before, after),
+    )
+
+    tx.guard_rule(
+      "only you can put your name on a visit, and only before it starts",
+      sign_ups_are_own_and_in_time(before, after, tx),
+    )
+
+    tx.guard_rule(
+      "no other member or visit can take your appointment",
+      appointments_are_kept(before, after, tx),
+    )
+
+    tx.guard_rule(
+      "no other member can take your name off, except by getting you an appointment",
+      choices_are_kept(before, after, tx),
+    )
+  }
+
+  // These are also tested on all the saved rows when a new release starts.
+  fn invariants(before: State, after: State, edit checks: saved_state.Checks) {
+    checks.guard_rule(
+      "a visit's names and appointments fit its status, minimum and limit",
+      counts_fit(before, after),
+    )
+  }
+}
+
 fn is_counselor(tx: Tx) -> Bool { tx.role >= Role.counselor.rank() }
-
-fn account_rules(before: State, after: State, edit tx: Tx) {
-  only_own_name = after.names.all_changes(before.names, (id, _, _) => id == tx.user_id)
-  tx.guard_rule("only a counselor can set someone else's name", only_own_name or is_counselor(tx))
-}
-
-fn visit_rules(before: State, after: State, edit tx: Tx) {
-  is_unedited = after.visits.all_changes(before.visits, (_, old_visit, new_visit) => {
-    old_visit is some(was) and new_visit is some(now) and now == Visit { ..was, status: now.status }
-  })
-
-  kept_editors =
-    tx.keeps_rule("only a counselor proposes or edits a visit", is_unedited or is_counselor(tx))
-  proved require kept_editors
-}

@@ -3,6 +3,8 @@
 part access
 part booking
 part rules
+part rules_on_plans
+part rules_on_visits
 
 import calls
 import server/backend { User }
@@ -11,7 +13,7 @@ import server/saved_state { Tx }
 import server/store
 import ./plan { Appointment, Plan, PlanIndexes }
 import ./roles { Role }
-import ./visit { Visit, VisitIndexes }
+import ./visit { Status, Visit, VisitIndexes }
 
 // A form shows the message that follows each `where`.
 pub type UserName = Text
@@ -37,21 +39,6 @@ pub const store_options: saved_state.Options = saved_state.Options {
     // the rest, so say that in your README.
     top_role: Role.admin.rank(),
   },
-}
-
-pub State is saved_state.Stored {
-  keeps_members = true
-  keeps_jobs = true
-  staff_role = Role.counselor.rank()  // The lowest rank for an export that takes `Staff`.
-
-  // This runs after every change, whichever mutation, job or sign-up made it. If a rule is broken,
-  // nothing is saved.
-  fn rules(before: State, after: State, edit tx: Tx) {
-    // A new table won't compile until it's listed here, as a reminder to give it rules.
-    State { names: _, visits: _, plans: _ } = after
-    account_rules(before, after, edit tx)
-    visit_rules(before, after, edit tx)
-  }
 }
 
 pub fn State.put_visit(edit self, id: Str, take saved: Visit) { @visits.put(id, saved) }

@@ -1,0 +1,42 @@
+// What the rules in rules.stet ask of the plans that a change has touched.
+part of state
+
+// A choice may become an appointment by someone else's doing, but only at that same visit.
+fn sign_ups_are_own_and_in_time(before: State, after: State, tx: Tx) -> Bool {
+  after.plans.all_changes(before.plans, (member_id, old_plan, new_plan) => match new_plan {
+    some(:choices(chosen)) => chosen.all((id, _) => after.may_be_on(id, member_id, old_plan, tx))
+    some(:appointment(held)) => after.may_be_on(held.visit_id, member_id, old_plan, tx)
+    none => true
+  })
+}
+
+fn State.may_be_on(self, visit_id: Str, member_id: Str, old_plan: Plan?, tx: Tx) -> Bool {
+  if old_plan is some(was) and was.is_on(visit_id) { return true }
+  member_id == tx.user_id and @visits.get(visit_id) is some(it) and tx.now < it.starts
+}
+
+fn appointments_are_kept(before: State, after: State, tx: Tx) -> Bool {
+  after.plans.all_changes(before.plans, (member_id, old_plan, new_plan) => {
+    some(:appointment(held)) = old_plan else return true
+    if new_plan is some(:appointment(now)) {
+      return now.visit_id == held.visit_id and (now.slot == held.slot or member_id == tx.user_id)
+    }
+
+    member_id == tx.user_id or is_counselor(tx) or after.has_status(held.visit_id, :finished)
+  })
+}
+
+fn choices_are_kept(before: State, after: State, tx: Tx) -> Bool {
+  after.plans.all_changes(before.plans, (member_id, old_plan, new_plan) => {
+    some(:choices(chosen)) = old_plan else return true
+    if member_id == tx.user_id or is_counselor(tx) or new_plan is some(:appointment(_)) {
+      return true
+    }
+
+    chosen.all((id, _) => new_plan?.has_choice(id) == true or after.has_status(id, :lapsed))
+  })
+}
+
+fn State.has_status(self, visit_id: Str, status: Status) -> Bool {
+  @visits.get(visit_id)?.status == status
+}
