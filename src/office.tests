@@ -35,11 +35,7 @@ pub fn refusal<T: Owned>(client: TestClient, call: ExportCall<T>) -> Text {
   ""
 }
 
-// The upcoming visit with this id, as the client is shown it.
-pub fn seen_by(client: TestClient, id: Str) -> Listing {
-  listed = client.send(Server.visits.upcoming())
-  copy (listed.first_where(it => it.id == id) else panic("that visit isn't listed"))
-}
+pub fn seen_by(client: TestClient, id: Str) -> Listing { client.send(Server.visits.one(id)) }
 
 // The call that a member's page would send, were they to look at the visit now.
 pub fn signing_up(member: TestClient, id: Str) -> ExportCall<Standing> {

@@ -21,7 +21,7 @@ test "the name that reaches the minimum confirms a visit, and takes those names 
     expect cy.send(signing_up(cy, pier)) == :booked(2)
     expect seen_by(di, pier).status is :confirmed and seen_by(di, pier).count == 3
     expect (seen_by(bo, pier).mine, seen_by(ann, pier).mine) == (:booked(0), :booked(1))
-    expect seen_by(ann, mill).mine is :not_down and seen_by(bo, mill).mine is :not_down
+    for member in [ann, bo] { expect seen_by(member, mill).mine is :booked_elsewhere }
     expect seen_by(di, mill).count == 1 and seen_by(di, mill).mine is :name_down
   })
 }

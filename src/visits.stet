@@ -1,5 +1,5 @@
 // The visits as everyone sees them, which is with counts and no names.
-import server/backend { User }
+import server/backend { Now, User }
 import ../share/details { Details }
 import ./account
 import ./plan { Plan }
@@ -7,7 +7,7 @@ import ./state { State }
 import ./visit { Status }
 
 // The user's own part in a visit.
-pub type Standing = not_down | name_down | booked(slot: Size)
+pub type Standing = not_down | name_down | booked(slot: Size) | booked_elsewhere
 
 // `count` is of the names that are down, or of the appointments once the visit is confirmed.
 pub data Listing {
@@ -17,11 +17,12 @@ pub data Listing {
   starts: Moment,
   ends: Moment,
   status: Status,
+  has_started: Bool,
   count: Int,
   mine: Standing,
 }
 
-pub fn listing(db: State, user: User, id: Str) -> Listing {
+pub fn listing(db: State, user: User, now: Moment, id: Str) -> Listing {
   saved = db.visit(id)
   Listing {
     id,
@@ -30,6 +31,7 @@ pub fn listing(db: State, user: User, id: Str) -> Listing {
     starts: saved.starts,
     ends: saved.ends(),
     status: saved.status,
+    has_started: saved.starts <= now,
     count: db.choice_count(id) + db.appointment_count(id),
     mine: standing(db.own_plan(user), id),
   }
@@ -38,11 +40,15 @@ pub fn listing(db: State, user: User, id: Str) -> Listing {
 pub fn standing(own_plan: Plan, visit_id: Str) -> Standing {
   match own_plan {
     :appointment(held) if held.visit_id == visit_id => :booked(held.slot)
-    :choices(chosen) if chosen.has(visit_id) => :name_down
-    else => :not_down
+    :appointment(_) => :booked_elsewhere
+    :choices(chosen) => if chosen.has(visit_id) { :name_down } else { :not_down }
   }
 }
 
-export query upcoming(user: User, db: State) -> List<Listing> {
-  db.active_visit_ids().map(id => listing(db, user, id))
+export query upcoming(user: User, db: State, now: Now) -> List<Listing> {
+  db.active_visit_ids().map(id => listing(db, user, now, id))
+}
+
+export query one(user: User, db: State, now: Now, id: Text) -> Listing {
+  listing(db, user, now, id)
 }

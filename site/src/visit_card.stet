@@ -3,16 +3,24 @@ import icons { Icon }
 import locale
 import time
 import ../../src/visits { Listing }
+import ./sign_up_button { SignUpButton }
+import ./turnout { Turnout }
 import ./when
 
-pub view VisitCard(visit: Listing) {
-  <li class="card visit">
+pub view VisitCard(visit: Listing, is_counselor: Bool) {
+  <li class="card visit" class.chosen={visit.mine is :name_down | :booked(_)}>
     <DateBlock date={visit.details.occasion.date}/>
     <div class="about">
       <h3>{visit.details.occasion.site}</h3>
       <p><Icon name={icons.clock}/>{when.hours(visit)}</p>
       <p><Icon name={icons.map_pin}/>{visit.details.occasion.address}</p>
     </div>
+    <Turnout visit={visit}/>
+    if is_counselor {
+      <p class="muted">"With {visit.counselor}"</p>
+    } else {
+      <SignUpButton visit={visit}/>
+    }
   </li>
 }
 

@@ -1,0 +1,84 @@
+// These scenes read what the list of visits shows.
+import test_tabs { BrowserTab, css }
+import server/scenarios { becomes_true }
+import ./account { joined }
+import ./main { play }
+import ./office { counselor, propose, seen_by, sign_up }
+
+with scenarios, test_tabs
+
+fn turnouts(tab: BrowserTab) -> List<Text> { tab.texts(css(".turnout strong")) }
+
+test "a member sees how many more names each visit needs, as others sign up" {
+  play(() => {
+    (carmen, ann, bo) = (counselor(), joined("ann"), joined("bo"))
+    tab = ann.open_tab("/")
+    expect tab.has_text(css(".empty"), "There are no visits coming up.")
+
+    (mill, pier) = (propose(carmen, "Mill", 5, 6, day: 4), propose(carmen, "Pier", 3, 8))
+    sign_up(bo, [mill, pier])
+    expect becomes_true(15s, () => turnouts(tab) == ["Needs 2 more names", "Needs 4 more names"])
+    expect tab.texts(css("h3")) == ["Pier", "Mill"]
+    expect tab.attribute(css("li:first-child time"), "datetime") == "2027-03-03"
+    expect tab.is_visible("11:00 AM to 1:40 PM") and tab.is_visible("11:00 AM to 1:00 PM")
+
+    tab.click("Put my name down for Pier")
+    tab.click("Put my name down for Mill")
+    expect turnouts(tab) == ["Needs 1 more name", "Needs 3 more names"]
+    expect tab.texts(css(".turnout small")) == ["2 of 3 so far", "2 of 5 so far"]
+    expect [".hat", ".hat.taken", ".hat.mine"].map(it => tab.count(css(it))) == [8, 4, 2]
+    expect tab.has_text(css("hgroup"), "Your name is down for 2 visits.")
+
+    tab.click("Take my name off Pier")
+    expect turnouts(tab) == ["Needs 2 more names", "Needs 3 more names"]
+    expect tab.has_text(css("hgroup"), "Your name is down for 1 visit.")
+  })
+}
+
+test "the last name confirms a visit on everyone's screen" {
+  play(() => {
+    (carmen, ann, bo) = (counselor(), joined("ann"), joined("bo"))
+    (pier, mill) = (propose(carmen, "Pier", 2, 5), propose(carmen, "Mill", 3, 5, day: 4))
+    sign_up(ann, [pier, mill])
+    (waiting, last, office) = (ann.open_tab("/"), bo.open_tab("/"), carmen.open_tab("/"))
+    expect last.count(css("small", text: "Your name would confirm it.")) == 1
+    last.click("Put my name down for Pier")
+    expect last.is_visible("You're booked at Pier for 11:20 AM.")
+
+    expect becomes_true(15s, () => waiting.is_visible("You're booked for 11:00 AM"))
+    expect turnouts(waiting) == ["Needs 3 more names", "Confirmed, 3 places left"]
+    expect waiting.texts(css(".turnout small")) == ["0 of 3 so far", "2 of 5 booked"]
+    expect not waiting.is_visible("Put my name down for Mill")
+    expect becomes_true(15s, () => office.is_visible("1 gathering names, and 1 confirmed."))
+    expect office.count(css(".sign-up")) == 0
+  })
+}
+
+test "a member is asked before taking a place at a confirmed visit, until it's full" {
+  play(() => {
+    (carmen, ann, bo, cy) = (counselor(), joined("ann"), joined("bo"), joined("cy"))
+    pier = propose(carmen, "Pier", 1, 2)
+    sign_up(ann, [pier])
+    tab = bo.open_tab("/")
+    tab.click("Take an appointment at Pier")
+    tab.click("Cancel")
+    expect seen_by(bo, pier).mine is :not_down
+    tab.click("Take an appointment at Pier")
+    tab.click("Book me in")
+    expect tab.is_visible("You're booked for 11:20 AM")
+
+    late = cy.open_tab("/")
+    expect turnouts(late) == ["Confirmed, full"]
+      and not late.is_visible("Take an appointment at Pier")
+  })
+}
+
+test "a large minimum is drawn as a bar" {
+  play(() => {
+    ann = joined("ann")
+    sign_up(ann, [propose(counselor(), "Pier", 20, 30)])
+    tab = ann.open_tab("/")
+    expect turnouts(tab) == ["Needs 19 more names"] and tab.count(css(".hat")) == 0
+    expect tab.attribute(css(".bar > div"), "style")?.contains("width: 5%") == true
+  })
+}
