@@ -25,3 +25,4 @@ h1 { font-weight: 800 }
 .sign-in-again > .row { order: -1 }
 .sign-in-again::backdrop { background: var(--background) }
 fieldset[name=code] { display: contents }
+.directions { white-space: pre-line; overflow-wrap: anywhere }

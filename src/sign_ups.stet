@@ -33,6 +33,8 @@ export mutation give_up(_user: User, edit db: State, edit tx: Tx, id: Text) {
   db.give_up_appointment(tx, id)
 }
 
+export query free_slots(_user: User, db: State, id: Text) -> List<Size> { db.free_slots(id) }
+
 export mutation change_time(_user: User, edit db: State, edit tx: Tx, id: Text, slot: Size) {
   db.change_time(tx, Appointment { visit_id: id, slot })
 }

@@ -82,3 +82,26 @@ test "a large minimum is drawn as a bar" {
     expect tab.attribute(css(".bar > div"), "style")?.contains("width: 5%") == true
   })
 }
+
+test "a member sees their appointment, moves it, and gives it up" {
+  play(() => {
+    (carmen, ann, bo) = (counselor(), joined("ann"), joined("bo"))
+    pier = propose(carmen, "Pier", 2, 4)
+    for member in [bo, copy ann] { sign_up(member, [pier]) }
+    tab = ann.open_tab("/")
+    expect tab.texts(css(".ticket strong, .ticket h3, .ticket p"))
+      == ["11:20 AM", "Wednesday, March 3, 2027", "20 minutes with Carmen", "Pier", "1 Pier Road"]
+
+    tab.click("Change time")
+    expect tab.texts(css(".times button")) == ["11:40 AM", "12:00 PM"]
+    tab.click("12:00 PM")
+    expect tab.texts(css(".ticket strong")) == ["12:00 PM"] and not tab.is_visible("Keep my time")
+
+    tab.click("I can't make it")
+    tab.click("Keep it")
+    expect seen_by(ann, pier).mine == :booked(3)
+    tab.click("I can't make it")
+    tab.click("Give it up")
+    expect tab.count(css(".ticket")) == 0 and turnouts(tab) == ["Confirmed, 3 places left"]
+  })
+}

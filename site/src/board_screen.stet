@@ -3,6 +3,7 @@ import icons { Icon }
 import ../../src/account
 import ../../src/visits { Listing }
 import ./layout { Shell }
+import ./ticket { Ticket }
 import ./visit_card { VisitCard }
 
 view BoardScreen() at "/" in Shell {
@@ -23,6 +24,9 @@ view BoardScreen() at "/" in Shell {
       <a class="button primary" href="/propose"><Icon name={icons.plus}/>"Propose a visit"</a>
     }
   </header>
+  for visit in @upcoming {
+    if visit.mine is :booked(slot) { <Ticket visit={visit} slot={slot}/> }
+  }
   if @upcoming.is_empty() {
     <p class="empty">
       if @is_counselor {
