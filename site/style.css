@@ -26,3 +26,4 @@ h1 { font-weight: 800 }
 .sign-in-again::backdrop { background: var(--background) }
 fieldset[name=code] { display: contents }
 .directions { white-space: pre-line; overflow-wrap: anywhere }
+@media print { .screen-only { display: none } }

@@ -13,7 +13,8 @@ pub fn State.visit(self, id: Str) -> Visit {
 pub fn State.active_visit_ids(self) -> List<Text> { @visits.all_by(it => it.active).keys() }
 
 // ## Plans
-// A member sees only their own.
+// A member sees only their own. The functions that give other names take a `Staff`, which the
+// server only makes for a counselor who is signed in.
 
 pub fn State.own_plan(self, user: User) -> Plan { @plan_of(user.id) }
 
@@ -22,4 +23,19 @@ fn check_is_member(tx: Tx) {
   if is_counselor(tx) {
     fail calls.forbidden("Only union members can put their names down.")
   }
+}
+
+// The ids of the members whose names are down for a visit, earliest first.
+pub fn State.names_down(self, _staff: Staff, visit_id: Str) -> List<Text> {
+  @names_in_order(visit_id)
+}
+
+// The id of the member who has each of a visit's booked slots.
+pub fn State.booked_members(self, _staff: Staff, visit_id: Str) -> Map<Size, Text> {
+  var members_by_slot = Map<Size, Text>()
+  for row in @plans.all_with_key(it => it.appointment, visit_id) {
+    if row.value() is :appointment(held) { members_by_slot[held.slot] = row.key() }
+  }
+
+  members_by_slot
 }

@@ -6,6 +6,7 @@ import ./account_mail
 import ./people
 import ./reset
 import ./state { database }
+import ./rounds
 import ./scheduling
 import ./sign_ups
 import ./visits
@@ -21,6 +22,7 @@ pub fn config() -> http.Config {
 pub fn add(edit router: backend.Router) {
   account.add_routes(edit router)
   visits.add_routes(edit router)
+  rounds.add_routes(edit router)
   scheduling.add_routes(edit router)
   sign_ups.add_routes(edit router)
   people.add_routes(edit router)

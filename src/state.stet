@@ -7,7 +7,7 @@ part rules_on_plans
 part rules_on_visits
 
 import calls
-import server/backend { User }
+import server/backend { Staff, User }
 import server/members
 import server/saved_state { Tx }
 import server/store

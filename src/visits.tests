@@ -105,3 +105,25 @@ test "a member sees their appointment, moves it, and gives it up" {
     expect tab.count(css(".ticket")) == 0 and turnouts(tab) == ["Confirmed, 3 places left"]
   })
 }
+
+test "a visit has an address to pass around, where a member can sign up" {
+  play(() => {
+    pier = propose(counselor(), "Pier", 3, 6)
+    tab = joined("ann").open_tab("/")
+    tab.click("Pier")
+    expect tab.texts(css("dd")) == [
+      "Wednesday, March 3, 2027, 11:00 AM to 1:00 PM",
+      "1 Pier Road",
+      "Up to 6, of 20 minutes each",
+    ]
+
+    tab.click("Put my name down for Pier")
+    tab.click("Copy a message for the crew")
+    message = tab.copied() else ""
+    expect message.contains("Pier on Wednesday, March 3, 2027 if we get 2 more names.")
+    expect message.contains(": http") and message.ends_with("/visits/{pier}")
+
+    tab.visit("/visits/nonesuch")
+    expect tab.is_visible("There's no such visit.")
+  })
+}

@@ -8,6 +8,8 @@ import ./board_screen
 import ./proposal_screens
 import ./people_screen
 import ./reset_screens
+import ./rounds_screen
+import ./visit_screen
 import ./welcome { Welcome }
 
 // The page's settings, which an ordinary app leaves as they are.

@@ -38,12 +38,16 @@ pub view Ticket(visit: Listing, slot: Size) {
         <p class="muted directions">{visit.details.directions}</p>
       }
       <div class="row">
-        if not visit.has_started { <button on.click={@is_moving = true}>"Change time"</button> }
+        if not visit.has_started {
+          <button on.click={@is_moving = true}>"Change time"</button>
+        }
         <button on.click={await give_up()}>"I can't make it"</button>
       </div>
     </div>
   </section>
-  if @is_moving { <TimePicker visit={visit} on.close={@is_moving = false}/> }
+  if @is_moving {
+    <TimePicker visit={visit} on.close={@is_moving = false}/>
+  }
 }
 
 view TimePicker(visit: Listing, on.close) {

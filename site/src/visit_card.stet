@@ -11,7 +11,7 @@ pub view VisitCard(visit: Listing, is_counselor: Bool) {
   <li class="card visit" class.chosen={visit.mine is :name_down | :booked(_)}>
     <DateBlock date={visit.details.occasion.date}/>
     <div class="about">
-      <h3>{visit.details.occasion.site}</h3>
+      <h3><a href="/visits/{visit.id}">{visit.details.occasion.site}</a></h3>
       <p><Icon name={icons.clock}/>{when.hours(visit)}</p>
       <p><Icon name={icons.map_pin}/>{visit.details.occasion.address}</p>
     </div>

@@ -1,0 +1,38 @@
+// A confirmed visit's times, and who has each.
+import fields
+import extra/data_table
+import ../../src/rounds { Roster, Sitting }
+import ./when
+
+data Line { slot: Int, time: Text, name: Text }
+Line is fields.Fields
+
+pub view AppointmentSheet(roster: Roster) {
+  live columns = [
+    data_table.column("time", "Time", sortable: false, width: 110, cell_class: "card-top"),
+    data_table.column("name", "Member", sortable: false),
+  ]
+  live lines = roster.sittings.map(sitting => line_for(roster, sitting))
+  live table = data_table.table(@lines, line => "{line.slot}", @columns, page_size_query())
+
+  <data_table.Table table={@table} label="Appointments at {roster.visit.details.occasion.site}">
+    view cell(line, field) {
+      if field == "name" and line.name.is_empty() {
+        <span class="muted">"Open"</span>
+      } else {
+        {@table.cell_text(line, field)}
+      }
+    }
+  </data_table.Table>
+}
+
+// One page holds the largest visit.
+fn page_size_query() -> data_table.Query { data_table.Query { page_size: 100 } }
+
+fn line_for(roster: Roster, sitting: Sitting) -> Line {
+  Line {
+    slot: sitting.slot,
+    time: when.slot(roster.visit, sitting.slot),
+    name: sitting.attendee?.name else "",
+  }
+}

@@ -1,0 +1,25 @@
+// The part of a visit's screen that only counselors get.
+import avatar { Avatar }
+import ../../src/rounds
+import ./appointment_sheet { AppointmentSheet }
+
+pub view CounselorPanel(id: Str) {
+  live loaded = Server.rounds.roster(id)
+
+  roster = @loaded else return
+
+  if roster.visit.status is :gathering {
+    <section>
+      <h2>"Names down"</h2>
+      if roster.names_down.is_empty() { <p class="empty">"Nobody has put their name down yet."</p> }
+      <ul class="list">
+        for place, name in roster.names_down key place {
+          <li><Avatar name={name}/><div class="name">{name}</div></li>
+        }
+      </ul>
+    </section>
+  }
+  if not roster.sittings.is_empty() {
+    <section><h2>"Appointments"</h2><AppointmentSheet roster={roster}/></section>
+  }
+}

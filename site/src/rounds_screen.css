@@ -1,0 +1,3 @@
+.heading { display: flex; flex-wrap: wrap; align-items: center; gap: .75rem 1rem }
+.heading > div:not(.row) { flex: 1 1 12rem; min-width: 0; overflow-wrap: anywhere }
+.round { break-inside: avoid }

@@ -1,0 +1,41 @@
+// What counselors see of who is coming.
+import server/backend { Now, Staff, User }
+import ./account
+import ./state { State }
+import ./visits { Listing }
+
+pub data Attendee { name: Text }
+
+// One of a visit's times, which is open if it has no attendee.
+pub data Sitting { slot: Size, attendee: Attendee? }
+
+// A visit has `names_down` while it's gathering them, and `sittings` once it's confirmed.
+pub data Roster { visit: Listing, is_mine: Bool, names_down: List<Text>, sittings: List<Sitting> }
+
+export query confirmed(staff: Staff, db: State, now: Now) -> List<Roster> {
+  ids = db.active_visit_ids().filter(id => db.visit(id).status is :confirmed)
+  ids.map(id => roster_of(db, staff, now, id))
+}
+
+export query roster(staff: Staff, db: State, now: Now, id: Text) -> Roster {
+  roster_of(db, staff, now, id)
+}
+
+fn roster_of(db: State, staff: Staff, now: Moment, id: Str) -> Roster {
+  Roster {
+    visit: visits.listing(db, User.of_staff(staff), now, id),
+    is_mine: db.visit(id).counselor_id == staff.id,
+    names_down: db.names_down(staff, id).map(member_id => account.name_of(db, member_id)),
+    sittings: sittings_of(db, staff, id),
+  }
+}
+
+fn sittings_of(db: State, staff: Staff, id: Str) -> List<Sitting> {
+  saved = db.visit(id)
+  if saved.status is not :confirmed { return [] }
+  booked = db.booked_members(staff, id)
+  List.filled_by(saved.details.limit, slot => Sitting {
+    slot,
+    attendee: booked.get(slot).map(member_id => Attendee { name: account.name_of(db, member_id) }),
+  })
+}

@@ -1,0 +1,50 @@
+import test_tabs { css }
+import server/scenarios
+import ./account { joined }
+import ./main { play }
+import ./office { counselor, propose, sign_up }
+import ./sign_ups
+
+with scenarios, test_tabs
+
+test "the rounds have each confirmed visit in order, with who is coming when" {
+  play(() => {
+    (carmen, dev) = (counselor(), counselor("Dev"))
+    (ann, bo, cy, di) = (joined("ann"), joined("bo"), joined("cy"), joined("di"))
+    expect carmen.open_tab("/rounds").has_text(css(".empty"), "Nothing is confirmed yet.")
+
+    (mill, pier) = (propose(dev, "Mill", 1, 4, day: 5), propose(carmen, "Pier", 2, 3))
+    yard = propose(carmen, "Yard", 3, 3, day: 4)
+    sign_up(di, [yard])
+    sign_up(cy, [mill])
+    for member in [copy bo, copy ann] { sign_up(member, [pier]) }
+    bo.send(Server.sign_ups.change_time(pier, 2))
+
+    tab = carmen.open_tab("/rounds")
+    expect tab.texts(css("h2")) == ["Pier", "Mill"]
+    expect tab.texts(css(".stats dd")) == ["2", "3", "4"]
+    expect tab.texts(css(".badge")) == ["2 of 3 booked", "1 of 4 booked"]
+    tab.click("Only mine")
+    expect tab.texts(css(".stats dd")) == ["1", "2", "1"]
+    expect tab.texts(css("td:nth-child(1)")) == ["11:00 AM", "11:20 AM", "11:40 AM"]
+    expect tab.texts(css("td:nth-child(2)")) == ["Open", "ann", "bo"]
+
+    ann.send(Server.sign_ups.give_up(pier))
+    tab.reload()
+    expect tab.texts(css(".badge")) == ["Under its minimum of 2, and still on", "1 of 3 booked"]
+  })
+}
+
+test "a counselor sees whose names are down, and a member doesn't" {
+  play(() => {
+    (carmen, ann, bo) = (counselor(), joined("ann"), joined("bo"))
+    pier = propose(carmen, "Pier", 3, 3)
+    for member in [bo, copy ann] { sign_up(member, [pier]) }
+    expect carmen.open_tab("/visits/{pier}").texts(css(".name")) == ["bo", "ann"]
+
+    tab = ann.open_tab("/visits/{pier}")
+    expect not tab.is_visible("Names down") and not tab.is_visible("Rounds")
+    expect ann.send(Server.rounds.roster(pier)) fails e and e.kind is :forbidden
+    expect ann.send(Server.rounds.confirmed()) fails e and e.kind is :forbidden
+  })
+}
