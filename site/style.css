@@ -27,3 +27,4 @@ h1 { font-weight: 800 }
 fieldset[name=code] { display: contents }
 .directions { white-space: pre-line; overflow-wrap: anywhere }
 @media print { .screen-only { display: none } }
+.account { align-items: start }

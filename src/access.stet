@@ -39,3 +39,21 @@ pub fn State.booked_members(self, _staff: Staff, visit_id: Str) -> Map<Size, Tex
 
   members_by_slot
 }
+
+// ## Profiles
+
+pub fn State.own_profile(self, user: User) -> Profile {
+  @profiles.get(user.id)?.read(private_rows.read_as(user.id)) else Profile {}
+}
+
+pub fn State.put_own_profile(edit self, user: User, take profile: Profile) {
+  @profiles.put(user.id, Private(user.id, profile))
+}
+
+// A counselor gets a blank profile unless the member has an appointment.
+pub fn State.attendee_profile(self, _staff: Staff, member_id: Str) -> Profile {
+  claim result == Profile {} or @plans.row(member_id) is some(:appointment(_))
+
+  if @plan_of(member_id) is not :appointment(_) { return Profile {} }
+  @profiles.get(member_id)?.read(private_rows.read_as(member_id)) else Profile {}
+}

@@ -1,10 +1,10 @@
 // What counselors see of who is coming.
 import server/backend { Now, Staff, User }
 import ./account
-import ./state { State }
+import ./state { Profile, State }
 import ./visits { Listing }
 
-pub data Attendee { name: Text }
+pub data Attendee { name: Text, trade: Text, phone: Text, topic: Text }
 
 // One of a visit's times, which is open if it has no attendee.
 pub data Sitting { slot: Size, attendee: Attendee? }
@@ -36,6 +36,11 @@ fn sittings_of(db: State, staff: Staff, id: Str) -> List<Sitting> {
   booked = db.booked_members(staff, id)
   List.filled_by(saved.details.limit, slot => Sitting {
     slot,
-    attendee: booked.get(slot).map(member_id => Attendee { name: account.name_of(db, member_id) }),
+    attendee: booked.get(slot).map(member_id => attendee(db, staff, member_id)),
   })
+}
+
+fn attendee(db: State, staff: Staff, member_id: Str) -> Attendee {
+  Profile { trade, phone, topic } = db.attendee_profile(staff, member_id)
+  Attendee { name: account.name_of(db, member_id), trade, phone, topic }
 }

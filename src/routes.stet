@@ -4,6 +4,7 @@ import server/http
 import ./account
 import ./account_mail
 import ./people
+import ./profiles
 import ./reset
 import ./state { database }
 import ./rounds
@@ -26,6 +27,7 @@ pub fn add(edit router: backend.Router) {
   scheduling.add_routes(edit router)
   sign_ups.add_routes(edit router)
   people.add_routes(edit router)
+  profiles.add_routes(edit router)
   reset.add_routes(edit router)
   backend.add_sign_out(edit router, database)
   router.background(() => account_mail.send_codes(database))

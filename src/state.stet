@@ -9,6 +9,7 @@ part rules_on_visits
 import calls
 import server/backend { Staff, User }
 import server/members
+import server/private_rows { Private }
 import server/saved_state { Tx }
 import server/store
 import ./plan { Appointment, Plan, PlanIndexes }
@@ -19,11 +20,19 @@ import ./visit { Status, Visit, VisitIndexes }
 pub type UserName = Text
   where not it.is_blank() and it.char_count() <= 100, "Enter a name of up to 100 characters."
 
+pub type Trade = Text where it.char_count() <= 60, "Keep your trade to 60 characters."
+pub type Phone = Text where it.char_count() <= 30, "Keep the number to 30 characters."
+pub type Topic = Text where it.char_count() <= 300, "Keep this to 300 characters."
+
+// The topic may be about someone's health or their money, so these rows are `Private`.
+pub data Profile { trade: Trade = "", phone: Phone = "", topic: Topic = "" }
+
 pub type State {
   // By user id. Show these to others, and not email addresses.
   pub names: store.Table<Text, UserName> = store.Table(),
   visits: store.Table<Text, Visit, store.InMemory, VisitIndexes> = store.Table(),  // by id
   plans: store.Table<Text, Plan, store.InMemory, PlanIndexes> = store.Table(),     // by member id
+  profiles: store.Table<Text, Private<Profile>> = store.Table(),                   // by member id
 }
 
 pub State is store.Tables

@@ -46,6 +46,13 @@ test "only a counselor can set someone else's name" {
     == "only a counselor can set someone else's name"
 }
 
+test "only you can change your profile" {
+  profile = Private("ann", Profile { topic: "Pension" })
+  expect broken_by("ann", db => db.profiles.put("ann", profile)) is none
+  expect broken_by(each("bo", counselor), db => db.profiles.put("ann", profile))
+    == "only you can change your profile"
+}
+
 test "only a counselor proposes or edits a visit" {
   id = each("pier", "new")
   edited = Visit { ..visit_with(:gathering), details: details_for("Pier", 3, 3) }

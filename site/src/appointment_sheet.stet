@@ -1,16 +1,27 @@
 // A confirmed visit's times, and who has each.
 import fields
 import extra/data_table
-import ../../src/rounds { Roster, Sitting }
+import ../../src/rounds { Attendee, Roster, Sitting }
 import ./when
 
-data Line { slot: Int, time: Text, name: Text }
+data Line {
+  slot: Int,
+  time: Text,
+  name: Text = "",
+  trade: Text = "",
+  phone: Text = "",
+  topic: Text = "",
+}
+
 Line is fields.Fields
 
 pub view AppointmentSheet(roster: Roster) {
   live columns = [
     data_table.column("time", "Time", sortable: false, width: 110, cell_class: "card-top"),
-    data_table.column("name", "Member", sortable: false),
+    data_table.column("name", "Member", sortable: false, width: 200, cell_class: "card-top"),
+    data_table.column("trade", "Trade", sortable: false, width: 160),
+    data_table.column("phone", "Phone", sortable: false, width: 160),
+    data_table.column("topic", "Wants to talk about", sortable: false, cell_class: "wrap"),
   ]
   live lines = roster.sittings.map(sitting => line_for(roster, sitting))
   live table = data_table.table(@lines, line => "{line.slot}", @columns, page_size_query())
@@ -30,9 +41,7 @@ pub view AppointmentSheet(roster: Roster) {
 fn page_size_query() -> data_table.Query { data_table.Query { page_size: 100 } }
 
 fn line_for(roster: Roster, sitting: Sitting) -> Line {
-  Line {
-    slot: sitting.slot,
-    time: when.slot(roster.visit, sitting.slot),
-    name: sitting.attendee?.name else "",
-  }
+  open = Line { slot: sitting.slot, time: when.slot(roster.visit, sitting.slot) }
+  Attendee { name, trade, phone, topic } = sitting.attendee else return open
+  Line { ..open, name, trade, phone, topic }
 }

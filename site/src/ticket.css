@@ -19,3 +19,4 @@
   .ticket { grid-template-columns: 2fr 3fr }
   .time { border-bottom: 0; border-inline-end: 2px dashed #ffffff40 }
 }
+.ticket a { color: var(--hi-vis) }

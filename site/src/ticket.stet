@@ -42,6 +42,7 @@ pub view Ticket(visit: Listing, slot: Size) {
           <button on.click={@is_moving = true}>"Change time"</button>
         }
         <button on.click={await give_up()}>"I can't make it"</button>
+        <a href="/account">"Say what it's about"</a>
       </div>
     </div>
   </section>
