@@ -23,6 +23,11 @@ pub State is saved_state.Stored {
     )
 
     tx.guard_rule(
+      "a visit isn't moved once it's confirmed or has a name on it",
+      agreed_visits_stay_put(before, after),
+    )
+
+    tx.guard_rule(
       "a confirmed visit stays on unless a counselor cancels it",
       confirmed_visits_stay_on(before, after, tx),
     )

@@ -7,6 +7,15 @@ fn only_statuses_change(before: State, after: State) -> Bool {
   })
 }
 
+fn agreed_visits_stay_put(before: State, after: State) -> Bool {
+  after.visits.all_changes(before.visits, (id, old_visit, new_visit) => {
+    was = old_visit else return true
+    now = new_visit else return false
+    (was.status is :gathering and before.choice_count(id) == 0)
+      or (now.details.occasion == was.details.occasion and now.starts == was.starts)
+  })
+}
+
 fn confirmed_visits_stay_on(before: State, after: State, tx: Tx) -> Bool {
   after.visits.all_changes(before.visits, (_, old_visit, new_visit) => {
     was = old_visit else return true

@@ -1,5 +1,5 @@
 // What counselors do to visits.
-import calls
+import calls { Edit }
 import tzdata
 import zone { LocalTime }
 import server/backend { Staff, Tx }
@@ -17,8 +17,28 @@ export mutation propose(staff: Staff, edit db: State, edit tx: Tx, details: Deta
   id = tx.new_id()
   check_start(proposed, tx.now)
   check_fits(db, id, proposed)
-  db.put_visit(id, proposed)
+  db.add_visit(id, proposed)
   id
+}
+
+// Any counselor may edit any visit, so that they can cover for each other.
+export mutation update(
+  _staff: Staff,
+  edit db: State,
+  edit tx: Tx,
+  id: Text,
+  change: Edit<Details>,
+) -> Details {
+  saved = db.visit(id)
+  details = change.over(saved.details)
+  is_moved = details.occasion != saved.details.occasion
+  starts = if is_moved { start_of(details.occasion) } else { saved.starts }
+  db.revise_visit(tx, id, details, starts)
+
+  // If either of these refuses, the revision isn't saved.
+  check_start(db.visit(id), tx.now)
+  check_fits(db, id, db.visit(id))
+  details
 }
 
 fn start_of(occasion: Occasion) -> Moment {

@@ -1,10 +1,12 @@
+import calls { ExportCall }
 import test_tabs { css, open_blank_tab }
 import time
-import server/scenarios { anonymous }
+import server/scenarios { TestClient, anonymous, becomes_true }
 import ./account { joined, sign_in_by_form }
 import ./main { play }
-import ./office { counselor, details_for, propose, refusal }
+import ./office { counselor, details_for, propose, refusal, seen_by, sign_up, signing_up }
 import ./visits
+import ./sign_ups
 
 with scenarios
 
@@ -79,5 +81,65 @@ test "one counselor's visits can't overlap, but may be back to back" {
     _ = carmen.send(Server.scheduling.propose(details_for("Yard", 2, 3, hour: 10)))
     expect carmen.send(Server.visits.upcoming()).map(it => it.details.occasion.site)
       == ["Mill", "Yard", "Pier", "Depot"]
+  })
+}
+
+fn updating(by: TestClient, id: Str, details: Details) -> ExportCall<Details> {
+  Server.scheduling.update(id, Edit.of(seen_by(by, id).details, details))
+}
+
+test "a visit can be moved until it has a name, and nobody signs up for a move they haven't seen" {
+  play(() => {
+    (carmen, ann) = (counselor(), joined("ann"))
+    pier = propose(carmen, "Pier", 2, 3)
+    out_of_date = signing_up(ann, pier)
+    _ = carmen.send(updating(carmen, pier, details_for("Pier", 2, 3, day: 9)))
+    expect seen_by(ann, pier).starts == time.parse("2027-03-09T17:00:00Z")
+    expect refusal(ann, out_of_date).contains("That visit's place or time has changed.")
+    expect refusal(carmen, updating(carmen, pier, details_for("Pier", 2, 3, day: 1, hour: 1)))
+      == "That date and time have already passed."
+
+    sign_up(ann, [pier])
+    moving_back = updating(carmen, pier, details_for("Pier", 2, 3))
+    expect refusal(carmen, moving_back).contains("Members have signed up for this place and time")
+    expect ann.send(moving_back) fails e and e.kind is :forbidden
+  })
+}
+
+test "a limit can't be lowered under the people who have signed up" {
+  play(() => {
+    (carmen, ann, bo) = (counselor(), joined("ann"), joined("bo"))
+    pier = propose(carmen, "Pier", 3, 5)
+    for member in [ann, copy bo] { sign_up(member, [pier]) }
+    expect refusal(carmen, updating(carmen, pier, details_for("Pier", 1, 1)))
+      == "The limit has to be at least 2, to keep everyone's place."
+
+    _ = carmen.send(updating(carmen, pier, details_for("Pier", 2, 5)))
+    bo.send(Server.sign_ups.change_time(pier, 3))
+    expect refusal(carmen, updating(carmen, pier, details_for("Pier", 2, 3)))
+      == "The limit has to be at least 4, to keep everyone's place."
+    expect refusal(carmen, updating(carmen, pier, details_for("Pier", 4, 4)))
+      == "The visit has been confirmed, so its minimum can't change."
+    expect refusal(carmen, updating(carmen, pier, details_for("Pier", 2, 4))) == ""
+  })
+}
+
+test "lowering the minimum to the names that are down confirms the visit" with test_tabs {
+  play(() => {
+    (carmen, ann) = (counselor(), joined("ann"))
+    (pier, mill) = (propose(carmen, "Pier", 3, 5), propose(carmen, "Mill", 3, 5, day: 4))
+    tab = carmen.open_tab("/visits/{pier}")
+    tab.click("Edit")
+    tab.type("Date", "2027-03-10")
+
+    // Her name locks the date, and the one that was typed is dropped.
+    sign_up(ann, [pier, mill])
+    expect becomes_true(15s, () => not tab.is_visible("Date"))
+    tab.type("Minimum turnout", "1")
+    tab.type("Directions on site (optional)", "Gate B")
+    expect tab.is_visible("It has that many names already, so saving will confirm it.")
+    tab.click("Save changes")
+    expect tab.is_visible("Confirmed, 4 places left") and tab.is_visible("Gate B")
+    expect seen_by(ann, pier).mine == :booked(0) and seen_by(ann, mill).count == 0
   })
 }

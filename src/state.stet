@@ -2,6 +2,7 @@
 // the reply is sent. Only this module's parts can reach the tables that aren't `pub`.
 part access
 part booking
+part revising
 part rules
 part rules_on_plans
 part rules_on_visits
@@ -12,6 +13,7 @@ import server/members
 import server/private_rows { Private }
 import server/saved_state { Tx }
 import server/store
+import ../share/details { Details }
 import ./plan { Appointment, Plan, PlanIndexes }
 import ./roles { Role }
 import ./visit { Status, Visit, VisitIndexes }
@@ -50,4 +52,4 @@ pub const store_options: saved_state.Options = saved_state.Options {
   },
 }
 
-pub fn State.put_visit(edit self, id: Str, take saved: Visit) { @visits.put(id, saved) }
+pub fn State.add_visit(edit self, id: Str, take proposed: Visit) { @visits.insert(id, proposed) }

@@ -61,6 +61,15 @@ test "only a counselor proposes or edits a visit" {
     == "only a counselor proposes or edits a visit"
 }
 
+test "a visit isn't moved once it's confirmed or has a name on it" {
+  rule = "a visit isn't moved once it's confirmed or has a name on it"
+  id = each("pier", "yard")
+  saved = sample_state().visit(id)
+  later = Visit { ..saved, starts: start + 1h }
+  elsewhere = Visit { ..saved, details: details_for("Depot", 2, 3) }
+  expect broken_by(counselor, db => db.visits.put(id, each(later, elsewhere))) == rule
+}
+
 test "a confirmed visit stays on unless a counselor cancels it" {
   rule = "a confirmed visit stays on unless a counselor cancels it"
   expect broken_by("bo", db => db.plans.remove("bo")) is none

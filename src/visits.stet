@@ -17,7 +17,7 @@ pub data Listing {
   starts: Moment,
   ends: Moment,
   status: Status,
-  has_started: Bool,
+  is_open: Bool,  // It's active, and hasn't started.
   count: Int,
   mine: Standing,
 }
@@ -31,7 +31,7 @@ pub fn listing(db: State, user: User, now: Moment, id: Str) -> Listing {
     starts: saved.starts,
     ends: saved.ends(),
     status: saved.status,
-    has_started: saved.starts <= now,
+    is_open: saved.is_active() and now < saved.starts,
     count: db.choice_count(id) + db.appointment_count(id),
     mine: standing(db.own_plan(user), id),
   }

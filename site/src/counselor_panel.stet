@@ -1,7 +1,17 @@
-// The part of a visit's screen that only counselors get.
+// The parts of a visit's screen that only counselors get.
 import avatar { Avatar }
+import icons { Icon }
 import ../../src/rounds
+import ../../src/visits { Listing }
 import ./appointment_sheet { AppointmentSheet }
+
+pub view CounselorButtons(visit: Listing) {
+  <div class="row screen-only">
+    if visit.is_open {
+      <a class="button" href="/visits/{visit.id}/edit"><Icon name={icons.pencil}/>"Edit"</a>
+    }
+  </div>
+}
 
 pub view CounselorPanel(id: Str) {
   live loaded = Server.rounds.roster(id)

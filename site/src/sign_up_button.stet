@@ -11,7 +11,6 @@ import ./when
 pub view SignUpButton(visit: Listing) {
   live site = visit.details.occasion.site
   live decision = calls.deciding_on(visit.details.occasion)
-  live is_open = visit.status is :gathering | :confirmed and not visit.has_started
 
   fn sign_up() {
     match await Server.sign_ups.put_name_down(visit.id, @decision.seen) {
@@ -35,7 +34,7 @@ pub view SignUpButton(visit: Listing) {
           "Take my name off"
         </button>
       }
-      _ if not @is_open => {}
+      _ if not visit.is_open => {}
       :booked_elsewhere => <small>"You already have an appointment."</small>
       :not_down if visit.status is :gathering => {
         <button

@@ -38,7 +38,7 @@ pub view Ticket(visit: Listing, slot: Size) {
         <p class="muted directions">{visit.details.directions}</p>
       }
       <div class="row">
-        if not visit.has_started {
+        if visit.is_open {
           <button on.click={@is_moving = true}>"Change time"</button>
         }
         <button on.click={await give_up()}>"I can't make it"</button>

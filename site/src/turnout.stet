@@ -29,7 +29,7 @@ pub view Turnout(visit: Listing) {
 }
 
 fn describe_room(visit: Listing) -> Text {
-  if visit.has_started { return "under way" }
+  if not visit.is_open { return "under way" }
   left = places_left(visit)
   if left == 0 { "full" } else { "{left.with_noun("place", "places")} left" }
 }

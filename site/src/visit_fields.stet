@@ -27,7 +27,7 @@ const common_zones: List<Text> = [
   "America/Anchorage", "Pacific/Honolulu",
 ]
 
-pub view TurnoutFields(edit details: Draft<Details>) {
+pub view TurnoutFields(edit details: Draft<Details>, is_confirmed: Bool = false) {
   <div>
     <label>
       "Directions on site (optional)"
@@ -44,6 +44,7 @@ pub view TurnoutFields(edit details: Draft<Details>) {
       hint="The visit is confirmed as soon as it has this many names."
       type="number"
       value={edit @details.minimum}
+      disabled={is_confirmed}
       required
     />
     <Field

@@ -4,7 +4,7 @@ import icons { Icon }
 import widgets/toasts
 import ../../src/account
 import ../../src/visits { Listing }
-import ./counselor_panel { CounselorPanel }
+import ./counselor_panel { CounselorButtons, CounselorPanel }
 import ./layout { Shell }
 import ./sign_up_button { SignUpButton }
 import ./ticket { Ticket }
@@ -22,6 +22,7 @@ view VisitScreen(id: Text) at "/visits/{id}" in Shell {
       <h1>{@occasion.site}</h1>
       <p>"A benefits visit with {@visit.counselor}"</p>
     </hgroup>
+    if @is_counselor { <CounselorButtons visit={@visit}/> }
   </header>
   if @visit.mine is :booked(slot) { <Ticket visit={@visit} slot={slot}/> }
   <div class="columns">
