@@ -30,14 +30,9 @@ pub fn State.names_down(self, _staff: Staff, visit_id: Str) -> List<Text> {
   @names_in_order(visit_id)
 }
 
-// The id of the member who has each of a visit's booked slots.
+// The id of the member who has, or had, each of a visit's booked slots.
 pub fn State.booked_members(self, _staff: Staff, visit_id: Str) -> Map<Size, Text> {
-  var members_by_slot = Map<Size, Text>()
-  for row in @plans.all_with_key(it => it.appointment, visit_id) {
-    if row.value() is :appointment(held) { members_by_slot[held.slot] = row.key() }
-  }
-
-  members_by_slot
+  @outcomes.get(visit_id)?.booked else @members_by_slot(visit_id)
 }
 
 // ## Profiles
@@ -50,10 +45,10 @@ pub fn State.put_own_profile(edit self, user: User, take profile: Profile) {
   @profiles.put(user.id, Private(user.id, profile))
 }
 
-// A counselor gets a blank profile unless the member has an appointment.
-pub fn State.attendee_profile(self, _staff: Staff, member_id: Str) -> Profile {
+// A counselor gets a blank profile unless the member has an appointment at this visit.
+pub fn State.attendee_profile(self, _staff: Staff, visit_id: Str, member_id: Str) -> Profile {
   claim result == Profile {} or @plans.row(member_id) is some(:appointment(_))
 
-  if @plan_of(member_id) is not :appointment(_) { return Profile {} }
+  if @plan_of(member_id).appointment_held()?.visit_id != visit_id { return Profile {} }
   @profiles.get(member_id)?.read(private_rows.read_as(member_id)) else Profile {}
 }

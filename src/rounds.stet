@@ -32,15 +32,15 @@ fn roster_of(db: State, staff: Staff, now: Moment, id: Str) -> Roster {
 
 fn sittings_of(db: State, staff: Staff, id: Str) -> List<Sitting> {
   saved = db.visit(id)
-  if saved.status is not :confirmed { return [] }
   booked = db.booked_members(staff, id)
+  if saved.status is not :confirmed and booked.is_empty() { return [] }
   List.filled_by(saved.details.limit, slot => Sitting {
     slot,
-    attendee: booked.get(slot).map(member_id => attendee(db, staff, member_id)),
+    attendee: booked.get(slot).map(member_id => attendee(db, staff, id, member_id)),
   })
 }
 
-fn attendee(db: State, staff: Staff, member_id: Str) -> Attendee {
-  Profile { trade, phone, topic } = db.attendee_profile(staff, member_id)
+fn attendee(db: State, staff: Staff, visit_id: Str, member_id: Str) -> Attendee {
+  Profile { trade, phone, topic } = db.attendee_profile(staff, visit_id, member_id)
   Attendee { name: account.name_of(db, member_id), trade, phone, topic }
 }

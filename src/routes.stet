@@ -1,6 +1,7 @@
 // The server's routes.
 import server/backend
 import server/http
+import server/jobs
 import ./account
 import ./account_mail
 import ./people
@@ -30,6 +31,7 @@ pub fn add(edit router: backend.Router) {
   profiles.add_routes(edit router)
   reset.add_routes(edit router)
   backend.add_sign_out(edit router, database)
+  router.background(() => jobs.when_due(database, db => db.closing_times(), state.close_if_due))
   router.background(() => account_mail.send_codes(database))
   router.background(() => account_mail.send_links(database))
 }

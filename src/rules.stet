@@ -9,7 +9,7 @@ pub State is saved_state.Stored {
 
   fn rules(before: State, after: State, edit tx: Tx) {
     // A new table won't compile until it's listed here, as a reminder to give it rules.
-    State { names, visits: _, plans: _, profiles } = after
+    State { names, visits: _, outcomes: _, plans: _, profiles } = after
 
     only_own_name = names.all_changes(before.names, (id, _, _) => id == tx.user_id)
     tx.guard_rule("only a counselor can set someone else's name", only_own_name or is_counselor(tx))
@@ -30,6 +30,16 @@ pub State is saved_state.Stored {
     tx.guard_rule(
       "a confirmed visit stays on unless a counselor cancels it",
       confirmed_visits_stay_on(before, after, tx),
+    )
+
+    tx.guard_rule(
+      "a visit that's canceled or over stays that way",
+      closed_visits_stay_closed(before, after),
+    )
+
+    tx.guard_rule(
+      "a visit only lapses at its start, and only a counselor cancels it before",
+      gathering_visits_get_their_time(before, after, tx),
     )
 
     tx.guard_rule(

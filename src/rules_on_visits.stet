@@ -29,6 +29,23 @@ fn confirmed_visits_stay_on(before: State, after: State, tx: Tx) -> Bool {
   })
 }
 
+fn closed_visits_stay_closed(before: State, after: State) -> Bool {
+  after.visits.all_old_rows(before.visits, was => was.status is :gathering | :confirmed)
+}
+
+fn gathering_visits_get_their_time(before: State, after: State, tx: Tx) -> Bool {
+  after.visits.all_changes(before.visits, (_, old_visit, new_visit) => {
+    was = old_visit else return true
+    if was.status is not :gathering { return true }
+    match new_visit?.status {
+      some(:gathering) | some(:confirmed) => true
+      some(:canceled) => is_counselor(tx)
+      some(:lapsed) => was.starts <= tx.now
+      else => false
+    }
+  })
+}
+
 fn confirmations_have_minimum(before: State, after: State) -> Bool {
   after.visits.all_changes(before.visits, (id, old_visit, new_visit) => {
     now = new_visit else return true

@@ -1,11 +1,11 @@
 // What counselors do to visits.
-import calls { Edit }
+import calls { Edit, Seen }
 import tzdata
 import zone { LocalTime }
 import server/backend { Staff, Tx }
 import ../share/details { Details, Occasion }
 import ./state { State }
-import ./visit { Visit }
+import ./visit { Reason, Status, Visit }
 
 // These catch a slip of the keyboard, such as the wrong year.
 const furthest_ahead = 24h * 366
@@ -39,6 +39,27 @@ export mutation update(
   check_start(db.visit(id), tx.now)
   check_fits(db, id, db.visit(id))
   details
+}
+
+// `seen` is the status that the counselor was shown. Calling off a visit that has just been
+// confirmed is a bigger decision than the one that they made.
+export mutation cancel(
+  staff: Staff,
+  edit db: State,
+  edit tx: Tx,
+  id: Text,
+  seen: Seen<Status>,
+  reason: Reason,
+) {
+  status = db.visit(id).status
+  if status is :confirmed {
+    seen.check_unchanged(
+      status,
+      message: "That visit has just been confirmed. Do you still want to cancel it?",
+    )
+  }
+
+  db.cancel_visit(staff, tx, id, reason)
 }
 
 fn start_of(occasion: Occasion) -> Moment {

@@ -1,12 +1,13 @@
 import calls { ExportCall }
 import test_tabs { css, open_blank_tab }
 import time
-import server/scenarios { TestClient, anonymous, becomes_true }
+import server/scenarios { TestClient, anonymous, becomes_true, kill, start, wait }
 import ./account { joined, sign_in_by_form }
 import ./main { play }
 import ./office { counselor, details_for, propose, refusal, seen_by, sign_up, signing_up }
 import ./visits
 import ./sign_ups
+import ./rounds
 
 with scenarios
 
@@ -141,5 +142,76 @@ test "lowering the minimum to the names that are down confirms the visit" with t
     tab.click("Save changes")
     expect tab.is_visible("Confirmed, 4 places left") and tab.is_visible("Gate B")
     expect seen_by(ann, pier).mine == :booked(0) and seen_by(ann, mill).count == 0
+  })
+}
+
+// ## How a visit ends
+
+test "canceling a confirmed visit frees its members, and says why" with test_tabs {
+  play(() => {
+    (carmen, ann) = (counselor(), joined("ann"))
+    (pier, mill) = (propose(carmen, "Pier", 1, 5), propose(carmen, "Mill", 3, 5, day: 4))
+    sign_up(ann, [mill, pier])
+    tab = carmen.open_tab("/visits/{pier}")
+    tab.click("Cancel visit")
+    expect tab.is_visible("1 member will lose an appointment. This can't be undone.")
+    tab.type("Reason, for members to read (optional)", "The site is flooded.")
+    tab.click("Call it off")
+    expect tab.is_visible("Canceled") and not tab.is_visible("Cancel visit")
+
+    expect ann.open_tab("/visits/{pier}").is_visible("The site is flooded.")
+    expect ann.send(Server.visits.upcoming()).map(it => (it.id, it.mine)) == [(mill, :not_down)]
+    expect refusal(ann, signing_up(ann, pier)) == "The visit to Pier has been canceled."
+    expect refusal(carmen, updating(carmen, pier, details_for("Pier", 1, 6))).contains("canceled")
+    expect refusal(carmen, Server.scheduling.cancel(pier, Seen.of(:canceled), ""))
+      .contains("nothing to cancel")
+  })
+}
+
+test "a visit isn't canceled by a member, or by a counselor who hasn't seen it confirmed" {
+  play(() => {
+    (carmen, ann) = (counselor(), joined("ann"))
+    pier = propose(carmen, "Pier", 1, 5)
+    canceling = Server.scheduling.cancel(pier, Seen.of(:gathering), "")
+    expect ann.send(canceling) fails e and e.kind is :forbidden
+    sign_up(ann, [pier])
+    expect refusal(carmen, canceling).contains("has just been confirmed")
+    expect seen_by(ann, pier).mine == :booked(0)
+  })
+}
+
+test "a visit that's short of names lapses at its start, even if the server was down then" {
+  play(() => {
+    (carmen, ann) = (counselor(), joined("ann"))
+    (pier, mill) = (propose(carmen, "Pier", 2, 5, day: 1), propose(carmen, "Mill", 2, 5))
+    sign_up(ann, [pier, mill])
+    wait(7h + 58m)
+    expect seen_by(ann, pier).is_open
+    kill()
+    wait(5m)
+    start([])
+    expect refusal(ann, signing_up(ann, pier))
+      == "The visit to Pier didn't get enough names in time."
+    expect becomes_true(1m, () => seen_by(ann, pier).status is :lapsed)
+    expect seen_by(ann, pier).mine is :not_down and seen_by(ann, pier).count == 1
+    expect seen_by(ann, mill).mine is :name_down
+  })
+}
+
+test "an appointment is held until its visit is over, and then the member may sign up again" {
+  play(() => {
+    (carmen, ann, bo) = (counselor(), joined("ann"), joined("bo"))
+    (pier, mill) = (propose(carmen, "Pier", 1, 3, day: 1), propose(carmen, "Mill", 1, 3))
+    sign_up(ann, [pier])
+    wait(8h + 55m)
+    expect refusal(bo, signing_up(bo, pier)) == "The visit to Pier has already started."
+    expect refusal(ann, Server.sign_ups.change_time(pier, 2)).contains("already started")
+    expect refusal(ann, signing_up(ann, mill)).contains("You already have an appointment")
+
+    wait(10m)
+    expect refusal(bo, signing_up(bo, pier)) == "The visit to Pier is over."
+    expect ann.send(signing_up(ann, mill)) == :booked(0)
+    expect carmen.send(Server.rounds.roster(pier)).sittings.map(it => it.attendee?.name else "")
+      == ["ann", "", ""]
   })
 }

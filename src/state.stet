@@ -2,6 +2,7 @@
 // the reply is sent. Only this module's parts can reach the tables that aren't `pub`.
 part access
 part booking
+part closing
 part revising
 part rules
 part rules_on_plans
@@ -16,7 +17,7 @@ import server/store
 import ../share/details { Details }
 import ./plan { Appointment, Plan, PlanIndexes }
 import ./roles { Role }
-import ./visit { Status, Visit, VisitIndexes }
+import ./visit { Outcome, Reason, Status, Visit, VisitIndexes }
 
 // A form shows the message that follows each `where`.
 pub type UserName = Text
@@ -33,6 +34,7 @@ pub type State {
   // By user id. Show these to others, and not email addresses.
   pub names: store.Table<Text, UserName> = store.Table(),
   visits: store.Table<Text, Visit, store.InMemory, VisitIndexes> = store.Table(),  // by id
+  outcomes: store.Table<Text, Outcome> = store.Table(),                            // by visit id
   plans: store.Table<Text, Plan, store.InMemory, PlanIndexes> = store.Table(),     // by member id
   profiles: store.Table<Text, Private<Profile>> = store.Table(),                   // by member id
 }

@@ -10,11 +10,12 @@ fn visit_with(status: Status) -> Visit {
 }
 
 // Each visit needs 2 names and takes 3. Ann's name is down for the pier and the mill, and Bo has an
-// appointment at the yard.
+// appointment at the yard. The shaft's visit was canceled.
 fn sample_state() -> State {
   var sample = State {}
   for id in ["pier", "mill"] { sample.visits.insert(id, visit_with(:gathering)) }
   sample.visits.insert("yard", visit_with(:confirmed))
+  sample.visits.insert("shaft", visit_with(:canceled))
   choose(edit sample, "ann", ["pier", "mill"])
   appoint(edit sample, "bo", "yard", 0)
   sample
@@ -83,6 +84,23 @@ test "a confirmed visit stays on unless a counselor cancels it" {
 fn end_yard(edit db: State, status: Status) {
   db.plans.remove("bo")
   set_status(edit db, "yard", status)
+}
+
+test "a visit that's canceled or over stays that way" {
+  expect broken_by(counselor, db => set_status(edit db, "shaft", :gathering))
+    == "a visit that's canceled or over stays that way"
+}
+
+test "a visit only lapses at its start, and only a counselor cancels it before" {
+  expect broken_by("", now: start, db => end_pier(edit db, :lapsed)) is none
+  expect broken_by(counselor, db => end_pier(edit db, :canceled)) is none
+  expect broken_by("ann", db => end_pier(edit db, each(:lapsed, :canceled, :finished)))
+    == "a visit only lapses at its start, and only a counselor cancels it before"
+}
+
+fn end_pier(edit db: State, status: Status) {
+  choose(edit db, "ann", ["mill"])
+  set_status(edit db, "pier", status)
 }
 
 test "a visit isn't confirmed with fewer than its minimum" {

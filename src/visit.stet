@@ -17,6 +17,11 @@ pub fn Visit.time_of(self, slot: Int) -> Moment {
 
 pub fn Visit.ends(self) -> Moment { @time_of(@details.limit) }
 
+// When it lapses for want of names, or if it's confirmed, when it's over.
+pub fn Visit.closes(self) -> Moment {
+  if @status is :gathering { @starts } else { @ends() }
+}
+
 pub fn Visit.is_active(self) -> Bool { @status is :gathering | :confirmed }
 
 // Sign-ups close when a visit starts. This goes by the clock, since the job that closes a visit can
@@ -35,11 +40,26 @@ pub fn Visit.check_is_open(self, now: Moment) {
   }
 }
 
-// The active visits by when they start.
-pub data VisitIndexes { active: store.Index<Moment> }
+// `active` and `closed` have their visits in the order that they start.
+pub data VisitIndexes {
+  active: store.Index<Moment>,
+  closed: store.Index<Moment>,
+  closes: store.Due,
+}
 
 pub VisitIndexes is store.Indexes<Text, Visit> {
   fn add_keys(edit self, _id: Text, visit: Visit) {
-    if visit.is_active() { @active.add(visit.starts) }
+    if visit.is_active() {
+      @active.add(visit.starts)
+      @closes.add(visit.closes())
+    } else {
+      @closed.add(visit.starts)
+    }
   }
 }
+
+pub type Reason = Text where it.char_count() <= 200, "Keep the reason to 200 characters."
+
+// What's kept of a visit's sign-ups once it has closed. `booked` has the member who had each slot,
+// and `reason` is the counselor's, if they canceled it.
+pub data Outcome { count: Int, booked: Map<Size, Text>, reason: Reason }

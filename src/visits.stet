@@ -20,6 +20,7 @@ pub data Listing {
   is_open: Bool,  // It's active, and hasn't started.
   count: Int,
   mine: Standing,
+  cancel_reason: Text,
 }
 
 pub fn listing(db: State, user: User, now: Moment, id: Str) -> Listing {
@@ -32,8 +33,9 @@ pub fn listing(db: State, user: User, now: Moment, id: Str) -> Listing {
     ends: saved.ends(),
     status: saved.status,
     is_open: saved.is_active() and now < saved.starts,
-    count: db.choice_count(id) + db.appointment_count(id),
+    count: db.headcount(id),
     mine: standing(db.own_plan(user), id),
+    cancel_reason: db.cancel_reason(id),
   }
 }
 

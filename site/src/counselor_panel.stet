@@ -1,16 +1,54 @@
 // The parts of a visit's screen that only counselors get.
 import avatar { Avatar }
+import calls
 import icons { Icon }
+import widgets/dialog
 import ../../src/rounds
+import ../../src/scheduling
 import ../../src/visits { Listing }
 import ./appointment_sheet { AppointmentSheet }
+import ./layout { Field }
 
 pub view CounselorButtons(visit: Listing) {
+  live decision = calls.deciding_on(visit.status)
+  var is_canceling = false
+
   <div class="row screen-only">
     if visit.is_open {
       <a class="button" href="/visits/{visit.id}/edit"><Icon name={icons.pencil}/>"Edit"</a>
     }
+    if visit.status is :gathering | :confirmed {
+      <button on.click={@is_canceling = true}><Icon name={icons.calendar_x}/>"Cancel visit"</button>
+    }
   </div>
+  if @is_canceling {
+    <dialog.Dialog aria-label="Cancel this visit?" on.close={@is_canceling = false}>
+      <form
+        on.submit={
+          await Server.scheduling.cancel(visit.id, @decision.seen, form)
+          @is_canceling = false
+        }
+      >
+        <h2>"Cancel this visit?"</h2>
+        <p>"{cost_of_canceling(visit)} This can't be undone."</p>
+        <Field label="Reason, for members to read (optional)" name="reason" autocomplete="off"/>
+        <footer>
+          <button type="button" on.click={@is_canceling = false}>"Keep it on"</button>
+          <button class="danger">"Call it off"</button>
+        </footer>
+      </form>
+    </dialog.Dialog>
+  }
+}
+
+fn cost_of_canceling(visit: Listing) -> Text {
+  if visit.count == 0 { return "Nobody has signed up for it." }
+  people = visit.count.with_noun("member", "members")
+  if visit.status is :confirmed {
+    "{people} will lose an appointment."
+  } else {
+    "{people} will come off its list."
+  }
 }
 
 pub view CounselorPanel(id: Str) {

@@ -29,6 +29,7 @@ view VisitScreen(id: Text) at "/visits/{id}" in Shell {
     <Facts visit={@visit}/>
     <div class="card stack">
       <Turnout visit={@visit}/>
+      if not @visit.cancel_reason.is_blank() { <p class="directions">{@visit.cancel_reason}</p> }
       if not @is_counselor { <SignUpButton visit={@visit}/> }
       if @visit.status is :gathering {
         <button on.click={await copy_invitation(@visit)}>
