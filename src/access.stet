@@ -35,6 +35,25 @@ pub fn State.booked_members(self, _staff: Staff, visit_id: Str) -> Map<Size, Tex
   @outcomes.get(visit_id)?.booked else @members_by_slot(visit_id)
 }
 
+// ## Notices
+
+// By visit id.
+pub fn State.own_notices(self, user: User) -> Map<Text, Notice> {
+  var found = Map<Text, Notice>()
+  for row in @notices.all().under(user.id) { found[row.key().1] = row.value() }
+  found
+}
+
+pub fn State.remove_own_notice(edit self, user: User, visit_id: Str) {
+  @notices.remove((user.id, visit_id))
+}
+
+// What to tell a member by mail, with their slot if they have an appointment.
+pub fn State.news_to_mail(self, job: MailJob) -> (Event, Size?)? {
+  saved = try @notices.get((job.member_id, job.visit_id))
+  (saved.event, @plan_of(job.member_id).appointment_held()?.slot)
+}
+
 // ## Profiles
 
 pub fn State.own_profile(self, user: User) -> Profile {

@@ -23,7 +23,7 @@ pub fn State.free_slots(self, visit_id: Str) -> List<Size> {
 
 // Puts the caller's name down. If the visit is confirmed already, or this confirms it, they get an
 // appointment.
-pub fn State.sign_up(edit self, tx: Tx, visit_id: Str) {
+pub fn State.sign_up(edit self, edit tx: Tx, visit_id: Str) {
   check_is_member(tx)
   wanted = @visit(visit_id)
   wanted.check_is_open(tx.now)
@@ -36,24 +36,24 @@ pub fn State.sign_up(edit self, tx: Tx, visit_id: Str) {
       var more = copy chosen
       if not more.has(visit_id) { more[visit_id] = tx.now }
       @plans.put(tx.user_id, :choices(more))
-      @confirm_if_ready(visit_id)
+      @confirm_if_ready(edit tx, visit_id)
     }
     :choices(_) => {
       slot = @free_slots(visit_id).first()
         else fail calls.invalid("Sorry, the last appointment at {wanted.site()} has been taken.")
-      @book(tx.user_id, Appointment { visit_id, slot })
+      @book(edit tx, copy tx.user_id, Appointment { visit_id, slot })
     }
   }
 }
 
 // Confirms a visit that has reached its minimum. Times go in the order that names were put down.
-fn State.confirm_if_ready(edit self, visit_id: Str) {
+fn State.confirm_if_ready(edit self, edit tx: Tx, visit_id: Str) {
   wanted = @visit(visit_id)
   if wanted.status is not :gathering or @choice_count(visit_id) < wanted.details.minimum { return }
 
   @visits.put(visit_id, Visit { ..wanted, status: :confirmed })
   for slot, member_id in @names_in_order(visit_id) {
-    @book(member_id, Appointment { visit_id, slot })
+    @book(edit tx, member_id, Appointment { visit_id, slot })
   }
 }
 
@@ -63,8 +63,10 @@ fn State.names_in_order(self, visit_id: Str) -> List<Text> {
 }
 
 // The appointment takes the place of the member's choices, so their name comes off all the others.
-fn State.book(edit self, member_id: Str, appointment: Appointment) {
+fn State.book(edit self, edit tx: Tx, member_id: Str, appointment: Appointment) {
+  came_off = @plan_of(member_id).choice_ids().filter(id => id != appointment.visit_id)
   @plans.put(member_id, :appointment(appointment))
+  @notify(edit tx, member_id, appointment.visit_id, :booked(came_off))
 }
 
 // Takes the caller's name off a visit that's gathering names. If it was confirmed while their
@@ -88,7 +90,9 @@ fn State.remove_choice(edit self, member_id: Str, visit_id: Str) {
 
 // The visit stays on, even if this leaves it under its minimum.
 pub fn State.give_up_appointment(edit self, tx: Tx, visit_id: Str) {
-  if @plan_of(tx.user_id).appointment_held()?.visit_id == visit_id { @plans.remove(tx.user_id) }
+  if @plan_of(tx.user_id).appointment_held()?.visit_id != visit_id { return }
+  @plans.remove(tx.user_id)
+  @notices.remove((tx.user_id, visit_id))
 }
 
 pub fn State.change_time(edit self, tx: Tx, wanted: Appointment) {

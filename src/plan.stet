@@ -16,6 +16,10 @@ pub fn Plan.is_on(self, visit_id: Str) -> Bool {
   @has_choice(visit_id) or @appointment_held()?.visit_id == visit_id
 }
 
+pub fn Plan.choice_ids(self) -> List<Text> {
+  if self is :choices(chosen) { chosen.keys() } else { [] }
+}
+
 pub fn Plan.chosen_at(self, visit_id: Str) -> Moment? {
   if self is :choices(chosen) { chosen.get(visit_id) } else { none }
 }

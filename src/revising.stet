@@ -2,7 +2,7 @@
 part of state
 
 // If the new minimum has been reached already, this confirms the visit.
-pub fn State.revise_visit(edit self, tx: Tx, id: Str, details: Details, starts: Moment) {
+pub fn State.revise_visit(edit self, edit tx: Tx, id: Str, details: Details, starts: Moment) {
   saved = @visit(id)
   saved.check_is_open(tx.now)
   is_moved = details.occasion != saved.details.occasion or starts != saved.starts
@@ -25,7 +25,7 @@ pub fn State.revise_visit(edit self, tx: Tx, id: Str, details: Details, starts: 
   }
 
   @visits.put(id, Visit { ..saved, details, starts })
-  @confirm_if_ready(id)
+  @confirm_if_ready(edit tx, id)
 }
 
 // A lower limit drops the last slots, so it has to reach the latest one that's booked.

@@ -11,6 +11,8 @@ import ./state { database }
 import ./rounds
 import ./scheduling
 import ./sign_ups
+import ./updates
+import ./visit_mail
 import ./visits
 
 // To keep one user from filling the server, add `calls_per_tenant` (`stet doc OVERLOAD`).
@@ -23,6 +25,7 @@ pub fn config() -> http.Config {
 // A file's add_routes serves its queries and mutations.
 pub fn add(edit router: backend.Router) {
   account.add_routes(edit router)
+  updates.add_routes(edit router)
   visits.add_routes(edit router)
   rounds.add_routes(edit router)
   scheduling.add_routes(edit router)
@@ -34,6 +37,7 @@ pub fn add(edit router: backend.Router) {
   router.background(() => jobs.when_due(database, db => db.closing_times(), state.close_if_due))
   router.background(() => account_mail.send_codes(database))
   router.background(() => account_mail.send_links(database))
+  router.background(() => visit_mail.send_notices())
 }
 
 // Says who sent each request.

@@ -33,7 +33,7 @@ export mutation update(
   details = change.over(saved.details)
   is_moved = details.occasion != saved.details.occasion
   starts = if is_moved { start_of(details.occasion) } else { saved.starts }
-  db.revise_visit(tx, id, details, starts)
+  db.revise_visit(edit tx, id, details, starts)
 
   // If either of these refuses, the revision isn't saved.
   check_start(db.visit(id), tx.now)
@@ -59,7 +59,7 @@ export mutation cancel(
     )
   }
 
-  db.cancel_visit(staff, tx, id, reason)
+  db.cancel_visit(staff, edit tx, id, reason)
 }
 
 fn start_of(occasion: Occasion) -> Moment {

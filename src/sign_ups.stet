@@ -20,7 +20,7 @@ export mutation put_name_down(
     message: "That visit's place or time has changed. Check it, and try again if you can still go.",
   )
 
-  db.sign_up(tx, id)
+  db.sign_up(edit tx, id)
   visits.standing(db.own_plan(user), id)
 }
 

@@ -10,11 +10,13 @@ part rules_on_visits
 
 import calls
 import server/backend { Staff, User }
+import server/jobs { Queue }
 import server/members
 import server/private_rows { Private }
 import server/saved_state { Tx }
 import server/store
 import ../share/details { Details }
+import ./notice { Event, MailJob, MailQueue, Notice }
 import ./plan { Appointment, Plan, PlanIndexes }
 import ./roles { Role }
 import ./visit { Outcome, Reason, Status, Visit, VisitIndexes }
@@ -34,9 +36,10 @@ pub type State {
   // By user id. Show these to others, and not email addresses.
   pub names: store.Table<Text, UserName> = store.Table(),
   visits: store.Table<Text, Visit, store.InMemory, VisitIndexes> = store.Table(),  // by id
-  outcomes: store.Table<Text, Outcome> = store.Table(),                            // by visit id
-  plans: store.Table<Text, Plan, store.InMemory, PlanIndexes> = store.Table(),     // by member id
-  profiles: store.Table<Text, Private<Profile>> = store.Table(),                   // by member id
+  outcomes: store.Table<Text, Outcome> = store.Table(),  // by visit id
+  plans: store.Table<Text, Plan, store.InMemory, PlanIndexes> = store.Table(),  // by member id
+  notices: store.Table<(Text, Text), Notice> = store.Table(),  // by member id and visit id
+  profiles: store.Table<Text, Private<Profile>> = store.Table(),  // by member id
 }
 
 pub State is store.Tables
@@ -55,3 +58,11 @@ pub const store_options: saved_state.Options = saved_state.Options {
 }
 
 pub fn State.add_visit(edit self, id: Str, take proposed: Visit) { @visits.insert(id, proposed) }
+
+// A visit lapses at the time that it would have started, which is too late for a mail to help.
+fn State.notify(edit self, edit tx: Tx, member_id: Str, visit_id: Str, event: Event) {
+  @notices.put((member_id, visit_id), Notice { event, at: tx.now })
+  if event is not :lapsed {
+    MailQueue {}.add(edit tx, member_id, MailJob { member_id, visit_id })
+  }
+}

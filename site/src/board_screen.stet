@@ -1,14 +1,17 @@
 // The first screen, which has every upcoming visit.
 import icons { Icon }
 import ../../src/account
+import ../../src/updates
 import ../../src/visits { Listing }
 import ./layout { Shell }
 import ./ticket { Ticket }
+import ./update_list { UpdateList }
 import ./visit_card { VisitCard }
 
 view BoardScreen() at "/" in Shell {
   live upcoming = await Server.visits.upcoming()
   live is_counselor = await Server.account.is_counselor()
+  live my_updates = await Server.updates.mine()
   live gathering = @upcoming.filter(visit => visit.status is :gathering)
   live confirmed = @upcoming.filter(visit => visit.status is :confirmed)
 
@@ -24,6 +27,7 @@ view BoardScreen() at "/" in Shell {
       <a class="button primary" href="/propose"><Icon name={icons.plus}/>"Propose a visit"</a>
     }
   </header>
+  <UpdateList listed={@my_updates}/>
   for visit in @upcoming {
     if visit.mine is :booked(slot) { <Ticket visit={visit} slot={slot}/> }
   }

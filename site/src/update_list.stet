@@ -1,0 +1,32 @@
+// What has happened to a member's names, which stays until they dismiss it.
+import locale
+import ../../src/updates { Update }
+
+pub view UpdateList(listed: List<Update>) {
+  for update in listed {
+    words = describe(update) else continue
+    <div class="alert update" class.warning={update.news is :canceled(_)} role="status">
+      <p>{words}</p>
+      <button
+        class="small"
+        aria-label="Dismiss the update about {update.site}"
+        on.click={await Server.updates.dismiss(update.visit_id, update.at)}
+      >
+        "Got it"
+      </button>
+    </div>
+  }
+}
+
+// Returns none if the member's ticket says all that there is to say.
+fn describe(update: Update) -> Text? {
+  name = "{update.site} on {locale.date(update.date, :month_and_day)}"
+  reason = update.reason
+  match update.news {
+    :booked(came_off) if came_off.is_empty() => none
+    :booked(came_off) => "You're booked at {name}, so your name came off {locale.list(came_off)}."
+    :canceled(true) => "The visit to {name} was canceled, so your appointment is off. {reason}"
+    :canceled(false) => "The visit to {name} was canceled, so your name came off it. {reason}"
+    :lapsed => "The visit to {name} didn't get enough names in time."
+  }
+}

@@ -1,0 +1,20 @@
+// News for one member about one visit. Later news of that visit replaces it.
+import json { Json }
+import server/jobs
+
+// `came_off` has the ids of the other visits that the member's name was on.
+pub type Event = booked(came_off: List<Text>) | canceled(had_appointment: Bool) | lapsed
+
+pub data Notice { event: Event, at: Moment }
+
+// A job says only whose notice to mail, and that's read on each try. So a mail that's held up can't
+// announce an appointment that has been canceled since.
+pub data MailJob { member_id: Text, visit_id: Text }
+pub MailJob is Json { is_saved = true }
+
+pub data MailQueue {}
+
+pub MailQueue is jobs.Queue {
+  name = "notices"
+  Value = MailJob
+}

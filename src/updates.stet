@@ -1,0 +1,46 @@
+// What has happened to a member's names while they weren't looking.
+import time
+import server/backend { User }
+import ../share/details { Occasion }
+import ./state { State }
+
+// `came_off` has the sites of the member's other choices.
+pub type News = booked(came_off: List<Text>) | canceled(had_appointment: Bool) | lapsed
+
+pub data Update {
+  key visit_id: Text,
+  site: Text,
+  date: time.Date,
+  news: News,
+  reason: Text,
+  at: Moment,
+}
+
+// Gives the newest first.
+export query mine(user: User, db: State) -> List<Update> {
+  var found = List<Update>()
+  for id, saved in db.own_notices(user) {
+    news: News = match saved.event {
+      :booked(came_off) => :booked(came_off.map(other_id => db.visit(other_id).site()))
+      :canceled(had_appointment) => :canceled(had_appointment)
+      :lapsed => :lapsed
+    }
+
+    Occasion { site, date, .. } = db.visit(id).details.occasion
+    found.push(Update {
+      visit_id: id,
+      site,
+      date,
+      news,
+      reason: db.cancel_reason(id),
+      at: saved.at,
+    })
+  }
+
+  found.sorted_by(update => update.at).reversed()
+}
+
+// `at` says which update they read, so that a newer one about the same visit stays.
+export mutation dismiss(user: User, edit db: State, id: Text, at: Moment) {
+  if db.own_notices(user).get(id)?.at == at { db.remove_own_notice(user, id) }
+}

@@ -1,0 +1,88 @@
+import calls { Seen }
+import test_tabs { css }
+import server/scenarios { Checkpoint, checkpoint, last_as_reply, set_peer, wait }
+import ./account { email_of, joined }
+import ./main { play }
+import ./office { counselor, propose, sign_up }
+import ./scheduling
+import ./sign_ups
+
+with scenarios, test_tabs
+
+// Waits for any mail that's on its way, and returns the text of each that this person was sent.
+fn mail_to(name: Str, since: Checkpoint) -> List<Text> {
+  wait(30s)
+  since.outgoing_calls("MAIL {email_of(name)}").map(call => last_as_reply([call]).body)
+}
+
+test "everyone on a visit is told when it's confirmed, and which choices they've come off" {
+  play(() => {
+    (carmen, ann, bo, cy) = (counselor(), joined("ann"), joined("bo"), joined("cy"))
+    (pier, mill) = (propose(carmen, "Pier", 2, 5), propose(carmen, "Mill", 3, 5, day: 4))
+    yard = propose(carmen, "Yard", 3, 5, day: 5)
+    since = checkpoint()
+    sign_up(cy, [mill])
+    sign_up(ann, [mill, pier, yard])
+    sign_up(bo, [pier])
+    expect mail_to("ann", since) is [to_ann]
+      and to_ann.contains("Wednesday, March 3 at 11:00 AM")
+      and to_ann.contains("https://app.example/visits/{pier}")
+    expect mail_to("bo", since) is [to_bo] and to_bo.contains("Wednesday, March 3 at 11:20 AM")
+    expect mail_to("cy", since).is_empty() and cy.send(Server.updates.mine()).is_empty()
+
+    tab = ann.open_tab("/")
+    expect tab.texts(css(".update p"))
+      == ["You're booked at Pier on Mar 3, so your name came off Mill and Yard."]
+    tab.click("Dismiss the update about Pier")
+    tab.reload()
+    expect tab.count(css(".update")) == 0 and tab.count(css(".ticket")) == 1
+  })
+}
+
+test "a cancellation replaces the news of a booking, and isn't dismissed along with it" {
+  play(() => {
+    (carmen, ann) = (counselor(), joined("ann"))
+    pier = propose(carmen, "Pier", 1, 5)
+    sign_up(ann, [pier])
+    booked_at = ann.send(Server.updates.mine())[0].at
+    wait(1m)
+    since = checkpoint()
+    carmen.send(Server.scheduling.cancel(pier, Seen.of(:confirmed), "Flooded."))
+    ann.send(Server.updates.dismiss(pier, booked_at))
+    expect mail_to("ann", since) is [sent] and sent.contains("your appointment is off.\n\nFlooded.")
+    expect ann.open_tab("/").texts(css(".update p"))
+      == ["The visit to Pier on Mar 3 was canceled, so your appointment is off. Flooded."]
+  })
+}
+
+test "a member is told of each choice that's canceled or lapses, newest first" {
+  play(() => {
+    (carmen, ann) = (counselor(), joined("ann"))
+    (pier, mill) = (propose(carmen, "Pier", 2, 5, day: 1), propose(carmen, "Mill", 2, 5))
+    sign_up(ann, [pier, mill])
+    since = checkpoint()
+    carmen.send(Server.scheduling.cancel(mill, Seen.of(:gathering), "Rain."))
+    wait(9h)
+    expect mail_to("ann", since) is [sent] and sent.contains("your name is off its list")
+    expect ann.open_tab("/").texts(css(".update p")) == [
+      "The visit to Pier on Mar 1 didn't get enough names in time.",
+      "The visit to Mill on Mar 3 was canceled, so your name came off it. Rain.",
+    ]
+  })
+}
+
+test "mail waits out a broken relay, and isn't sent for an appointment that's been given up" {
+  play(() => {
+    (carmen, ann, bo) = (counselor(), joined("ann"), joined("bo"))
+    pier = propose(carmen, "Pier", 2, 5)
+    set_peer("smtp", :down)
+    for member in [copy ann, bo] { sign_up(member, [pier]) }
+    ann.send(Server.sign_ups.give_up(pier))
+    wait(1m)
+    since = checkpoint()
+    set_peer("smtp", :ok)
+    wait(15m)
+    expect mail_to("bo", since).size == 1 and mail_to("ann", since).is_empty()
+    expect ann.send(Server.updates.mine()).is_empty()
+  })
+}

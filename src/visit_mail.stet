@@ -1,0 +1,82 @@
+// Mail that tells a member that they have an appointment, or that a visit is off. Most visits are
+// confirmed by someone else's sign-up, long after the member has put their phone away.
+import error
+import smtp
+import tzdata
+import server/jobs { Queue }
+import server/mail
+import ./mail_settings { Mailer }
+import ./notice { MailJob, MailQueue }
+import ./state { database, State }
+import ./visit { Visit }
+
+data Letter { subject: Text, text: Text }
+
+// Sends mail until the server stops. account_mail logs what's wrong with the settings.
+pub fn send_notices() {
+  (mailer, site_url) = (mail_settings.mailer(), mail_settings.site_url()) catch _ { return }
+  MailQueue {}.run_calls(database, :one_peer, job => send(mailer, site_url, job.value))
+}
+
+fn send(mailer: Mailer, site_url: Href, job: MailJob) {
+  letter = letter_for(database.state(), job) else return
+  member = database.members().get(job.member_id) else return
+  address = smtp.Address.parse_international(member.name)
+    else fail jobs.give_up(error.other("that member's address can't be mailed"))
+
+  link: Href = "{site_url}/visits/{job.visit_id}"
+  message = smtp.Mail {
+    sender: smtp.Mailbox { name: "Enough Names", address: mailer.sender },
+    to: [smtp.Mailbox { name: "", address }],
+    subject: letter.subject,
+    text: "{letter.text}\n\n{link}\n",
+  }
+
+  with mail.Transport = mailer.relay { jobs.require_sent(mail.try_send("", message)) }
+}
+
+// Returns none if there's no longer anything to say.
+fn letter_for(db: State, job: MailJob) -> Letter? {
+  (event, slot) = try db.news_to_mail(job)
+  about = db.visit(job.visit_id) catch _ { return none }
+  match event {
+    :booked(_) => booked_letter(about, try slot)
+    :canceled(had_appointment) =>
+      canceled_letter(about, had_appointment, db.cancel_reason(job.visit_id))
+    :lapsed => none
+  }
+}
+
+fn booked_letter(about: Visit, slot: Int) -> Letter {
+  Letter {
+    subject: "Your benefits appointment is on {local(about, "%A, %B %-d", about.time_of(slot))}",
+    text: paragraphs([
+      "The visit to {about.site()} has enough names, and it's on.",
+      "Your appointment: {local(about, "%A, %B %-d at %-I:%M %p", about.time_of(slot))}",
+      "Where: {about.details.occasion.address}",
+      about.details.directions,
+      "Your name is off any other visits. To change your time, or if you can't make it, go here:",
+    ]),
+  }
+}
+
+fn canceled_letter(about: Visit, had_appointment: Bool, reason: Str) -> Letter {
+  day = local(about, "%A, %B %-d", about.starts)
+  loss = if had_appointment { "your appointment is off" } else { "your name is off its list" }
+  Letter {
+    subject: "The benefits visit on {day} is canceled",
+    text: paragraphs([
+      "The visit to {about.site()} on {day} has been canceled, so {loss}.",
+      reason,
+      "You can put your name down for other visits.",
+    ]),
+  }
+}
+
+fn paragraphs(texts: List<Text>) -> Text { texts.filter(it => not it.is_blank()).join("\n\n") }
+
+// Formats a moment as the site's clocks show it.
+fn local(about: Visit, pattern: Str, at: Moment) -> Text {
+  site_zone = tzdata.load(about.details.occasion.zone) else panic("proposing checks the zone")
+  site_zone.format(pattern, at)
+}
