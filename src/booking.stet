@@ -109,3 +109,9 @@ pub fn State.change_time(edit self, tx: Tx, wanted: Appointment) {
 
   @plans.put(tx.user_id, :appointment(wanted))
 }
+
+// For someone who is no longer a member, whose name mustn't count toward a minimum or hold a time.
+pub fn State.remove_member_from_visits(edit self, _staff: Staff, member_id: Str) {
+  if @plan_of(member_id) is :appointment(held) { @notices.remove((member_id, held.visit_id)) }
+  @plans.remove(member_id)
+}

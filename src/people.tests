@@ -1,7 +1,8 @@
-import test_tabs { open_tab }
+import test_tabs { css }
 import server/scenarios { TestClient, anonymous, checkpoint }
 import ./account { email_of, mailed_code, signed_in }
 import ./main { play }
+import ./office { counselor, propose, seen_by, sign_up }
 import ./people
 import ./reset
 import ./roles { Role }
@@ -24,17 +25,21 @@ test "an admin invites someone as a counselor, demotes them, and disables them"
   play(() => {
     (office, since) = (signed_in("admin").open_tab("/account"), checkpoint())
     office.click("People")
+    office.click("Invite someone")
     office.type("Their name", "ann")
     office.type("Their email", "ann@example.com")
-    office.type("Their role", "counselor")
-    office.click("Invite")
+    office.type("Their role", "Counselor")
+    office.click("Send the invitation")
     anonymous().send(Server.reset.set_password(mailed_code("ann", since), "a-password"))
 
     ann = signed_in("ann")
     expect ann.send(Server.people.list()).size == 2
-    office.click("Make ann@example.com member")
+    office.click("Change ann@example.com")
+    office.click("Make member")
     expect ann.send(Server.people.list()) fails e and e.kind is :forbidden
-    office.click("Disable ann@example.com")
+    office.click("Change ann@example.com")
+    office.click("Disable")
+    office.click("Disable the account")
     expect ann.send(Server.people.list()) fails e and e.kind is :signed_out
   })
 }
@@ -56,5 +61,36 @@ test "an admin can disable another, even the first, but not themselves" with sce
     ann.send(Server.people.set_disabled(id_of(ann, "admin"), true))
     expect first.send(Server.people.list()) fails e and e.kind is :signed_out
     expect ann.send(Server.people.set_disabled(ann_id, true)) fails e and e.kind is :forbidden
+  })
+}
+
+test "someone who is disabled or made a counselor no longer counts, or holds a time"
+    with scenarios {
+  play(() => {
+    (admin, carmen) = (signed_in("admin"), counselor())
+    ((ann, ann_id), (bo, bo_id)) = (invited("ann"), invited("bo"))
+    (pier, mill) = (propose(carmen, "Pier", 2, 3), propose(carmen, "Mill", 1, 3, day: 4))
+    sign_up(ann, [pier])
+    sign_up(bo, [mill])
+    for id in [ann_id, bo_id] {
+      admin.send(each(Server.people.set_disabled(id, true), Server.people.set_role(id, :counselor)))
+    }
+
+    expect seen_by(carmen, pier).count == 0
+    expect seen_by(carmen, mill).count == 0 and seen_by(carmen, mill).status is :confirmed
+  })
+}
+
+test "a counselor sees everyone's role, and can change only members" with scenarios, test_tabs {
+  play(() => {
+    (carmen, (_, ann_id)) = (counselor(), invited("ann"))
+    carmen.send(Server.people.set_disabled(ann_id, true))
+    carmen.send(Server.people.invite("bo", "bo@example.com", :member))
+    tab = carmen.open_tab("/people")
+    expect tab.texts(css("tbody .name")) == ["Admin", "ann", "bo", "Carmen"]
+    expect tab.texts(css("tbody .badge"))
+      == ["Admin", "Member", "Disabled", "Member", "Invited", "Counselor"]
+    expect tab.is_visible("Change bo@example.com")
+      and not tab.is_visible("Change admin@example.com")
   })
 }
