@@ -12,6 +12,8 @@ pub fn State.visit(self, id: Str) -> Visit {
 // The ids of the visits that are gathering names or confirmed, soonest first.
 pub fn State.active_visit_ids(self) -> List<Text> { @visits.all_by(it => it.active).keys() }
 
+pub fn State.closed_visit_ids(self) -> List<Text> { @visits.all_by(it => it.closed).keys() }
+
 // ## Plans
 // A member sees only their own. The functions that give other names take a `Staff`, which the
 // server only makes for a counselor who is signed in.

@@ -4,6 +4,7 @@ import server/http
 import server/jobs
 import ./account
 import ./account_mail
+import ./history
 import ./people
 import ./profiles
 import ./reset
@@ -30,6 +31,7 @@ pub fn add(edit router: backend.Router) {
   rounds.add_routes(edit router)
   scheduling.add_routes(edit router)
   sign_ups.add_routes(edit router)
+  history.add_routes(edit router)
   people.add_routes(edit router)
   profiles.add_routes(edit router)
   reset.add_routes(edit router)

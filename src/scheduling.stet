@@ -11,6 +11,11 @@ import ./visit { Reason, Status, Visit }
 const furthest_ahead = 24h * 366
 const longest_visit = 12h
 
+// What a new proposal starts from, if it's to be like another visit.
+export query template(_staff: Staff, db: State, like: Text?) -> Details? {
+  db.visit(try like).details
+}
+
 // Returns the new visit's id.
 export mutation propose(staff: Staff, edit db: State, edit tx: Tx, details: Details) -> Text {
   proposed = Visit { details, counselor_id: staff.id, starts: start_of(details.occasion) }

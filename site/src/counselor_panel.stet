@@ -17,6 +17,9 @@ pub view CounselorButtons(visit: Listing) {
     if visit.is_open {
       <a class="button" href="/visits/{visit.id}/edit"><Icon name={icons.pencil}/>"Edit"</a>
     }
+    <a class="button" href="/propose?like={visit.id}">
+      <Icon name={icons.calendar_plus}/>"Propose another date"
+    </a>
     if visit.status is :gathering | :confirmed {
       <button on.click={@is_canceling = true}><Icon name={icons.calendar_x}/>"Cancel visit"</button>
     }

@@ -3,7 +3,6 @@ import editing { Draft }
 import locale
 import router
 import ../../share/details { Details }
-import ../../src/account
 import ../../src/scheduling
 import ../../src/rounds
 import ../../src/visits { Listing }
@@ -11,17 +10,31 @@ import ./layout { Shell }
 import ./visit_fields { OccasionFields, TurnoutFields }
 import ./when
 
-view ProposeScreen() at "/propose" in Shell {
-  live is_counselor = await Server.account.is_counselor()
+view ProposeScreen(like: Text? = none) at "/propose" in Shell {
+  live template = await Server.scheduling.template(like)
 
   <title>"Propose a visit"</title>
   <h1>"Propose a visit"</h1>
-  if @is_counselor { <ProposalForm/> } else { <p>"Only a counselor can propose a visit."</p> }
+  <ProposalForm template={@template} key={like else ""}/>
 }
 
-view ProposalForm() {
-  var draft = Draft<Details>.blank()
-    .preset((edit new) => { new.occasion.zone.set(locale.zone_name() else "UTC") })
+// Copies all of another visit but its date, which the counselor has to choose.
+fn fill_in(edit draft: Draft<Details>, template: Details?) {
+  Details { occasion, directions, minimum, limit } =
+    template else return draft.occasion.zone.set(locale.zone_name() else "UTC")
+
+  draft.occasion.site.set(occasion.site)
+  draft.occasion.address.set(occasion.address)
+  draft.occasion.first_time.set(occasion.first_time)
+  draft.occasion.zone.set(occasion.zone)
+  draft.occasion.minutes_each.set(occasion.minutes_each)
+  draft.directions.set(directions)
+  draft.minimum.set(minimum)
+  draft.limit.set(limit)
+}
+
+view ProposalForm(template: Details?) {
+  var draft = Draft<Details>.blank().preset((edit new) => fill_in(edit new, template))
 
   <form
     class="card visit-form"

@@ -1,0 +1,50 @@
+import calls { Seen }
+import test_tabs { css }
+import server/scenarios { wait }
+import ./account { joined }
+import ./main { play }
+import ./office { counselor, propose, sign_up }
+import ./scheduling
+
+with scenarios, test_tabs
+
+test "the history has each closed visit, latest first, with how it ended and its turnout" {
+  play(() => {
+    (carmen, ann, bo, cy) = (counselor(), joined("ann"), joined("bo"), joined("cy"))
+    expect carmen.open_tab("/history").has_text(css("main"), "No visit has closed yet.")
+    (pier, mill) = (propose(carmen, "Pier", 1, 3, day: 1), propose(carmen, "Mill", 4, 5, day: 2))
+    (yard, _) = (propose(carmen, "Yard", 5, 5, day: 8), propose(carmen, "Depot", 2, 5, day: 9))
+    for member in [copy ann, bo] { sign_up(member, [pier]) }
+    sign_up(cy, [mill])
+    carmen.send(Server.scheduling.cancel(yard, Seen.of(:gathering), ""))
+    wait(48h)
+
+    tab = carmen.open_tab("/history")
+    expect tab.texts(css("tbody td")).chunks(6).map(row => row.join(" | ")) == [
+      "Yard | Mar 8, 2027 | Carmen | Canceled | 0 | 5",
+      "Mill | Mar 2, 2027 | Carmen | Too few names | 1 | 4",
+      "Pier | Mar 1, 2027 | Carmen | Held | 2 | 1",
+    ]
+
+    tab.click("Pier")
+    expect tab.texts(css("td:nth-child(2)")) == ["ann", "bo", "Open"]
+    expect ann.send(Server.history.list()) fails e and e.kind is :forbidden
+  })
+}
+
+test "a counselor proposes the same visit for another date" {
+  play(() => {
+    carmen = counselor()
+    tab = carmen.open_tab("/visits/{propose(carmen, "Pier", 2, 3)}")
+    tab.click("Propose another date")
+    expect tab.value("Date") == ""
+    tab.type("Date", "2027-03-15")
+    tab.click("Propose this visit")
+    expect tab.texts(css("h3")) == ["Pier", "Pier"]
+    expect tab.texts(css(".turnout small")) == ["0 of 2 so far", "0 of 2 so far"]
+
+    // The clocks go forward between the two.
+    expect tab.texts(css(".about p:first-of-type"))
+      == ["11:00 AM to 12:00 PM", "11:00 AM to 12:00 PM"]
+  })
+}
