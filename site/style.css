@@ -12,7 +12,6 @@
 
 h1 { font-weight: 800 }
 .shell > header { border-bottom: 4px solid var(--hi-vis) }
-.shell > main { max-width: 68rem }
 .cards { display: grid; gap: .75rem; padding: 0; list-style: none }
 .hint { display: block; margin-top: .25rem }
 .visit-form { max-width: 52rem }
@@ -26,5 +25,10 @@ h1 { font-weight: 800 }
 .sign-in-again::backdrop { background: var(--background) }
 fieldset[name=code] { display: contents }
 .directions { white-space: pre-line; overflow-wrap: anywhere }
+.name { overflow-wrap: anywhere }
+
+/* A topic is a sentence or two, so it gets room in a row, and a whole line on a phone's card. */
+td.wrap { padding-block: .5rem; grid-column: 1 / -1; flex-basis: 100% }
+
 @media print { .screen-only { display: none } }
 .account { align-items: start }

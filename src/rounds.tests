@@ -20,7 +20,8 @@ test "the rounds have each confirmed visit in order, with who is coming when" {
     for member in [copy bo, copy ann] { sign_up(member, [pier]) }
     bo.send(Server.sign_ups.change_time(pier, 2))
 
-    tab = carmen.open_tab("/rounds")
+    tab = carmen.open_tab("/")
+    tab.click("Rounds")
     expect tab.texts(css("h2")) == ["Pier", "Mill"]
     expect tab.texts(css(".stats dd")) == ["2", "3", "4"]
     expect tab.texts(css(".badge")) == ["2 of 3 booked", "1 of 4 booked"]

@@ -45,7 +45,7 @@ test "the last name confirms a visit on everyone's screen" {
     last.click("Put my name down for Pier")
     expect last.is_visible("You're booked at Pier for 11:20 AM.")
 
-    expect becomes_true(15s, () => waiting.is_visible("You're booked for 11:00 AM"))
+    expect becomes_true(15s, () => waiting.is_visible("Booked for 11:00 AM"))
     expect turnouts(waiting) == ["Needs 3 more names", "Confirmed, 3 places left"]
     expect waiting.texts(css(".turnout small")) == ["0 of 3 so far", "2 of 5 booked"]
     expect not waiting.is_visible("Put my name down for Mill")
@@ -65,7 +65,7 @@ test "a member is asked before taking a place at a confirmed visit, until it's f
     expect seen_by(bo, pier).mine is :not_down
     tab.click("Take an appointment at Pier")
     tab.click("Book me in")
-    expect tab.is_visible("You're booked for 11:20 AM")
+    expect tab.is_visible("Booked for 11:20 AM")
 
     late = cy.open_tab("/")
     expect turnouts(late) == ["Confirmed, full"]
@@ -118,7 +118,7 @@ test "a visit has an address to pass around, where a member can sign up" {
     ]
 
     tab.click("Put my name down for Pier")
-    tab.click("Copy a message for the crew")
+    tab.click("Ask your crew to Pier")
     message = tab.copied() else ""
     expect message.contains("Pier on Wednesday, March 3, 2027 if we get 2 more names.")
     expect message.contains(": http") and message.ends_with("/visits/{pier}")

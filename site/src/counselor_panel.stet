@@ -63,9 +63,9 @@ pub view CounselorPanel(id: Str) {
     <section>
       <h2>"Names down"</h2>
       if roster.names_down.is_empty() { <p class="empty">"Nobody has put their name down yet."</p> }
-      <ul class="list">
+      <ul class="names">
         for place, name in roster.names_down key place {
-          <li><Avatar name={name}/><div class="name">{name}</div></li>
+          <li><Avatar name={name}/><span class="name">{name}</span></li>
         }
       </ul>
     </section>

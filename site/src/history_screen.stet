@@ -1,6 +1,6 @@
 // The counselors' table of visits that have closed.
-import extra/data_table { DataTable, FilterOption }
 import locale
+import extra/data_table { DataTable, FilterOption }
 import ../../src/history { Ending }
 import ./layout { Shell }
 

@@ -39,6 +39,7 @@ pub view Shell(children: view()) in Layout {
       <nav>
         <NavLink path="/" icon={icons.clipboard_list}>"Visits"</NavLink>
         if @is_counselor {
+          <NavLink path="/rounds" icon={icons.route}>"Rounds"</NavLink>
           <NavLink path="/history" icon={icons.archive}>"History"</NavLink>
           <NavLink path="/people" icon={icons.users}>"People"</NavLink>
         }

@@ -2,4 +2,4 @@
 .sign-up:empty { display: none }
 button { min-height: 2.75rem }
 small { color: var(--muted-foreground) }
-.yours { display: flex; align-items: center; justify-content: center; gap: .35rem; font-weight: 600 }
+.yours { display: flex; align-items: center; justify-content: center; gap: .35rem; margin: 0; font-weight: 600 }

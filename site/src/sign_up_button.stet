@@ -23,7 +23,7 @@ pub view SignUpButton(visit: Listing) {
   <div class="sign-up">
     match visit.mine {
       :booked(slot) => <p class="yours">
-        <Icon name={icons.check}/>"You're booked for {when.slot(visit, slot)}"
+        <Icon name={icons.check}/>"Booked for {when.slot(visit, slot)}"
       </p>
       :name_down => {
         <p class="yours"><Icon name={icons.check}/>"Your name is down"</p>

@@ -5,7 +5,12 @@ import ../../src/updates { Update }
 pub view UpdateList(listed: List<Update>) {
   for update in listed {
     words = describe(update) else continue
-    <div class="alert update" class.warning={update.news is :canceled(_)} role="status">
+    <div
+      class="alert update"
+      class.success={update.news is :booked(_)}
+      class.warning={update.news is :canceled(_)}
+      role="status"
+    >
       <p>{words}</p>
       <button
         class="small"

@@ -3,6 +3,7 @@ import icons { Icon }
 import locale
 import time
 import ../../src/visits { Listing }
+import ./crew_button { CrewButton }
 import ./sign_up_button { SignUpButton }
 import ./turnout { Turnout }
 import ./when
@@ -19,7 +20,10 @@ pub view VisitCard(visit: Listing, is_counselor: Bool) {
     if is_counselor {
       <p class="muted">"With {visit.counselor}"</p>
     } else {
-      <SignUpButton visit={visit}/>
+      <div class="buttons">
+        <SignUpButton visit={visit}/>
+        if visit.mine is :name_down { <CrewButton visit={visit} class="ghost small"/> }
+      </div>
     }
   </li>
 }

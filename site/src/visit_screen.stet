@@ -1,14 +1,12 @@
 // One visit. This is the address that members pass around their crew.
-import browser
-import icons { Icon }
-import widgets/toasts
 import ../../src/account
 import ../../src/visits { Listing }
 import ./counselor_panel { CounselorButtons, CounselorPanel }
+import ./crew_button { CrewButton }
 import ./layout { Shell }
 import ./sign_up_button { SignUpButton }
 import ./ticket { Ticket }
-import ./turnout { Turnout, names_needed }
+import ./turnout { Turnout }
 import ./when
 
 view VisitScreen(id: Text) at "/visits/{id}" in Shell {
@@ -31,18 +29,14 @@ view VisitScreen(id: Text) at "/visits/{id}" in Shell {
       <Turnout visit={@visit}/>
       if not @visit.cancel_reason.is_blank() { <p class="directions">{@visit.cancel_reason}</p> }
       if not @is_counselor { <SignUpButton visit={@visit}/> }
-      if @visit.status is :gathering {
-        <button on.click={await copy_invitation(@visit)}>
-          <Icon name={icons.share_2}/>"Copy a message for the crew"
-        </button>
-      }
+      if @visit.status is :gathering { <CrewButton visit={@visit}/> }
     </div>
   </div>
   if @is_counselor { <CounselorPanel id={id}/> }
 }
 
 view Facts(visit: Listing) {
-  <dl class="card wide facts">
+  <dl class="card facts">
     <dt>"When"</dt>
     <dd>"{when.day(visit)}, {when.hours(visit)}"</dd>
     <dt>"Where"</dt>
@@ -54,16 +48,4 @@ view Facts(visit: Listing) {
     <dt>"Appointments"</dt>
     <dd>"Up to {visit.details.limit}, of {visit.details.occasion.minutes_each} minutes each"</dd>
   </dl>
-}
-
-fn copy_invitation(visit: Listing) {
-  needed = names_needed(visit).with_noun("more name", "more names")
-  site = visit.details.occasion.site
-  offer = "A benefits counselor will come to {site} on {when.day(visit)} if we get {needed}."
-  link = "{window.location.origin}/visits/{visit.id}"
-  if await Clipboard.write("{offer} Put yours down: {link}") {
-    toasts.show("Copied. Paste it into a text or a group chat.", kind: :success)
-  } else {
-    toasts.show("That couldn't be copied. Send them this page's address instead.", kind: :error)
-  }
 }
