@@ -1,8 +1,10 @@
 // These scenes call the server directly, as anyone could.
-import server/scenarios { anonymous }
+import tasks
+import server/scenarios { anonymous, kill, start }
 import ./account { joined }
 import ./main { play }
 import ./office { counselor, propose, refusal, seen_by, sign_up, signing_up }
+import ./rounds
 
 with scenarios
 
@@ -94,5 +96,72 @@ test "neither a counselor nor a visitor can put a name down" {
     call = signing_up(carmen, propose(carmen, "Pier", 1, 3))
     expect refusal(carmen, call) == "Only union members can put their names down."
     expect anonymous().send(call) fails e and e.kind is :signed_out
+  })
+}
+
+// ## Between people
+
+test "two visits that reach their minimum at once never both book the member that they share" {
+  play(() => {
+    simulate(only: [], () => {
+      (carmen, ann) = (counselor(), joined("ann"))
+      ids = [propose(carmen, "Pier", 2, 5), propose(carmen, "Mill", 2, 5, day: 4)]
+      sign_up(ann, ids)
+      racers = [joined("bo"), joined("cy")]
+      sent = [signing_up(racers[0], ids[0]), signing_up(racers[1], ids[1])]
+      expect tasks.map_index(2, i => racers[i].post_call(sent[i]).status()) == [200, 200]
+
+      // The loser's name stays down, and their visit still needs one more.
+      ends = ids.map(id => seen_by(ann, id)).sorted_by(it => it.count)
+      expect ends.map(it => (it.status, it.count, it.mine))
+        == [(:gathering, 1, :booked_elsewhere), (:confirmed, 2, :booked(0))]
+    })
+  })
+}
+
+test "a member who is the last name for two visits at once gets one appointment" {
+  play(() => {
+    simulate(only: [], () => {
+      (carmen, ann) = (counselor(), joined("ann"))
+      ids = [propose(carmen, "Pier", 1, 5), propose(carmen, "Mill", 1, 5, day: 4)]
+      sent = ids.map(id => signing_up(ann, id))
+      replies = tasks.map_index(2, i => ann.post_call(sent[i]))
+      expect replies.count(reply => reply.contains("You already have an appointment")) == 1
+      expect carmen.send(Server.rounds.confirmed()).map(it => it.visit.count) == [1]
+    })
+  })
+}
+
+test "five members race for three appointments, and each winner gets a different time" {
+  play(() => {
+    simulate(only: [], () => {
+      carmen = counselor()
+      pier = propose(carmen, "Pier", 2, 3)
+      racers = ["ann", "bo", "cy", "di", "ed"].map(name => joined(name))
+      call = signing_up(carmen, pier)
+      replies = tasks.map_index(racers.size, i => racers[i].post_call(call))
+      expect replies.count(reply => reply.contains("has been taken")) == 2
+      standings = racers.map(racer => seen_by(racer, pier).mine)
+      for slot in 0..3 { expect standings.count(it => it == :booked(slot)) == 1 }
+    })
+  })
+}
+
+test "a confirmation is saved whole or not at all, even if the server crashes or its disk fails" {
+  play(() => {
+    (carmen, ann, bo) = (counselor(), joined("ann"), joined("bo"))
+    (pier, mill) = (propose(carmen, "Pier", 2, 5), propose(carmen, "Mill", 3, 5, day: 4))
+    sign_up(ann, [pier, mill])
+    (same_call, call) = (bo.with_header("idempotency-key", "last-name"), signing_up(bo, pier))
+    _ = simulate(() => same_call.post_call(call))
+    shown = ann.send(Server.visits.upcoming()).map(it => (it.count, it.mine))
+    expect shown == [(1, :name_down), (1, :name_down)]
+      or shown == [(2, :booked(0)), (0, :booked_elsewhere)]
+
+    expect same_call.send(call) == :booked(1)
+    kill()
+    start([])
+    expect ann.send(Server.visits.upcoming()).map(it => (it.count, it.mine))
+      == [(2, :booked(0)), (0, :booked_elsewhere)]
   })
 }

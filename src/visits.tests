@@ -1,6 +1,6 @@
 // These scenes read what the list of visits shows.
 import test_tabs { BrowserTab, css }
-import server/scenarios { becomes_true }
+import server/scenarios { becomes_true, wait }
 import ./account { joined }
 import ./main { play }
 import ./office { counselor, propose, seen_by, sign_up }
@@ -125,5 +125,34 @@ test "a visit has an address to pass around, where a member can sign up" {
 
     tab.visit("/visits/nonesuch")
     expect tab.is_visible("There's no such visit.")
+  })
+}
+
+// ## On a bad connection
+
+test "a name is counted once, whatever the network does" {
+  play(() => {
+    _ = propose(counselor(), "Pier", 2, 5)
+    tab = joined("ann").open_tab("/")
+    tab.set_network(each(:lost_request(1), :lost_reply(1), :repeat(5s)))
+    tab.click("Put my name down for Pier")
+    wait(45s)
+    expect turnouts(tab) == ["Needs 1 more name"] and tab.is_visible("Your name is down")
+  })
+}
+
+test "a member whose tap arrives after they've been booked elsewhere is told why it's refused" {
+  play(() => {
+    (carmen, ann, bo) = (counselor(), joined("ann"), joined("bo"))
+    (pier, _) = (propose(carmen, "Pier", 2, 5), propose(carmen, "Mill", 1, 5, day: 4))
+    sign_up(ann, [pier])
+    tab = ann.open_tab("/")
+    tab.set_network(:late_request(2s))
+    tab.click("Put my name down for Mill")
+    sign_up(bo, [pier])
+    wait(10s)
+    expect tab.is_visible("You already have an appointment at Pier, and can only hold one.")
+    expect tab.texts(css(".ticket h3")) == ["Pier"]
+    expect turnouts(tab) == ["Needs 1 more name", "Confirmed, 3 places left"]
   })
 }
