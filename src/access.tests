@@ -1,14 +1,22 @@
+import calls { Edit, Seen }
 import server/access_test { Customer }
-import server/scenarios { anonymous }
+import server/request_search
+import server/scenarios { TestClient, anonymous }
 import server/two_worlds
 import ./account { joined, signed_in }
 import ./main { play }
-import ./office { propose }
+import ./office { counselor, details_for, propose, seen_by, sign_up, signing_up }
 import ./people { invited }
+import ./profiles { AboutMe }
+import ./scheduling
+import ./sign_ups
 
-// This fails if a user can see or change what's another's, or use what's only for staff. It finds
-// each export by itself, and the list has what everyone is meant to share.
-test "each route keeps users apart" with scenarios {
+with scenarios
+
+// This fails if a user can see or change what's another's, or use what's only for counselors. It
+// finds each export by itself, and the list has what everyone is meant to share. One member's
+// sign-up is meant to book the others, so the store's rules and the tests below cover those routes.
+test "each route keeps users apart" {
   set_time_limit(5m)
   access_test.run(play, set_up_users, [
     :shared("/_calls/account/join"),
@@ -18,20 +26,80 @@ test "each route keeps users apart" with scenarios {
   ])
 }
 
-// The test above lets a `:shared` route send anything. This one plays a scene twice, changing only
-// a secret, and fails if any route then sends an outsider something different. Copy it for each
-// thing that your app hides, such as a private title or a bid.
-test "only staff can tell what a member's email address is" with scenarios {
+// The tests below play a scene twice, changing only a secret, and fail if any route then sends an
+// outsider something different.
+
+test "a member can't tell who else has signed up" {
+  set_time_limit(5m)
+  minimum = each(1, 2, 3)  // The other name is booked at once, booked along with Bo's, or waiting.
+  two_worlds.run(play, worlds => {
+    (carmen, ann, bo, cy) = (counselor(), joined("ann"), joined("bo"), joined("cy"))
+    pier = propose(carmen, "Pier", minimum, 4)
+    call = signing_up(bo, pier)
+    _ = worlds.secretly_either(
+      owner: carmen,
+      outsiders: [copy bo, anonymous()],
+      () => ann.post_call(call),
+      () => cy.post_call(call),
+    )
+
+    pry(bo, pier)
+  })
+}
+
+test "a profile is hidden from other members, and from counselors until there's an appointment" {
+  set_time_limit(5m)
+  two_worlds.run(play, worlds => {
+    (carmen, ann, bo) = (counselor(), joined("ann"), joined("bo"))
+    pier = propose(carmen, "Pier", 3, 4)
+    sign_up(ann, [pier])
+    _ = worlds.secretly_either(
+      owner: ann,
+      outsiders: [copy bo, copy carmen, anonymous()],
+      () => ann.post_call(writing_topic(ann, "My knee")),
+      () => ann.post_call(writing_topic(ann, "My back")),
+    )
+
+    for outsider in [bo, carmen] { pry(outsider, pier) }
+  })
+}
+
+test "only counselors can tell what a member's email address is" {
   set_time_limit(5m)
   two_worlds.run(play, worlds => {
     (admin, (bo, _)) = (signed_in("admin"), invited("bo"))
     _ = worlds.secretly_either(
       owner: admin,
-      outsiders: [bo, anonymous()],
+      outsiders: [copy bo, anonymous()],
       () => admin.post_call(Server.people.invite("Ann", "ann@example.com", :member)),
       () => admin.post_call(Server.people.invite("Ann", "amy@example.com", :member)),
     )
+
+    pry(bo, propose(admin, "Pier", 1, 4))
   })
+}
+
+// Makes the calls that two_worlds can't make up by itself. Some are refused, which it compares too.
+fn pry(outsider: TestClient, visit_id: Str) {
+  details = seen_by(outsider, visit_id).details
+  _ = outsider.post_call(signing_up(outsider, visit_id))
+  for slot in [0, 3] {
+    _ = outsider.post_call(Server.sign_ups.change_time(visit_id, slot))
+  }
+
+  _ = outsider.post_call(Server.scheduling.update(visit_id, Edit.of(details, details)))
+  _ = outsider.post_call(Server.scheduling.propose(details_for("Mill", 2, 4, day: 9)))
+}
+
+fn writing_topic(member: TestClient, topic: Str) -> calls.ExportCall<AboutMe> {
+  saved = member.send(Server.profiles.mine())
+  Server.profiles.update(Edit.of(saved, AboutMe { ..saved, topic }))
+}
+
+// This sends generated requests, moves the clock and restarts the server.
+test "no request breaks a rule or gets a 500" (seed: request_search.Seed) {
+  set_time_limit(5m)
+  request_search.run(play, seed, set_up_users)
 }
 
 // List what a lower role may use after `except`, so that a route that's added later is refused too.
@@ -45,9 +113,8 @@ const only_for_admins = """
 fn set_up_users(name: Str) -> Customer {
   (user, signed_out, admin) = (joined(name), joined("old-{name}"), signed_in("admin"))
   expect signed_out.post("/_calls/sign_out", "").status() == 204
-  ((clerk, _), (leaver, leaver_id)) =
-    (invited("clerk-{name}", :counselor), invited("left-{name}", :counselor))
-  _ = propose(clerk, "Pier", 2, 3)
+  (clerk, (leaver, leaver_id)) = (counselor("clerk-{name}"), invited("left-{name}", :counselor))
+  add_visits(clerk, user, name)
   Customer {
     people: [user],
     staff: [copy admin, copy clerk],  // They may see every user's data.
@@ -57,4 +124,22 @@ fn set_up_users(name: Str) -> Customer {
     refused: [(signed_out, "/_calls/account/my_name"), (clerk, only_for_admins)],
     leavers: [(leaver, admin.new_call(Server.people.set_disabled(leaver_id, true)))],
   }
+}
+
+// This uses each of a visit's mutations, so that the search has a working request to vary. The
+// member ends with a topic, an update and an appointment, and one visit is left gathering names.
+fn add_visits(clerk: TestClient, member: TestClient, name: Str) {
+  _ = member.send(writing_topic(member, "{name}'s pension"))
+  (pier, mill) = (propose(clerk, "Pier", 3, 3), propose(clerk, "Mill", 2, 3, day: 4))
+  lowering = Edit.of(details_for("Pier", 3, 3), details_for("Pier", 2, 3))
+  _ = clerk.send(Server.scheduling.update(pier, lowering))
+  sign_up(member, [pier, mill])
+  member.send(Server.sign_ups.take_name_off(pier))
+  clerk.send(Server.scheduling.cancel(mill, Seen.of(:gathering), "Rain"))
+
+  yard = propose(clerk, "Yard of {name}", 1, 2, day: 5)
+  sign_up(member, [yard])
+  member.send(Server.sign_ups.change_time(yard, 1))
+  member.send(Server.sign_ups.give_up(yard))
+  sign_up(member, [yard])
 }
