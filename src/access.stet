@@ -68,8 +68,8 @@ pub fn State.put_own_profile(edit self, user: User, take profile: Profile) {
 
 // A counselor gets a blank profile unless the member has an appointment at this visit.
 pub fn State.attendee_profile(self, _staff: Staff, visit_id: Str, member_id: Str) -> Profile {
-  claim result == Profile {} or @plans.row(member_id) is some(:appointment(_))
+  claim result == Profile {} or @is_booked(member_id, visit_id)
 
-  if @plan_of(member_id).appointment_held()?.visit_id != visit_id { return Profile {} }
+  if not @plan_of(member_id).has_appointment(visit_id) { return Profile {} }
   @profiles.get(member_id)?.read(private_rows.read_as(member_id)) else Profile {}
 }

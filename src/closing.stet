@@ -27,15 +27,47 @@ fn State.close(edit self, edit tx: Tx, id: Str, status: Status, reason: Reason) 
   saved = @visits.get(id) else return
   @outcomes.put(id, Outcome { count: @headcount(id), booked: @members_by_slot(id), reason })
   @visits.put(id, Visit { ..saved, status })
-  for member_id in @plans.all_with_key(it => it.choice, id).keys() {
-    @remove_choice(member_id, id)
-    @notify(edit tx, member_id, id, if status is :canceled { :canceled(false) } else { :lapsed })
+  if saved.status is :gathering {
+    @release_names(edit tx, id, if status is :canceled { :canceled(false) } else { :lapsed })
+  } else {
+    @release_appointments(edit tx, id, status is :canceled)
+  }
+}
+
+fn State.release_names(edit self, edit tx: Tx, visit_id: Str, event: Event) {
+  claim every id: Text { @has_dropped(old self, id, visit_id) }
+
+  spec was = self
+  member_ids = @names_in_order(visit_id)
+  for done, member_id in member_ids {
+    invariant every id: Text {
+      if member_ids[..done].has(id) {
+        @has_dropped(was, id, visit_id)
+      } else {
+        identical(@plans.row(id), was.plans.row(id))
+      }
+    }
+
+    @remove_choice(member_id, visit_id)
+    @notify(edit tx, member_id, visit_id, event)
+  }
+}
+
+fn State.release_appointments(edit self, edit tx: Tx, visit_id: Str, is_canceled: Bool) {
+  claim every id: Text {
+    identical(@plans.row(id), if old @is_booked(id, visit_id) { none } else { old @plans.row(id) })
   }
 
-  for member_id in @plans.all_with_key(it => it.appointment, id).keys() {
+  spec was = self
+  member_ids = @plans.all_with_key(it => it.appointment, visit_id).keys()
+  for done, member_id in member_ids {
+    invariant every id: Text {
+      identical(@plans.row(id), if member_ids[..done].has(id) { none } else { was.plans.row(id) })
+    }
+
     @plans.remove(member_id)
-    @notices.remove((member_id, id))
-    if status is :canceled { @notify(edit tx, member_id, id, :canceled(true)) }
+    @notices.remove((member_id, visit_id))
+    if is_canceled { @notify(edit tx, member_id, visit_id, :canceled(true)) }
   }
 }
 

@@ -11,9 +11,13 @@ pub fn Plan.has_choice(self, visit_id: Str) -> Bool {
   self is :choices(chosen) and chosen.has(visit_id)
 }
 
+pub fn Plan.has_appointment(self, visit_id: Str) -> Bool {
+  self is :appointment(held) and held.visit_id == visit_id
+}
+
 // Whether the member's name is on this visit, as a choice or as an appointment.
 pub fn Plan.is_on(self, visit_id: Str) -> Bool {
-  @has_choice(visit_id) or @appointment_held()?.visit_id == visit_id
+  @has_choice(visit_id) or @has_appointment(visit_id)
 }
 
 pub fn Plan.choice_ids(self) -> List<Text> {
@@ -40,6 +44,10 @@ pub PlanIndexes is store.Indexes<Text, Plan> {
   fn add_keys(edit self, _member_id: Text, plan: Plan) {
     claim every id: Text {
       @choice.has(id) == (old @choice.has(id) or plan.has_choice(id))
+    }
+
+    claim every id: Text {
+      @appointment.has(id) == (old @appointment.has(id) or plan.has_appointment(id))
     }
 
     match plan {

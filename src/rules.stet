@@ -1,5 +1,5 @@
 // The rules that the store tests after every change, whichever mutation, job or sign-up made it. If
-// one is broken, nothing is saved.
+// one is broken, nothing is saved. `proved require` has `stet prove` show that it never is.
 part of state
 
 pub State is saved_state.Stored {
@@ -12,55 +12,69 @@ pub State is saved_state.Stored {
     State { names, visits: _, outcomes: _, plans: _, notices: _, profiles } = after
 
     only_own_name = names.all_changes(before.names, (id, _, _) => id == tx.user_id)
-    tx.guard_rule("only a counselor can set someone else's name", only_own_name or is_counselor(tx))
+    kept_names = tx.keeps_rule(
+      "only a counselor can set someone else's name",
+      only_own_name or is_counselor(tx),
+    )
+    proved require kept_names
 
     only_own_profile = profiles.all_changes(before.profiles, (id, _, _) => id == tx.user_id)
-    tx.guard_rule("only you can change your profile", only_own_profile)
+    kept_profiles = tx.keeps_rule("only you can change your profile", only_own_profile)
+    proved require kept_profiles
 
-    tx.guard_rule(
+    kept_editors = tx.keeps_rule(
       "only a counselor proposes or edits a visit",
       is_counselor(tx) or only_statuses_change(before, after),
     )
+    proved require kept_editors
 
-    tx.guard_rule(
+    kept_places = tx.keeps_rule(
       "a visit isn't moved once it's confirmed or has a name on it",
       agreed_visits_stay_put(before, after),
     )
+    proved require kept_places
 
-    tx.guard_rule(
+    kept_on = tx.keeps_rule(
       "a confirmed visit stays on unless a counselor cancels it",
       confirmed_visits_stay_on(before, after, tx),
     )
+    proved require kept_on
 
-    tx.guard_rule(
+    kept_closed = tx.keeps_rule(
       "a visit that's canceled or over stays that way",
       closed_visits_stay_closed(before, after),
     )
+    proved require kept_closed
 
-    tx.guard_rule(
+    kept_open = tx.keeps_rule(
       "a visit only lapses at its start, and only a counselor cancels it before",
       gathering_visits_get_their_time(before, after, tx),
     )
+    proved require kept_open
 
-    tx.guard_rule(
+    kept_minimum = tx.keeps_rule(
       "a visit isn't confirmed with fewer than its minimum",
       confirmations_have_minimum(before, after),
     )
+    proved require kept_minimum
 
-    tx.guard_rule(
+    kept_consent = tx.keeps_rule(
       "only you can put your name on a visit, and only before it starts",
       sign_ups_are_own_and_in_time(before, after, tx),
     )
+    proved require kept_consent
 
-    tx.guard_rule(
+    kept_appointments = tx.keeps_rule(
       "no other member or visit can take your appointment",
       appointments_are_kept(before, after, tx),
     )
+    proved require kept_appointments
 
-    tx.guard_rule(
+    kept_choices = tx.keeps_rule(
       "no other member can take your name off, except by getting you an appointment",
       choices_are_kept(before, after, tx),
     )
+    proved require kept_choices
   }
 
   // These are also tested on all the saved rows when a new release starts.

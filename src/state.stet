@@ -3,6 +3,7 @@
 part access
 part booking
 part closing
+part plan_claims
 part revising
 part rules
 part rules_on_plans
