@@ -24,6 +24,16 @@ pub fn State.free_slots(self, visit_id: Str) -> List<Size> {
 // Puts the caller's name down. If the visit is confirmed already, or this confirms it, they get an
 // appointment.
 pub fn State.sign_up(edit self, edit tx: Tx, visit_id: Str) {
+  // The rules would all hold if every sign-up were refused, or if no visit were ever confirmed.
+  claim if old @may_add_name(tx, visit_id) { succeeds }
+  claim if succeeds {
+    @has_chosen(tx.user_id, visit_id) or @is_booked(tx.user_id, visit_id)
+  }
+
+  claim if succeeds and @has_chosen(tx.user_id, visit_id) {
+    @visits.row(visit_id) is some(it) and @names_on(visit_id) < it.details.minimum
+  }
+
   check_is_member(tx)
   wanted = @visit(visit_id)
   wanted.check_is_open(tx.now)

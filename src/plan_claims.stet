@@ -28,3 +28,12 @@ spec fn State.names_on(self, visit_id: Str) -> Int { @plans.count_by(it => it.ch
 spec fn State.booked_at(self, visit_id: Str) -> Int {
   @plans.count_by(it => it.appointment, visit_id)
 }
+
+// Whether the caller is a member with no appointment, and the visit is still gathering names.
+spec fn State.may_add_name(self, tx: Tx, visit_id: Str) -> Bool {
+  tx.role == Role.member.rank()
+    and @plans.row(tx.user_id) is not some(:appointment(_))
+    and @visits.row(visit_id) is some(it)
+    and it.status is :gathering
+    and tx.now < it.starts
+}

@@ -75,6 +75,10 @@ pub State is saved_state.Stored {
       choices_are_kept(before, after, tx),
     )
     proved require kept_choices
+
+    if not tx.skips_proof {
+      proved require if before.is_valid() { after.is_valid() }
+    }
   }
 
   // These are also tested on all the saved rows when a new release starts.

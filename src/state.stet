@@ -8,6 +8,7 @@ part revising
 part rules
 part rules_on_plans
 part rules_on_visits
+part valid_state
 
 import calls
 import server/backend { Staff, User }
