@@ -2,8 +2,9 @@ import test_tabs { css }
 import server/scenarios
 import ./account { joined }
 import ./main { play }
-import ./office { counselor, propose, sign_up }
+import ./office { counselor, details_for, propose, sign_up }
 import ./sign_ups
+import ./scheduling
 
 with scenarios, test_tabs
 
@@ -47,5 +48,16 @@ test "a counselor sees whose names are down, and a member doesn't" {
     expect not tab.is_visible("Names down") and not tab.is_visible("Rounds")
     expect ann.send(Server.rounds.roster(pier)) fails e and e.kind is :forbidden
     expect ann.send(Server.rounds.confirmed()) fails e and e.kind is :forbidden
+  })
+}
+
+test "the largest visit's times are all on one sheet" {
+  play(() => {
+    carmen = counselor()
+    var largest = details_for("Pier", 1, 100, hour: 6)
+    largest.occasion.minutes_each = 5
+    sign_up(joined("ann"), [carmen.send(Server.scheduling.propose(largest))])
+    times = carmen.open_tab("/rounds").texts(css("td:nth-child(1)"))
+    expect times.size == 100 and times[99] == "2:15 PM"
   })
 }

@@ -16,6 +16,14 @@ export query template(_staff: Staff, db: State, like: Text?) -> Details? {
   db.visit(try like).details
 }
 
+// The first few time zones that have these words in their names.
+export query find_zones(_staff: Staff, typed: Text) -> List<Text> {
+  wanted = typed.trim().lower_ascii().replace(" ", "_")
+  var found = tzdata.names().filter(name => name.lower_ascii().contains(wanted))
+  found.truncate(8)
+  found
+}
+
 // Returns the new visit's id.
 export mutation propose(staff: Staff, edit db: State, edit tx: Tx, details: Details) -> Text {
   proposed = Visit { details, counselor_id: staff.id, starts: start_of(details.occasion) }

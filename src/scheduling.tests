@@ -38,6 +38,22 @@ test "a counselor proposes a visit, at the time on the site's clocks" with test_
   })
 }
 
+test "a counselor can look up a site's time zone, and is told if it isn't one" with test_tabs {
+  play(() => {
+    carmen = counselor()
+    tab = carmen.open_tab("/propose?like={propose(carmen, "Pier", 2, 3)}")
+    tab.type("Date", "2027-03-04")
+    tab.type("Time zone", "Gotham")
+    tab.click("Propose this visit")
+    expect tab.is_visible("Choose a time zone from the list.")
+
+    tab.type("Time zone", "new yo")
+    tab.click("America/New_York")
+    tab.click("Propose this visit")
+    expect carmen.send(Server.visits.upcoming())[1].starts == time.parse("2027-03-04T16:00:00Z")
+  })
+}
+
 test "only a counselor can propose a visit" with test_tabs {
   play(() => {
     (ann, proposing) = (joined("ann"), Server.scheduling.propose(details_for("Pier", 2, 3)))

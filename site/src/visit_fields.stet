@@ -1,7 +1,9 @@
 // The fields of a visit's form.
 import editing { Draft }
 import locale
+import widgets/combobox { Combobox }
 import ../../share/details { Details, Occasion, time_before_slot }
+import ../../src/scheduling
 import ./layout { Field }
 
 pub view OccasionFields(edit occasion: Draft<Occasion>) {
@@ -14,18 +16,29 @@ pub view OccasionFields(edit occasion: Draft<Occasion>) {
     <Field label="Date" type="date" value={edit @occasion.date} required/>
     <Field label="First appointment" type="time" value={edit @occasion.first_time} required/>
     <Field label="Minutes each" type="number" value={edit @occasion.minutes_each} required/>
-    <Field label="Time zone" list="zones" value={edit @occasion.zone} required/>
+    <ZoneField zone={edit @occasion.zone}/>
   </div>
-  <datalist id="zones">
-    for name in common_zones key name { <option value={name}></option> }
-  </datalist>
 }
 
-// These are only suggestions, since the server knows every zone.
-const common_zones: List<Text> = [
-  "America/New_York", "America/Chicago", "America/Denver", "America/Phoenix", "America/Los_Angeles",
-  "America/Anchorage", "Pacific/Honolulu",
-]
+view ZoneField(edit zone: Draft<Text>) {
+  live matches = Server.scheduling.find_zones(@zone.text())
+
+  <div>
+    <label>
+      "Time zone"
+      <Combobox
+        text={@zone.text()}
+        options={@matches else []}
+        no_options="Try a large city nearby."
+        form-part={edit @zone}
+        on.input={@zone.set(value)}
+        on.pick={@zone.set(value)}
+      >
+        view row(name) { {name} }
+      </Combobox>
+    </label>
+  </div>
+}
 
 pub view TurnoutFields(edit details: Draft<Details>, is_confirmed: Bool = false) {
   <div>
