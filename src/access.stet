@@ -50,10 +50,10 @@ pub fn State.remove_own_notice(edit self, user: User, visit_id: Str) {
   @notices.remove((user.id, visit_id))
 }
 
-// What to tell a member by mail, with their slot if they have an appointment.
+// What to tell someone by mail, with their slot if they have an appointment.
 pub fn State.news_to_mail(self, job: MailJob) -> (Event, Size?)? {
-  saved = try @notices.get((job.member_id, job.visit_id))
-  (saved.event, @plan_of(job.member_id).appointment_held()?.slot)
+  saved = try @notices.get((job.person_id, job.visit_id))
+  (saved.event, @plan_of(job.person_id).appointment_held()?.slot)
 }
 
 // ## Profiles

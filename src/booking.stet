@@ -62,6 +62,7 @@ fn State.confirm_if_ready(edit self, edit tx: Tx, visit_id: Str) {
   if wanted.status is not :gathering or @choice_count(visit_id) < wanted.details.minimum { return }
 
   @visits.put(visit_id, Visit { ..wanted, status: :confirmed })
+  @notify(edit tx, wanted.counselor_id, visit_id, :confirmed)
   @book_names(edit tx, visit_id)
 }
 

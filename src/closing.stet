@@ -27,6 +27,7 @@ fn State.close(edit self, edit tx: Tx, id: Str, status: Status, reason: Reason) 
   saved = @visits.get(id) else return
   @outcomes.put(id, Outcome { count: @headcount(id), booked: @members_by_slot(id), reason })
   @visits.put(id, Visit { ..saved, status })
+  @notices.remove((saved.counselor_id, id))
   if saved.status is :gathering {
     @release_names(edit tx, id, if status is :canceled { :canceled(false) } else { :lapsed })
   } else {

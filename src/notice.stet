@@ -1,15 +1,16 @@
-// News for one member about one visit. Later news of that visit replaces it.
+// News for one person about one visit. Later news of that visit replaces it.
 import json { Json }
 import server/jobs
 
-// `came_off` has the ids of the other visits that the member's name was on.
-pub type Event = booked(came_off: List<Text>) | canceled(had_appointment: Bool) | lapsed
+// `confirmed` is for the visit's counselor, and the rest are for members. `came_off` has the ids of
+// the other visits that the member's name was on.
+pub type Event = confirmed | booked(came_off: List<Text>) | canceled(had_appointment: Bool) | lapsed
 
 pub data Notice { event: Event, at: Moment }
 
 // A job says only whose notice to mail, and that's read on each try. So a mail that's held up can't
 // announce an appointment that has been canceled since.
-pub data MailJob { member_id: Text, visit_id: Text }
+pub data MailJob { person_id: Text, visit_id: Text }
 pub MailJob is Json { is_saved = true }
 
 pub data MailQueue {}

@@ -40,7 +40,7 @@ pub type State {
   visits: store.Table<Text, Visit, store.InMemory, VisitIndexes> = store.Table(),  // by id
   outcomes: store.Table<Text, Outcome> = store.Table(),  // by visit id
   plans: store.Table<Text, Plan, store.InMemory, PlanIndexes> = store.Table(),  // by member id
-  notices: store.Table<(Text, Text), Notice> = store.Table(),  // by member id and visit id
+  notices: store.Table<(Text, Text), Notice> = store.Table(),  // by user id and visit id
   profiles: store.Table<Text, Private<Profile>> = store.Table(),  // by member id
 }
 
@@ -62,9 +62,9 @@ pub const store_options: saved_state.Options = saved_state.Options {
 pub fn State.add_visit(edit self, id: Str, take proposed: Visit) { @visits.insert(id, proposed) }
 
 // A visit lapses at the time that it would have started, which is too late for a mail to help.
-fn State.notify(edit self, edit tx: Tx, member_id: Str, visit_id: Str, event: Event) {
-  @notices.put((member_id, visit_id), Notice { event, at: tx.now })
+fn State.notify(edit self, edit tx: Tx, person_id: Str, visit_id: Str, event: Event) {
+  @notices.put((person_id, visit_id), Notice { event, at: tx.now })
   if event is not :lapsed {
-    MailQueue {}.add(edit tx, member_id, MailJob { member_id, visit_id })
+    MailQueue {}.add(edit tx, person_id, MailJob { person_id, visit_id })
   }
 }

@@ -1,11 +1,11 @@
-// What has happened to a member's names while they weren't looking.
+// What has happened to someone's visits while they weren't looking.
 import time
 import server/backend { User }
 import ../share/details { Occasion }
 import ./state { State }
 
 // `came_off` has the sites of the member's other choices.
-pub type News = booked(came_off: List<Text>) | canceled(had_appointment: Bool) | lapsed
+pub type News = confirmed | booked(came_off: List<Text>) | canceled(had_appointment: Bool) | lapsed
 
 pub data Update {
   key visit_id: Text,
@@ -21,6 +21,7 @@ export query mine(user: User, db: State) -> List<Update> {
   var found = List<Update>()
   for id, saved in db.own_notices(user) {
     news: News = match saved.event {
+      :confirmed => :confirmed
       :booked(came_off) => :booked(came_off.map(other_id => db.visit(other_id).site()))
       :canceled(had_appointment) => :canceled(had_appointment)
       :lapsed => :lapsed

@@ -86,3 +86,18 @@ test "mail waits out a broken relay, and isn't sent for an appointment that's be
     expect ann.send(Server.updates.mine()).is_empty()
   })
 }
+
+test "a counselor is told when their own visit is confirmed" {
+  play(() => {
+    (carmen, dev, ann) = (counselor(), counselor("Dev"), joined("ann"))
+    (pier, since) = (propose(carmen, "Pier", 1, 5), checkpoint())
+    sign_up(ann, [pier])
+    expect mail_to("Carmen", since) is [sent] and sent.contains("Wednesday, March 3 at 11:00 AM")
+    expect mail_to("Dev", since).is_empty() and dev.send(Server.updates.mine()).is_empty()
+    expect carmen.open_tab("/").texts(css(".update p"))
+      == ["Your visit to Pier on Mar 3 has enough names, and is now on your rounds."]
+
+    dev.send(Server.scheduling.cancel(pier, Seen.of(:confirmed), ""))
+    expect carmen.send(Server.updates.mine()).is_empty()
+  })
+}

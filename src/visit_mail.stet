@@ -1,5 +1,5 @@
-// Mail that tells a member that they have an appointment, or that a visit is off. Most visits are
-// confirmed by someone else's sign-up, long after the member has put their phone away.
+// Mail that says that a visit is on, or off. Most visits are confirmed by someone else's sign-up,
+// long after a member has put their phone away.
 import error
 import smtp
 import tzdata
@@ -20,9 +20,9 @@ pub fn send_notices() {
 
 fn send(mailer: Mailer, site_url: Href, job: MailJob) {
   letter = letter_for(database.state(), job) else return
-  member = database.members().get(job.member_id) else return
-  address = smtp.Address.parse_international(member.name)
-    else fail jobs.give_up(error.other("that member's address can't be mailed"))
+  person = database.members().get(job.person_id) else return
+  address = smtp.Address.parse_international(person.name)
+    else fail jobs.give_up(error.other("that address can't be mailed"))
 
   link: Href = "{site_url}/visits/{job.visit_id}"
   message = smtp.Mail {
@@ -40,10 +40,19 @@ fn letter_for(db: State, job: MailJob) -> Letter? {
   (event, slot) = try db.news_to_mail(job)
   about = db.visit(job.visit_id) catch _ { return none }
   match event {
+    :confirmed => confirmed_letter(about)
     :booked(_) => booked_letter(about, try slot)
     :canceled(had_appointment) =>
       canceled_letter(about, had_appointment, db.cancel_reason(job.visit_id))
     :lapsed => none
+  }
+}
+
+fn confirmed_letter(about: Visit) -> Letter {
+  starts = local(about, "%A, %B %-d at %-I:%M %p", about.starts)
+  Letter {
+    subject: "Your visit on {local(about, "%A, %B %-d", about.starts)} is confirmed",
+    text: "The visit to {about.site()} has enough names. It starts on {starts}. Here's who is coming:",
   }
 }
 

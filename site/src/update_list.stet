@@ -1,4 +1,4 @@
-// What has happened to a member's names, which stays until they dismiss it.
+// What has happened to someone's visits, which stays until they dismiss it.
 import locale
 import ../../src/updates { Update }
 
@@ -7,7 +7,7 @@ pub view UpdateList(listed: List<Update>) {
     words = describe(update) else continue
     <div
       class="alert update"
-      class.success={update.news is :booked(_)}
+      class.success={update.news is :confirmed | :booked(_)}
       class.warning={update.news is :canceled(_)}
       role="status"
     >
@@ -28,6 +28,7 @@ fn describe(update: Update) -> Text? {
   name = "{update.site} on {locale.date(update.date, :month_and_day)}"
   reason = update.reason
   match update.news {
+    :confirmed => "Your visit to {name} has enough names, and is now on your rounds."
     :booked(came_off) if came_off.is_empty() => none
     :booked(came_off) => "You're booked at {name}, so your name came off {locale.list(came_off)}."
     :canceled(true) => "The visit to {name} was canceled, so your appointment is off. {reason}"
