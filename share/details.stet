@@ -8,7 +8,10 @@ pub type Address = Text
   where not it.is_blank() and it.char_count() <= 160, "Enter an address of up to 160 characters."
 
 pub type Directions = Text where it.char_count() <= 500, "Keep the directions to 500 characters."
-pub type Headcount = Int where 1 <= it <= 100, "Choose a number from 1 to 100."
+
+pub const most_appointments = 100
+
+pub type Headcount = Int where 1 <= it <= most_appointments, "Choose a number from 1 to 100."
 pub type Minutes = Int where 5 <= it <= 120, "Choose from 5 to 120 minutes."
 
 // Where and when a visit is, which is what a member agrees to by putting their name down. The date

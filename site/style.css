@@ -15,9 +15,10 @@ h1 { font-weight: 800 }
 .cards { display: grid; gap: .75rem; padding: 0; list-style: none }
 .hint { display: block; margin-top: .25rem }
 .visit-form { max-width: 52rem }
+form > p { max-width: none; margin: 0 }
 .short-fields { --column-width: 9.5rem }
 
-.sign-in { width: 100%; max-width: 24rem; margin-inline: auto }
+.sign-in { width: calc(100% - 2rem); max-width: 24rem; margin-inline: auto }
 .signed-out { visibility: hidden }
 .sign-in-again { width: 26rem; border: 0; background: none; box-shadow: none }
 .sign-in-again[open] { display: grid; gap: 1rem }
@@ -25,10 +26,11 @@ h1 { font-weight: 800 }
 .sign-in-again::backdrop { background: var(--background) }
 fieldset[name=code] { display: contents }
 .directions { white-space: pre-line; overflow-wrap: anywhere }
+.problem { max-width: 40rem; margin: 2rem auto; padding-inline: 1rem }
 .name { overflow-wrap: anywhere }
 
 /* A topic is a sentence or two, so it gets room in a row, and a whole line on a phone's card. */
 td.wrap { padding-block: .5rem; grid-column: 1 / -1; flex-basis: 100% }
 
-@media print { .screen-only { display: none } }
+@media print { .screen-only, .shell > header .row { display: none } }
 .account { align-items: start }

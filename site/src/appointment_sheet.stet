@@ -1,6 +1,7 @@
 // A confirmed visit's times, and who has each.
 import fields
 import extra/data_table
+import ../../share/details { most_appointments }
 import ../../src/rounds { Attendee, Roster, Sitting }
 import ./when
 
@@ -15,6 +16,8 @@ data Line {
 
 Line is fields.Fields
 
+const whole_visit = data_table.Query { page_size: most_appointments }
+
 pub view AppointmentSheet(roster: Roster) {
   live columns = [
     data_table.column("time", "Time", sortable: false, width: 110, cell_class: "card-top"),
@@ -24,7 +27,7 @@ pub view AppointmentSheet(roster: Roster) {
     data_table.column("topic", "Wants to talk about", sortable: false, cell_class: "wrap"),
   ]
   live lines = roster.sittings.map(sitting => line_for(roster, sitting))
-  live table = data_table.table(@lines, line => "{line.slot}", @columns, page_size_query())
+  live table = data_table.table(@lines, line => "{line.slot}", @columns, whole_visit)
 
   <data_table.Table table={@table} label="Appointments at {roster.visit.details.occasion.site}">
     view cell(line, field) {
@@ -36,9 +39,6 @@ pub view AppointmentSheet(roster: Roster) {
     }
   </data_table.Table>
 }
-
-// One page holds the largest visit.
-fn page_size_query() -> data_table.Query { data_table.Query { page_size: 100 } }
 
 fn line_for(roster: Roster, sitting: Sitting) -> Line {
   open = Line { slot: sitting.slot, time: when.slot(roster.visit, sitting.slot) }

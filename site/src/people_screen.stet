@@ -23,7 +23,7 @@ view PeopleScreen() at "/people" in Shell {
   live columns = [
     data_table.column("name", "Name", cell_class: "card-top"),
     data_table.column("email", "Email"),
-    data_table.column("role", "Role", filter: true),
+    data_table.column("role", "Role", filter: true, cell_class: "card-top"),
     data_table.actions_column("Change"),
   ]
   live table = data_table.table(@everyone, person => person.id, @columns, default_sort: "name")
