@@ -1,7 +1,7 @@
 import calls { ExportCall }
 import test_tabs { css, open_blank_tab }
 import time
-import server/scenarios { TestClient, anonymous, becomes_true, kill, start, wait }
+import server/scenarios { TestClient, anonymous, becomes_true, kill, move_clock, start, wait }
 import ./account { joined, sign_in_by_form }
 import ./main { play }
 import ./office { counselor, details_for, propose, refusal, seen_by, sign_up, signing_up }
@@ -161,6 +161,21 @@ test "lowering the minimum to the names that are down confirms the visit" with t
   })
 }
 
+test "an edit can't stretch a visit into the counselor's next, or overwrite another edit" {
+  play(() => {
+    carmen = counselor()
+    pier = propose(carmen, "Pier", 2, 3)
+    _ = carmen.send(Server.scheduling.propose(details_for("Mill", 2, 3, hour: 12)))
+    expect refusal(carmen, updating(carmen, pier, details_for("Pier", 2, 4)))
+      .contains("That overlaps the visit to Mill")
+
+    out_of_date = updating(carmen, pier, details_for("Pier", 1, 3))
+    _ = carmen.send(updating(carmen, pier, details_for("Pier", 3, 3)))
+    expect carmen.send(out_of_date) fails e and e.code == "changed_elsewhere"
+    expect seen_by(carmen, pier).details == details_for("Pier", 3, 3)
+  })
+}
+
 // ## How a visit ends
 
 test "canceling a confirmed visit frees its members, and says why" with test_tabs {
@@ -229,5 +244,17 @@ test "an appointment is held until its visit is over, and then the member may si
     expect ann.send(signing_up(ann, mill)) == :booked(0)
     expect carmen.send(Server.rounds.roster(pier)).sittings.map(it => it.attendee?.name else "")
       == ["ann", "", ""]
+  })
+}
+
+test "a visit whose time has passed takes no names and can't be canceled, even before it's closed" {
+  play(() => {
+    (carmen, ann) = (counselor(), joined("ann"))
+    pier = propose(carmen, "Pier", 1, 3, day: 1)
+    call = signing_up(ann, pier)
+    move_clock(8h)
+    expect refusal(ann, call) == "The visit to Pier didn't get enough names in time."
+    expect refusal(carmen, Server.scheduling.cancel(pier, Seen.of(:gathering), ""))
+      .contains("nothing to cancel")
   })
 }

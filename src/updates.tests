@@ -1,9 +1,10 @@
 import calls { Seen }
 import test_tabs { css }
 import server/scenarios { Checkpoint, checkpoint, last_as_reply, set_peer, wait }
-import ./account { email_of, joined }
+import ./account { email_of, joined, signed_in }
 import ./main { play }
 import ./office { counselor, propose, sign_up }
+import ./people { invited }
 import ./scheduling
 import ./sign_ups
 
@@ -99,5 +100,17 @@ test "a counselor is told when their own visit is confirmed" {
 
     dev.send(Server.scheduling.cancel(pier, Seen.of(:confirmed), ""))
     expect carmen.send(Server.updates.mine()).is_empty()
+  })
+}
+
+test "news of a booking goes once the visit is over, or the member is made a counselor" {
+  play(() => {
+    (carmen, ann, (bo, bo_id)) = (counselor(), joined("ann"), invited("bo"))
+    pier = propose(carmen, "Pier", 1, 2, day: 1)
+    for member in [copy ann, copy bo] { sign_up(member, [pier]) }
+    signed_in("admin").send(Server.people.set_role(bo_id, :counselor))
+    expect bo.send(Server.updates.mine()).is_empty() and ann.send(Server.updates.mine()).size == 1
+    wait(9h)
+    expect ann.send(Server.updates.mine()).is_empty()
   })
 }

@@ -156,3 +156,15 @@ test "a member whose tap arrives after they've been booked elsewhere is told why
     expect turnouts(tab) == ["Needs 1 more name", "Confirmed, 3 places left"]
   })
 }
+
+test "a visit that's under way offers no appointment, and no change of time" {
+  play(() => {
+    (ann, bo) = (joined("ann"), joined("bo"))
+    sign_up(ann, [propose(counselor(), "Pier", 1, 5, day: 1)])
+    wait(8h + 10m)
+    (booked, late) = (ann.open_tab("/"), bo.open_tab("/"))
+    expect turnouts(late) == ["Confirmed, under way"]
+    expect not late.is_visible("Take an appointment at Pier")
+    expect booked.is_visible("I can't make it") and not booked.is_visible("Change time")
+  })
+}
