@@ -1,4 +1,4 @@
-// What members do with their own names. booking.stet does the work.
+// What members do with their own names.
 import calls { Seen }
 import server/backend { Tx, User }
 import ../share/details { Occasion }

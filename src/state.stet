@@ -3,12 +3,14 @@
 part access
 part booking
 part closing
+part confirming
 part plan_claims
 part revising
 part rules
 part rules_on_plans
 part rules_on_visits
 part valid_state
+part withdrawing
 
 import calls
 import server/backend { Staff, User }
@@ -53,8 +55,7 @@ pub const store_options: saved_state.Options = saved_state.Options {
   members: members.Options {
     token_transport: :cookie,
     names: :confirmed_emails,
-    // So that an admin who leaves can be removed by another. Any admin can then demote or disable
-    // the rest, so say that in your README.
+    // So that an admin who leaves can be removed by another.
     top_role: Role.admin.rank(),
   },
 }

@@ -1,0 +1,68 @@
+// How a visit's names become appointments.
+part of state
+
+// Confirms a visit that has reached its minimum.
+fn State.confirm_if_ready(edit self, edit tx: Tx, visit_id: Str) {
+  wanted = @visit(visit_id)
+  if wanted.status is not :gathering or @choice_count(visit_id) < wanted.details.minimum { return }
+
+  @visits.put(visit_id, Visit { ..wanted, status: :confirmed })
+  @notify(edit tx, wanted.counselor_id, visit_id, :confirmed)
+  @book_names(edit tx, visit_id)
+}
+
+// Turns each of a visit's names into an appointment, in the order that they were put down.
+fn State.book_names(edit self, edit tx: Tx, visit_id: Str) {
+  claim every id: Text {
+    if old @has_chosen(id, visit_id) {
+      @is_booked(id, visit_id)
+    } else {
+      identical(@plans.row(id), old @plans.row(id))
+    }
+  }
+
+  claim @booked_at(visit_id) >= old @names_on(visit_id)
+
+  spec was = self
+  member_ids = @names_in_order(visit_id)
+
+  // The visit has no appointments yet, so the count so far is the next free slot.
+  var next_slot = @appointment_count(visit_id)
+  for done, member_id in member_ids {
+    invariant next_slot == @booked_at(visit_id) and next_slot >= done
+    invariant every id: Text {
+      if member_ids[..done].has(id) {
+        @is_booked(id, visit_id)
+      } else {
+        identical(@plans.row(id), was.plans.row(id))
+      }
+    }
+
+    prove not member_ids[..done].has(member_id) and @has_chosen(member_id, visit_id)
+    @book(edit tx, member_id, Appointment { visit_id, slot: next_slot })
+    next_slot = @appointment_count(visit_id)
+  }
+}
+
+fn State.names_in_order(self, visit_id: Str) -> List<Text> {
+  claim every id: Text { result.has(id) == @has_chosen(id, visit_id) }
+  claim every i in 0..result.size { not result[..i].has(result[i]) }
+  claim result.size == @names_on(visit_id)
+
+  member_ids = @plans.all_with_key(it => it.choice, visit_id).keys()
+  member_ids.sorted_by(id => @plan_of(id).chosen_at(visit_id) else Moment.epoch())
+}
+
+// The appointment takes the place of the member's choices, so their name comes off all the others.
+fn State.book(edit self, edit tx: Tx, member_id: Str, appointment: Appointment) {
+  claim @plans.differs_only_at(old @plans, member_id)
+  claim identical(@plans.row(member_id), some(:appointment(appointment)))
+  claim if not old @is_booked(member_id, appointment.visit_id) {
+    @booked_at(appointment.visit_id) > old @booked_at(appointment.visit_id)
+      or @booked_at(appointment.visit_id) == largest_count
+  }
+
+  came_off = @plan_of(member_id).choice_ids().filter(id => id != appointment.visit_id)
+  @plans.put(member_id, :appointment(appointment))
+  @notify(edit tx, member_id, appointment.visit_id, :booked(came_off))
+}

@@ -1,0 +1,37 @@
+// How one member's name comes off a visit.
+part of state
+
+// Takes the caller's name off a visit that's gathering names. If it was confirmed while their
+// screen was out of date, they're told so, and don't lose an appointment that they haven't seen.
+pub fn State.take_name_off(edit self, tx: Tx, visit_id: Str) {
+  if @plan_of(tx.user_id).has_appointment(visit_id) {
+    fail calls.invalid(
+      "That visit has just been confirmed, and you have an appointment. If you can't make it, give the appointment up."
+    )
+  }
+
+  @remove_choice(tx.user_id, visit_id)
+}
+
+fn State.remove_choice(edit self, member_id: Str, visit_id: Str) {
+  claim @has_dropped(old self, member_id, visit_id)
+  claim @plans.differs_only_at(old @plans, member_id)
+
+  some(:choices(chosen)) = @plans.get(member_id) else return
+  var rest = copy chosen
+  if rest.swap_remove(visit_id) is none { return }
+  if rest.is_empty() { @plans.remove(member_id) } else { @plans.put(member_id, :choices(rest)) }
+}
+
+// The visit stays on, even if this leaves it under its minimum.
+pub fn State.give_up_appointment(edit self, tx: Tx, visit_id: Str) {
+  if not @plan_of(tx.user_id).has_appointment(visit_id) { return }
+  @plans.remove(tx.user_id)
+  @notices.remove((tx.user_id, visit_id))
+}
+
+// For someone who is no longer a member, whose name mustn't count toward a minimum or hold a time.
+pub fn State.remove_member_from_visits(edit self, _staff: Staff, member_id: Str) {
+  if @plan_of(member_id) is :appointment(held) { @notices.remove((member_id, held.visit_id)) }
+  @plans.remove(member_id)
+}
