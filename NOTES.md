@@ -32,3 +32,17 @@
 - A visit that's canceled or over stays that way.
 
 ## Other rules that a user would notice
+- Appointments run back to back from the visit's start. When it's confirmed, times go in the order that names were put down. A latecomer gets the earliest free time.
+- A member can move to any free time until the visit starts. So they can tell which times are taken, but not by whom.
+- A confirmed visit takes more people up to its limit. There's no waiting list.
+- A member holds their appointment until the whole visit is over, and has to give it up before choosing another visit.
+- Taking a name off a visit that has just been confirmed is refused, so that nobody loses an appointment that they haven't seen.
+- A visit that's short of names when it would have started lapses.
+- Times are shown as the job site's clocks show them, whatever the reader's device is set to.
+- A visit is at most a year ahead and 12 hours long, with up to 100 appointments of 5 to 120 minutes.
+- One counselor's visits can't overlap, even as proposals, since both might be confirmed.
+- Any counselor can edit or cancel any visit. It stays in the name of whoever proposed it, even if they leave.
+- A visit can't be edited once it has started. A confirmed visit's minimum is fixed, and a limit can't be lowered past anyone's place.
+- A member who is disabled or made a counselor comes off every visit, and isn't told.
+- Members are emailed when they get an appointment, and when a visit that they're on is canceled. A counselor is emailed when their visit is confirmed. A lapse is only shown on the page. Mail that's still waiting isn't sent once its news has been dismissed or is out of date.
+- Counselors can see who was booked at a past visit, but not those members' profiles.
