@@ -28,7 +28,7 @@ NOTES.md has the rules and the open questions. The server is in src/, where plan
 **Only tested:** that members see only counts, and that profiles stay hidden, by comparing what an outsider is sent in two runs that differ in a secret. Also races, crashes, lost replies, the order of appointment times, working out when a visit starts and ends, closing it on time, mail, and everything on the page.
 
 ## Page parts
-The page uses Stet's look, data_table, dialog, toasts, menus, combobox, avatar and icons. It leaves out tabs, since each list has an address of its own, and relative_time, since people plan around a visit's date and not "in 3 days".
+The page uses Stet's look, data_table, dialog, toasts, menus, combobox, avatar and icons. It leaves out tabs, so that a member sees all the visits together, and relative_time, since people plan around a visit's date and not "in 3 days".
 
 ## Putting it online
 Stet's pages are experimental, and `stet doc KNOWN.pages` lists their known bugs.
