@@ -20,9 +20,15 @@ pub fn State.closed_visit_ids(self) -> List<Text> { @visits.all_by(it => it.clos
 
 pub fn State.own_plan(self, user: User) -> Plan { @plan_of(user.id) }
 
-// A counselor's name would count toward a minimum that they set themselves.
+// Whether this person's name may count toward a minimum. A counselor's would count toward one that
+// they set themselves.
+fn is_current_member(tx: Tx, person_id: Str) -> Bool {
+  tx.members.get(person_id) is some(it) and not it.disabled and it.role < Role.counselor.rank()
+}
+
+// This reads the account, since `tx.role` is from when the request began, and may be out of date.
 fn check_is_member(tx: Tx) {
-  if is_counselor(tx) {
+  if not is_current_member(tx, tx.user_id) {
     fail calls.forbidden("Only union members can put their names down.")
   }
 }

@@ -1,5 +1,6 @@
 // Compares sign-ups with a plain model of paper sheets, over generated runs of steps. The model
 // keeps a list of names for each visit, where the real code keeps a plan for each member.
+import ./fake_accounts { id_of, member_names, tx_of }
 import ./office { details_for }
 
 type MemberNumber = Int where 0 <= it <= 4
@@ -58,7 +59,7 @@ fn change(
   now: Moment,
   work: fn(edit State, edit Tx) fails calls.CallError,
 ) {
-  var after = copy db, tx = saved_state.fake_tx("{member}", now)
+  var after = copy db, tx = tx_of(member_names[member], now)
   work(edit after, edit tx) catch _ { return }
   saved_state.run_rules(db, after, edit tx)
   expect tx.broken_rule is none
@@ -93,15 +94,16 @@ test "sign-ups come out as they would on paper" (steps: List<Step>) {
     })
   }
 
+  ids = member_names.map(name => id_of(name))
   for count, step in steps {
     model_step(edit sheets, step)
     real_step(edit db, step, Moment.epoch() + 1s * count)
     for number, sheet in sheets {
       (id, booked) = ("{number}", db.members_by_slot("{number}"))
       expect (db.visit(id).status is :confirmed) == sheet.is_confirmed
-      expect db.names_in_order(id) == sheet.names.map(name => "{name}")
+      expect db.names_in_order(id) == sheet.names.map(name => ids[name])
       expect db.headcount(id) == sheet.names.size + sheet.times.count(it => it is not none)
-      for slot, name in sheet.times { expect booked.get(slot) == name.map(it => "{it}") }
+      for slot, name in sheet.times { expect booked.get(slot) == name.map(it => ids[it]) }
     }
   }
 }

@@ -1,8 +1,9 @@
+import tasks
 import test_tabs { css }
-import server/scenarios { TestClient, anonymous, checkpoint }
+import server/scenarios { TestClient, anonymous, checkpoint, wait }
 import ./account { email_of, mailed_code, signed_in }
 import ./main { play }
-import ./office { counselor, propose, seen_by, sign_up }
+import ./office { counselor, propose, seen_by, sign_up, signing_up }
 import ./people
 import ./reset
 import ./roles { Role }
@@ -92,5 +93,27 @@ test "a counselor sees everyone's role, and can change only members" with scenar
       == ["Admin", "Member", "Disabled", "Member", "Invited", "Counselor"]
     expect tab.is_visible("Change bo@example.com")
       and not tab.is_visible("Change admin@example.com")
+  })
+}
+
+test "a sign-up that's on its way when its member is disabled or made a counselor doesn't count"
+    with scenarios {
+  play(() => {
+    (admin, carmen, (ann, ann_id)) = (signed_in("admin"), counselor(), invited("ann"))
+    pier = propose(carmen, "Pier", 1, 3)
+    (removal, refused_with) = each(
+      (Server.people.set_disabled(ann_id, true), 503),  // The library asks for a retry.
+      (Server.people.set_role(ann_id, :counselor), 403),
+    )
+
+    call = signing_up(ann, pier)
+    statuses = tasks.map_index(2, i => {
+      if i == 0 { return ann.with_slow_body(4s).post_call(call).status() }
+      wait(2s)
+      admin.post_call(removal).status()
+    })
+
+    expect statuses == [refused_with, 200]
+    expect seen_by(carmen, pier).status is :gathering and seen_by(carmen, pier).count == 0
   })
 }

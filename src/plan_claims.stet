@@ -31,7 +31,7 @@ spec fn State.booked_at(self, visit_id: Str) -> Int {
 
 // Whether the caller is a member with no appointment, and the visit is still gathering names.
 spec fn State.may_add_name(self, tx: Tx, visit_id: Str) -> Bool {
-  tx.role == Role.member.rank()
+  is_current_member(tx, tx.user_id)
     and @plans.row(tx.user_id) is not some(:appointment(_))
     and @visits.row(visit_id) is some(it)
     and it.status is :gathering

@@ -1,0 +1,40 @@
+// Accounts for the tests that call the State's functions directly, with no server. The library
+// chooses each account's id, so these tests name people and look their ids up.
+import clock { FakeRandom }
+import server/members
+import server/saved_state { Tx }
+import ./roles { Role }
+import ./state { database }
+
+// Carmen is a counselor, and these are members.
+pub const member_names: List<Text> = ["ann", "bo", "cy", "di", "ed"]
+
+// The ids are the same each time.
+fn accounts() -> members.Members {
+  with Random = FakeRandom {} {
+    var tx = saved_state.fake_tx("", Moment.epoch())
+    for name in member_names + ["carmen"] {
+      added = members.add_account(edit tx, "{name}@example.com", members.no_password(), database)
+        catch e { panic("{e}") }
+      if name == "carmen" { promote(edit tx, added.id) }
+    }
+
+    tx.members
+  }
+}
+
+// The name "" is the server's own, which has no account.
+pub fn id_of(name: Str) -> Text { accounts().by_name("{name}@example.com")?.id else "" }
+
+// A change that this person makes.
+pub fn tx_of(name: Str, now: Moment) -> Tx {
+  role = if name == "carmen" { Role.counselor } else { Role.member }
+  var tx = saved_state.fake_tx(id_of(name), now, role.rank())
+  tx.members = accounts()
+  tx
+}
+
+pub fn promote(edit tx: Tx, id: Str) {
+  members.set_role(edit tx, id, Role.counselor.rank(), members.allowed_by_app(), database)
+    catch e { panic("{e}") }
+}
