@@ -13,8 +13,23 @@ pub fn State.appointment_count(self, visit_id: Str) -> Int {
 
 // The slots of a confirmed visit that nobody has, earliest first.
 pub fn State.free_slots(self, visit_id: Str) -> List<Size> {
+  claim succeeds == (@visits.row(visit_id) is not none)
+  claim if succeeds {
+    every slot: Size { result.has(slot) == @is_free(visit_id, slot) }
+  }
+
+  claim if succeeds {
+    every slot in result { result[0] <= slot }
+  }
+
   var free = List<Size>()
   for slot in 0..@visit(visit_id).details.limit {
+    invariant every earlier: Size {
+      free.has(earlier) == (earlier < slot and @is_free(visit_id, earlier))
+    }
+
+    invariant every earlier in free { free[0] <= earlier }
+
     if @plans.count_by(it => it.slot, (visit_id, slot)) == 0 { free.push(slot) }
   }
 
@@ -25,7 +40,18 @@ pub fn State.free_slots(self, visit_id: Str) -> List<Size> {
 // appointment.
 pub fn State.sign_up(edit self, edit tx: Tx, visit_id: Str) {
   // The rules would all hold if every sign-up were refused, or if no visit were ever confirmed.
-  claim if old @may_add_name(tx, visit_id) { succeeds }
+  claim if old (@may_choose(tx) and @is_open_as(:gathering, visit_id, tx.now)) { succeeds }
+  claim if old (@may_choose(tx) and @is_open_as(:confirmed, visit_id, tx.now)) {
+    succeeds == any slot: Size { old @is_free(visit_id, slot) }
+  }
+
+  // A latecomer gets the earliest free time.
+  claim if succeeds and old (@may_choose(tx) and @is_open_as(:confirmed, visit_id, tx.now)) {
+    @plans.row(tx.user_id) is some(:appointment(held))
+      and old @is_free(visit_id, held.slot)
+      and every slot: Size { slot >= held.slot or not old @is_free(visit_id, slot) }
+  }
+
   claim if succeeds {
     @has_chosen(tx.user_id, visit_id) or @is_booked(tx.user_id, visit_id)
   }
@@ -57,6 +83,11 @@ pub fn State.sign_up(edit self, edit tx: Tx, visit_id: Str) {
 }
 
 pub fn State.change_time(edit self, tx: Tx, wanted: Appointment) {
+  spec may_move = old (@is_booked(tx.user_id, wanted.visit_id)
+    and @is_open_as(:confirmed, wanted.visit_id, tx.now))
+  claim if may_move and old @is_free(wanted.visit_id, wanted.slot) { succeeds }
+  claim if succeeds { @holds(tx.user_id, wanted.visit_id, wanted.slot) }
+
   held = @plan_of(tx.user_id).appointment_held()
   if held?.visit_id != wanted.visit_id {
     fail calls.invalid("You don't have an appointment at that visit.")

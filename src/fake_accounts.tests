@@ -14,8 +14,15 @@ fn accounts() -> members.Members {
   with Random = FakeRandom {} {
     var tx = saved_state.fake_tx("", Moment.epoch())
     for name in member_names + ["carmen"] {
-      added = members.add_account(edit tx, "{name}@example.com", members.no_password(), database)
-        catch e { panic("{e}") }
+      added = members.add_account(
+        edit tx,
+        "{name}@example.com",
+        members.no_password(),
+        database,
+      ) catch e {
+        panic("{e}")
+      }
+
       if name == "carmen" { promote(edit tx, added.id) }
     }
 
@@ -35,6 +42,7 @@ pub fn tx_of(name: Str, now: Moment) -> Tx {
 }
 
 pub fn promote(edit tx: Tx, id: Str) {
-  members.set_role(edit tx, id, Role.counselor.rank(), members.allowed_by_app(), database)
-    catch e { panic("{e}") }
+  members.set_role(edit tx, id, Role.counselor.rank(), members.allowed_by_app(), database) catch e {
+    panic("{e}")
+  }
 }

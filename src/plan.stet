@@ -50,6 +50,12 @@ pub PlanIndexes is store.Indexes<Text, Plan> {
       @appointment.has(id) == (old @appointment.has(id) or plan.has_appointment(id))
     }
 
+    claim every time: (Text, Int) {
+      @slot.has(time)
+        == (old @slot.has(time)
+          or (plan is :appointment(held) and time == (held.visit_id, held.slot)))
+    }
+
     match plan {
       :choices(chosen) => for visit_id, _ in chosen { @choice.add(visit_id) }
       :appointment(held) => {

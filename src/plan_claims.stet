@@ -12,6 +12,19 @@ spec fn State.is_booked(self, member_id: Text, visit_id: Str) -> Bool {
   @plans.row(member_id) is some(:appointment(held)) and held.visit_id == visit_id
 }
 
+spec fn State.holds(self, member_id: Text, visit_id: Str, slot: Int) -> Bool {
+  @plans.row(member_id) is some(:appointment(held))
+    and held.visit_id == visit_id
+    and held.slot == slot
+}
+
+// Whether this is one of the visit's times, and nobody has it.
+spec fn State.is_free(self, visit_id: Str, slot: Int) -> Bool {
+  @visits.row(visit_id) is some(it)
+    and 0 <= slot < it.details.limit
+    and every member_id: Text { not @holds(member_id, visit_id, slot) }
+}
+
 // Whether this member's plan is as it `was`, but that their name has come off one visit.
 spec fn State.has_dropped(self, was: State, member_id: Text, visit_id: Str) -> Bool {
   if was.has_chosen(member_id, visit_id) {
@@ -29,11 +42,12 @@ spec fn State.booked_at(self, visit_id: Str) -> Int {
   @plans.count_by(it => it.appointment, visit_id)
 }
 
-// Whether the caller is a member with no appointment, and the visit is still gathering names.
-spec fn State.may_add_name(self, tx: Tx, visit_id: Str) -> Bool {
-  is_current_member(tx, tx.user_id)
-    and @plans.row(tx.user_id) is not some(:appointment(_))
-    and @visits.row(visit_id) is some(it)
-    and it.status is :gathering
-    and tx.now < it.starts
+// Whether the visit has this status, and hasn't started.
+spec fn State.is_open_as(self, status: Status, visit_id: Str, now: Moment) -> Bool {
+  @visits.row(visit_id) is some(it) and it.status == status and now < it.starts
+}
+
+// Whether the caller is a member with no appointment.
+spec fn State.may_choose(self, tx: Tx) -> Bool {
+  is_current_member(tx, tx.user_id) and @plans.row(tx.user_id) is not some(:appointment(_))
 }

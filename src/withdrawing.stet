@@ -4,6 +4,9 @@ part of state
 // Takes the caller's name off a visit that's gathering names. If it was confirmed while their
 // screen was out of date, they're told so, and don't lose an appointment that they haven't seen.
 pub fn State.take_name_off(edit self, tx: Tx, visit_id: Str) {
+  claim succeeds == not old @is_booked(tx.user_id, visit_id)
+  claim if succeeds { @has_dropped(old self, tx.user_id, visit_id) }
+
   if @plan_of(tx.user_id).has_appointment(visit_id) {
     fail calls.invalid(
       "That visit has just been confirmed, and you have an appointment. If you can't make it, give the appointment up."
@@ -24,7 +27,16 @@ fn State.remove_choice(edit self, member_id: Str, visit_id: Str) {
 }
 
 // The visit stays on, even if this leaves it under its minimum.
-pub fn State.give_up_appointment(edit self, tx: Tx, visit_id: Str) {
+pub fn State.give_up_appointment(edit self, tx: Tx, visit_id: Str) fails nothing {
+  claim identical(
+    @plans.row(tx.user_id),
+    if old @is_booked(tx.user_id, visit_id) { none } else { old @plans.row(tx.user_id) },
+  )
+  claim identical(@visits, old @visits)
+  claim if old (@is_booked(tx.user_id, visit_id) and @booked_at(visit_id) < largest_count) {
+    @booked_at(visit_id) == old @booked_at(visit_id) - 1
+  }
+
   if not @plan_of(tx.user_id).has_appointment(visit_id) { return }
   @plans.remove(tx.user_id)
   @notices.remove((tx.user_id, visit_id))
