@@ -5,9 +5,15 @@ part of state
 fn State.plan_of(self, member_id: Str) -> Plan { @plans.get(member_id) else :choices(Map()) }
 
 // How many names are down for a visit that's still gathering them.
-pub fn State.choice_count(self, visit_id: Str) -> Int { @plans.count_by(it => it.choice, visit_id) }
+pub fn State.choice_count(self, visit_id: Str) -> Int {
+  claim result == min(@names_on(visit_id), largest_count)
+
+  @plans.count_by(it => it.choice, visit_id)
+}
 
 pub fn State.appointment_count(self, visit_id: Str) -> Int {
+  claim result == min(@booked_at(visit_id), largest_count)
+
   @plans.count_by(it => it.appointment, visit_id)
 }
 
@@ -60,6 +66,8 @@ pub fn State.sign_up(edit self, edit tx: Tx, visit_id: Str) {
     @visits.row(visit_id) is some(it) and @names_on(visit_id) < it.details.minimum
   }
 
+  claim if succeeds and old @is_valid() { @is_valid() }
+
   check_is_member(tx)
   wanted = @visit(visit_id)
   wanted.check_is_open(tx.now)
@@ -68,10 +76,8 @@ pub fn State.sign_up(edit self, edit tx: Tx, visit_id: Str) {
     :appointment(held) => fail calls.invalid(
       "You already have an appointment at {@visit(held.visit_id).site()}, and can only hold one."
     )
-    :choices(chosen) if wanted.status is :gathering => {
-      var more = copy chosen
-      if not more.has(visit_id) { more[visit_id] = tx.now }
-      @plans.put(tx.user_id, :choices(more))
+    :choices(_) if wanted.status is :gathering => {
+      @add_choice(tx.user_id, visit_id, tx.now)
       @confirm_if_ready(edit tx, visit_id)
     }
     :choices(_) => {
@@ -82,11 +88,35 @@ pub fn State.sign_up(edit self, edit tx: Tx, visit_id: Str) {
   }
 }
 
+// Someone who has an appointment can't add a choice.
+fn State.add_choice(edit self, member_id: Str, visit_id: Str, now: Moment) {
+  proved require @plans.row(member_id) is not some(:appointment(_))
+  claim @plans.differs_only_at(old @plans, member_id)
+  claim every id: Text {
+    @has_chosen(member_id, id) == (old @has_chosen(member_id, id) or id == visit_id)
+  }
+
+  claim every id: Text { id == visit_id or @names_on(id) <= old @names_on(id) }
+  claim @names_on(visit_id) <= old @names_on(visit_id) + 1
+
+  spec was = self
+  var chosen = if @plan_of(member_id) is :choices(saved) { copy saved } else { Map<Text, Moment>() }
+  if not chosen.has(visit_id) { chosen[visit_id] = now }
+  @plans.put(member_id, :choices(chosen))
+
+  proof has_one_more(@name_rows(visit_id), was.name_rows(visit_id), member_id)
+  proof has_no_more(@name_rows(visit_id), was.name_rows(visit_id))
+  prove every id: Text { id == visit_id or @names_on(id) <= was.names_on(id) } by {
+    has_no_more(@name_rows(id), was.name_rows(id))
+  }
+}
+
 pub fn State.change_time(edit self, tx: Tx, wanted: Appointment) {
   spec may_move = old (@is_booked(tx.user_id, wanted.visit_id)
     and @is_open_as(:confirmed, wanted.visit_id, tx.now))
   claim if may_move and old @is_free(wanted.visit_id, wanted.slot) { succeeds }
   claim if succeeds { @holds(tx.user_id, wanted.visit_id, wanted.slot) }
+  claim every id: Text { @names_on(id) <= old @names_on(id) }
 
   held = @plan_of(tx.user_id).appointment_held()
   if held?.visit_id != wanted.visit_id {

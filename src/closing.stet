@@ -37,10 +37,12 @@ fn State.close(edit self, edit tx: Tx, id: Str, status: Status, reason: Reason) 
 
 fn State.release_names(edit self, edit tx: Tx, visit_id: Str, event: Event) {
   claim every id: Text { @has_dropped(old self, id, visit_id) }
+  claim every id: Text { @names_on(id) <= old @names_on(id) }
 
   spec was = self
   member_ids = @names_in_order(visit_id)
   for done, member_id in member_ids {
+    invariant every id: Text { @names_on(id) <= was.names_on(id) }
     invariant every id: Text {
       if member_ids[..done].has(id) {
         @has_dropped(was, id, visit_id)
@@ -59,9 +61,12 @@ fn State.release_appointments(edit self, edit tx: Tx, visit_id: Str, is_canceled
     identical(@plans.row(id), if old @is_booked(id, visit_id) { none } else { old @plans.row(id) })
   }
 
+  claim every id: Text { @names_on(id) <= old @names_on(id) }
+
   spec was = self
   member_ids = @plans.all_with_key(it => it.appointment, visit_id).keys()
   for done, member_id in member_ids {
+    invariant every id: Text { @names_on(id) <= was.names_on(id) }
     invariant every id: Text {
       identical(@plans.row(id), if member_ids[..done].has(id) { none } else { was.plans.row(id) })
     }

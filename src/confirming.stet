@@ -3,6 +3,8 @@ part of state
 
 // Confirms a visit that has reached its minimum.
 fn State.confirm_if_ready(edit self, edit tx: Tx, visit_id: Str) {
+  claim every id: Text { @names_on(id) <= old @names_on(id) }
+
   wanted = @visit(visit_id)
   if wanted.status is not :gathering or @choice_count(visit_id) < wanted.details.minimum { return }
 
@@ -22,6 +24,7 @@ fn State.book_names(edit self, edit tx: Tx, visit_id: Str) {
   }
 
   claim @booked_at(visit_id) >= old @names_on(visit_id)
+  claim every id: Text { @names_on(id) <= old @names_on(id) }
 
   spec was = self
   member_ids = @names_in_order(visit_id)
@@ -29,7 +32,9 @@ fn State.book_names(edit self, edit tx: Tx, visit_id: Str) {
   // The visit has no appointments yet, so the count so far is the next free slot.
   var next_slot = @appointment_count(visit_id)
   for done, member_id in member_ids {
-    invariant next_slot == @booked_at(visit_id) and next_slot >= done
+    invariant @booked_at(visit_id) == was.booked_at(visit_id) + done
+    invariant next_slot == min(@booked_at(visit_id), largest_count)
+    invariant every id: Text { @names_on(id) <= was.names_on(id) }
     invariant every id: Text {
       if member_ids[..done].has(id) {
         @is_booked(id, visit_id)
@@ -57,12 +62,14 @@ fn State.names_in_order(self, visit_id: Str) -> List<Text> {
 fn State.book(edit self, edit tx: Tx, member_id: Str, appointment: Appointment) {
   claim @plans.differs_only_at(old @plans, member_id)
   claim identical(@plans.row(member_id), some(:appointment(appointment)))
+  claim every id: Text { @names_on(id) <= old @names_on(id) }
   claim if not old @is_booked(member_id, appointment.visit_id) {
-    @booked_at(appointment.visit_id) > old @booked_at(appointment.visit_id)
-      or @booked_at(appointment.visit_id) == largest_count
+    @booked_at(appointment.visit_id) == old @booked_at(appointment.visit_id) + 1
   }
 
+  spec booked = @booked_rows(appointment.visit_id)
   came_off = @plan_of(member_id).choice_ids().filter(id => id != appointment.visit_id)
   @plans.put(member_id, :appointment(appointment))
+  proof has_one_more(@booked_rows(appointment.visit_id), booked, member_id)
   @notify(edit tx, member_id, appointment.visit_id, :booked(came_off))
 }

@@ -36,11 +36,19 @@ spec fn State.has_dropped(self, was: State, member_id: Text, visit_id: Str) -> B
   }
 }
 
-spec fn State.names_on(self, visit_id: Str) -> Int { @plans.count_by(it => it.choice, visit_id) }
+// These go by the rows, and not by the indexes that the code counts.
 
-spec fn State.booked_at(self, visit_id: Str) -> Int {
-  @plans.count_by(it => it.appointment, visit_id)
+spec fn State.name_rows(self, visit_id: Str) -> SpecMap<Text, Plan> {
+  @plans.contents().filter((_, plan) => plan is :choices(chosen) and chosen.has(visit_id))
 }
+
+spec fn State.booked_rows(self, visit_id: Str) -> SpecMap<Text, Plan> {
+  @plans.contents().filter((_, plan) => plan is :appointment(held) and held.visit_id == visit_id)
+}
+
+spec fn State.names_on(self, visit_id: Str) -> Int { @name_rows(visit_id).size() }
+
+spec fn State.booked_at(self, visit_id: Str) -> Int { @booked_rows(visit_id).size() }
 
 // Whether the visit has this status, and hasn't started.
 spec fn State.is_open_as(self, status: Status, visit_id: Str, now: Moment) -> Bool {

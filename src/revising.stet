@@ -3,6 +3,8 @@ part of state
 
 // If the new minimum has been reached already, this confirms the visit.
 pub fn State.revise_visit(edit self, edit tx: Tx, id: Str, details: Details, starts: Moment) {
+  claim if succeeds and old @is_valid() { @is_valid() }
+
   saved = @visit(id)
   saved.check_is_open(tx.now)
   is_moved = details.occasion != saved.details.occasion or starts != saved.starts

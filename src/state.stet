@@ -4,6 +4,7 @@ part access
 part booking
 part closing
 part confirming
+part counting
 part plan_claims
 part revising
 part rules
@@ -60,7 +61,12 @@ pub const store_options: saved_state.Options = saved_state.Options {
   },
 }
 
-pub fn State.add_visit(edit self, id: Str, take proposed: Visit) { @visits.insert(id, proposed) }
+pub fn State.add_visit(edit self, id: Str, take proposed: Visit) {
+  claim if old @is_valid() { @names_on(id) == 0 }
+
+  proof has_no_more(@name_rows(id), SpecMap<Text, Plan>())
+  @visits.insert(id, proposed)
+}
 
 // A visit lapses at the time that it would have started, which is too late for a mail to help.
 fn State.notify(edit self, edit tx: Tx, person_id: Str, visit_id: Str, event: Event) {

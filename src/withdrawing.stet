@@ -19,6 +19,7 @@ pub fn State.take_name_off(edit self, tx: Tx, visit_id: Str) {
 fn State.remove_choice(edit self, member_id: Str, visit_id: Str) {
   claim @has_dropped(old self, member_id, visit_id)
   claim @plans.differs_only_at(old @plans, member_id)
+  claim every id: Text { @names_on(id) <= old @names_on(id) }
 
   some(:choices(chosen)) = @plans.get(member_id) else return
   var rest = copy chosen
@@ -33,17 +34,22 @@ pub fn State.give_up_appointment(edit self, tx: Tx, visit_id: Str) fails nothing
     if old @is_booked(tx.user_id, visit_id) { none } else { old @plans.row(tx.user_id) },
   )
   claim identical(@visits, old @visits)
-  claim if old (@is_booked(tx.user_id, visit_id) and @booked_at(visit_id) < largest_count) {
+  claim every id: Text { @names_on(id) <= old @names_on(id) }
+  claim if old @is_booked(tx.user_id, visit_id) {
     @booked_at(visit_id) == old @booked_at(visit_id) - 1
   }
 
   if not @plan_of(tx.user_id).has_appointment(visit_id) { return }
+  spec booked = @booked_rows(visit_id)
   @plans.remove(tx.user_id)
+  proof has_one_more(booked, @booked_rows(visit_id), tx.user_id)
   @notices.remove((tx.user_id, visit_id))
 }
 
 // For someone who is no longer a member, whose name mustn't count toward a minimum or hold a time.
 pub fn State.remove_member_from_visits(edit self, _staff: Staff, member_id: Str) {
+  claim every id: Text { @names_on(id) <= old @names_on(id) }
+
   if @plan_of(member_id) is :appointment(held) { @notices.remove((member_id, held.visit_id)) }
   @plans.remove(member_id)
 }

@@ -1,0 +1,25 @@
+// Lemmas about how many people are on a visit. None of this runs.
+part of state
+
+proof fn has_no_more(rows: SpecMap<Text, Plan>, others: SpecMap<Text, Plan>) {
+  claim if every id in rows.keys() { others.has(id) } { rows.size() <= others.size() }
+
+  if every id in rows.keys() { others.has(id) } { pigeonhole(rows.keys(), id => id, others.keys()) }
+}
+
+proof fn has_one_more(rows: SpecMap<Text, Plan>, fewer: SpecMap<Text, Plan>, member_id: Text) {
+  claim if is_one_more(rows, fewer, member_id) { rows.size() == fewer.size() + 1 }
+
+  if is_one_more(rows, fewer, member_id) {
+    pigeonhole(rows.keys(), id => id, fewer.keys() + [member_id])
+    pigeonhole(fewer.keys() + [member_id], id => id, rows.keys())
+  }
+}
+
+spec fn is_one_more(
+  rows: SpecMap<Text, Plan>,
+  fewer: SpecMap<Text, Plan>,
+  member_id: Text,
+) -> Bool {
+  not fewer.has(member_id) and every id: Text { rows.has(id) == (fewer.has(id) or id == member_id) }
+}
