@@ -78,6 +78,7 @@ pub fn State.sign_up(edit self, edit tx: Tx, visit_id: Str) {
     )
     :choices(_) if wanted.status is :gathering => {
       @add_choice(tx.user_id, visit_id, tx.now)
+      prove if old @is_valid() { @is_valid_but_for(visit_id) }
       @confirm_if_ready(edit tx, visit_id)
     }
     :choices(_) => {

@@ -85,9 +85,22 @@ pub fn State.headcount(self, id: Str) -> Int {
 pub fn State.cancel_reason(self, id: Str) -> Text { @outcomes.get(id)?.reason else "" }
 
 fn State.members_by_slot(self, id: Str) -> Map<Size, Text> {
+  claim every slot, member_id in result { @holds(member_id, id, slot) }
+  claim every member_id: Text {
+    if @plans.row(member_id) is some(:appointment(held)) and held.visit_id == id {
+      result.has(held.slot)
+    }
+  }
+
   var booked = Map<Size, Text>()
-  for row in @plans.all_with_key(it => it.appointment, id) {
-    if row.value() is :appointment(held) { booked[held.slot] = row.key() }
+  member_ids = @plans.all_with_key(it => it.appointment, id).keys()
+  for done, member_id in member_ids {
+    invariant every slot, holder in booked { @holds(holder, id, slot) }
+    invariant every earlier in member_ids[..done] {
+      if @plans.row(earlier) is some(:appointment(held)) { booked.has(held.slot) }
+    }
+
+    if @plans.get(member_id) is some(:appointment(held)) { booked[held.slot] = member_id }
   }
 
   booked

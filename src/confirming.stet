@@ -3,11 +3,12 @@ part of state
 
 // Confirms a visit that has reached its minimum.
 fn State.confirm_if_ready(edit self, edit tx: Tx, visit_id: Str) {
-  claim every id: Text { @names_on(id) <= old @names_on(id) }
+  claim if succeeds and old @is_valid_but_for(visit_id) { @is_valid() }
 
   wanted = @visit(visit_id)
   if wanted.status is not :gathering or @choice_count(visit_id) < wanted.details.minimum { return }
 
+  proof has_no_more(@booked_rows(visit_id), SpecMap<Text, Plan>())
   @visits.put(visit_id, Visit { ..wanted, status: :confirmed })
   @notify(edit tx, wanted.counselor_id, visit_id, :confirmed)
   @book_names(edit tx, visit_id)
@@ -23,6 +24,12 @@ fn State.book_names(edit self, edit tx: Tx, visit_id: Str) {
     }
   }
 
+  claim if old (@booked_at(visit_id) == 0 and @names_on(visit_id) <= largest_count) {
+    every id: Text {
+      if @is_booked(id, visit_id) { @slot_of(id) < old @names_on(visit_id) }
+    } and (if old @times_differ() { @times_differ() })
+  }
+
   claim @booked_at(visit_id) >= old @names_on(visit_id)
   claim every id: Text { @names_on(id) <= old @names_on(id) }
 
@@ -33,6 +40,12 @@ fn State.book_names(edit self, edit tx: Tx, visit_id: Str) {
   var next_slot = @appointment_count(visit_id)
   for done, member_id in member_ids {
     invariant @booked_at(visit_id) == was.booked_at(visit_id) + done
+    invariant if was.booked_at(visit_id) == 0 and done <= largest_count {
+      every id: Text {
+        if @is_booked(id, visit_id) { @slot_of(id) < done }
+      } and (if was.times_differ() { @times_differ() })
+    }
+
     invariant next_slot == min(@booked_at(visit_id), largest_count)
     invariant every id: Text { @names_on(id) <= was.names_on(id) }
     invariant every id: Text {

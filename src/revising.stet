@@ -27,14 +27,24 @@ pub fn State.revise_visit(edit self, edit tx: Tx, id: Str, details: Details, sta
   }
 
   @visits.put(id, Visit { ..saved, details, starts })
+  prove if old @is_valid() { @is_valid_but_for(id) }
   @confirm_if_ready(edit tx, id)
 }
 
 // A lower limit drops the last slots, so it has to reach the latest one that's booked.
 fn State.least_limit(self, id: Str) -> Int {
+  claim result >= min(@names_on(id), largest_count)
+  claim every member_id: Text {
+    if @is_booked(member_id, id) { @slot_of(member_id) < result }
+  }
+
   var least = max(@choice_count(id), @appointment_count(id))
-  for row in @plans.all_with_key(it => it.appointment, id) {
-    if row.value() is :appointment(held) { least = max(least, held.slot + 1) }
+  booked = @members_by_slot(id)
+  for slot, _ in booked {
+    invariant least >= min(@names_on(id), largest_count)
+    invariant every earlier, _ in booked { _rest.has(earlier) or earlier < least }
+
+    least = max(least, slot + 1)
   }
 
   least

@@ -87,6 +87,8 @@ pub State is saved_state.Stored {
       "a visit's names and appointments fit its status, minimum and limit",
       counts_fit(before, after),
     )
+
+    checks.guard_rule("a booked time is one of its visit's times", times_fit(before, after))
   }
 }
 

@@ -40,3 +40,16 @@ fn choices_are_kept(before: State, after: State, tx: Tx) -> Bool {
 fn State.has_status(self, visit_id: Str, status: Status) -> Bool {
   @visits.get(visit_id)?.status == status
 }
+
+// A time can be put past the last one by booking it, or by lowering the visit's limit.
+fn times_fit(before: State, after: State) -> Bool {
+  after.plans.all_changes(before.plans, (_, _, new_plan) => after.has_its_time(new_plan))
+    and after.visits.all_changes(before.visits, (id, _, _) => {
+      after.plans.all_with_key(it => it.appointment, id).values().all(it => after.has_its_time(it))
+    })
+}
+
+fn State.has_its_time(self, of_plan: Plan?) -> Bool {
+  some(:appointment(held)) = of_plan else return true
+  @visits.get(held.visit_id) is some(it) and held.slot < it.details.limit
+}

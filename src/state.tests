@@ -158,3 +158,19 @@ test "a visit can't be given more appointments than its limit" {
   appoint(edit db, "ed", "yard", 3)
   expect not db.has_fitting_counts("yard")
 }
+
+test "a booked time is one of its visit's times" {
+  rule = "a booked time is one of its visit's times"
+  expect broken_by("bo", db => appoint(edit db, "bo", "yard", 2)) is none
+  expect broken_by("bo", db => appoint(edit db, "bo", "yard", 3)) == rule
+
+  // One appointment is within a limit of 2 as a count, but not if it has the third time.
+  for slot in [1, 2] {
+    var before = sample_state(), tx = saved_state.fake_tx(counselor, Moment.epoch(), 1)
+    appoint(edit before, "bo", "yard", slot)
+    var after = copy before
+    after.visits.put("yard", Visit { ..visit_with(:confirmed), details: details_for("Pier", 2, 2) })
+    saved_state.run_rules(before, after, edit tx)
+    expect tx.broken_rule.map(it => "{it.text()}") == if slot == 2 { some(rule) } else { none }
+  }
+}

@@ -1,7 +1,18 @@
 // What's true of the saved rows after every change. rules.stet has that proved.
 part of state
 
-spec fn State.is_valid(self) -> Bool { @plans_match_statuses() and @has_none_ready() }
+spec fn State.is_valid(self) -> Bool {
+  @plans_match_statuses() and @has_none_ready() and @times_fit_visits() and @times_differ()
+}
+
+// The same, partway through a change that may have brought one visit to its minimum.
+spec fn State.is_valid_but_for(self, visit_id: Str) -> Bool {
+  @plans_match_statuses() and @times_fit_visits() and @times_differ() and every id: Text {
+    if @visits.row(id) is some(it) and it.status is :gathering {
+      @names_on(id) < it.details.minimum or (id == visit_id and @names_on(id) <= it.details.limit)
+    }
+  }
+}
 
 // A name only waits on a visit that's gathering them, so confirming one leaves nobody behind. And
 // an appointment is only held at a visit that's on, so a visit that closes keeps nobody from
@@ -24,4 +35,42 @@ spec fn State.has_none_ready(self) -> Bool {
   }
 }
 
+// A booked time is one of its visit's times.
+spec fn State.times_fit_visits(self) -> Bool {
+  every member_id: Text {
+    if @plans.row(member_id) is some(:appointment(held)) {
+      @visits.row(held.visit_id) is some(it) and held.slot < it.details.limit
+    }
+  }
+}
+
+spec fn State.times_differ(self) -> Bool {
+  every member_id: Text {
+    every other_id: Text {
+      if @plans.row(member_id) is some(:appointment(held))
+          and @holds(other_id, held.visit_id, held.slot) {
+        other_id == member_id
+      }
+    }
+  }
+}
+
 pub proof fn new_state_is_valid() { claim State {}.is_valid() }
+
+// No visit has more appointments than its limit, and one that has fewer has a time that's free.
+pub proof fn State.limit_is_kept(self, visit_id: Text, limit: Int) {
+  require @is_valid() and @visits.row(visit_id)?.details.limit == limit
+  claim @booked_at(visit_id) <= limit
+  claim (@booked_at(visit_id) < limit) == any slot: Size { @is_free(visit_id, slot) }
+
+  pigeonhole_in_range(@booked_rows(visit_id).keys(), id => @slot_of(id), 0, limit)
+  if every slot: Size { not @is_free(visit_id, slot) } {
+    spec taken = @booked_rows(visit_id).keys().map(id => @slot_of(id))
+    prove every slot in 0..limit { taken.has(slot) } by { prove not @is_free(visit_id, slot) }
+    pigeonhole(range_list(0, limit), slot => slot, taken)
+  }
+}
+
+spec fn State.slot_of(self, member_id: Text) -> Int {
+  if @plans.row(member_id) is some(:appointment(held)) { held.slot } else { -1 }
+}

@@ -35,6 +35,10 @@ pub fn State.give_up_appointment(edit self, tx: Tx, visit_id: Str) fails nothing
   )
   claim identical(@visits, old @visits)
   claim every id: Text { @names_on(id) <= old @names_on(id) }
+  claim every slot: Size {
+    if old (@is_valid() and @holds(tx.user_id, visit_id, slot)) { @is_free(visit_id, slot) }
+  }
+
   claim if old @is_booked(tx.user_id, visit_id) {
     @booked_at(visit_id) == old @booked_at(visit_id) - 1
   }
