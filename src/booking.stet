@@ -66,6 +66,17 @@ pub fn State.sign_up(edit self, edit tx: Tx, visit_id: Str) {
     @visits.row(visit_id) is some(it) and @names_on(visit_id) < it.details.minimum
   }
 
+  // The rules let a member give up their own place, but signing up never costs them one.
+  claim every id: Text {
+    if succeeds and old @is_booked(tx.user_id, id) { identical(@plans, old @plans) }
+  }
+
+  claim every id: Text {
+    if succeeds and old @has_chosen(tx.user_id, id) {
+      @has_chosen(tx.user_id, id) or @is_booked(tx.user_id, visit_id)
+    }
+  }
+
   claim if succeeds and old @is_valid() { @is_valid() }
 
   check_is_member(tx)

@@ -46,3 +46,7 @@ pub fn promote(edit tx: Tx, id: Str) {
     panic("{e}")
   }
 }
+
+pub fn disable(edit tx: Tx, id: Str) {
+  members.disable(edit tx, id, members.allowed_by_app(), database) catch e { panic("{e}") }
+}

@@ -65,13 +65,13 @@ pub State is saved_state.Stored {
     proved require kept_consent
 
     kept_appointments = tx.keeps_rule(
-      "no other member or visit can take your appointment",
+      "nobody else can take your appointment while you're a member and its visit is on",
       appointments_are_kept(before, after, tx),
     )
     proved require kept_appointments
 
     kept_choices = tx.keeps_rule(
-      "no other member can take your name off, except by getting you an appointment",
+      "nobody else can take your name off an open visit, except by getting you an appointment",
       choices_are_kept(before, after, tx),
     )
     proved require kept_choices

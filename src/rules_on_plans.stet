@@ -22,19 +22,27 @@ fn appointments_are_kept(before: State, after: State, tx: Tx) -> Bool {
       return now.visit_id == held.visit_id and (now.slot == held.slot or member_id == tx.user_id)
     }
 
-    member_id == tx.user_id or is_counselor(tx) or after.has_status(held.visit_id, :finished)
+    may_withdraw(tx, member_id)
+      or after.has_status(held.visit_id, :finished)
+      or after.has_status(held.visit_id, :canceled)
   })
 }
 
 fn choices_are_kept(before: State, after: State, tx: Tx) -> Bool {
   after.plans.all_changes(before.plans, (member_id, old_plan, new_plan) => {
     some(:choices(chosen)) = old_plan else return true
-    if member_id == tx.user_id or is_counselor(tx) or new_plan is some(:appointment(_)) {
-      return true
-    }
-
-    chosen.all((id, _) => new_plan?.has_choice(id) == true or after.has_status(id, :lapsed))
+    if may_withdraw(tx, member_id) or new_plan is some(:appointment(_)) { return true }
+    chosen.all((id, _) => {
+      new_plan?.has_choice(id) == true
+        or after.has_status(id, :lapsed)
+        or after.has_status(id, :canceled)
+    })
   })
+}
+
+// A counselor can only take someone off a visit that's still on if they're no longer a member.
+fn may_withdraw(tx: Tx, member_id: Str) -> Bool {
+  member_id == tx.user_id or (is_counselor(tx) and not is_current_member(tx, member_id))
 }
 
 fn State.has_status(self, visit_id: Str, status: Status) -> Bool {

@@ -1,12 +1,18 @@
 // These tests break each rule on purpose. The mutations never do, so nothing else would notice if a
 // rule were weakened or removed.
+import ./fake_accounts { disable, id_of, promote, tx_of }
 import ./office { details_for }
 
 const counselor = "carmen"
 const start = Moment.epoch() + 24h
 
 fn visit_with(status: Status) -> Visit {
-  Visit { details: details_for("Pier", 2, 3), counselor_id: counselor, starts: start, status }
+  Visit {
+    details: details_for("Pier", 2, 3),
+    counselor_id: id_of(counselor),
+    starts: start,
+    status,
+  }
 }
 
 // Each visit needs 2 names and takes 3. Ann's name is down for the pier and the mill, and Bo has an
@@ -21,36 +27,38 @@ fn sample_state() -> State {
   sample
 }
 
-fn choose(edit db: State, member_id: Str, visit_ids: List<Text>) {
-  db.plans.put(member_id, :choices(Map.of(visit_ids, id => (id, Moment.epoch()))))
+fn choose(edit db: State, name: Str, visit_ids: List<Text>) {
+  db.plans.put(id_of(name), :choices(Map.of(visit_ids, id => (id, Moment.epoch()))))
 }
 
-fn appoint(edit db: State, member_id: Str, visit_id: Str, slot: Size) {
-  db.plans.put(member_id, :appointment(Appointment { visit_id, slot }))
+fn appoint(edit db: State, name: Str, visit_id: Str, slot: Size) {
+  db.plans.put(id_of(name), :appointment(Appointment { visit_id, slot }))
 }
 
 fn set_status(edit db: State, id: Str, status: Status) { db.visits.put(id, visit_with(status)) }
 
-// Returns the name of the first rule that `user_id` breaks by this edit of the sample.
-fn broken_by(user_id: Str, now: Moment = Moment.epoch(), make_edit: fn(edit State)) -> Text? {
-  role = if user_id == counselor { Role.counselor } else { Role.member }
-  before = sample_state()
-  var after = copy before, tx = saved_state.fake_tx(user_id, now, role.rank())
+// Returns the name of the first rule that this person breaks by this edit of the sample.
+fn broken_by(name: Str, now: Moment = Moment.epoch(), make_edit: fn(edit State)) -> Text? {
+  broken_in(sample_state(), tx_of(name, now), make_edit)
+}
+
+fn broken_in(before: State, take tx: Tx, make_edit: fn(edit State)) -> Text? {
+  var after = copy before, checked = tx
   make_edit(edit after)
-  saved_state.run_rules(before, after, edit tx)
-  tx.broken_rule.map(rule => "{rule.text()}")
+  saved_state.run_rules(before, after, edit checked)
+  checked.broken_rule.map(rule => "{rule.text()}")
 }
 
 test "only a counselor can set someone else's name" {
-  expect broken_by(each("ann", counselor), db => db.names.put("ann", "Ann")) is none
-  expect broken_by("bo", db => db.names.put("ann", "Ann"))
+  expect broken_by(each("ann", counselor), db => db.names.put(id_of("ann"), "Ann")) is none
+  expect broken_by("bo", db => db.names.put(id_of("ann"), "Ann"))
     == "only a counselor can set someone else's name"
 }
 
 test "only you can change your profile" {
-  profile = Private("ann", Profile { topic: "Pension" })
-  expect broken_by("ann", db => db.profiles.put("ann", profile)) is none
-  expect broken_by(each("bo", counselor), db => db.profiles.put("ann", profile))
+  profile = Private(id_of("ann"), Profile { topic: "Pension" })
+  expect broken_by("ann", db => db.profiles.put(id_of("ann"), profile)) is none
+  expect broken_by(each("bo", counselor), db => db.profiles.put(id_of("ann"), profile))
     == "only you can change your profile"
 }
 
@@ -73,7 +81,7 @@ test "a visit isn't moved once it's confirmed or has a name on it" {
 
 test "a confirmed visit stays on unless a counselor cancels it" {
   rule = "a confirmed visit stays on unless a counselor cancels it"
-  expect broken_by("bo", db => db.plans.remove("bo")) is none
+  expect broken_by("bo", db => db.plans.remove(id_of("bo"))) is none
   expect broken_by(counselor, db => end_yard(edit db, :canceled)) is none
   expect broken_by("bo", db => end_yard(edit db, each(:gathering, :canceled, :lapsed))) == rule
   expect broken_by(counselor, db => end_yard(edit db, :gathering)) == rule
@@ -82,7 +90,7 @@ test "a confirmed visit stays on unless a counselor cancels it" {
 }
 
 fn end_yard(edit db: State, status: Status) {
-  db.plans.remove("bo")
+  db.plans.remove(id_of("bo"))
   set_status(edit db, "yard", status)
 }
 
@@ -126,21 +134,45 @@ test "only you can put your name on a visit, and only before it starts" {
   expect broken_by("bo", db => choose(edit db, "cy", ["pier"])) == rule
 }
 
-test "no other member or visit can take your appointment" {
-  rule = "no other member or visit can take your appointment"
+test "nobody else can take your appointment, not even a counselor" {
+  rule = "nobody else can take your appointment while you're a member and its visit is on"
   expect broken_by("bo", db => appoint(edit db, "bo", "yard", 2)) is none
-  expect broken_by("ann", db => appoint(edit db, "bo", "yard", 2)) == rule
-  expect broken_by("ann", db => db.plans.remove("bo")) == rule
+  for other in ["ann", counselor, ""] {
+    expect broken_by(other, db => appoint(edit db, "bo", "yard", 2)) == rule
+    expect broken_by(other, db => db.plans.remove(id_of("bo"))) == rule
+  }
+
   expect broken_by("bo", db => {
     confirm_pier(edit db)
     appoint(edit db, "bo", "pier", 1)
   }) == rule
+
+  expect broken_by(counselor, db => {
+    end_pier(edit db, :canceled)
+    db.plans.remove(id_of("bo"))
+  }) == rule
 }
 
-test "no other member can take your name off" {
+test "nobody else can take your name off, not even a counselor" {
+  rule = "nobody else can take your name off an open visit, except by getting you an appointment"
   expect broken_by("ann", db => choose(edit db, "ann", ["mill"])) is none
-  expect broken_by("bo", db => choose(edit db, "ann", ["mill"]))
-    == "no other member can take your name off, except by getting you an appointment"
+  expect broken_by(each("bo", counselor, ""), db => choose(edit db, "ann", ["mill"])) == rule
+  expect broken_by(counselor, db => {
+    end_pier(edit db, :canceled)
+    db.plans.remove(id_of("ann"))
+  }) == rule
+}
+
+// A counselor's change in which this person stops being a member, in either way.
+fn unseating(name: Str) -> Tx {
+  var tx = tx_of(counselor, Moment.epoch())
+  if each(true, false) { disable(edit tx, id_of(name)) } else { promote(edit tx, id_of(name)) }
+  tx
+}
+
+test "a counselor can take off someone who is no longer a member" {
+  name = each("ann", "bo")
+  expect broken_in(sample_state(), unseating(name), db => db.plans.remove(id_of(name))) is none
 }
 
 test "a visit's names and appointments fit its status, minimum and limit" {
@@ -166,11 +198,10 @@ test "a booked time is one of its visit's times" {
 
   // One appointment is within a limit of 2 as a count, but not if it has the third time.
   for slot in [1, 2] {
-    var before = sample_state(), tx = saved_state.fake_tx(counselor, Moment.epoch(), 1)
+    var before = sample_state()
     appoint(edit before, "bo", "yard", slot)
-    var after = copy before
-    after.visits.put("yard", Visit { ..visit_with(:confirmed), details: details_for("Pier", 2, 2) })
-    saved_state.run_rules(before, after, edit tx)
-    expect tx.broken_rule.map(it => "{it.text()}") == if slot == 2 { some(rule) } else { none }
+    lowered = Visit { ..visit_with(:confirmed), details: details_for("Pier", 2, 2) }
+    expect broken_in(before, tx_of(counselor, Moment.epoch()), db => db.visits.put("yard", lowered))
+      == if slot == 2 { some(rule) } else { none }
   }
 }

@@ -50,10 +50,13 @@ pub fn State.give_up_appointment(edit self, tx: Tx, visit_id: Str) fails nothing
   @notices.remove((tx.user_id, visit_id))
 }
 
-// For someone who is no longer a member, whose name mustn't count toward a minimum or hold a time.
-pub fn State.remove_member_from_visits(edit self, _staff: Staff, member_id: Str) {
+// Call this after changing an account. If they're no longer a member, their name mustn't count
+// toward a minimum or hold a time.
+pub fn State.remove_former_member(edit self, _staff: Staff, tx: Tx, member_id: Str) {
+  claim is_current_member(tx, member_id) or @plans.row(member_id) is none
   claim every id: Text { @names_on(id) <= old @names_on(id) }
 
+  if is_current_member(tx, member_id) { return }
   if @plan_of(member_id) is :appointment(held) { @notices.remove((member_id, held.visit_id)) }
   @plans.remove(member_id)
 }
