@@ -59,10 +59,16 @@ pub State is saved_state.Stored {
     proved require kept_minimum
 
     kept_consent = tx.keeps_rule(
-      "only you can put your name on a visit, and only before it starts",
+      "only you can put your name on a visit, as a member and before it starts",
       sign_ups_are_own_and_in_time(before, after, tx),
     )
     proved require kept_consent
+
+    // A proof can't see what the library does to an account, so this one is only checked.
+    tx.guard_rule(
+      "only a current member's name is on a visit",
+      plans_are_of_members(before, after, tx),
+    )
 
     kept_appointments = tx.keeps_rule(
       "nobody else can take your appointment while you're a member and its visit is on",

@@ -12,7 +12,24 @@ fn sign_ups_are_own_and_in_time(before: State, after: State, tx: Tx) -> Bool {
 
 fn State.may_be_on(self, visit_id: Str, member_id: Str, old_plan: Plan?, tx: Tx) -> Bool {
   if old_plan is some(was) and was.is_on(visit_id) { return true }
-  member_id == tx.user_id and @visits.get(visit_id) is some(it) and tx.now < it.starts
+  member_id == tx.user_id
+    and is_current_member(tx, member_id)
+    and @visits.get(visit_id) is some(it)
+    and tx.now < it.starts
+}
+
+// The store doesn't say whose account has changed. It may be the caller's own, or anyone's if the
+// caller is a counselor, so only a counselor's change looks at every plan.
+fn plans_are_of_members(before: State, after: State, tx: Tx) -> Bool {
+  if is_counselor(tx) {
+    return after.plans.all().keys().all(id => is_current_member(tx, id))
+  }
+
+  (is_current_member(tx, tx.user_id) or not after.plans.has(tx.user_id))
+    and after.plans.all_changes(
+      before.plans,
+      (id, _, new_plan) => new_plan is none or is_current_member(tx, id),
+    )
 }
 
 fn appointments_are_kept(before: State, after: State, tx: Tx) -> Bool {

@@ -126,12 +126,18 @@ fn confirm_pier(edit db: State) {
 }
 
 test "only you can put your name on a visit, and only before it starts" {
-  rule = "only you can put your name on a visit, and only before it starts"
+  rule = "only you can put your name on a visit, as a member and before it starts"
   expect broken_by("cy", db => appoint(edit db, "cy", "yard", 1)) is none
   expect broken_by("cy", now: start, db => appoint(edit db, "cy", "yard", 1)) == rule
   expect broken_by("cy", now: start, db => choose(edit db, "cy", ["pier"])) == rule
   expect broken_by(each("bo", counselor), db => appoint(edit db, "ann", "yard", 1)) == rule
   expect broken_by("bo", db => choose(edit db, "cy", ["pier"])) == rule
+  expect broken_by(counselor, db => appoint(edit db, counselor, "yard", 1)) == rule
+  expect broken_in(
+    sample_state(),
+    unseating("cy", by: "cy"),
+    db => appoint(edit db, "cy", "yard", 1),
+  ) == rule
 }
 
 test "nobody else can take your appointment, not even a counselor" {
@@ -163,9 +169,9 @@ test "nobody else can take your name off, not even a counselor" {
   }) == rule
 }
 
-// A counselor's change in which this person stops being a member, in either way.
-fn unseating(name: Str) -> Tx {
-  var tx = tx_of(counselor, Moment.epoch())
+// A change in which this person stops being a member, in either way.
+fn unseating(name: Str, by: Str = counselor) -> Tx {
+  var tx = tx_of(by, Moment.epoch())
   if each(true, false) { disable(edit tx, id_of(name)) } else { promote(edit tx, id_of(name)) }
   tx
 }
@@ -173,6 +179,19 @@ fn unseating(name: Str) -> Tx {
 test "a counselor can take off someone who is no longer a member" {
   name = each("ann", "bo")
   expect broken_in(sample_state(), unseating(name), db => db.plans.remove(id_of(name))) is none
+}
+
+test "only a current member's name is on a visit" {
+  rule = "only a current member's name is on a visit"
+  name = each("ann", "bo")
+  expect broken_in(sample_state(), unseating(name, by: each(counselor, name)), _ => {}) == rule
+}
+
+test "a former member's name doesn't count toward a minimum" {
+  expect broken_in(sample_state(), unseating("ann", by: "cy"), db => {
+    confirm_pier(edit db)
+    appoint(edit db, "cy", "pier", 1)
+  }) == "only a current member's name is on a visit"
 }
 
 test "a visit's names and appointments fit its status, minimum and limit" {
