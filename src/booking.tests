@@ -90,7 +90,7 @@ test "sign-ups come out as they would on paper" (steps: List<Step>) {
     db.add_visit("{number}", Visit {
       details,
       counselor_id: "carmen",
-      starts: Moment.epoch() + 24h,
+      starts: Moment.epoch() + 24h * (number + 1),
     })
   }
 

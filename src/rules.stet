@@ -28,6 +28,12 @@ pub State is saved_state.Stored {
     )
     proved require kept_editors
 
+    kept_counselors = tx.keeps_rule(
+      "a visit stays in the name of the counselor who proposed it",
+      visits_keep_counselors(before, after, tx),
+    )
+    proved require kept_counselors
+
     kept_places = tx.keeps_rule(
       "a visit isn't moved once it's confirmed or has a name on it",
       agreed_visits_stay_put(before, after),
@@ -84,6 +90,7 @@ pub State is saved_state.Stored {
 
     if not tx.skips_proof {
       proved require if before.is_valid() { after.is_valid() }
+      proved require if before.has_no_overlaps() { after.has_no_overlaps() }
     }
   }
 
@@ -95,6 +102,7 @@ pub State is saved_state.Stored {
     )
 
     checks.guard_rule("a booked time is one of its visit's times", times_fit(before, after))
+    checks.guard_rule("one counselor's visits don't overlap", rounds_fit(before, after))
   }
 }
 

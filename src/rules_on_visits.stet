@@ -7,6 +7,17 @@ fn only_statuses_change(before: State, after: State) -> Bool {
   })
 }
 
+fn visits_keep_counselors(before: State, after: State, tx: Tx) -> Bool {
+  after.visits.all_changes(before.visits, (_, old_visit, new_visit) => {
+    now = new_visit else return true
+    if old_visit is some(was) {
+      now.counselor_id == was.counselor_id
+    } else {
+      now.counselor_id == tx.user_id
+    }
+  })
+}
+
 fn agreed_visits_stay_put(before: State, after: State) -> Bool {
   after.visits.all_changes(before.visits, (id, old_visit, new_visit) => {
     was = old_visit else return true
@@ -72,4 +83,23 @@ fn State.has_fitting_counts(self, visit_id: Str) -> Bool {
     some(it) if it.status is :confirmed => names == 0 and appointments <= it.details.limit
     else => names == 0 and appointments == 0
   }
+}
+
+// Only a visit whose hours are new is compared with the others, so a sign-up never has to.
+fn rounds_fit(before: State, after: State) -> Bool {
+  after.visits.all_changes(before.visits, (id, old_visit, new_visit) => {
+    now = new_visit else return true
+    if not now.is_active() { return true }
+    if old_visit is some(was) and was.is_active() and now == Visit { ..was, status: now.status } {
+      return true
+    }
+
+    after.visits.all_by(it => it.active).keys().all(other_id => {
+      other = after.visits.get(other_id) else return true
+      other_id == id
+        or other.counselor_id != now.counselor_id
+        or other.ends() <= now.starts
+        or now.ends() <= other.starts
+    })
+  })
 }

@@ -25,8 +25,8 @@ export query find_zones(_staff: Staff, typed: Text) -> List<Text> {
 }
 
 // Returns the new visit's id.
-export mutation propose(staff: Staff, edit db: State, edit tx: Tx, details: Details) -> Text {
-  proposed = Visit { details, counselor_id: staff.id, starts: start_of(details.occasion) }
+export mutation propose(_staff: Staff, edit db: State, edit tx: Tx, details: Details) -> Text {
+  proposed = Visit { details, counselor_id: tx.user_id, starts: start_of(details.occasion) }
   id = tx.new_id()
   check_start(proposed, tx.now)
   check_fits(db, id, proposed)
@@ -100,6 +100,8 @@ fn check_start(proposed: Visit, now: Moment) {
 
 // Any two proposals may both be confirmed, so a counselor's can't overlap.
 fn check_fits(db: State, id: Str, proposed: Visit) {
+  claim if succeeds { db.has_room_for(id, proposed) }
+
   if proposed.ends() - proposed.starts > longest_visit {
     fail calls.invalid("That many appointments would take over 12 hours.", field: "limit")
   }

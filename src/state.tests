@@ -15,12 +15,13 @@ fn visit_with(status: Status) -> Visit {
   }
 }
 
-// Each visit needs 2 names and takes 3. Ann's name is down for the pier and the mill, and Bo has an
-// appointment at the yard. The shaft's visit was canceled.
+// Each visit needs 2 names and takes 3, in the same hour. Ann's name is down for the pier and the
+// mill, and Bo has an appointment at the yard. Carmen's are the pier, and the canceled shaft.
 fn sample_state() -> State {
   var sample = State {}
-  for id in ["pier", "mill"] { sample.visits.insert(id, visit_with(:gathering)) }
-  sample.visits.insert("yard", visit_with(:confirmed))
+  sample.visits.insert("pier", visit_with(:gathering))
+  sample.visits.insert("mill", Visit { ..visit_with(:gathering), counselor_id: "dev" })
+  sample.visits.insert("yard", Visit { ..visit_with(:confirmed), counselor_id: "eva" })
   sample.visits.insert("shaft", visit_with(:canceled))
   choose(edit sample, "ann", ["pier", "mill"])
   appoint(edit sample, "bo", "yard", 0)
@@ -35,7 +36,9 @@ fn appoint(edit db: State, name: Str, visit_id: Str, slot: Size) {
   db.plans.put(id_of(name), :appointment(Appointment { visit_id, slot }))
 }
 
-fn set_status(edit db: State, id: Str, status: Status) { db.visits.put(id, visit_with(status)) }
+fn set_status(edit db: State, id: Str, status: Status) {
+  _ = db.visits.update(id, it => { it.status = status })
+}
 
 // Returns the name of the first rule that this person breaks by this edit of the sample.
 fn broken_by(name: Str, now: Moment = Moment.epoch(), make_edit: fn(edit State)) -> Text? {
@@ -64,10 +67,19 @@ test "only you can change your profile" {
 
 test "only a counselor proposes or edits a visit" {
   id = each("pier", "new")
-  edited = Visit { ..visit_with(:gathering), details: details_for("Pier", 3, 3) }
+  starts = if id == "new" { start + 1h } else { start }
+  edited = Visit { ..visit_with(:gathering), details: details_for("Pier", 3, 3), starts }
   expect broken_by(counselor, db => db.visits.put(id, edited)) is none
   expect broken_by("ann", db => db.visits.put(id, edited))
     == "only a counselor proposes or edits a visit"
+}
+
+test "a visit stays in the name of the counselor who proposed it" {
+  id = each("pier", "new")
+  expect broken_by(counselor, db => db.visits.put(id, Visit {
+    ..visit_with(:gathering),
+    counselor_id: "flo",
+  })) == "a visit stays in the name of the counselor who proposed it"
 }
 
 test "a visit isn't moved once it's confirmed or has a name on it" {
@@ -219,8 +231,27 @@ test "a booked time is one of its visit's times" {
   for slot in [1, 2] {
     var before = sample_state()
     appoint(edit before, "bo", "yard", slot)
-    lowered = Visit { ..visit_with(:confirmed), details: details_for("Pier", 2, 2) }
+    lowered = Visit { ..before.visit("yard"), details: details_for("Pier", 2, 2) }
     expect broken_in(before, tx_of(counselor, Moment.epoch()), db => db.visits.put("yard", lowered))
       == if slot == 2 { some(rule) } else { none }
   }
+}
+
+test "one counselor's visits don't overlap" {
+  rule = "one counselor's visits don't overlap"
+  for gap in [-60m, -59m, 0m, 59m, 60m] {
+    proposed = Visit { ..visit_with(:gathering), starts: start + gap }
+    expect broken_by(counselor, db => db.visits.put("new", proposed))
+      == if -60m < gap < 60m { some(rule) } else { none }
+  }
+
+  var before = sample_state()
+  before.visits.put("next", Visit {
+    ..visit_with(each(:gathering, :confirmed)),
+    starts: start + 1h,
+  })
+
+  longer = Visit { ..visit_with(:gathering), details: details_for("Pier", 2, 4) }
+  expect broken_in(before, tx_of(counselor, Moment.epoch()), db => db.visits.put("pier", longer))
+    == rule
 }

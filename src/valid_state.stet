@@ -55,7 +55,28 @@ spec fn State.times_differ(self) -> Bool {
   }
 }
 
-pub proof fn new_state_is_valid() { claim State {}.is_valid() }
+// No counselor is due at two visits at once, even if all of their proposals are confirmed.
+spec fn State.has_no_overlaps(self) -> Bool {
+  every id: Text {
+    if @visits.row(id) is some(it) { @has_room_for(id, it) }
+  }
+}
+
+pub spec fn State.has_room_for(self, id: Str, wanted: Visit) -> Bool {
+  every other_id: Text {
+    if other_id != id and @visits.row(other_id) is some(other) { not clash(wanted, other) }
+  }
+}
+
+spec fn clash(a: Visit, b: Visit) -> Bool {
+  a.counselor_id == b.counselor_id
+    and a.status is :gathering | :confirmed
+    and b.status is :gathering | :confirmed
+    and a.starts < b.ends()
+    and b.starts < a.ends()
+}
+
+pub proof fn new_state_is_valid() { claim State {}.is_valid() and State {}.has_no_overlaps() }
 
 // No visit has more appointments than its limit, and one that has fewer has a time that's free.
 pub proof fn State.limit_is_kept(self, visit_id: Text, limit: Int) {

@@ -15,7 +15,13 @@ pub fn Visit.time_of(self, slot: Int) -> Moment {
   @starts + time_before_slot(slot, @details.occasion.minutes_each)
 }
 
-pub fn Visit.ends(self) -> Moment { @time_of(@details.limit) }
+pub fn Visit.ends(self) -> Moment {
+  // The code and the rules both call this. A Moment stops at 2^59 microseconds.
+  spec length = @details.limit * @details.occasion.minutes_each * 60_000_000
+  claim result.micros() == min(@starts.micros() + length, 1 << 59)
+
+  @time_of(@details.limit)
+}
 
 // When it lapses for want of names, or if it's confirmed, when it's over.
 pub fn Visit.closes(self) -> Moment {
