@@ -40,6 +40,12 @@ pub fn State.names_down(self, _staff: Staff, visit_id: Str) -> List<Text> {
 
 // The id of the member who has, or had, each of a visit's booked slots.
 pub fn State.booked_members(self, _staff: Staff, visit_id: Str) -> Map<Size, Text> {
+  claim every member_id: Text {
+    every slot: Size {
+      if @is_valid() and @holds(member_id, visit_id, slot) { result.get(slot) == member_id }
+    }
+  }
+
   @outcomes.get(visit_id)?.booked else @members_by_slot(visit_id)
 }
 

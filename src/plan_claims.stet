@@ -12,7 +12,7 @@ spec fn State.is_booked(self, member_id: Text, visit_id: Str) -> Bool {
   @plans.row(member_id) is some(:appointment(held)) and held.visit_id == visit_id
 }
 
-spec fn State.holds(self, member_id: Text, visit_id: Str, slot: Int) -> Bool {
+pub spec fn State.holds(self, member_id: Text, visit_id: Str, slot: Int) -> Bool {
   @plans.row(member_id) is some(:appointment(held))
     and held.visit_id == visit_id
     and held.slot == slot

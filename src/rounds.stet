@@ -31,6 +31,19 @@ fn roster_of(db: State, staff: Staff, now: Moment, id: Str) -> Roster {
 }
 
 fn sittings_of(db: State, staff: Staff, id: Str) -> List<Sitting> {
+  // Everyone who has an appointment is on the sheet, at their time.
+  claim every member_id: Text {
+    every slot: Size {
+      if db.is_valid() and db.holds(member_id, id, slot) {
+        succeeds
+          and slot < result.size
+          and result[slot].slot == slot
+          and result[slot].attendee is some(it)
+          and it.name == (db.names.row(member_id) else "")
+      }
+    }
+  }
+
   saved = db.visit(id)
   booked = db.booked_members(staff, id)
   if saved.status is not :confirmed and booked.is_empty() { return [] }

@@ -88,7 +88,14 @@ pub State is saved_state.Stored {
     )
     proved require kept_choices
 
+    has_true_outcomes = outcomes_are_true(before, after)
+    tx.guard_rule(
+      "an outcome has who was on its visit at the close, and never changes",
+      has_true_outcomes,
+    )
+
     if not tx.skips_proof {
+      proved require if before.is_valid() { has_true_outcomes }
       proved require if before.is_valid() { after.is_valid() }
       proved require if before.has_no_overlaps() { after.has_no_overlaps() }
     }
@@ -103,6 +110,7 @@ pub State is saved_state.Stored {
 
     checks.guard_rule("a booked time is one of its visit's times", times_fit(before, after))
     checks.guard_rule("one counselor's visits don't overlap", rounds_fit(before, after))
+    checks.guard_rule("a visit has an outcome just if it has closed", outcomes_fit(before, after))
   }
 }
 

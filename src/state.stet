@@ -8,6 +8,7 @@ part counting
 part plan_claims
 part revising
 part rules
+part rules_on_outcomes
 part rules_on_plans
 part rules_on_visits
 part valid_state

@@ -23,9 +23,17 @@ fn sample_state() -> State {
   sample.visits.insert("mill", Visit { ..visit_with(:gathering), counselor_id: "dev" })
   sample.visits.insert("yard", Visit { ..visit_with(:confirmed), counselor_id: "eva" })
   sample.visits.insert("shaft", visit_with(:canceled))
+  sample.outcomes.insert("shaft", outcome_with(0))
   choose(edit sample, "ann", ["pier", "mill"])
   appoint(edit sample, "bo", "yard", 0)
   sample
+}
+
+// `booked` has whoever had each of the first times.
+fn outcome_with(count: Int, booked: List<Text> = []) -> Outcome {
+  var by_slot = Map<Size, Text>()
+  for slot, name in booked { by_slot[slot] = id_of(name) }
+  Outcome { count, booked: by_slot, reason: "" }
 }
 
 fn choose(edit db: State, name: Str, visit_ids: List<Text>) {
@@ -104,6 +112,7 @@ test "a confirmed visit stays on unless a counselor cancels it" {
 fn end_yard(edit db: State, status: Status) {
   db.plans.remove(id_of("bo"))
   set_status(edit db, "yard", status)
+  db.outcomes.put("yard", outcome_with(1, booked: ["bo"]))
 }
 
 test "a visit that's canceled or over stays that way" {
@@ -121,6 +130,7 @@ test "a visit only lapses at its start, and only a counselor cancels it before" 
 fn end_pier(edit db: State, status: Status) {
   choose(edit db, "ann", ["mill"])
   set_status(edit db, "pier", status)
+  db.outcomes.put("pier", outcome_with(1))
 }
 
 test "a visit isn't confirmed with fewer than its minimum" {
@@ -254,4 +264,33 @@ test "one counselor's visits don't overlap" {
   longer = Visit { ..visit_with(:gathering), details: details_for("Pier", 2, 4) }
   expect broken_in(before, tx_of(counselor, Moment.epoch()), db => db.visits.put("pier", longer))
     == rule
+}
+
+test "an outcome has who was on its visit at the close, and never changes" {
+  rule = "an outcome has who was on its visit at the close, and never changes"
+  for wrong in [
+    outcome_with(2, booked: ["bo"]),
+    outcome_with(1),
+    outcome_with(1, booked: ["cy"]),
+    outcome_with(1, booked: ["bo", "cy"]),
+  ] {
+    expect broken_by(counselor, db => {
+      end_yard(edit db, :canceled)
+      db.outcomes.put("yard", wrong)
+    }) == rule
+  }
+
+  reworded = Outcome { ..outcome_with(0), reason: "Rain" }
+  expect broken_by(counselor, db => db.outcomes.put("shaft", reworded)) == rule
+  expect broken_by(counselor, db => db.outcomes.remove("shaft")) == rule
+}
+
+test "a visit has an outcome just if it has closed" {
+  rule = "a visit has an outcome just if it has closed"
+  expect broken_by(counselor, db => db.outcomes.put("pier", outcome_with(1))) == rule
+  expect broken_by(counselor, db => db.outcomes.put("nowhere", outcome_with(0))) == rule
+  expect broken_by(counselor, db => {
+    end_pier(edit db, :canceled)
+    db.outcomes.remove("pier")
+  }) == rule
 }

@@ -1,17 +1,19 @@
 // What's true of the saved rows after every change. rules.stet has that proved.
 part of state
 
-spec fn State.is_valid(self) -> Bool {
-  @plans_match_statuses() and @has_none_ready() and @times_fit_visits() and @times_differ()
-}
+pub spec fn State.is_valid(self) -> Bool { @rows_agree() and @has_none_ready() }
 
 // The same, partway through a change that may have brought one visit to its minimum.
 spec fn State.is_valid_but_for(self, visit_id: Str) -> Bool {
-  @plans_match_statuses() and @times_fit_visits() and @times_differ() and every id: Text {
+  @rows_agree() and every id: Text {
     if @visits.row(id) is some(it) and it.status is :gathering {
       @names_on(id) < it.details.minimum or (id == visit_id and @names_on(id) <= it.details.limit)
     }
   }
+}
+
+spec fn State.rows_agree(self) -> Bool {
+  @plans_match_statuses() and @times_fit_visits() and @times_differ() and @outcomes_match_statuses()
 }
 
 // A name only waits on a visit that's gathering them, so confirming one leaves nobody behind. And
@@ -52,6 +54,13 @@ spec fn State.times_differ(self) -> Bool {
         other_id == member_id
       }
     }
+  }
+}
+
+spec fn State.outcomes_match_statuses(self) -> Bool {
+  every id: Text {
+    (@outcomes.row(id) is not none)
+      == (@visits.row(id) is some(it) and it.status is :finished | :lapsed | :canceled)
   }
 }
 
