@@ -37,6 +37,16 @@ fn State.close(edit self, edit tx: Tx, id: Str, status: Status, reason: Reason) 
 
 fn State.release_names(edit self, edit tx: Tx, visit_id: Str, event: Event) {
   claim every id: Text { @has_dropped(old self, id, visit_id) }
+  claim every person_id: Text {
+    every id: Text {
+      if id == visit_id and old @has_chosen(person_id, id) {
+        @news_for(person_id, id) == event
+      } else {
+        identical(@notices.row((person_id, id)), old @notices.row((person_id, id)))
+      }
+    }
+  }
+
   claim every id: Text { @names_on(id) <= old @names_on(id) }
 
   spec was = self
@@ -51,12 +61,32 @@ fn State.release_names(edit self, edit tx: Tx, visit_id: Str, event: Event) {
       }
     }
 
+    invariant every person_id: Text {
+      every id: Text {
+        if id == visit_id and member_ids[..done].has(person_id) {
+          @news_for(person_id, id) == event
+        } else {
+          identical(@notices.row((person_id, id)), was.notices.row((person_id, id)))
+        }
+      }
+    }
+
     @remove_choice(member_id, visit_id)
     @notify(edit tx, member_id, visit_id, event)
   }
 }
 
 fn State.release_appointments(edit self, edit tx: Tx, visit_id: Str, is_canceled: Bool) {
+  claim every person_id: Text {
+    every id: Text {
+      if id == visit_id and old @is_booked(person_id, id) {
+        @news_for(person_id, id) == if is_canceled { some(Event.canceled(true)) } else { none }
+      } else {
+        identical(@notices.row((person_id, id)), old @notices.row((person_id, id)))
+      }
+    }
+  }
+
   claim every id: Text {
     identical(@plans.row(id), if old @is_booked(id, visit_id) { none } else { old @plans.row(id) })
   }
@@ -71,10 +101,36 @@ fn State.release_appointments(edit self, edit tx: Tx, visit_id: Str, is_canceled
       identical(@plans.row(id), if member_ids[..done].has(id) { none } else { was.plans.row(id) })
     }
 
-    @plans.remove(member_id)
-    @notices.remove((member_id, visit_id))
-    if is_canceled { @notify(edit tx, member_id, visit_id, :canceled(true)) }
+    invariant every person_id: Text {
+      every id: Text {
+        if id == visit_id and member_ids[..done].has(person_id) {
+          @news_for(person_id, id) == if is_canceled { some(Event.canceled(true)) } else { none }
+        } else {
+          identical(@notices.row((person_id, id)), was.notices.row((person_id, id)))
+        }
+      }
+    }
+
+    @release_appointment(edit tx, member_id, visit_id, is_canceled)
   }
+}
+
+fn State.release_appointment(
+  edit self,
+  edit tx: Tx,
+  member_id: Str,
+  visit_id: Str,
+  is_canceled: Bool,
+) {
+  claim @plans.differs_only_at(old @plans, member_id) and @plans.row(member_id) is none
+  claim every id: Text { @names_on(id) <= old @names_on(id) }
+  claim @notices.differs_only_at(old @notices, (member_id, visit_id))
+  claim @news_for(member_id, visit_id)
+    == if is_canceled { some(Event.canceled(true)) } else { none }
+
+  @plans.remove(member_id)
+  @notices.remove((member_id, visit_id))
+  if is_canceled { @notify(edit tx, member_id, visit_id, :canceled(true)) }
 }
 
 // How many names or appointments a visit has, or had when it closed.

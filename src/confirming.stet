@@ -30,6 +30,16 @@ fn State.book_names(edit self, edit tx: Tx, visit_id: Str) {
     } and (if old @times_differ() { @times_differ() })
   }
 
+  claim every person_id: Text {
+    every id: Text {
+      if id == visit_id and old @has_chosen(person_id, id) {
+        @news_for(person_id, id) is some(:booked(_))
+      } else {
+        identical(@notices.row((person_id, id)), old @notices.row((person_id, id)))
+      }
+    }
+  }
+
   claim @booked_at(visit_id) >= old @names_on(visit_id)
   claim every id: Text { @names_on(id) <= old @names_on(id) }
 
@@ -44,6 +54,16 @@ fn State.book_names(edit self, edit tx: Tx, visit_id: Str) {
       every id: Text {
         if @is_booked(id, visit_id) { @slot_of(id) < done }
       } and (if was.times_differ() { @times_differ() })
+    }
+
+    invariant every person_id: Text {
+      every id: Text {
+        if id == visit_id and member_ids[..done].has(person_id) {
+          @news_for(person_id, id) is some(:booked(_))
+        } else {
+          identical(@notices.row((person_id, id)), was.notices.row((person_id, id)))
+        }
+      }
     }
 
     invariant next_slot == min(@booked_at(visit_id), largest_count)
@@ -75,6 +95,8 @@ fn State.names_in_order(self, visit_id: Str) -> List<Text> {
 fn State.book(edit self, edit tx: Tx, member_id: Str, appointment: Appointment) {
   claim @plans.differs_only_at(old @plans, member_id)
   claim identical(@plans.row(member_id), some(:appointment(appointment)))
+  claim @notices.differs_only_at(old @notices, (member_id, appointment.visit_id))
+  claim @news_for(member_id, appointment.visit_id) is some(:booked(_))
   claim every id: Text { @names_on(id) <= old @names_on(id) }
   claim if not old @is_booked(member_id, appointment.visit_id) {
     @booked_at(appointment.visit_id) == old @booked_at(appointment.visit_id) + 1

@@ -36,6 +36,10 @@ spec fn State.has_dropped(self, was: State, member_id: Text, visit_id: Str) -> B
   }
 }
 
+spec fn State.news_for(self, person_id: Text, visit_id: Text) -> Event? {
+  @notices.row((person_id, visit_id))?.event
+}
+
 // These go by the rows, and not by the indexes that the code counts.
 
 spec fn State.name_rows(self, visit_id: Str) -> SpecMap<Text, Plan> {

@@ -98,6 +98,7 @@ pub State is saved_state.Stored {
       proved require if before.is_valid() { has_true_outcomes }
       proved require if before.is_valid() { after.is_valid() }
       proved require if before.has_no_overlaps() { after.has_no_overlaps() }
+      proved require if before.is_valid() and before.has_true_notices() { after.has_true_notices() }
     }
   }
 
@@ -111,6 +112,7 @@ pub State is saved_state.Stored {
     checks.guard_rule("a booked time is one of its visit's times", times_fit(before, after))
     checks.guard_rule("one counselor's visits don't overlap", rounds_fit(before, after))
     checks.guard_rule("a visit has an outcome just if it has closed", outcomes_fit(before, after))
+    checks.guard_rule("a notice is only kept while it's true", notices_fit(before, after))
   }
 }
 

@@ -8,6 +8,7 @@ part counting
 part plan_claims
 part revising
 part rules
+part rules_on_notices
 part rules_on_outcomes
 part rules_on_plans
 part rules_on_visits
@@ -71,6 +72,9 @@ pub fn State.add_visit(edit self, id: Str, take proposed: Visit) {
 
 // A visit lapses at the time that it would have started, which is too late for a mail to help.
 fn State.notify(edit self, edit tx: Tx, person_id: Str, visit_id: Str, event: Event) {
+  claim @notices.differs_only_at(old @notices, (person_id, visit_id))
+  claim @news_for(person_id, visit_id) == event
+
   @notices.put((person_id, visit_id), Notice { event, at: tx.now })
   if event is not :lapsed {
     MailQueue {}.add(edit tx, person_id, MailJob { person_id, visit_id })

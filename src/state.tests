@@ -294,3 +294,26 @@ test "a visit has an outcome just if it has closed" {
     db.outcomes.remove("pier")
   }) == rule
 }
+
+fn tell(edit db: State, name: Str, visit_id: Str, event: Event) {
+  db.notices.put((id_of(name), visit_id), Notice { event, at: Moment.epoch() })
+}
+
+test "a notice is only kept while it's true" {
+  rule = "a notice is only kept while it's true"
+  event = each(Event.confirmed, :booked([]), :canceled(false), :lapsed)
+  expect broken_by("ann", db => tell(edit db, "ann", "pier", event)) == rule
+  expect broken_by("bo", db => tell(edit db, "bo", "yard", event))
+    == if event is :booked(_) { none } else { some(rule) }
+}
+
+test "news of an appointment or a confirmation doesn't outlast it" {
+  rule = "a notice is only kept while it's true"
+  var before = sample_state()
+  tell(edit before, "bo", "yard", :booked([]))
+  expect broken_in(before, tx_of("bo", Moment.epoch()), db => db.plans.remove(id_of("bo"))) == rule
+
+  before = sample_state()
+  before.notices.put(("eva", "yard"), Notice { event: :confirmed, at: Moment.epoch() })
+  expect broken_in(before, tx_of("", start + 1h), db => end_yard(edit db, :finished)) == rule
+}

@@ -64,6 +64,24 @@ spec fn State.outcomes_match_statuses(self) -> Bool {
   }
 }
 
+// Nobody is shown, or mailed, news that has stopped being true.
+spec fn State.has_true_notices(self) -> Bool {
+  every person_id: Text {
+    every id: Text {
+      if @notices.row((person_id, id)) is some(saved) { @is_true(person_id, id, saved.event) }
+    }
+  }
+}
+
+spec fn State.is_true(self, person_id: Text, visit_id: Text, event: Event) -> Bool {
+  @visits.row(visit_id) is some(it) and match event {
+    :confirmed => it.status is :confirmed and it.counselor_id == person_id
+    :booked(_) => @is_booked(person_id, visit_id)
+    :canceled(_) => it.status is :canceled
+    :lapsed => it.status is :lapsed
+  }
+}
+
 // No counselor is due at two visits at once, even if all of their proposals are confirmed.
 spec fn State.has_no_overlaps(self) -> Bool {
   every id: Text {
@@ -85,7 +103,9 @@ spec fn clash(a: Visit, b: Visit) -> Bool {
     and b.starts < a.ends()
 }
 
-pub proof fn new_state_is_valid() { claim State {}.is_valid() and State {}.has_no_overlaps() }
+pub proof fn new_state_is_valid() {
+  claim State {}.is_valid() and State {}.has_no_overlaps() and State {}.has_true_notices()
+}
 
 // No visit has more appointments than its limit, and one that has fewer has a time that's free.
 pub proof fn State.limit_is_kept(self, visit_id: Text, limit: Int) {
