@@ -94,7 +94,18 @@ pub State is saved_state.Stored {
       has_true_outcomes,
     )
 
+    is_told = members_are_told(before, after) and counselors_are_told(before, after)
+    tx.guard_rule("everyone on a visit is told when it's confirmed, is canceled or lapses", is_told)
+
+    has_own_notices = notices_stay_with_their_people(before, after, tx)
+    tx.guard_rule(
+      "a notice goes to someone on its visit, and nobody else can dismiss it",
+      has_own_notices,
+    )
+
     if not tx.skips_proof {
+      proved require if before.is_valid() { is_told }
+      proved require if before.is_valid() and before.has_true_notices() { has_own_notices }
       proved require if before.is_valid() { has_true_outcomes }
       proved require if before.is_valid() { after.is_valid() }
       proved require if before.has_no_overlaps() { after.has_no_overlaps() }

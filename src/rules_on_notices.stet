@@ -19,11 +19,66 @@ fn notices_fit(before: State, after: State) -> Bool {
 
 fn State.has_no_false_news(self, person_id: Str, visit_id: Str) -> Bool {
   saved = @notices.get((person_id, visit_id)) else return true
+  @bears_out(person_id, visit_id, saved.event)
+}
+
+fn State.bears_out(self, person_id: Str, visit_id: Str, event: Event) -> Bool {
   about = @visits.get(visit_id) else return false
-  match saved.event {
+  match event {
     :confirmed => about.status is :confirmed and about.counselor_id == person_id
     :booked(_) => @plans.get(person_id)?.has_appointment(visit_id) == true
     :canceled(_) => about.status is :canceled
     :lapsed => about.status is :lapsed
   }
+}
+
+// Most places are won or lost by someone else's doing, so a notice is the only way to find out.
+fn members_are_told(before: State, after: State) -> Bool {
+  after.plans.all_changes(before.plans, (member_id, old_plan, new_plan) => {
+    if new_plan is some(:appointment(held)) {
+      return old_plan is some(:appointment(_))
+        or after.notices.get((member_id, held.visit_id))?.event is some(:booked(_))
+    }
+
+    match old_plan {
+      some(:appointment(held)) => not after.has_status(held.visit_id, :canceled)
+        or after.notices.get((member_id, held.visit_id))?.event is some(:canceled(true))
+      some(:choices(chosen)) => chosen.all((id, _) => after.has_told_of_lost_choice(member_id, id))
+      none => true
+    }
+  })
+}
+
+fn State.has_told_of_lost_choice(self, member_id: Str, visit_id: Str) -> Bool {
+  told = @notices.get((member_id, visit_id))?.event
+  match @visits.get(visit_id)?.status {
+    some(:canceled) => told is some(:canceled(false))
+    some(:lapsed) => told is some(:lapsed)
+    else => true
+  }
+}
+
+// A counselor who has since become a member may be told of their own appointment instead.
+fn counselors_are_told(before: State, after: State) -> Bool {
+  after.visits.all_changes(before.visits, (id, old_visit, new_visit) => {
+    now = new_visit else return true
+    now.status is not :confirmed
+      or old_visit?.status == :confirmed
+      or after.notices.has((now.counselor_id, id))
+  })
+}
+
+fn notices_stay_with_their_people(before: State, after: State, tx: Tx) -> Bool {
+  after.notices.all_changes(before.notices, ((person_id, id), old_notice, new_notice) => {
+    if new_notice is not none {
+      return before.concerns(person_id, id) or after.concerns(person_id, id)
+    }
+
+    was = old_notice else return true
+    may_withdraw(tx, person_id) or not after.bears_out(person_id, id, was.event)
+  })
+}
+
+fn State.concerns(self, person_id: Str, visit_id: Str) -> Bool {
+  @plans.get(person_id)?.is_on(visit_id) == true or @visits.get(visit_id)?.counselor_id == person_id
 }

@@ -44,6 +44,12 @@ fn appoint(edit db: State, name: Str, visit_id: Str, slot: Size) {
   db.plans.put(id_of(name), :appointment(Appointment { visit_id, slot }))
 }
 
+// Gives someone a new appointment, and tells them.
+fn book_in(edit db: State, name: Str, visit_id: Str, slot: Size) {
+  appoint(edit db, name, visit_id, slot)
+  tell(edit db, name, visit_id, :booked([]))
+}
+
 fn set_status(edit db: State, id: Str, status: Status) {
   _ = db.visits.update(id, it => { it.status = status })
 }
@@ -113,6 +119,7 @@ fn end_yard(edit db: State, status: Status) {
   db.plans.remove(id_of("bo"))
   set_status(edit db, "yard", status)
   db.outcomes.put("yard", outcome_with(1, booked: ["bo"]))
+  if status is :canceled { tell(edit db, "bo", "yard", :canceled(true)) }
 }
 
 test "a visit that's canceled or over stays that way" {
@@ -131,12 +138,13 @@ fn end_pier(edit db: State, status: Status) {
   choose(edit db, "ann", ["mill"])
   set_status(edit db, "pier", status)
   db.outcomes.put("pier", outcome_with(1))
+  tell(edit db, "ann", "pier", if status is :canceled { :canceled(false) } else { :lapsed })
 }
 
 test "a visit isn't confirmed with fewer than its minimum" {
   expect broken_by("cy", db => {
     confirm_pier(edit db)
-    appoint(edit db, "cy", "pier", 1)
+    book_in(edit db, "cy", "pier", 1)
   }) is none
 
   expect broken_by("ann", confirm_pier) == "a visit isn't confirmed with fewer than its minimum"
@@ -144,12 +152,13 @@ test "a visit isn't confirmed with fewer than its minimum" {
 
 fn confirm_pier(edit db: State) {
   set_status(edit db, "pier", :confirmed)
-  appoint(edit db, "ann", "pier", 0)
+  book_in(edit db, "ann", "pier", 0)
+  tell(edit db, counselor, "pier", :confirmed)
 }
 
 test "only you can put your name on a visit, and only before it starts" {
   rule = "only you can put your name on a visit, as a member and before it starts"
-  expect broken_by("cy", db => appoint(edit db, "cy", "yard", 1)) is none
+  expect broken_by("cy", db => book_in(edit db, "cy", "yard", 1)) is none
   expect broken_by("cy", now: start, db => appoint(edit db, "cy", "yard", 1)) == rule
   expect broken_by("cy", now: start, db => choose(edit db, "cy", ["pier"])) == rule
   expect broken_by(each("bo", counselor), db => appoint(edit db, "ann", "yard", 1)) == rule
@@ -220,7 +229,7 @@ test "a visit's names and appointments fit its status, minimum and limit" {
   rule = "a visit's names and appointments fit its status, minimum and limit"
   expect broken_by("cy", db => choose(edit db, "cy", ["pier"])) == rule  // It has its minimum.
   expect broken_by("cy", db => choose(edit db, "cy", ["yard"])) == rule
-  expect broken_by("cy", db => appoint(edit db, "cy", "pier", 0)) == rule
+  expect broken_by("cy", db => book_in(edit db, "cy", "pier", 0)) == rule
   expect broken_by(counselor, db => set_status(edit db, each("pier", "yard"), :canceled)) == rule
 }
 
@@ -316,4 +325,42 @@ test "news of an appointment or a confirmation doesn't outlast it" {
   before = sample_state()
   before.notices.put(("eva", "yard"), Notice { event: :confirmed, at: Moment.epoch() })
   expect broken_in(before, tx_of("", start + 1h), db => end_yard(edit db, :finished)) == rule
+}
+
+test "everyone on a visit is told when it's confirmed, is canceled or lapses" {
+  rule = "everyone on a visit is told when it's confirmed, is canceled or lapses"
+  for untold in ["ann", "cy", counselor] {
+    expect broken_by("cy", db => {
+      confirm_pier(edit db)
+      book_in(edit db, "cy", "pier", 1)
+      db.notices.remove((id_of(untold), "pier"))
+    }) == rule
+  }
+
+  for status in [Status.canceled, :lapsed] {
+    expect broken_by(counselor, now: start, db => {
+      end_pier(edit db, status)
+      db.notices.remove((id_of("ann"), "pier"))
+    }) == rule
+  }
+
+  // He has to be told that it's an appointment that he has lost.
+  expect broken_by(counselor, db => {
+    end_yard(edit db, :canceled)
+    tell(edit db, "bo", "yard", :canceled(false))
+  }) == rule
+}
+
+test "a notice goes to someone on its visit, and nobody else can dismiss it" {
+  rule = "a notice goes to someone on its visit, and nobody else can dismiss it"
+  expect broken_by(counselor, db => tell(edit db, "cy", "shaft", :canceled(false))) == rule
+
+  var before = sample_state()
+  tell(edit before, "bo", "yard", :booked([]))
+  name = each("bo", "ann", counselor, "")
+  expect broken_in(
+    before,
+    tx_of(name, Moment.epoch()),
+    db => db.notices.remove((id_of("bo"), "yard")),
+  ) == if name == "bo" { none } else { some(rule) }
 }
