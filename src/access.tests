@@ -1,15 +1,17 @@
 import calls { Edit, Seen }
 import server/access_test { Customer }
 import server/request_search
-import server/scenarios { TestClient, anonymous }
+import server/scenarios { TestClient, anonymous, checkpoint }
 import server/two_worlds
-import ./account { joined, signed_in }
+import ./account { email_of, joined, mailed_code, signed_in }
 import ./main { play }
 import ./office { counselor, details_for, propose, seen_by, sign_up, signing_up }
 import ./people { invited }
 import ./profiles { AboutMe }
+import ./roles { Role }
 import ./scheduling
 import ./sign_ups
+import ./reset
 
 with scenarios
 
@@ -35,6 +37,7 @@ test "a member can't tell who else has signed up" {
   two_worlds.run(play, worlds => {
     (carmen, ann, bo, cy) = (counselor(), joined("ann"), joined("bo"), joined("cy"))
     pier = propose(carmen, "Pier", minimum, 4)
+    try_a_time(bo, carmen)
     call = signing_up(bo, pier)
     _ = worlds.secretly_either(
       owner: carmen,
@@ -52,6 +55,7 @@ test "a profile is hidden from other members, and from counselors until there's 
   two_worlds.run(play, worlds => {
     (carmen, ann, bo) = (counselor(), joined("ann"), joined("bo"))
     pier = propose(carmen, "Pier", 3, 4)
+    try_a_time(bo, carmen)
     sign_up(ann, [pier])
     _ = worlds.secretly_either(
       owner: ann,
@@ -77,6 +81,14 @@ test "only counselors can tell what a member's email address is" {
 
     pry(bo, propose(admin, "Pier", 1, 4))
   })
+}
+
+// Gives two_worlds a change of time that works, to copy. The member is left with no appointment.
+fn try_a_time(member: TestClient, staff: TestClient) {
+  depot = propose(staff, "Depot", 1, 4, day: 20)
+  sign_up(member, [depot])
+  member.send(Server.sign_ups.change_time(depot, 2))
+  member.send(Server.sign_ups.give_up(depot))
 }
 
 // Makes the calls that two_worlds can't make up by itself. Some are refused, which it compares too.
@@ -114,6 +126,7 @@ fn set_up_users(name: Str) -> Customer {
   (user, signed_out, admin) = (joined(name), joined("old-{name}"), signed_in("admin"))
   expect signed_out.post("/_calls/sign_out", "").status() == 204
   (clerk, (leaver, leaver_id)) = (counselor("clerk-{name}"), invited("left-{name}", :counselor))
+  change_people(admin, clerk, name)
   add_visits(clerk, user, name)
   Customer {
     people: [user],
@@ -142,4 +155,20 @@ fn add_visits(clerk: TestClient, member: TestClient, name: Str) {
   member.send(Server.sign_ups.change_time(yard, 1))
   member.send(Server.sign_ups.give_up(yard))
   sign_up(member, [yard])
+}
+
+// This uses each of the mutations that change an account. The search can't read mail, so one code
+// is sent with a password that's refused, which leaves it a code that still works.
+fn change_people(admin: TestClient, clerk: TestClient, name: Str) {
+  (_, riser_id) = invited("riser-{name}")
+  for role in [Role.counselor, :member] { admin.send(Server.people.set_role(riser_id, role)) }
+
+  for (guest, password) in [("guest-{name}", "a-password"), ("late-{name}", "short")] {
+    since = checkpoint()
+    _ = clerk.send(Server.people.invite(guest, email_of(guest), :member))
+    _ = clerk.post_call(Server.reset.set_password(mailed_code(guest, since), password))
+  }
+
+  mistake_id = clerk.send(Server.people.invite("Mistake", email_of("mistake-{name}"), :member))
+  clerk.send(Server.people.withdraw(mistake_id))
 }

@@ -11,9 +11,9 @@ import ./roles { Role }
 // Returns someone whom the admin has invited, and their account's id.
 pub fn invited(name: Str, role: Role = :member) -> (TestClient, Text) {
   (admin, since) = (signed_in("admin"), checkpoint())
-  admin.send(Server.people.invite(name, email_of(name), role))
+  id = admin.send(Server.people.invite(name, email_of(name), role))
   anonymous().send(Server.reset.set_password(mailed_code(name, since), "a-password"))
-  (signed_in(name), id_of(admin, name))
+  (signed_in(name), id)
 }
 
 fn id_of(staff: TestClient, name: Str) -> Text {
@@ -86,7 +86,7 @@ test "a counselor sees everyone's role, and can change only members" with scenar
   play(() => {
     (carmen, (_, ann_id)) = (counselor(), invited("ann"))
     carmen.send(Server.people.set_disabled(ann_id, true))
-    carmen.send(Server.people.invite("bo", "bo@example.com", :member))
+    _ = carmen.send(Server.people.invite("bo", "bo@example.com", :member))
     tab = carmen.open_tab("/people")
     expect tab.texts(css("tbody .name")) == ["Admin", "ann", "bo", "Carmen"]
     expect tab.texts(css("tbody .badge"))

@@ -106,7 +106,7 @@ view InviteDialog(is_admin: Bool, on.close) {
   <dialog.Dialog aria-label="Invite someone" on.close={on.close()}>
     <form
       on.submit={
-        await Server.people.invite(form)
+        _ = await Server.people.invite(form)
         toasts.show("We're emailing them a link to choose a password.", kind: :success)
         await on.close()
       }
