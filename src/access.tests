@@ -1,7 +1,7 @@
 import calls { Edit, Seen }
 import server/access_test { Customer }
 import server/request_search
-import server/scenarios { TestClient, anonymous, checkpoint }
+import server/scenarios { TestClient, anonymous, checkpoint, wait }
 import server/two_worlds
 import ./account { email_of, joined, mailed_code, signed_in }
 import ./main { play }
@@ -11,6 +11,8 @@ import ./profiles { AboutMe }
 import ./roles { Role }
 import ./scheduling
 import ./sign_ups
+import ./updates
+import ./visit { Status }
 import ./reset
 
 with scenarios
@@ -50,6 +52,142 @@ test "a member can't tell who else has signed up" {
   })
 }
 
+test "a member can't tell who withdrew" {
+  set_time_limit(5m)
+  minimum = each(1, 4)  // It's an appointment that's given up, or a name that's taken off.
+  two_worlds.run(play, worlds => {
+    (carmen, ann, bo, cy) = (counselor(), joined("ann"), joined("bo"), joined("cy"))
+    pier = propose(carmen, "Pier", minimum, 4)
+    try_a_time(bo, carmen)
+    sign_up(bo, [pier])
+    leaving = if minimum == 1 {
+      Server.sign_ups.give_up(pier)
+    } else {
+      Server.sign_ups.take_name_off(pier)
+    }
+
+    _ = worlds.secretly_either(
+      owner: carmen,
+      outsiders: [copy bo, anonymous()],
+      () => {
+        for member in [copy ann, copy cy] { sign_up(member, [pier]) }
+        ann.post_call(leaving)
+      },
+      () => {
+        for member in [copy cy, copy ann] { sign_up(member, [pier]) }
+        cy.post_call(leaving)
+      },
+    )
+
+    expect seen_by(bo, pier).count == 2
+    pry(bo, pier)
+  })
+}
+
+test "a member can't tell who was at a visit that's canceled or over" {
+  set_time_limit(5m)
+  (minimum, ending) =
+    each((2, Status.finished), (2, Status.canceled), (3, Status.canceled), (3, Status.lapsed))
+  two_worlds.run(play, worlds => {
+    (carmen, ann, bo, cy) = (counselor(), joined("ann"), joined("bo"), joined("cy"))
+    pier = propose(carmen, "Pier", minimum, 4, day: 1)
+    try_a_time(bo, carmen)
+    sign_up(bo, [pier])
+    call = signing_up(bo, pier)
+    _ = worlds.secretly_either(
+      owner: if minimum == 2 { copy carmen } else { copy ann },  // Only appointments are recorded.
+      outsiders: [copy bo, anonymous()],
+      () => ann.post_call(call),
+      () => cy.post_call(call),
+    )
+
+    end_visit(carmen, pier, ending)
+
+    // By now, two_worlds needs these examples too.
+    _ = bo.post_call(Server.account.change_password("a-wrong-one", "another-password"))
+    joined("di").send(Server.account.change_password("a-password", "another-password"))
+    pry(bo, pier)
+  })
+}
+
+test "a member can't tell what another's updates say, or whether they've been read" {
+  set_time_limit(5m)
+  two_worlds.run(play, worlds => {
+    (carmen, ann, bo) = (counselor(), joined("ann"), joined("bo"))
+    (pier, mill) = (propose(carmen, "Pier", 2, 4), propose(carmen, "Mill", 3, 4, day: 4))
+    yard = propose(carmen, "Yard", 3, 4, day: 5)
+    sign_up(bo, [mill, pier])
+
+    // Her sign-up books them both. She dismisses her update, or else it names the yard.
+    _ = worlds.secretly_either(
+      owner: ann,
+      outsiders: [copy bo, anonymous()],
+      () => {
+        sign_up(ann, [mill, pier])
+        ann.post_call(Server.updates.dismiss(pier, ann.send(Server.updates.mine())[0].at))
+      },
+      () => {
+        sign_up(ann, [yard, pier])
+        ann.post_call(Server.updates.mine())
+      },
+    )
+
+    pry(bo, pier)
+  })
+}
+
+// two_worlds doesn't compare mail, so this says all that Bo is sent, whoever else is on his visit.
+test "a member's mail says nothing of anyone else" {
+  (name, other_choices) = each(("annika", 0), ("cyrus", 1))
+  play(() => {
+    (carmen, bo, other) = (counselor(), joined("bo"), joined(name))
+    (pier, mill) = (propose(carmen, "Pier", 2, 4), propose(carmen, "Mill", 3, 4, day: 4))
+    _ = other.send(writing_topic(other, "My knee"))
+    since = checkpoint()
+    sign_up(other, [mill][..other_choices])
+    for member in [bo, other] { sign_up(member, [pier]) }
+    wait(1m)
+    end_visit(carmen, pier, :canceled)
+    wait(1m)
+    sent = since.outgoing_calls("MAIL {email_of("bo")}")
+    expect sent.map(it => it.header("To")) == ["bo@example.com", "bo@example.com"]
+    expect sent.map(it => it.header("Subject")) == [
+      "Your benefits appointment is on Wednesday, March 3",
+      "The benefits visit on Wednesday, March 3 is canceled",
+    ]
+
+    expect sent.map(it => it.body.lines().filter(line => line != "")) == [
+      [
+        "The visit to Pier has enough names, and it's on.",
+        "Your appointment: Wednesday, March 3 at 11:00 AM",
+        "Where: 1 Pier Road",
+        "Your name is off any other visits. To change your time, or if you can't make it, go here:",
+        "https://app.example/visits/{pier}",
+      ],
+      [
+        "The visit to Pier on Wednesday, March 3 has been canceled, so your appointment is off.",
+        "Rain.",
+        "You can put your name down for other visits.",
+        "https://app.example/visits/{pier}",
+      ],
+    ]
+
+    // That covers the other headers too. The topic is in nobody's mail.
+    expect sent.all(it => not it.contains(name))
+    expect since.outgoing_calls("MAIL").all(it => not it.contains("knee"))
+  })
+}
+
+fn end_visit(staff: TestClient, id: Str, ending: Status) {
+  if ending is :canceled {
+    staff.send(Server.scheduling.cancel(id, Seen.of(seen_by(staff, id).status), "Rain."))
+  } else {
+    wait(10h)
+  }
+
+  expect seen_by(staff, id).status == ending
+}
+
 test "a profile is hidden from other members, and from counselors until there's an appointment" {
   set_time_limit(5m)
   two_worlds.run(play, worlds => {
@@ -83,12 +221,14 @@ test "only counselors can tell what a member's email address is" {
   })
 }
 
-// Gives two_worlds a change of time that works, to copy. The member is left with no appointment.
+// Gives two_worlds a change of time and a cancellation that work, to copy. The member is left with
+// no appointment.
 fn try_a_time(member: TestClient, staff: TestClient) {
   depot = propose(staff, "Depot", 1, 4, day: 20)
   sign_up(member, [depot])
   member.send(Server.sign_ups.change_time(depot, 2))
   member.send(Server.sign_ups.give_up(depot))
+  end_visit(staff, depot, :canceled)
 }
 
 // Makes the calls that two_worlds can't make up by itself. Some are refused, which it compares too.
