@@ -53,6 +53,8 @@ pub fn State.booked_members(self, _staff: Staff, visit_id: Str) -> Map<Size, Tex
 
 // By visit id.
 pub fn State.own_notices(self, user: User) -> Map<Text, Notice> {
+  claim every id, saved in result { @notices.row((user.id, id)) == saved }
+
   var found = Map<Text, Notice>()
   for row in @notices.all().under(user.id) { found[row.key().1] = row.value() }
   found

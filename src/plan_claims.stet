@@ -63,3 +63,19 @@ spec fn State.is_open_as(self, status: Status, visit_id: Str, now: Moment) -> Bo
 spec fn State.may_choose(self, tx: Tx) -> Bool {
   is_current_member(tx, tx.user_id) and @plans.row(tx.user_id) is not some(:appointment(_))
 }
+
+// Whether two states agree on all that this member may know of visits: the visits themselves, their
+// counselors' names, their counts, why any was canceled, and the member's own plan.
+pub spec fn State.looks_like(self, other: State, member_id: Text) -> Bool {
+  identical(@visits, other.visits)
+    and identical(@plans.row(member_id), other.plans.row(member_id))
+    and every id: Text {
+      @names_on(id) == other.names_on(id)
+        and @booked_at(id) == other.booked_at(id)
+        and @outcomes.row(id)?.count == other.outcomes.row(id)?.count
+        and @outcomes.row(id)?.reason == other.outcomes.row(id)?.reason
+        and if @visits.row(id) is some(it) {
+          @names.row(it.counselor_id) == other.names.row(it.counselor_id)
+        }
+    }
+}

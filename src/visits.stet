@@ -48,6 +48,12 @@ pub fn standing(own_plan: Plan, visit_id: Str) -> Standing {
 }
 
 export query upcoming(user: User, db: State, now: Now) -> List<Listing> {
+  // The list has just what `one` shows of each visit, which privacy.stet has a proof about.
+  spec ids = db.active_visit_ids()
+  claim succeeds
+    and result.size == ids.size
+    and every i, id in ids { identical(result[i], one(user, db, now, id)) }
+
   db.active_visit_ids().map(id => listing(db, user, now, id))
 }
 
