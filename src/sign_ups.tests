@@ -1,9 +1,10 @@
 // These scenes call the server directly, as anyone could.
 import tasks
 import server/scenarios { anonymous, kill, start }
-import ./account { joined }
+import ./account { joined, signed_in }
 import ./main { play }
 import ./office { counselor, propose, refusal, seen_by, sign_up, signing_up }
+import ./people { invited }
 import ./rounds
 
 with scenarios
@@ -103,12 +104,12 @@ test "neither a counselor nor a visitor can put a name down" {
 
 test "two visits that reach their minimum at once never both book the member that they share" {
   play(() => {
+    (carmen, ann) = (counselor(), joined("ann"))
+    ids = [propose(carmen, "Pier", 2, 5), propose(carmen, "Mill", 2, 5, day: 4)]
+    sign_up(ann, ids)
+    racers = [joined("bo"), joined("cy")]
+    sent = [signing_up(racers[0], ids[0]), signing_up(racers[1], ids[1])]
     simulate(only: [], () => {
-      (carmen, ann) = (counselor(), joined("ann"))
-      ids = [propose(carmen, "Pier", 2, 5), propose(carmen, "Mill", 2, 5, day: 4)]
-      sign_up(ann, ids)
-      racers = [joined("bo"), joined("cy")]
-      sent = [signing_up(racers[0], ids[0]), signing_up(racers[1], ids[1])]
       expect tasks.map_index(2, i => racers[i].post_call(sent[i]).status()) == [200, 200]
 
       // The loser's name stays down, and their visit still needs one more.
@@ -121,10 +122,10 @@ test "two visits that reach their minimum at once never both book the member tha
 
 test "a member who is the last name for two visits at once gets one appointment" {
   play(() => {
+    (carmen, ann) = (counselor(), joined("ann"))
+    ids = [propose(carmen, "Pier", 1, 5), propose(carmen, "Mill", 1, 5, day: 4)]
+    sent = ids.map(id => signing_up(ann, id))
     simulate(only: [], () => {
-      (carmen, ann) = (counselor(), joined("ann"))
-      ids = [propose(carmen, "Pier", 1, 5), propose(carmen, "Mill", 1, 5, day: 4)]
-      sent = ids.map(id => signing_up(ann, id))
       replies = tasks.map_index(2, i => ann.post_call(sent[i]))
       expect replies.count(reply => reply.contains("You already have an appointment")) == 1
       expect carmen.send(Server.rounds.confirmed()).map(it => it.visit.count) == [1]
@@ -134,15 +135,47 @@ test "a member who is the last name for two visits at once gets one appointment"
 
 test "five members race for three appointments, and each winner gets a different time" {
   play(() => {
+    carmen = counselor()
+    pier = propose(carmen, "Pier", 2, 3)
+    racers = ["ann", "bo", "cy", "di", "ed"].map(name => joined(name))
+    call = signing_up(carmen, pier)
     simulate(only: [], () => {
-      carmen = counselor()
-      pier = propose(carmen, "Pier", 2, 3)
-      racers = ["ann", "bo", "cy", "di", "ed"].map(name => joined(name))
-      call = signing_up(carmen, pier)
       replies = tasks.map_index(racers.size, i => racers[i].post_call(call))
       expect replies.count(reply => reply.contains("has been taken")) == 2
       standings = racers.map(racer => seen_by(racer, pier).mine)
       for slot in 0..3 { expect standings.count(it => it == :booked(slot)) == 1 }
+    })
+  })
+}
+
+test "a member who is removed as their visit reaches its minimum is never left holding a time" {
+  play(() => {
+    (admin, (ann, ann_id), bo) = (signed_in("admin"), invited("ann"), joined("bo"))
+    pier = propose(admin, "Pier", 2, 3)
+    sign_up(ann, [pier])
+    removal =
+      each(Server.people.set_disabled(ann_id, true), Server.people.set_role(ann_id, :counselor))
+    sent = [admin.new_call(removal), bo.new_call(signing_up(bo, pier))]
+    simulate(only: [], () => {
+      expect tasks.map_index(2, i => sent[i].send().status()) == [200, 200]
+      shown = seen_by(bo, pier)
+      expect (shown.status, shown.count, shown.mine) is (:gathering, 1, :name_down)
+        | (:confirmed, 1, :booked(1))
+    })
+  })
+}
+
+test "of two members who move to the same time at once, one gets it and the other keeps their own" {
+  play(() => {
+    racers = [joined("ann"), joined("bo")]
+    pier = propose(counselor(), "Pier", 2, 3)
+    for racer in racers { sign_up(racer, [pier]) }
+    simulate(only: [], () => {
+      refusals = tasks.map_index(2, i => refusal(racers[i], Server.sign_ups.change_time(pier, 2)))
+      loser = refusals.find("That time is no longer free. Please choose another.")
+        else panic("both moved")
+      expect refusals[1 - loser] == "" and seen_by(racers[1 - loser], pier).mine == :booked(2)
+      expect seen_by(racers[loser], pier).mine == :booked(loser)
     })
   })
 }
