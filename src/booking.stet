@@ -100,7 +100,7 @@ pub fn State.sign_up(edit self, edit tx: Tx, visit_id: Str) {
   }
 }
 
-// Someone who has an appointment can't add a choice.
+// A name that's down already keeps its place in line.
 fn State.add_choice(edit self, member_id: Str, visit_id: Str, now: Moment) {
   proved require @plans.row(member_id) is not some(:appointment(_))
   claim @plans.differs_only_at(old @plans, member_id)

@@ -18,6 +18,11 @@ pub spec fn State.holds(self, member_id: Text, visit_id: Str, slot: Int) -> Bool
     and held.slot == slot
 }
 
+// This is -1 for someone who has no appointment.
+spec fn State.slot_of(self, member_id: Text) -> Int {
+  if @plans.row(member_id) is some(:appointment(held)) { held.slot } else { -1 }
+}
+
 // Whether this is one of the visit's times, and nobody has it.
 spec fn State.is_free(self, visit_id: Str, slot: Int) -> Bool {
   @visits.row(visit_id) is some(it)

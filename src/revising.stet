@@ -3,6 +3,21 @@ part of state
 
 // If the new minimum has been reached already, this confirms the visit.
 pub fn State.revise_visit(edit self, edit tx: Tx, id: Str, details: Details, starts: Moment) {
+  // A visit that's gathering names can be given any minimum, and is confirmed just if it has that
+  // many.
+  spec is_gathering = old (@is_valid() and @is_open_as(:gathering, id, tx.now))
+  claim if is_gathering
+      and old @visits.row(id) is some(was)
+      and starts == was.starts
+      and details.occasion == was.details.occasion
+      and details.limit >= was.details.limit {
+    succeeds
+  }
+
+  claim if succeeds and is_gathering {
+    (@visits.row(id)?.status == :confirmed) == (old @names_on(id) >= details.minimum)
+  }
+
   claim if succeeds and old @is_valid() { @is_valid() }
 
   saved = @visit(id)
@@ -18,6 +33,7 @@ pub fn State.revise_visit(edit self, edit tx: Tx, id: Str, details: Details, sta
     fail calls.invalid("The visit has been confirmed, so its minimum can't change.")
   }
 
+  proof has_no_more(@booked_rows(id), SpecMap<Text, Plan>())
   least = @least_limit(id)
   if details.limit < least {
     fail calls.invalid(
@@ -38,9 +54,12 @@ fn State.least_limit(self, id: Str) -> Int {
     if @is_booked(member_id, id) { @slot_of(member_id) < result }
   }
 
+  claim if @booked_at(id) == 0 { result <= @names_on(id) }
+
   var least = max(@choice_count(id), @appointment_count(id))
   booked = @members_by_slot(id)
   for slot, _ in booked {
+    invariant @booked_at(id) > 0 or least <= @names_on(id)
     invariant least >= min(@names_on(id), largest_count)
     invariant every earlier, _ in booked { _rest.has(earlier) or earlier < least }
 

@@ -1,4 +1,5 @@
-// What's true of the saved rows after every change. rules.stet has that proved.
+// What's true of the saved rows after every change. rules.stet has that proved, and its invariants
+// test it of the rows that a new release starts with.
 part of state
 
 pub spec fn State.is_valid(self) -> Bool { @rows_agree() and @has_none_ready() }
@@ -119,8 +120,4 @@ pub proof fn State.limit_is_kept(self, visit_id: Text, limit: Int) {
     prove every slot in 0..limit { taken.has(slot) } by { prove not @is_free(visit_id, slot) }
     pigeonhole(range_list(0, limit), slot => slot, taken)
   }
-}
-
-spec fn State.slot_of(self, member_id: Text) -> Int {
-  if @plans.row(member_id) is some(:appointment(held)) { held.slot } else { -1 }
 }
