@@ -21,15 +21,21 @@
 - A visit is confirmed as soon as it has its minimum, and never with fewer.
 - When a visit is confirmed, everyone whose name was on it gets an appointment there.
 - Only you can put your name down, and you only get an appointment at a visit that you chose.
-- You keep your place. No other member can take your name off, or move or end your appointment.
-- No visit has more appointments than its limit, and no two people have the same time.
+- Only a current member's name counts toward a minimum or holds a time. That goes for a sign-up that's still on its way when they're disabled or made a counselor.
+- You keep your place. Nobody else can take your name off, or move or end your appointment, except that a counselor can cancel that visit or end your membership.
+- No visit has more appointments than its limit. Each is at one of the visit's times, and no two people have the same time.
 - A confirmed visit stays on, however many people withdraw. Only a counselor can call it off.
 - Nobody signs up for a visit that has started.
 
 ### Visits
 - Only a counselor proposes or edits a visit.
 - A visit's place and time don't change while anyone's name is on it.
-- A visit that's canceled or over stays that way.
+- One counselor's visits can't overlap, even as proposals, since both might be confirmed.
+- A visit that's canceled or over stays that way, and so does the record of who was on it.
+
+### Updates
+- Everyone on a visit gets an update when it's confirmed, is canceled or lapses.
+- An update is only kept while it's true, and nobody else can dismiss it.
 
 ## Other rules that a user would notice
 - Appointments run back to back from the visit's start. When it's confirmed, times go in the order that names were put down. A latecomer gets the earliest free time.
@@ -40,7 +46,6 @@
 - A visit that's short of names when it would have started lapses.
 - Times are shown as the job site's clocks show them, whatever the reader's device is set to.
 - A visit is at most a year ahead and 12 hours long, with up to 100 appointments of 5 to 120 minutes.
-- One counselor's visits can't overlap, even as proposals, since both might be confirmed.
 - Any counselor can edit or cancel any visit. It stays in the name of whoever proposed it, even if they leave.
 - A visit can't be edited once it has started. A confirmed visit's minimum is fixed, and a limit can't be lowered past anyone's place.
 - A member who is disabled or made a counselor comes off every visit, and isn't told.

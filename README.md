@@ -6,26 +6,38 @@ A union benefits office's job site sign-up. A counselor proposes visits, each wi
 
 Open http://127.0.0.1:8081, sign in as that admin, and propose a visit. In another browser, create a member's account with the code that's printed in place of a mail. The admin invites counselors on the People screen. It needs Node 22.15 or later.
 
-NOTES.md has the rules and the open questions. The server is in src/, where plan.stet, booking.stet and confirming.stet are the heart of it, and rules.stet and access.stet guard it. The page is in site/src/. To check a change, run `stet prove --thorough` and `stet test --thorough --scripts`.
+NOTES.md has the rules and the open questions. The server is in src/, where plan.stet, booking.stet and confirming.stet are the heart of it, and rules.stet, valid_state.stet and access.stet guard it. The page is in site/src/. To check a change, run `stet prove --thorough` and `stet test --thorough --scripts`.
 
 ## What's proved, and what's tested
 **Nobody can hold two appointments, or an appointment and other choices.** A member has one saved row, which is either their choices or one appointment, so there's no way to write it.
 
-**Proved for every mutation and job,** taking Stet's store on trust:
-- A visit isn't confirmed with fewer than its minimum, and no name is left waiting on one that's confirmed or closed.
-- An appointment is only held at a confirmed visit, and is never swapped for one at another.
+**Proved for every mutation and job,** taking Stet's store and sign-in on trust:
+- A visit is confirmed in the change that brings it to its minimum, whether that's a sign-up or an edit, and never with fewer. No name is left waiting on one that's confirmed or closed.
+- An appointment is only held at a confirmed visit, and is never swapped for one at another. It's at one of that visit's times, and nobody else has that time, so no visit is over its limit.
 - A confirmed visit stays on until it ends, unless a counselor cancels it. One that's gathering names stays open until it starts, unless it's confirmed or a counselor cancels it. A closed visit stays closed.
-- Only you can put your name on a visit, and only before it starts.
-- Only you can change your time. Only you, a counselor or the visit's end can take your appointment.
-- Your name stays down until you or a counselor take it off, you get an appointment, or the visit lapses.
-- Only a counselor proposes or edits a visit, and its place and time are fixed while it has a name or is confirmed.
+- Only you can put your name on a visit, and only as a current member and before it starts.
+- Only you can change your time. You keep your appointment until you give it up, that visit is canceled or over, or you're no longer a member.
+- Your name stays down until you take it off, you get an appointment, that visit is canceled or lapses, or you're no longer a member.
+- Only a counselor proposes or edits a visit. It stays in its proposer's name, and its place and time are fixed while it has a name or is confirmed. One counselor's visits that haven't closed never overlap.
+- A closed visit has a record of its count, and of who had each time. That's true at the close, and never changes.
+- An update is saved for each member who gets an appointment, or loses a place to a cancellation or a lapse, and for the counselor when their visit is confirmed. It only goes to someone on that visit, or its counselor. Its kind of news is true for as long as it's kept, and while it's true nobody else can remove a member's.
 - Only you can change your profile, and only you or a counselor can set your name.
 
-**Proved of the sign-up itself:** a member with no appointment is never refused by a visit that's gathering names and hasn't started, and their name is only left waiting if it's still short of its minimum. Confirming gives everyone on the visit an appointment there. Before that, the server refuses a member who was shown another place or time, which is only tested.
+The proofs start from an empty store. Rows that another release saved are tested when the server starts, and aren't proved.
 
-**Checked on every change, and not proved:** no visit has more appointments than its limit, no two members have the same time, and no visit is left unconfirmed at its minimum.
+**Proved to be accepted,** since a server that refused everything would keep those rules. These are about the functions that the mutations call. The mutations' own refusals, such as of a screen that's out of date, are only tested.
+- A member with no appointment can put their name on any visit that's gathering names and hasn't started. At a confirmed one that hasn't started, they get the earliest free time, and are only refused if it's full. Confirming gives everyone on the visit an appointment there.
+- A member can move to any free time before the visit starts.
+- A member can always give up an appointment, which frees that time and leaves the visit on. They can take their name off any visit at which they aren't booked, which leaves their other choices.
+- A counselor can lower the minimum of a visit that's gathering names and hasn't started.
 
-**Only tested:** that members see only counts, and that profiles stay hidden, by comparing what an outsider is sent in two runs that differ in a secret. Also races, crashes, lost replies, the order of appointment times, working out when a visit starts and ends, closing it on time, mail, and everything on the page.
+**Proved of what's shown:**
+- What a member is sent about a visit, alone or in the list, depends on other members only by its count. That includes a refusal, and a visit that has closed. It doesn't cover the other queries, the mutations' replies, or how long a reply takes.
+- The sheet of a confirmed visit has the name of everyone who is booked, at their time. Picking the visits for the rounds, and drawing them, are only tested.
+
+**Checked on every change, and not proved:** that someone who is disabled or made a counselor is left on no visit. A job that changed an account would only be caught by a later change.
+
+**Only tested:** that nothing else gives away who signed up, withdrew or was at a closed visit, or another member's updates, profile or address. Those tests compare what an outsider is sent in two runs that differ in a secret, and read a member's mail word for word. Also who counts as a current member, races, crashes, lost replies, the order of times at a confirmation, the other choices that an update lists, working out when a visit starts, closing it on time, sending mail, and everything on the page.
 
 ## Page parts
 The page uses Stet's look, data_table, dialog, toasts, menus, combobox, avatar and icons. It leaves out tabs, so that a member sees all the visits together, and relative_time, since people plan around a visit's date and not "in 3 days".
