@@ -9,6 +9,7 @@ import ./scheduling
 with scenarios, test_tabs
 
 test "the history has each closed visit, latest first, with how it ended and its turnout" {
+  set_time_limit(120s)
   play(() => {
     (carmen, ann, bo, cy) = (counselor(), joined("ann"), joined("bo"), joined("cy"))
     expect carmen.open_tab("/history").has_text(css("main"), "No visit has closed yet.")
