@@ -23,7 +23,7 @@ NOTES.md has the rules and the open questions. The server is in src/, where plan
 - An update is saved for each member who gets an appointment, or loses a place to a cancellation or a lapse, and for the counselor when their visit is confirmed. It only goes to someone on that visit, or its counselor. Its kind of news is true for as long as it's kept, and while it's true nobody else can remove a member's.
 - Only you can change your profile, and only you or a counselor can set your name.
 
-The proofs start from an empty store. Rows that another release saved are tested when the server starts, and aren't proved.
+The proofs start from an empty store. Rows that another release saved aren't covered, but a start tests their counts, times, overlaps, outcomes and updates.
 
 **Proved to be accepted,** since a server that refused everything would keep those rules. These are about the functions that the mutations call. The mutations' own refusals, such as of a screen that's out of date, are only tested.
 - A member with no appointment can put their name on any visit that's gathering names and hasn't started. At a confirmed one that hasn't started, they get the earliest free time, and are only refused if it's full. Confirming gives everyone on the visit an appointment there.
