@@ -9,10 +9,11 @@ import ./scheduling
 with scenarios, test_tabs
 
 test "the history has each closed visit, latest first, with how it ended and its turnout" {
-  set_time_limit(120s)
   play(() => {
     (carmen, ann, bo, cy) = (counselor(), joined("ann"), joined("bo"), joined("cy"))
-    expect carmen.open_tab("/history").has_text(css("main"), "No visit has closed yet.")
+    early = carmen.open_tab("/history")
+    expect early.has_text(css("main"), "No visit has closed yet.")
+    early.close()  // It would follow changes for both days, which is slow to simulate.
     (pier, mill) = (propose(carmen, "Pier", 1, 3, day: 1), propose(carmen, "Mill", 4, 5, day: 2))
     (yard, _) = (propose(carmen, "Yard", 5, 5, day: 8), propose(carmen, "Depot", 2, 5, day: 9))
     for member in [copy ann, bo] { sign_up(member, [pier]) }
