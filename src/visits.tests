@@ -3,7 +3,9 @@ import test_tabs { BrowserTab, css }
 import server/scenarios { becomes_true, wait }
 import ./account { joined }
 import ./main { play }
-import ./office { counselor, propose, seen_by, sign_up }
+import ./office { counselor, details_for, propose, seen_by, sign_up }
+import ./scheduling
+import ./sign_ups
 
 with scenarios, test_tabs
 
@@ -103,6 +105,17 @@ test "a member sees their appointment, moves it, and gives it up" {
     tab.click("I can't make it")
     tab.click("Give it up")
     expect tab.count(css(".ticket")) == 0 and turnouts(tab) == ["Confirmed, 3 places left"]
+  })
+}
+
+test "an appointment after midnight has the next day's date on its ticket" {
+  play(() => {
+    (ann, night_shift) = (joined("ann"), details_for("Pier", 1, 6, hour: 23))
+    pier = counselor().send(Server.scheduling.propose(night_shift))
+    sign_up(ann, [pier])
+    ann.send(Server.sign_ups.change_time(pier, 4))
+    expect ann.open_tab("/").texts(css(".ticket .time > *"))[1..3]
+      == ["12:20 AM", "Thursday, March 4, 2027"]
   })
 }
 
