@@ -44,7 +44,7 @@
 - A member holds their appointment until the whole visit is over, and has to give it up before choosing another visit.
 - Taking a name off a visit that has just been confirmed is refused, so that nobody loses an appointment that they haven't seen.
 - A visit that's short of names when it would have started lapses.
-- Times are shown as the job site's clocks show them, whatever the reader's device is set to.
+- Times are shown as the job site's clocks show them, whatever the reader's device is set to. An appointment that falls after midnight is shown with its own day.
 - A visit is at most a year ahead and 12 hours long, with up to 100 appointments of 5 to 120 minutes.
 - Any counselor can edit or cancel any visit. It stays in the name of whoever proposed it, even if they leave.
 - A visit can't be edited once it has started. A confirmed visit's minimum is fixed, and a limit can't be lowered past anyone's place.

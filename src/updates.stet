@@ -1,8 +1,8 @@
 // What has happened to someone's visits while they weren't looking.
 import time
 import server/backend { User }
-import ../share/details { Occasion }
 import ./state { State }
+import ./visits
 
 // `came_off` has the sites of the member's other choices.
 pub type News = confirmed | booked(came_off: List<Text>) | canceled(had_appointment: Bool) | lapsed
@@ -10,7 +10,7 @@ pub type News = confirmed | booked(came_off: List<Text>) | canceled(had_appointm
 pub data Update {
   key visit_id: Text,
   site: Text,
-  date: time.Date,
+  date: time.Date,  // the appointment's if they have one, since a visit may run past midnight
   news: News,
   reason: Text,
   at: Moment,
@@ -27,10 +27,16 @@ export query mine(user: User, db: State) -> List<Update> {
       :lapsed => :lapsed
     }
 
-    Occasion { site, date, .. } = db.visit(id).details.occasion
+    about = db.visit(id)
+    date = if visits.standing(db.own_plan(user), id) is :booked(slot) {
+      about.site_zone().to_local(about.time_of(slot)).date
+    } else {
+      about.details.occasion.date
+    }
+
     found.push(Update {
       visit_id: id,
-      site,
+      site: about.site(),
       date,
       news,
       reason: db.cancel_reason(id),

@@ -1,5 +1,7 @@
 // A visit as it's saved. Who is going is in plan.stet.
 import calls
+import tzdata
+import zone { Zone }
 import server/store
 import ../share/details { Details, time_before_slot }
 
@@ -10,6 +12,10 @@ pub type Status = gathering | confirmed | finished | lapsed | canceled
 pub data Visit { details: Details, counselor_id: Text, starts: Moment, status: Status = :gathering }
 
 pub fn Visit.site(self) -> Text { @details.occasion.site }
+
+pub fn Visit.site_zone(self) -> Zone {
+  tzdata.load(@details.occasion.zone) else panic("proposing checks the zone")
+}
 
 pub fn Visit.time_of(self, slot: Int) -> Moment {
   @starts + time_before_slot(slot, @details.occasion.minutes_each)

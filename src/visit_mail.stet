@@ -2,7 +2,6 @@
 // long after a member has put their phone away.
 import error
 import smtp
-import tzdata
 import server/jobs { Queue }
 import server/mail
 import ./mail_settings { Mailer }
@@ -86,6 +85,5 @@ fn paragraphs(texts: List<Text>) -> Text { texts.filter(it => not it.is_blank())
 
 // Formats a moment as the site's clocks show it.
 fn local(about: Visit, pattern: Str, at: Moment) -> Text {
-  site_zone = tzdata.load(about.details.occasion.zone) else panic("proposing checks the zone")
-  site_zone.format(pattern, at)
+  about.site_zone().format(pattern, at)
 }

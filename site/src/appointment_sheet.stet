@@ -20,7 +20,7 @@ const whole_visit = data_table.Query { page_size: most_appointments }
 
 pub view AppointmentSheet(roster: Roster) {
   live columns = [
-    data_table.column("time", "Time", sortable: false, width: 110, cell_class: "card-top"),
+    data_table.column("time", "Time", sortable: false, width: 140, cell_class: "card-top"),
     data_table.column("name", "Member", sortable: false, width: 200, cell_class: "card-top"),
     data_table.column("trade", "Trade", sortable: false, width: 160),
     data_table.column("phone", "Phone", sortable: false, width: 160),

@@ -27,8 +27,9 @@ pub view Ticket(visit: Listing, slot: Size) {
   <section class="ticket dark" aria-label="Your appointment">
     <div class="time">
       <h2><Icon name={icons.circle_check}/>"Your appointment"</h2>
-      <strong>{when.slot(visit, slot)}</strong>
-      <p>{when.day(visit)}</p>
+      (day, clock) = when.slot_in_full(visit, slot)
+      <strong>{clock}</strong>
+      <p>{day}</p>
       <p class="muted">"{@occasion.minutes_each} minutes with {visit.counselor}"</p>
     </div>
     <div class="place">
