@@ -84,6 +84,4 @@ fn canceled_letter(about: Visit, had_appointment: Bool, reason: Str) -> Letter {
 fn paragraphs(texts: List<Text>) -> Text { texts.filter(it => not it.is_blank()).join("\n\n") }
 
 // Formats a moment as the site's clocks show it.
-fn local(about: Visit, pattern: Str, at: Moment) -> Text {
-  about.site_zone().format(pattern, at)
-}
+fn local(about: Visit, pattern: Str, at: Moment) -> Text { about.site_zone().format(pattern, at) }
