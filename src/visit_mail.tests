@@ -1,10 +1,11 @@
 // These scenes read what the relay is given to send, and when.
 import calls { Seen }
-import server/scenarios { Checkpoint, OutgoingCall, checkpoint, set_peer, wait }
+import server/scenarios { Checkpoint, OutgoingCall, TestClient, checkpoint, set_peer, wait }
 import ./account { email_of, joined }
 import ./main { play }
-import ./office { counselor, propose, sign_up }
+import ./office { counselor, propose, sign_up, signing_up }
 import ./scheduling
+import ./sign_ups
 
 with scenarios
 
@@ -55,5 +56,102 @@ test "a cancellation can't overtake a booking that the relay is slow to take" {
     sent = sent_to("ann", since)
     expect subjects(sent) == [booked("Wednesday, March 3"), canceled("Wednesday, March 3")]
     expect are_in_turn(sent)
+  })
+}
+
+type Relay = working | slow | down_until_the_end
+type VisitNumber = Int where 0 <= it <= 2
+type Step = book(VisitNumber) | rebook(VisitNumber) | give_up | cancel(VisitNumber)
+
+const days: List<Text> = ["Wednesday, March 3", "Thursday, March 4", "Friday, March 5"]
+
+// What has happened to one member, worked out by hand. `news` has the subject of each thing that
+// they could be told, and `cancellations` those of it that stay true.
+data Story {
+  held: Int? = none,
+  called_off: List<Int> = [],
+  news: List<Text> = [],
+  cancellations: List<Text> = [],
+}
+
+fn Story.still_true(self) -> List<Text> {
+  if @held is some(number) { @cancellations + [booked(days[number])] } else { @cancellations }
+}
+
+fn Story.add(edit self, step: Step) {
+  match step {
+    :book(number) => if @held is none and not @called_off.has(number) {
+      @held = number
+      @news.push(booked(days[number]))
+    }
+    :rebook(number) => {
+      @held = none
+      @add(:book(number))
+    }
+    :give_up => @held = none
+    :cancel(number) => {
+      @called_off.push(number)
+      if @held != number { return }
+      @held = none
+      @news.push(canceled(days[number]))
+      @cancellations.push(canceled(days[number]))
+    }
+  }
+}
+
+// Any of these may be refused, as the story expects.
+fn take_step(staff: TestClient, member: TestClient, ids: [Text], step: Step) {
+  if step is :give_up | :rebook(_) {
+    for id in ids { member.send(Server.sign_ups.give_up(id)) }
+  }
+
+  match step {
+    :book(number) | :rebook(number) => _ = member.post_call(signing_up(member, ids[number]))
+    :cancel(number) =>
+      _ = staff.post_call(Server.scheduling.cancel(ids[number], Seen.of(:confirmed), ""))
+    :give_up => {}
+  }
+}
+
+// Whether `part` is `whole` with some left out.
+fn is_in_order(part: [Text], whole: [Text]) -> Bool {
+  var matched = 0
+  for subject in whole {
+    if part.get(matched) == subject { matched += 1 }
+  }
+
+  matched == part.size
+}
+
+test "a member is mailed their news once and in order, and misses none that's still true" (
+  steps: [Step; 8],
+) {
+  set_time_limit(2m)
+  relay = each(Relay.working, :slow, :down_until_the_end)
+  play(() => {
+    (carmen, ann) = (counselor(), joined("ann"))
+    ids = [3, 4, 5].map(day => propose(carmen, "Pier", 1, 5, day: day))
+    since = checkpoint()
+    if relay is :slow { set_peer("smtp", :slow(slow_relay), optional: true) }
+    if relay is :down_until_the_end { set_peer("smtp", :down, optional: true) }
+    var story = Story {}
+    for step in steps {
+      story.add(step)
+      take_step(carmen, ann, ids, step)
+      wait(1s)
+    }
+
+    if relay is :down_until_the_end { set_peer("smtp", :ok) }
+    wait(3m)
+    sent = sent_to("ann", since)
+    match relay {
+      :working => expect subjects(sent) == story.news
+      :slow => {
+        expect are_in_turn(sent) and is_in_order(subjects(sent), story.news)
+        expect is_in_order(story.still_true(), subjects(sent))
+      }
+      // Each of these is about a different visit, so their order doesn't matter.
+      :down_until_the_end => expect subjects(sent).sorted() == story.still_true().sorted()
+    }
   })
 }
