@@ -64,9 +64,11 @@ pub fn State.remove_own_notice(edit self, user: User, visit_id: Str) {
   @notices.remove((user.id, visit_id))
 }
 
-// What to tell someone by mail, with their slot if they have an appointment.
-pub fn State.news_to_mail(self, job: MailJob) -> (Event, Size?)? {
+// What to tell someone by mail, with their slot if they have an appointment. A notice that's newer
+// than this job has a job of its own.
+pub fn State.news_to_mail(self, job: MailJob, queued_at: Moment) -> (Event, Size?)? {
   saved = try @notices.get((job.person_id, job.visit_id))
+  if saved.at > queued_at { return none }
   (saved.event, @plan_of(job.person_id).appointment_held()?.slot)
 }
 

@@ -14,11 +14,19 @@ data Letter { subject: Text, text: Text }
 // Sends mail until the server stops. account_mail logs what's wrong with the settings.
 pub fn send_notices() {
   (mailer, site_url) = (mail_settings.mailer(), mail_settings.site_url()) catch _ { return }
-  MailQueue {}.run_calls(database, :one_peer, job => send(mailer, site_url, job.value))
+
+  // A person's mail goes one at a time, so that a cancellation can't overtake its booking.
+  in_turn = jobs.Options { max_concurrent_per_owner: 1 }
+  MailQueue {}.run_calls(
+    database,
+    :one_peer,
+    job => send(mailer, site_url, job.value, job.added_at),
+    options: in_turn,
+  )
 }
 
-fn send(mailer: Mailer, site_url: Href, job: MailJob) {
-  letter = letter_for(database.state(), job) else return
+fn send(mailer: Mailer, site_url: Href, job: MailJob, queued_at: Moment) {
+  letter = letter_for(database.state(), job, queued_at) else return
   person = database.members().get(job.person_id) else return
   address = smtp.Address.parse_international(person.name)
     else fail jobs.give_up(error.other("that address can't be mailed"))
@@ -35,8 +43,8 @@ fn send(mailer: Mailer, site_url: Href, job: MailJob) {
 }
 
 // Returns none if there's no longer anything to say.
-fn letter_for(db: State, job: MailJob) -> Letter? {
-  (event, slot) = try db.news_to_mail(job)
+fn letter_for(db: State, job: MailJob, queued_at: Moment) -> Letter? {
+  (event, slot) = try db.news_to_mail(job, queued_at)
   about = db.visit(job.visit_id) catch _ { return none }
   match event {
     :confirmed => confirmed_letter(about)
