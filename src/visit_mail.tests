@@ -1,9 +1,10 @@
 // These scenes read what the relay is given to send, and when.
 import calls { Seen }
 import server/scenarios { Checkpoint, OutgoingCall, TestClient, checkpoint, set_peer, wait }
-import ./account { email_of, joined }
+import ./account { email_of, joined, signed_in }
 import ./main { play }
 import ./office { counselor, propose, sign_up, signing_up }
+import ./people { invited }
 import ./scheduling
 import ./sign_ups
 
@@ -56,6 +57,17 @@ test "a cancellation can't overtake a booking that the relay is slow to take" {
     sent = sent_to("ann", since)
     expect subjects(sent) == [booked("Wednesday, March 3"), canceled("Wednesday, March 3")]
     expect are_in_turn(sent)
+  })
+}
+
+test "a counselor who has been disabled isn't mailed when their visit is confirmed" {
+  play(() => {
+    ((carmen, carmen_id), ann) = (invited("carmen", :counselor), joined("ann"))
+    (pier, since) = (propose(carmen, "Pier", 1, 5), checkpoint())
+    signed_in("admin").send(Server.people.set_disabled(carmen_id, true))
+    sign_up(ann, [pier])
+    wait(1m)
+    expect sent_to("ann", since).size == 1 and sent_to("carmen", since).is_empty()
   })
 }
 
