@@ -7,6 +7,7 @@ import ./office { counselor, propose, sign_up, signing_up }
 import ./people { invited }
 import ./scheduling
 import ./sign_ups
+import ./updates
 
 with scenarios
 
@@ -68,6 +69,57 @@ test "a counselor who has been disabled isn't mailed when their visit is confirm
     sign_up(ann, [pier])
     wait(1m)
     expect sent_to("ann", since).size == 1 and sent_to("carmen", since).is_empty()
+  })
+}
+
+type AccountChange = unchanged | disabled | disabled_and_enabled | demoted
+
+fn change_account(id: Str, change: AccountChange) {
+  admin = signed_in("admin")
+  if change is :demoted { admin.send(Server.people.set_role(id, :member)) }
+  if change is :disabled | :disabled_and_enabled {
+    admin.send(Server.people.set_disabled(id, true))
+  }
+
+  if change is :disabled_and_enabled { admin.send(Server.people.set_disabled(id, false)) }
+}
+
+test "news only reaches an account that's in use, and news of rounds only a counselor's" {
+  (change, is_mail_waiting) = (each(AccountChange.all), each(false, true))
+  play(() => {
+    ((carmen, carmen_id), (ann, ann_id)) = (invited("carmen", :counselor), invited("ann"))
+    (admin, bo) = (signed_in("admin"), joined("bo"))
+    (pier, mill) = (propose(carmen, "Pier", 1, 5), propose(admin, "Mill", 2, 5, day: 4))
+    sign_up(ann, [mill])
+    since = checkpoint()
+    set_peer("smtp", :down)
+    admin.send(Server.scheduling.cancel(mill, Seen.of(:gathering), ""))
+    if is_mail_waiting { sign_up(bo, [pier]) }
+    for id in [carmen_id, ann_id] { change_account(id, change) }
+    if not is_mail_waiting { sign_up(bo, [pier]) }
+    wait(1s)
+    set_peer("smtp", :ok)
+    wait(3m)
+
+    is_counselor = change is :unchanged | :disabled_and_enabled
+    expect sent_to("bo", since).size == 1
+    expect sent_to("ann", since).size == if change is :disabled { 0 } else { 1 }
+    expect sent_to("carmen", since).size == if is_counselor { 1 } else { 0 }
+    if change is not :disabled {
+      expect signed_in("carmen").send(Server.updates.mine()).size
+        == if is_counselor { 1 } else { 0 }
+    }
+  })
+}
+
+test "a former counselor who confirms their own visit as a member gets one mail, of their time" {
+  play(() => {
+    (carmen, carmen_id) = invited("carmen", :counselor)
+    (pier, since) = (propose(carmen, "Pier", 1, 5), checkpoint())
+    change_account(carmen_id, :demoted)
+    sign_up(carmen, [pier])
+    wait(1m)
+    expect subjects(sent_to("carmen", since)) == [booked("Wednesday, March 3")]
   })
 }
 
