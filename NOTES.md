@@ -50,4 +50,5 @@
 - A visit can't be edited once it has started. A confirmed visit's minimum is fixed, and a limit can't be lowered past anyone's place.
 - A member who is disabled or made a counselor comes off every visit, and isn't told.
 - Members are emailed when they get an appointment, and when a visit that they're on is canceled. A counselor is emailed when their visit is confirmed. A lapse is only shown on the page. Mail that's still waiting isn't sent once its news has been dismissed or is out of date. A person is sent one mail at a time, so a cancellation doesn't overtake its booking.
+- A disabled account gets no mail about visits, and a counselor who has been demoted isn't told that their visit is confirmed.
 - Counselors can see who was booked at a past visit, but not those members' profiles.

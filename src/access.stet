@@ -51,12 +51,20 @@ pub fn State.booked_members(self, _staff: Staff, visit_id: Str) -> Map<Size, Tex
 
 // ## Notices
 
+// A visit stays in the name of a counselor who is demoted, but they no longer have rounds.
+fn is_for_rank(event: Event, rank: Int) -> Bool {
+  event is not :confirmed or rank >= Role.counselor.rank()
+}
+
 // By visit id.
 pub fn State.own_notices(self, user: User) -> Map<Text, Notice> {
   claim every id, saved in result { @notices.row((user.id, id)) == saved }
 
   var found = Map<Text, Notice>()
-  for row in @notices.all().under(user.id) { found[row.key().1] = row.value() }
+  for row in @notices.all().under(user.id) {
+    if is_for_rank(row.value().event, user.role) { found[row.key().1] = row.value() }
+  }
+
   found
 }
 
@@ -65,11 +73,19 @@ pub fn State.remove_own_notice(edit self, user: User, visit_id: Str) {
 }
 
 // What to tell someone by mail, with their slot if they have an appointment. A notice that's newer
-// than this job has a job of its own.
-pub fn State.news_to_mail(self, job: MailJob, queued_at: Moment) -> (Event, Size?)? {
-  saved = try @notices.get((job.person_id, job.visit_id))
-  if saved.at > queued_at { return none }
-  (saved.event, @plan_of(job.person_id).appointment_held()?.slot)
+// than `queued_at` has a job of its own.
+pub fn State.news_to_mail(
+  self,
+  person: members.Member,
+  visit_id: Str,
+  queued_at: Moment,
+) -> (Event, Size?)? {
+  saved = try @notices.get((person.id, visit_id))
+  if saved.at > queued_at or person.disabled or not is_for_rank(saved.event, person.role) {
+    return none
+  }
+
+  (saved.event, @plan_of(person.id).appointment_held()?.slot)
 }
 
 // ## Profiles

@@ -76,7 +76,8 @@ fn State.notify(edit self, edit tx: Tx, person_id: Str, visit_id: Str, event: Ev
   claim @news_for(person_id, visit_id) == event
 
   @notices.put((person_id, visit_id), Notice { event, at: tx.now })
-  if event is not :lapsed {
+  person = tx.members.get(person_id) else return
+  if event is not :lapsed and is_for_rank(event, person.role) {
     MailQueue {}.add(edit tx, person_id, MailJob { person_id, visit_id })
   }
 }

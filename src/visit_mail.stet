@@ -4,6 +4,7 @@ import error
 import smtp
 import server/jobs { Queue }
 import server/mail
+import server/members { Member }
 import ./mail_settings { Mailer }
 import ./notice { MailJob, MailQueue }
 import ./state { database, State }
@@ -26,8 +27,8 @@ pub fn send_notices() {
 }
 
 fn send(mailer: Mailer, site_url: Href, job: MailJob, queued_at: Moment) {
-  letter = letter_for(database.state(), job, queued_at) else return
   person = database.members().get(job.person_id) else return
+  letter = letter_for(database.state(), person, job.visit_id, queued_at) else return
   address = smtp.Address.parse_international(person.name)
     else fail jobs.give_up(error.other("that address can't be mailed"))
 
@@ -43,14 +44,14 @@ fn send(mailer: Mailer, site_url: Href, job: MailJob, queued_at: Moment) {
 }
 
 // Returns none if there's no longer anything to say.
-fn letter_for(db: State, job: MailJob, queued_at: Moment) -> Letter? {
-  (event, slot) = try db.news_to_mail(job, queued_at)
-  about = db.visit(job.visit_id) catch _ { return none }
+fn letter_for(db: State, person: Member, visit_id: Str, queued_at: Moment) -> Letter? {
+  (event, slot) = try db.news_to_mail(person, visit_id, queued_at)
+  about = db.visit(visit_id) catch _ { return none }
   match event {
     :confirmed => confirmed_letter(about)
     :booked(_) => booked_letter(about, try slot)
     :canceled(had_appointment) =>
-      canceled_letter(about, had_appointment, db.cancel_reason(job.visit_id))
+      canceled_letter(about, had_appointment, db.cancel_reason(visit_id))
     :lapsed => none
   }
 }
