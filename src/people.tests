@@ -1,7 +1,10 @@
 import tasks
 import test_tabs { css }
-import server/scenarios { TestClient, anonymous, checkpoint, wait }
+import server/rules
+import server/saved_state
+import server/scenarios { TestClient, anonymous, checkpoint, kill, main_host, start, wait }
 import ./account { email_of, mailed_code, signed_in }
+import ./fake_accounts
 import ./main { play }
 import ./office { counselor, propose, seen_by, sign_up, signing_up }
 import ./people
@@ -115,5 +118,32 @@ test "a sign-up that's on its way when its member is disabled or made a counselo
 
     expect statuses == [refused_with, 200]
     expect seen_by(carmen, pier).status is :gathering and seen_by(carmen, pier).count == 0
+  })
+}
+
+// Stops the server, changes these accounts in its data without taking their names off any visit,
+// and starts it again. An earlier release could leave its data like that.
+fn restart_with_former_members(promoted: [Text], disabled: [Text] = []) {
+  kill()
+  main_host().run_function(() => {
+    with saved_state.Store = database.open(state.store_options) {
+      database.change(rules.no_caller(), (_, tx) => {
+        for id in promoted { fake_accounts.promote(edit tx, id) }
+        for id in disabled { fake_accounts.disable(edit tx, id) }
+      })
+    }
+  })
+
+  start([])
+}
+
+test "counselors can still work on data that has two counselors' names on a visit" with scenarios {
+  play(() => {
+    (carmen, (ann, ann_id), (bo, bo_id)) = (counselor(), invited("ann"), invited("bo"))
+    pier = propose(carmen, "Pier", 3, 3)
+    for member in [ann, bo] { sign_up(member, [pier]) }
+    restart_with_former_members([ann_id, bo_id])
+    _ = propose(carmen, "Mill", 3, 3, day: 4)
+    expect seen_by(carmen, pier).count == 0
   })
 }
