@@ -2,14 +2,17 @@ import tasks
 import test_tabs { css }
 import server/rules
 import server/saved_state
-import server/scenarios { TestClient, anonymous, checkpoint, kill, main_host, start, wait }
-import ./account { email_of, mailed_code, signed_in }
+import server/scenarios {
+  TestClient, anonymous, becomes_true, checkpoint, kill, main_host, move_clock, start, wait,
+}
+import ./account { email_of, joined, mailed_code, signed_in }
 import ./fake_accounts
 import ./main { play }
 import ./office { counselor, propose, seen_by, sign_up, signing_up }
 import ./people
 import ./reset
 import ./roles { Role }
+import ./visits
 
 // Returns someone whom the admin has invited, and their account's id.
 pub fn invited(name: Str, role: Role = :member) -> (TestClient, Text) {
@@ -145,5 +148,40 @@ test "counselors can still work on data that has two counselors' names on a visi
     restart_with_former_members([ann_id, bo_id])
     _ = propose(carmen, "Mill", 3, 3, day: 4)
     expect seen_by(carmen, pier).count == 0
+  })
+}
+
+type Membership = current | promoted | disabled
+
+test "after a start, just the current members have their places, and visits go on as usual"
+    with scenarios {
+  set_time_limit(2m)
+  memberships = [each(Membership.all), each(Membership.all), each(Membership.all)]
+  play(() => {
+    (carmen, latecomer) = (counselor(), joined("di"))
+    everyone = ["ann", "bo", "cy"].map(name => invited(name))
+    waiting = memberships[..2].count(it => it is :current)
+    is_booked = memberships[2] is :current
+    (pier, mill) = (propose(carmen, "Pier", 3, 3, day: 1), propose(carmen, "Mill", 3, 3))
+    yard = propose(carmen, "Yard", 1, 3, day: 4)
+    for (member, _) in everyone[..2] { sign_up(member, [pier, mill]) }
+    sign_up(everyone[2].0, [yard])
+
+    var promoted = List<Text>(), disabled = List<Text>()
+    for i, (_, id) in everyone {
+      if memberships[i] is :promoted { promoted.push(id) }
+      if memberships[i] is :disabled { disabled.push(id) }
+    }
+
+    restart_with_former_members(promoted, disabled: disabled)
+    expect carmen.send(Server.visits.upcoming()).map(it => (it.status, it.count))
+      == [(:gathering, waiting), (:gathering, waiting), (:confirmed, if is_booked { 1 } else { 0 })]
+
+    // Each kind of caller can still make a change: a job, a member and a counselor.
+    move_clock(9h)
+    expect becomes_true(10s, () => seen_by(carmen, pier).status is :lapsed)
+    expect latecomer.send(signing_up(latecomer, mill))
+      == if waiting == 2 { :booked(2) } else { :name_down }
+    _ = propose(carmen, "Depot", 3, 3, day: 5)
   })
 }
