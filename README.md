@@ -35,7 +35,7 @@ The proofs start from an empty store. Rows that another release saved aren't cov
 - What a member is sent about a visit, alone or in the list, depends on other members only by its count. That includes a refusal, and a visit that has closed. It doesn't cover the other queries, the mutations' replies, or how long a reply takes.
 - The sheet of a confirmed visit has the name of everyone who is booked, at their time. Picking the visits for the rounds, and drawing them, are only tested.
 
-**Checked on every change, and not proved:** that someone who is disabled or made a counselor is left on no visit. A job that changed an account would only be caught by a later change.
+**Checked on every change, and not proved:** that someone who is disabled or made a counselor is left on no visit. A job that changed an account would only be caught by a later change. Each start takes off any such name that's in the saved rows, and is proved to leave every current member's place as it is.
 
 **Only tested:** that nothing else gives away who signed up, withdrew or was at a closed visit, or another member's updates, profile or address. Those tests compare what an outsider is sent in two runs that differ in a secret, and read a member's mail word for word. Also who counts as a current member, races, crashes, lost replies, the order of times at a confirmation, the other choices that an update lists, working out when a visit starts, closing it on time, sending mail, and everything on the page.
 

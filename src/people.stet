@@ -87,7 +87,7 @@ export mutation withdraw(staff: Staff, edit db: State, edit tx: Tx, id: Text) {
 export mutation set_role(staff: Staff, edit db: State, edit tx: Tx, id: Text, role: Role) {
   roles.check_at_least(staff.role, :admin)
   members.set_role(edit tx, id, role.rank(), members.as_staff(staff), database)
-  db.remove_former_member(staff, tx, id)
+  db.remove_former_member(tx, id)
 }
 
 // For someone who has left. They're signed out and can't sign in, and their name comes off visits.
@@ -100,7 +100,7 @@ export mutation set_disabled(
 ) {
   if is_disabled {
     members.disable(edit tx, id, members.as_staff(staff), database)
-    db.remove_former_member(staff, tx, id)
+    db.remove_former_member(tx, id)
   } else {
     members.enable(edit tx, id, members.as_staff(staff), database)
   }

@@ -57,9 +57,9 @@ fn choices_are_kept(before: State, after: State, tx: Tx) -> Bool {
   })
 }
 
-// A counselor can only take someone off a visit that's still on if they're no longer a member.
+// Someone else can only take a person off a visit that's still on if they're no longer a member.
 fn may_withdraw(tx: Tx, member_id: Str) -> Bool {
-  member_id == tx.user_id or (is_counselor(tx) and not is_current_member(tx, member_id))
+  member_id == tx.user_id or not is_current_member(tx, member_id)
 }
 
 fn State.has_status(self, visit_id: Str, status: Status) -> Bool {

@@ -207,9 +207,10 @@ fn unseating(name: Str, by: Str = counselor) -> Tx {
   tx
 }
 
-test "a counselor can take off someone who is no longer a member" {
-  name = each("ann", "bo")
-  expect broken_in(sample_state(), unseating(name), db => db.plans.remove(id_of(name))) is none
+test "a counselor or the server can take off someone who is no longer a member" {
+  (name, by) = (each("ann", "bo"), each(counselor, ""))
+  expect broken_in(sample_state(), unseating(name, by: by), db => db.plans.remove(id_of(name)))
+    is none
 }
 
 test "only a current member's name is on a visit" {

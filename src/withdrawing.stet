@@ -52,11 +52,49 @@ pub fn State.give_up_appointment(edit self, tx: Tx, visit_id: Str) fails nothing
 
 // Call this after changing an account. If they're no longer a member, their name mustn't count
 // toward a minimum or hold a time.
-pub fn State.remove_former_member(edit self, _staff: Staff, tx: Tx, member_id: Str) {
+pub fn State.remove_former_member(edit self, tx: Tx, member_id: Str) {
   claim is_current_member(tx, member_id) or @plans.row(member_id) is none
   claim every id: Text { @names_on(id) <= old @names_on(id) }
 
   if is_current_member(tx, member_id) { return }
   if @plan_of(member_id) is :appointment(held) { @notices.remove((member_id, held.visit_id)) }
   @plans.remove(member_id)
+}
+
+// The server runs this as it starts. The rules refuse most changes while a former member is on a
+// visit, and the saved rows may be from a release that didn't have them.
+pub fn State.remove_former_members(edit self, tx: Tx) {
+  claim every id: Text {
+    identical(@plans.row(id), if is_current_member(tx, id) { old @plans.row(id) } else { none })
+  }
+
+  spec was = self
+  member_ids = @plans.all().keys()
+  for done, member_id in member_ids {
+    invariant every id: Text {
+      identical(
+        @plans.row(id),
+        if member_ids[..done].has(id) and not is_current_member(tx, id) {
+          none
+        } else {
+          was.plans.row(id)
+        },
+      )
+    }
+
+    invariant every person_id: Text {
+      every id: Text {
+        identical(
+          @notices.row((person_id, id)),
+          if was.is_booked(person_id, id) and @plans.row(person_id) is none {
+            none
+          } else {
+            was.notices.row((person_id, id))
+          },
+        )
+      }
+    }
+
+    @remove_former_member(tx, member_id)
+  }
 }
