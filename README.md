@@ -16,12 +16,14 @@ NOTES.md has the rules and the open questions. The server is in src/, where plan
 - An appointment is only held at a confirmed visit, and is never swapped for one at another. It's at one of that visit's times, and nobody else has that time, so no visit is over its limit.
 - A confirmed visit stays on until it ends, unless a counselor cancels it. One that's gathering names stays open until it starts, unless it's confirmed or a counselor cancels it. A closed visit stays closed.
 - Only you can put your name on a visit, and only as a current member and before it starts.
-- Only you can change your time. You keep your appointment until you give it up, that visit is canceled or over, or you're no longer a member.
-- Your name stays down until you take it off, you get an appointment, that visit is canceled or lapses, or you're no longer a member.
+- Only you can change your time. Nobody else can end your appointment, unless that visit is canceled or over, or you're no longer a member.
+- Nobody else can take your name off, unless you get an appointment, that visit is canceled or lapses, or you're no longer a member.
 - Only a counselor proposes or edits a visit. It stays in its proposer's name, and its place and time are fixed while it has a name or is confirmed. One counselor's visits that haven't closed never overlap.
 - A closed visit has a record of its count, and of who had each time. That's true at the close, and never changes.
 - An update is saved for each member who gets an appointment, or loses a place to a cancellation or a lapse, and for the counselor when their visit is confirmed. It only goes to someone on that visit, or its counselor. Its kind of news is true for as long as it's kept, and while it's true nobody else can remove a member's.
 - Only you can change your profile, and only you or a counselor can set your name.
+
+Those rules go by who makes a change, and not by what they asked for. So it's proved separately that saving a profile or dismissing an update costs you no place, that disabling someone or changing their role changes no visit, that an edit cancels nothing, and that a cancellation changes no other visit. A new mutation isn't covered in that way until it has such a claim.
 
 The proofs start from an empty store. Rows that another release saved aren't covered, but a start tests their counts, times, overlaps, outcomes and updates.
 

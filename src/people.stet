@@ -85,6 +85,8 @@ export mutation withdraw(staff: Staff, edit db: State, edit tx: Tx, id: Text) {
 }
 
 export mutation set_role(staff: Staff, edit db: State, edit tx: Tx, id: Text, role: Role) {
+  claim db.has_same_visits(old db)
+
   roles.check_at_least(staff.role, :admin)
   members.set_role(edit tx, id, role.rank(), members.as_staff(staff), database)
   db.remove_former_member(tx, id)
@@ -98,6 +100,8 @@ export mutation set_disabled(
   id: Text,
   is_disabled: Bool,
 ) {
+  claim db.has_same_visits(old db)
+
   if is_disabled {
     members.disable(edit tx, id, members.as_staff(staff), database)
     db.remove_former_member(tx, id)

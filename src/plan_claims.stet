@@ -69,6 +69,12 @@ spec fn State.may_choose(self, tx: Tx) -> Bool {
   is_current_member(tx, tx.user_id) and @plans.row(tx.user_id) is not some(:appointment(_))
 }
 
+// The rules go by who makes a change, so they'd let any request of a member's give up their place,
+// and any of a counselor's cancel a visit. A mutation that's about something else claims these.
+
+pub spec fn State.has_same_plans(self, was: State) -> Bool { identical(@plans, was.plans) }
+pub spec fn State.has_same_visits(self, was: State) -> Bool { identical(@visits, was.visits) }
+
 // Whether two states agree on all that this member may know of visits: the visits themselves, their
 // counselors' names, their counts, why any was canceled, and the member's own plan.
 pub spec fn State.looks_like(self, other: State, member_id: Text) -> Bool {

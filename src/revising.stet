@@ -18,6 +18,12 @@ pub fn State.revise_visit(edit self, edit tx: Tx, id: Str, details: Details, sta
     (@visits.row(id)?.status == :confirmed) == (old @names_on(id) >= details.minimum)
   }
 
+  // An edit never calls a visit off.
+  claim @visits.differs_only_at(old @visits, id)
+  claim if succeeds {
+    @visits.row(id) is some(it) and it.status is :gathering | :confirmed
+  }
+
   claim if succeeds and old @is_valid() { @is_valid() }
 
   saved = @visit(id)

@@ -49,5 +49,7 @@ export query mine(user: User, db: State) -> List<Update> {
 
 // `at` says which update they read, so that a newer one about the same visit stays.
 export mutation dismiss(user: User, edit db: State, id: Text, at: Moment) {
+  claim db.has_same_plans(old db)
+
   if db.own_notices(user).get(id)?.at == at { db.remove_own_notice(user, id) }
 }
