@@ -34,8 +34,10 @@ The proofs start from an empty store. Rows that another release saved aren't cov
 - A counselor can lower the minimum of a visit that's gathering names and hasn't started.
 
 **Proved of what's shown:**
-- What a member is sent about a visit, alone or in the list, depends on other members only by its count. That includes a refusal, and a visit that has closed. It doesn't cover the other queries, the mutations' replies, or how long a reply takes.
+- The count that's sent for a visit is exactly its names while it's gathering them, and its appointments once it's confirmed. Turning that into "Needs 2 more names" is only tested.
+- What a member is sent about a visit, alone or in the list, depends on other members only by its count. That includes a refusal, and a visit that has closed. It doesn't cover the other queries, the mutations' replies, which visits are listed and in what order, or how long a reply takes.
 - The sheet of a confirmed visit has the name of everyone who is booked, at their time. Picking the visits for the rounds, and drawing them, are only tested.
+- Just two functions can read a saved profile. One gives you your own, and the other gives a counselor that of a member who has an appointment at the visit in question. What's done with it afterwards is only tested.
 
 **Checked on every change, and not proved:** that someone who is disabled or made a counselor is left on no visit. A job that changed an account would only be caught by a later change. Each start takes off any such name that's in the saved rows, and is proved to leave every current member's place as it is.
 

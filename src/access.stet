@@ -90,7 +90,13 @@ pub fn State.news_to_mail(
 
 // ## Profiles
 
+spec fn State.profile_of(self, member_id: Text) -> Profile {
+  @profiles.row(member_id)?.read(private_rows.read_as(member_id)) else Profile {}
+}
+
 pub fn State.own_profile(self, user: User) -> Profile {
+  claim result == @profile_of(user.id)
+
   @profiles.get(user.id)?.read(private_rows.read_as(user.id)) else Profile {}
 }
 
@@ -100,7 +106,7 @@ pub fn State.put_own_profile(edit self, user: User, take profile: Profile) {
 
 // A counselor gets a blank profile unless the member has an appointment at this visit.
 pub fn State.attendee_profile(self, _staff: Staff, visit_id: Str, member_id: Str) -> Profile {
-  claim result == Profile {} or @is_booked(member_id, visit_id)
+  claim result == if @is_booked(member_id, visit_id) { @profile_of(member_id) } else { Profile {} }
 
   if not @plan_of(member_id).has_appointment(visit_id) { return Profile {} }
   @profiles.get(member_id)?.read(private_rows.read_as(member_id)) else Profile {}

@@ -137,6 +137,11 @@ fn State.release_appointment(
 
 // How many names or appointments a visit has, or had when it closed.
 pub fn State.headcount(self, id: Str) -> Int {
+  claim if @is_valid() { @is_turnout(id, result) }
+
+  proof has_no_more(@name_rows(id), SpecMap<Text, Plan>())
+  proof has_no_more(@booked_rows(id), SpecMap<Text, Plan>())
+  proof if @is_valid() and @visits.row(id) is some(it) { @limit_is_kept(id, it.details.limit) }
   @outcomes.get(id)?.count else @choice_count(id) + @appointment_count(id)
 }
 

@@ -64,6 +64,15 @@ spec fn State.is_open_as(self, status: Status, visit_id: Str, now: Moment) -> Bo
   @visits.row(visit_id) is some(it) and it.status == status and now < it.starts
 }
 
+// Whether this is how many people are on a visit, if it's still gathering names or confirmed.
+pub spec fn State.is_turnout(self, visit_id: Str, count: Int) -> Bool {
+  match @visits.row(visit_id)?.status {
+    some(:gathering) => count == @names_on(visit_id)
+    some(:confirmed) => count == @booked_at(visit_id)
+    else => true
+  }
+}
+
 // Whether the caller is a member with no appointment.
 spec fn State.may_choose(self, tx: Tx) -> Bool {
   is_current_member(tx, tx.user_id) and @plans.row(tx.user_id) is not some(:appointment(_))

@@ -58,5 +58,7 @@ export query upcoming(user: User, db: State, now: Now) -> List<Listing> {
 }
 
 export query one(user: User, db: State, now: Now, id: Text) -> Listing {
+  claim if succeeds and db.is_valid() { db.is_turnout(id, result.count) }
+
   listing(db, user, now, id)
 }
