@@ -1,8 +1,10 @@
+import calls { Edit }
 import test_tabs { css }
 import server/scenarios
 import ./account { joined }
 import ./main { play }
 import ./office { counselor, details_for, propose, sign_up }
+import ./profiles { AboutMe }
 import ./sign_ups
 import ./scheduling
 
@@ -59,5 +61,26 @@ test "the largest visit's times are all on one sheet" {
     sign_up(joined("ann"), [carmen.send(Server.scheduling.propose(largest))])
     times = carmen.open_tab("/rounds").texts(css("td:nth-child(1)"))
     expect times.size == 100 and times[99] == "2:15 PM"
+  })
+}
+
+test "nothing about a member is cut off on the sheet" {
+  set_time_limit(2m)
+  about = AboutMe {
+    name: "Maria Guadalupe Hernandez-Villanueva",
+    trade: "Heat and frost insulator",
+    phone: "+1 (312) 555-0100 ext. 2044",
+    topic: "Adding my daughter to the health plan. ".repeat(7),
+  }
+
+  play(() => {
+    (carmen, ann) = (counselor(), joined("ann"))
+    _ = ann.send(Server.profiles.update(Edit.of(ann.send(Server.profiles.mine()), about)))
+    sign_up(ann, [carmen.send(Server.scheduling.propose(details_for("Pier", 1, 6, hour: 23)))])
+    tab = carmen.open_tab("/rounds")
+    for width in [1280, 900, 390] {
+      tab.resize(width, 800)
+      expect tab.is_visible(about.phone) and not tab.overflows_horizontally(css("td"))
+    }
   })
 }
