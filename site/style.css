@@ -30,7 +30,8 @@ fieldset[name=code] { display: contents }
 .name { overflow-wrap: anywhere }
 
 /* A topic is a sentence or two, so it gets room in a row, and a whole line on a phone's card. */
-td.wrap { padding-block: .5rem; grid-column: 1 / -1; flex-basis: 100% }
+td.wrap { padding-block: .5rem }
+td.topic { grid-column: 1 / -1; flex-basis: 100% }
 
 @media print { .screen-only, .shell > header .row { display: none } }
 .account { align-items: start }

@@ -21,10 +21,10 @@ const whole_visit = data_table.Query { page_size: most_appointments }
 pub view AppointmentSheet(roster: Roster) {
   live columns = [
     data_table.column("time", "Time", sortable: false, width: 140, cell_class: "card-top"),
-    data_table.column("name", "Member", sortable: false, width: 200, cell_class: "card-top"),
-    data_table.column("trade", "Trade", sortable: false, width: 160),
-    data_table.column("phone", "Phone", sortable: false, width: 160),
-    data_table.column("topic", "Wants to talk about", sortable: false, cell_class: "wrap"),
+    data_table.column("name", "Member", sortable: false, width: 200, cell_class: "card-top wrap"),
+    data_table.column("trade", "Trade", sortable: false, width: 160, cell_class: "wrap"),
+    data_table.column("phone", "Phone", sortable: false, width: 160, cell_class: "wrap"),
+    data_table.column("topic", "Wants to talk about", sortable: false, cell_class: "wrap topic"),
   ]
   live lines = roster.sittings.map(sitting => line_for(roster, sitting))
   live table = data_table.table(@lines, line => "{line.slot}", @columns, whole_visit)
