@@ -39,7 +39,7 @@ The proofs start from an empty store. Rows that another release saved aren't cov
 - The sheet of a confirmed visit has the name of everyone who is booked, at their time. Picking the visits for the rounds, and drawing them, are only tested.
 - Just two functions can read a saved profile. One gives you your own, and the other gives a counselor that of a member who has an appointment at the visit in question. What's done with it afterwards is only tested.
 
-**Checked on every change, and not proved:** that someone who is disabled or made a counselor is left on no visit. A job that changed an account would only be caught by a later change. Each start takes off any such name that's in the saved rows, and is proved to leave every current member's place as it is.
+**Checked on every change, and not proved:** that someone who is disabled or made a counselor is left on no visit. That check wouldn't notice a job that changed an account, so package.stet forbids the permission that one would need. Each start takes off any such name that's in the saved rows, and is proved to leave every current member's place as it is.
 
 **Only tested:** that nothing else gives away who signed up, withdrew or was at a closed visit, or another member's updates, profile or address. Those tests compare what an outsider is sent in two runs that differ in a secret, and read a member's mail word for word. Also who counts as a current member, races, crashes, lost replies, the order of times at a confirmation, the other choices that an update lists, working out when a visit starts, closing it on time, sending mail, and everything on the page.
 
