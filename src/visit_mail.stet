@@ -46,7 +46,7 @@ fn send(mailer: Mailer, site_url: Href, job: MailJob, queued_at: Moment) {
 // Returns none if there's no longer anything to say.
 fn letter_for(db: State, person: Member, visit_id: Str, queued_at: Moment) -> Letter? {
   (event, slot) = try db.news_to_mail(person, visit_id, queued_at)
-  about = db.visit(visit_id) catch _ { return none }
+  about = db.visit(visit_id) catch _ { panic("a notice's visit is never removed") }
   match event {
     :confirmed => confirmed_letter(about)
     :booked(_) => booked_letter(about, try slot)
