@@ -5,6 +5,11 @@
 - **Who counts as a union member?** Anyone who can confirm an email address may join, and counts toward a minimum. Counselors see the names and can disable an account. To have counselors invite everyone instead, set `anyone_may_join` to false in share/joining.stet.
 - **May a counselor lower a minimum to the names already down?** We allow it, and the visit is then confirmed just as a sign-up would have confirmed it.
 - **Do names go back on their other choices if an appointment is given up or canceled?** No. The member may no longer be free then, so they choose again.
+- **Who goes to a visit whose counselor has left?** It stays in their name, and can still be confirmed. No counselor is then told, and it can't be handed over, so members could wait for nobody unless someone reads the rounds. The alternatives are to refuse to disable or demote a counselor who has visits, or to let another take them over.
+- **Should a counselor be told when a colleague cancels their visit?** They aren't, so one who has the mail or the printout could still go. They could be sent the cancellation too.
+- **Should members be told when the directions change?** The page has the new ones, but their mail has the old gate, and no other is sent.
+- **Should an appointment stay on the record once its time has come?** A member who has been seen can still give theirs up until the whole visit is over, as they must in order to choose another. They then drop out of its history and its count.
+- **Should one member's mail be limited?** Each booking sends one, so a script that books and gives up can have thousands sent to its own address in a minute, and use up the relay's allowance for everyone. A counselor can disable that account. A daily cap would stop it, but could hold back a real booking's mail.
 
 ## Rules that always hold
 

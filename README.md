@@ -6,7 +6,7 @@ A union benefits office's job site sign-up. A counselor proposes visits, each wi
 
 Open http://127.0.0.1:8081, sign in as that admin, and propose a visit. In another browser, create a member's account with the code that's printed in place of a mail. The admin invites counselors on the People screen. It needs Node 22.15 or later.
 
-NOTES.md has the rules and the open questions. The server is in src/, where plan.stet, booking.stet and confirming.stet are the heart of it, and rules.stet, valid_state.stet and access.stet guard it. The page is in site/src/. To check a change, run `stet prove --thorough` and `stet test --thorough --scripts`.
+NOTES.md has the rules and the open questions. The server is in src/, where plan.stet, booking.stet and confirming.stet are the heart of it, and rules.stet, valid_state.stet and access.stet guard it. The page is in site/src/. To check a change, run `stet prove --thorough` and `stet test --thorough --scripts`, which needs Chromium.
 
 ## What's proved, and what's tested
 **Nobody can hold two appointments, or an appointment and other choices.** A member has one saved row, which is either their choices or one appointment, so there's no way to write it.
@@ -41,7 +41,7 @@ The proofs start from an empty store. Rows that another release saved aren't cov
 
 **Checked on every change, and not proved:** that someone who is disabled or made a counselor is left on no visit. That check wouldn't notice a job that changed an account, so package.stet forbids the permission that one would need. Each start takes off any such name that's in the saved rows, and is proved to leave every current member's place as it is.
 
-**Only tested:** that nothing else gives away who signed up, withdrew or was at a closed visit, or another member's updates, profile or address. Those tests compare what an outsider is sent in two runs that differ in a secret, and read a member's mail word for word. Also who counts as a current member, races, crashes, lost replies, the order of times at a confirmation, the other choices that an update lists, working out when a visit starts, closing it on time, sending mail, and everything on the page.
+**Only tested:** that nothing else gives away who signed up, withdrew or was at a closed visit, or another member's updates, profile or address. Those tests compare what an outsider is sent in two runs that differ in a secret, and read a member's mail word for word. Also who counts as a current member, races, crashes, lost replies, the order of times at a confirmation, the other choices that an update lists, working out when a visit starts, closing it on time, sending mail (who gets it, that it isn't doubled, and its order), which updates are shown, and everything on the page.
 
 ## Page parts
 The page uses Stet's look, data_table, dialog, toasts, menus, combobox, avatar and icons. It leaves out tabs, so that a member sees all the visits together, and relative_time, since people plan around a visit's date and not "in 3 days".
