@@ -8,7 +8,7 @@ import server/scenarios {
 import ./account { email_of, joined, mailed_code, signed_in }
 import ./fake_accounts
 import ./main { play }
-import ./office { counselor, propose, seen_by, sign_up, signing_up }
+import ./office { counselor, propose, refusal, seen_by, sign_up, signing_up }
 import ./people
 import ./reset
 import ./roles { Role }
@@ -85,6 +85,17 @@ test "someone who is disabled or made a counselor no longer counts, or holds a t
 
     expect seen_by(carmen, pier).count == 0
     expect seen_by(carmen, mill).count == 0 and seen_by(carmen, mill).status is :confirmed
+  })
+}
+
+test "a counselor who has a live visit can't be disabled or made a member" with scenarios {
+  play(() => {
+    (admin, (cara, cara_id), ann) = (signed_in("admin"), invited("Cara", :counselor), joined("ann"))
+    sign_up(ann, [propose(cara, "Tower", 2, 4)])
+    removal =
+      each(Server.people.set_disabled(cara_id, true), Server.people.set_role(cara_id, :member))
+    expect refusal(admin, removal).contains("Tower")
+    expect cara.send(Server.account.is_counselor())
   })
 }
 
