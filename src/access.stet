@@ -14,6 +14,11 @@ pub fn State.active_visit_ids(self) -> List<Text> { @visits.all_by(it => it.acti
 
 pub fn State.closed_visit_ids(self) -> List<Text> { @visits.all_by(it => it.closed).keys() }
 
+// Whether someone may be given a visit. This takes their account, if they have one.
+pub fn is_current_counselor(person: members.Member?) -> Bool {
+  person is some(it) and not it.disabled and not it.invited and it.role >= Role.counselor.rank()
+}
+
 // ## Plans
 // A member sees only their own. The functions that give other names take a `Staff`, which the
 // server only makes for a counselor who is signed in.

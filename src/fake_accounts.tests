@@ -1,6 +1,7 @@
 // Accounts for the tests that call the State's functions directly, with no server. The library
 // chooses each account's id, so these tests name people and look their ids up.
 import clock { FakeRandom }
+import system { FakeDisk }
 import server/members
 import server/saved_state { Tx }
 import ./roles { Role }
@@ -38,11 +39,25 @@ pub fn tx_of(name: Str, now: Moment) -> Tx {
   role = if name == "carmen" { Role.counselor } else { Role.member }
   var tx = saved_state.fake_tx(id_of(name), now, role.rank())
   tx.members = accounts()
+  if role is :counselor { accept_invitation(edit tx, tx.user_id) }
   tx
 }
 
-pub fn promote(edit tx: Tx, id: Str) {
-  members.set_role(edit tx, id, Role.counselor.rank(), members.allowed_by_app(), database) catch e {
+// An account counts as invited until it has a password, and hashing one takes an open store.
+pub fn accept_invitation(edit tx: Tx, id: Str) {
+  with Fs, Disk, FileInfo, FileControl = FakeDisk.new() {
+    with saved_state.Store = database.open_in("data") {
+      password = members.hash_password("a-password", database)
+      members.set_password(edit tx, id, password, members.allowed_by_app(), database)
+    }
+  } catch e { panic("{e}") }
+}
+
+pub fn promote(edit tx: Tx, id: Str) { set_role(edit tx, id, :counselor) }
+pub fn demote(edit tx: Tx, id: Str) { set_role(edit tx, id, :member) }
+
+fn set_role(edit tx: Tx, id: Str, role: Role) {
+  members.set_role(edit tx, id, role.rank(), members.allowed_by_app(), database) catch e {
     panic("{e}")
   }
 }

@@ -10,6 +10,7 @@ import server/compression
 import server/config
 import server/earlier_pages
 import server/http
+import server/members
 import server/private_rows
 import server/rules
 import server/saved_state
@@ -20,6 +21,13 @@ import ./state { database }
 
 // Only these can look inside a saved profile.
 claim never uses private_rows.read_as except [state.State.own_profile, state.State.attendee_profile]
+
+// Only these can end someone's time as a counselor, and they claim to leave no live visit behind.
+// An invitation can only set the role of someone who hasn't accepted one, and so has no visits.
+claim never uses members.disable except [people.set_disabled]
+claim never uses members.set_role except [people.set_role, people.Invitation.save]
+claim never uses members.remove_account
+claim never uses members.delete_account
 
 fn main() {
   system.private_file_modes()  // so that this machine's other users can't read what it saves

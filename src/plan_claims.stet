@@ -64,6 +64,12 @@ spec fn State.is_open_as(self, status: Status, visit_id: Str, now: Moment) -> Bo
   @visits.row(visit_id) is some(it) and it.status == status and now < it.starts
 }
 
+pub spec fn State.has_live_visit(self, person_id: Text, now: Moment) -> Bool {
+  any id: Text {
+    @visits.row(id) is some(it) and it.counselor_id == person_id and it.is_live(now)
+  }
+}
+
 // Whether this is how many people are on a visit, if it's still gathering names or confirmed.
 pub spec fn State.is_turnout(self, visit_id: Str, count: Int) -> Bool {
   match @visits.row(visit_id)?.status {

@@ -34,6 +34,13 @@ pub State is saved_state.Stored {
     )
     proved require kept_counselors
 
+    // The rules can't see whose account has changed, so people.stet has the claims about leaving.
+    kept_staffed = tx.keeps_rule(
+      "a live visit is only given to a current counselor",
+      visits_go_to_current_counselors(before, after, tx),
+    )
+    proved require kept_staffed
+
     kept_places = tx.keeps_rule(
       "a visit isn't moved once it's confirmed or has a name on it",
       agreed_visits_stay_put(before, after),

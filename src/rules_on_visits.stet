@@ -18,6 +18,16 @@ fn visits_keep_counselors(before: State, after: State, tx: Tx) -> Bool {
   })
 }
 
+// A visit whose counselor left under an earlier release can still take names, and be edited.
+fn visits_go_to_current_counselors(before: State, after: State, tx: Tx) -> Bool {
+  after.visits.all_changes(before.visits, (_, old_visit, new_visit) => {
+    now = new_visit else return true
+    was_theirs =
+      old_visit is some(was) and was.counselor_id == now.counselor_id and was.is_live(tx.now)
+    was_theirs or not now.is_live(tx.now) or is_current_counselor(tx.members.get(now.counselor_id))
+  })
+}
+
 fn agreed_visits_stay_put(before: State, after: State) -> Bool {
   after.visits.all_changes(before.visits, (id, old_visit, new_visit) => {
     was = old_visit else return true

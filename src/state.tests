@@ -1,6 +1,6 @@
 // These tests break each rule on purpose. The mutations never do, so nothing else would notice if a
 // rule were weakened or removed.
-import ./fake_accounts { disable, id_of, promote, tx_of }
+import ./fake_accounts { demote, disable, id_of, promote, tx_of }
 import ./office { details_for }
 
 const counselor = "carmen"
@@ -94,6 +94,14 @@ test "a visit stays in the name of the counselor who proposed it" {
     ..visit_with(:gathering),
     counselor_id: "flo",
   })) == "a visit stays in the name of the counselor who proposed it"
+}
+
+test "a live visit is only given to a current counselor" {
+  proposed = Visit { ..visit_with(:gathering), starts: start + 1h }
+  var tx = tx_of(counselor, Moment.epoch())
+  if each(true, false) { disable(edit tx, tx.user_id) } else { demote(edit tx, tx.user_id) }
+  expect broken_in(sample_state(), tx, db => db.visits.put("new", proposed))
+    == "a live visit is only given to a current counselor"
 }
 
 test "a visit isn't moved once it's confirmed or has a name on it" {

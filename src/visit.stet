@@ -36,6 +36,14 @@ pub fn Visit.closes(self) -> Moment {
 
 pub fn Visit.is_active(self) -> Bool { @status is :gathering | :confirmed }
 
+// This goes by the clock too, since the job that closes a visit can run late.
+pub fn Visit.is_live(self, now: Moment) -> Bool {
+  claim result
+    == ((@status is :gathering and now < @starts) or (@status is :confirmed and now < @ends()))
+
+  @is_active() and now < @closes()
+}
+
 // Sign-ups close when a visit starts. This goes by the clock, since the job that closes a visit can
 // run late.
 pub fn Visit.check_is_open(self, now: Moment) {
