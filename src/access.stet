@@ -12,6 +12,12 @@ pub fn State.visit(self, id: Str) -> Visit {
 // The ids of the visits that are gathering names or confirmed, soonest first.
 pub fn State.active_visit_ids(self) -> List<Text> { @visits.all_by(it => it.active).keys() }
 
+pub fn State.live_visit_ids(self, now: Moment) -> List<Text> {
+  claim every id: Text { result.has(id) == (@visits.row(id) is some(it) and it.is_live(now)) }
+
+  @active_visit_ids().filter(id => @visits.get(id) is some(it) and it.is_live(now))
+}
+
 pub fn State.closed_visit_ids(self) -> List<Text> { @visits.all_by(it => it.closed).keys() }
 
 // Whether someone may be given a visit. This takes their account, if they have one.

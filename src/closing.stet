@@ -5,7 +5,7 @@ pub fn State.cancel_visit(edit self, _staff: Staff, edit tx: Tx, id: Str, reason
   claim @visits.differs_only_at(old @visits, id)
 
   saved = @visit(id)
-  if not saved.is_active() or saved.closes() <= tx.now {
+  if not saved.is_live(tx.now) {
     fail calls.invalid("That visit is no longer on the schedule, so there's nothing to cancel.")
   }
 

@@ -1,6 +1,6 @@
 // What counselors and admins do to other people's accounts. Each can change those of a lower rank,
 // and admins can also demote or disable each other. Nobody can change their own, so an admin is
-// always left.
+// always left. A counselor who has a live visit can't be disabled or made a member.
 //
 // Nothing here sets a password or an address, since whoever can do that can sign in as anyone, and
 // read what's private to them. People choose their own passwords, by a link that's mailed to them.
@@ -90,6 +90,7 @@ export mutation set_role(staff: Staff, edit db: State, edit tx: Tx, id: Text, ro
 
   roles.check_at_least(staff.role, :admin)
   members.set_role(edit tx, id, role.rank(), members.as_staff(staff), database)
+  if role is :member { db.check_may_leave(id, tx.now) }
   db.remove_former_member(tx, id)
 }
 
@@ -106,6 +107,7 @@ export mutation set_disabled(
 
   if is_disabled {
     members.disable(edit tx, id, members.as_staff(staff), database)
+    db.check_may_leave(id, tx.now)
     db.remove_former_member(tx, id)
   } else {
     members.enable(edit tx, id, members.as_staff(staff), database)

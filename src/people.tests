@@ -1,3 +1,4 @@
+import calls { Seen }
 import tasks
 import test_tabs { css }
 import server/rules
@@ -8,10 +9,11 @@ import server/scenarios {
 import ./account { email_of, joined, mailed_code, signed_in }
 import ./fake_accounts
 import ./main { play }
-import ./office { counselor, propose, refusal, seen_by, sign_up, signing_up }
+import ./office { counselor, details_for, propose, refusal, seen_by, sign_up, signing_up }
 import ./people
 import ./reset
 import ./roles { Role }
+import ./scheduling
 import ./visits
 
 // Returns someone whom the admin has invited, and their account's id.
@@ -99,6 +101,51 @@ test "a counselor who has a live visit can't be disabled or made a member" with 
   })
 }
 
+test "the refusal names just that counselor's live visits, and ends once they've closed"
+    with scenarios, test_tabs {
+  play(() => {
+    (admin, (cara, cara_id), ann) = (signed_in("admin"), invited("Cara", :counselor), joined("ann"))
+    (mill, yard) = (propose(cara, "Mill", 2, 4, day: 4), propose(cara, "Yard", 2, 4, day: 5))
+    sign_up(ann, [propose(cara, "Tower", 1, 4, day: 1)])
+    _ = propose(admin, "Pier", 2, 4)
+    cara.send(Server.scheduling.cancel(yard, Seen.of(:gathering), ""))
+    tab = admin.open_tab("/people")
+    tab.click("Change cara@example.com")
+    tab.click("Make member")
+    expect tab.screen()
+      .contains("Hand over or cancel their visits first: Tower on March 1; Mill on March 4.")
+    tab.close()
+
+    // An invitation is no way round it.
+    expect refusal(admin, Server.people.invite("Cara", email_of("Cara"), :member)) != ""
+    for role in [Role.admin, :counselor] { admin.send(Server.people.set_role(cara_id, role)) }
+
+    // The tower's visit runs from 11:00 to 12:20.
+    cara.send(Server.scheduling.cancel(mill, Seen.of(:gathering), ""))
+    wait(9h + 15m)
+    expect refusal(admin, Server.people.set_disabled(cara_id, true))
+      == "Hand over or cancel their visits first: Tower on March 1."
+    move_clock(5m)
+    admin.send(Server.people.set_disabled(cara_id, true))
+  })
+}
+
+test "of a proposal and its counselor's removal that arrive at once, just one is accepted"
+    with scenarios {
+  play(() => {
+    (admin, (cara, cara_id)) = (signed_in("admin"), invited("Cara", :counselor))
+    removal =
+      each(Server.people.set_disabled(cara_id, true), Server.people.set_role(cara_id, :member))
+    proposing = Server.scheduling.propose(details_for("Tower", 2, 4))
+    sent = [admin.new_call(removal), cara.new_call(proposing)]
+    simulate(only: [], () => {
+      statuses = tasks.map_index(2, i => sent[i].send().status())
+      expect statuses is [400, 200] | [200, 401 | 403 | 503]
+      expect admin.send(Server.visits.upcoming()).size == if statuses[0] == 200 { 0 } else { 1 }
+    })
+  })
+}
+
 test "a counselor sees everyone's role, and can change only members" with scenarios, test_tabs {
   play(() => {
     (carmen, (_, ann_id)) = (counselor(), invited("ann"))
@@ -135,14 +182,15 @@ test "a sign-up that's on its way when its member is disabled or made a counselo
   })
 }
 
-// Stops the server, changes these accounts in its data without taking their names off any visit,
-// and starts it again. An earlier release could leave its data like that.
-fn restart_with_former_members(promoted: [Text], disabled: [Text] = []) {
+// Stops the server, changes these accounts in its data without touching any visit, and starts it
+// again. An earlier release could leave its data like that.
+pub fn restart_with_accounts(promoted: [Text] = [], demoted: [Text] = [], disabled: [Text] = []) {
   kill()
   main_host().run_function(() => {
     with saved_state.Store = database.open(state.store_options) {
       database.change(rules.no_caller(), (_, tx) => {
         for id in promoted { fake_accounts.promote(edit tx, id) }
+        for id in demoted { fake_accounts.demote(edit tx, id) }
         for id in disabled { fake_accounts.disable(edit tx, id) }
       })
     }
@@ -156,7 +204,7 @@ test "counselors can still work on data that has two counselors' names on a visi
     (carmen, (ann, ann_id), (bo, bo_id)) = (counselor(), invited("ann"), invited("bo"))
     pier = propose(carmen, "Pier", 3, 3)
     for member in [ann, bo] { sign_up(member, [pier]) }
-    restart_with_former_members([ann_id, bo_id])
+    restart_with_accounts(promoted: [ann_id, bo_id])
     _ = propose(carmen, "Mill", 3, 3, day: 4)
     expect seen_by(carmen, pier).count == 0
   })
@@ -184,7 +232,7 @@ test "after a start, just the current members have their places, and visits go o
       if memberships[i] is :disabled { disabled.push(id) }
     }
 
-    restart_with_former_members(promoted, disabled: disabled)
+    restart_with_accounts(promoted: promoted, disabled: disabled)
     expect carmen.send(Server.visits.upcoming()).map(it => (it.status, it.count))
       == [(:gathering, waiting), (:gathering, waiting), (:confirmed, if is_booked { 1 } else { 0 })]
 

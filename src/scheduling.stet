@@ -26,6 +26,11 @@ export query find_zones(_staff: Staff, typed: Text) -> List<Text> {
 
 // Returns the new visit's id.
 export mutation propose(_staff: Staff, edit db: State, edit tx: Tx, details: Details) -> Text {
+  // `Staff` is from when the request began, so this reads the account.
+  if not state.is_current_counselor(tx.members.get(tx.user_id)) {
+    fail calls.forbidden("Only a counselor can propose a visit.")
+  }
+
   proposed = Visit { details, counselor_id: tx.user_id, starts: start_of(details.occasion) }
   id = tx.new_id()
   check_start(proposed, tx.now)

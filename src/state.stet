@@ -12,6 +12,7 @@ part rules_on_notices
 part rules_on_outcomes
 part rules_on_plans
 part rules_on_visits
+part staffing
 part valid_state
 part withdrawing
 

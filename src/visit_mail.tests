@@ -4,7 +4,7 @@ import server/scenarios { Checkpoint, OutgoingCall, TestClient, checkpoint, set_
 import ./account { email_of, joined, signed_in }
 import ./main { play }
 import ./office { counselor, propose, sign_up, signing_up }
-import ./people { invited }
+import ./people { invited, restart_with_accounts }
 import ./scheduling
 import ./sign_ups
 import ./updates
@@ -65,7 +65,7 @@ test "a counselor who has been disabled isn't mailed when their visit is confirm
   play(() => {
     ((carmen, carmen_id), ann) = (invited("carmen", :counselor), joined("ann"))
     (pier, since) = (propose(carmen, "Pier", 1, 5), checkpoint())
-    signed_in("admin").send(Server.people.set_disabled(carmen_id, true))
+    restart_with_accounts(disabled: [carmen_id])
     sign_up(ann, [pier])
     wait(1m)
     expect sent_to("ann", since).size == 1 and sent_to("carmen", since).is_empty()
@@ -84,6 +84,15 @@ fn change_account(id: Str, change: AccountChange) {
   if change is :disabled_and_enabled { admin.send(Server.people.set_disabled(id, false)) }
 }
 
+// Only an earlier release would do this to a counselor who has a live visit.
+fn change_saved_account(id: Text, change: AccountChange) {
+  if change is :demoted { restart_with_accounts(demoted: [id]) }
+  if change is :disabled | :disabled_and_enabled { restart_with_accounts(disabled: [id]) }
+  if change is :disabled_and_enabled {
+    signed_in("admin").send(Server.people.set_disabled(id, false))
+  }
+}
+
 test "news only reaches an account that's in use, and news of rounds only a counselor's" {
   (change, is_mail_waiting) = (each(AccountChange.all), each(false, true))
   play(() => {
@@ -95,7 +104,8 @@ test "news only reaches an account that's in use, and news of rounds only a coun
     set_peer("smtp", :down)
     admin.send(Server.scheduling.cancel(mill, Seen.of(:gathering), ""))
     if is_mail_waiting { sign_up(bo, [pier]) }
-    for id in [carmen_id, ann_id] { change_account(id, change) }
+    change_saved_account(carmen_id, change)
+    change_account(ann_id, change)
     if not is_mail_waiting { sign_up(bo, [pier]) }
     wait(1s)
     set_peer("smtp", :ok)
@@ -116,7 +126,7 @@ test "a former counselor who confirms their own visit as a member gets one mail,
   play(() => {
     (carmen, carmen_id) = invited("carmen", :counselor)
     (pier, since) = (propose(carmen, "Pier", 1, 5), checkpoint())
-    change_account(carmen_id, :demoted)
+    change_saved_account(carmen_id, :demoted)
     sign_up(carmen, [pier])
     wait(1m)
     expect subjects(sent_to("carmen", since)) == [booked("Wednesday, March 3")]
