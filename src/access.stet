@@ -13,7 +13,9 @@ pub fn State.visit(self, id: Str) -> Visit {
 pub fn State.active_visit_ids(self) -> List<Text> { @visits.all_by(it => it.active).keys() }
 
 pub fn State.live_visit_ids(self, now: Moment) -> List<Text> {
-  claim every id: Text { result.has(id) == (@visits.row(id) is some(it) and it.is_live(now)) }
+  claim every id: Text {
+    result.has(id) == (@visits.row(id) is some(it) and it.is_live(now))
+  }
 
   @active_visit_ids().filter(id => @visits.get(id) is some(it) and it.is_live(now))
 }

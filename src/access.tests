@@ -260,12 +260,20 @@ const only_for_admins = """
   /_calls/people/set_disabled
   """
 
+const not_for_visitors =
+  "/_calls/* except /_calls/account/join /_calls/account/sign_in /_calls/reset/* /_calls/sign_out"
+
 // This is called for each of two users, on one server. If the test can't make an export work, it
 // prints a line to add here, and a release waits for that.
 fn set_up_users(name: Str) -> Customer {
   (user, signed_out, admin) = (joined(name), joined("old-{name}"), signed_in("admin"))
   expect signed_out.post("/_calls/sign_out", "").status() == 204
-  (clerk, (leaver, leaver_id)) = (counselor("clerk-{name}"), invited("left-{name}", :counselor))
+  clerk = counselor("clerk-{name}")
+
+  // The test has a leaver use each route first, and a counselor who proposes a visit can't leave.
+  (leaver, leaver_id) = invited("left-{name}")
+  (retired, retired_id) = invited("retired-{name}", :counselor)
+  admin.send(Server.people.set_disabled(retired_id, true))
   change_people(admin, clerk, name)
   add_visits(clerk, user, name)
   Customer {
@@ -274,7 +282,11 @@ fn set_up_users(name: Str) -> Customer {
     staff_only: [
       "/_calls/history/*", "/_calls/people/*", "/_calls/rounds/*", "/_calls/scheduling/*",
     ],
-    refused: [(signed_out, "/_calls/account/my_name"), (clerk, only_for_admins)],
+    refused: [
+      (signed_out, "/_calls/account/my_name"),
+      (clerk, only_for_admins),
+      (retired, not_for_visitors),
+    ],
     leavers: [(leaver, admin.new_call(Server.people.set_disabled(leaver_id, true)))],
   }
 }
