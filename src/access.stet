@@ -64,9 +64,9 @@ pub fn State.booked_members(self, _staff: Staff, visit_id: Str) -> Map<Size, Tex
 
 // ## Notices
 
-// A visit stays in the name of a counselor who is demoted, but they no longer have rounds.
+// A counselor who has been demoted no longer has rounds.
 fn is_for_rank(event: Event, rank: Int) -> Bool {
-  event is not :confirmed or rank >= Role.counselor.rank()
+  not event.is_for_counselors() or rank >= Role.counselor.rank()
 }
 
 // By visit id.

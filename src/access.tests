@@ -241,6 +241,7 @@ fn pry(outsider: TestClient, visit_id: Str) {
 
   _ = outsider.post_call(Server.scheduling.update(visit_id, Edit.of(details, details)))
   _ = outsider.post_call(Server.scheduling.propose(details_for("Mill", 2, 4, day: 9)))
+  _ = outsider.post_call(Server.scheduling.hand_over(visit_id, "nobody"))
 }
 
 fn writing_topic(member: TestClient, topic: Str) -> calls.ExportCall<AboutMe> {
@@ -268,7 +269,7 @@ const not_for_visitors =
 fn set_up_users(name: Str) -> Customer {
   (user, signed_out, admin) = (joined(name), joined("old-{name}"), signed_in("admin"))
   expect signed_out.post("/_calls/sign_out", "").status() == 204
-  clerk = counselor("clerk-{name}")
+  (clerk, clerk_id) = invited("clerk-{name}", :counselor)
 
   // The test has a leaver use each route first, and a counselor who proposes a visit can't leave.
   (leaver, leaver_id) = invited("left-{name}")
@@ -276,6 +277,7 @@ fn set_up_users(name: Str) -> Customer {
   admin.send(Server.people.set_disabled(retired_id, true))
   change_people(admin, clerk, name)
   add_visits(clerk, user, name)
+  clerk.send(Server.scheduling.hand_over(propose(admin, "Depot", 2, 3, day: 6), clerk_id))
   Customer {
     people: [user],
     staff: [copy admin, copy clerk],  // They may see every user's data.

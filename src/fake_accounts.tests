@@ -7,14 +7,14 @@ import server/saved_state { Tx }
 import ./roles { Role }
 import ./state { database }
 
-// Carmen is a counselor, and these are members.
+// Carmen is a counselor, Flo has been invited to be one, and these are members.
 pub const member_names: List<Text> = ["ann", "bo", "cy", "di", "ed"]
 
 // The ids are the same each time.
 fn accounts() -> members.Members {
   with Random = FakeRandom {} {
     var tx = saved_state.fake_tx("", Moment.epoch())
-    for name in member_names + ["carmen"] {
+    for name in member_names + ["carmen", "flo"] {
       added = members.add_account(
         edit tx,
         "{name}@example.com",
@@ -24,7 +24,7 @@ fn accounts() -> members.Members {
         panic("{e}")
       }
 
-      if name == "carmen" { promote(edit tx, added.id) }
+      if not member_names.has(name) { promote(edit tx, added.id) }
     }
 
     tx.members

@@ -2,9 +2,19 @@
 import json { Json }
 import server/jobs
 
-// `confirmed` is for the visit's counselor, and the rest are for members. `came_off` has the ids of
-// the other visits that the member's name was on.
-pub type Event = confirmed | booked(came_off: List<Text>) | canceled(had_appointment: Bool) | lapsed
+// `came_off` has the ids of the other visits that the member's name was on.
+pub type Event =
+  | confirmed
+  | booked(came_off: List<Text>)
+  | canceled(had_appointment: Bool)
+  | lapsed
+  | handed_to_you
+  | handed_away
+
+pub table Event.is_for_counselors(self) -> Bool {
+  :confirmed or :handed_to_you or :handed_away => true
+  :booked(_) or :canceled(_) or :lapsed => false
+}
 
 pub data Notice { event: Event, at: Moment }
 

@@ -2,8 +2,9 @@
 // Chicago, where these visits are.
 import calls { ExportCall, Seen }
 import time
-import server/scenarios { TestClient }
+import server/scenarios { Checkpoint, TestClient, last_as_reply, wait }
 import ../share/details { Details, Occasion }
+import ./account { email_of }
 import ./people { invited }
 import ./scheduling
 import ./sign_ups
@@ -44,4 +45,10 @@ pub fn signing_up(member: TestClient, id: Str) -> ExportCall<Standing> {
 
 pub fn sign_up(member: TestClient, ids: [Text]) {
   for id in ids { _ = member.send(signing_up(member, id)) }
+}
+
+// Waits for any mail that's on its way, and returns the text of each that this person was sent.
+pub fn mail_to(name: Str, since: Checkpoint) -> List<Text> {
+  wait(30s)
+  since.outgoing_calls("MAIL {email_of(name)}").map(call => last_as_reply([call]).body)
 }

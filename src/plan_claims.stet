@@ -85,10 +85,34 @@ spec fn State.may_choose(self, tx: Tx) -> Bool {
 }
 
 // The rules go by who makes a change, so they'd let any request of a member's give up their place,
-// and any of a counselor's cancel a visit. A mutation that's about something else claims these.
+// and any of a counselor's cancel a visit or hand it over. A mutation that's about something else
+// claims these.
 
 pub spec fn State.has_same_plans(self, was: State) -> Bool { identical(@plans, was.plans) }
 pub spec fn State.has_same_visits(self, was: State) -> Bool { identical(@visits, was.visits) }
+
+pub spec fn State.has_same_counselors(self, was: State) -> Bool {
+  every id: Text {
+    if was.visits.row(id) is some(it) { @visits.row(id)?.counselor_id == it.counselor_id }
+  }
+}
+
+// Whether one visit has gone to this counselor, and the visits are otherwise as they were.
+pub spec fn State.has_handed(self, was: State, id: Text, counselor_id: Text) -> Bool {
+  @visits.differs_only_at(was.visits, id)
+    and was.visits.row(id) is some(it)
+    and @visits.row(id) == Visit { ..it, counselor_id }
+}
+
+pub spec fn State.can_be_handed(self, id: Text, counselor_id: Text, tx: Tx) -> Bool {
+  @visits.row(id) is some(it)
+    and it.is_live(tx.now)
+    and tx.members.get(counselor_id) is some(person)
+    and person.role >= Role.counselor.rank()
+    and not person.invited
+    and not person.disabled
+    and @has_room_for(id, Visit { ..it, counselor_id })
+}
 
 // Whether two states agree on all that this member may know of visits: the visits themselves, their
 // counselors' names, their counts, why any was canceled, and the member's own plan.

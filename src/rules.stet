@@ -29,8 +29,8 @@ pub State is saved_state.Stored {
     proved require kept_editors
 
     kept_counselors = tx.keeps_rule(
-      "a visit stays in the name of the counselor who proposed it",
-      visits_keep_counselors(before, after, tx),
+      "a visit begins in its proposer's name, and only changes hands while it's live",
+      visits_change_hands_while_live(before, after, tx),
     )
     proved require kept_counselors
 
@@ -103,6 +103,12 @@ pub State is saved_state.Stored {
 
     is_told = members_are_told(before, after) and counselors_are_told(before, after)
     tx.guard_rule("everyone on a visit is told when it's confirmed, is canceled or lapses", is_told)
+
+    kept_handovers_told = tx.keeps_rule(
+      "both counselors are told of a handover, unless they made it",
+      handovers_are_told(before, after, tx),
+    )
+    proved require kept_handovers_told
 
     has_own_notices = notices_stay_with_their_people(before, after, tx)
     tx.guard_rule(

@@ -2,8 +2,8 @@
 // written.
 part of state
 
-// A notice can be made false by saving it, by ending an appointment, or by closing a confirmed
-// visit.
+// A notice can be made false by saving it, by ending an appointment, or by closing a visit or
+// handing it over.
 fn notices_fit(before: State, after: State) -> Bool {
   after.notices.all_changes(
     before.notices,
@@ -12,8 +12,9 @@ fn notices_fit(before: State, after: State) -> Bool {
     and after.plans.all_changes(before.plans, (member_id, old_plan, _) => {
       old_plan is not some(:appointment(held)) or after.has_no_false_news(member_id, held.visit_id)
     })
-    and after.visits.all_changes(before.visits, (id, old_visit, _) => {
-      old_visit is not some(was) or after.has_no_false_news(was.counselor_id, id)
+    and after.visits.all_changes(before.visits, (id, old_visit, new_visit) => {
+      (old_visit is not some(was) or after.has_no_false_news(was.counselor_id, id))
+        and (new_visit is not some(now) or after.has_no_false_news(now.counselor_id, id))
     })
 }
 
@@ -24,11 +25,14 @@ fn State.has_no_false_news(self, person_id: Str, visit_id: Str) -> Bool {
 
 fn State.bears_out(self, person_id: Str, visit_id: Str, event: Event) -> Bool {
   about = @visits.get(visit_id) else return false
+  is_booked = @plan_of(person_id).has_appointment(visit_id)
   match event {
     :confirmed => about.status is :confirmed and about.counselor_id == person_id
-    :booked(_) => @plans.get(person_id)?.has_appointment(visit_id) == true
+    :booked(_) => is_booked
     :canceled(_) => about.status is :canceled
     :lapsed => about.status is :lapsed
+    :handed_to_you => about.is_active() and about.counselor_id == person_id
+    :handed_away => about.counselor_id != person_id and not is_booked
   }
 }
 
@@ -66,6 +70,23 @@ fn counselors_are_told(before: State, after: State) -> Bool {
       or old_visit?.status == :confirmed
       or after.notices.has((now.counselor_id, id))
   })
+}
+
+fn handovers_are_told(before: State, after: State, tx: Tx) -> Bool {
+  after.visits.all_changes(before.visits, (id, old_visit, new_visit) => {
+    (some(was), some(now)) = (old_visit, new_visit) else return true
+    was.counselor_id == now.counselor_id
+      or (after.counselor_knows(was.counselor_id, id, :handed_away, tx)
+        and after.counselor_knows(now.counselor_id, id, :handed_to_you, tx))
+  })
+}
+
+// Nobody is told what they did themselves, and a former counselor who is booked there is still
+// going.
+fn State.counselor_knows(self, person_id: Str, visit_id: Str, event: Event, tx: Tx) -> Bool {
+  person_id == tx.user_id
+    or @notices.get((person_id, visit_id))?.event == event
+    or @plan_of(person_id).has_appointment(visit_id)
 }
 
 fn notices_stay_with_their_people(before: State, after: State, tx: Tx) -> Bool {

@@ -7,11 +7,11 @@ fn only_statuses_change(before: State, after: State) -> Bool {
   })
 }
 
-fn visits_keep_counselors(before: State, after: State, tx: Tx) -> Bool {
+fn visits_change_hands_while_live(before: State, after: State, tx: Tx) -> Bool {
   after.visits.all_changes(before.visits, (_, old_visit, new_visit) => {
     now = new_visit else return true
     if old_visit is some(was) {
-      now.counselor_id == was.counselor_id
+      now.counselor_id == was.counselor_id or was.is_live(tx.now)
     } else {
       now.counselor_id == tx.user_id
     }

@@ -26,6 +26,8 @@ export query find_zones(_staff: Staff, typed: Text) -> List<Text> {
 
 // Returns the new visit's id.
 export mutation propose(_staff: Staff, edit db: State, edit tx: Tx, details: Details) -> Text {
+  claim db.has_same_counselors(old db)
+
   // `Staff` is from when the request began, so this reads the account.
   if not state.is_current_counselor(tx.members.get(tx.user_id)) {
     fail calls.forbidden("Only a counselor can propose a visit.")
@@ -47,6 +49,8 @@ export mutation update(
   id: Text,
   change: Edit<Details>,
 ) -> Details {
+  claim db.has_same_counselors(old db)
+
   saved = db.visit(id)
   details = change.over(saved.details)
   is_moved = details.occasion != saved.details.occasion
@@ -69,6 +73,8 @@ export mutation cancel(
   seen: Seen<Status>,
   reason: Reason,
 ) {
+  claim db.has_same_counselors(old db)
+
   status = db.visit(id).status
   if status is :confirmed {
     seen.check_unchanged(
@@ -78,6 +84,15 @@ export mutation cancel(
   }
 
   db.cancel_visit(staff, edit tx, id, reason)
+}
+
+export mutation hand_over(staff: Staff, edit db: State, edit tx: Tx, id: Text, counselor_id: Text) {
+  claim succeeds == old db.can_be_handed(id, counselor_id, tx)
+  claim if succeeds { db.has_handed(old db, id, counselor_id) }
+  claim db.has_same_plans(old db)
+
+  db.hand_over(staff, edit tx, id, counselor_id)
+  check_no_overlap(db, id, db.visit(id))  // If this refuses, the handover isn't saved.
 }
 
 fn start_of(occasion: Occasion) -> Moment {
@@ -103,13 +118,18 @@ fn check_start(proposed: Visit, now: Moment) {
   }
 }
 
-// Any two proposals may both be confirmed, so a counselor's can't overlap.
 fn check_fits(db: State, id: Str, proposed: Visit) {
-  claim if succeeds { db.has_room_for(id, proposed) }
-
   if proposed.ends() - proposed.starts > longest_visit {
     fail calls.invalid("That many appointments would take over 12 hours.", field: "limit")
   }
+
+  check_no_overlap(db, id, proposed)
+}
+
+// Any two proposals may both be confirmed, so a counselor's can't overlap.
+fn check_no_overlap(db: State, id: Str, proposed: Visit) {
+  claim if succeeds { db.has_room_for(id, proposed) }
+  claim if proposed.is_active() and db.has_room_for(id, proposed) { succeeds }
 
   for other_id in db.active_visit_ids() {
     other = db.visit(other_id)

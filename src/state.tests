@@ -1,6 +1,6 @@
 // These tests break each rule on purpose. The mutations never do, so nothing else would notice if a
 // rule were weakened or removed.
-import ./fake_accounts { demote, disable, id_of, promote, tx_of }
+import ./fake_accounts { accept_invitation, demote, disable, id_of, promote, tx_of }
 import ./office { details_for }
 
 const counselor = "carmen"
@@ -88,12 +88,63 @@ test "only a counselor proposes or edits a visit" {
     == "only a counselor proposes or edits a visit"
 }
 
-test "a visit stays in the name of the counselor who proposed it" {
-  id = each("pier", "new")
-  expect broken_by(counselor, db => db.visits.put(id, Visit {
+test "a visit begins in its proposer's name, and only changes hands while it's live" {
+  rule = "a visit begins in its proposer's name, and only changes hands while it's live"
+  expect broken_by(counselor, db => db.visits.put("new", Visit {
     ..visit_with(:gathering),
     counselor_id: "flo",
-  })) == "a visit stays in the name of the counselor who proposed it"
+  })) == rule
+
+  // The pier's names are too late at its start, and the yard's visit is over an hour after.
+  for (id, closes) in [("pier", start), ("yard", start + 1h)] {
+    for now in [closes - 1ms, closes] {
+      expect broken_in(sample_state(), with_flo(now), db => hand_to_flo(edit db, id))
+        == if now < closes { none } else { some(rule) }
+    }
+  }
+}
+
+// A change by Carmen, once Flo is a counselor too.
+fn with_flo(now: Moment = Moment.epoch()) -> Tx {
+  var tx = tx_of(counselor, now)
+  accept_invitation(edit tx, id_of("flo"))
+  tx
+}
+
+fn hand_to_flo(edit db: State, id: Str) {
+  saved = db.visits.get(id) else panic("it's in the sample")
+  db.visits.put(id, Visit { ..saved, counselor_id: id_of("flo") })
+  db.notices.put((saved.counselor_id, id), Notice { event: :handed_away, at: Moment.epoch() })
+  tell(edit db, "flo", id, :handed_to_you)
+}
+
+test "a visit isn't handed to someone who is only invited, is disabled or is a member" {
+  var (disabled, demoted) = (with_flo(), with_flo())
+  disable(edit disabled, id_of("flo"))
+  demote(edit demoted, id_of("flo"))
+  for tx in [tx_of(counselor, Moment.epoch()), disabled, demoted] {
+    expect broken_in(sample_state(), copy tx, db => hand_to_flo(edit db, "yard"))
+      == "a live visit is only given to a current counselor"
+  }
+}
+
+test "a handover doesn't give a counselor two visits at once" {
+  expect broken_in(sample_state(), with_flo(), db => {
+    for id in ["pier", "yard"] { hand_to_flo(edit db, id) }
+  }) == "one counselor's visits don't overlap"
+}
+
+test "both counselors are told of a handover, unless they made it" {
+  (id, untold) = each(("yard", "eva"), ("yard", id_of("flo")), ("pier", id_of(counselor)))
+  expect broken_in(sample_state(), with_flo(), db => {
+    hand_to_flo(edit db, id)
+    db.notices.remove((untold, id))
+  })
+    == if id == "pier" {
+      none
+    } else {
+      some("both counselors are told of a handover, unless they made it")
+    }
 }
 
 test "a live visit is only given to a current counselor" {
@@ -319,10 +370,11 @@ fn tell(edit db: State, name: Str, visit_id: Str, event: Event) {
 
 test "a notice is only kept while it's true" {
   rule = "a notice is only kept while it's true"
-  event = each(Event.confirmed, :booked([]), :canceled(false), :lapsed)
+  event = each(Event.confirmed, :booked([]), :canceled(false), :lapsed, :handed_to_you)
   expect broken_by("ann", db => tell(edit db, "ann", "pier", event)) == rule
   expect broken_by("bo", db => tell(edit db, "bo", "yard", event))
     == if event is :booked(_) { none } else { some(rule) }
+  expect broken_by(counselor, db => tell(edit db, counselor, "pier", :handed_away)) == rule
 }
 
 test "news of an appointment or a confirmation doesn't outlast it" {

@@ -1,11 +1,18 @@
 // What has happened to someone's visits while they weren't looking.
 import time
 import server/backend { User }
+import ./account
 import ./state { State }
 import ./visits
 
-// `came_off` has the sites of the member's other choices.
-pub type News = confirmed | booked(came_off: List<Text>) | canceled(had_appointment: Bool) | lapsed
+// `came_off` has the sites of the member's other choices, and `to` is a counselor's name.
+pub type News =
+  | confirmed
+  | booked(came_off: List<Text>)
+  | canceled(had_appointment: Bool)
+  | lapsed
+  | handed_to_you
+  | handed_away(to: Text)
 
 pub data Update {
   key visit_id: Text,
@@ -20,14 +27,16 @@ pub data Update {
 export query mine(user: User, db: State) -> List<Update> {
   var found = List<Update>()
   for id, saved in db.own_notices(user) {
+    about = db.visit(id)
     news: News = match saved.event {
       :confirmed => :confirmed
       :booked(came_off) => :booked(came_off.map(other_id => db.visit(other_id).site()))
       :canceled(had_appointment) => :canceled(had_appointment)
       :lapsed => :lapsed
+      :handed_to_you => :handed_to_you
+      :handed_away => :handed_away(account.name_of(db, about.counselor_id))
     }
 
-    about = db.visit(id)
     date = if visits.standing(db.own_plan(user), id) is :booked(slot) {
       about.site_zone().to_local(about.time_of(slot)).date
     } else {
@@ -49,7 +58,7 @@ export query mine(user: User, db: State) -> List<Update> {
 
 // `at` says which update they read, so that a newer one about the same visit stays.
 export mutation dismiss(user: User, edit db: State, id: Text, at: Moment) {
-  claim db.has_same_plans(old db)
+  claim db.has_same_plans(old db) and db.has_same_visits(old db)
 
   if db.own_notices(user).get(id)?.at == at { db.remove_own_notice(user, id) }
 }

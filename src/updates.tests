@@ -1,20 +1,14 @@
 import calls { Seen }
 import test_tabs { css }
-import server/scenarios { Checkpoint, checkpoint, last_as_reply, set_peer, wait }
-import ./account { email_of, joined, signed_in }
+import server/scenarios { checkpoint, set_peer, wait }
+import ./account { joined, signed_in }
 import ./main { play }
-import ./office { counselor, propose, sign_up }
+import ./office { counselor, mail_to, propose, sign_up }
 import ./people { invited }
 import ./scheduling
 import ./sign_ups
 
 with scenarios, test_tabs
-
-// Waits for any mail that's on its way, and returns the text of each that this person was sent.
-fn mail_to(name: Str, since: Checkpoint) -> List<Text> {
-  wait(30s)
-  since.outgoing_calls("MAIL {email_of(name)}").map(call => last_as_reply([call]).body)
-}
 
 test "everyone on a visit is told when it's confirmed, and which choices they've come off" {
   play(() => {

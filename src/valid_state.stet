@@ -80,6 +80,8 @@ spec fn State.is_true(self, person_id: Text, visit_id: Text, event: Event) -> Bo
     :booked(_) => @is_booked(person_id, visit_id)
     :canceled(_) => it.status is :canceled
     :lapsed => it.status is :lapsed
+    :handed_to_you => it.status is :gathering | :confirmed and it.counselor_id == person_id
+    :handed_away => it.counselor_id != person_id and not @is_booked(person_id, visit_id)
   }
 }
 

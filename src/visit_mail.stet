@@ -1,10 +1,11 @@
-// Mail that says that a visit is on, or off. Most visits are confirmed by someone else's sign-up,
-// long after a member has put their phone away.
+// Mail that says that a visit is on, is off or has changed. Most visits are confirmed by someone
+// else's sign-up, long after a member has put their phone away.
 import error
 import smtp
 import server/jobs { Queue }
 import server/mail
 import server/members { Member }
+import ./account
 import ./mail_settings { Mailer }
 import ./notice { MailJob, MailQueue }
 import ./state { database, State }
@@ -53,6 +54,8 @@ fn letter_for(db: State, person: Member, visit_id: Str, queued_at: Moment) -> Le
     :canceled(had_appointment) =>
       canceled_letter(about, had_appointment, db.cancel_reason(visit_id))
     :lapsed => none
+    :handed_to_you => handed_to_you_letter(about)
+    :handed_away => handed_away_letter(about, account.name_of(db, about.counselor_id))
   }
 }
 
@@ -87,6 +90,28 @@ fn canceled_letter(about: Visit, had_appointment: Bool, reason: Str) -> Letter {
       reason,
       "You can put your name down for other visits.",
     ]),
+  }
+}
+
+fn handed_to_you_letter(about: Visit) -> Letter {
+  progress = if about.status is :confirmed { "confirmed" } else { "still gathering names" }
+  Letter {
+    subject: "The visit on {local(about, "%A, %B %-d", about.starts)} is now yours",
+    text: paragraphs([
+      "The visit to {about.site()} has been handed over to you. It's {progress}.",
+      "When: {local(about, "%A, %B %-d at %-I:%M %p", about.starts)}",
+      "Where: {about.details.occasion.address}",
+      about.details.directions,
+      "Here's who has signed up:",
+    ]),
+  }
+}
+
+fn handed_away_letter(about: Visit, successor: Str) -> Letter {
+  day = local(about, "%A, %B %-d", about.starts)
+  Letter {
+    subject: "Your visit on {day} has been handed over",
+    text: "The visit to {about.site()} on {day} has been handed over to {successor}, so you don't need to go.",
   }
 }
 

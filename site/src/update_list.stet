@@ -34,5 +34,7 @@ fn describe(update: Update) -> Text? {
     :canceled(true) => "The visit to {name} was canceled, so your appointment is off. {reason}"
     :canceled(false) => "The visit to {name} was canceled, so your name came off it. {reason}"
     :lapsed => "The visit to {name} didn't get enough names in time."
+    :handed_to_you => "The visit to {name} has been handed over to you."
+    :handed_away(to) => "Your visit to {name} has been handed over to {to}."
   }
 }

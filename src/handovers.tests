@@ -1,0 +1,168 @@
+// These scenes hand visits from one counselor to another.
+import calls { Edit, Seen }
+import tasks
+import test_tabs { css }
+import server/scenarios { TestClient, checkpoint, move_clock, wait }
+import ./account { email_of, joined, signed_in }
+import ./history
+import ./main { play }
+import ./office { counselor, details_for, mail_to, propose, refusal, seen_by, sign_up }
+import ./people { invited, restart_with_accounts }
+import ./rounds
+import ./scheduling
+import ./updates { News }
+
+with scenarios, test_tabs
+
+fn news_of(person: TestClient) -> List<News> {
+  person.send(Server.updates.mine()).map(it => it.news)
+}
+
+test "a visit that's handed over keeps its names, and its old counselor can then leave" {
+  play(() => {
+    (admin, ann, bo) = (signed_in("admin"), joined("ann"), joined("bo"))
+    ((cara, cara_id), (dev, dev_id)) = (invited("Cara", :counselor), invited("Dev", :counselor))
+    tower = propose(cara, "Tower", 2, 4)
+    sign_up(ann, [tower])
+    disabling = Server.people.set_disabled(cara_id, true)
+    expect refusal(admin, disabling).contains("Tower")
+
+    since = checkpoint()
+    admin.send(Server.scheduling.hand_over(tower, dev_id))
+    expect mail_to("Cara", since) is [to_cara]
+      and to_cara.contains("Tower on Wednesday, March 3 has been handed over to Dev")
+    expect mail_to("Dev", since) is [to_dev]
+      and to_dev.contains("Tower has been handed over to you. It's still gathering names.")
+      and to_dev.contains("When: Wednesday, March 3 at 11:00 AM")
+    expect cara.open_tab("/").texts(css(".update p"))
+      == ["Your visit to Tower on Mar 3 has been handed over to Dev."]
+    expect dev.open_tab("/").texts(css(".update p"))
+      == ["The visit to Tower on Mar 3 has been handed over to you."]
+    expect mail_to("ann", since).is_empty() and mail_to("admin", since).is_empty()
+
+    admin.send(disabling)
+    sign_up(bo, [tower])
+    expect (seen_by(ann, tower).mine, seen_by(bo, tower).mine) == (:booked(0), :booked(1))
+    expect seen_by(ann, tower).counselor == "Dev"
+    expect mail_to("Dev", since) is [_, sent] and sent.contains("Tower has enough names")
+    expect mail_to("Cara", since).size == 1
+  })
+}
+
+test "a counselor takes a visit once it doesn't overlap their own, and only the other is told" {
+  play(() => {
+    (cara, (dev, dev_id), ann) = (counselor("Cara"), invited("Dev", :counselor), joined("ann"))
+    (tower, noon) = (propose(cara, "Tower", 1, 4), details_for("Mill", 2, 4, hour: 12))
+    sign_up(ann, [tower])
+    mill = dev.send(Server.scheduling.propose(noon))
+    wait(30s)
+    (taking, since) = (Server.scheduling.hand_over(tower, dev_id), checkpoint())
+    expect refusal(dev, taking)
+      == "That overlaps the visit to Mill, and a counselor can't be at both."
+    expect seen_by(ann, tower).counselor == "Cara" and news_of(cara) == [:confirmed]
+
+    var later = copy noon
+    later.occasion.first_time.minute = 20
+    _ = dev.send(Server.scheduling.update(mill, Edit.of(noon, later)))
+    dev.send(taking)
+    expect seen_by(ann, tower).mine == :booked(0)
+    expect dev.send(Server.rounds.confirmed()).map(it => (it.visit.id, it.is_mine))
+      == [(tower, true)]
+    expect not cara.send(Server.rounds.roster(tower)).is_mine
+    expect news_of(cara) == [:handed_away("Dev")] and news_of(dev).is_empty()
+    expect ["Cara", "Dev", "ann"].map(name => mail_to(name, since).size) == [1, 0, 0]
+
+    wait(60h)
+    expect cara.send(Server.history.list()).map(it => (it.site, it.counselor))
+      == [("Tower", "Dev"), ("Mill", "Dev")]
+  })
+}
+
+test "only a counselor hands over a visit, only a live one, and only to a current counselor" {
+  play(() => {
+    (admin, cara, (ann, ann_id)) = (signed_in("admin"), counselor("Cara"), invited("ann"))
+    ((_, dev_id), (_, gone_id)) = (invited("Dev", :counselor), invited("Eva", :counselor))
+    admin.send(Server.people.set_disabled(gone_id, true))
+    awaited_id = admin.send(Server.people.invite("Flo", email_of("Flo"), :counselor))
+    (tower, mill) = (propose(cara, "Tower", 2, 4, day: 1), propose(cara, "Mill", 2, 4))
+    for id in [ann_id, gone_id, awaited_id, "", "nobody"] {
+      expect refusal(cara, Server.scheduling.hand_over(tower, id))
+        == "Choose a counselor who has accepted their invitation, and isn't disabled."
+    }
+
+    expect ann.send(Server.scheduling.hand_over(tower, dev_id)) fails e and e.kind is :forbidden
+    cara.send(Server.scheduling.cancel(mill, Seen.of(:gathering), ""))
+    move_clock(8h)
+    for id in [tower, mill] {
+      expect refusal(cara, Server.scheduling.hand_over(id, dev_id)).contains("nothing to hand over")
+      expect seen_by(ann, id).counselor == "Cara"
+    }
+  })
+}
+
+test "a visit can be handed back while it's under way, and no old news of it is left" {
+  play(() => {
+    ((cara, cara_id), (dev, dev_id)) = (invited("Cara", :counselor), invited("Dev", :counselor))
+    tower = propose(cara, "Tower", 1, 4, day: 1)
+    sign_up(joined("ann"), [tower])
+    wait(8h + 30m)
+    since = checkpoint()
+    dev.send(Server.scheduling.hand_over(tower, cara_id))
+    expect news_of(cara) == [:confirmed] and mail_to("Cara", since).is_empty()
+
+    cara.send(Server.scheduling.hand_over(tower, dev_id))
+    expect news_of(cara).is_empty() and news_of(dev) == [:handed_to_you]
+    expect mail_to("Dev", since) is [sent] and sent.contains("It's confirmed.")
+    cara.send(Server.scheduling.hand_over(tower, cara_id))
+    expect news_of(cara).is_empty() and news_of(dev) == [:handed_away("Cara")]
+  })
+}
+
+test "a former counselor who is booked at their own visit is only told of it as a member" {
+  is_read = each(false, true)
+  play(() => {
+    ((cara, cara_id), (dev, dev_id)) = (invited("Cara", :counselor), invited("Dev", :counselor))
+    tower = propose(cara, "Tower", 1, 4, day: 1)
+    restart_with_accounts(demoted: [cara_id])
+    sign_up(cara, [tower])
+    if is_read {
+      cara.send(Server.updates.dismiss(tower, cara.send(Server.updates.mine())[0].at))
+    }
+
+    dev.send(Server.scheduling.hand_over(tower, dev_id))
+    expect news_of(cara) == if is_read { [] } else { [:booked([])] }
+    expect seen_by(cara, tower).mine == :booked(0)
+    wait(10h)
+    expect seen_by(cara, tower).status is :finished
+  })
+}
+
+// ## Between people
+
+test "of a handover and its new counselor's removal that arrive at once, just one is accepted" {
+  play(() => {
+    (admin, cara, (_, dev_id)) = (signed_in("admin"), counselor("Cara"), invited("Dev", :counselor))
+    tower = propose(cara, "Tower", 2, 4)
+    removal =
+      each(Server.people.set_disabled(dev_id, true), Server.people.set_role(dev_id, :member))
+    sent = [admin.new_call(removal), cara.new_call(Server.scheduling.hand_over(tower, dev_id))]
+    simulate(only: [], () => {
+      statuses = tasks.map_index(2, i => sent[i].send().status())
+      expect (statuses, seen_by(cara, tower).counselor) is ([200, 400], "Cara")
+        | ([400, 200], "Dev")
+    })
+  })
+}
+
+test "of two visits at the same time that are handed to one counselor at once, they get one" {
+  play(() => {
+    (givers, (_, dev_id)) = ([counselor("Cara"), counselor("Eva")], invited("Dev", :counselor))
+    ids = givers.map(giver => propose(giver, "Tower", 2, 4))
+    simulate(only: [], () => {
+      refusals =
+        tasks.map_index(2, i => refusal(givers[i], Server.scheduling.hand_over(ids[i], dev_id)))
+      expect refusals.count(it => it.contains("overlaps")) == 1
+      expect ids.count(id => seen_by(givers[0], id).counselor == "Dev") == 1
+    })
+  })
+}
