@@ -221,13 +221,15 @@ test "only counselors can tell what a member's email address is" {
   })
 }
 
-// Gives two_worlds a change of time and a cancellation that work, to copy. The member is left with
-// no appointment.
+// Gives two_worlds a change of time, a handover and a cancellation that work, to copy. The member
+// is left with no appointment.
 fn try_a_time(member: TestClient, staff: TestClient) {
   depot = propose(staff, "Depot", 1, 4, day: 20)
   sign_up(member, [depot])
   member.send(Server.sign_ups.change_time(depot, 2))
   member.send(Server.sign_ups.give_up(depot))
+  successor = copy staff.send(Server.scheduling.successors(depot))[0]
+  staff.send(Server.scheduling.hand_over(depot, successor.id))
   end_visit(staff, depot, :canceled)
 }
 

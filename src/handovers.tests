@@ -2,7 +2,7 @@
 import calls { Edit, Seen }
 import tasks
 import test_tabs { css }
-import server/scenarios { TestClient, checkpoint, move_clock, wait }
+import server/scenarios { TestClient, becomes_true, checkpoint, move_clock, wait }
 import ./account { email_of, joined, signed_in }
 import ./history
 import ./main { play }
@@ -134,6 +134,81 @@ test "a former counselor who is booked at their own visit is only told of it as 
     expect seen_by(cara, tower).mine == :booked(0)
     wait(10h)
     expect seen_by(cara, tower).status is :finished
+  })
+}
+
+// ## On the page
+
+test "a counselor picks from the other current counselors, and is told of an overlap" {
+  play(() => {
+    (admin, cara, dev, ann) =
+      (signed_in("admin"), counselor("Cara"), counselor("Dev"), joined("ann"))
+    admin.send(Server.people.set_disabled(invited("Eva", :counselor).1, true))
+    _ = admin.send(Server.people.invite("Flo", email_of("Flo"), :counselor))
+    (tower, _) = (propose(cara, "Tower", 2, 4), propose(admin, "Mill", 2, 4))
+    expect not ann.open_tab("/visits/{tower}").is_visible("Hand over")
+
+    tab = dev.open_tab("/visits/{tower}")
+    tab.click("Hand over")
+    expect tab.texts(css("option"))
+      == ["Choose…", "Admin (admin@example.com)", "Dev (dev@example.com)"]
+    tab.type("New counselor", "Admin (admin@example.com)")
+    tab.click("Hand it over")
+    expect tab.has_text(css("form"), "That overlaps the visit to Mill")
+
+    tab.type("New counselor", "Dev (dev@example.com)")
+    tab.click("Hand it over")
+    expect tab.is_visible("A benefits visit with Dev") and not tab.is_visible("Hand it over")
+    tab.click("Visits")
+    expect tab.texts(css(".visit > p")) == ["With Dev", "With Admin"]
+  })
+}
+
+test "a saved visit whose counselor has left needs one, until it's handed over or closes" {
+  is_disabled = each(true, false)
+  play(() => {
+    ((cara, cara_id), dev) = (invited("Cara", :counselor), counselor("Dev"))
+    (ann, bo) = (joined("ann"), joined("bo"))
+    (tower, mill) = (propose(cara, "Tower", 2, 4), propose(cara, "Mill", 1, 4, day: 4))
+    _ = propose(dev, "Pier", 2, 4, day: 5)
+    sign_up(ann, [tower])
+    sign_up(bo, [mill])
+    if is_disabled {
+      restart_with_accounts(disabled: [cara_id])
+    } else {
+      restart_with_accounts(demoted: [cara_id])
+    }
+
+    for path in ["/", "/visits/{tower}"] {
+      expect not ann.open_tab(path).screen().contains("Needs a counselor")
+    }
+
+    (board, sheet) = (dev.open_tab("/"), dev.open_tab("/rounds"))
+    expect board.texts(css(".visit > p"))
+      == ["With Cara Needs a counselor", "With Dev", "With Cara Needs a counselor"]
+    expect sheet.texts(css(".badge")) == ["Needs a counselor", "1 of 4 booked"]
+
+    tab = dev.open_tab("/visits/{tower}")
+    expect tab.is_visible("Needs a counselor") and tab.texts(css(".name")) == ["ann"]
+    tab.click("Hand over")
+    tab.type("New counselor", "Dev (dev@example.com)")
+    tab.click("Hand it over")
+    expect not tab.is_visible("Needs a counselor") and tab.texts(css(".name")) == ["ann"]
+    expect becomes_true(15s, () => board.count(css(".badge")) == 1)
+
+    dev.send(Server.scheduling.cancel(mill, Seen.of(:confirmed), ""))
+    expect not dev.open_tab("/visits/{mill}").is_visible("Needs a counselor")
+  })
+}
+
+test "a saved visit no longer needs a counselor once its own is back" {
+  play(() => {
+    (admin, (cara, cara_id)) = (signed_in("admin"), invited("Cara", :counselor))
+    tower = propose(cara, "Tower", 2, 4)
+    restart_with_accounts(disabled: [cara_id])
+    expect admin.send(Server.scheduling.needing_a_counselor()) == [tower]
+    admin.send(Server.people.set_disabled(cara_id, false))
+    expect admin.send(Server.scheduling.needing_a_counselor()).is_empty()
   })
 }
 

@@ -1,10 +1,12 @@
 // What counselors do to visits.
 import calls { Edit, Seen }
 import tzdata
+import unicode
 import zone { LocalTime }
-import server/backend { Staff, Tx }
+import server/backend { Now, Staff, Tx }
 import ../share/details { Details, Occasion }
-import ./state { State }
+import ./account
+import ./state { database, State }
 import ./visit { Reason, Status, Visit }
 
 // These catch a slip of the keyboard, such as the wrong year.
@@ -84,6 +86,27 @@ export mutation cancel(
   }
 
   db.cancel_visit(staff, edit tx, id, reason)
+}
+
+// Two counselors may have the same name, so each has their address too.
+pub data Colleague { key id: Text, name: Text, email: Text }
+
+// The current counselors, by name, but for the one who has this visit.
+export query successors(_staff: Staff, id: Text) -> List<Colleague> {
+  db = database.state()
+  holder_id = db.visit(id).counselor_id
+  others =
+    database.members().list().items.filter(it => state.is_current_counselor(it) and it.id != holder_id)
+  found = others.map(it => Colleague { id: it.id, name: account.name_of(db, it.id), email: it.name })
+  found.sorted_by(it => unicode.name_key(it.name))
+}
+
+// The ids of the live visits whose counselor has left, which only an earlier release could save.
+export query needing_a_counselor(_staff: Staff, now: Now) -> List<Text> {
+  (db, accounts) = (database.state(), database.members())
+  db.live_visit_ids(now).filter(id => {
+    not state.is_current_counselor(accounts.get(db.visit(id).counselor_id))
+  })
 }
 
 export mutation hand_over(staff: Staff, edit db: State, edit tx: Tx, id: Text, counselor_id: Text) {

@@ -7,11 +7,13 @@ import ../../src/rounds
 import ../../src/scheduling
 import ../../src/visits { Listing }
 import ./appointment_sheet { AppointmentSheet }
+import ./handover { HandoverDialog }
 import ./layout { Field }
 
 pub view CounselorButtons(visit: Listing) {
   live decision = calls.deciding_on(visit.status)
   var is_canceling = false
+  var is_handing_over = false
 
   <div class="row screen-only">
     if visit.is_open {
@@ -21,9 +23,13 @@ pub view CounselorButtons(visit: Listing) {
       <Icon name={icons.calendar_plus}/>"Propose another date"
     </a>
     if visit.status is :gathering | :confirmed {
+      <button on.click={@is_handing_over = true}>
+        <Icon name={icons.arrow_right_left}/>"Hand over"
+      </button>
       <button on.click={@is_canceling = true}><Icon name={icons.calendar_x}/>"Cancel visit"</button>
     }
   </div>
+  if @is_handing_over { <HandoverDialog visit={visit} on.close={@is_handing_over = false}/> }
   if @is_canceling {
     <dialog.Dialog aria-label="Cancel this visit?" on.close={@is_canceling = false}>
       <form

@@ -2,6 +2,7 @@
 import icons { Icon }
 import ../../src/rounds { Roster }
 import ./appointment_sheet { AppointmentSheet }
+import ./handover { NeedsCounselor }
 import ./layout { Shell }
 import ./turnout { places_left }
 import ./visit_card { DateBlock }
@@ -43,6 +44,7 @@ view Round(roster: Roster) {
         <p class="muted">"{when.hours(@visit)} · {@occasion.address} · {@visit.counselor}"</p>
       </div>
       <div class="row">
+        <NeedsCounselor id={@visit.id}/>
         if @visit.count < @visit.details.minimum {
           <span class="badge warning">
             "Under its minimum of {@visit.details.minimum}, and still on"

@@ -4,6 +4,7 @@ import locale
 import time
 import ../../src/visits { Listing }
 import ./crew_button { CrewButton }
+import ./handover { NeedsCounselor }
 import ./sign_up_button { SignUpButton }
 import ./turnout { Turnout }
 import ./when
@@ -18,7 +19,7 @@ pub view VisitCard(visit: Listing, is_counselor: Bool) {
     </div>
     <Turnout visit={visit}/>
     if is_counselor {
-      <p class="muted">"With {visit.counselor}"</p>
+      <p class="muted">"With {visit.counselor} "<NeedsCounselor id={visit.id}/></p>
     } else {
       <div class="buttons">
         <SignUpButton visit={visit}/>

@@ -3,6 +3,7 @@ import ../../src/account
 import ../../src/visits { Listing }
 import ./counselor_panel { CounselorButtons, CounselorPanel }
 import ./crew_button { CrewButton }
+import ./handover { NeedsCounselor }
 import ./layout { Shell }
 import ./sign_up_button { SignUpButton }
 import ./ticket { Ticket }
@@ -18,7 +19,10 @@ view VisitScreen(id: Text) at "/visits/{id}" in Shell {
   <header>
     <hgroup>
       <h1>{@occasion.site}</h1>
-      <p>"A benefits visit with {@visit.counselor}"</p>
+      <p>
+        "A benefits visit with {@visit.counselor} "
+        if @is_counselor { <NeedsCounselor id={id}/> }
+      </p>
     </hgroup>
     if @is_counselor { <CounselorButtons visit={@visit}/> }
   </header>
