@@ -7,6 +7,7 @@ import ./office { counselor, mail_to, propose, sign_up }
 import ./people { invited }
 import ./scheduling
 import ./sign_ups
+import ./visit { Status }
 
 with scenarios, test_tabs
 
@@ -94,6 +95,25 @@ test "a counselor is told when their own visit is confirmed" {
 
     dev.send(Server.scheduling.cancel(pier, Seen.of(:confirmed), ""))
     expect carmen.send(Server.updates.mine()).is_empty()
+  })
+}
+
+test "a counselor is told why a colleague canceled their visit, but not of their own cancellation" {
+  status = each(Status.gathering, :confirmed)
+  play(() => {
+    (cara, dev, ann) = (counselor("Cara"), counselor("Dev"), joined("ann"))
+    (tower, mill) = (propose(dev, "Tower", 1, 4), propose(dev, "Mill", 1, 4, day: 4))
+    if status is :confirmed { sign_up(ann, [tower]) }
+    wait(30s)
+    since = checkpoint()
+    cara.send(Server.scheduling.cancel(tower, Seen.of(status), "Site closed"))
+    dev.send(Server.scheduling.cancel(mill, Seen.of(:gathering), "Rain"))
+    expect mail_to("Dev", since) is [sent]
+      and sent.contains("Tower on Wednesday, March 3")
+      and sent.contains("Site closed")
+    expect dev.open_tab("/").texts(css(".update p"))
+      == ["Your visit to Tower on Mar 3 was canceled, so you don't need to go. Site closed"]
+    expect mail_to("Cara", since).is_empty() and cara.send(Server.updates.mine()).is_empty()
   })
 }
 
