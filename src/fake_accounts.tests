@@ -50,7 +50,9 @@ pub fn accept_invitation(edit tx: Tx, id: Str) {
       password = members.hash_password("a-password", database)
       members.set_password(edit tx, id, password, members.allowed_by_app(), database)
     }
-  } catch e { panic("{e}") }
+  } catch e {
+    panic("{e}")
+  }
 }
 
 pub fn promote(edit tx: Tx, id: Str) { set_role(edit tx, id, :counselor) }

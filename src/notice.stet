@@ -13,7 +13,7 @@ pub type Event =
 
 pub table Event.is_for_counselors(self) -> Bool {
   :confirmed or :handed_to_you or :handed_away => true
-  :booked(_) or :canceled(_) or :lapsed => false
+  :booked(_) or :canceled(_) or :lapsed        => false
 }
 
 pub data Notice { event: Event, at: Moment }

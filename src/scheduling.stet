@@ -95,9 +95,11 @@ pub data Colleague { key id: Text, name: Text, email: Text }
 export query successors(_staff: Staff, id: Text) -> List<Colleague> {
   db = database.state()
   holder_id = db.visit(id).counselor_id
-  others =
-    database.members().list().items.filter(it => state.is_current_counselor(it) and it.id != holder_id)
-  found = others.map(it => Colleague { id: it.id, name: account.name_of(db, it.id), email: it.name })
+  others = database.members()
+    .list().items
+    .filter(it => state.is_current_counselor(it) and it.id != holder_id)
+  found =
+    others.map(it => Colleague { id: it.id, name: account.name_of(db, it.id), email: it.name })
   found.sorted_by(it => unicode.name_key(it.name))
 }
 

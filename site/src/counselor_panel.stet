@@ -29,7 +29,9 @@ pub view CounselorButtons(visit: Listing) {
       <button on.click={@is_canceling = true}><Icon name={icons.calendar_x}/>"Cancel visit"</button>
     }
   </div>
-  if @is_handing_over { <HandoverDialog visit={visit} on.close={@is_handing_over = false}/> }
+  if @is_handing_over {
+    <HandoverDialog visit={visit} on.close={@is_handing_over = false}/>
+  }
   if @is_canceling {
     <dialog.Dialog aria-label="Cancel this visit?" on.close={@is_canceling = false}>
       <form

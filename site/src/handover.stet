@@ -35,7 +35,9 @@ pub view HandoverDialog(visit: Listing, on.close) {
         </label>
       </div>
       if @successors?.is_empty() == true {
-        <p class="muted">"There's no other counselor. An admin can invite one on the People screen."</p>
+        <p class="muted">
+          "There's no other counselor. An admin can invite one on the People screen."
+        </p>
       }
       <footer>
         <button type="button" on.click={on.close()}>"Cancel"</button>
