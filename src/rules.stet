@@ -101,7 +101,7 @@ pub State is saved_state.Stored {
       has_true_outcomes,
     )
 
-    is_told = members_are_told(before, after) and counselors_are_told(before, after)
+    is_told = members_are_told(before, after) and counselors_are_told(before, after, tx)
     tx.guard_rule("everyone on a visit is told when it's confirmed, is canceled or lapses", is_told)
 
     kept_handovers_told = tx.keeps_rule(

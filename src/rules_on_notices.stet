@@ -62,13 +62,14 @@ fn State.has_told_of_lost_choice(self, member_id: Str, visit_id: Str) -> Bool {
   }
 }
 
-// A counselor who has since become a member may be told of their own appointment instead.
-fn counselors_are_told(before: State, after: State) -> Bool {
+// A notice has to be true, so any that's there will do. A counselor who has since become a member
+// may be told of their own place instead.
+fn counselors_are_told(before: State, after: State, tx: Tx) -> Bool {
   after.visits.all_changes(before.visits, (id, old_visit, new_visit) => {
     now = new_visit else return true
-    now.status is not :confirmed
-      or old_visit?.status == :confirmed
-      or after.notices.has((now.counselor_id, id))
+    is_news =
+      now.status is :confirmed or (now.status is :canceled and now.counselor_id != tx.user_id)
+    not is_news or old_visit?.status == now.status or after.notices.has((now.counselor_id, id))
   })
 }
 
