@@ -30,6 +30,10 @@ fn State.close(edit self, edit tx: Tx, id: Str, status: Status, reason: Reason) 
   @outcomes.put(id, Outcome { count: @headcount(id), booked: @members_by_slot(id), reason })
   @visits.put(id, Visit { ..saved, status })
   @notices.remove((saved.counselor_id, id))
+  if status is :canceled and saved.counselor_id != tx.user_id {
+    @notify(edit tx, saved.counselor_id, id, :canceled_by_colleague)
+  }
+
   if saved.status is :gathering {
     @release_names(edit tx, id, if status is :canceled { :canceled(false) } else { :lapsed })
   } else {

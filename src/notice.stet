@@ -10,10 +10,11 @@ pub type Event =
   | lapsed
   | handed_to_you
   | handed_away
+  | canceled_by_colleague
 
 pub table Event.is_for_counselors(self) -> Bool {
-  :confirmed or :handed_to_you or :handed_away => true
-  :booked(_) or :canceled(_) or :lapsed        => false
+  :confirmed or :handed_to_you or :handed_away or :canceled_by_colleague => true
+  :booked(_) or :canceled(_) or :lapsed                                  => false
 }
 
 pub data Notice { event: Event, at: Moment }

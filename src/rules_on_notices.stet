@@ -33,6 +33,7 @@ fn State.bears_out(self, person_id: Str, visit_id: Str, event: Event) -> Bool {
     :lapsed => about.status is :lapsed
     :handed_to_you => about.is_active() and about.counselor_id == person_id
     :handed_away => about.counselor_id != person_id and not is_booked
+    :canceled_by_colleague => about.status is :canceled and about.counselor_id == person_id
   }
 }
 

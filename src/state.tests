@@ -178,7 +178,14 @@ fn end_yard(edit db: State, status: Status) {
   db.plans.remove(id_of("bo"))
   set_status(edit db, "yard", status)
   db.outcomes.put("yard", outcome_with(1, booked: ["bo"]))
-  if status is :canceled { tell(edit db, "bo", "yard", :canceled(true)) }
+  if status is :canceled { cancel_yard(edit db) }
+}
+
+// Leaves Bo's appointment as it is.
+fn cancel_yard(edit db: State) {
+  set_status(edit db, "yard", :canceled)
+  tell(edit db, "bo", "yard", :canceled(true))
+  db.notices.put(("eva", "yard"), Notice { event: :canceled_by_colleague, at: Moment.epoch() })
 }
 
 test "a visit that's canceled or over stays that way" {
@@ -290,7 +297,8 @@ test "a visit's names and appointments fit its status, minimum and limit" {
   expect broken_by("cy", db => choose(edit db, "cy", ["pier"])) == rule  // It has its minimum.
   expect broken_by("cy", db => choose(edit db, "cy", ["yard"])) == rule
   expect broken_by("cy", db => book_in(edit db, "cy", "pier", 0)) == rule
-  expect broken_by(counselor, db => set_status(edit db, each("pier", "yard"), :canceled)) == rule
+  expect broken_by(counselor, db => set_status(edit db, "pier", :canceled)) == rule
+  expect broken_by(counselor, db => cancel_yard(edit db)) == rule
 }
 
 test "a visit can't be given more appointments than its limit" {
@@ -370,7 +378,14 @@ fn tell(edit db: State, name: Str, visit_id: Str, event: Event) {
 
 test "a notice is only kept while it's true" {
   rule = "a notice is only kept while it's true"
-  event = each(Event.confirmed, :booked([]), :canceled(false), :lapsed, :handed_to_you)
+  event = each(
+    Event.confirmed,
+    :booked([]),
+    :canceled(false),
+    :lapsed,
+    :handed_to_you,
+    :canceled_by_colleague,
+  )
   expect broken_by("ann", db => tell(edit db, "ann", "pier", event)) == rule
   expect broken_by("bo", db => tell(edit db, "bo", "yard", event))
     == if event is :booked(_) { none } else { some(rule) }
@@ -404,6 +419,11 @@ test "everyone on a visit is told when it's confirmed, is canceled or lapses" {
       db.notices.remove((id_of("ann"), "pier"))
     }) == rule
   }
+
+  expect broken_by(counselor, db => {
+    end_yard(edit db, :canceled)
+    db.notices.remove(("eva", "yard"))
+  }) == rule
 
   // He has to be told that it's an appointment that he has lost.
   expect broken_by(counselor, db => {

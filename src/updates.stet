@@ -13,6 +13,7 @@ pub type News =
   | lapsed
   | handed_to_you
   | handed_away(to: Text)
+  | canceled_by_colleague
 
 pub data Update {
   key visit_id: Text,
@@ -35,6 +36,7 @@ export query mine(user: User, db: State) -> List<Update> {
       :lapsed => :lapsed
       :handed_to_you => :handed_to_you
       :handed_away => :handed_away(account.name_of(db, about.counselor_id))
+      :canceled_by_colleague => :canceled_by_colleague
     }
 
     date = if visits.standing(db.own_plan(user), id) is :booked(slot) {

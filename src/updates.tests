@@ -94,7 +94,7 @@ test "a counselor is told when their own visit is confirmed" {
       == ["Your visit to Pier on Mar 3 has enough names, and is now on your rounds."]
 
     dev.send(Server.scheduling.cancel(pier, Seen.of(:confirmed), ""))
-    expect carmen.send(Server.updates.mine()).is_empty()
+    expect carmen.send(Server.updates.mine()).map(it => it.news) == [:canceled_by_colleague]
   })
 }
 

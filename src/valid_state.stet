@@ -82,6 +82,7 @@ spec fn State.is_true(self, person_id: Text, visit_id: Text, event: Event) -> Bo
     :lapsed => it.status is :lapsed
     :handed_to_you => it.status is :gathering | :confirmed and it.counselor_id == person_id
     :handed_away => it.counselor_id != person_id and not @is_booked(person_id, visit_id)
+    :canceled_by_colleague => it.status is :canceled and it.counselor_id == person_id
   }
 }
 

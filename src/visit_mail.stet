@@ -56,6 +56,7 @@ fn letter_for(db: State, person: Member, visit_id: Str, queued_at: Moment) -> Le
     :lapsed => none
     :handed_to_you => handed_to_you_letter(about)
     :handed_away => handed_away_letter(about, account.name_of(db, about.counselor_id))
+    :canceled_by_colleague => canceled_by_colleague_letter(about, db.cancel_reason(visit_id))
   }
 }
 
@@ -89,6 +90,17 @@ fn canceled_letter(about: Visit, had_appointment: Bool, reason: Str) -> Letter {
       "The visit to {about.site()} on {day} has been canceled, so {loss}.",
       reason,
       "You can put your name down for other visits.",
+    ]),
+  }
+}
+
+fn canceled_by_colleague_letter(about: Visit, reason: Str) -> Letter {
+  day = local(about, "%A, %B %-d", about.starts)
+  Letter {
+    subject: "Your visit on {day} is canceled",
+    text: paragraphs([
+      "A colleague has canceled your visit to {about.site()} on {day}, so you don't need to go.",
+      reason,
     ]),
   }
 }

@@ -133,6 +133,21 @@ test "a former counselor who confirms their own visit as a member gets one mail,
   })
 }
 
+test "a former counselor who is on their own visit is told of its cancellation as a member" {
+  minimum = each(1, 2)
+  play(() => {
+    (carmen, carmen_id) = invited("carmen", :counselor)
+    pier = propose(carmen, "Pier", minimum, 5)
+    change_saved_account(carmen_id, :demoted)
+    sign_up(carmen, [pier])
+    wait(1m)
+    since = checkpoint()
+    signed_in("admin").send(Server.scheduling.cancel(pier, Seen.of(:confirmed), ""))
+    wait(1m)
+    expect subjects(sent_to("carmen", since)) == [canceled("Wednesday, March 3")]
+  })
+}
+
 type Relay = working | slow | down_until_the_end
 type VisitNumber = Int where 0 <= it <= 2
 type Step = book(VisitNumber) | rebook(VisitNumber) | give_up | cancel(VisitNumber)

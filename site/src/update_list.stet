@@ -8,7 +8,7 @@ pub view UpdateList(listed: List<Update>) {
     <div
       class="alert update"
       class.success={update.news is :confirmed | :booked(_)}
-      class.warning={update.news is :canceled(_)}
+      class.warning={update.news is :canceled(_) | :canceled_by_colleague}
       role="status"
     >
       <p>{words}</p>
@@ -36,5 +36,6 @@ fn describe(update: Update) -> Text? {
     :lapsed => "The visit to {name} didn't get enough names in time."
     :handed_to_you => "The visit to {name} has been handed over to you."
     :handed_away(to) => "Your visit to {name} has been handed over to {to}."
+    :canceled_by_colleague => "Your visit to {name} was canceled, so you don't need to go. {reason}"
   }
 }
