@@ -1,9 +1,10 @@
-import calls { Seen }
+import calls { Edit, Seen }
 import test_tabs { css }
-import server/scenarios { checkpoint, set_peer, wait }
+import server/scenarios { TestClient, checkpoint, set_peer, wait }
+import ../share/details { Details }
 import ./account { joined, signed_in }
 import ./main { play }
-import ./office { counselor, mail_to, propose, sign_up }
+import ./office { counselor, mail_to, propose, seen_by, sign_up }
 import ./people { invited }
 import ./scheduling
 import ./sign_ups
@@ -114,6 +115,40 @@ test "a counselor is told why a colleague canceled their visit, but not of their
     expect dev.open_tab("/").texts(css(".update p"))
       == ["Your visit to Tower on Mar 3 was canceled, so you don't need to go. Site closed"]
     expect mail_to("Cara", since).is_empty() and cara.send(Server.updates.mine()).is_empty()
+  })
+}
+
+// Changes a visit's details as `by` sees them.
+fn revise(by: TestClient, id: Str, change: fn(edit Details)) {
+  saved = seen_by(by, id).details
+  var changed = copy saved
+  change(edit changed)
+  _ = by.send(Server.scheduling.update(id, Edit.of(saved, changed)))
+}
+
+test "a booked member is told of new directions, and still of their booking" {
+  play(() => {
+    (cara, ann, bo) = (counselor("Cara"), joined("ann"), joined("bo"))
+    (tower, mill) = (propose(cara, "Tower", 2, 4), propose(cara, "Mill", 2, 4, day: 4))
+    revise(cara, tower, it => { it.directions = "Use gate 1" })
+    sign_up(bo, [tower])
+    sign_up(ann, [mill, tower])
+    wait(30s)
+    since = checkpoint()
+    revise(cara, tower, it => { it.directions = "Use gate 4" })
+    expect mail_to("ann", since) is [sent]
+      and sent.contains("Wednesday, March 3 at 11:20 AM")
+      and sent.contains("Use gate 4")
+      and not sent.contains("Use gate 1")
+    expect mail_to("bo", since) is [to_bo] and to_bo.contains("Wednesday, March 3 at 11:00 AM")
+    expect ann.open_tab("/").texts(css(".update p")) == [
+      "You're booked at Tower on Mar 3, so your name came off Mill. Its directions have changed: Use gate 4",
+    ]
+
+    (told, later) = (ann.send(Server.updates.mine()), checkpoint())
+    revise(cara, tower, it => { it.limit = 5 })
+    expect ["ann", "bo", "Cara"].all(name => mail_to(name, later).is_empty())
+    expect ann.send(Server.updates.mine()) == told
   })
 }
 
