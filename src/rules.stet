@@ -110,6 +110,9 @@ pub State is saved_state.Stored {
     )
     proved require kept_handovers_told
 
+    has_told_directions = new_directions_are_told(before, after, tx)
+    tx.guard_rule("everyone who is booked is told of new directions", has_told_directions)
+
     has_own_notices = notices_stay_with_their_people(before, after, tx)
     tx.guard_rule(
       "a notice goes to someone on its visit, and nobody else can dismiss it",
@@ -118,6 +121,7 @@ pub State is saved_state.Stored {
 
     if not tx.skips_proof {
       proved require if before.is_valid() { is_told }
+      proved require if before.is_valid() { has_told_directions }
       proved require if before.is_valid() and before.has_true_notices() { has_own_notices }
       proved require if before.is_valid() { has_true_outcomes }
       proved require if before.is_valid() { after.is_valid() }

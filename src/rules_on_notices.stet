@@ -74,6 +74,17 @@ fn counselors_are_told(before: State, after: State, tx: Tx) -> Bool {
   })
 }
 
+// The place and the time are fixed by then, so the directions are all that can make a booking's
+// mail wrong. A notice from before this change may have been mailed already.
+fn new_directions_are_told(before: State, after: State, tx: Tx) -> Bool {
+  after.visits.all_changes(before.visits, (id, old_visit, new_visit) => {
+    old_visit?.details.directions == new_visit?.details.directions
+      or after.plans.all_with_key(it => it.appointment, id).keys().all(member_id => {
+        after.notices.get((member_id, id)) is some(saved) and saved.at == tx.now
+      })
+  })
+}
+
 fn handovers_are_told(before: State, after: State, tx: Tx) -> Bool {
   after.visits.all_changes(before.visits, (id, old_visit, new_visit) => {
     (some(was), some(now)) = (old_visit, new_visit) else return true
