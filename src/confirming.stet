@@ -33,7 +33,7 @@ fn State.book_names(edit self, edit tx: Tx, visit_id: Str) {
   claim every person_id: Text {
     every id: Text {
       if id == visit_id and old @has_chosen(person_id, id) {
-        @news_for(person_id, id) is some(:booked(_))
+        @has_new_booking(person_id, id, tx.now)
       } else {
         identical(@notices.row((person_id, id)), old @notices.row((person_id, id)))
       }
@@ -59,7 +59,7 @@ fn State.book_names(edit self, edit tx: Tx, visit_id: Str) {
     invariant every person_id: Text {
       every id: Text {
         if id == visit_id and member_ids[..done].has(person_id) {
-          @news_for(person_id, id) is some(:booked(_))
+          @has_new_booking(person_id, id, tx.now)
         } else {
           identical(@notices.row((person_id, id)), was.notices.row((person_id, id)))
         }
@@ -96,7 +96,7 @@ fn State.book(edit self, edit tx: Tx, member_id: Str, appointment: Appointment) 
   claim @plans.differs_only_at(old @plans, member_id)
   claim identical(@plans.row(member_id), some(:appointment(appointment)))
   claim @notices.differs_only_at(old @notices, (member_id, appointment.visit_id))
-  claim @news_for(member_id, appointment.visit_id) is some(:booked(_))
+  claim @has_new_booking(member_id, appointment.visit_id, tx.now)
   claim every id: Text { @names_on(id) <= old @names_on(id) }
   claim if not old @is_booked(member_id, appointment.visit_id) {
     @booked_at(appointment.visit_id) == old @booked_at(appointment.visit_id) + 1

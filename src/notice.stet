@@ -11,10 +11,20 @@ pub type Event =
   | handed_to_you
   | handed_away
   | canceled_by_colleague
+  | new_directions(unread_booking: List<Text>?)
 
 pub table Event.is_for_counselors(self) -> Bool {
   :confirmed or :handed_to_you or :handed_away or :canceled_by_colleague => true
-  :booked(_) or :canceled(_) or :lapsed                                  => false
+  :booked(_) or :canceled(_) or :lapsed or :new_directions(_)            => false
+}
+
+// The `came_off` of a booking that this is news of. New directions carry that along if it's unread.
+pub fn Event.booking(self) -> List<Text>? {
+  match self {
+    :booked(came_off) => came_off
+    :new_directions(unread_booking) => unread_booking
+    else => none
+  }
 }
 
 pub data Notice { event: Event, at: Moment }

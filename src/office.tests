@@ -1,6 +1,6 @@
 // What the scenes share. A scene starts on Monday, March 1, 2027, at 09:00 UTC, which is 3 AM in
 // Chicago, where these visits are.
-import calls { ExportCall, Seen }
+import calls { Edit, ExportCall, Seen }
 import time
 import server/scenarios { Checkpoint, TestClient, last_as_reply, wait }
 import ../share/details { Details, Occasion }
@@ -37,6 +37,14 @@ pub fn refusal<T: Owned>(client: TestClient, call: ExportCall<T>) -> Text {
 }
 
 pub fn seen_by(client: TestClient, id: Str) -> Listing { client.send(Server.visits.one(id)) }
+
+// Edits a visit's details, from what they are now.
+pub fn revise(by: TestClient, id: Str, change: fn(edit Details)) {
+  saved = seen_by(by, id).details
+  var changed = copy saved
+  change(edit changed)
+  _ = by.send(Server.scheduling.update(id, Edit.of(saved, changed)))
+}
 
 // The call that a member's page would send, were they to look at the visit now.
 pub fn signing_up(member: TestClient, id: Str) -> ExportCall<Standing> {

@@ -45,6 +45,26 @@ spec fn State.news_for(self, person_id: Text, visit_id: Text) -> Event? {
   @notices.row((person_id, visit_id))?.event
 }
 
+spec fn State.has_new_booking(self, member_id: Text, visit_id: Text, now: Moment) -> Bool {
+  @notices.row((member_id, visit_id)) is some(saved)
+    and saved.at == now
+    and saved.event is :booked(_)
+}
+
+// Whether they've just been told of new directions, along with any booking that `was` unread.
+spec fn State.has_new_directions(
+  self,
+  was: State,
+  member_id: Text,
+  visit_id: Text,
+  now: Moment,
+) -> Bool {
+  @notices.row((member_id, visit_id)) is some(saved)
+    and saved.at == now
+    and saved.event is :new_directions(unread_booking)
+    and unread_booking == was.news_for(member_id, visit_id)?.booking()
+}
+
 // These go by the rows, and not by the indexes that the code counts.
 
 spec fn State.name_rows(self, visit_id: Str) -> SpecMap<Text, Plan> {

@@ -24,6 +24,20 @@ pub fn State.revise_visit(edit self, edit tx: Tx, id: Str, details: Details, sta
     @visits.row(id) is some(it) and it.status is :gathering | :confirmed
   }
 
+  // New directions are told to just those who are booked, and no other edit is news by itself.
+  spec has_new_directions = old @visits.row(id)?.details.directions != details.directions
+  claim every member_id: Text {
+    if succeeds and old @is_valid() {
+      if old @has_chosen(member_id, id) and @is_booked(member_id, id) {
+        @has_new_booking(member_id, id, tx.now)
+      } else if @is_booked(member_id, id) and has_new_directions {
+        @has_new_directions(old self, member_id, id, tx.now)
+      } else if member_id != old @visits.row(id)?.counselor_id {
+        identical(@notices.row((member_id, id)), old @notices.row((member_id, id)))
+      }
+    }
+  }
+
   claim if succeeds and old @is_valid() { @is_valid() }
 
   saved = @visit(id)
@@ -49,8 +63,40 @@ pub fn State.revise_visit(edit self, edit tx: Tx, id: Str, details: Details, sta
   }
 
   @visits.put(id, Visit { ..saved, details, starts })
+
+  // Anyone whom this edit goes on to book gets the new directions with their booking.
+  if details.directions != saved.details.directions { @tell_of_directions(edit tx, id) }
   prove if old @is_valid() { @is_valid_but_for(id) }
   @confirm_if_ready(edit tx, id)
+}
+
+fn State.tell_of_directions(edit self, edit tx: Tx, visit_id: Str) {
+  claim every person_id: Text {
+    every id: Text {
+      if id == visit_id and @is_booked(person_id, id) {
+        @has_new_directions(old self, person_id, id, tx.now)
+      } else {
+        identical(@notices.row((person_id, id)), old @notices.row((person_id, id)))
+      }
+    }
+  }
+
+  spec was = self
+  member_ids = @plans.all_with_key(it => it.appointment, visit_id).keys()
+  for done, member_id in member_ids {
+    invariant every person_id: Text {
+      every id: Text {
+        if id == visit_id and member_ids[..done].has(person_id) {
+          @has_new_directions(was, person_id, id, tx.now)
+        } else {
+          identical(@notices.row((person_id, id)), was.notices.row((person_id, id)))
+        }
+      }
+    }
+
+    unread_booking = @notices.get((member_id, visit_id))?.event.booking()
+    @notify(edit tx, member_id, visit_id, :new_directions(unread_booking))
+  }
 }
 
 // A lower limit drops the last slots, so it has to reach the latest one that's booked.

@@ -113,6 +113,9 @@ pub State is saved_state.Stored {
     has_told_directions = new_directions_are_told(before, after, tx)
     tx.guard_rule("everyone who is booked is told of new directions", has_told_directions)
 
+    has_kept_bookings = unread_bookings_are_kept(before, after)
+    tx.guard_rule("later news doesn't replace unread news of a booking", has_kept_bookings)
+
     has_own_notices = notices_stay_with_their_people(before, after, tx)
     tx.guard_rule(
       "a notice goes to someone on its visit, and nobody else can dismiss it",
@@ -123,6 +126,7 @@ pub State is saved_state.Stored {
       proved require if before.is_valid() { is_told }
       proved require if before.is_valid() { has_told_directions }
       proved require if before.is_valid() and before.has_true_notices() { has_own_notices }
+      proved require if before.is_valid() and before.has_true_notices() { has_kept_bookings }
       proved require if before.is_valid() { has_true_outcomes }
       proved require if before.is_valid() { after.is_valid() }
       proved require if before.has_no_overlaps() { after.has_no_overlaps() }

@@ -28,7 +28,7 @@ fn State.bears_out(self, person_id: Str, visit_id: Str, event: Event) -> Bool {
   is_booked = @plan_of(person_id).has_appointment(visit_id)
   match event {
     :confirmed => about.status is :confirmed and about.counselor_id == person_id
-    :booked(_) => is_booked
+    :booked(_) | :new_directions(_) => is_booked
     :canceled(_) => about.status is :canceled
     :lapsed => about.status is :lapsed
     :handed_to_you => about.is_active() and about.counselor_id == person_id
@@ -82,6 +82,15 @@ fn new_directions_are_told(before: State, after: State, tx: Tx) -> Bool {
       or after.plans.all_with_key(it => it.appointment, id).keys().all(member_id => {
         after.notices.get((member_id, id)) is some(saved) and saved.at == tx.now
       })
+  })
+}
+
+fn unread_bookings_are_kept(before: State, after: State) -> Bool {
+  after.notices.all_changes(before.notices, ((member_id, id), old_notice, new_notice) => {
+    (some(was), some(now)) = (old_notice, new_notice) else return true
+    was.event.booking() is none
+      or now.event.booking() == was.event.booking()
+      or not after.plan_of(member_id).has_appointment(id)
   })
 }
 

@@ -75,6 +75,7 @@ pub fn State.add_visit(edit self, id: Str, take proposed: Visit) {
 fn State.notify(edit self, edit tx: Tx, person_id: Str, visit_id: Str, event: Event) {
   claim @notices.differs_only_at(old @notices, (person_id, visit_id))
   claim @news_for(person_id, visit_id) == event
+  claim @notices.row((person_id, visit_id))?.at == tx.now
 
   @notices.put((person_id, visit_id), Notice { event, at: tx.now })
   person = tx.members.get(person_id) else return

@@ -432,6 +432,24 @@ test "everyone on a visit is told when it's confirmed, is canceled or lapses" {
   }) == rule
 }
 
+test "everyone who is booked is told of new directions, and keeps unread news of their booking" {
+  var before = sample_state()
+  tell(edit before, "bo", "yard", :booked(["mill"]))
+  now = Moment.epoch() + 1s
+  (event, rule) = each<(Event?, Text?)>(
+    (some(Event.new_directions(["mill"])), none),
+    (none, some("everyone who is booked is told of new directions")),
+    (some(Event.new_directions(none)), some("later news doesn't replace unread news of a booking")),
+  )
+
+  expect broken_in(before, tx_of(counselor, now), db => {
+    _ = db.visits.update("yard", it => { it.details.directions = "Use gate 4" })
+    if event is some(told) {
+      db.notices.put((id_of("bo"), "yard"), Notice { event: told, at: now })
+    }
+  }) == rule
+}
+
 test "a notice goes to someone on its visit, and nobody else can dismiss it" {
   rule = "a notice goes to someone on its visit, and nobody else can dismiss it"
   expect broken_by(counselor, db => tell(edit db, "cy", "shaft", :canceled(false))) == rule

@@ -5,7 +5,8 @@ import ./account
 import ./state { State }
 import ./visits
 
-// `came_off` has the sites of the member's other choices, and `to` is a counselor's name.
+// `came_off` and `unread_booking` have the sites of the member's other choices, and `to` is a
+// counselor's name.
 pub type News =
   | confirmed
   | booked(came_off: List<Text>)
@@ -14,6 +15,7 @@ pub type News =
   | handed_to_you
   | handed_away(to: Text)
   | canceled_by_colleague
+  | new_directions(directions: Text, unread_booking: List<Text>?)
 
 pub data Update {
   key visit_id: Text,
@@ -31,12 +33,14 @@ export query mine(user: User, db: State) -> List<Update> {
     about = db.visit(id)
     news: News = match saved.event {
       :confirmed => :confirmed
-      :booked(came_off) => :booked(came_off.map(other_id => db.visit(other_id).site()))
+      :booked(came_off) => :booked(sites_of(db, came_off))
       :canceled(had_appointment) => :canceled(had_appointment)
       :lapsed => :lapsed
       :handed_to_you => :handed_to_you
       :handed_away => :handed_away(account.name_of(db, about.counselor_id))
       :canceled_by_colleague => :canceled_by_colleague
+      :new_directions(unread_booking) =>
+        :new_directions(about.details.directions, unread_booking.map(ids => sites_of(db, ids)))
     }
 
     date = if visits.standing(db.own_plan(user), id) is :booked(slot) {
@@ -57,6 +61,8 @@ export query mine(user: User, db: State) -> List<Update> {
 
   found.sorted_by(update => update.at).reversed()
 }
+
+fn sites_of(db: State, ids: [Text]) -> List<Text> { ids.map(id => db.visit(id).site()) }
 
 // `at` says which update they read, so that a newer one about the same visit stays.
 export mutation dismiss(user: User, edit db: State, id: Text, at: Moment) {

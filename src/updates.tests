@@ -1,10 +1,9 @@
-import calls { Edit, Seen }
+import calls { Seen }
 import test_tabs { css }
-import server/scenarios { TestClient, checkpoint, set_peer, wait }
-import ../share/details { Details }
+import server/scenarios { checkpoint, set_peer, wait }
 import ./account { joined, signed_in }
 import ./main { play }
-import ./office { counselor, mail_to, propose, seen_by, sign_up }
+import ./office { counselor, mail_to, propose, revise, sign_up }
 import ./people { invited }
 import ./scheduling
 import ./sign_ups
@@ -118,14 +117,6 @@ test "a counselor is told why a colleague canceled their visit, but not of their
   })
 }
 
-// Changes a visit's details as `by` sees them.
-fn revise(by: TestClient, id: Str, change: fn(edit Details)) {
-  saved = seen_by(by, id).details
-  var changed = copy saved
-  change(edit changed)
-  _ = by.send(Server.scheduling.update(id, Edit.of(saved, changed)))
-}
-
 test "a booked member is told of new directions, and still of their booking" {
   play(() => {
     (cara, ann, bo) = (counselor("Cara"), joined("ann"), joined("bo"))
@@ -149,6 +140,48 @@ test "a booked member is told of new directions, and still of their booking" {
     revise(cara, tower, it => { it.limit = 5 })
     expect ["ann", "bo", "Cara"].all(name => mail_to(name, later).is_empty())
     expect ann.send(Server.updates.mine()) == told
+  })
+}
+
+test "each change of directions is news, even once the last has been read, or if they're removed" {
+  play(() => {
+    (cara, ann) = (counselor("Cara"), joined("ann"))
+    tower = propose(cara, "Tower", 1, 4)
+    sign_up(ann, [tower])
+    for gate in [3, 4] {
+      revise(cara, tower, it => { it.directions = "Use gate {gate}" })
+    }
+
+    tab = ann.open_tab("/")
+    expect tab.texts(css(".update p"))
+      == ["You're booked at Tower on Mar 3. Its directions have changed: Use gate 4"]
+    tab.click("Dismiss the update about Tower")
+    wait(30s)
+
+    since = checkpoint()
+    revise(cara, tower, it => { it.directions = "" })
+    expect mail_to("ann", since) is [sent] and sent.contains("its directions have been removed.")
+    expect tab.texts(css(".update p")) == ["The directions for Tower on Mar 3 have been removed."]
+    ann.send(Server.sign_ups.give_up(tower))
+    expect ann.send(Server.updates.mine()).is_empty()
+  })
+}
+
+test "a name that's only down isn't told of new directions, until its booking has them" {
+  play(() => {
+    (cara, ann) = (counselor("Cara"), joined("ann"))
+    (tower, since) = (propose(cara, "Tower", 2, 4), checkpoint())
+    sign_up(ann, [tower])
+    revise(cara, tower, it => { it.directions = "Use gate 3" })
+    expect mail_to("ann", since).is_empty() and ann.send(Server.updates.mine()).is_empty()
+
+    revise(cara, tower, it => {
+      it.directions = "Use gate 4"
+      it.minimum = 1
+    })
+
+    expect mail_to("ann", since) is [sent] and sent.contains("Use gate 4")
+    expect ann.send(Server.updates.mine()).map(it => it.news) == [:booked([])]
   })
 }
 

@@ -57,6 +57,7 @@ fn letter_for(db: State, person: Member, visit_id: Str, queued_at: Moment) -> Le
     :handed_to_you => handed_to_you_letter(about)
     :handed_away => handed_away_letter(about, account.name_of(db, about.counselor_id))
     :canceled_by_colleague => canceled_by_colleague_letter(about, db.cancel_reason(visit_id))
+    :new_directions(_) => new_directions_letter(about, try slot)
   }
 }
 
@@ -71,14 +72,36 @@ fn confirmed_letter(about: Visit) -> Letter {
 fn booked_letter(about: Visit, slot: Int) -> Letter {
   Letter {
     subject: "Your benefits appointment is on {local(about, "%A, %B %-d", about.time_of(slot))}",
-    text: paragraphs([
+    text: appointment_text(
       "The visit to {about.site()} has enough names, and it's on.",
-      "Your appointment: {local(about, "%A, %B %-d at %-I:%M %p", about.time_of(slot))}",
-      "Where: {about.details.occasion.address}",
-      about.details.directions,
-      "Your name is off any other visits. To change your time, or if you can't make it, go here:",
-    ]),
+      about,
+      slot,
+    ),
   }
+}
+
+// This says all that a booking's mail does, since it takes the place of one that's still waiting.
+fn new_directions_letter(about: Visit, slot: Int) -> Letter {
+  change = if about.details.directions.is_blank() { "been removed" } else { "changed" }
+  day = local(about, "%A, %B %-d", about.time_of(slot))
+  Letter {
+    subject: "New directions for your benefits appointment on {day}",
+    text: appointment_text(
+      "The visit to {about.site()} is on, and its directions have {change}.",
+      about,
+      slot,
+    ),
+  }
+}
+
+fn appointment_text(opening: Str, about: Visit, slot: Int) -> Text {
+  paragraphs([
+    opening,
+    "Your appointment: {local(about, "%A, %B %-d at %-I:%M %p", about.time_of(slot))}",
+    "Where: {about.details.occasion.address}",
+    about.details.directions,
+    "Your name is off any other visits. To change your time, or if you can't make it, go here:",
+  ])
 }
 
 fn canceled_letter(about: Visit, had_appointment: Bool, reason: Str) -> Letter {

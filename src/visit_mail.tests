@@ -3,7 +3,7 @@ import calls { Seen }
 import server/scenarios { Checkpoint, OutgoingCall, TestClient, checkpoint, set_peer, wait }
 import ./account { email_of, joined, signed_in }
 import ./main { play }
-import ./office { counselor, propose, sign_up, signing_up }
+import ./office { counselor, mail_to, propose, revise, sign_up, signing_up }
 import ./people { invited, restart_with_accounts }
 import ./scheduling
 import ./sign_ups
@@ -58,6 +58,33 @@ test "a cancellation can't overtake a booking that the relay is slow to take" {
     sent = sent_to("ann", since)
     expect subjects(sent) == [booked("Wednesday, March 3"), canceled("Wednesday, March 3")]
     expect are_in_turn(sent)
+  })
+}
+
+test "directions that change while the relay is down leave one mail, with all that a booking's has" {
+  play(() => {
+    (carmen, ann, bo) = (counselor(), joined("ann"), joined("bo"))
+    (pier, since) = (propose(carmen, "Pier", 2, 5), checkpoint())
+    set_peer("smtp", :down)
+    for member in [copy ann, bo] { sign_up(member, [pier]) }
+    for gate in [3, 4] {
+      wait(1s)
+      revise(carmen, pier, it => { it.directions = "Use gate {gate}" })
+    }
+
+    ann.send(Server.sign_ups.change_time(pier, 2))
+    set_peer("smtp", :ok)
+    wait(15m)
+    expect subjects(sent_to("ann", since))
+      == ["New directions for your benefits appointment on Wednesday, March 3"]
+    expect mail_to("ann", since)[0].lines().filter(line => line != "") == [
+      "The visit to Pier is on, and its directions have changed.",
+      "Your appointment: Wednesday, March 3 at 11:40 AM",
+      "Where: 1 Pier Road",
+      "Use gate 4",
+      "Your name is off any other visits. To change your time, or if you can't make it, go here:",
+      "https://app.example/visits/{pier}",
+    ]
   })
 }
 

@@ -8,7 +8,7 @@ pub view UpdateList(listed: List<Update>) {
     <div
       class="alert update"
       class.success={update.news is :confirmed | :booked(_)}
-      class.warning={update.news is :canceled(_) | :canceled_by_colleague}
+      class.warning={update.news is :canceled(_) | :canceled_by_colleague | :new_directions(_, _)}
       role="status"
     >
       <p>{words}</p>
@@ -30,12 +30,24 @@ fn describe(update: Update) -> Text? {
   match update.news {
     :confirmed => "Your visit to {name} has enough names, and is now on your rounds."
     :booked(came_off) if came_off.is_empty() => none
-    :booked(came_off) => "You're booked at {name}, so your name came off {locale.list(came_off)}."
+    :booked(came_off) => describe_booking(name, came_off)
     :canceled(true) => "The visit to {name} was canceled, so your appointment is off. {reason}"
     :canceled(false) => "The visit to {name} was canceled, so your name came off it. {reason}"
     :lapsed => "The visit to {name} didn't get enough names in time."
     :handed_to_you => "The visit to {name} has been handed over to you."
     :handed_away(to) => "Your visit to {name} has been handed over to {to}."
     :canceled_by_colleague => "Your visit to {name} was canceled, so you don't need to go. {reason}"
+    :new_directions(directions, none) => "The directions for {name} {describe_change(directions)}"
+    :new_directions(directions, some(came_off)) =>
+      "{describe_booking(name, came_off)} Its directions {describe_change(directions)}"
   }
+}
+
+fn describe_booking(name: Str, came_off: [Text]) -> Text {
+  if came_off.is_empty() { return "You're booked at {name}." }
+  "You're booked at {name}, so your name came off {locale.list(came_off)}."
+}
+
+fn describe_change(directions: Str) -> Text {
+  if directions.is_blank() { "have been removed." } else { "have changed: {directions}" }
 }
