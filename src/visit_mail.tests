@@ -271,3 +271,28 @@ test "a member is mailed their news once and in order, and misses none that's st
     }
   })
 }
+
+// ## The cap
+
+// Gives up any appointment there, books, and waits for the mail.
+fn book_again(member: TestClient, id: Str) {
+  member.send(Server.sign_ups.give_up(id))
+  expect member.send(signing_up(member, id)) is :booked(_)
+  wait(2s)
+}
+
+test "a member who books 12 times in an hour gets 10 mails, and still that of a cancellation" {
+  play(() => {
+    (cara, ann, bo) = (counselor("Cara"), joined("ann"), joined("bo"))
+    tower = propose(cara, "Tower", 1, 4)
+    sign_up(ann, [tower])
+    since = checkpoint()
+    for _ in 0..12 { book_again(bo, tower) }
+    expect mail_to("bo", since).size == 10
+    expect bo.send(Server.updates.mine()).map(it => it.news) == [:booked([])]
+
+    cara.send(Server.scheduling.cancel(tower, Seen.of(:confirmed), ""))
+    wait(1m)
+    expect subjects(sent_to("bo", since))[10..] == [canceled("Wednesday, March 3")]
+  })
+}
