@@ -1,6 +1,8 @@
 // These scenes read what the relay is given to send, and when.
 import calls { Seen }
-import server/scenarios { Checkpoint, OutgoingCall, TestClient, checkpoint, set_peer, wait }
+import server/scenarios {
+  Checkpoint, OutgoingCall, TestClient, checkpoint, move_clock, set_peer, wait,
+}
 import ./account { email_of, joined, signed_in }
 import ./main { play }
 import ./office { counselor, mail_to, propose, revise, sign_up, signing_up }
@@ -294,5 +296,78 @@ test "a member who books 12 times in an hour gets 10 mails, and still that of a 
     cara.send(Server.scheduling.cancel(tower, Seen.of(:confirmed), ""))
     wait(1m)
     expect subjects(sent_to("bo", since))[10..] == [canceled("Wednesday, March 3")]
+  })
+}
+
+type Bookings = Int where 1 <= it <= 6
+type Hours = Int where 1 <= it <= 25
+
+// What happens to a member after a run of their own bookings, which leaves them with one.
+type Sequel = nothing | new_directions | cancellation | booked_by_another | booked_by_confirming
+
+data Round { hours_later: Hours, bookings: Bookings, sequel: Sequel }
+
+// The subjects that a member should be sent, and the hour of each mail that counts toward the cap.
+data Mailbag { subjects: List<Text> = [], counted: List<Int> = [] }
+
+fn Mailbag.add_own_booking(edit self, hour: Int, day: Str) {
+  if @counted.count(earlier => earlier + 24 > hour) == 10 { return }
+  @counted.push(hour)
+  @subjects.push(booked(day))
+}
+
+test "a member gets 10 mails of their own bookings in any 24 hours, and all their other mail" (
+  drawn: [Round; 4],
+) {
+  set_time_limit(2m)
+  (usual_day, other_day) = ("Saturday, March 20", "Sunday, March 21")
+  play(() => {
+    (cara, ann, bo) = (counselor("Cara"), joined("ann"), joined("bo"))
+    var tower = propose(cara, "Tower", 1, 4, day: 20), expected = Mailbag {}, hour = 0
+    since = checkpoint()
+
+    // The run begins near the cap, where few drawn ones would get to.
+    var rounds: List<Round> = [Round { hours_later: 1, bookings: 6, sequel: :nothing }]
+    rounds.extend(drawn)
+    for round in rounds {
+      move_clock(1h * round.hours_later)
+      hour += round.hours_later
+      for _ in 0..round.bookings {
+        book_again(bo, tower)
+        expected.add_own_booking(hour, usual_day)
+      }
+
+      match round.sequel {
+        :nothing => {}
+        :new_directions => {
+          revise(cara, tower, it => { it.directions = "Use gate {hour}" })
+          expected.subjects.push("New directions for your benefits appointment on {usual_day}")
+        }
+        :cancellation => {
+          cara.send(Server.scheduling.cancel(tower, Seen.of(:confirmed), ""))
+          expected.subjects.push(canceled(usual_day))
+          tower = propose(cara, "Tower", 1, 4, day: 20)
+        }
+        :booked_by_another | :booked_by_confirming => {
+          bo.send(Server.sign_ups.give_up(tower))
+          mill = propose(cara, "Mill", 2, 4, day: 21)
+          if round.sequel is :booked_by_another {
+            for member in [copy bo, copy ann] { sign_up(member, [mill]) }
+            expected.subjects.push(booked(other_day))
+          } else {
+            for member in [copy ann, copy bo] { sign_up(member, [mill]) }
+            expected.add_own_booking(hour, other_day)
+          }
+
+          wait(2s)
+          cara.send(Server.scheduling.cancel(mill, Seen.of(:confirmed), ""))
+          expected.subjects.push(canceled(other_day))
+        }
+      }
+
+      wait(2s)
+    }
+
+    expect subjects(sent_to("bo", since)) == expected.subjects
   })
 }
