@@ -92,13 +92,23 @@ pub fn State.news_to_mail(
   person: members.Member,
   visit_id: Str,
   queued_at: Moment,
-) -> (Event, Size?)? {
+  now: Moment,
+) -> (Notice, Size?)? {
+  // The cap drops a capped notice's mail once it's reached, and never any other.
+  claim if @notices.row((person.id, visit_id)) is some(saved)
+      and saved.at <= queued_at
+      and not person.disabled
+      and is_for_rank(saved.event, person.role) {
+    (result is none) == (saved.is_capped and @is_at_mail_cap(person.id, now))
+  }
+
   saved = try @notices.get((person.id, visit_id))
   if saved.at > queued_at or person.disabled or not is_for_rank(saved.event, person.role) {
     return none
   }
 
-  (saved.event, @plan_of(person.id).appointment_held()?.slot)
+  if saved.is_capped and @is_at_mail_cap(person.id, now) { return none }
+  (saved, @plan_of(person.id).appointment_held()?.slot)
 }
 
 // ## Profiles

@@ -27,7 +27,10 @@ pub fn Event.booking(self) -> List<Text>? {
   }
 }
 
-pub data Notice { event: Event, at: Moment }
+// `is_capped` marks an appointment that the member's own sign-up gave them on the spot. Only that
+// mail counts toward the cap, or is dropped by it.
+pub data Notice { event: Event, at: Moment, is_capped: Bool = false }
+  where not @is_capped or @event is :booked(_)
 
 // A job says only whose notice to mail, and that's read on each try. So a mail that's held up can't
 // announce an appointment that has been canceled since.

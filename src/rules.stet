@@ -9,7 +9,7 @@ pub State is saved_state.Stored {
 
   fn rules(before: State, after: State, edit tx: Tx) {
     // A new table won't compile until it's listed here, as a reminder to give it rules.
-    State { names, visits: _, outcomes: _, plans: _, notices: _, profiles } = after
+    State { names, visits: _, outcomes: _, plans: _, notices: _, profiles, capped_mail: _ } = after
 
     only_own_name = names.all_changes(before.names, (id, _, _) => id == tx.user_id)
     kept_names = tx.keeps_rule(

@@ -5,6 +5,7 @@ part booking
 part closing
 part confirming
 part counting
+part mail_cap
 part plan_claims
 part revising
 part rules
@@ -48,6 +49,9 @@ pub type State {
   plans: store.Table<Text, Plan, store.InMemory, PlanIndexes> = store.Table(),  // by member id
   notices: store.Table<(Text, Text), Notice> = store.Table(),  // by user id and visit id
   profiles: store.Table<Text, Private<Profile>> = store.Table(),  // by member id
+
+  // By member id, when each was lately sent mail that counts toward the cap.
+  capped_mail: store.Table<Text, List<Moment>, store.Unsaved> = store.Table(),
 }
 
 pub State is store.Tables
@@ -76,8 +80,10 @@ fn State.notify(edit self, edit tx: Tx, person_id: Str, visit_id: Str, event: Ev
   claim @notices.differs_only_at(old @notices, (person_id, visit_id))
   claim @news_for(person_id, visit_id) == event
   claim @notices.row((person_id, visit_id))?.at == tx.now
+  claim if person_id != tx.user_id { @notices.row((person_id, visit_id))?.is_capped == false }
 
-  @notices.put((person_id, visit_id), Notice { event, at: tx.now })
+  is_capped = event is :booked(_) and person_id == tx.user_id
+  @notices.put((person_id, visit_id), Notice { event, at: tx.now, is_capped })
   person = tx.members.get(person_id) else return
   if event is not :lapsed and is_for_rank(event, person.role) {
     MailQueue {}.add(edit tx, person_id, MailJob { person_id, visit_id })

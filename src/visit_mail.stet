@@ -4,10 +4,10 @@ import error
 import smtp
 import server/jobs { Queue }
 import server/mail
-import server/members { Member }
+import server/saved_state { Tx }
 import ./account
 import ./mail_settings { Mailer }
-import ./notice { MailJob, MailQueue }
+import ./notice { Event, MailJob, MailQueue }
 import ./state { database, State }
 import ./visit { Visit }
 
@@ -17,19 +17,24 @@ data Letter { subject: Text, text: Text }
 pub fn send_notices() {
   (mailer, site_url) = (mail_settings.mailer(), mail_settings.site_url()) catch _ { return }
 
-  // A person's mail goes one at a time, so that a cancellation can't overtake its booking.
+  // A person's mail goes one at a time, so that a cancellation can't overtake its booking, and each
+  // is counted before the next is tested against the cap.
   in_turn = jobs.Options { max_concurrent_per_owner: 1 }
-  MailQueue {}.run_calls(
+  MailQueue {}.run(
     database,
     :one_peer,
     job => send(mailer, site_url, job.value, job.added_at),
+    count_if_capped,
     options: in_turn,
   )
 }
 
-fn send(mailer: Mailer, site_url: Href, job: MailJob, queued_at: Moment) {
-  person = database.members().get(job.person_id) else return
-  letter = letter_for(database.state(), person, job.visit_id, queued_at) else return
+// Returns whether it sent a mail that counts toward the cap.
+fn send(mailer: Mailer, site_url: Href, job: MailJob, queued_at: Moment) -> Bool {
+  db = database.state()
+  person = database.members().get(job.person_id) else return false
+  (news, slot) = db.news_to_mail(person, job.visit_id, queued_at, Clock.now()) else return false
+  letter = letter_for(db, job.visit_id, news.event, slot) else return false
   address = smtp.Address.parse_international(person.name)
     else fail jobs.give_up(error.other("that address can't be mailed"))
 
@@ -42,11 +47,17 @@ fn send(mailer: Mailer, site_url: Href, job: MailJob, queued_at: Moment) {
   }
 
   with mail.Transport = mailer.relay { jobs.require_sent(mail.try_send("", message)) }
+  news.is_capped
 }
 
-// Returns none if there's no longer anything to say.
-fn letter_for(db: State, person: Member, visit_id: Str, queued_at: Moment) -> Letter? {
-  (event, slot) = try db.news_to_mail(person, visit_id, queued_at)
+fn count_if_capped(edit db: State, edit tx: Tx, job: MailJob, is_capped: Bool) {
+  if not is_capped { return }
+  tx.allow_when_full()  // If this change failed, the mail would be sent again.
+  db.count_capped_mail(job.person_id, tx.now)
+}
+
+// Returns none if there's nothing to say.
+fn letter_for(db: State, visit_id: Str, event: Event, slot: Size?) -> Letter? {
   about = db.visit(visit_id) catch _ { panic("a notice's visit is never removed") }
   match event {
     :confirmed => confirmed_letter(about)

@@ -1,7 +1,8 @@
 // These scenes read what the relay is given to send, and when.
 import calls { Seen }
+import tasks
 import server/scenarios {
-  Checkpoint, OutgoingCall, TestClient, checkpoint, move_clock, set_peer, wait,
+  Checkpoint, OutgoingCall, TestClient, checkpoint, move_clock, set_disk_fault, set_peer, wait,
 }
 import ./account { email_of, joined, signed_in }
 import ./main { play }
@@ -296,6 +297,43 @@ test "a member who books 12 times in an hour gets 10 mails, and still that of a 
     cara.send(Server.scheduling.cancel(tower, Seen.of(:confirmed), ""))
     wait(1m)
     expect subjects(sent_to("bo", since))[10..] == [canceled("Wednesday, March 3")]
+  })
+}
+
+test "only mail that's sent counts toward the cap, from when it's sent, and for that member" {
+  play(() => {
+    (cara, ann, bo) = (counselor("Cara"), joined("ann"), joined("bo"))
+    (tower, since) = (propose(cara, "Tower", 1, 4, day: 20), checkpoint())
+    set_peer("smtp", :down)
+    for _ in 0..12 { book_again(bo, tower) }
+    move_clock(20h)
+    set_peer("smtp", :ok)
+    wait(15m)
+    expect sent_to("bo", since).size == 1
+
+    move_clock(5h)
+    for _ in 0..12 { book_again(bo, tower) }
+    book_again(ann, tower)
+    expect mail_to("bo", since).size == 10 and mail_to("ann", since).size == 1
+  })
+}
+
+test "a member who books faster than mail is sent or counted still gets only 10" {
+  is_disk_slow = each(false, true)
+  play(() => {
+    (cara, bo) = (counselor("Cara"), joined("bo"))
+    (tower, since) = (propose(cara, "Tower", 1, 4), checkpoint())
+    if is_disk_slow { set_disk_fault(:slow(500ms)) } else { set_peer("smtp", :slow(3s)) }
+    booking = signing_up(bo, tower)
+    _ = tasks.map_index(2, _ => {
+      for _ in 0..25 {
+        bo.send(Server.sign_ups.give_up(tower))
+        _ = bo.send(booking)
+        if not is_disk_slow { wait(2s) }
+      }
+    })
+
+    expect mail_to("bo", since).size == 10
   })
 }
 
