@@ -54,6 +54,27 @@ test "a counselor can look up a site's time zone, and is told if it isn't one" w
   })
 }
 
+test "typing est offers New York and not EST, which is refused at its field" with test_tabs {
+  play(() => {
+    carmen = counselor()
+    tab = carmen.open_tab("/propose?like={propose(carmen, "Pier", 2, 3)}")
+    tab.type("Date", "2027-07-14")
+    tab.type("Time zone", "est")
+    offered = tab.texts(css("[role=option]"))
+    expect offered[0] == "America/New_York" and not offered.has("EST")
+
+    tab.type("Time zone", "EST")
+    tab.click("Propose this visit")
+    expect tab.attribute("Time zone", "aria-invalid") == "true"
+    expect tab.is_visible("EST ignores summer time. Choose a city, such as America/New_York.")
+
+    tab.type("Time zone", "est")
+    tab.click("America/New_York")
+    tab.click("Propose this visit")
+    expect carmen.send(Server.visits.upcoming())[1].starts == time.parse("2027-07-14T15:00:00Z")
+  })
+}
+
 test "only a counselor can propose a visit" with test_tabs {
   play(() => {
     (ann, proposing) = (joined("ann"), Server.scheduling.propose(details_for("Pier", 2, 3)))
