@@ -1,6 +1,7 @@
 import calls { ExportCall }
 import test_tabs { css, open_blank_tab }
 import time
+import tzdata
 import server/scenarios { TestClient, anonymous, becomes_true, kill, move_clock, start, wait }
 import ./account { joined, sign_in_by_form }
 import ./main { play }
@@ -72,6 +73,43 @@ test "typing est offers New York and not EST, which is refused at its field" wit
     tab.click("America/New_York")
     tab.click("Propose this visit")
     expect carmen.send(Server.visits.upcoming())[1].starts == time.parse("2027-07-14T15:00:00Z")
+  })
+}
+
+// The hour in UTC is that of 11:00 AM there in January, and it's one less in July.
+const american_zones: List<(Text, Text, Int)> = [
+  ("EST", "America/New_York", 16),
+  ("CST", "America/Chicago", 17),
+  ("MST", "America/Denver", 18),
+  ("PST", "America/Los_Angeles", 19),
+]
+
+test "any zone that's called by an American abbreviation keeps that city's time all year" {
+  (abbreviation, city, winter_hour) = each(american_zones)
+  names = tzdata.names().filter(it => it.starts_with(abbreviation)) + [copy city]
+  play(() => {
+    carmen = counselor()
+    for typed in [copy abbreviation, " {abbreviation.lower_ascii()} "] {
+      expect carmen.send(Server.scheduling.find_zones(typed)).first() == city
+    }
+
+    // Each of them is either offered and right, or neither offered nor accepted.
+    for day, name in names {
+      is_offered = carmen.send(Server.scheduling.find_zones(name)).has(name)
+      for (year, month, hour) in [(2027, 7, winter_hour - 1), (2028, 1, winter_hour)] {
+        var wanted = details_for("Pier", 2, 3)
+        wanted.occasion.date = time.Date { year, month, day: day + 1 }
+        wanted.occasion.zone = name
+        if is_offered {
+          id = carmen.send(Server.scheduling.propose(wanted))
+          expect seen_by(carmen, id).starts == time.parse("{wanted.occasion.date}T{hour}:00:00Z")
+        } else {
+          moved = propose(carmen, "Mill", 2, 3, day: month + 1)
+          expect refusal(carmen, Server.scheduling.propose(wanted)).contains("ignores summer time")
+          expect refusal(carmen, updating(carmen, moved, wanted)).contains("ignores summer time")
+        }
+      }
+    }
   })
 }
 
