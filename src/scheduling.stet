@@ -5,6 +5,7 @@ import unicode
 import zone { LocalTime }
 import server/backend { Now, Staff, Tx }
 import ../share/details { Details, Occasion }
+import ../share/zones
 import ./account
 import ./state { database, State }
 import ./visit { Reason, Status, Visit }
@@ -18,10 +19,13 @@ export query template(_staff: Staff, db: State, like: Text?) -> Details? {
   db.visit(try like).details
 }
 
-// The first few time zones that have these words in their names.
+// The first few time zones that have these words in their names, after the city that they stand
+// for.
 export query find_zones(_staff: Staff, typed: Text) -> List<Text> {
   wanted = typed.trim().lower_ascii().replace(" ", "_")
-  var found = tzdata.names().filter(name => name.lower_ascii().contains(wanted))
+  var found = tzdata.names()
+    .filter(name => name.lower_ascii().contains(wanted) and not zones.is_abbreviation(name))
+  if zones.city_for(wanted.upper_ascii()) is some(city) { found.insert(0, city) }
   found.truncate(8)
   found
 }
@@ -123,6 +127,13 @@ export mutation hand_over(staff: Staff, edit db: State, edit tx: Tx, id: Text, c
 fn start_of(occasion: Occasion) -> Moment {
   site_zone = tzdata.load(occasion.zone)
     else fail calls.invalid("Choose a time zone from the list.", field: "occasion.zone")
+
+  if zones.city_for(occasion.zone) is some(city) {
+    fail calls.invalid(
+      "{occasion.zone} ignores summer time. Choose a city, such as {city}.",
+      field: "occasion.zone",
+    )
+  }
 
   match site_zone.to_moment(LocalTime { date: occasion.date, time: occasion.first_time }) {
     :unique(starts) | :ambiguous(starts, _) => starts

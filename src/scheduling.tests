@@ -2,10 +2,16 @@ import calls { ExportCall }
 import test_tabs { css, open_blank_tab }
 import time
 import tzdata
-import server/scenarios { TestClient, anonymous, becomes_true, kill, move_clock, start, wait }
+import server/http
+import server/saved_state
+import server/scenarios {
+  TestClient, anonymous, becomes_true, kill, main_host, move_clock, start, wait,
+}
 import ./account { joined, sign_in_by_form }
 import ./main { play }
 import ./office { counselor, details_for, propose, refusal, seen_by, sign_up, signing_up }
+import ./people { invited }
+import ./roles { Role }
 import ./visits
 import ./sign_ups
 import ./rounds
@@ -110,6 +116,45 @@ test "any zone that's called by an American abbreviation keeps that city's time 
         }
       }
     }
+  })
+}
+
+// Stops the server, saves a visit without the mutations' checks, and starts it again.
+fn restart_with_visit(id: Text, saved: Visit) {
+  kill()
+  main_host().run_function(() => {
+    with saved_state.Store = database.open(state.store_options) {
+      http.as_staff(Role.counselor.rank(), staff => database.change(staff, (db, tx) => {
+        saved_state.act_as(edit tx, saved.counselor_id)
+        db.add_visit(id, saved)
+      }))
+    }
+  })
+
+  start([])
+}
+
+test "a visit that was saved in EST keeps its time when it's edited, but isn't moved or copied in it"
+    with test_tabs {
+  play(() => {
+    (carmen, counselor_id) = invited("Carmen", :counselor)
+    var details = details_for("Pier", 2, 3)
+    details.occasion.date = time.Date { year: 2027, month: 7, day: 14 }
+    details.occasion.zone = "EST"
+    starts = time.parse("2027-07-14T16:00:00Z") else panic("that's a time")
+    restart_with_visit("pier", Visit { details, counselor_id, starts })
+
+    tab = carmen.open_tab("/visits/pier/edit")
+    tab.type("Directions on site (optional)", "Use gate 4")
+    tab.click("Save changes")
+    expect tab.is_visible("Use gate 4") and tab.has_text(css(".facts"), "11:00 AM to 12:00 PM")
+    shown = seen_by(carmen, "pier")
+    expect shown.starts == starts and shown.details.occasion == details.occasion
+
+    details.occasion.date.day = 15
+    expect refusal(carmen, updating(carmen, "pier", details)).contains("EST ignores summer time.")
+    tab.click("Propose another date")
+    expect tab.value("Job site") == "Pier" and tab.value("Time zone") == ""
   })
 }
 

@@ -3,6 +3,7 @@ import editing { Draft }
 import locale
 import router
 import ../../share/details { Details }
+import ../../share/zones
 import ../../src/scheduling
 import ../../src/rounds
 import ../../src/visits { Listing }
@@ -20,13 +21,13 @@ view ProposeScreen(like: Text? = none) at "/propose" in Shell {
 
 // Copies all of another visit but its date, which the counselor has to choose.
 fn fill_in(edit draft: Draft<Details>, template: Details?) {
-  Details { occasion, directions, minimum, limit } =
-    template else return draft.occasion.zone.set(locale.zone_name() else "UTC")
+  zone = template?.occasion.zone else locale.zone_name() else "UTC"
+  if not zones.is_abbreviation(zone) { draft.occasion.zone.set(zone) }
 
+  Details { occasion, directions, minimum, limit } = template else return
   draft.occasion.site.set(occasion.site)
   draft.occasion.address.set(occasion.address)
   draft.occasion.first_time.set(occasion.first_time)
-  draft.occasion.zone.set(occasion.zone)
   draft.occasion.minutes_each.set(occasion.minutes_each)
   draft.directions.set(directions)
   draft.minimum.set(minimum)
