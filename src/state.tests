@@ -279,6 +279,15 @@ test "a counselor or the server can take off someone who is no longer a member" 
     is none
 }
 
+test "a member can't take a disabled member's name off a visit" {
+  var before = sample_state(), tx = tx_of("ann", Moment.epoch())
+  choose(edit before, "ann", ["mill"])
+  choose(edit before, "cy", ["pier"])
+  disable(edit tx, id_of("cy"))
+  expect broken_in(before, tx, db => db.plans.remove(id_of("cy")))
+    == "nobody else can take your name off an open visit, except by getting you an appointment"
+}
+
 test "only a current member's name is on a visit" {
   rule = "only a current member's name is on a visit"
   name = each("ann", "bo")
