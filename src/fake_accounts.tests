@@ -36,7 +36,7 @@ pub fn id_of(name: Str) -> Text { accounts().by_name("{name}@example.com")?.id e
 
 // A change that this person makes.
 pub fn tx_of(name: Str, now: Moment) -> Tx {
-  role = if name == "carmen" { Role.counselor } else { Role.member }
+  role = if name is "carmen" | "flo" { Role.counselor } else { Role.member }
   var tx = saved_state.fake_tx(id_of(name), now, role.rank())
   tx.members = accounts()
   if role is :counselor { accept_invitation(edit tx, tx.user_id) }

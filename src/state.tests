@@ -288,6 +288,34 @@ test "a member can't take a disabled member's name off a visit" {
     == "nobody else can take your name off an open visit, except by getting you an appointment"
 }
 
+// The name "" is that of a job or a visitor.
+test "just they and a counselor can take someone off a visit, and a counselor only once they've left" {
+  (name, by) = (each("ann", "bo"), each("ann", "bo", "cy", counselor, ""))
+  has_left = each(false, true)
+  tx = if has_left { unseating(name, by: by) } else { tx_of(by, Moment.epoch()) }
+  expect (broken_in(sample_state(), tx, db => db.plans.remove(id_of(name))) is none)
+    == (by == name or (has_left and by == counselor))
+}
+
+test "only its owner can remove an update that's still true, whatever their account" {
+  (name, by) = (each("bo", counselor), each("ann", "bo", counselor, "flo", ""))
+  var before = sample_state(), tx = tx_of(by, Moment.epoch())
+  tell(
+    edit before,
+    name,
+    "shaft",
+    if name == "bo" { :canceled(false) } else { :canceled_by_colleague },
+  )
+  if each(false, true) { disable(edit tx, id_of(name)) }
+  before.plans.remove(id_of("bo"))
+  expect broken_in(before, tx, db => db.notices.remove((id_of(name), "shaft")))
+    == if by == name {
+      none
+    } else {
+      some("a notice goes to someone on its visit, and nobody else can dismiss it")
+    }
+}
+
 test "only a current member's name is on a visit" {
   rule = "only a current member's name is on a visit"
   name = each("ann", "bo")
