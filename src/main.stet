@@ -38,7 +38,7 @@ fn main() {
   with saved_state.Store = database.open(state.store_options) {
     // After a deploy, a returning visitor then downloads only what has changed in the scripts.
     earlier_pages.remember(edit page, database.upload_folder().path)
-    database.change(rules.no_caller(), (db, tx) => db.remove_former_members(tx))
+    database.change(rules.no_caller(), (db, tx) => db.start(tx))
     people.add_first_admin()
 
     // Up to four cores serve requests. They share what's provided above, and each has its own

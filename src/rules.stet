@@ -9,7 +9,20 @@ pub State is saved_state.Stored {
 
   fn rules(before: State, after: State, edit tx: Tx) {
     // A new table won't compile until it's listed here, as a reminder to give it rules.
-    State { names, visits: _, outcomes: _, plans: _, notices: _, profiles, capped_mail: _ } = after
+    State {
+      names,
+      visits: _,
+      outcomes: _,
+      plans: _,
+      notices: _,
+      profiles,
+      capped_mail: _,
+      started,
+    } = after
+
+    kept_started =
+      tx.keeps_rule("the server only starts once", started.all_old_rows(before.started, _ => false))
+    proved require kept_started
 
     only_own_name = names.all_changes(before.names, (id, _, _) => id == tx.user_id)
     kept_names = tx.keeps_rule(

@@ -118,7 +118,7 @@ fn notices_stay_with_their_people(before: State, after: State, tx: Tx) -> Bool {
     }
 
     was = old_notice else return true
-    may_withdraw(tx, person_id) or not after.bears_out(person_id, id, was.event)
+    person_id == tx.user_id or not after.bears_out(person_id, id, was.event)
   })
 }
 

@@ -39,7 +39,7 @@ fn appointments_are_kept(before: State, after: State, tx: Tx) -> Bool {
       return now.visit_id == held.visit_id and (now.slot == held.slot or member_id == tx.user_id)
     }
 
-    may_withdraw(tx, member_id)
+    may_withdraw(before, after, tx, member_id)
       or after.has_status(held.visit_id, :finished)
       or after.has_status(held.visit_id, :canceled)
   })
@@ -48,7 +48,10 @@ fn appointments_are_kept(before: State, after: State, tx: Tx) -> Bool {
 fn choices_are_kept(before: State, after: State, tx: Tx) -> Bool {
   after.plans.all_changes(before.plans, (member_id, old_plan, new_plan) => {
     some(:choices(chosen)) = old_plan else return true
-    if may_withdraw(tx, member_id) or new_plan is some(:appointment(_)) { return true }
+    if may_withdraw(before, after, tx, member_id) or new_plan is some(:appointment(_)) {
+      return true
+    }
+
     chosen.all((id, _) => {
       new_plan?.has_choice(id) == true
         or after.has_status(id, :lapsed)
@@ -57,9 +60,12 @@ fn choices_are_kept(before: State, after: State, tx: Tx) -> Bool {
   })
 }
 
-// Someone else can only take a person off a visit that's still on if they're no longer a member.
-fn may_withdraw(tx: Tx, member_id: Str) -> Bool {
-  member_id == tx.user_id or not is_current_member(tx, member_id)
+// Only a counselor or the server's own start can take someone else off a visit that's still on, and
+// only if they're no longer a member.
+fn may_withdraw(before: State, after: State, tx: Tx, member_id: Str) -> Bool {
+  is_start = tx.user_id == "" and not before.has_started() and after.has_started()
+  member_id == tx.user_id
+    or ((is_counselor(tx) or is_start) and not is_current_member(tx, member_id))
 }
 
 fn State.has_status(self, visit_id: Str, status: Status) -> Bool {

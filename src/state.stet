@@ -52,6 +52,10 @@ pub type State {
 
   // By member id, when each was lately sent mail that counts toward the cap.
   capped_mail: store.Table<Text, List<Moment>, store.Unsaved> = store.Table(),
+
+  // Empty until `start` has run. That's how the rules tell it from a job or a visitor's change,
+  // which have no caller either.
+  started: store.Table<Moment, Bool, store.Unsaved> = store.Table(),
 }
 
 pub State is store.Tables

@@ -273,10 +273,31 @@ fn unseating(name: Str, by: Str = counselor) -> Tx {
   tx
 }
 
-test "a counselor or the server can take off someone who is no longer a member" {
+test "a counselor or the server's start can take off someone who is no longer a member" {
   (name, by) = (each("ann", "bo"), each(counselor, ""))
-  expect broken_in(sample_state(), unseating(name, by: by), db => db.plans.remove(id_of(name)))
-    is none
+  expect broken_in(sample_state(), unseating(name, by: by), db => {
+    if by == "" { mark_started(edit db) }
+    db.plans.remove(id_of(name))
+  }) is none
+}
+
+fn mark_started(edit db: State, at: Moment = Moment.epoch()) { db.started.put(at, true) }
+
+test "no other change can pass for the server's start" {
+  by = each("", "cy")
+  var before = sample_state()
+  if by == "" { mark_started(edit before) }
+  expect broken_in(before, unseating("ann", by: by), db => {
+    mark_started(edit db, at: start)
+    db.plans.remove(id_of("ann"))
+  }) == "nobody else can take your name off an open visit, except by getting you an appointment"
+}
+
+test "the server only starts once" {
+  var before = sample_state()
+  mark_started(edit before)
+  expect broken_in(before, tx_of("", start), db => db.started.remove(Moment.epoch()))
+    == "the server only starts once"
 }
 
 test "a member can't take a disabled member's name off a visit" {

@@ -57,13 +57,25 @@ pub fn State.remove_former_member(edit self, tx: Tx, member_id: Str) {
   claim every id: Text { @names_on(id) <= old @names_on(id) }
 
   if is_current_member(tx, member_id) { return }
-  if @plan_of(member_id) is :appointment(held) { @notices.remove((member_id, held.visit_id)) }
+  if @plan_of(member_id) is :appointment(held)
+      and @notices.get((member_id, held.visit_id))?.event.is_for_counselors() == false {
+    @notices.remove((member_id, held.visit_id))
+  }
+
   @plans.remove(member_id)
 }
 
-// The server runs this as it starts. The rules refuse most changes while a former member is on a
-// visit, and the saved rows may be from a release that didn't have them.
-pub fn State.remove_former_members(edit self, tx: Tx) {
+// The server's first change. The rules refuse most changes while a former member is on a visit, and
+// the saved rows may be from a release that didn't have them.
+pub fn State.start(edit self, tx: Tx) {
+  if tx.user_id != "" or @has_started() { panic("only main starts the server, and only once") }
+  @started.put(tx.now, true)
+  @remove_former_members(tx)
+}
+
+fn State.has_started(self) -> Bool { @started.size() > 0 }
+
+fn State.remove_former_members(edit self, tx: Tx) {
   claim every id: Text {
     identical(@plans.row(id), if is_current_member(tx, id) { old @plans.row(id) } else { none })
   }
@@ -86,7 +98,9 @@ pub fn State.remove_former_members(edit self, tx: Tx) {
       every id: Text {
         identical(
           @notices.row((person_id, id)),
-          if was.is_booked(person_id, id) and @plans.row(person_id) is none {
+          if was.is_booked(person_id, id)
+              and @plans.row(person_id) is none
+              and was.news_for(person_id, id)?.is_for_counselors() == false {
             none
           } else {
             was.notices.row((person_id, id))
