@@ -155,6 +155,8 @@ fn check_start(proposed: Visit, now: Moment) {
 }
 
 fn check_fits(db: State, id: Str, proposed: Visit) {
+  claim if succeeds { db.has_room_for(id, proposed) }
+
   if proposed.ends() - proposed.starts > longest_visit {
     fail calls.invalid("That many appointments would take over 12 hours.", field: "limit")
   }
