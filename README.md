@@ -1,6 +1,6 @@
 # Enough Names for a Visit
 
-A union benefits office's job site sign-up. A counselor proposes visits, each with a minimum turnout and a limit on appointments. Members put their names down for every visit that they could make. The first to reach its minimum is confirmed, everyone on it gets a time and an email, and their names come off the rest. Counselors get their confirmed rounds to print, and a history of which visits drew people.
+A union benefits office's job site sign-up. A counselor proposes visits, each with a minimum turnout and a limit on appointments. Members put their names down for every visit that they could make. The first to reach its minimum is confirmed, everyone on it gets a time and an email, and their names come off the rest. Counselors can hand visits to each other, and get their confirmed rounds to print, and a history of which visits drew people.
 
     ADMIN_EMAIL=you@example.com ADMIN_PASSWORD=a-long-password stet run --watch
 
@@ -16,22 +16,29 @@ NOTES.md has the rules and the open questions. The server is in src/, where plan
 - An appointment is only held at a confirmed visit, and is never swapped for one at another. It's at one of that visit's times, and nobody else has that time, so no visit is over its limit.
 - A confirmed visit stays on until it ends, unless a counselor cancels it. One that's gathering names stays open until it starts, unless it's confirmed or a counselor cancels it. A closed visit stays closed.
 - Only you can put your name on a visit, and only as a current member and before it starts.
-- Only you can change your time. Nobody else can end your appointment, unless that visit is canceled or over, or you're no longer a member.
-- Nobody else can take your name off, unless you get an appointment, that visit is canceled or lapses, or you're no longer a member.
-- Only a counselor proposes or edits a visit. It stays in its proposer's name, and its place and time are fixed while it has a name or is confirmed. One counselor's visits that haven't closed never overlap.
+- Only you can change your time. Nobody else can end your appointment, unless that visit is canceled or over, or you're no longer a member. In that last case, only a counselor or the server's start can.
+- Nobody else can take your name off, unless you get an appointment, that visit is canceled or lapses, or you're no longer a member. Again, only a counselor or the server's start can then.
+- Only a counselor proposes, edits or hands over a visit. It begins in its proposer's name, and only changes hands while it's live. Its place and time are fixed while it has a name or is confirmed. One counselor's visits that haven't closed never overlap.
+- A live visit is only ever given to a current counselor, whether by a proposal or a handover.
 - A closed visit has a record of its count, and of who had each time. That's true at the close, and never changes.
-- An update is saved for each member who gets an appointment, or loses a place to a cancellation or a lapse, and for the counselor when their visit is confirmed. It only goes to someone on that visit, or its counselor. Its kind of news is true for as long as it's kept, and while it's true nobody else can remove a member's.
+- An update is saved for each member who gets an appointment, loses a place to a cancellation or a lapse, or is booked at a visit whose directions change. Later news doesn't replace unread news of a booking that still stands.
+- An update is saved for a counselor when their visit is confirmed, or someone else cancels it. One is saved for both counselors at a handover, except for whoever made it, or one who is booked there as a member.
+- An update only goes to someone on that visit, or its old or new counselor. Its kind of news is true for as long as it's kept, and while it's true nobody else can remove it, though later news may replace it.
 - Only you can change your profile, and only you or a counselor can set your name.
 
-Those rules go by who makes a change, and not by what they asked for. So it's proved separately that saving a profile or dismissing an update costs you no place, that disabling someone or changing their role changes no visit, that an edit cancels nothing, and that a cancellation changes no other visit. A new mutation isn't covered in that way until it has such a claim.
+Those rules go by who makes a change, and not by what they asked for. So it's proved separately that saving a profile or dismissing an update costs you no place and changes no visit, that disabling someone or changing their role changes no visit, that an edit cancels nothing, that a cancellation changes no other visit, and that no proposal, edit or cancellation hands a visit over. A handover changes that visit's counselor, and no other part of any visit, and nobody's place. A new mutation isn't covered in that way until it has such a claim.
+
+**Nobody is disabled or made a member while they have a live visit.** That's proved of the two mutations that do it, and the compiler checks that no other code disables, deletes or demotes an account. The one exception is an invitation, which sets a role, and it's only tested that one is refused for someone who has already accepted.
 
 The proofs start from an empty store. Rows that another release saved aren't covered, but a start tests their counts, times, overlaps, outcomes and updates.
 
-**Proved to be accepted,** since a server that refused everything would keep those rules. These are about the functions that the mutations call. The mutations' own refusals, such as of a screen that's out of date, are only tested.
+**Proved to be accepted,** since a server that refused everything would keep those rules. These are about the functions that the mutations call. The mutations' own refusals, such as of a screen that's out of date, are only tested, except for a handover's.
 - A member with no appointment can put their name on any visit that's gathering names and hasn't started. At a confirmed one that hasn't started, they get the earliest free time, and are only refused if it's full. Confirming gives everyone on the visit an appointment there.
 - A member can move to any free time before the visit starts.
 - A member can always give up an appointment, which frees that time and leaves the visit on. They can take their name off any visit at which they aren't booked, which leaves their other choices.
 - A counselor can lower the minimum of a visit that's gathering names and hasn't started.
+- A handover is accepted just if the visit is live, the person is a current counselor, and it overlaps none of their visits that haven't closed.
+- The cap on mail only holds back news of a booking that the member's own change made, and only once 10 mails have been counted in the last 24 hours. Counting each as it's sent is only tested.
 
 **Proved of what's shown:**
 - The count that's sent for a visit is exactly its names while it's gathering them, and its appointments once it's confirmed. Turning that into "Needs 2 more names" is only tested.
@@ -41,10 +48,10 @@ The proofs start from an empty store. Rows that another release saved aren't cov
 
 **Checked on every change, and not proved:** that someone who is disabled or made a counselor is left on no visit. That check wouldn't notice a job that changed an account, so package.stet forbids the permission that one would need. Each start takes off any such name that's in the saved rows, and is proved to leave every current member's place as it is.
 
-**Only tested:** that nothing else gives away who signed up, withdrew or was at a closed visit, or another member's updates, profile or address. Those tests compare what an outsider is sent in two runs that differ in a secret, and read a member's mail word for word. Also who counts as a current member, races, crashes, lost replies, the order of times at a confirmation, the other choices that an update lists, working out when a visit starts, closing it on time, sending mail (who gets it, that it isn't doubled, and its order), which updates are shown, and everything on the page.
+**Only tested:** that nothing else gives away who signed up, withdrew or was at a closed visit, or another member's updates, profile or address. Those tests compare what an outsider is sent in two runs that differ in a secret, and read a member's mail word for word. Also who counts as a current member, races, crashes, lost replies, the order of times at a confirmation, the other choices that an update lists, working out when a visit starts, which time zones are offered and refused, closing a visit on time, which visits a refusal names or are marked as needing a counselor, sending mail (who gets it, what it says, that it isn't doubled, its order, and that it keeps to the cap), which updates are shown, and everything on the page.
 
 ## Page parts
-The page uses Stet's look, data_table, dialog, toasts, menus, combobox, avatar and icons. It leaves out tabs, so that a member sees all the visits together, and relative_time, since people plan around a visit's date and not "in 3 days".
+The page uses Stet's look, data_table, dialog, toasts, menus, combobox, avatar and icons. It leaves out tabs, so that a member sees all the visits together, and relative_time, since people plan around a visit's date and not "in 3 days". A handover's list of counselors is a plain select, since an office has too few to need combobox's search.
 
 ## Putting it online
 Stet's pages are experimental, and `stet doc KNOWN.pages` lists their known bugs.
