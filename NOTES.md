@@ -1,7 +1,7 @@
 # Notes
 
 ## Open questions about the spec
-- **Should a saved visit that needs a counselor go on taking names?** It does, and can be confirmed, since the ticket only asks for the mark. So its members could still wait for nobody, if no counselor acts on the mark. Only data from before handovers can have such a visit.
+- **Should a saved visit that needs a counselor go on taking names?** It does, and can be confirmed, since the ticket only asks for the mark. So its members could still wait for nobody, if no counselor acts on the mark. Only data that an earlier release saved can have such a visit.
 
 ## Rules that always hold
 
@@ -53,14 +53,14 @@ A visit is **live** while it's gathering names or confirmed, and isn't over. A *
 - Taking a name off a visit that has just been confirmed is refused, so that nobody loses an appointment that they haven't seen.
 - A visit that's short of names when it would have started lapses.
 - Times are shown as the job site's clocks show them, whatever the reader's device is set to. An appointment that falls after midnight is shown with its own day.
-- EST and MST ignore summer time, so they aren't offered, and are refused for a visit that's proposed or moved. Any change to its place, time or minutes each is a move. A visit that's saved in one keeps its zone and times. Typing EST, CST, MST or PST offers America/New_York, America/Chicago, America/Denver or America/Los_Angeles first.
+- EST and MST ignore summer time, so they aren't offered, and are refused for a visit that's proposed or moved. Any change to its place, time or minutes each is a move. A visit that's saved in one keeps its zone and times, but a proposal that's copied from it starts with no zone. Typing EST, CST, MST or PST offers America/New_York, America/Chicago, America/Denver or America/Los_Angeles first.
 - A visit is at most a year ahead and 12 hours long, with up to 100 appointments of 5 to 120 minutes.
 - Any counselor can edit or cancel any visit. They can hand a live one, even if it's under way, to any current counselor, themselves included, unless it overlaps one of that person's. The board, the rounds, later mail and the history then follow the new counselor. Members aren't told. Handing a visit to the counselor who has it changes nothing.
 - Disabling someone, or making them a member, is refused while they have a live visit, and the refusal names those visits.
 - A saved live visit whose counselor has left shows "Needs a counselor" to counselors, until it's handed over or closes, or that counselor is back.
 - A visit can't be edited once it has started. A confirmed visit's minimum is fixed, and a limit can't be lowered past anyone's place.
 - A member who is disabled or made a counselor comes off every visit, and isn't told.
-- Members are emailed when they get an appointment, when its directions change, and when a visit that they're on is canceled. Those whose names are only down aren't told of new directions. A counselor is emailed when their visit is confirmed, and when someone else cancels it or hands it to them or from them. A lapse is only shown on the page. Mail that's still waiting isn't sent once its news has been dismissed or is out of date. A person is sent one mail at a time, so a cancellation doesn't overtake its booking.
+- Members are emailed when they get an appointment, when its directions change, and when a visit that they're on is canceled. Those whose names are only down aren't told of new directions. A counselor is emailed when their visit is confirmed, and when someone else cancels it or hands it to them or from them. A lapse is only shown on the page. Mail that's still waiting isn't sent once its news has been dismissed or is out of date, which later news of that visit makes it. The mail about new directions says all that a booking's does, so nothing is lost if it takes that one's place. A person is sent one mail at a time, so a cancellation doesn't overtake its booking.
 - A member is sent at most 10 mails in any 24 hours for appointments that their own sign-up gave them on the spot, including a sign-up that confirms the visit. Past that, the booking stands and its mail is dropped. Only mail that was sent counts, and the count starts again at a restart.
 - A disabled account gets no mail about visits, and a counselor who has been demoted gets no news of their rounds.
 - Counselors can see who was booked at a past visit, but not those members' profiles.
