@@ -17,29 +17,41 @@ pub fn State.appointment_count(self, visit_id: Str) -> Int {
   @plans.count_by(it => it.appointment, visit_id)
 }
 
-// The slots of a confirmed visit that nobody has, earliest first.
-pub fn State.free_slots(self, visit_id: Str) -> List<Size> {
+fn State.is_taken(self, visit_id: Str, slot: Size) -> Bool {
+  claim result == any member_id: Text { @holds(member_id, visit_id, slot) }
+
+  @plans.count_by(it => it.slot, (visit_id, slot)) > 0
+}
+
+// The free times that a member could still take, earliest first.
+pub fn State.offered_slots(self, visit_id: Str, now: Moment) -> List<Size> {
   claim succeeds == (@visits.row(visit_id) is not none)
   claim if succeeds {
-    every slot: Size { result.has(slot) == @is_free(visit_id, slot) }
+    every slot: Size { result.has(slot) == @is_offered(visit_id, slot, now) }
   }
 
   claim if succeeds {
     every slot in result { result[0] <= slot }
   }
 
-  var free = List<Size>()
-  for slot in 0..@visit(visit_id).details.limit {
+  claim if succeeds { result.size == @places_at(visit_id, now) }
+
+  saved = @visit(visit_id)
+  var offered = List<Size>()
+  for slot in 0..saved.details.limit {
     invariant every earlier: Size {
-      free.has(earlier) == (earlier < slot and @is_free(visit_id, earlier))
+      offered.has(earlier) == (earlier < slot and @is_offered(visit_id, earlier, now))
     }
 
-    invariant every earlier in free { free[0] <= earlier }
+    invariant every earlier in offered { offered[0] <= earlier }
+    invariant offered.size == range_list(0, slot).count(it => @is_offered(visit_id, it, now))
 
-    if @plans.count_by(it => it.slot, (visit_id, slot)) == 0 { free.push(slot) }
+    if saved.is_active() and now < saved.time_of(slot) and not @is_taken(visit_id, slot) {
+      offered.push(slot)
+    }
   }
 
-  free
+  offered
 }
 
 // Puts the caller's name down. If the visit is confirmed already, or this confirms it, they get an
@@ -47,15 +59,18 @@ pub fn State.free_slots(self, visit_id: Str) -> List<Size> {
 pub fn State.sign_up(edit self, edit tx: Tx, visit_id: Str) {
   // The rules would all hold if every sign-up were refused, or if no visit were ever confirmed.
   claim if old (@may_choose(tx) and @is_open_as(:gathering, visit_id, tx.now)) { succeeds }
-  claim if old (@may_choose(tx) and @is_open_as(:confirmed, visit_id, tx.now)) {
-    succeeds == any slot: Size { old @is_free(visit_id, slot) }
+  spec is_latecomer = old (@may_choose(tx) and @visits.row(visit_id)?.status == :confirmed)
+  claim if is_latecomer {
+    succeeds == any slot: Size { old @is_offered(visit_id, slot, tx.now) }
   }
 
-  // A latecomer gets the earliest free time.
-  claim if succeeds and old (@may_choose(tx) and @is_open_as(:confirmed, visit_id, tx.now)) {
+  // A latecomer gets the earliest free time that hasn't begun.
+  claim if succeeds and is_latecomer {
     @plans.row(tx.user_id) is some(:appointment(held))
-      and old @is_free(visit_id, held.slot)
-      and every slot: Size { slot >= held.slot or not old @is_free(visit_id, slot) }
+      and old @is_offered(visit_id, held.slot, tx.now)
+      and every slot: Size {
+        slot >= held.slot or not old @is_offered(visit_id, slot, tx.now)
+      }
   }
 
   claim if succeeds {
@@ -81,7 +96,7 @@ pub fn State.sign_up(edit self, edit tx: Tx, visit_id: Str) {
 
   check_is_member(tx)
   wanted = @visit(visit_id)
-  wanted.check_is_open(tx.now)
+  wanted.check_is_live(tx.now)
   match @plan_of(tx.user_id) {
     :appointment(held) if held.visit_id == visit_id => return
     :appointment(held) => fail calls.invalid(
@@ -93,8 +108,11 @@ pub fn State.sign_up(edit self, edit tx: Tx, visit_id: Str) {
       @confirm_if_ready(edit tx, visit_id)
     }
     :choices(_) => {
-      slot = @free_slots(visit_id).first()
-        else fail calls.invalid("Sorry, the last appointment at {wanted.site()} has been taken.")
+      slot = @offered_slots(visit_id, tx.now).first() else {
+        loss = if tx.now < wanted.starts { "has been taken" } else { "has begun or been taken" }
+        fail calls.invalid("Sorry, the last appointment at {wanted.site()} {loss}.")
+      }
+
       @book(edit tx, copy tx.user_id, Appointment { visit_id, slot })
     }
   }
@@ -125,8 +143,8 @@ fn State.add_choice(edit self, member_id: Str, visit_id: Str, now: Moment) {
 
 pub fn State.change_time(edit self, tx: Tx, wanted: Appointment) {
   spec may_move = old (@is_booked(tx.user_id, wanted.visit_id)
-    and @is_open_as(:confirmed, wanted.visit_id, tx.now))
-  claim if may_move and old @is_free(wanted.visit_id, wanted.slot) { succeeds }
+    and @is_offered(wanted.visit_id, wanted.slot, tx.now))
+  claim if may_move { succeeds }
   claim if succeeds { @holds(tx.user_id, wanted.visit_id, wanted.slot) }
   claim every id: Text { @names_on(id) <= old @names_on(id) }
 
@@ -136,8 +154,13 @@ pub fn State.change_time(edit self, tx: Tx, wanted: Appointment) {
   }
 
   if held == wanted { return }
-  @visit(wanted.visit_id).check_is_open(tx.now)
-  if not @free_slots(wanted.visit_id).has(wanted.slot) {
+  saved = @visit(wanted.visit_id)
+  saved.check_is_live(tx.now)
+  if wanted.slot < saved.details.limit and saved.time_of(wanted.slot) <= tx.now {
+    fail calls.invalid("That time has already begun. Please choose a later one.")
+  }
+
+  if not @offered_slots(wanted.visit_id, tx.now).has(wanted.slot) {
     fail calls.invalid("That time is no longer free. Please choose another.")
   }
 

@@ -2,7 +2,7 @@
 // Chicago, where these visits are.
 import calls { Edit, ExportCall, Seen }
 import time
-import server/scenarios { Checkpoint, TestClient, last_as_reply, wait }
+import server/scenarios { Checkpoint, TestClient, checkpoint, last_as_reply, move_clock, wait }
 import ../share/details { Details, Occasion }
 import ./account { email_of }
 import ./people { invited }
@@ -59,4 +59,36 @@ pub fn sign_up(member: TestClient, ids: [Text]) {
 pub fn mail_to(name: Str, since: Checkpoint) -> List<Text> {
   wait(30s)
   since.outgoing_calls("MAIL {email_of(name)}").map(call => last_as_reply([call]).body)
+}
+
+// ## Tower's day
+// Tower is Cara's confirmed visit on March 2, with six times of 20 minutes from 11:00 AM. Ann has
+// 11:00 and Bo has 11:20. Bridge is two weeks later, needs 2 names, and has Cy's.
+
+pub data Day {
+  tower: Text,
+  bridge: Text,
+  cara: TestClient,
+  dev: TestClient,
+  ann: TestClient,
+  bo: TestClient,
+  cy: TestClient,
+  di: TestClient,
+}
+
+// The scene is then at the day before, and the mail so far has been sent.
+pub fn tower_day() -> Day {
+  (cara, dev) = (counselor("Cara"), counselor("Dev"))
+  (ann, bo, cy, di) = (invited("Ann").0, invited("Bo").0, invited("Cy").0, invited("Di").0)
+  (tower, bridge) = (propose(cara, "Tower", 2, 6, day: 2), propose(cara, "Bridge", 2, 6, day: 16))
+  for member in [copy ann, copy bo] { sign_up(member, [tower]) }
+  sign_up(cy, [bridge])
+  wait(5s)
+  Day { tower, bridge, cara, dev, ann, bo, cy, di }
+}
+
+// Moves to this time on the site's clocks, on Tower's day or some days after.
+pub fn set_clock(hour: Int, minute: Int, days_later: Int = 0) {
+  midnight = time.parse("2027-03-02T06:00:00Z") else panic("that's a time")
+  move_clock(midnight + 24h * days_later + 1h * hour + 1m * minute - Moment.from_ms(checkpoint().at))
 }

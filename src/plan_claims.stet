@@ -30,6 +30,20 @@ spec fn State.is_free(self, visit_id: Str, slot: Int) -> Bool {
     and every member_id: Text { not @holds(member_id, visit_id, slot) }
 }
 
+// Whether this time is free and hasn't begun, at a visit that hasn't closed.
+spec fn State.is_offered(self, visit_id: Str, slot: Int, now: Moment) -> Bool {
+  @is_free(visit_id, slot)
+    and @visits.row(visit_id) is some(it)
+    and it.status is :gathering | :confirmed
+    and now < it.time_of(slot)
+}
+
+// How many times a member could still take.
+pub spec fn State.places_at(self, visit_id: Str, now: Moment) -> Int {
+  limit = @visits.row(visit_id)?.details.limit else 0
+  range_list(0, limit).count(slot => @is_offered(visit_id, slot, now))
+}
+
 // Whether this member's plan is as it `was`, but that their name has come off one visit.
 spec fn State.has_dropped(self, was: State, member_id: Text, visit_id: Str) -> Bool {
   if was.has_chosen(member_id, visit_id) {
@@ -135,13 +149,15 @@ pub spec fn State.can_be_handed(self, id: Text, counselor_id: Text, tx: Tx) -> B
 }
 
 // Whether two states agree on all that this member may know of visits: the visits themselves, their
-// counselors' names, their counts, why any was canceled, and the member's own plan.
-pub spec fn State.looks_like(self, other: State, member_id: Text) -> Bool {
+// counselors' names, their counts of people and of places left, why any was canceled, and the
+// member's own plan.
+pub spec fn State.looks_like(self, other: State, member_id: Text, now: Moment) -> Bool {
   identical(@visits, other.visits)
     and identical(@plans.row(member_id), other.plans.row(member_id))
     and every id: Text {
       @names_on(id) == other.names_on(id)
         and @booked_at(id) == other.booked_at(id)
+        and @places_at(id, now) == other.places_at(id, now)
         and @outcomes.row(id)?.count == other.outcomes.row(id)?.count
         and @outcomes.row(id)?.reason == other.outcomes.row(id)?.reason
         and if @visits.row(id) is some(it) {

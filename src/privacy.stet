@@ -21,5 +21,5 @@ pub fn a_visit_shows_only_counts(
 
   first = answer(() => visits.one(user, one, now, id))
   second = answer(() => visits.one(user, other, now, id))
-  proof_only(if one.looks_like(other, user.id) { identical(first, second) })
+  proof_only(if one.looks_like(other, user.id, now) { identical(first, second) })
 }

@@ -85,7 +85,7 @@ pub State is saved_state.Stored {
     proved require kept_minimum
 
     kept_consent = tx.keeps_rule(
-      "only you can put your name on a visit, as a member and before it starts",
+      "only you can put your name down or take a time, as a member and before it begins",
       sign_ups_are_own_and_in_time(before, after, tx),
     )
     proved require kept_consent

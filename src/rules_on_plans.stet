@@ -5,7 +5,7 @@ part of state
 fn sign_ups_are_own_and_in_time(before: State, after: State, tx: Tx) -> Bool {
   after.plans.all_changes(before.plans, (member_id, old_plan, new_plan) => match new_plan {
     some(:choices(chosen)) => chosen.all((id, _) => after.may_be_on(id, member_id, old_plan, tx))
-    some(:appointment(held)) => after.may_be_on(held.visit_id, member_id, old_plan, tx)
+    some(:appointment(held)) => after.may_hold(held, member_id, old_plan, tx)
     none => true
   })
 }
@@ -16,6 +16,14 @@ fn State.may_be_on(self, visit_id: Str, member_id: Str, old_plan: Plan?, tx: Tx)
     and is_current_member(tx, member_id)
     and @visits.get(visit_id) is some(it)
     and tx.now < it.starts
+}
+
+fn State.may_hold(self, held: Appointment, member_id: Str, old_plan: Plan?, tx: Tx) -> Bool {
+  if old_plan?.appointment_held() == held { return true }
+  at = @visits.get(held.visit_id) else return false
+  tx.now < at.time_of(held.slot)
+    and (old_plan?.is_on(held.visit_id) == true
+      or (member_id == tx.user_id and is_current_member(tx, member_id)))
 }
 
 // The store doesn't say whose account has changed. It may be the caller's own, or anyone's if the

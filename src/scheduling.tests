@@ -339,8 +339,12 @@ test "an appointment is held until its visit is over, and then the member may si
     (pier, mill) = (propose(carmen, "Pier", 1, 3, day: 1), propose(carmen, "Mill", 1, 3))
     sign_up(ann, [pier])
     wait(8h + 55m)
-    expect refusal(bo, signing_up(bo, pier)) == "The visit to Pier has already started."
-    expect refusal(ann, Server.sign_ups.change_time(pier, 2)).contains("already started")
+    expect refusal(bo, signing_up(bo, pier))
+      == "Sorry, the last appointment at Pier has begun or been taken."
+    expect refusal(ann, Server.sign_ups.change_time(pier, 2)).contains("already begun")
+    raising = Edit.of(details_for("Pier", 1, 3, day: 1), details_for("Pier", 1, 4, day: 1))
+    expect refusal(carmen, Server.scheduling.update(pier, raising))
+      == "The visit to Pier has already started."
     expect refusal(ann, signing_up(ann, mill)).contains("You already have an appointment")
 
     wait(10m)

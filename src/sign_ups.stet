@@ -1,6 +1,6 @@
 // What members do with their own names.
 import calls { Seen }
-import server/backend { Tx, User }
+import server/backend { Now, Tx, User }
 import ../share/details { Occasion }
 import ./plan { Appointment }
 import ./state { State }
@@ -33,7 +33,9 @@ export mutation give_up(_user: User, edit db: State, edit tx: Tx, id: Text) {
   db.give_up_appointment(tx, id)
 }
 
-export query free_slots(_user: User, db: State, id: Text) -> List<Size> { db.free_slots(id) }
+export query free_slots(_user: User, db: State, now: Now, id: Text) -> List<Size> {
+  db.offered_slots(id, now)
+}
 
 export mutation change_time(_user: User, edit db: State, edit tx: Tx, id: Text, slot: Size) {
   db.change_time(tx, Appointment { visit_id: id, slot })

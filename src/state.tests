@@ -222,10 +222,14 @@ fn confirm_pier(edit db: State) {
   tell(edit db, counselor, "pier", :confirmed)
 }
 
-test "only you can put your name on a visit, and only before it starts" {
-  rule = "only you can put your name on a visit, as a member and before it starts"
+test "only you can put your name down or take a time, and only before it begins" {
+  rule = "only you can put your name down or take a time, as a member and before it begins"
   expect broken_by("cy", db => book_in(edit db, "cy", "yard", 1)) is none
-  expect broken_by("cy", now: start, db => appoint(edit db, "cy", "yard", 1)) == rule
+  for name in ["bo", "cy"] {  // Bo moves, and Cy signs up.
+    expect broken_by(name, now: start + 20m - 1ms, db => book_in(edit db, name, "yard", 1)) is none
+    expect broken_by(name, now: start + 20m, db => book_in(edit db, name, "yard", 1)) == rule
+  }
+
   expect broken_by("cy", now: start, db => choose(edit db, "cy", ["pier"])) == rule
   expect broken_by(each("bo", counselor), db => appoint(edit db, "ann", "yard", 1)) == rule
   expect broken_by("bo", db => choose(edit db, "cy", ["pier"])) == rule

@@ -17,7 +17,14 @@ pub fn Visit.site_zone(self) -> Zone {
   tzdata.load(@details.occasion.zone) else panic("proposing checks the zone")
 }
 
+// When this time begins, which is also when the one before it ends.
 pub fn Visit.time_of(self, slot: Int) -> Moment {
+  // The code and the rules both call this. A Moment stops at 2^59 microseconds.
+  spec offset = slot * @details.occasion.minutes_each * 60_000_000
+  claim if 0 <= slot <= @details.limit {
+    result.micros() == min(@starts.micros() + offset, 1 << 59)
+  }
+
   @starts + time_before_slot(slot, @details.occasion.minutes_each)
 }
 
@@ -44,20 +51,24 @@ pub fn Visit.is_live(self, now: Moment) -> Bool {
   @is_active() and now < @closes()
 }
 
-// Sign-ups close when a visit starts. This goes by the clock, since the job that closes a visit can
-// run late.
+pub fn Visit.check_is_live(self, now: Moment) {
+  claim succeeds == @is_live(now)
+
+  if @is_live(now) { return }
+  match @status {
+    :canceled => fail calls.invalid("The visit to {@site()} has been canceled.")
+    :confirmed | :finished => fail calls.invalid("The visit to {@site()} is over.")
+    :gathering | :lapsed =>
+      fail calls.invalid("The visit to {@site()} didn't get enough names in time.")
+  }
+}
+
+// A visit is open to edits until it starts.
 pub fn Visit.check_is_open(self, now: Moment) {
   claim succeeds == (@status is :gathering | :confirmed and now < @starts)
 
-  match @status {
-    :canceled => fail calls.invalid("The visit to {@site()} has been canceled.")
-    :finished => fail calls.invalid("The visit to {@site()} is over.")
-    :gathering if now < @starts => {}
-    :gathering | :lapsed =>
-      fail calls.invalid("The visit to {@site()} didn't get enough names in time.")
-    :confirmed if now < @starts => {}
-    :confirmed => fail calls.invalid("The visit to {@site()} has already started.")
-  }
+  @check_is_live(now)
+  if @starts <= now { fail calls.invalid("The visit to {@site()} has already started.") }
 }
 
 // `active` and `closed` have their visits in the order that they start.

@@ -19,12 +19,20 @@ pub data Listing {
   status: Status,
   is_open: Bool,  // It's active, and hasn't started.
   count: Int,
+  places_left: Int,  // The free times that haven't begun, if it's confirmed.
   mine: Standing,
   cancel_reason: Text,
 }
 
 pub fn listing(db: State, user: User, now: Moment, id: Str) -> Listing {
-  saved = db.visit(id)
+  (saved, count) = (db.visit(id), db.headcount(id))
+  places_left = match saved.status {
+    // Only a visit that's under way needs each of its times looked at.
+    :confirmed if now < saved.starts => saved.details.limit - count
+    :confirmed => db.offered_slots(id, now).size
+    else => 0
+  }
+
   Listing {
     id,
     details: saved.details,
@@ -33,7 +41,8 @@ pub fn listing(db: State, user: User, now: Moment, id: Str) -> Listing {
     ends: saved.ends(),
     status: saved.status,
     is_open: saved.is_active() and now < saved.starts,
-    count: db.headcount(id),
+    count,
+    places_left,
     mine: standing(db.own_plan(user), id),
     cancel_reason: db.cancel_reason(id),
   }

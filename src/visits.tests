@@ -3,7 +3,9 @@ import test_tabs { BrowserTab, css }
 import server/scenarios { becomes_true, wait }
 import ./account { joined }
 import ./main { play }
-import ./office { counselor, details_for, propose, seen_by, sign_up }
+import ./office {
+  Day, counselor, details_for, propose, refusal, seen_by, set_clock, sign_up, signing_up, tower_day,
+}
 import ./scheduling
 import ./sign_ups
 
@@ -211,14 +213,47 @@ test "a member whose tap arrives after they've been booked elsewhere is told why
   })
 }
 
-test "a visit that's under way offers no appointment, and no change of time" {
+test "a visit whose last time has begun offers no appointment, and no change of time" {
   play(() => {
     (ann, bo) = (joined("ann"), joined("bo"))
     sign_up(ann, [propose(counselor(), "Pier", 1, 5, day: 1)])
-    wait(8h + 10m)
+    wait(9h + 20m)
     (booked, late) = (ann.open_tab("/"), bo.open_tab("/"))
     expect turnouts(late) == ["Confirmed, under way"]
     expect not late.is_visible("Take an appointment at Pier")
     expect booked.is_visible("I can't make it") and not booked.is_visible("Change time")
+  })
+}
+
+test "a visit that's under way offers just the free times that haven't begun" {
+  play(() => {
+    Day { tower, bridge, bo, cy, di, .. } = tower_day()
+    set_clock(11, 40)
+    tab = cy.open_tab("/")
+    expect turnouts(tab) == ["Needs 1 more name", "Confirmed, under way, 3 places left"]
+    expect tab.count(css(".hat")) == 2 + 5
+    tab.click("Take an appointment at Tower")
+    tab.click("Book me in")
+    expect tab.is_visible("Booked for 12:00 PM") and seen_by(cy, bridge).count == 0
+
+    expect refusal(cy, Server.sign_ups.change_time(tower, 2))
+      == "That time has already begun. Please choose a later one."
+    tab.click("Change time")
+    expect tab.texts(css(".times button")) == ["12:20 PM", "12:40 PM"]
+    tab.click("12:40 PM")
+    expect tab.is_visible("Booked for 12:40 PM")
+
+    // Bo's own time has passed.
+    bo.send(Server.sign_ups.change_time(tower, 3))
+    expect seen_by(bo, tower).mine == :booked(3)
+
+    // Nobody changes anything, and the last place still goes from a board that's open.
+    late = di.open_tab("/")
+    expect turnouts(late)[1] == "Confirmed, under way, 1 place left"
+    set_clock(12, 20)
+    expect refusal(di, signing_up(di, tower))
+      == "Sorry, the last appointment at Tower has begun or been taken."
+    expect becomes_true(5s, () => turnouts(late)[1] == "Confirmed, under way")
+    expect not late.is_visible("Take an appointment at Tower")
   })
 }

@@ -4,7 +4,6 @@ import ../../src/rounds { Roster }
 import ./appointment_sheet { AppointmentSheet }
 import ./handover { NeedsCounselor }
 import ./layout { Shell }
-import ./turnout { places_left }
 import ./visit_card { DateBlock }
 import ./when
 
@@ -26,7 +25,7 @@ view RoundsScreen(edit only_mine: Bool = false) at "/rounds" in Shell {
     <dl class="stats">
       <div><dt>"Visits"</dt><dd>"{@shown.size}"</dd></div>
       <div><dt>"Appointments"</dt><dd>"{@shown.sum(roster => roster.visit.count)}"</dd></div>
-      <div><dt>"Open times"</dt><dd>"{@shown.sum(roster => places_left(roster.visit))}"</dd></div>
+      <div><dt>"Open times"</dt><dd>"{@shown.sum(roster => roster.visit.details.limit - roster.visit.count)}"</dd></div>
     </dl>
   }
   for roster in @shown key roster.visit.id { <Round roster={roster}/> }

@@ -5,7 +5,7 @@ import widgets/dialog
 import widgets/toasts
 import ../../src/sign_ups
 import ../../src/visits { Listing }
-import ./turnout { names_needed, places_left }
+import ./turnout { names_needed }
 import ./when
 
 pub view SignUpButton(visit: Listing) {
@@ -34,7 +34,7 @@ pub view SignUpButton(visit: Listing) {
           "Take my name off"
         </button>
       }
-      _ if not visit.is_open => {}
+      _ if not visit.is_open and visit.places_left == 0 => {}
       :booked_elsewhere => <small>"You already have an appointment."</small>
       :not_down if visit.status is :gathering => {
         <button
@@ -46,7 +46,7 @@ pub view SignUpButton(visit: Listing) {
         </button>
         if names_needed(visit) == 1 { <small>"Your name would confirm it."</small> }
       }
-      :not_down if places_left(visit) > 0 => <button
+      :not_down if visit.places_left > 0 => <button
         class="primary"
         aria-label="Take an appointment at {@site}"
         on.click={if await is_sure_of_appointment(@site) { await sign_up() }}

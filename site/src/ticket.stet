@@ -39,7 +39,7 @@ pub view Ticket(visit: Listing, slot: Size) {
         <p class="muted directions">{visit.details.directions}</p>
       }
       <div class="row">
-        if visit.is_open {
+        if visit.is_open or visit.places_left > 0 {
           <button on.click={@is_moving = true}>"Change time"</button>
         }
         <button on.click={await give_up()}>"I can't make it"</button>
@@ -59,7 +59,7 @@ view TimePicker(visit: Listing, on.close) {
     <div class="stack">
       <h2>"Choose another time"</h2>
       if @free_slots is some(free) {
-        if free.is_empty() { <p>"All the other times are taken."</p> }
+        if free.is_empty() { <p>"All the other times are taken{if visit.is_open { "" } else { " or have begun" }}."</p> }
         <div class="times">
           for slot in free {
             <button

@@ -6,7 +6,6 @@ import ../../src/visits { Listing }
 const most_hats = 16
 
 pub fn names_needed(visit: Listing) -> Int { visit.details.minimum - visit.count }
-pub fn places_left(visit: Listing) -> Int { visit.details.limit - visit.count }
 
 pub view Turnout(visit: Listing) {
   <div class="turnout">
@@ -18,7 +17,7 @@ pub view Turnout(visit: Listing) {
       }
       :confirmed => {
         <strong class="success">"Confirmed, {describe_room(visit)}"</strong>
-        <Hats visit={visit} total={visit.details.limit}/>
+        <Hats visit={visit} total={visit.count + visit.places_left}/>
         <small>"{visit.count} of {visit.details.limit} booked"</small>
       }
       :finished => <strong>"This visit is over"</strong>
@@ -29,9 +28,9 @@ pub view Turnout(visit: Listing) {
 }
 
 fn describe_room(visit: Listing) -> Text {
-  if not visit.is_open { return "under way" }
-  left = places_left(visit)
-  if left == 0 { "full" } else { "{left.with_noun("place", "places")} left" }
+  if visit.places_left == 0 { return if visit.is_open { "full" } else { "under way" } }
+  left = "{visit.places_left.with_noun("place", "places")} left"
+  if visit.is_open { left } else { "under way, {left}" }
 }
 
 // A hard hat for each name, and an empty ring for each that's missing. The user's own comes first,
