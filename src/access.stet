@@ -39,6 +39,17 @@ fn is_current_member(tx: Tx, person_id: Str) -> Bool {
   tx.members.get(person_id) is some(it) and not it.disabled and it.role < Role.counselor.rank()
 }
 
+// Whether a counselor may book someone. One who is only invited couldn't sign in to give the time
+// up, and their account may yet be removed.
+pub fn can_be_booked(person: members.Member?) -> Bool {
+  person is some(it) and not it.disabled and not it.invited and it.role < Role.counselor.rank()
+}
+
+// How many visits a member would come off, were they booked.
+pub fn State.choices_held(self, _staff: Staff, member_id: Str) -> Int {
+  @plan_of(member_id).choice_ids().size
+}
+
 // This reads the account, since `tx.role` is from when the request began, and may be out of date.
 fn check_is_member(tx: Tx) {
   if not is_current_member(tx, tx.user_id) {

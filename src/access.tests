@@ -5,7 +5,7 @@ import server/scenarios { TestClient, anonymous, checkpoint, wait }
 import server/two_worlds
 import ./account { email_of, joined, mailed_code, signed_in }
 import ./main { play }
-import ./office { counselor, details_for, propose, seen_by, sign_up, signing_up }
+import ./office { booking, counselor, details_for, propose, seen_by, sign_up, signing_up }
 import ./people { invited }
 import ./profiles { AboutMe }
 import ./roles { Role }
@@ -14,6 +14,7 @@ import ./sign_ups
 import ./updates
 import ./visit { Status }
 import ./reset
+import ./sheet
 
 with scenarios
 
@@ -244,6 +245,7 @@ fn pry(outsider: TestClient, visit_id: Str) {
   _ = outsider.post_call(Server.scheduling.update(visit_id, Edit.of(details, details)))
   _ = outsider.post_call(Server.scheduling.propose(details_for("Mill", 2, 4, day: 9)))
   _ = outsider.post_call(Server.scheduling.hand_over(visit_id, "nobody"))
+  _ = outsider.post_call(Server.sheet.book_member(visit_id, 3, "nobody", Seen.of(0)))
 }
 
 fn writing_topic(member: TestClient, topic: Str) -> calls.ExportCall<AboutMe> {
@@ -285,6 +287,7 @@ fn set_up_users(name: Str) -> Customer {
     staff: [copy admin, copy clerk],  // They may see every user's data.
     staff_only: [
       "/_calls/history/*", "/_calls/people/*", "/_calls/rounds/*", "/_calls/scheduling/*",
+      "/_calls/sheet/*",
     ],
     refused: [
       (signed_out, "/_calls/account/my_name"),
@@ -309,6 +312,8 @@ fn add_visits(clerk: TestClient, member: TestClient, name: Str) {
   yard = propose(clerk, "Yard of {name}", 1, 2, day: 5)
   sign_up(member, [yard])
   member.send(Server.sign_ups.change_time(yard, 1))
+  member.send(Server.sign_ups.give_up(yard))
+  clerk.send(booking(clerk, name, yard, 1))
   member.send(Server.sign_ups.give_up(yard))
   sign_up(member, [yard])
 }

@@ -92,11 +92,21 @@ fn State.names_in_order(self, visit_id: Str) -> List<Text> {
 }
 
 // The appointment takes the place of the member's choices, so their name comes off all the others.
-fn State.book(edit self, edit tx: Tx, member_id: Str, appointment: Appointment) {
+fn State.book(
+  edit self,
+  edit tx: Tx,
+  member_id: Str,
+  appointment: Appointment,
+  booked_by: Text? = none,
+) {
   claim @plans.differs_only_at(old @plans, member_id)
   claim identical(@plans.row(member_id), some(:appointment(appointment)))
   claim @notices.differs_only_at(old @notices, (member_id, appointment.visit_id))
   claim @has_new_booking(member_id, appointment.visit_id, tx.now)
+  claim @notices.row((member_id, appointment.visit_id)) is some(saved)
+    and saved.booked_by == booked_by
+    and (member_id == tx.user_id or not saved.is_capped)
+
   claim every id: Text { @names_on(id) <= old @names_on(id) }
   claim if not old @is_booked(member_id, appointment.visit_id) {
     @booked_at(appointment.visit_id) == old @booked_at(appointment.visit_id) + 1
@@ -106,5 +116,5 @@ fn State.book(edit self, edit tx: Tx, member_id: Str, appointment: Appointment) 
   came_off = @plan_of(member_id).choice_ids().filter(id => id != appointment.visit_id)
   @plans.put(member_id, :appointment(appointment))
   proof has_one_more(@booked_rows(appointment.visit_id), booked, member_id)
-  @notify(edit tx, member_id, appointment.visit_id, :booked(came_off))
+  @notify(edit tx, member_id, appointment.visit_id, :booked(came_off), booked_by: booked_by)
 }

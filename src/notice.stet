@@ -28,8 +28,9 @@ pub fn Event.booking(self) -> List<Text>? {
 }
 
 // `is_capped` marks an appointment that the member's own sign-up gave them on the spot. Only that
-// mail counts toward the cap, or is dropped by it.
-pub data Notice { event: Event, at: Moment, is_capped: Bool = false }
+// mail counts toward the cap, or is dropped by it. `booked_by` is the id of the counselor who made
+// the booking that this is news of, if one did.
+pub data Notice { event: Event, at: Moment, is_capped: Bool = false, booked_by: Text? = none }
   where not @is_capped or @event is :booked(_)
 
 // A job says only whose notice to mail, and that's read on each try. So a mail that's held up can't

@@ -7,6 +7,7 @@ import ../share/details { Details, Occasion }
 import ./account { email_of }
 import ./people { invited }
 import ./scheduling
+import ./sheet
 import ./sign_ups
 import ./visits { Listing, Standing }
 
@@ -53,6 +54,12 @@ pub fn signing_up(member: TestClient, id: Str) -> ExportCall<Standing> {
 
 pub fn sign_up(member: TestClient, ids: [Text]) {
   for id in ids { _ = member.send(signing_up(member, id)) }
+}
+
+// The call that a counselor's page would send, were they to look this member up now.
+pub fn booking(staff: TestClient, name: Str, id: Str, slot: Size) -> ExportCall<()> {
+  found = staff.send(Server.sheet.find_members(email_of(name)))
+  Server.sheet.book_member(id, slot, found[0].id, Seen.of(found[0].choices))
 }
 
 // Waits for any mail that's on its way, and returns the text of each that this person was sent.

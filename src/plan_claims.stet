@@ -38,6 +38,14 @@ spec fn State.is_offered(self, visit_id: Str, slot: Int, now: Moment) -> Bool {
     and now < it.time_of(slot)
 }
 
+// Whether this time is free and hasn't ended, at a confirmed visit.
+pub spec fn State.is_bookable(self, visit_id: Str, slot: Int, now: Moment) -> Bool {
+  @is_free(visit_id, slot)
+    and @visits.row(visit_id) is some(it)
+    and it.status is :confirmed
+    and now < it.time_of(slot + 1)
+}
+
 // How many times a member could still take.
 pub spec fn State.places_at(self, visit_id: Str, now: Moment) -> Int {
   limit = @visits.row(visit_id)?.details.limit else 0
@@ -77,6 +85,7 @@ spec fn State.has_new_directions(
     and saved.at == now
     and saved.event is :new_directions(unread_booking)
     and unread_booking == was.news_for(member_id, visit_id)?.booking()
+    and saved.booked_by == was.notices.row((member_id, visit_id))?.booked_by
 }
 
 // These go by the rows, and not by the indexes that the code counts.

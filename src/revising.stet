@@ -94,8 +94,9 @@ fn State.tell_of_directions(edit self, edit tx: Tx, visit_id: Str) {
       }
     }
 
-    unread_booking = @notices.get((member_id, visit_id))?.event.booking()
-    @notify(edit tx, member_id, visit_id, :new_directions(unread_booking))
+    unread = @notices.get((member_id, visit_id))
+    event = Event.new_directions(unread?.event.booking())
+    @notify(edit tx, member_id, visit_id, event, booked_by: unread?.booked_by)
   }
 }
 

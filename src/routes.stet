@@ -11,6 +11,7 @@ import ./reset
 import ./state { database }
 import ./rounds
 import ./scheduling
+import ./sheet
 import ./sign_ups
 import ./updates
 import ./visit_mail
@@ -30,6 +31,7 @@ pub fn add(edit router: backend.Router) {
   visits.add_routes(edit router)
   rounds.add_routes(edit router)
   scheduling.add_routes(edit router)
+  sheet.add_routes(edit router)
   sign_ups.add_routes(edit router)
   history.add_routes(edit router)
   people.add_routes(edit router)

@@ -85,7 +85,7 @@ pub State is saved_state.Stored {
     proved require kept_minimum
 
     kept_consent = tx.keeps_rule(
-      "only you can put your name down or take a time, as a member and before it begins",
+      "only you can put your name down, and only you or a counselor can book you, in time",
       sign_ups_are_own_and_in_time(before, after, tx),
     )
     proved require kept_consent
@@ -117,6 +117,12 @@ pub State is saved_state.Stored {
     is_told = members_are_told(before, after) and counselors_are_told(before, after, tx)
     tx.guard_rule("everyone on a visit is told when it's confirmed, is canceled or lapses", is_told)
 
+    has_named_bookers = bookings_name_their_counselor(before, after, tx)
+    tx.guard_rule(
+      "a member is told which counselor booked them, whatever the cap",
+      has_named_bookers,
+    )
+
     kept_handovers_told = tx.keeps_rule(
       "both counselors are told of a handover, unless they made it",
       handovers_are_told(before, after, tx),
@@ -137,6 +143,7 @@ pub State is saved_state.Stored {
 
     if not tx.skips_proof {
       proved require if before.is_valid() { is_told }
+      proved require if before.is_valid() { has_named_bookers }
       proved require if before.is_valid() { has_told_directions }
       proved require if before.is_valid() and before.has_true_notices() { has_own_notices }
       proved require if before.is_valid() and before.has_true_notices() { has_kept_bookings }

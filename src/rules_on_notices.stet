@@ -54,6 +54,17 @@ fn members_are_told(before: State, after: State) -> Bool {
   })
 }
 
+// Only a counselor can give someone else an appointment at a visit that their name wasn't on.
+fn bookings_name_their_counselor(before: State, after: State, tx: Tx) -> Bool {
+  after.plans.all_changes(before.plans, (member_id, old_plan, new_plan) => {
+    some(:appointment(held)) = new_plan else return true
+    if member_id == tx.user_id or old_plan?.is_on(held.visit_id) == true { return true }
+    after.notices.get((member_id, held.visit_id)) is some(saved)
+      and saved.booked_by == tx.user_id
+      and not saved.is_capped
+  })
+}
+
 fn State.has_told_of_lost_choice(self, member_id: Str, visit_id: Str) -> Bool {
   told = @notices.get((member_id, visit_id))?.event
   match @visits.get(visit_id)?.status {
@@ -89,7 +100,7 @@ fn unread_bookings_are_kept(before: State, after: State) -> Bool {
   after.notices.all_changes(before.notices, ((member_id, id), old_notice, new_notice) => {
     (some(was), some(now)) = (old_notice, new_notice) else return true
     was.event.booking() is none
-      or now.event.booking() == was.event.booking()
+      or (now.event.booking() == was.event.booking() and now.booked_by == was.booked_by)
       or not after.plan_of(member_id).has_appointment(id)
   })
 }

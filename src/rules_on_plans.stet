@@ -1,11 +1,13 @@
 // What the rules in rules.stet ask of the plans that a change has touched.
 part of state
 
-// A choice may become an appointment by someone else's doing, but only at that same visit.
+// A choice may become an appointment at that same visit by anyone's doing. Otherwise it takes the
+// member themselves, or a counselor.
 fn sign_ups_are_own_and_in_time(before: State, after: State, tx: Tx) -> Bool {
   after.plans.all_changes(before.plans, (member_id, old_plan, new_plan) => match new_plan {
     some(:choices(chosen)) => chosen.all((id, _) => after.may_be_on(id, member_id, old_plan, tx))
-    some(:appointment(held)) => after.may_hold(held, member_id, old_plan, tx)
+    some(:appointment(held)) =>
+      after.may_hold(held, member_id, old_plan, tx) or before.may_book(held, member_id, tx)
     none => true
   })
 }
@@ -24,6 +26,14 @@ fn State.may_hold(self, held: Appointment, member_id: Str, old_plan: Plan?, tx: 
   tx.now < at.time_of(held.slot)
     and (old_plan?.is_on(held.visit_id) == true
       or (member_id == tx.user_id and is_current_member(tx, member_id)))
+}
+
+fn State.may_book(self, held: Appointment, member_id: Str, tx: Tx) -> Bool {
+  is_counselor(tx)
+    and can_be_booked(tx.members.get(member_id))
+    and @visits.get(held.visit_id) is some(it)
+    and it.status is :confirmed
+    and tx.now < it.time_of(held.slot + 1)
 }
 
 // The store doesn't say whose account has changed. It may be the caller's own, or anyone's if the

@@ -7,11 +7,7 @@ pub fn State.check_may_leave(self, person_id: Text, now: Moment) {
 
   theirs = @live_visit_ids(now).filter(id => @visits.get(id)?.counselor_id == person_id)
   if theirs.is_empty() { return }
-  named = theirs.map(id => {
-    it = @visit(id)
-    "{it.site()} on {it.site_zone().format("%B %-d", it.starts)}"
-  })
-
+  named = theirs.map(id => @visit(id).site_and_day())
   fail calls.invalid("Hand over or cancel their visits first: {named.join("; ")}.")
 }
 

@@ -222,8 +222,11 @@ fn confirm_pier(edit db: State) {
   tell(edit db, counselor, "pier", :confirmed)
 }
 
+const consent_rule =
+  "only you can put your name down, and only you or a counselor can book you, in time"
+
 test "only you can put your name down or take a time, and only before it begins" {
-  rule = "only you can put your name down or take a time, as a member and before it begins"
+  rule = consent_rule
   expect broken_by("cy", db => book_in(edit db, "cy", "yard", 1)) is none
   for name in ["bo", "cy"] {  // Bo moves, and Cy signs up.
     expect broken_by(name, now: start + 20m - 1ms, db => book_in(edit db, name, "yard", 1)) is none
@@ -239,6 +242,47 @@ test "only you can put your name down or take a time, and only before it begins"
     unseating("cy", by: "cy"),
     db => appoint(edit db, "cy", "yard", 1),
   ) == rule
+}
+
+// A change by this person, once Cy has accepted his invitation.
+fn with_cy(name: Str, now: Moment = Moment.epoch()) -> Tx {
+  var tx = tx_of(name, now)
+  accept_invitation(edit tx, id_of("cy"))
+  tx
+}
+
+fn book_cy(edit db: State, visit_id: Str = "yard", by: Text? = "carmen") {
+  appoint(edit db, "cy", visit_id, 1)
+  db.notices.put((id_of("cy"), visit_id), Notice {
+    event: :booked([]),
+    at: start,
+    booked_by: by.map(name => id_of(name)),
+  })
+}
+
+test "a counselor can book a member, but only at a confirmed visit and until the time ends" {
+  booking_by = each(counselor, "ann", "")
+  now = each(start - 1h, start + 40m - 1ms, start + 40m)
+  expect broken_in(sample_state(), with_cy(booking_by, now: now), db => book_cy(edit db))
+    == if booking_by == counselor and now < start + 40m { none } else { some(consent_rule) }
+
+  expect broken_in(sample_state(), with_cy(counselor), db => choose(edit db, "cy", ["pier"]))
+    == consent_rule
+  expect broken_in(sample_state(), with_cy(counselor), db => {
+    confirm_pier(edit db)
+    book_cy(edit db, visit_id: "pier")
+  }) == consent_rule
+}
+
+test "a member is told which counselor booked them, and later news keeps that" {
+  wrong = each<Text?>(none, some("flo"))
+  expect broken_in(sample_state(), with_cy(counselor), db => book_cy(edit db, by: wrong))
+    == "a member is told which counselor booked them, whatever the cap"
+
+  var before = sample_state()
+  book_cy(edit before)
+  expect broken_in(before, with_cy(counselor), db => book_cy(edit db, by: wrong))
+    == "later news doesn't replace unread news of a booking"
 }
 
 test "nobody else can take your appointment, not even a counselor" {

@@ -22,6 +22,7 @@ pub data Update {
   site: Text,
   date: time.Date,  // the appointment's if they have one, since a visit may run past midnight
   news: News,
+  booked_by: Text?,  // the name of the counselor who made the booking that it tells of
   reason: Text,
   at: Moment,
 }
@@ -54,6 +55,7 @@ export query mine(user: User, db: State) -> List<Update> {
       site: about.site(),
       date,
       news,
+      booked_by: saved.booked_by.map(counselor_id => account.name_of(db, counselor_id)),
       reason: db.cancel_reason(id),
       at: saved.at,
     })

@@ -17,6 +17,9 @@ pub fn Visit.site_zone(self) -> Zone {
   tzdata.load(@details.occasion.zone) else panic("proposing checks the zone")
 }
 
+// How a refusal names it, since a site may have several.
+pub fn Visit.site_and_day(self) -> Text { "{@site()} on {@site_zone().format("%B %-d", @starts)}" }
+
 // When this time begins, which is also when the one before it ends.
 pub fn Visit.time_of(self, slot: Int) -> Moment {
   // The code and the rules both call this. A Moment stops at 2^59 microseconds.
@@ -61,6 +64,11 @@ pub fn Visit.check_is_live(self, now: Moment) {
     :gathering | :lapsed =>
       fail calls.invalid("The visit to {@site()} didn't get enough names in time.")
   }
+}
+
+// Whether a counselor may book someone into this time, if it's free.
+pub fn Visit.can_book(self, slot: Size, now: Moment) -> Bool {
+  @status is :confirmed and slot < @details.limit and now < @time_of(slot + 1)
 }
 
 // A visit is open to edits until it starts.

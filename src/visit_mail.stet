@@ -7,7 +7,7 @@ import server/mail
 import server/saved_state { Tx }
 import ./account
 import ./mail_settings { Mailer }
-import ./notice { Event, MailJob, MailQueue }
+import ./notice { MailJob, MailQueue, Notice }
 import ./state { database, State }
 import ./visit { Visit }
 
@@ -34,7 +34,7 @@ fn send(mailer: Mailer, site_url: Href, job: MailJob, queued_at: Moment) -> Bool
   db = database.state()
   person = database.members().get(job.person_id) else return false
   (news, slot) = db.news_to_mail(person, job.visit_id, queued_at, Clock.now()) else return false
-  letter = letter_for(db, job.visit_id, news.event, slot) else return false
+  letter = letter_for(db, job.visit_id, news, slot) else return false
   address = smtp.Address.parse_international(person.name)
     else fail jobs.give_up(error.other("that address can't be mailed"))
 
@@ -57,18 +57,19 @@ fn count_if_capped(edit db: State, edit tx: Tx, job: MailJob, is_capped: Bool) {
 }
 
 // Returns none if there's nothing to say.
-fn letter_for(db: State, visit_id: Str, event: Event, slot: Size?) -> Letter? {
+fn letter_for(db: State, visit_id: Str, news: Notice, slot: Size?) -> Letter? {
   about = db.visit(visit_id) catch _ { panic("a notice's visit is never removed") }
-  match event {
+  booker = news.booked_by.map(id => account.name_of(db, id))
+  match news.event {
     :confirmed => confirmed_letter(about)
-    :booked(_) => booked_letter(about, try slot)
+    :booked(_) => booked_letter(about, try slot, booker)
     :canceled(had_appointment) =>
       canceled_letter(about, had_appointment, db.cancel_reason(visit_id))
     :lapsed => none
     :handed_to_you => handed_to_you_letter(about)
     :handed_away => handed_away_letter(about, account.name_of(db, about.counselor_id))
     :canceled_by_colleague => canceled_by_colleague_letter(about, db.cancel_reason(visit_id))
-    :new_directions(_) => new_directions_letter(about, try slot)
+    :new_directions(_) => new_directions_letter(about, try slot, booker)
   }
 }
 
@@ -80,25 +81,28 @@ fn confirmed_letter(about: Visit) -> Letter {
   }
 }
 
-fn booked_letter(about: Visit, slot: Int) -> Letter {
+fn booked_letter(about: Visit, slot: Int, booker: Text?) -> Letter {
+  opening = if booker is some(name) {
+    "{name} has booked you an appointment at {about.site()}."
+  } else {
+    "The visit to {about.site()} has enough names, and it's on."
+  }
+
   Letter {
     subject: "Your benefits appointment is on {local(about, "%A, %B %-d", about.time_of(slot))}",
-    text: appointment_text(
-      "The visit to {about.site()} has enough names, and it's on.",
-      about,
-      slot,
-    ),
+    text: appointment_text(opening, about, slot),
   }
 }
 
 // This says all that a booking's mail does, since it takes the place of one that's still waiting.
-fn new_directions_letter(about: Visit, slot: Int) -> Letter {
+fn new_directions_letter(about: Visit, slot: Int, booker: Text?) -> Letter {
+  booking = if booker is some(name) { "{name} has booked you an appointment. " } else { "" }
   change = if about.details.directions.is_blank() { "been removed" } else { "changed" }
   day = local(about, "%A, %B %-d", about.time_of(slot))
   Letter {
     subject: "New directions for your benefits appointment on {day}",
     text: appointment_text(
-      "The visit to {about.site()} is on, and its directions have {change}.",
+      "{booking}The visit to {about.site()} is on, and its directions have {change}.",
       about,
       slot,
     ),

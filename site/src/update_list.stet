@@ -29,8 +29,8 @@ fn describe(update: Update) -> Text? {
   reason = update.reason
   match update.news {
     :confirmed => "Your visit to {name} has enough names, and is now on your rounds."
-    :booked(came_off) if came_off.is_empty() => none
-    :booked(came_off) => describe_booking(name, came_off)
+    :booked(came_off) if came_off.is_empty() and update.booked_by is none => none
+    :booked(came_off) => describe_booking(name, came_off, update.booked_by)
     :canceled(true) => "The visit to {name} was canceled, so your appointment is off. {reason}"
     :canceled(false) => "The visit to {name} was canceled, so your name came off it. {reason}"
     :lapsed => "The visit to {name} didn't get enough names in time."
@@ -39,13 +39,14 @@ fn describe(update: Update) -> Text? {
     :canceled_by_colleague => "Your visit to {name} was canceled, so you don't need to go. {reason}"
     :new_directions(directions, none) => "The directions for {name} {describe_change(directions)}"
     :new_directions(directions, some(came_off)) =>
-      "{describe_booking(name, came_off)} Its directions {describe_change(directions)}"
+      "{describe_booking(name, came_off, update.booked_by)} Its directions {describe_change(directions)}"
   }
 }
 
-fn describe_booking(name: Str, came_off: [Text]) -> Text {
-  if came_off.is_empty() { return "You're booked at {name}." }
-  "You're booked at {name}, so your name came off {locale.list(came_off)}."
+fn describe_booking(name: Str, came_off: [Text], booked_by: Text?) -> Text {
+  booked = if booked_by is some(counselor) { "{counselor} booked you" } else { "You're booked" }
+  if came_off.is_empty() { return "{booked} at {name}." }
+  "{booked} at {name}, so your name came off {locale.list(came_off)}."
 }
 
 fn describe_change(directions: Str) -> Text {

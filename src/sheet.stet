@@ -1,0 +1,64 @@
+// What counselors do from the rows of a visit's sheet.
+import calls { Seen }
+import text_search
+import unicode
+import server/backend { Staff, Tx }
+import ./account
+import ./plan { Appointment }
+import ./state { database, State }
+
+const most_matches = 8
+
+// `choices` is how many visits their name is down for.
+pub data Candidate { key id: Text, name: Text, email: Text, choices: Int }
+
+// The first few members whose name or address has this in it. An exact match comes first, so that
+// longer ones can't crowd it out.
+export query find_members(staff: Staff, typed: Text) -> List<Candidate> {
+  (db, wanted) = (database.state(), unicode.trim(typed))
+  if wanted.is_empty() { return [] }
+  var found = List<Candidate>()
+  for person in database.members().list().items {
+    if not state.can_be_booked(person) { continue }
+    (name, email) = (account.name_of(db, person.id), person.name)
+    if text_search.contains(name, wanted) or text_search.contains(email, wanted) {
+      found.push(Candidate {
+        id: person.id,
+        name,
+        email,
+        choices: db.choices_held(staff, person.id),
+      })
+    }
+  }
+
+  found.sort_by(it => {
+    is_exact =
+      text_search.equals_no_case(it.name, wanted) or text_search.equals_no_case(it.email, wanted)
+    (not is_exact, unicode.name_key(it.name))
+  })
+
+  found.truncate(most_matches)
+  found
+}
+
+// `seen` is how many other visits the counselor was told that the member would come off.
+export mutation book_member(
+  staff: Staff,
+  edit db: State,
+  edit tx: Tx,
+  id: Text,
+  slot: Size,
+  member_id: Text,
+  seen: Seen<Int>,
+) {
+  claim db.has_same_visits(old db)
+
+  choices = db.choices_held(staff, member_id)
+  db.book_member(staff, edit tx, member_id, Appointment { visit_id: id, slot })
+
+  // If this refuses, the booking isn't saved. It comes last, since the other refusals say more.
+  seen.check_unchanged(
+    choices,
+    message: "Their name is now down for {choices.with_noun("other visit", "other visits")}. Do you still want to book them?",
+  )
+}

@@ -1,0 +1,181 @@
+// These scenes call the server directly. Tower's slots are 0 at 11:00, 1 at 11:20, and so on.
+import calls { Edit, Seen }
+import tasks
+import test_tabs { css }
+import server/scenarios { TestClient, checkpoint, set_peer, wait }
+import ./account { email_of, joined, signed_in }
+import ./main { play }
+import ./office {
+  Day, booking, counselor, mail_to, propose, refusal, revise, seen_by, set_clock, sign_up,
+  signing_up, tower_day,
+}
+import ./people { id_of, invited }
+import ./profiles { AboutMe }
+import ./rounds
+import ./scheduling
+import ./sign_ups
+import ./updates
+
+with scenarios, test_tabs
+
+const not_free = "That time is no longer free. Please choose another."
+
+// ## Booking a member
+
+test "a member whom a counselor books comes off other visits, and is told by whom, even at the cap" {
+  play(() => {
+    Day { tower, bridge, dev, cy, .. } = tower_day()
+    since = checkpoint()
+    for _ in 0..11 {
+      sign_up(cy, [tower])
+      wait(2s)
+      cy.send(Server.sign_ups.give_up(tower))
+    }
+
+    expect mail_to("Cy", since).size == 10
+    sign_up(cy, [bridge])
+    later = checkpoint()
+    dev.send(booking(dev, "Cy", tower, 4))
+    expect seen_by(cy, tower).mine == :booked(4) and seen_by(cy, bridge).count == 0
+    expect mail_to("Cy", later) is [sent]
+      and sent.lines().filter(line => line != "")[..2] == [
+        "Dev has booked you an appointment at Tower.",
+        "Your appointment: Tuesday, March 2 at 12:20 PM",
+      ]
+
+    expect cy.open_tab("/").texts(css(".update p"))
+      == ["Dev booked you at Tower on Mar 2, so your name came off Bridge."]
+
+    // It's his like any other.
+    cy.send(Server.sign_ups.change_time(tower, 5))
+    cy.send(Server.sign_ups.give_up(tower))
+    expect seen_by(cy, tower).count == 2
+  })
+}
+
+test "a counselor's bookings don't count toward the cap" {
+  play(() => {
+    Day { tower, dev, di, .. } = tower_day()
+    since = checkpoint()
+    for _ in 0..11 {
+      dev.send(booking(dev, "Di", tower, 4))
+      wait(2s)
+      di.send(Server.sign_ups.give_up(tower))
+    }
+
+    sign_up(di, [tower])
+    expect mail_to("Di", since).size == 12
+  })
+}
+
+test "only a counselor books, and only a current member with no appointment, into a free time" {
+  play(() => {
+    Day { tower, bridge, cara, dev, ann, di, .. } = tower_day()
+    dev.send(booking(dev, "Cy", tower, 4))
+    for slot in [4, 6] {
+      expect refusal(dev, booking(dev, "Di", tower, slot)) == not_free
+    }
+
+    expect refusal(dev, booking(dev, "Ann", tower, 5))
+      == "They already have an appointment at Tower on March 2, and can only hold one."
+    expect refusal(dev, booking(dev, "Di", bridge, 1))
+      == "The visit to Bridge is still gathering names, which only members can put down."
+    expect ann.send(booking(dev, "Di", tower, 5)) fails e and e.kind is :forbidden
+
+    (_, gone_id) = invited("Ed")
+    cara.send(Server.people.set_disabled(gone_id, true))
+    awaited_id = cara.send(Server.people.invite("Flo", email_of("Flo"), :member))
+    for id in [gone_id, awaited_id, id_of(cara, "Cara"), "nobody"] {
+      expect refusal(dev, Server.sheet.book_member(tower, 5, id, Seen.of(0)))
+        == "Choose a member who has accepted any invitation, and isn't disabled."
+    }
+
+    expect seen_by(di, tower).count == 3 and seen_by(di, bridge).count == 0
+  })
+}
+
+test "a counselor can book a time that has begun, until it ends or the visit does" {
+  play(() => {
+    Day { tower, dev, cy, .. } = tower_day()
+    set_clock(12, 0)
+    expect refusal(dev, booking(dev, "Cy", tower, 2))
+      == "That time has ended. Please choose a later one."
+    set_clock(12, 19)
+    dev.send(booking(dev, "Cy", tower, 3))
+    expect seen_by(cy, tower).mine == :booked(3)
+    set_clock(13, 0)
+    expect refusal(dev, booking(dev, "Di", tower, 5)) == "The visit to Tower is over."
+  })
+}
+
+test "a booking is asked about again if the member's name has gone down elsewhere since" {
+  play(() => {
+    Day { tower, bridge, cara, cy, .. } = tower_day()
+    stale = booking(cara, "Cy", tower, 2)
+    sign_up(cy, [propose(cara, "Mill", 2, 4)])
+    expect refusal(cara, stale)
+      == "Their name is now down for 2 other visits. Do you still want to book them?"
+    expect seen_by(cy, bridge).mine is :name_down
+  })
+}
+
+test "news of new directions still names the counselor whose booking is unread" {
+  play(() => {
+    Day { tower, cara, dev, di, .. } = tower_day()
+    since = checkpoint()
+    set_peer("smtp", :down)
+    dev.send(booking(dev, "Di", tower, 4))
+    tab = di.open_tab("/")
+    expect tab.texts(css(".update p")) == ["Dev booked you at Tower on Mar 2."]
+    wait(1s)
+    revise(cara, tower, it => { it.directions = "Use gate 4" })
+    set_peer("smtp", :ok)
+    wait(2m)
+    expect mail_to("Di", since) is [sent]
+      and sent.starts_with("Dev has booked you an appointment. The visit to Tower is on, and")
+    expect tab.texts(css(".update p"))
+      == ["Dev booked you at Tower on Mar 2. Its directions have changed: Use gate 4"]
+  })
+}
+
+fn found_by(staff: TestClient, typed: Str) -> List<Text> {
+  staff.send(Server.sheet.find_members(typed)).map(it => it.name)
+}
+
+test "a counselor finds current members by part of a name or an address, an exact match first" {
+  play(() => {
+    (admin, (_, gone_id)) = (signed_in("admin"), invited("Zoe"))
+    admin.send(Server.people.set_disabled(gone_id, true))
+    _ = admin.send(Server.people.invite("Zora", email_of("Zora"), :member))
+    _ = counselor("Zoltan")
+    for name in ["Al", "Bo", "Cy", "Di", "Ed", "Jo", "Lo", "Mo"] { _ = invited("{name}zo") }
+    (zo, _) = invited("Zo")
+    expect found_by(admin, " zo@example.com")
+      == ["Zo", "Alzo", "Bozo", "Cyzo", "Dizo", "Edzo", "Jozo", "Lozo"]
+
+    saved = zo.send(Server.profiles.mine())
+    _ = zo.send(Server.profiles.update(Edit.of(saved, AboutMe { ..saved, name: "José Núñez" })))
+    expect found_by(admin, "NUNE") == ["José Núñez"]
+    for typed in ["Zoe", "Zora", "Zoltan", " "] { expect found_by(admin, typed).is_empty() }
+  })
+}
+
+// ## Between people
+
+test "of a counselor's booking and another visit's confirmation at once, just one gets the member" {
+  play(() => {
+    Day { tower, bridge, cara, cy, di, .. } = tower_day()
+    sent = [cara.new_call(booking(cara, "Cy", tower, 2)), di.new_call(signing_up(di, bridge))]
+    simulate(only: [], () => {
+      replies = tasks.map_index(2, i => sent[i].send())
+      at_bridge = seen_by(di, bridge)
+      outcome = (seen_by(cy, tower).mine, at_bridge.status, at_bridge.count, at_bridge.mine)
+      if replies[0].status() == 200 {
+        expect outcome == (:booked(2), :gathering, 1, :name_down)
+      } else {
+        expect replies[0].contains("already have an appointment at Bridge")
+        expect outcome == (:booked_elsewhere, :confirmed, 2, :booked(1))
+      }
+    })
+  })
+}

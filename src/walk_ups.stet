@@ -1,0 +1,50 @@
+// How a counselor books someone who has phoned or walked up.
+part of state
+
+pub fn State.book_member(
+  edit self,
+  _staff: Staff,
+  edit tx: Tx,
+  member_id: Str,
+  wanted: Appointment,
+) {
+  claim succeeds
+    == old (can_be_booked(tx.members.get(member_id))
+      and @plans.row(member_id) is not some(:appointment(_))
+      and @is_bookable(wanted.visit_id, wanted.slot, tx.now))
+
+  claim if succeeds { @holds(member_id, wanted.visit_id, wanted.slot) }
+  claim @plans.differs_only_at(old @plans, member_id)
+
+  if not can_be_booked(tx.members.get(member_id)) {
+    fail calls.invalid("Choose a member who has accepted any invitation, and isn't disabled.")
+  }
+
+  if @plan_of(member_id) is :appointment(held) {
+    at = @visit(held.visit_id).site_and_day()
+    fail calls.invalid("They already have an appointment at {at}, and can only hold one.")
+  }
+
+  @check_can_book(wanted.visit_id, wanted.slot, tx.now)
+  @book(edit tx, member_id, wanted, booked_by: copy tx.user_id)
+}
+
+fn State.check_can_book(self, visit_id: Str, slot: Size, now: Moment) {
+  claim succeeds == @is_bookable(visit_id, slot, now)
+
+  saved = @visit(visit_id)
+  saved.check_is_live(now)
+  if saved.status is :gathering {
+    fail calls.invalid(
+      "The visit to {saved.site()} is still gathering names, which only members can put down."
+    )
+  }
+
+  if slot >= saved.details.limit or @is_taken(visit_id, slot) {
+    fail calls.invalid("That time is no longer free. Please choose another.")
+  }
+
+  if not saved.can_book(slot, now) {
+    fail calls.invalid("That time has ended. Please choose a later one.")
+  }
+}
