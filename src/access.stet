@@ -62,15 +62,17 @@ pub fn State.names_down(self, _staff: Staff, visit_id: Str) -> List<Text> {
   @names_in_order(visit_id)
 }
 
-// The id of the member who has, or had, each of a visit's booked slots.
-pub fn State.booked_members(self, _staff: Staff, visit_id: Str) -> Map<Size, Text> {
+// Who has, or had, each of a visit's booked slots.
+pub fn State.booked_times(self, _staff: Staff, visit_id: Str) -> Map<Size, Entry> {
   claim every member_id: Text {
     every slot: Size {
-      if @is_valid() and @holds(member_id, visit_id, slot) { result.get(slot) == member_id }
+      if @is_valid() and @holds(member_id, visit_id, slot) {
+        result.get(slot)?.holder == :member(member_id)
+      }
     }
   }
 
-  @outcomes.get(visit_id)?.booked else @members_by_slot(visit_id)
+  @sheet_of(visit_id)
 }
 
 // ## Notices

@@ -137,6 +137,26 @@ test "a member can't tell what another's updates say, or whether they've been re
   })
 }
 
+test "a member can't tell a guest's name, while the visit is on or afterwards" {
+  set_time_limit(5m)
+  ending = each(Status.confirmed, :canceled)
+  two_worlds.run(play, worlds => {
+    (carmen, bo) = (counselor(), joined("bo"))
+    pier = propose(carmen, "Pier", 1, 4)
+    try_a_time(bo, carmen)
+    sign_up(bo, [pier])
+    _ = worlds.secretly_either(
+      owner: carmen,
+      outsiders: [copy bo, anonymous()],
+      () => carmen.post_call(Server.sheet.book_guest(pier, 2, "Gus")),
+      () => carmen.post_call(Server.sheet.book_guest(pier, 2, "Hal")),
+    )
+
+    if ending is :canceled { end_visit(carmen, pier, ending) }
+    pry(bo, pier)
+  })
+}
+
 // two_worlds doesn't compare mail, so this says all that Bo is sent, whoever else is on his visit.
 test "a member's mail says nothing of anyone else" {
   (name, other_choices) = each(("annika", 0), ("cyrus", 1))
@@ -222,13 +242,17 @@ test "only counselors can tell what a member's email address is" {
   })
 }
 
-// Gives two_worlds a change of time, a handover and a cancellation that work, to copy. The member
-// is left with no appointment.
+// Gives two_worlds a change of time, bookings, a handover and a cancellation that work, to copy.
+// The member, who is Bo, is left with no appointment.
 fn try_a_time(member: TestClient, staff: TestClient) {
   depot = propose(staff, "Depot", 1, 4, day: 20)
   sign_up(member, [depot])
   member.send(Server.sign_ups.change_time(depot, 2))
   member.send(Server.sign_ups.give_up(depot))
+  staff.send(booking(staff, "bo", depot, 1))
+  member.send(Server.sign_ups.give_up(depot))
+  staff.send(Server.sheet.book_guest(depot, 1, "Ike"))
+  staff.send(Server.sheet.remove_guest(depot, 1, Seen.of(:guest("Ike"))))
   successor = copy staff.send(Server.scheduling.successors(depot))[0]
   staff.send(Server.scheduling.hand_over(depot, successor.id))
   end_visit(staff, depot, :canceled)
@@ -246,6 +270,8 @@ fn pry(outsider: TestClient, visit_id: Str) {
   _ = outsider.post_call(Server.scheduling.propose(details_for("Mill", 2, 4, day: 9)))
   _ = outsider.post_call(Server.scheduling.hand_over(visit_id, "nobody"))
   _ = outsider.post_call(Server.sheet.book_member(visit_id, 3, "nobody", Seen.of(0)))
+  _ = outsider.post_call(Server.sheet.book_guest(visit_id, 2, "Gus"))
+  _ = outsider.post_call(Server.sheet.remove_guest(visit_id, 2, Seen.of(:guest("Gus"))))
 }
 
 fn writing_topic(member: TestClient, topic: Str) -> calls.ExportCall<AboutMe> {
@@ -313,6 +339,8 @@ fn add_visits(clerk: TestClient, member: TestClient, name: Str) {
   sign_up(member, [yard])
   member.send(Server.sign_ups.change_time(yard, 1))
   member.send(Server.sign_ups.give_up(yard))
+  clerk.send(Server.sheet.book_guest(yard, 1, "Guest of {name}"))
+  clerk.send(Server.sheet.remove_guest(yard, 1, Seen.of(:guest("Guest of {name}"))))
   clerk.send(booking(clerk, name, yard, 1))
   member.send(Server.sign_ups.give_up(yard))
   sign_up(member, [yard])

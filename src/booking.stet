@@ -17,10 +17,17 @@ pub fn State.appointment_count(self, visit_id: Str) -> Int {
   @plans.count_by(it => it.appointment, visit_id)
 }
 
-fn State.is_taken(self, visit_id: Str, slot: Size) -> Bool {
-  claim result == any member_id: Text { @holds(member_id, visit_id, slot) }
+fn State.entry_count(self, visit_id: Str) -> Int {
+  claim result == min(@entries_at(visit_id), largest_count)
 
-  @plans.count_by(it => it.slot, (visit_id, slot)) > 0
+  @entries.count_by(it => it.visit, visit_id)
+}
+
+fn State.is_taken(self, visit_id: Str, slot: Size) -> Bool {
+  claim result
+    == (@has_entry(visit_id, slot) or any member_id: Text { @holds(member_id, visit_id, slot) })
+
+  @entries.has((visit_id, slot)) or @plans.count_by(it => it.slot, (visit_id, slot)) > 0
 }
 
 // The free times that a member could still take, earliest first.

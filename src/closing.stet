@@ -139,14 +139,14 @@ fn State.release_appointment(
   if is_canceled { @notify(edit tx, member_id, visit_id, :canceled(true)) }
 }
 
-// How many names or appointments a visit has, or had when it closed.
+// How many names or booked times a visit has, or had when it closed.
 pub fn State.headcount(self, id: Str) -> Int {
   claim if @is_valid() { @is_turnout(id, result) }
 
   proof has_no_more(@name_rows(id), SpecMap<Text, Plan>())
   proof has_no_more(@booked_rows(id), SpecMap<Text, Plan>())
   proof if @is_valid() and @visits.row(id) is some(it) { @limit_is_kept(id, it.details.limit) }
-  @outcomes.get(id)?.count else @choice_count(id) + @appointment_count(id)
+  @outcomes.get(id)?.count else @choice_count(id) + @appointment_count(id) + @entry_count(id)
 }
 
 pub fn State.cancel_reason(self, id: Str) -> Text { @outcomes.get(id)?.reason else "" }
@@ -171,4 +171,16 @@ fn State.members_by_slot(self, id: Str) -> Map<Size, Text> {
   }
 
   booked
+}
+
+// Each booked slot of a visit, with a member's appointment put as an entry too.
+fn State.sheet_of(self, id: Str) -> Map<Size, Entry> {
+  var lines = Map<Size, Entry>()
+  for slot, member_id in @outcomes.get(id)?.booked else @members_by_slot(id) {
+    lines[slot] = Entry { holder: :member(member_id) }
+  }
+
+  for row in @entries.all().under(id) { lines[row.key().1] = row.value() }
+
+  lines
 }

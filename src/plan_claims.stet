@@ -18,6 +18,10 @@ pub spec fn State.holds(self, member_id: Text, visit_id: Str, slot: Int) -> Bool
     and held.slot == slot
 }
 
+spec fn State.has_entry(self, visit_id: Text, slot: Int) -> Bool {
+  @entries.row((visit_id, slot)) is not none
+}
+
 // This is -1 for someone who has no appointment.
 spec fn State.slot_of(self, member_id: Text) -> Int {
   if @plans.row(member_id) is some(:appointment(held)) { held.slot } else { -1 }
@@ -27,6 +31,7 @@ spec fn State.slot_of(self, member_id: Text) -> Int {
 spec fn State.is_free(self, visit_id: Str, slot: Int) -> Bool {
   @visits.row(visit_id) is some(it)
     and 0 <= slot < it.details.limit
+    and not @has_entry(visit_id, slot)
     and every member_id: Text { not @holds(member_id, visit_id, slot) }
 }
 
@@ -98,6 +103,12 @@ spec fn State.booked_rows(self, visit_id: Str) -> SpecMap<Text, Plan> {
   @plans.contents().filter((_, plan) => plan is :appointment(held) and held.visit_id == visit_id)
 }
 
+spec fn State.entry_rows(self, visit_id: Str) -> SpecMap<(Text, Int), Entry> {
+  @entries.contents().filter((time, _) => time.0 == visit_id)
+}
+
+spec fn State.entries_at(self, visit_id: Str) -> Int { @entry_rows(visit_id).size() }
+
 spec fn State.names_on(self, visit_id: Str) -> Int { @name_rows(visit_id).size() }
 
 spec fn State.booked_at(self, visit_id: Str) -> Int { @booked_rows(visit_id).size() }
@@ -117,7 +128,7 @@ pub spec fn State.has_live_visit(self, person_id: Text, now: Moment) -> Bool {
 pub spec fn State.is_turnout(self, visit_id: Str, count: Int) -> Bool {
   match @visits.row(visit_id)?.status {
     some(:gathering) => count == @names_on(visit_id)
-    some(:confirmed) => count == @booked_at(visit_id)
+    some(:confirmed) => count == @booked_at(visit_id) + @entries_at(visit_id)
     else => true
   }
 }
@@ -166,6 +177,7 @@ pub spec fn State.looks_like(self, other: State, member_id: Text, now: Moment) -
     and every id: Text {
       @names_on(id) == other.names_on(id)
         and @booked_at(id) == other.booked_at(id)
+        and @entries_at(id) == other.entries_at(id)
         and @places_at(id, now) == other.places_at(id, now)
         and @outcomes.row(id)?.count == other.outcomes.row(id)?.count
         and @outcomes.row(id)?.reason == other.outcomes.row(id)?.reason

@@ -107,12 +107,16 @@ fn State.least_limit(self, id: Str) -> Int {
     if @is_booked(member_id, id) { @slot_of(member_id) < result }
   }
 
-  claim if @booked_at(id) == 0 { result <= @names_on(id) }
+  claim every slot: Int {
+    if @has_entry(id, slot) { slot < result }
+  }
+
+  claim if @booked_at(id) == 0 and @entries_at(id) == 0 { result <= @names_on(id) }
 
   var least = max(@choice_count(id), @appointment_count(id))
-  booked = @members_by_slot(id)
+  booked = @sheet_of(id)
   for slot, _ in booked {
-    invariant @booked_at(id) > 0 or least <= @names_on(id)
+    invariant @booked_at(id) > 0 or @entries_at(id) > 0 or least <= @names_on(id)
     invariant least >= min(@names_on(id), largest_count)
     invariant every earlier, _ in booked { _rest.has(earlier) or earlier < least }
 

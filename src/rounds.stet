@@ -1,10 +1,17 @@
 // What counselors see of who is coming.
 import server/backend { Now, Staff, User }
 import ./account
+import ./entry { Entry, Holder }
 import ./state { Profile, State }
 import ./visits { Listing }
 
-pub data Attendee { name: Text, trade: Text, phone: Text, topic: Text }
+pub data Attendee {
+  holder: Holder,
+  name: Text,
+  trade: Text = "",
+  phone: Text = "",
+  topic: Text = "",
+}
 
 // One of a visit's times, which is open if it has no attendee.
 pub data Sitting { slot: Size, attendee: Attendee? }
@@ -45,15 +52,21 @@ fn sittings_of(db: State, staff: Staff, id: Str) -> List<Sitting> {
   }
 
   saved = db.visit(id)
-  booked = db.booked_members(staff, id)
+  booked = db.booked_times(staff, id)
   if saved.status is not :confirmed and booked.is_empty() { return [] }
   List.filled_by(saved.details.limit, slot => Sitting {
     slot,
-    attendee: booked.get(slot).map(member_id => attendee(db, staff, id, member_id)),
+    attendee: booked.get(slot).map(line => attendee(db, staff, id, line)),
   })
 }
 
-fn attendee(db: State, staff: Staff, visit_id: Str, member_id: Str) -> Attendee {
-  Profile { trade, phone, topic } = db.attendee_profile(staff, visit_id, member_id)
-  Attendee { name: account.name_of(db, member_id), trade, phone, topic }
+fn attendee(db: State, staff: Staff, visit_id: Str, line: Entry) -> Attendee {
+  Entry { holder } = line
+  match holder {
+    :guest(name) => Attendee { holder, name }
+    :member(member_id) => {
+      Profile { trade, phone, topic } = db.attendee_profile(staff, visit_id, member_id)
+      Attendee { holder, name: account.name_of(db, member_id), trade, phone, topic }
+    }
+  }
 }

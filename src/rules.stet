@@ -16,6 +16,7 @@ pub State is saved_state.Stored {
       plans: _,
       notices: _,
       profiles,
+      entries: _,
       capped_mail: _,
       started,
     } = after
@@ -108,6 +109,12 @@ pub State is saved_state.Stored {
     )
     proved require kept_choices
 
+    kept_guests = tx.keeps_rule(
+      "only a counselor books a guest, until the time ends, or removes one, until the visit does",
+      guests_come_and_go_in_time(before, after, tx),
+    )
+    proved require kept_guests
+
     has_true_outcomes = outcomes_are_true(before, after)
     tx.guard_rule(
       "an outcome has who was on its visit at the close, and never changes",
@@ -161,7 +168,11 @@ pub State is saved_state.Stored {
       counts_fit(before, after),
     )
 
-    checks.guard_rule("a booked time is one of its visit's times", times_fit(before, after))
+    checks.guard_rule(
+      "a booked time is one of its visit's times",
+      times_fit(before, after) and entries_fit(before, after),
+    )
+    checks.guard_rule("no time is given twice", times_are_given_once(before, after))
     checks.guard_rule("one counselor's visits don't overlap", rounds_fit(before, after))
     checks.guard_rule("a visit has an outcome just if it has closed", outcomes_fit(before, after))
     checks.guard_rule("a notice is only kept while it's true", notices_fit(before, after))

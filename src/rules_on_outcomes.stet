@@ -19,7 +19,7 @@ fn outcomes_are_true(before: State, after: State) -> Bool {
 }
 
 fn State.comes_out_as(self, visit_id: Str, outcome: Outcome) -> Bool {
-  outcome.count == @choice_count(visit_id) + @appointment_count(visit_id)
+  outcome.count == @choice_count(visit_id) + @appointment_count(visit_id) + @entry_count(visit_id)
     and outcome.booked.all(
       (slot, id) => @plans.get(id) == some(:appointment(Appointment { visit_id, slot }))
     )

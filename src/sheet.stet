@@ -4,6 +4,7 @@ import text_search
 import unicode
 import server/backend { Staff, Tx }
 import ./account
+import ./entry { GuestName, Holder }
 import ./plan { Appointment }
 import ./state { database, State }
 
@@ -61,4 +62,37 @@ export mutation book_member(
     choices,
     message: "Their name is now down for {choices.with_noun("other visit", "other visits")}. Do you still want to book them?",
   )
+}
+
+export mutation book_guest(
+  staff: Staff,
+  edit db: State,
+  edit tx: Tx,
+  id: Text,
+  slot: Size,
+  name: GuestName,
+) {
+  claim db.has_same_plans(old db) and db.has_same_visits(old db)
+
+  db.book_guest(staff, tx, id, slot, name)
+}
+
+export mutation remove_guest(
+  staff: Staff,
+  edit db: State,
+  edit tx: Tx,
+  id: Text,
+  slot: Size,
+  seen: Seen<Holder>,
+) {
+  claim db.has_same_plans(old db) and db.has_same_visits(old db)
+
+  check_holder(db, staff, id, slot, seen)
+  db.remove_guest(staff, tx, id, slot)
+}
+
+// A time can change hands while a sheet is on the screen, so `seen` is who the counselor saw there.
+fn check_holder(db: State, staff: Staff, id: Str, slot: Size, seen: Seen<Holder>) {
+  line = db.booked_times(staff, id).get(slot) else fail calls.invalid("Nobody has that time.")
+  seen.check_unchanged(line.holder, message: "Someone else has that time now. Check the sheet.")
 }

@@ -9,6 +9,7 @@ part mail_cap
 part plan_claims
 part revising
 part rules
+part rules_on_entries
 part rules_on_notices
 part rules_on_outcomes
 part rules_on_plans
@@ -26,6 +27,7 @@ import server/private_rows { Private }
 import server/saved_state { Tx }
 import server/store
 import ../share/details { Details }
+import ./entry { Entry, EntryIndexes, GuestName, Holder }
 import ./notice { Event, MailJob, MailQueue, Notice }
 import ./plan { Appointment, Plan, PlanIndexes }
 import ./roles { Role }
@@ -50,6 +52,9 @@ pub type State {
   plans: store.Table<Text, Plan, store.InMemory, PlanIndexes> = store.Table(),  // by member id
   notices: store.Table<(Text, Text), Notice> = store.Table(),  // by user id and visit id
   profiles: store.Table<Text, Private<Profile>> = store.Table(),  // by member id
+
+  // By visit id and slot.
+  entries: store.Table<(Text, Int), Entry, store.InMemory, EntryIndexes> = store.Table(),
 
   // By member id, when each was lately sent mail that counts toward the cap.
   capped_mail: store.Table<Text, List<Moment>, store.Unsaved> = store.Table(),

@@ -430,6 +430,49 @@ test "a booked time is one of its visit's times" {
   }
 }
 
+fn seat_guest(edit db: State, visit_id: Str, slot: Int, name: GuestName = "Gus") {
+  db.entries.put((visit_id, slot), Entry { holder: :guest(name) })
+}
+
+// The sample, with Gus at the yard's last time.
+fn state_with_guest() -> State {
+  var sample = sample_state()
+  seat_guest(edit sample, "yard", 2)
+  sample
+}
+
+test "only a counselor books a guest, until the time ends, or removes one, until the visit does" {
+  rule = "only a counselor books a guest, until the time ends, or removes one, until the visit does"
+  (by, now) = (each(counselor, "ann", ""), start + each(40m - 1ms, 40m, 60m - 1ms, 60m))
+  expect broken_by(by, now: now, db => seat_guest(edit db, "yard", 1))
+    == if by == counselor and now < start + 40m { none } else { some(rule) }
+  expect broken_in(state_with_guest(), tx_of(by, now), db => db.entries.remove(("yard", 2)))
+    == if by == counselor and now < start + 60m { none } else { some(rule) }
+
+  expect broken_in(
+    state_with_guest(),
+    tx_of(by, now),
+    db => seat_guest(edit db, "yard", 2, name: "Hal"),
+  ) == rule
+  for id in ["pier", "shaft", "nowhere"] {
+    expect broken_by(by, db => seat_guest(edit db, id, 1)) == rule
+  }
+}
+
+test "a guest's time is one of the visit's, isn't given twice, and is in its outcome's count" {
+  rule = "a booked time is one of its visit's times"
+  expect broken_by(counselor, db => seat_guest(edit db, "yard", 3)) == rule
+  expect broken_in(state_with_guest(), tx_of(counselor, Moment.epoch()), db => {
+    _ = db.visits.update("yard", it => { it.details.limit = 2 })
+  }) == rule
+
+  expect broken_by(counselor, db => seat_guest(edit db, "yard", 0)) == "no time is given twice"
+  expect broken_in(state_with_guest(), tx_of("bo", start), db => appoint(edit db, "bo", "yard", 2))
+    == "no time is given twice"
+  expect broken_in(state_with_guest(), tx_of(counselor, start), db => end_yard(edit db, :canceled))
+    == "an outcome has who was on its visit at the close, and never changes"
+}
+
 test "one counselor's visits don't overlap" {
   rule = "one counselor's visits don't overlap"
   for gap in [-60m, -59m, 0m, 59m, 60m] {

@@ -14,7 +14,11 @@ spec fn State.is_valid_but_for(self, visit_id: Str) -> Bool {
 }
 
 spec fn State.rows_agree(self) -> Bool {
-  @plans_match_statuses() and @times_fit_visits() and @times_differ() and @outcomes_match_statuses()
+  @plans_match_statuses()
+    and @times_fit_visits()
+    and @times_differ()
+    and @entries_fit_visits()
+    and @outcomes_match_statuses()
 }
 
 // A name only waits on a visit that's gathering them, so confirming one leaves nobody behind. And
@@ -53,6 +57,20 @@ spec fn State.times_differ(self) -> Bool {
       if @plans.row(member_id) is some(:appointment(held))
           and @holds(other_id, held.visit_id, held.slot) {
         other_id == member_id
+      }
+    }
+  }
+}
+
+// An entry is at one of the times of a visit that was confirmed, and no appointment has that time.
+spec fn State.entries_fit_visits(self) -> Bool {
+  every id: Text {
+    every slot: Int {
+      if @has_entry(id, slot) {
+        @visits.row(id) is some(it)
+          and it.status is :confirmed | :finished | :canceled
+          and 0 <= slot < it.details.limit
+          and every member_id: Text { not @holds(member_id, id, slot) }
       }
     }
   }
@@ -111,11 +129,12 @@ pub proof fn new_state_is_valid() {
   claim State {}.is_valid() and State {}.has_no_overlaps() and State {}.has_true_notices()
 }
 
-// No visit has more appointments than its limit, and one that has fewer has a time that's free.
+// No visit has more booked times than its limit, and one that has fewer has a time that's free.
 pub proof fn State.limit_is_kept(self, visit_id: Text, limit: Int) {
   require @is_valid() and @visits.row(visit_id)?.details.limit == limit
-  claim @booked_at(visit_id) <= limit
-  claim (@booked_at(visit_id) < limit) == any slot: Size { @is_free(visit_id, slot) }
+  claim @booked_at(visit_id) + @entries_at(visit_id) <= limit
+  claim (@booked_at(visit_id) + @entries_at(visit_id) < limit)
+    == any slot: Size { @is_free(visit_id, slot) }
 
   pigeonhole_in_range(@booked_rows(visit_id).keys(), id => @slot_of(id), 0, limit)
   if every slot: Size { not @is_free(visit_id, slot) } {

@@ -99,6 +99,6 @@ pub VisitIndexes is store.Indexes<Text, Visit> {
 
 pub type Reason = Text where it.char_count() <= 200, "Keep the reason to 200 characters."
 
-// What's kept of a visit's sign-ups once it has closed. `booked` has the member who had each slot,
-// and `reason` is the counselor's, if they canceled it.
+// What's kept of a visit's sign-ups once it has closed. `count` includes its entries, `booked`
+// has the member whose appointment was at each slot, and `reason` is the counselor's, if they canceled it.
 pub data Outcome { count: Int, booked: Map<Size, Text>, reason: Reason }

@@ -9,7 +9,7 @@ import ./visit { Status }
 // The user's own part in a visit.
 pub type Standing = not_down | name_down | booked(slot: Size) | booked_elsewhere
 
-// `count` is of the names that are down, or of the appointments once the visit is confirmed.
+// `count` is of the names that are down, or of the booked times once the visit is confirmed.
 pub data Listing {
   key id: Text,
   details: Details,

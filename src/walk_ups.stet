@@ -48,3 +48,38 @@ fn State.check_can_book(self, visit_id: Str, slot: Size, now: Moment) {
     fail calls.invalid("That time has ended. Please choose a later one.")
   }
 }
+
+pub fn State.book_guest(
+  edit self,
+  _staff: Staff,
+  tx: Tx,
+  visit_id: Str,
+  slot: Size,
+  name: GuestName,
+) {
+  claim succeeds == old @is_bookable(visit_id, slot, tx.now)
+  claim if succeeds {
+    @entries.row((visit_id, slot)) == Entry { holder: :guest(name) }
+  }
+
+  claim @entries.differs_only_at(old @entries, (visit_id, slot))
+
+  @check_can_book(visit_id, slot, tx.now)
+  @entries.put((visit_id, slot), Entry { holder: :guest(name) })
+}
+
+pub fn State.remove_guest(edit self, _staff: Staff, tx: Tx, visit_id: Str, slot: Size) {
+  claim succeeds
+    == old (@visits.row(visit_id)?.is_live(tx.now) == true
+      and @entries.row((visit_id, slot)) is some(it)
+      and it.holder is :guest(_))
+  claim if succeeds { not @has_entry(visit_id, slot) }
+  claim @entries.differs_only_at(old @entries, (visit_id, slot))
+
+  @visit(visit_id).check_is_live(tx.now)
+  if @entries.get((visit_id, slot))?.holder is not some(:guest(_)) {
+    fail calls.invalid("No guest has that time.")
+  }
+
+  @entries.remove((visit_id, slot))
+}

@@ -42,6 +42,6 @@ pub view AppointmentSheet(roster: Roster) {
 
 fn line_for(roster: Roster, sitting: Sitting) -> Line {
   open = Line { slot: sitting.slot, time: when.slot(roster.visit, sitting.slot) }
-  Attendee { name, trade, phone, topic } = sitting.attendee else return open
+  Attendee { name, trade, phone, topic, .. } = sitting.attendee else return open
   Line { ..open, name, trade, phone, topic }
 }
