@@ -140,10 +140,12 @@ pub fn State.put_own_profile(edit self, user: User, take profile: Profile) {
   @profiles.put(user.id, Private(user.id, profile))
 }
 
-// A counselor gets a blank profile unless the member has an appointment at this visit.
-pub fn State.attendee_profile(self, _staff: Staff, visit_id: Str, member_id: Str) -> Profile {
-  claim result == if @is_booked(member_id, visit_id) { @profile_of(member_id) } else { Profile {} }
+// A counselor gets a blank profile unless the member has this very appointment. So a marked time
+// has none, even if they've signed up there again.
+pub fn State.attendee_profile(self, _staff: Staff, at: Appointment, member_id: Str) -> Profile {
+  claim result
+    == if @holds(member_id, at.visit_id, at.slot) { @profile_of(member_id) } else { Profile {} }
 
-  if not @plan_of(member_id).has_appointment(visit_id) { return Profile {} }
+  if @plan_of(member_id).appointment_held() != at { return Profile {} }
   @profiles.get(member_id)?.read(private_rows.read_as(member_id)) else Profile {}
 }

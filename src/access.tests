@@ -1,11 +1,11 @@
 import calls { Edit, Seen }
 import server/access_test { Customer }
 import server/request_search
-import server/scenarios { TestClient, anonymous, checkpoint, wait }
+import server/scenarios { TestClient, anonymous, checkpoint, move_clock, wait }
 import server/two_worlds
 import ./account { email_of, joined, mailed_code, signed_in }
 import ./main { play }
-import ./office { booking, counselor, details_for, propose, seen_by, sign_up, signing_up }
+import ./office { booking, counselor, details_for, marking, propose, seen_by, sign_up, signing_up }
 import ./people { invited }
 import ./profiles { AboutMe }
 import ./roles { Role }
@@ -15,6 +15,7 @@ import ./updates
 import ./visit { Status }
 import ./reset
 import ./sheet
+import ./rounds
 
 with scenarios
 
@@ -157,6 +158,40 @@ test "a member can't tell a guest's name, while the visit is on or afterwards" {
   })
 }
 
+test "a member can't tell whether another was marked, or how" {
+  set_time_limit(5m)
+
+  // In the other world, Ann is marked Missed or isn't marked.
+  (is_missed, ending) = each(
+    (true, Status.confirmed),
+    (false, Status.confirmed),
+    (false, Status.canceled),
+    (false, Status.finished),
+  )
+  two_worlds.run(play, worlds => {
+    (carmen, ann, bo) = (counselor(), joined("ann"), joined("bo"))
+    pier = propose(carmen, "Pier", 1, 4, day: 1)
+    try_a_time(bo, carmen)
+    for member in [ann, copy bo] { sign_up(member, [pier]) }
+    move_clock(7h)
+    seeing = marking(carmen, pier, 0, :seen)
+    missing = marking(carmen, pier, 0, :missed)
+    _ = worlds.secretly_either(
+      owner: carmen,
+      outsiders: [copy bo, anonymous()],
+      () => carmen.post_call(seeing),
+      () => if is_missed {
+        carmen.post_call(missing)
+      } else {
+        carmen.post_call(Server.rounds.roster(pier))
+      },
+    )
+
+    if ending is not :confirmed { end_visit(carmen, pier, ending) }
+    pry(bo, pier)
+  })
+}
+
 // two_worlds doesn't compare mail, so this says all that Bo is sent, whoever else is on his visit.
 test "a member's mail says nothing of anyone else" {
   (name, other_choices) = each(("annika", 0), ("cyrus", 1))
@@ -242,15 +277,16 @@ test "only counselors can tell what a member's email address is" {
   })
 }
 
-// Gives two_worlds a change of time, bookings, a handover and a cancellation that work, to copy.
-// The member, who is Bo, is left with no appointment.
+// Gives two_worlds a change of time, bookings, a mark, a handover and a cancellation that work, to
+// copy. The member, who is Bo, is left with no appointment.
 fn try_a_time(member: TestClient, staff: TestClient) {
-  depot = propose(staff, "Depot", 1, 4, day: 20)
+  depot = staff.send(Server.scheduling.propose(details_for("Depot", 1, 4, day: 1, hour: 4)))
   sign_up(member, [depot])
   member.send(Server.sign_ups.change_time(depot, 2))
   member.send(Server.sign_ups.give_up(depot))
-  staff.send(booking(staff, "bo", depot, 1))
-  member.send(Server.sign_ups.give_up(depot))
+  staff.send(booking(staff, "bo", depot, 0))
+  move_clock(1h)
+  staff.send(marking(staff, depot, 0, :seen))
   staff.send(Server.sheet.book_guest(depot, 1, "Ike"))
   staff.send(Server.sheet.remove_guest(depot, 1, Seen.of(:guest("Ike"))))
   successor = copy staff.send(Server.scheduling.successors(depot))[0]
@@ -271,6 +307,7 @@ fn pry(outsider: TestClient, visit_id: Str) {
   _ = outsider.post_call(Server.scheduling.hand_over(visit_id, "nobody"))
   _ = outsider.post_call(Server.sheet.book_member(visit_id, 3, "nobody", Seen.of(0)))
   _ = outsider.post_call(Server.sheet.book_guest(visit_id, 2, "Gus"))
+  _ = outsider.post_call(Server.sheet.mark(visit_id, 2, Seen.of(:guest("Gus")), :seen))
   _ = outsider.post_call(Server.sheet.remove_guest(visit_id, 2, Seen.of(:guest("Gus"))))
 }
 
@@ -306,6 +343,7 @@ fn set_up_users(name: Str) -> Customer {
   (retired, retired_id) = invited("retired-{name}", :counselor)
   admin.send(Server.people.set_disabled(retired_id, true))
   change_people(admin, clerk, name)
+  add_mark(clerk, user)
   add_visits(clerk, user, name)
   clerk.send(Server.scheduling.hand_over(propose(admin, "Depot", 2, 3, day: 6), clerk_id))
   Customer {
@@ -329,8 +367,6 @@ fn set_up_users(name: Str) -> Customer {
 fn add_visits(clerk: TestClient, member: TestClient, name: Str) {
   _ = member.send(writing_topic(member, "{name}'s pension"))
   (pier, mill) = (propose(clerk, "Pier", 3, 3), propose(clerk, "Mill", 2, 3, day: 4))
-  lowering = Edit.of(details_for("Pier", 3, 3), details_for("Pier", 2, 3))
-  _ = clerk.send(Server.scheduling.update(pier, lowering))
   sign_up(member, [pier, mill])
   member.send(Server.sign_ups.take_name_off(pier))
   clerk.send(Server.scheduling.cancel(mill, Seen.of(:gathering), "Rain"))
@@ -344,6 +380,17 @@ fn add_visits(clerk: TestClient, member: TestClient, name: Str) {
   clerk.send(booking(clerk, name, yard, 1))
   member.send(Server.sign_ups.give_up(yard))
   sign_up(member, [yard])
+  lowering = Edit.of(details_for("Pier", 3, 3), details_for("Pier", 2, 3))
+  _ = clerk.send(Server.scheduling.update(pier, lowering))
+}
+
+// The visit starts on the next hour, which is 6 earlier on its site's clocks than in UTC.
+fn add_mark(clerk: TestClient, member: TestClient) {
+  hour = checkpoint().at / 1h.ms() % 24 + 1 - 6
+  shaft = clerk.send(Server.scheduling.propose(details_for("Shaft", 1, 3, day: 1, hour: hour)))
+  sign_up(member, [shaft])
+  move_clock(1h)
+  clerk.send(marking(clerk, shaft, 0, :seen))
 }
 
 // This uses each of the mutations that change an account. The search can't read mail, so one code

@@ -1,4 +1,4 @@
-// What counselors have written on a visit's sheet. An entry takes one of the visit's times, as a
+// What counselors have written on a visit's sheet, which is its guests and its marks. An entry takes one of the visit's times, as a
 // member's appointment does, but it isn't anyone's plan, and it stays once the visit has closed.
 import server/store
 
@@ -8,7 +8,10 @@ pub type GuestName = Text
 // Who has a time.
 pub type Holder = member(id: Text) | guest(name: GuestName)
 
-pub data Entry { holder: Holder }
+pub type Mark = seen | missed
+
+// A member's appointment only becomes an entry when it's marked, which ends it.
+pub data Entry { holder: Holder, mark: Mark? = none }
 
 // `visit` finds a visit's entries, by its id.
 pub data EntryIndexes { visit: store.Index<Text> }

@@ -5,7 +5,9 @@ import time
 import server/scenarios { Checkpoint, TestClient, checkpoint, last_as_reply, move_clock, wait }
 import ../share/details { Details, Occasion }
 import ./account { email_of }
+import ./entry { Mark }
 import ./people { invited }
+import ./rounds
 import ./scheduling
 import ./sheet
 import ./sign_ups
@@ -60,6 +62,13 @@ pub fn sign_up(member: TestClient, ids: [Text]) {
 pub fn booking(staff: TestClient, name: Str, id: Str, slot: Size) -> ExportCall<()> {
   found = staff.send(Server.sheet.find_members(email_of(name)))
   Server.sheet.book_member(id, slot, found[0].id, Seen.of(found[0].choices))
+}
+
+// The call that a counselor's page would send, were they to look at the sheet now.
+pub fn marking(staff: TestClient, id: Str, slot: Size, mark: Mark) -> ExportCall<()> {
+  sittings = staff.send(Server.rounds.roster(id)).sittings
+  holder = sittings[slot].attendee?.holder else panic("that time is open")
+  Server.sheet.mark(id, slot, Seen.of(holder), mark)
 }
 
 // Waits for any mail that's on its way, and returns the text of each that this person was sent.

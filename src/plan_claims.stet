@@ -51,6 +51,15 @@ pub spec fn State.is_bookable(self, visit_id: Str, slot: Int, now: Moment) -> Bo
     and now < it.time_of(slot + 1)
 }
 
+// Whether this time has begun, at a visit that's confirmed or was held, and ended under 168 hours
+// ago.
+spec fn State.is_markable(self, visit_id: Str, slot: Int, now: Moment) -> Bool {
+  @visits.row(visit_id) is some(it)
+    and it.status is :confirmed | :finished
+    and it.time_of(slot) <= now
+    and now < it.ends() + 168h
+}
+
 // How many times a member could still take.
 pub spec fn State.places_at(self, visit_id: Str, now: Moment) -> Int {
   limit = @visits.row(visit_id)?.details.limit else 0

@@ -1,12 +1,14 @@
 // What counselors see of who is coming.
 import server/backend { Now, Staff, User }
 import ./account
-import ./entry { Entry, Holder }
+import ./entry { Entry, Holder, Mark }
+import ./plan { Appointment }
 import ./state { Profile, State }
 import ./visits { Listing }
 
 pub data Attendee {
   holder: Holder,
+  mark: Mark?,
   name: Text,
   trade: Text = "",
   phone: Text = "",
@@ -56,17 +58,17 @@ fn sittings_of(db: State, staff: Staff, id: Str) -> List<Sitting> {
   if saved.status is not :confirmed and booked.is_empty() { return [] }
   List.filled_by(saved.details.limit, slot => Sitting {
     slot,
-    attendee: booked.get(slot).map(line => attendee(db, staff, id, line)),
+    attendee: booked.get(slot).map(line => attendee(db, staff, Appointment { visit_id: id, slot }, line)),
   })
 }
 
-fn attendee(db: State, staff: Staff, visit_id: Str, line: Entry) -> Attendee {
-  Entry { holder } = line
+fn attendee(db: State, staff: Staff, at: Appointment, line: Entry) -> Attendee {
+  Entry { holder, mark } = line
   match holder {
-    :guest(name) => Attendee { holder, name }
+    :guest(name) => Attendee { holder, mark, name }
     :member(member_id) => {
-      Profile { trade, phone, topic } = db.attendee_profile(staff, visit_id, member_id)
-      Attendee { holder, name: account.name_of(db, member_id), trade, phone, topic }
+      Profile { trade, phone, topic } = db.attendee_profile(staff, at, member_id)
+      Attendee { holder, mark, name: account.name_of(db, member_id), trade, phone, topic }
     }
   }
 }

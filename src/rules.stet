@@ -98,7 +98,7 @@ pub State is saved_state.Stored {
     )
 
     kept_appointments = tx.keeps_rule(
-      "nobody else can take your appointment while you're a member and its visit is on",
+      "nobody else can take your unmarked appointment while you're a member and its visit is on",
       appointments_are_kept(before, after, tx),
     )
     proved require kept_appointments
@@ -114,6 +114,15 @@ pub State is saved_state.Stored {
       guests_come_and_go_in_time(before, after, tx),
     )
     proved require kept_guests
+
+    kept_mark_times = tx.keeps_rule(
+      "only a counselor marks whoever has a time, from when it begins until marking stops",
+      marks_are_made_in_time(before, after, tx),
+    )
+    proved require kept_mark_times
+
+    kept_marks = tx.keeps_rule("whoever is marked stays on the record", marks_stay(before, after))
+    proved require kept_marks
 
     has_true_outcomes = outcomes_are_true(before, after)
     tx.guard_rule(

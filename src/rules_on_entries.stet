@@ -1,8 +1,10 @@
 // What the rules in rules.stet ask of the entries that a change has touched.
 part of state
 
+// The two rules that follow this cover an entry that has a mark.
 fn guests_come_and_go_in_time(before: State, after: State, tx: Tx) -> Bool {
   after.entries.all_changes(before.entries, ((id, slot), old_entry, new_entry) => {
+    if old_entry?.mark is not none or new_entry?.mark is not none { return true }
     at = before.visits.get(id) else return false
     is_counselor(tx) and at.status is :confirmed and match (old_entry, new_entry) {
       (none, some(now)) => now.holder is :guest(_) and tx.now < at.time_of(slot + 1)
@@ -10,6 +12,40 @@ fn guests_come_and_go_in_time(before: State, after: State, tx: Tx) -> Bool {
       else => old_entry == new_entry
     }
   })
+}
+
+fn marks_are_made_in_time(before: State, after: State, tx: Tx) -> Bool {
+  after.entries.all_changes(before.entries, ((id, slot), _, new_entry) => {
+    now = new_entry else return true
+    if now.mark is none { return true }
+    is_counselor(tx)
+      and before.has_on_sheet(id, slot, now.holder)
+      and before.visits.get(id) is some(at)
+      and at.status is :confirmed | :finished
+      and at.time_of(slot) <= tx.now
+      and tx.now < at.ends() + 168h
+  })
+}
+
+fn State.has_on_sheet(self, visit_id: Str, slot: Int, holder: Holder) -> Bool {
+  if @entries.get((visit_id, slot)) is some(it) { return it.holder == holder }
+  (:member(id), some(time)) = (holder, Size.of(slot)) else return false
+  @plans.get(id) == some(:appointment(Appointment { visit_id, slot: time }))
+    or @outcomes.get(visit_id)?.booked.get(time) == id
+}
+
+fn marks_stay(before: State, after: State) -> Bool {
+  after.entries.all_changes(before.entries, (_, old_entry, new_entry) => {
+    was = old_entry else return true
+    was.mark is none
+      or (new_entry is some(now) and now.holder == was.holder and now.mark is not none)
+  })
+}
+
+fn State.has_marked(self, member_id: Str, held: Appointment) -> Bool {
+  @entries.get((held.visit_id, held.slot)) is some(it)
+    and it.holder == :member(member_id)
+    and it.mark is not none
 }
 
 // An entry can be put out of place by saving it, or by a change to its visit.

@@ -1,5 +1,5 @@
-// What the rules in rules.stet ask of a closed visit's outcome, which is the only record of who
-// came.
+// What the rules in rules.stet ask of a closed visit's outcome, which is the record of the
+// appointments that were unmarked at its close.
 part of state
 
 // A listing takes its count from the outcome if there is one, so an active visit mustn't have one.

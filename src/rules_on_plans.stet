@@ -58,6 +58,7 @@ fn appointments_are_kept(before: State, after: State, tx: Tx) -> Bool {
     }
 
     may_withdraw(before, after, tx, member_id)
+      or after.has_marked(member_id, held)
       or after.has_status(held.visit_id, :finished)
       or after.has_status(held.visit_id, :canceled)
   })

@@ -4,7 +4,7 @@ import text_search
 import unicode
 import server/backend { Staff, Tx }
 import ./account
-import ./entry { GuestName, Holder }
+import ./entry { GuestName, Holder, Mark }
 import ./plan { Appointment }
 import ./state { database, State }
 
@@ -89,6 +89,13 @@ export mutation remove_guest(
 
   check_holder(db, staff, id, slot, seen)
   db.remove_guest(staff, tx, id, slot)
+}
+
+export mutation mark(staff: Staff, edit db: State, edit tx: Tx, id: Text, slot: Size, seen: Seen<Holder>, mark: Mark) {
+  claim db.has_same_visits(old db)
+
+  check_holder(db, staff, id, slot, seen)
+  db.mark(staff, tx, id, slot, mark)
 }
 
 // A time can change hands while a sheet is on the screen, so `seen` is who the counselor saw there.

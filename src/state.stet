@@ -6,6 +6,7 @@ part closing
 part confirming
 part counting
 part mail_cap
+part marking
 part plan_claims
 part revising
 part rules
@@ -27,7 +28,7 @@ import server/private_rows { Private }
 import server/saved_state { Tx }
 import server/store
 import ../share/details { Details }
-import ./entry { Entry, EntryIndexes, GuestName, Holder }
+import ./entry { Entry, EntryIndexes, GuestName, Holder, Mark }
 import ./notice { Event, MailJob, MailQueue, Notice }
 import ./plan { Appointment, Plan, PlanIndexes }
 import ./roles { Role }

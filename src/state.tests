@@ -286,7 +286,7 @@ test "a member is told which counselor booked them, and later news keeps that" {
 }
 
 test "nobody else can take your appointment, not even a counselor" {
-  rule = "nobody else can take your appointment while you're a member and its visit is on"
+  rule = "nobody else can take your unmarked appointment while you're a member and its visit is on"
   expect broken_by("bo", db => appoint(edit db, "bo", "yard", 2)) is none
   for other in ["ann", counselor, ""] {
     expect broken_by(other, db => appoint(edit db, "bo", "yard", 2)) == rule
@@ -471,6 +471,54 @@ test "a guest's time is one of the visit's, isn't given twice, and is in its out
     == "no time is given twice"
   expect broken_in(state_with_guest(), tx_of(counselor, start), db => end_yard(edit db, :canceled))
     == "an outcome has who was on its visit at the close, and never changes"
+}
+
+// Leaves any appointment as it is.
+fn write_mark(edit db: State, name: Str, slot: Int, mark: Mark? = :seen) {
+  db.entries.put(("yard", slot), Entry { holder: :member(id_of(name)), mark })
+}
+
+fn mark_bo(edit db: State) {
+  db.plans.remove(id_of("bo"))
+  write_mark(edit db, "bo", 0)
+}
+
+const marking_rule =
+  "only a counselor marks whoever has a time, from when it begins until marking stops"
+
+test "only a counselor marks a time, from when it begins until 168 hours after the visit" {
+  (by, now) = (each(counselor, "bo", "ann", ""), start + each(-1ms, 0ms, 169h - 1ms, 169h))
+  status = each(Status.confirmed, :finished, :canceled)
+  var before = sample_state()
+  if status is not :confirmed { end_yard(edit before, status) }
+  is_allowed = by == counselor and start <= now < start + 169h and status is not :canceled
+  expect broken_in(before, tx_of(by, now), mark_bo)
+    == if is_allowed { none } else { some(marking_rule) }
+}
+
+test "a mark is of whoever has that time, and ends their appointment" {
+  expect broken_by(counselor, now: start + 1h, db => write_mark(edit db, each("bo", "cy"), 1))
+    == marking_rule
+  expect broken_by(counselor, now: start, db => write_mark(edit db, "cy", 0)) == marking_rule
+  expect broken_in(
+    state_with_guest(),
+    tx_of(counselor, start + 1h),
+    db => write_mark(edit db, "cy", 2),
+  ) == marking_rule
+  expect broken_by(counselor, now: start, db => write_mark(edit db, "bo", 0))
+    == "no time is given twice"
+}
+
+test "a mark can be switched, but whoever is marked stays on the record" {
+  var before = sample_state()
+  mark_bo(edit before)
+  tx = tx_of(counselor, start)
+  expect broken_in(before, copy tx, db => write_mark(edit db, "bo", 0, mark: :missed)) is none
+  expect broken_in(before, copy tx, db => write_mark(edit db, "cy", 0)) == marking_rule
+
+  rule = "whoever is marked stays on the record"
+  expect broken_in(before, copy tx, db => write_mark(edit db, "bo", 0, mark: none)) == rule
+  expect broken_in(before, copy tx, db => db.entries.remove(("yard", 0))) == rule
 }
 
 test "one counselor's visits don't overlap" {

@@ -5,6 +5,9 @@ import zone { Zone }
 import server/store
 import ../share/details { Details, time_before_slot }
 
+// How long after a visit ends its times can be marked.
+const marking_period = 168h
+
 // A visit gathers names until it's confirmed. It has lapsed if its time comes first.
 pub type Status = gathering | confirmed | finished | lapsed | canceled
 
@@ -69,6 +72,11 @@ pub fn Visit.check_is_live(self, now: Moment) {
 // Whether a counselor may book someone into this time, if it's free.
 pub fn Visit.can_book(self, slot: Size, now: Moment) -> Bool {
   @status is :confirmed and slot < @details.limit and now < @time_of(slot + 1)
+}
+
+// Whether a counselor may mark this time, if it's booked.
+pub fn Visit.can_mark(self, slot: Size, now: Moment) -> Bool {
+  @status is :confirmed | :finished and @time_of(slot) <= now < @ends() + marking_period
 }
 
 // A visit is open to edits until it starts.

@@ -72,14 +72,16 @@ pub fn State.remove_guest(edit self, _staff: Staff, tx: Tx, visit_id: Str, slot:
   claim succeeds
     == old (@visits.row(visit_id)?.is_live(tx.now) == true
       and @entries.row((visit_id, slot)) is some(it)
-      and it.holder is :guest(_))
+      and it.holder is :guest(_)
+      and it.mark is none)
   claim if succeeds { not @has_entry(visit_id, slot) }
   claim @entries.differs_only_at(old @entries, (visit_id, slot))
 
   @visit(visit_id).check_is_live(tx.now)
-  if @entries.get((visit_id, slot))?.holder is not some(:guest(_)) {
-    fail calls.invalid("No guest has that time.")
+  match @entries.get((visit_id, slot)) {
+    some(it) if it.mark is not none =>
+      fail calls.invalid("That time has been marked, so it stays on the record.")
+    some(it) if it.holder is :guest(_) => @entries.remove((visit_id, slot))
+    else => fail calls.invalid("No guest has that time.")
   }
-
-  @entries.remove((visit_id, slot))
 }

@@ -1,0 +1,179 @@
+// Who came. Tower's slots are 0 at 11:00, 1 at 11:20, and so on.
+import calls { Edit, Seen }
+import tasks
+import server/scenarios { TestClient, checkpoint, kill, set_peer, start, wait }
+import ./main { play }
+import ./office {
+  Day, booking, mail_to, marking, refusal, seen_by, set_clock, sign_up, signing_up, tower_day,
+}
+import ./people { id_of }
+import ./profiles { AboutMe }
+import ./rounds
+import ./scheduling
+import ./sheet
+import ./sign_ups
+import ./updates
+import ./visits
+
+with scenarios
+
+// Each booked time's slot, name, and any mark, phone and topic.
+fn record_of(staff: TestClient, id: Str) -> List<Text> {
+  staff.send(Server.rounds.roster(id)).sittings.filter_map(sitting => {
+    it = try sitting.attendee
+    "{sitting.slot} {it.name} {it.mark?.name else "unmarked"} {it.phone} {it.topic}".trim()
+  })
+}
+
+fn write_profile(member: TestClient) {
+  saved = member.send(Server.profiles.mine())
+  changed = AboutMe { ..saved, phone: "555-0100", topic: "Pension" }
+  _ = member.send(Server.profiles.update(Edit.of(saved, changed)))
+}
+
+test "a mark ends an appointment and keeps its time, and switching it ends no later one" {
+  play(() => {
+    Day { tower, bridge, cara, dev, ann, cy, .. } = tower_day()
+    write_profile(ann)
+    set_clock(11, 19)
+    expect record_of(cara, tower) == ["0 Ann unmarked 555-0100 Pension", "1 Bo unmarked"]
+    expect ann.send(marking(cara, tower, 0, :seen)) fails e and e.kind is :forbidden
+    cara.send(marking(cara, tower, 0, :seen))
+    expect refusal(cara, marking(cara, tower, 1, :seen)) == "That time hasn't begun yet."
+    expect refusal(cara, Server.sheet.book_guest(tower, 0, "Gus")).contains("no longer free")
+
+    expect refusal(ann, Server.sign_ups.change_time(tower, 3))
+      == "You don't have an appointment at that visit."
+    ann.send(Server.sign_ups.give_up(tower))
+    expect ann.send(signing_up(ann, bridge)) == :booked(1)
+      and seen_by(cy, bridge).mine == :booked(0)
+    expect seen_by(ann, tower).count == 2
+    expect record_of(cara, tower) == ["0 Ann seen", "1 Bo unmarked"]
+
+    dev.send(marking(dev, tower, 0, :missed))
+    kill()
+    start([])
+    expect record_of(cara, tower) == ["0 Ann missed", "1 Bo unmarked"]
+    expect seen_by(ann, bridge).mine == :booked(1)
+  })
+}
+
+test "a member who is marked can sign up there again, and only that row has their profile" {
+  play(() => {
+    Day { tower, cara, ann, bo, .. } = tower_day()
+    write_profile(bo)
+    set_clock(11, 30)
+    (shown, since) = (ann.send(Server.visits.upcoming()), checkpoint())
+    cara.send(marking(cara, tower, 1, :missed))
+    expect ann.send(Server.visits.upcoming()) == shown
+    expect mail_to("Bo", since).is_empty() and bo.send(Server.updates.mine()).is_empty()
+
+    expect bo.send(signing_up(bo, tower)) == :booked(2)
+    cara.send(marking(cara, tower, 1, :seen))
+    expect record_of(cara, tower)[1..] == ["1 Bo seen", "2 Bo unmarked 555-0100 Pension"]
+    expect bo.send(Server.updates.mine()).map(it => it.news) == [:booked([])]
+  })
+}
+
+test "marking goes on until 168 hours after the visit, and leaves a later appointment alone" {
+  play(() => {
+    Day { tower, bridge, cara, ann, .. } = tower_day()
+    set_clock(13, 0)
+    wait(5s)
+    sign_up(ann, [bridge])
+    set_clock(12, 59, days_later: 7)
+    cara.send(marking(cara, tower, 0, :seen))
+    set_clock(13, 0, days_later: 7)
+    for slot in [0, 1] {
+      expect refusal(cara, marking(cara, tower, slot, :missed))
+        == "Marks can't be changed once a visit has been over for 7 days."
+    }
+
+    expect record_of(cara, tower) == ["0 Ann seen", "1 Bo unmarked"]
+    expect seen_by(ann, tower).count == 2 and seen_by(ann, bridge).mine == :booked(1)
+  })
+}
+
+test "a cancellation isn't news to someone who is marked, keeps their mark, and stops marking" {
+  play(() => {
+    Day { tower, cara, ann, bo, .. } = tower_day()
+    set_clock(11, 10)
+    since = checkpoint()
+    cara.send(marking(cara, tower, 0, :seen))
+    set_clock(11, 15)
+    cara.send(Server.scheduling.cancel(tower, Seen.of(:confirmed), ""))
+    expect mail_to("Bo", since).size == 1 and mail_to("Ann", since).is_empty()
+    expect bo.send(Server.updates.mine()).map(it => it.news) == [:canceled(true)]
+    expect ann.send(Server.updates.mine()).is_empty()
+
+    set_clock(11, 30)
+    for slot in [0, 1] {
+      expect refusal(cara, marking(cara, tower, slot, :missed))
+        == "The visit to Tower has been canceled."
+    }
+
+    expect record_of(cara, tower) == ["0 Ann seen", "1 Bo unmarked"]
+  })
+}
+
+test "a member who is marked and then disabled stays on the record" {
+  play(() => {
+    Day { tower, cara, .. } = tower_day()
+    set_clock(11, 10)
+    cara.send(marking(cara, tower, 0, :seen))
+    set_clock(11, 15)
+    cara.send(Server.people.set_disabled(id_of(cara, "Ann"), true))
+    kill()
+    start([])
+    expect (seen_by(cara, tower).status, seen_by(cara, tower).count) == (:confirmed, 2)
+    expect record_of(cara, tower) == ["0 Ann seen", "1 Bo unmarked"]
+  })
+}
+
+test "mail of a booking that's still waiting isn't sent once it's marked" {
+  play(() => {
+    Day { tower, cara, .. } = tower_day()
+    set_clock(11, 45)
+    since = checkpoint()
+    set_peer("smtp", :down)
+    cara.send(booking(cara, "Di", tower, 2))
+    wait(1s)
+    cara.send(marking(cara, tower, 2, :seen))
+    set_peer("smtp", :ok)
+    wait(5m)
+    expect mail_to("Di", since).is_empty()
+  })
+}
+
+test "a mark from a sheet that's out of date isn't put on someone else, and a marked guest stays" {
+  play(() => {
+    Day { tower, cara, dev, bo, .. } = tower_day()
+    set_clock(11, 25)
+    stale = marking(cara, tower, 1, :missed)
+    bo.send(Server.sign_ups.change_time(tower, 4))
+    expect refusal(cara, stale) == "Nobody has that time."
+    dev.send(Server.sheet.book_guest(tower, 1, "Gus"))
+    expect refusal(cara, stale) == "Someone else has that time now. Check the sheet."
+
+    dev.send(marking(dev, tower, 1, :seen))
+    expect refusal(cara, Server.sheet.remove_guest(tower, 1, Seen.of(:guest("Gus"))))
+      == "That time has been marked, so it stays on the record."
+    expect record_of(cara, tower) == ["0 Ann unmarked", "1 Gus seen", "4 Bo unmarked"]
+  })
+}
+
+test "of a mark and that member's move at once, just one is accepted" {
+  play(() => {
+    Day { tower, cara, bo, .. } = tower_day()
+    set_clock(11, 30)
+    sent = [
+      cara.new_call(marking(cara, tower, 1, :missed)),
+      bo.new_call(Server.sign_ups.change_time(tower, 4)),
+    ]
+    simulate(only: [], () => {
+      statuses = tasks.map_index(2, i => sent[i].send().status())
+      expect (statuses, record_of(cara, tower)[1..]) is ([200, 400], ["1 Bo missed"])
+        | ([400, 200], ["4 Bo unmarked"])
+    })
+  })
+}
