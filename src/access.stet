@@ -62,6 +62,9 @@ pub fn State.names_down(self, _staff: Staff, visit_id: Str) -> List<Text> {
   @names_in_order(visit_id)
 }
 
+// ## Entries
+// A guest's name and a mark are only for counselors, except that a member sees their own marks.
+
 // Who has, or had, each of a visit's booked slots.
 pub fn State.booked_times(self, _staff: Staff, visit_id: Str) -> Map<Size, Entry> {
   claim every member_id: Text {
@@ -73,6 +76,26 @@ pub fn State.booked_times(self, _staff: Staff, visit_id: Str) -> Map<Size, Entry
   }
 
   @sheet_of(visit_id)
+}
+
+pub fn State.mark_count(self, _staff: Staff, visit_id: Str, mark: Mark) -> Int {
+  @entries.all().under(visit_id).values().count(it => it.mark == mark)
+}
+
+// By slot.
+pub fn State.own_marks(self, user: User, visit_id: Str) -> Map<Size, Mark> {
+  claim every slot: Size {
+    result.get(slot) == if @entries.row((visit_id, slot)) is some(it) and it.holder == :member(user.id) { it.mark } else { none }
+  }
+
+  var marks = Map<Size, Mark>()
+  for row in @entries.all().under(visit_id) {
+    if row.value().holder == :member(user.id) and row.value().mark is some(mark) {
+      marks[row.key().1] = mark
+    }
+  }
+
+  marks
 }
 
 // ## Notices

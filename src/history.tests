@@ -1,12 +1,16 @@
 import calls { Seen }
-import test_tabs { css }
+import test_tabs { BrowserTab, css }
 import server/scenarios { wait }
 import ./account { joined }
 import ./main { play }
-import ./office { counselor, propose, sign_up }
+import ./office { Day, counselor, marking, propose, set_clock, sign_up, tower_day }
 import ./scheduling
 
 with scenarios, test_tabs
+
+fn rows_of(tab: BrowserTab) -> List<Text> {
+  tab.texts(css("tbody td")).chunks(10).map(row => row.join(" | "))
+}
 
 test "the history has each closed visit, latest first, with how it ended and its turnout" {
   play(() => {
@@ -22,15 +26,36 @@ test "the history has each closed visit, latest first, with how it ended and its
     wait(48h)
 
     tab = carmen.open_tab("/history")
-    expect tab.texts(css("tbody td")).chunks(6).map(row => row.join(" | ")) == [
-      "Yard | Mar 8, 2027 | Carmen | Canceled | 0 | 5",
-      "Mill | Mar 2, 2027 | Carmen | Too few names | 1 | 4",
-      "Pier | Mar 1, 2027 | Carmen | Held | 2 | 1",
+    expect rows_of(tab) == [
+      "Yard | Mar 8, 2027 | Carmen | Canceled | 0 | 5 |  |  |  | ",
+      "Mill | Mar 2, 2027 | Carmen | Too few names | 1 | 4 |  |  |  | ",
+      "Pier | Mar 1, 2027 | Carmen | Held | 2 | 1 | 2 | 0 | 0 | 2",
     ]
 
     tab.click("Pier")
     expect tab.texts(css("td:nth-child(2)")) == ["ann", "bo", "Open"]
     expect ann.send(Server.history.list()) fails e and e.kind is :forbidden
+  })
+}
+
+test "the history counts a held visit's times, and follows the marks that are made afterwards" {
+  play(() => {
+    Day { tower, cara, bo, .. } = tower_day()
+    set_clock(11, 30)
+    cara.send(marking(cara, tower, 1, :missed))
+    sign_up(bo, [tower])
+    set_clock(11, 45)
+    cara.send(marking(cara, tower, 2, :seen))
+    set_clock(13, 0)
+    wait(5s)
+    tab = cara.open_tab("/history")
+    expect tab.texts(css("th"))[6..] == ["Booked", "Seen", "Missed", "Unmarked"]
+    expect rows_of(tab) == ["Tower | Mar 2, 2027 | Cara | Held | 3 | 2 | 3 | 1 | 1 | 1"]
+
+    set_clock(12, 59, days_later: 7)
+    cara.send(marking(cara, tower, 0, :seen))
+    tab.reload()
+    expect rows_of(tab) == ["Tower | Mar 2, 2027 | Cara | Held | 3 | 2 | 3 | 2 | 1 | 0"]
   })
 }
 

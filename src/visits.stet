@@ -2,6 +2,7 @@
 import server/backend { Now, User }
 import ../share/details { Details }
 import ./account
+import ./entry { Mark }
 import ./plan { Plan }
 import ./state { State }
 import ./visit { Status }
@@ -71,3 +72,6 @@ export query one(user: User, db: State, now: Now, id: Text) -> Listing {
 
   listing(db, user, now, id)
 }
+
+// The user's own marks at a visit, by slot.
+export query my_marks(user: User, db: State, id: Text) -> Map<Size, Mark> { db.own_marks(user, id) }

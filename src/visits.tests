@@ -4,7 +4,8 @@ import server/scenarios { becomes_true, wait }
 import ./account { joined }
 import ./main { play }
 import ./office {
-  Day, counselor, details_for, propose, refusal, seen_by, set_clock, sign_up, signing_up, tower_day,
+  Day, counselor, details_for, marking, propose, refusal, seen_by, set_clock, sign_up, signing_up,
+  tower_day,
 }
 import ./scheduling
 import ./sign_ups
@@ -255,5 +256,31 @@ test "a visit that's under way offers just the free times that haven't begun" {
       == "Sorry, the last appointment at Tower has begun or been taken."
     expect becomes_true(5s, () => turnouts(late)[1] == "Confirmed, under way")
     expect not late.is_visible("Take an appointment at Tower")
+  })
+}
+
+test "a member sees their own marks in place of their ticket, and nobody else's" {
+  play(() => {
+    Day { tower, cara, ann, bo, .. } = tower_day()
+    set_clock(11, 30)
+    (his, hers) = (bo.open_tab("/"), ann.open_tab("/"))
+    cara.send(marking(cara, tower, 1, :missed))
+    expect becomes_true(
+      5s,
+      () => his.texts(css(".my-mark")) == ["Your 11:20 AM appointment: Missed"],
+    )
+    expect his.count(css(".ticket")) == 0 and hers.count(css(".my-mark")) == 0
+    expect not hers.received_text().contains("missed")
+
+    his.click("Take an appointment at Tower")
+    his.click("Book me in")
+    expect his.texts(css(".ticket strong")) == ["11:40 AM"] and his.count(css(".my-mark")) == 1
+    set_clock(11, 45)
+    cara.send(marking(cara, tower, 2, :seen))
+    set_clock(13, 0)
+    wait(5s)
+    his.visit("/visits/{tower}")
+    expect his.texts(css(".my-mark"))
+      == ["Your 11:20 AM appointment: Missed", "Your 11:40 AM appointment: Seen"]
   })
 }

@@ -20,6 +20,10 @@ view HistoryScreen() at "/history" in Shell {
     data_table.column("ending", "Outcome", options: @endings),
     data_table.column("count", "Signed up"),
     data_table.column("minimum", "Minimum"),
+    data_table.column("attendance.booked", "Booked"),
+    data_table.column("attendance.seen", "Seen"),
+    data_table.column("attendance.missed", "Missed"),
+    data_table.column("attendance.unmarked", "Unmarked"),
   ]
   live table = data_table.table(@past, visit => visit.id, @columns, default_sort: "-date")
 
@@ -27,7 +31,7 @@ view HistoryScreen() at "/history" in Shell {
   <header>
     <hgroup>
       <h1>"History"</h1>
-      <p>"Open a visit to see who was booked, or to propose it again."</p>
+      <p>"Open a visit to see or mark who came, or to propose it again."</p>
     </hgroup>
   </header>
   <DataTable table={@table} label="Past visits" empty="No visit has closed yet.">

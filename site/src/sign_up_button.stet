@@ -5,6 +5,7 @@ import widgets/dialog
 import widgets/toasts
 import ../../src/sign_ups
 import ../../src/visits { Listing }
+import ./marks { MyMarks }
 import ./turnout { names_needed }
 import ./when
 
@@ -21,6 +22,7 @@ pub view SignUpButton(visit: Listing) {
   }
 
   <div class="sign-up">
+    if not visit.is_open { <MyMarks visit={visit}/> }
     match visit.mine {
       :booked(slot) => <p class="yours">
         <Icon name={icons.check}/>"Booked for {when.slot(visit, slot)}"

@@ -1,0 +1,1 @@
+.my-mark { margin: 0; font-weight: 600 }
