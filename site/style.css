@@ -31,7 +31,19 @@ fieldset[name=code] { display: contents }
 
 /* A topic is a sentence or two, so it gets room in a row, and a whole line on a phone's card. */
 td.wrap { padding-block: .5rem }
-td.topic { grid-column: 1 / -1; flex-basis: 100% }
+td.topic, td.came { grid-column: 1 / -1; flex-basis: 100% }
 
-@media print { .screen-only, .shell > header .row { display: none } }
+.sheet td.wrap:not(.came) { overflow-wrap: anywhere }
+td.came::before { display: none !important }
+
+/* The sheet's columns give way on a tablet or on paper, so that its last one is never out of sight. */
+@media print, (max-width: 64rem) {
+  .sheet :is(col, th, td) { width: auto !important; min-width: 0 !important; max-width: none !important }
+  .sheet th { white-space: normal }
+  .sheet td.wrap { min-width: 5.5rem !important }
+}
+
+@media print { .sheet { font-size: .875rem } .sheet td:first-child { white-space: nowrap } }
+@media print { .screen-only, .shell > header .row { display: none !important } }
+@media screen { .print-only { display: none !important } }
 .account { align-items: start }

@@ -85,7 +85,12 @@ pub fn State.mark_count(self, _staff: Staff, visit_id: Str, mark: Mark) -> Int {
 // By slot.
 pub fn State.own_marks(self, user: User, visit_id: Str) -> Map<Size, Mark> {
   claim every slot: Size {
-    result.get(slot) == if @entries.row((visit_id, slot)) is some(it) and it.holder == :member(user.id) { it.mark } else { none }
+    result.get(slot)
+      == if @entries.row((visit_id, slot)) is some(it) and it.holder == :member(user.id) {
+        it.mark
+      } else {
+        none
+      }
   }
 
   var marks = Map<Size, Mark>()

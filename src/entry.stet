@@ -1,5 +1,6 @@
-// What counselors have written on a visit's sheet, which is its guests and its marks. An entry takes one of the visit's times, as a
-// member's appointment does, but it isn't anyone's plan, and it stays once the visit has closed.
+// What counselors have written on a visit's sheet, which is its guests and its marks. An entry
+// takes one of the visit's times, as a member's appointment does, but it isn't anyone's plan, and
+// it stays once the visit has closed.
 import server/store
 
 pub type GuestName = Text

@@ -106,5 +106,7 @@ pub fn tower_day() -> Day {
 // Moves to this time on the site's clocks, on Tower's day or some days after.
 pub fn set_clock(hour: Int, minute: Int, days_later: Int = 0) {
   midnight = time.parse("2027-03-02T06:00:00Z") else panic("that's a time")
-  move_clock(midnight + 24h * days_later + 1h * hour + 1m * minute - Moment.from_ms(checkpoint().at))
+  move_clock(
+    midnight + 24h * days_later + 1h * hour + 1m * minute - Moment.from_ms(checkpoint().at)
+  )
 }

@@ -15,8 +15,15 @@ pub data Attendee {
   topic: Text = "",
 }
 
-// One of a visit's times, which is open if it has no attendee.
-pub data Sitting { slot: Size, attendee: Attendee? }
+// One of a visit's times, which is open if it has no attendee, and what a counselor can do there
+// now.
+pub data Sitting {
+  slot: Size,
+  attendee: Attendee?,
+  can_book: Bool,
+  can_mark: Bool,
+  can_remove: Bool,
+}
 
 // A visit has `names_down` while it's gathering them, and `sittings` once it's confirmed.
 pub data Roster { visit: Listing, is_mine: Bool, names_down: List<Text>, sittings: List<Sitting> }
@@ -35,11 +42,11 @@ fn roster_of(db: State, staff: Staff, now: Moment, id: Str) -> Roster {
     visit: visits.listing(db, User.of_staff(staff), now, id),
     is_mine: db.visit(id).counselor_id == staff.id,
     names_down: db.names_down(staff, id).map(member_id => account.name_of(db, member_id)),
-    sittings: sittings_of(db, staff, id),
+    sittings: sittings_of(db, staff, now, id),
   }
 }
 
-fn sittings_of(db: State, staff: Staff, id: Str) -> List<Sitting> {
+fn sittings_of(db: State, staff: Staff, now: Moment, id: Str) -> List<Sitting> {
   // Everyone who has an appointment is on the sheet, at their time.
   claim every member_id: Text {
     every slot: Size {
@@ -56,9 +63,16 @@ fn sittings_of(db: State, staff: Staff, id: Str) -> List<Sitting> {
   saved = db.visit(id)
   booked = db.booked_times(staff, id)
   if saved.status is not :confirmed and booked.is_empty() { return [] }
-  List.filled_by(saved.details.limit, slot => Sitting {
-    slot,
-    attendee: booked.get(slot).map(line => attendee(db, staff, Appointment { visit_id: id, slot }, line)),
+  List.filled_by(saved.details.limit, slot => {
+    line = booked.get(slot)
+    is_unmarked_guest = line is some(it) and it.holder is :guest(_) and it.mark is none
+    Sitting {
+      slot,
+      attendee: line.map(it => attendee(db, staff, Appointment { visit_id: id, slot }, it)),
+      can_book: line is none and saved.can_book(slot, now),
+      can_mark: line is not none and saved.can_mark(slot, now),
+      can_remove: is_unmarked_guest and saved.is_live(now),
+    }
   })
 }
 

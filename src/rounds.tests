@@ -1,10 +1,13 @@
 import calls { Edit }
-import test_tabs { css }
-import server/scenarios
+import test_tabs { BrowserTab, css }
+import server/scenarios { becomes_true, wait }
 import ./account { joined }
 import ./main { play }
-import ./office { counselor, details_for, propose, sign_up }
+import ./office {
+  Day, counselor, details_for, marking, propose, revise, seen_by, set_clock, sign_up, tower_day,
+}
 import ./profiles { AboutMe }
+import ./sheet
 import ./sign_ups
 import ./scheduling
 
@@ -82,5 +85,93 @@ test "nothing about a member is cut off on the sheet" {
       tab.resize(width, 800)
       expect tab.is_visible(about.phone) and not tab.overflows_horizontally(css("td"))
     }
+  })
+}
+
+// ## From the sheet's rows
+
+fn names_on(tab: BrowserTab) -> List<Text> { tab.texts(css("td:nth-child(2)")) }
+fn marks_on(tab: BrowserTab) -> List<Text> { tab.texts(css("td [aria-pressed=true]")) }
+
+test "a counselor marks the times that have begun, and removes an unmarked guest" {
+  is_in_rounds = each(true, false)
+  play(() => {
+    Day { tower, cara, ann, .. } = tower_day()
+    for slot in [2, 5] { cara.send(Server.sheet.book_guest(tower, slot, "Gus")) }
+    set_clock(11, 19)
+    tab = cara.open_tab(if is_in_rounds { "/rounds" } else { "/visits/{tower}" })
+    expect names_on(tab) == ["Ann", "Bo", "Gus Guest", "Open", "Open", "Gus Guest"]
+    expect not tab.is_visible("Mark Bo at 11:20 AM Seen")
+    tab.click("Mark Ann at 11:00 AM Seen")
+    expect marks_on(tab) == ["Seen"] and seen_by(ann, tower).mine is :not_down
+    tab.click("Mark Ann at 11:00 AM Missed")
+    expect marks_on(tab) == ["Missed"]
+
+    set_clock(11, 40)
+    expect becomes_true(5s, () => tab.is_visible("Mark Gus at 11:40 AM Seen"))
+    wait(1s)
+    tab.click("Mark Gus at 11:40 AM Seen")
+    expect marks_on(tab) == ["Missed", "Seen"] and not tab.is_visible("Remove Gus at 11:40 AM")
+    tab.click("Remove Gus at 12:40 PM")
+    tab.click("Remove the guest")
+    expect names_on(tab) == ["Ann", "Bo", "Gus Guest", "Open", "Open", "Open"]
+  })
+}
+
+test "a held visit's page takes marks for 168 hours, and then only shows them" {
+  play(() => {
+    Day { tower, cara, .. } = tower_day()
+    cara.send(Server.sheet.book_guest(tower, 2, "Gus"))
+    set_clock(12, 58, days_later: 7)
+    wait(5s)
+    tab = cara.open_tab("/visits/{tower}")
+    tab.click("Mark Bo at 11:20 AM Missed")
+    expect tab.count(css("td button")) == 6
+    set_clock(13, 0, days_later: 7)
+    expect becomes_true(5s, () => tab.count(css("td button")) == 0)
+    expect tab.texts(css(".came .badge")) == ["Unmarked", "Missed", "Unmarked"]
+  })
+}
+
+test "a cancellation says who would lose a time, and leaves the record of who came" {
+  play(() => {
+    Day { tower, cara, .. } = tower_day()
+    for slot in [2, 3] { cara.send(Server.sheet.book_guest(tower, slot, "Gus")) }
+    set_clock(11, 10)
+    cara.send(marking(cara, tower, 0, :seen))
+    tab = cara.open_tab("/visits/{tower}")
+    tab.click("Cancel visit")
+    expect tab.texts(css("dialog p")) == [
+      "1 member will lose an appointment. So will 2 guests, who won't be told. This can't be undone.",
+    ]
+
+    tab.click("Call it off")
+    expect tab.texts(css(".came .badge")) == ["Seen", "Unmarked", "Unmarked", "Unmarked"]
+    expect tab.count(css("td button")) == 0
+  })
+}
+
+test "the buttons are in reach on a phone, and paper has the directions and boxes to tick" {
+  set_time_limit(2m)
+  play(() => {
+    Day { tower, cara, .. } = tower_day()
+    revise(cara, tower, it => { it.directions = "Use gate 4" })
+    cara.send(Server.sheet.book_guest(tower, 2, "W".repeat(80)))
+    set_clock(11, 45)
+    tab = cara.open_tab("/rounds")
+    for width in [320, 390, 844] {
+      tab.resize(width, 800)
+      for box in tab.bounding_boxes(css("td button")) {
+        expect box.height >= 44.0 and box.width >= 44.0 and box.x + box.width <= F64(width)
+      }
+    }
+
+    expect not tab.is_visible(css(".ticks"))
+    tab.resize(700, 900)
+    tab.set_printing(true)
+    expect tab.is_visible("Use gate 4") and tab.is_visible(css(".ticks"))
+    expect not tab.is_visible(css("td button"))
+    expect tab.texts(css(".ticks span")).join(" ") == "Seen Missed ".repeat(6).trim()
+    expect tab.bounding_boxes(css(".ticks")).all(box => box.x + box.width <= 700.0)
   })
 }

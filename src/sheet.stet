@@ -91,7 +91,15 @@ export mutation remove_guest(
   db.remove_guest(staff, tx, id, slot)
 }
 
-export mutation mark(staff: Staff, edit db: State, edit tx: Tx, id: Text, slot: Size, seen: Seen<Holder>, mark: Mark) {
+export mutation mark(
+  staff: Staff,
+  edit db: State,
+  edit tx: Tx,
+  id: Text,
+  slot: Size,
+  seen: Seen<Holder>,
+  mark: Mark,
+) {
   claim db.has_same_visits(old db)
 
   check_holder(db, staff, id, slot, seen)

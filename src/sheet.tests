@@ -12,9 +12,7 @@ import ./office {
 import ./people { id_of, invited }
 import ./profiles { AboutMe }
 import ./rounds
-import ./scheduling
 import ./sign_ups
-import ./updates
 
 with scenarios, test_tabs
 

@@ -84,7 +84,9 @@ pub fn Visit.check_is_open(self, now: Moment) {
   claim succeeds == (@status is :gathering | :confirmed and now < @starts)
 
   @check_is_live(now)
-  if @starts <= now { fail calls.invalid("The visit to {@site()} has already started.") }
+  if @starts <= now {
+    fail calls.invalid("The visit to {@site()} has already started.")
+  }
 }
 
 // `active` and `closed` have their visits in the order that they start.
@@ -108,5 +110,6 @@ pub VisitIndexes is store.Indexes<Text, Visit> {
 pub type Reason = Text where it.char_count() <= 200, "Keep the reason to 200 characters."
 
 // What's kept of a visit's sign-ups once it has closed. `count` includes its entries, `booked`
-// has the member whose appointment was at each slot, and `reason` is the counselor's, if they canceled it.
+// has the member whose appointment was at each slot, and `reason` is the counselor's, if they
+// canceled it.
 pub data Outcome { count: Int, booked: Map<Size, Text>, reason: Reason }

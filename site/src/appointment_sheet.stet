@@ -1,8 +1,15 @@
-// A confirmed visit's times, and who has each.
+// A confirmed visit's times, who has each, and the buttons for booking and marking them.
+import calls
 import fields
+import icons { Icon }
 import extra/data_table
+import widgets/dialog
 import ../../share/details { most_appointments }
+import ../../src/entry { Mark }
 import ../../src/rounds { Attendee, Roster, Sitting }
+import ../../src/sheet
+import ../../src/visits { Listing }
+import ./marks { MarkBadge, title_of }
 import ./when
 
 data Line {
@@ -20,21 +27,35 @@ const whole_visit = data_table.Query { page_size: most_appointments }
 
 pub view AppointmentSheet(roster: Roster) {
   live columns = [
-    data_table.column("time", "Time", sortable: false, width: 140, cell_class: "card-top"),
-    data_table.column("name", "Member", sortable: false, width: 200, cell_class: "card-top wrap"),
-    data_table.column("trade", "Trade", sortable: false, width: 160, cell_class: "wrap"),
-    data_table.column("phone", "Phone", sortable: false, width: 160, cell_class: "wrap"),
+    data_table.column("time", "Time", sortable: false, width: 120, cell_class: "card-top"),
+    data_table.column("name", "Name", sortable: false, width: 170, cell_class: "card-top wrap"),
+    data_table.column("trade", "Trade", sortable: false, width: 130, cell_class: "wrap"),
+    data_table.column("phone", "Phone", sortable: false, width: 150, cell_class: "wrap"),
     data_table.column("topic", "Wants to talk about", sortable: false, cell_class: "wrap topic"),
+    data_table.column("came", "Who came", width: 220, cell_class: "wrap came", has_data: false),
   ]
   live lines = roster.sittings.map(sitting => line_for(roster, sitting))
   live table = data_table.table(@lines, line => "{line.slot}", @columns, whole_visit)
 
-  <data_table.Table table={@table} label="Appointments at {roster.visit.details.occasion.site}">
+  <data_table.Table
+    class="sheet"
+    table={@table}
+    label="Appointments at {roster.visit.details.occasion.site}"
+  >
     view cell(line, field) {
-      if field == "name" and line.name.is_empty() {
-        <span class="muted">"Open"</span>
-      } else {
-        {@table.cell_text(line, field)}
+      sitting = roster.sittings.get(line.slot) else return
+      match (field, sitting.attendee) {
+        ("name", none) => <span class="muted">"Open"</span>
+        ("name", some(attendee)) if attendee.holder is :guest(_) => <span class="guest">
+          "{line.name} "<span class="badge">"Guest"</span>
+        </span>
+        ("came", _) => {
+          if sitting.attendee is some(attendee) {
+            <AttendeeButtons visit={roster.visit} sitting={sitting} attendee={attendee}/>
+          }
+          <TickBoxes marked={sitting.attendee?.mark}/>
+        }
+        else => "{@table.cell_text(line, field)}"
       }
     }
   </data_table.Table>
@@ -44,4 +65,57 @@ fn line_for(roster: Roster, sitting: Sitting) -> Line {
   open = Line { slot: sitting.slot, time: when.slot(roster.visit, sitting.slot) }
   Attendee { name, trade, phone, topic, .. } = sitting.attendee else return open
   Line { ..open, name, trade, phone, topic }
+}
+
+view AttendeeButtons(visit: Listing, sitting: Sitting, attendee: Attendee) {
+  live decision = calls.deciding_on(attendee.holder)
+  live who = "{attendee.name} at {when.slot(visit, sitting.slot)}"
+
+  fn remove() {
+    is_sure = await dialog.confirm(
+      "Remove {@who}?",
+      detail: "Guests get no mail, so they won't be told.",
+      accept: "Remove the guest",
+      is_destructive: true,
+    )
+
+    if is_sure {
+      await Server.sheet.remove_guest(visit.id, sitting.slot, @decision.seen)
+    }
+  }
+
+  <div class="row-buttons screen-only">
+    if sitting.can_mark {
+      for mark in Mark.all key mark {
+        <button
+          class={mark.name}
+          aria-label="Mark {@who} {title_of(mark)}"
+          aria-pressed={attendee.mark == mark}
+          on.click={await Server.sheet.mark(visit.id, sitting.slot, @decision.seen, mark)}
+        >
+          if attendee.mark == mark { <Icon name={icons.check}/> }
+          {title_of(mark)}
+        </button>
+      }
+    } else if attendee.mark is some(mark) {
+      <MarkBadge mark={mark}/>
+    } else if visit.status is not :confirmed {
+      <span class="badge">"Unmarked"</span>
+    }
+    if sitting.can_remove {
+      <button class="ghost danger" aria-label="Remove {@who}" on.click={await remove()}>"Remove"</button>
+    }
+  </div>
+}
+
+// An open time has these too, for a walk-up who is written in by hand.
+view TickBoxes(marked: Mark?) {
+  <div class="ticks print-only">
+    for mark in Mark.all key mark {
+      <span>
+        <Icon name={if marked == mark { icons.square_check } else { icons.square }}/>
+        {title_of(mark)}
+      </span>
+    }
+  </div>
 }

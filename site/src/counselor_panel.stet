@@ -3,7 +3,7 @@ import avatar { Avatar }
 import calls
 import icons { Icon }
 import widgets/dialog
-import ../../src/rounds
+import ../../src/rounds { Roster }
 import ../../src/scheduling
 import ../../src/visits { Listing }
 import ./appointment_sheet { AppointmentSheet }
@@ -41,7 +41,7 @@ pub view CounselorButtons(visit: Listing) {
         }
       >
         <h2>"Cancel this visit?"</h2>
-        <p>"{cost_of_canceling(visit)} This can't be undone."</p>
+        <CostOfCanceling id={visit.id}/>
         <Field label="Reason, for members to read (optional)" name="reason" autocomplete="off"/>
         <footer>
           <button type="button" on.click={@is_canceling = false}>"Keep it on"</button>
@@ -52,13 +52,30 @@ pub view CounselorButtons(visit: Listing) {
   }
 }
 
-fn cost_of_canceling(visit: Listing) -> Text {
+view CostOfCanceling(id: Str) {
+  live roster = Server.rounds.roster(id)
+
+  <p>
+    if @roster is some(loaded) { "{cost_of_canceling(loaded)} " }
+    "This can't be undone."
+  </p>
+}
+
+// A marked appointment has ended already, so it can't be lost.
+fn cost_of_canceling(roster: Roster) -> Text {
+  visit = roster.visit
   if visit.count == 0 { return "Nobody has signed up for it." }
-  people = visit.count.with_noun("member", "members")
-  if visit.status is :confirmed {
-    "{people} will lose an appointment."
+  if visit.status is not :confirmed {
+    return "{visit.count.with_noun("member", "members")} will come off its list."
+  }
+
+  waiting = roster.sittings.filter_map(it => it.attendee).filter(it => it.mark is none)
+  guests = waiting.count(it => it.holder is :guest(_))
+  loss = "{(waiting.size - guests).with_noun("member", "members")} will lose an appointment."
+  if guests == 0 {
+    loss
   } else {
-    "{people} will come off its list."
+    "{loss} So will {guests.with_noun("guest", "guests")}, who won't be told."
   }
 }
 

@@ -9,7 +9,9 @@ pub table title_of(mark: Mark) -> Str {
 }
 
 pub view MarkBadge(mark: Mark) {
-  <span class="badge" class.success={mark is :seen} class.warning={mark is :missed}>{title_of(mark)}</span>
+  <span class="badge" class.success={mark is :seen} class.warning={mark is :missed}>
+    {title_of(mark)}
+  </span>
 }
 
 // A member's own marks. Only draw this for a visit that isn't open, since no other can have any.

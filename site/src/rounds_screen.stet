@@ -25,7 +25,10 @@ view RoundsScreen(edit only_mine: Bool = false) at "/rounds" in Shell {
     <dl class="stats">
       <div><dt>"Visits"</dt><dd>"{@shown.size}"</dd></div>
       <div><dt>"Appointments"</dt><dd>"{@shown.sum(roster => roster.visit.count)}"</dd></div>
-      <div><dt>"Open times"</dt><dd>"{@shown.sum(roster => roster.visit.details.limit - roster.visit.count)}"</dd></div>
+      <div>
+        <dt>"Open times"</dt>
+        <dd>"{@shown.sum(roster => roster.visit.details.limit - roster.visit.count)}"</dd>
+      </div>
     </dl>
   }
   for roster in @shown key roster.visit.id { <Round roster={roster}/> }
@@ -52,6 +55,9 @@ view Round(roster: Roster) {
         <span class="badge">"{@visit.count} of {@visit.details.limit} booked"</span>
       </div>
     </div>
+    if not @visit.details.directions.is_blank() {
+      <p class="directions print-only">{@visit.details.directions}</p>
+    }
     <AppointmentSheet roster={roster}/>
   </article>
 }

@@ -59,7 +59,9 @@ view TimePicker(visit: Listing, on.close) {
     <div class="stack">
       <h2>"Choose another time"</h2>
       if @free_slots is some(free) {
-        if free.is_empty() { <p>"All the other times are taken{if visit.is_open { "" } else { " or have begun" }}."</p> }
+        if free.is_empty() {
+          <p>"All the other times are taken{if visit.is_open { "" } else { " or have begun" }}."</p>
+        }
         <div class="times">
           for slot in free {
             <button

@@ -28,7 +28,10 @@ pub view Turnout(visit: Listing) {
 }
 
 fn describe_room(visit: Listing) -> Text {
-  if visit.places_left == 0 { return if visit.is_open { "full" } else { "under way" } }
+  if visit.places_left == 0 {
+    return if visit.is_open { "full" } else { "under way" }
+  }
+
   left = "{visit.places_left.with_noun("place", "places")} left"
   if visit.is_open { left } else { "under way, {left}" }
 }

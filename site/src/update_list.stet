@@ -38,8 +38,7 @@ fn describe(update: Update) -> Text? {
     :handed_away(to) => "Your visit to {name} has been handed over to {to}."
     :canceled_by_colleague => "Your visit to {name} was canceled, so you don't need to go. {reason}"
     :new_directions(directions, none) => "The directions for {name} {describe_change(directions)}"
-    :new_directions(directions, some(came_off)) =>
-      "{describe_booking(name, came_off, update.booked_by)} Its directions {describe_change(directions)}"
+    :new_directions(directions, some(came_off)) => "{describe_booking(name, came_off, update.booked_by)} Its directions {describe_change(directions)}"
   }
 }
 
