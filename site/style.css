@@ -40,8 +40,9 @@ td.came::before { display: none !important }
 @media print, (max-width: 64rem) {
   .sheet :is(col, th, td) { width: auto !important; min-width: 0 !important; max-width: none !important }
   .sheet th { white-space: normal }
-  .sheet td.wrap { min-width: 5.5rem !important }
 }
+
+@media print, (40rem < width <= 64rem) { .sheet td.wrap { min-width: 5.5rem !important } }
 
 @media print { .sheet { font-size: .875rem } .sheet td:first-child { white-space: nowrap } }
 @media print { .screen-only, .shell > header .row { display: none !important } }

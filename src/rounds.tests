@@ -1,7 +1,7 @@
 import calls { Edit }
 import test_tabs { BrowserTab, css }
 import server/scenarios { becomes_true, wait }
-import ./account { joined }
+import ./account { email_of, joined }
 import ./main { play }
 import ./office {
   Day, counselor, details_for, marking, propose, revise, seen_by, set_clock, sign_up, tower_day,
@@ -92,6 +92,57 @@ test "nothing about a member is cut off on the sheet" {
 
 fn names_on(tab: BrowserTab) -> List<Text> { tab.texts(css("td:nth-child(2)")) }
 fn marks_on(tab: BrowserTab) -> List<Text> { tab.texts(css("td [aria-pressed=true]")) }
+
+fn pick_member(tab: BrowserTab, typed: Str, name: Str) {
+  tab.type("Name or email address", typed)
+  tab.click(css("[role=option]", text: "{name} {email_of(name)}"))
+}
+
+test "a counselor finds a member, is told what they'll come off, and books them" {
+  is_in_rounds = each(true, false)
+  play(() => {
+    Day { tower, bridge, dev, cy, .. } = tower_day()
+    tab = dev.open_tab(if is_in_rounds { "/rounds" } else { "/visits/{tower}" })
+    tab.click("Book 12:20 PM at Tower")
+    pick_member(tab, "an", "Ann")
+    tab.click("Book this member")
+    expect tab.is_visible(
+      "They already have an appointment at Tower on March 2, and can only hold one."
+    )
+
+    tab.click("Back")
+    pick_member(tab, "cy@", "Cy")
+    expect tab.has_text(css("dialog"), "They'll come off 1 other visit,")
+    expect seen_by(cy, bridge).mine is :name_down
+    tab.click("Book this member")
+    expect names_on(tab) == ["Ann", "Bo", "Open", "Open", "Cy", "Open"]
+      and tab.count(css("dialog")) == 0
+    expect cy.open_tab("/").texts(css(".turnout strong"))
+      == ["Needs 2 more names", "Confirmed, 3 places left"]
+  })
+}
+
+test "a counselor books a guest into a time that hasn't ended, by a name that isn't blank" {
+  play(() => {
+    Day { tower, cara, .. } = tower_day()
+    set_clock(12, 10)
+    tab = cara.open_tab("/rounds")
+    expect not tab.is_visible("Book 11:40 AM at Tower")
+    tab.click("Book 12:00 PM at Tower")
+    tab.click("A guest")
+    for name in ["  ", "W".repeat(81)] {
+      tab.type("Guest's name", name)
+      tab.click("Book this guest")
+      expect tab.is_visible("Enter a name of up to 80 characters.")
+    }
+
+    // A name isn't matched against anyone's.
+    tab.type("Guest's name", "Ann")
+    tab.click("Book this guest")
+    expect names_on(tab) == ["Ann", "Bo", "Open", "Ann Guest", "Open", "Open"]
+    expect tab.is_visible("3 of 6 booked") and seen_by(cara, tower).count == 3
+  })
+}
 
 test "a counselor marks the times that have begun, and removes an unmarked guest" {
   is_in_rounds = each(true, false)

@@ -9,6 +9,7 @@ import ../../src/entry { Mark }
 import ../../src/rounds { Attendee, Roster, Sitting }
 import ../../src/sheet
 import ../../src/visits { Listing }
+import ./booking_dialog { BookingDialog }
 import ./marks { MarkBadge, title_of }
 import ./when
 
@@ -36,6 +37,7 @@ pub view AppointmentSheet(roster: Roster) {
   ]
   live lines = roster.sittings.map(sitting => line_for(roster, sitting))
   live table = data_table.table(@lines, line => "{line.slot}", @columns, whole_visit)
+  var slot_to_book: Size? = none
 
   <data_table.Table
     class="sheet"
@@ -52,6 +54,12 @@ pub view AppointmentSheet(roster: Roster) {
         ("came", _) => {
           if sitting.attendee is some(attendee) {
             <AttendeeButtons visit={roster.visit} sitting={sitting} attendee={attendee}/>
+          } else if sitting.can_book {
+            <div class="row-buttons screen-only">
+              <button aria-label="Book {line.time} at {roster.visit.details.occasion.site}" on.click={@slot_to_book = sitting.slot}>
+                <Icon name={icons.user_plus}/>"Book"
+              </button>
+            </div>
           }
           <TickBoxes marked={sitting.attendee?.mark}/>
         }
@@ -59,6 +67,9 @@ pub view AppointmentSheet(roster: Roster) {
       }
     }
   </data_table.Table>
+  if @slot_to_book is some(slot) {
+    <BookingDialog visit={roster.visit} slot={slot} on.close={@slot_to_book = none}/>
+  }
 }
 
 fn line_for(roster: Roster, sitting: Sitting) -> Line {
