@@ -1,7 +1,7 @@
 // Accounts for the tests that call the State's functions directly, with no server. The library
 // chooses each account's id, so these tests name people and look their ids up.
 import clock { FakeRandom }
-import system { FakeDisk }
+import system { FakeDisk, FakeEnv }
 import server/members
 import server/saved_state { Tx }
 import ./roles { Role }
@@ -32,23 +32,42 @@ fn accounts() -> members.Members {
 }
 
 // The name "" is the server's own, which has no account.
-pub fn id_of(name: Str) -> Text { accounts().by_name("{name}@example.com")?.id else "" }
+pub fn id_of(name: Str) -> Text { id_in(accounts(), name) }
+
+pub fn id_in(everyone: members.Members, name: Str) -> Text {
+  everyone.list().items.first_where(it => it.name == "{name}@example.com")?.id else ""
+}
 
 // A change that this person makes.
 pub fn tx_of(name: Str, now: Moment) -> Tx {
-  role = if name is "carmen" | "flo" { Role.counselor } else { Role.member }
-  var tx = saved_state.fake_tx(id_of(name), now, role.rank())
-  tx.members = accounts()
-  if role is :counselor { accept_invitation(edit tx, tx.user_id) }
+  var tx = tx_among(accounts(), name, now)
+  if tx.role == Role.counselor.rank() { accept_invitation(edit tx, tx.user_id) }
   tx
 }
 
+// The same, for a test that makes many changes, and so makes the accounts just once.
+pub fn tx_among(everyone: members.Members, name: Str, now: Moment) -> Tx {
+  role = if name is "carmen" | "flo" { Role.counselor } else { Role.member }
+  var tx = saved_state.fake_tx(id_in(everyone, name), now, role.rank())
+  tx.members = copy everyone
+  tx
+}
+
+// The accounts, once everyone has accepted their invitation.
+pub fn accepted_accounts() -> members.Members {
+  var tx = tx_among(accounts(), "", Moment.epoch())
+  set_passwords(edit tx, tx.members.list().items.map(it => it.id))
+  tx.members
+}
+
+pub fn accept_invitation(edit tx: Tx, id: Str) { set_passwords(edit tx, [id]) }
+
 // An account counts as invited until it has a password, and hashing one takes an open store.
-pub fn accept_invitation(edit tx: Tx, id: Str) {
-  with Fs, Disk, FileInfo, FileControl = FakeDisk.new() {
+fn set_passwords(edit tx: Tx, take ids: List<Text>) {
+  with Fs, Disk, FileInfo, FileControl = FakeDisk.new(), Env = FakeEnv {} {
     with saved_state.Store = database.open_in("data") {
       password = members.hash_password("a-password", database)
-      members.set_password(edit tx, id, password, members.allowed_by_app(), database)
+      for id in ids { members.set_password(edit tx, id, password, members.allowed_by_app(), database) }
     }
   } catch e {
     panic("{e}")

@@ -2,7 +2,7 @@
 part of state
 
 // A mark ends a member's appointment, but its entry keeps the time taken.
-pub fn State.mark(edit self, _staff: Staff, tx: Tx, visit_id: Str, slot: Size, mark: Mark) {
+pub fn State.mark(edit self, tx: Tx, visit_id: Str, slot: Size, mark: Mark) {
   claim if old @is_valid() {
     succeeds
       == old (@holder_at(visit_id, slot) is not none and @is_markable(visit_id, slot, tx.now))

@@ -55,7 +55,7 @@ export mutation book_member(
   claim db.has_same_visits(old db)
 
   choices = db.choices_held(staff, member_id)
-  db.book_member(staff, edit tx, member_id, Appointment { visit_id: id, slot })
+  db.book_member(edit tx, member_id, Appointment { visit_id: id, slot })
 
   // If this refuses, the booking isn't saved. It comes last, since the other refusals say more.
   seen.check_unchanged(
@@ -64,8 +64,7 @@ export mutation book_member(
   )
 }
 
-export mutation book_guest(
-  staff: Staff,
+export mutation book_guest(_staff: Staff,
   edit db: State,
   edit tx: Tx,
   id: Text,
@@ -74,7 +73,7 @@ export mutation book_guest(
 ) {
   claim db.has_same_plans(old db) and db.has_same_visits(old db)
 
-  db.book_guest(staff, tx, id, slot, name)
+  db.book_guest(tx, id, slot, name)
 }
 
 export mutation remove_guest(
@@ -88,7 +87,7 @@ export mutation remove_guest(
   claim db.has_same_plans(old db) and db.has_same_visits(old db)
 
   check_holder(db, staff, id, slot, seen)
-  db.remove_guest(staff, tx, id, slot)
+  db.remove_guest(tx, id, slot)
 }
 
 export mutation mark(
@@ -103,7 +102,7 @@ export mutation mark(
   claim db.has_same_visits(old db)
 
   check_holder(db, staff, id, slot, seen)
-  db.mark(staff, tx, id, slot, mark)
+  db.mark(tx, id, slot, mark)
 }
 
 // A time can change hands while a sheet is on the screen, so `seen` is who the counselor saw there.

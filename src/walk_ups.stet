@@ -1,13 +1,7 @@
 // How a counselor books someone who has phoned or walked up.
 part of state
 
-pub fn State.book_member(
-  edit self,
-  _staff: Staff,
-  edit tx: Tx,
-  member_id: Str,
-  wanted: Appointment,
-) {
+pub fn State.book_member(edit self, edit tx: Tx, member_id: Str, wanted: Appointment) {
   claim succeeds
     == old (can_be_booked(tx.members.get(member_id))
       and @plans.row(member_id) is not some(:appointment(_))
@@ -49,14 +43,7 @@ fn State.check_can_book(self, visit_id: Str, slot: Size, now: Moment) {
   }
 }
 
-pub fn State.book_guest(
-  edit self,
-  _staff: Staff,
-  tx: Tx,
-  visit_id: Str,
-  slot: Size,
-  name: GuestName,
-) {
+pub fn State.book_guest(edit self, tx: Tx, visit_id: Str, slot: Size, name: GuestName) {
   claim succeeds == old @is_bookable(visit_id, slot, tx.now)
   claim if succeeds {
     @entries.row((visit_id, slot)) == Entry { holder: :guest(name) }
@@ -68,7 +55,7 @@ pub fn State.book_guest(
   @entries.put((visit_id, slot), Entry { holder: :guest(name) })
 }
 
-pub fn State.remove_guest(edit self, _staff: Staff, tx: Tx, visit_id: Str, slot: Size) {
+pub fn State.remove_guest(edit self, tx: Tx, visit_id: Str, slot: Size) {
   claim succeeds
     == old (@visits.row(visit_id)?.is_live(tx.now) == true
       and @entries.row((visit_id, slot)) is some(it)
