@@ -75,6 +75,10 @@ pub fn State.booked_times(self, _staff: Staff, visit_id: Str) -> Map<Size, Entry
     }
   }
 
+  claim every slot: Size {
+    if @entries.row((visit_id, slot)) is some(it) { result.get(slot) == it }
+  }
+
   @sheet_of(visit_id)
 }
 
@@ -84,19 +88,22 @@ pub fn State.mark_count(self, _staff: Staff, visit_id: Str, mark: Mark) -> Int {
 
 // By slot.
 pub fn State.own_marks(self, user: User, visit_id: Str) -> Map<Size, Mark> {
-  claim every slot: Size {
-    result.get(slot)
-      == if @entries.row((visit_id, slot)) is some(it) and it.holder == :member(user.id) {
-        it.mark
-      } else {
-        none
-      }
-  }
+  claim every slot: Size { result.get(slot) == @mark_of(user.id, visit_id, slot) }
 
   var marks = Map<Size, Mark>()
-  for row in @entries.all().under(visit_id) {
-    if row.value().holder == :member(user.id) and row.value().mark is some(mark) {
-      marks[row.key().1] = mark
+  times = @entries.all().under(visit_id).keys()
+  for done, time in times {
+    invariant every slot: Size {
+      marks.get(slot)
+        == if times[..done].has((visit_id, slot)) {
+          @mark_of(user.id, visit_id, slot)
+        } else {
+          none
+        }
+    }
+
+    if @entries.get(time) is some(it) and it.holder == :member(user.id) and it.mark is some(mark) {
+      marks[time.1] = mark
     }
   }
 

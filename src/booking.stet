@@ -150,6 +150,7 @@ fn State.add_choice(edit self, member_id: Str, visit_id: Str, now: Moment) {
 
 pub fn State.change_time(edit self, tx: Tx, wanted: Appointment) {
   spec may_move = old (@is_booked(tx.user_id, wanted.visit_id)
+    and @visits.row(wanted.visit_id)?.status == :confirmed
     and @is_offered(wanted.visit_id, wanted.slot, tx.now))
   claim if may_move { succeeds }
   claim if succeeds { @holds(tx.user_id, wanted.visit_id, wanted.slot) }

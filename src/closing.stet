@@ -145,6 +145,7 @@ pub fn State.headcount(self, id: Str) -> Int {
 
   proof has_no_more(@name_rows(id), SpecMap<Text, Plan>())
   proof has_no_more(@booked_rows(id), SpecMap<Text, Plan>())
+  proof @counts_no_entries(id)
   proof if @is_valid() and @visits.row(id) is some(it) { @limit_is_kept(id, it.details.limit) }
   @outcomes.get(id)?.count else @choice_count(id) + @appointment_count(id) + @entry_count(id)
 }
@@ -175,12 +176,42 @@ fn State.members_by_slot(self, id: Str) -> Map<Size, Text> {
 
 // Each booked slot of a visit, with a member's appointment put as an entry too.
 fn State.sheet_of(self, id: Str) -> Map<Size, Entry> {
+  claim every slot: Size {
+    if @entries.row((id, slot)) is some(it) { result.get(slot) == it }
+  }
+
+  claim every member_id: Text {
+    every slot: Size {
+      if @is_valid() and @holds(member_id, id, slot) {
+        result.get(slot) == Entry { holder: :member(member_id) }
+      }
+    }
+  }
+
   var lines = Map<Size, Entry>()
-  for slot, member_id in @outcomes.get(id)?.booked else @members_by_slot(id) {
+  booked = @outcomes.get(id)?.booked else @members_by_slot(id)
+  for slot, member_id in booked {
+    invariant every earlier, holder_id in booked {
+      _rest.has(earlier) or lines.get(earlier) == Entry { holder: :member(holder_id) }
+    }
+
     lines[slot] = Entry { holder: :member(member_id) }
   }
 
-  for row in @entries.all().under(id) { lines[row.key().1] = row.value() }
+  spec appointments = lines
+  times = @entries.all().under(id).keys()
+  for done, time in times {
+    invariant every slot: Size {
+      lines.get(slot)
+        == if times[..done].has((id, slot)) {
+          @entries.row((id, slot))
+        } else {
+          appointments.get(slot)
+        }
+    }
+
+    if @entries.get(time) is some(it) { lines[time.1] = it }
+  }
 
   lines
 }

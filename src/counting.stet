@@ -23,3 +23,11 @@ spec fn is_one_more(
 ) -> Bool {
   not fewer.has(member_id) and every id: Text { rows.has(id) == (fewer.has(id) or id == member_id) }
 }
+
+proof fn State.counts_no_entries(self, visit_id: Text) {
+  claim if every slot: Int { not @has_entry(visit_id, slot) } { @entries_at(visit_id) == 0 }
+
+  if @entries_at(visit_id) > 0 {
+    prove @has_entry(visit_id, @entry_rows(visit_id).keys()[0].1)
+  }
+}

@@ -67,7 +67,9 @@ fn set_passwords(edit tx: Tx, take ids: List<Text>) {
   with Fs, Disk, FileInfo, FileControl = FakeDisk.new(), Env = FakeEnv {} {
     with saved_state.Store = database.open_in("data") {
       password = members.hash_password("a-password", database)
-      for id in ids { members.set_password(edit tx, id, password, members.allowed_by_app(), database) }
+      for id in ids {
+        members.set_password(edit tx, id, password, members.allowed_by_app(), database)
+      }
     }
   } catch e {
     panic("{e}")

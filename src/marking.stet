@@ -15,6 +15,7 @@ pub fn State.mark(edit self, tx: Tx, visit_id: Str, slot: Size, mark: Mark) {
   }
 
   claim @entries.differs_only_at(old @entries, (visit_id, slot))
+  claim every id: Text { @names_on(id) <= old @names_on(id) }
 
   // It ends the appointment at that time, and no other.
   claim every id: Text {
@@ -51,6 +52,14 @@ pub fn State.mark(edit self, tx: Tx, visit_id: Str, slot: Size, mark: Mark) {
 
 // Who has this time, or had it when the visit closed.
 fn State.holder_at(self, visit_id: Str, slot: Size) -> Holder? {
+  claim if @entries.row((visit_id, slot)) is some(it) { result == it.holder }
+  claim every id: Text {
+    if @is_valid() and not @has_entry(visit_id, slot) {
+      (result == some(:member(id)))
+        == (@holds(id, visit_id, slot) or @outcomes.row(visit_id)?.booked.get(slot) == id)
+    }
+  }
+
   if @entries.get((visit_id, slot)) is some(it) { return it.holder }
   if @outcomes.get(visit_id) is some(it) { return :member(try it.booked.get(slot)) }
   (member_id, _) = try @plans.find(it => it.slot, (visit_id, slot))

@@ -18,8 +18,20 @@ pub spec fn State.holds(self, member_id: Text, visit_id: Str, slot: Int) -> Bool
     and held.slot == slot
 }
 
+pub spec fn State.entry_at(self, visit_id: Text, slot: Int) -> Entry? {
+  @entries.row((visit_id, slot))
+}
+
 spec fn State.has_entry(self, visit_id: Text, slot: Int) -> Bool {
   @entries.row((visit_id, slot)) is not none
+}
+
+pub spec fn State.mark_of(self, member_id: Text, visit_id: Text, slot: Int) -> Mark? {
+  if @entries.row((visit_id, slot)) is some(it) and it.holder == :member(member_id) {
+    it.mark
+  } else {
+    none
+  }
 }
 
 // This is -1 for someone who has no appointment.
@@ -56,6 +68,7 @@ pub spec fn State.is_bookable(self, visit_id: Str, slot: Int, now: Moment) -> Bo
 spec fn State.is_markable(self, visit_id: Str, slot: Int, now: Moment) -> Bool {
   @visits.row(visit_id) is some(it)
     and it.status is :confirmed | :finished
+    and slot < it.details.limit
     and it.time_of(slot) <= now
     and now < it.ends() + 168h
 }

@@ -54,6 +54,7 @@ pub fn State.revise_visit(edit self, edit tx: Tx, id: Str, details: Details, sta
   }
 
   proof has_no_more(@booked_rows(id), SpecMap<Text, Plan>())
+  proof @counts_no_entries(id)
   least = @least_limit(id)
   if details.limit < least {
     fail calls.invalid(
@@ -114,14 +115,16 @@ fn State.least_limit(self, id: Str) -> Int {
   claim if @booked_at(id) == 0 and @entries_at(id) == 0 { result <= @names_on(id) }
 
   var least = max(@choice_count(id), @appointment_count(id))
-  booked = @sheet_of(id)
+  booked = @members_by_slot(id)
   for slot, _ in booked {
-    invariant @booked_at(id) > 0 or @entries_at(id) > 0 or least <= @names_on(id)
+    invariant @booked_at(id) > 0 or least <= @names_on(id)
     invariant least >= min(@names_on(id), largest_count)
     invariant every earlier, _ in booked { _rest.has(earlier) or earlier < least }
 
     least = max(least, slot + 1)
   }
+
+  for (_, slot) in @entries.all().under(id).keys() { least = max(least, slot + 1) }
 
   least
 }

@@ -60,6 +60,18 @@ fn sittings_of(db: State, staff: Staff, now: Moment, id: Str) -> List<Sitting> {
     }
   }
 
+  // So is every guest, and everyone who is marked, even once the visit has closed.
+  claim every slot: Size {
+    if db.is_valid() and db.entry_at(id, slot) is some(entry) {
+      succeeds
+        and slot < result.size
+        and result[slot].slot == slot
+        and result[slot].attendee is some(it)
+        and it.holder == entry.holder
+        and it.mark == entry.mark
+    }
+  }
+
   saved = db.visit(id)
   booked = db.booked_times(staff, id)
   if saved.status is not :confirmed and booked.is_empty() { return [] }

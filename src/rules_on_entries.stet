@@ -6,9 +6,10 @@ fn guests_come_and_go_in_time(before: State, after: State, tx: Tx) -> Bool {
   after.entries.all_changes(before.entries, ((id, slot), old_entry, new_entry) => {
     if old_entry?.mark is not none or new_entry?.mark is not none { return true }
     at = before.visits.get(id) else return false
-    is_counselor(tx) and at.status is :confirmed and match (old_entry, new_entry) {
-      (none, some(now)) => now.holder is :guest(_) and tx.now < at.time_of(slot + 1)
-      (some(_), none) => tx.now < at.ends()
+    is_counselor(tx) and match (old_entry, new_entry) {
+      (none, some(now)) =>
+        now.holder is :guest(_) and at.status is :confirmed and tx.now < at.time_of(slot + 1)
+      (some(_), none) => at.is_live(tx.now)
       else => old_entry == new_entry
     }
   })

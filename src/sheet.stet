@@ -64,7 +64,8 @@ export mutation book_member(
   )
 }
 
-export mutation book_guest(_staff: Staff,
+export mutation book_guest(
+  _staff: Staff,
   edit db: State,
   edit tx: Tx,
   id: Text,

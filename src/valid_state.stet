@@ -135,11 +135,63 @@ pub proof fn State.limit_is_kept(self, visit_id: Text, limit: Int) {
   claim @booked_at(visit_id) + @entries_at(visit_id) <= limit
   claim (@booked_at(visit_id) + @entries_at(visit_id) < limit)
     == any slot: Size { @is_free(visit_id, slot) }
+  claim @booked_at(visit_id)
+      + @entries_at(visit_id)
+      + range_list(0, limit).count(slot => @is_free(visit_id, slot))
+    == limit
 
-  pigeonhole_in_range(@booked_rows(visit_id).keys(), id => @slot_of(id), 0, limit)
+  spec held = @booked_rows(visit_id).keys().map(id => @slot_of(id))
+  spec entered = @entry_rows(visit_id).keys().map(time => time.1)
+  prove held.all_distinct(slot => slot)
+    and every slot in held { 0 <= slot < limit and not @has_entry(visit_id, slot) }
+  prove every time in @entry_rows(visit_id).keys() {
+    time.0 == visit_id and @has_entry(visit_id, time.1)
+  }
+
+  prove every slot in entered { @has_entry(visit_id, slot) }
+  prove every slot in entered { 0 <= slot < limit } by { prove @has_entry(visit_id, slot) }
+  prove entered.all_distinct(slot => slot)
+  spec taken = held + entered
+  prove taken.all_distinct(slot => slot)
+  pigeonhole_in_range(taken, slot => slot, 0, limit)
   if every slot: Size { not @is_free(visit_id, slot) } {
-    spec taken = @booked_rows(visit_id).keys().map(id => @slot_of(id))
     prove every slot in 0..limit { taken.has(slot) } by { prove not @is_free(visit_id, slot) }
     pigeonhole(range_list(0, limit), slot => slot, taken)
+  }
+
+  // With the free times, those make up each of the visit's times once.
+  spec free = range_list(0, limit).filter(slot => @is_free(visit_id, slot))
+  filter_is(range_list(0, limit), slot => @is_free(visit_id, slot))
+  prove every slot in held { not @is_free(visit_id, slot) }
+  prove every slot in taken { not @is_free(visit_id, slot) }
+  prove free.all_distinct(slot => slot)
+  prove (taken + free).all_distinct(slot => slot)
+  pigeonhole_in_range(taken + free, slot => slot, 0, limit)
+  prove every slot in 0..limit { (taken + free).has(slot) } by {
+    prove @is_free(visit_id, slot) or taken.has(slot)
+  }
+
+  pigeonhole(range_list(0, limit), slot => slot, taken + free)
+}
+
+// Until a confirmed visit starts, a member could take any time that isn't booked.
+pub proof fn State.places_fill_limit(self, visit_id: Text, now: Moment) {
+  claim if @is_valid()
+      and @visits.row(visit_id) is some(it)
+      and it.status is :confirmed
+      and now < it.starts {
+    @places_at(visit_id, now) == it.details.limit - @booked_at(visit_id) - @entries_at(visit_id)
+  }
+
+  if @is_valid()
+      and @visits.row(visit_id) is some(it)
+      and it.status is :confirmed
+      and now < it.starts {
+    @limit_is_kept(visit_id, it.details.limit)
+    count_same(
+      range_list(0, it.details.limit),
+      slot => @is_free(visit_id, slot),
+      slot => @is_offered(visit_id, slot, now),
+    )
   }
 }

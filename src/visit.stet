@@ -76,7 +76,9 @@ pub fn Visit.can_book(self, slot: Size, now: Moment) -> Bool {
 
 // Whether a counselor may mark this time, if it's booked.
 pub fn Visit.can_mark(self, slot: Size, now: Moment) -> Bool {
-  @status is :confirmed | :finished and @time_of(slot) <= now < @ends() + marking_period
+  @status is :confirmed | :finished
+    and slot < @details.limit
+    and @time_of(slot) <= now < @ends() + marking_period
 }
 
 // A visit is open to edits until it starts.

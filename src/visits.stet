@@ -69,7 +69,11 @@ export query upcoming(user: User, db: State, now: Now) -> List<Listing> {
 
 export query one(user: User, db: State, now: Now, id: Text) -> Listing {
   claim if succeeds and db.is_valid() { db.is_turnout(id, result.count) }
+  claim if succeeds and db.is_valid() and result.status is :confirmed {
+    result.places_left == db.places_at(id, now)
+  }
 
+  proof db.places_fill_limit(id, now)
   listing(db, user, now, id)
 }
 

@@ -61,6 +61,8 @@ pub fn State.remove_former_member(edit self, tx: Tx, member_id: Str) {
 
 // Any news of their appointment goes with it, and so does mail of that which is still waiting.
 fn State.remove_plan(edit self, member_id: Str) {
+  claim every id: Text { @names_on(id) <= old @names_on(id) }
+
   if @plan_of(member_id) is :appointment(held)
       and @notices.get((member_id, held.visit_id))?.event.is_for_counselors() == false {
     @notices.remove((member_id, held.visit_id))

@@ -56,7 +56,10 @@ pub view AppointmentSheet(roster: Roster) {
             <AttendeeButtons visit={roster.visit} sitting={sitting} attendee={attendee}/>
           } else if sitting.can_book {
             <div class="row-buttons screen-only">
-              <button aria-label="Book {line.time} at {roster.visit.details.occasion.site}" on.click={@slot_to_book = sitting.slot}>
+              <button
+                aria-label="Book {line.time} at {roster.visit.details.occasion.site}"
+                on.click={@slot_to_book = sitting.slot}
+              >
                 <Icon name={icons.user_plus}/>"Book"
               </button>
             </div>
@@ -114,7 +117,9 @@ view AttendeeButtons(visit: Listing, sitting: Sitting, attendee: Attendee) {
       <span class="badge">"Unmarked"</span>
     }
     if sitting.can_remove {
-      <button class="ghost danger" aria-label="Remove {@who}" on.click={await remove()}>"Remove"</button>
+      <button class="ghost danger" aria-label="Remove {@who}" on.click={await remove()}>
+        "Remove"
+      </button>
     }
   </div>
 }

@@ -36,7 +36,13 @@ view MemberPicker(id: Str, slot: Size, on.close) {
   live picked = (@matches else []).first_where(it => it.id == @picked_id)
 
   if @picked is some(member) {
-    <MemberQuestion id={id} slot={slot} member={member} on.back={@picked_id = none} on.booked={on.close()}/>
+    <MemberQuestion
+      id={id}
+      slot={slot}
+      member={member}
+      on.back={@picked_id = none}
+      on.booked={on.close()}
+    />
   } else {
     <div class="finder">
       <Combobox
@@ -45,14 +51,18 @@ view MemberPicker(id: Str, slot: Size, on.close) {
         text={@typed}
         options={@matches else []}
         mode={:always_open}
-        no_options={if @matches is none { "" } else { "No member matches. You can book them as a guest." }}
+        no_options={
+          if @matches is none { "" } else { "No member matches. You can book them as a guest." }
+        }
         option_class="candidate"
         autofocus
         data-never-store=""
         on.input={(@typed, @picked_id) = (value, none)}
         on.pick={@picked_id = value.id}
       >
-        view row(member) { <span class="name">"{member.name} "<small class="muted">{member.email}</small></span> }
+        view row(member) {
+          <span class="name">"{member.name} "<small class="muted">{member.email}</small></span>
+        }
       </Combobox>
     </div>
     <button class="ghost" on.click={on.close()}>"Cancel"</button>
@@ -69,7 +79,9 @@ view MemberQuestion(id: Str, slot: Size, member: Candidate, on.back, on.booked) 
     }
   >
     <p class="name"><strong>"Book {member.name}?"</strong>" {member.email}"</p>
-    <p>"They'll come off {member.choices.with_noun("other visit", "other visits")}, and get an email that says that you booked them."</p>
+    <p>
+      "They'll come off {member.choices.with_noun("other visit", "other visits")}, and get an email that says that you booked them."
+    </p>
     <footer>
       <button type="button" on.click={on.back()}>"Back"</button>
       <button class="primary">"Book this member"</button>
