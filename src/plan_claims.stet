@@ -190,6 +190,11 @@ pub spec fn State.can_be_handed(self, id: Text, counselor_id: Text, tx: Tx) -> B
     and @has_room_for(id, Visit { ..it, counselor_id })
 }
 
+// Only the sum, so that a member can't tell a guest or a marked time from an appointment.
+spec fn State.times_booked(self, visit_id: Str) -> Int {
+  min(@booked_at(visit_id), largest_count) + min(@entries_at(visit_id), largest_count)
+}
+
 // Whether two states agree on all that this member may know of visits: the visits themselves, their
 // counselors' names, their counts of people and of places left, why any was canceled, and the
 // member's own plan.
@@ -198,8 +203,7 @@ pub spec fn State.looks_like(self, other: State, member_id: Text, now: Moment) -
     and identical(@plans.row(member_id), other.plans.row(member_id))
     and every id: Text {
       @names_on(id) == other.names_on(id)
-        and @booked_at(id) == other.booked_at(id)
-        and @entries_at(id) == other.entries_at(id)
+        and @times_booked(id) == other.times_booked(id)
         and @places_at(id, now) == other.places_at(id, now)
         and @outcomes.row(id)?.count == other.outcomes.row(id)?.count
         and @outcomes.row(id)?.reason == other.outcomes.row(id)?.reason
