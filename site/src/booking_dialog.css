@@ -1,4 +1,3 @@
 button, :global(.candidate) { min-height: 2.75rem }
-.segmented { display: flex }
-.segmented button { flex: 1 }
+.booking :global([role=tab]) { flex: 1; justify-content: center; min-height: 2.75rem }
 .finder :global(input) { width: 100%; min-height: 2.75rem }

@@ -2,27 +2,30 @@
 import calls
 import widgets/combobox { Combobox }
 import widgets/dialog
+import widgets/tabs
 import ../../src/sheet { Candidate }
 import ../../src/visits { Listing }
 import ./layout { Field }
 import ./when
 
+type Kind = member | guest
+
 pub view BookingDialog(visit: Listing, slot: Size, on.close) {
-  var is_guest = false
+  var kind = Kind.member
   live title = "Book {when.slot(visit, slot)} at {visit.details.occasion.site}"
 
   <dialog.Dialog aria-label={@title} on.close={on.close()}>
-    <div class="stack">
+    <div class="stack booking">
       <h2>{@title}</h2>
-      <div class="segmented" role="group" aria-label="Who it's for">
-        <button aria-pressed={not @is_guest} on.click={@is_guest = false}>"A member"</button>
-        <button aria-pressed={@is_guest} on.click={@is_guest = true}>"A guest"</button>
-      </div>
-      if @is_guest {
-        <GuestForm id={visit.id} slot={slot} on.close={on.close()}/>
-      } else {
-        <MemberPicker id={visit.id} slot={slot} on.close={on.close()}/>
-      }
+      <tabs.Tabs id="booking" aria-label="Who it's for" items={Kind.all} selected={@kind} on.select={@kind = value}>
+        view label(choice) { "A {choice.name}" }
+      </tabs.Tabs>
+      <tabs.Panel id="booking" class="stack">
+        match @kind {
+          :member => <MemberPicker id={visit.id} slot={slot} on.close={on.close()}/>
+          :guest => <GuestForm id={visit.id} slot={slot} on.close={on.close()}/>
+        }
+      </tabs.Panel>
     </div>
   </dialog.Dialog>
 }
