@@ -1,6 +1,6 @@
 import calls { Seen }
 import test_tabs { BrowserTab, css }
-import server/scenarios { wait }
+import server/scenarios { kill, start, wait }
 import ./account { joined }
 import ./main { play }
 import ./office { Day, counselor, marking, propose, set_clock, sign_up, tower_day }
@@ -56,6 +56,22 @@ test "the history counts a held visit's times, and follows the marks that are ma
     cara.send(marking(cara, tower, 0, :seen))
     tab.reload()
     expect rows_of(tab) == ["Tower | Mar 2, 2027 | Cara | Held | 3 | 2 | 3 | 2 | 1 | 0"]
+  })
+}
+
+// With no guest and no mark, a visit has just the rows that an earlier release would have saved.
+test "a saved visit that was held with no marks has everyone's time, and all are unmarked" {
+  play(() => {
+    Day { tower, cara, cy, .. } = tower_day()
+    sign_up(cy, [tower])
+    set_clock(13, 0)
+    wait(5s)
+    kill()
+    start([])
+    tab = cara.open_tab("/history")
+    expect rows_of(tab) == ["Tower | Mar 2, 2027 | Cara | Held | 3 | 2 | 3 | 0 | 0 | 3"]
+    tab.click("Tower")
+    expect tab.texts(css("td:nth-child(2)")) == ["Ann", "Bo", "Cy", "Open", "Open", "Open"]
   })
 }
 
