@@ -2,6 +2,7 @@
 
 ## Open questions about the spec
 - **May a counselor book someone who has been invited, and hasn't accepted?** Not as a member, just as they can't be handed a visit. They couldn't sign in to move or give up the time, and their invitation can still be withdrawn. They can be booked as a guest.
+- **Should booking a member show a counselor their phone and topic?** It does, since it's then an appointment like any other. So a counselor can now see those without the member's having signed up, though the member is told who booked them.
 
 ## Rules that always hold
 
@@ -56,7 +57,7 @@ A visit is **live** while it's gathering names or confirmed, and isn't over. A *
 - Lowering a minimum to the names that are down confirms the visit, just as a sign-up would.
 - Appointments run back to back from the visit's start. When it's confirmed, times go in the order that names were put down. A latecomer gets the earliest free time that hasn't begun, even while the visit is under way, and is refused if there's none. The board offers just those places.
 - A member can move to any free time that hasn't begun, even if their own has passed. So they can tell which of those times are taken, but not by whom.
-- A counselor finds a member by part of a name or an address, and is told how many other visits they'll come off. If that number has changed by the time they press, they're asked again. A member who already has an appointment is refused, and the refusal names that visit.
+- A counselor finds a member by part of a name or an address, among the first 8 matches with any exact one first, and is told how many other visits they'll come off. If that number has changed by the time they press, they're asked again. A member who already has an appointment is refused, and the refusal names that visit.
 - A guest has a name of up to 80 characters that isn't blank, and gets no mail, even of a cancellation.
 - Marking a row, or removing its guest, is refused if someone else has that time by then.
 - A member sees their marks on that visit's page, and on the board while it's there.
