@@ -23,7 +23,7 @@ test "a counselor sees a member's profile only while they have an appointment"
     expect not carmen.post_call(Server.rounds.roster(pier)).contains("knee")
     sign_up(bo, [pier])
     expect carmen.open_tab("/rounds").texts(css("tbody tr:first-child td"))
-      == ["11:00 AM", "Ann Lee", "Ironworker", "555-0100", "My bad knee"]
+      == ["11:00 AM", "Ann Lee", "Ironworker", "555-0100", "My bad knee", ""]
 
     ann.send(Server.sign_ups.give_up(pier))
     expect not carmen.post_call(Server.rounds.roster(pier)).contains("knee")

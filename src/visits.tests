@@ -270,7 +270,7 @@ test "a member sees their own marks in place of their ticket, and nobody else's"
       () => his.texts(css(".my-mark")) == ["Your 11:20 AM appointment: Missed"],
     )
     expect his.count(css(".ticket")) == 0 and hers.count(css(".my-mark")) == 0
-    expect not hers.received_text().contains("missed")
+    expect ann.send(Server.visits.my_marks(tower)).is_empty()
 
     his.click("Take an appointment at Tower")
     his.click("Book me in")

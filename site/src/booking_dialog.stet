@@ -17,7 +17,13 @@ pub view BookingDialog(visit: Listing, slot: Size, on.close) {
   <dialog.Dialog aria-label={@title} on.close={on.close()}>
     <div class="stack booking">
       <h2>{@title}</h2>
-      <tabs.Tabs id="booking" aria-label="Who it's for" items={Kind.all} selected={@kind} on.select={@kind = value}>
+      <tabs.Tabs
+        id="booking"
+        aria-label="Who it's for"
+        items={Kind.all}
+        selected={@kind}
+        on.select={@kind = value}
+      >
         view label(choice) { "A {choice.name}" }
       </tabs.Tabs>
       <tabs.Panel id="booking" class="stack">
