@@ -343,8 +343,8 @@ fn set_up_users(name: Str) -> Customer {
   (retired, retired_id) = invited("retired-{name}", :counselor)
   admin.send(Server.people.set_disabled(retired_id, true))
   change_people(admin, clerk, name)
-  add_mark(clerk, user)
   add_visits(clerk, user, name)
+  add_mark(clerk, joined("early-{name}"))
   clerk.send(Server.scheduling.hand_over(propose(admin, "Depot", 2, 3, day: 6), clerk_id))
   Customer {
     people: [user],
