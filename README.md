@@ -30,7 +30,7 @@ NOTES.md has the rules and the open questions. The server is in src/, where plan
 - An update only goes to someone on that visit, or its old or new counselor. Its kind of news is true for as long as it's kept, and while it's true nobody else can remove it, though later news may replace it.
 - Only you can change your profile, and only you or a counselor can set your name.
 
-Those rules go by who makes a change, and not by what they asked for. So it's proved separately that saving a profile or dismissing an update costs you no place and changes no visit, that disabling someone or changing their role changes no visit, that an edit cancels nothing, that a cancellation changes no other visit, and that no proposal, edit or cancellation hands a visit over. Booking and marking change no visit. Booking a member changes nobody else's place, a guest's booking or removal changes no member's, and a mark ends just the appointment at that time. A handover changes that visit's counselor, and no other part of any visit, and nobody's place. A new mutation isn't covered in that way until it has such a claim.
+Those rules go by who makes a change, and not by what they asked for. So it's proved separately that saving a profile or dismissing an update costs you no place and changes no visit, that disabling someone or changing their role changes no visit, that an edit cancels nothing, that a cancellation changes no other visit, and that no proposal, edit or cancellation hands a visit over. None of those, nor a handover or a member's booking by a counselor, changes a guest or a mark. Booking and marking change no visit. Booking a member changes nobody else's place, a guest's booking or removal changes no member's, and a mark ends just the appointment at that time. A handover changes that visit's counselor, and no other part of any visit, and nobody's place. A new mutation isn't covered in that way until it has such a claim.
 
 **Nobody is disabled or made a member while they have a live visit.** That's proved of the two mutations that do it, and the compiler checks that no other code disables, deletes or demotes an account. The one exception is an invitation, which sets a role, and it's only tested that one is refused for someone who has already accepted.
 

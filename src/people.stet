@@ -85,7 +85,7 @@ export mutation withdraw(staff: Staff, edit db: State, edit tx: Tx, id: Text) {
 }
 
 export mutation set_role(staff: Staff, edit db: State, edit tx: Tx, id: Text, role: Role) {
-  claim db.has_same_visits(old db)
+  claim db.has_same_visits(old db) and db.has_same_entries(old db)
   claim if succeeds and role is :member { not db.has_live_visit(id, tx.now) }
 
   roles.check_at_least(staff.role, :admin)
@@ -102,7 +102,7 @@ export mutation set_disabled(
   id: Text,
   is_disabled: Bool,
 ) {
-  claim db.has_same_visits(old db)
+  claim db.has_same_visits(old db) and db.has_same_entries(old db)
   claim if succeeds and is_disabled { not db.has_live_visit(id, tx.now) }
 
   if is_disabled {

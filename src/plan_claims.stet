@@ -161,10 +161,11 @@ spec fn State.may_choose(self, tx: Tx) -> Bool {
 }
 
 // The rules go by who makes a change, so they'd let any request of a member's give up their place,
-// and any of a counselor's cancel a visit or hand it over. A mutation that's about something else
-// claims these.
+// and any of a counselor's cancel a visit, hand it over, or change its guests and marks. A
+// mutation that's about something else claims these.
 
 pub spec fn State.has_same_plans(self, was: State) -> Bool { identical(@plans, was.plans) }
+pub spec fn State.has_same_entries(self, was: State) -> Bool { identical(@entries, was.entries) }
 pub spec fn State.has_same_visits(self, was: State) -> Bool { identical(@visits, was.visits) }
 
 pub spec fn State.has_same_counselors(self, was: State) -> Bool {

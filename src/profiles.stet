@@ -14,7 +14,7 @@ fn about(db: State, user: User) -> AboutMe {
 export query mine(user: User, db: State) -> AboutMe { about(db, user) }
 
 export mutation update(user: User, edit db: State, change: Edit<AboutMe>) -> AboutMe {
-  claim db.has_same_plans(old db) and db.has_same_visits(old db)
+  claim db.has_same_plans(old db) and db.has_same_visits(old db) and db.has_same_entries(old db)
 
   changed = change.over(about(db, user))
   AboutMe { name, trade, phone, topic } = changed

@@ -32,7 +32,7 @@ export query find_zones(_staff: Staff, typed: Text) -> List<Text> {
 
 // Returns the new visit's id.
 export mutation propose(_staff: Staff, edit db: State, edit tx: Tx, details: Details) -> Text {
-  claim db.has_same_counselors(old db)
+  claim db.has_same_counselors(old db) and db.has_same_entries(old db)
 
   // `Staff` is from when the request began, so this reads the account.
   if not state.is_current_counselor(tx.members.get(tx.user_id)) {
@@ -55,7 +55,7 @@ export mutation update(
   id: Text,
   change: Edit<Details>,
 ) -> Details {
-  claim db.has_same_counselors(old db)
+  claim db.has_same_counselors(old db) and db.has_same_entries(old db)
 
   saved = db.visit(id)
   details = change.over(saved.details)
@@ -79,7 +79,7 @@ export mutation cancel(
   seen: Seen<Status>,
   reason: Reason,
 ) {
-  claim db.has_same_counselors(old db)
+  claim db.has_same_counselors(old db) and db.has_same_entries(old db)
 
   status = db.visit(id).status
   if status is :confirmed {
@@ -118,7 +118,7 @@ export query needing_a_counselor(_staff: Staff, now: Now) -> List<Text> {
 export mutation hand_over(staff: Staff, edit db: State, edit tx: Tx, id: Text, counselor_id: Text) {
   claim succeeds == old db.can_be_handed(id, counselor_id, tx)
   claim if succeeds { db.has_handed(old db, id, counselor_id) }
-  claim db.has_same_plans(old db)
+  claim db.has_same_plans(old db) and db.has_same_entries(old db)
 
   db.hand_over(staff, edit tx, id, counselor_id)
   check_no_overlap(db, id, db.visit(id))  // If this refuses, the handover isn't saved.

@@ -52,7 +52,7 @@ export mutation book_member(
   member_id: Text,
   seen: Seen<Int>,
 ) {
-  claim db.has_same_visits(old db)
+  claim db.has_same_visits(old db) and db.has_same_entries(old db)
 
   choices = db.choices_held(staff, member_id)
   db.book_member(edit tx, member_id, Appointment { visit_id: id, slot })

@@ -68,7 +68,7 @@ fn sites_of(db: State, ids: [Text]) -> List<Text> { ids.map(id => db.visit(id).s
 
 // `at` says which update they read, so that a newer one about the same visit stays.
 export mutation dismiss(user: User, edit db: State, id: Text, at: Moment) {
-  claim db.has_same_plans(old db) and db.has_same_visits(old db)
+  claim db.has_same_plans(old db) and db.has_same_visits(old db) and db.has_same_entries(old db)
 
   if db.own_notices(user).get(id)?.at == at { db.remove_own_notice(user, id) }
 }
