@@ -1,27 +1,27 @@
 # Notes
 
 ## Open questions about the spec
-- **May a counselor book someone who has been invited, and hasn't accepted?** Not as a member, just as they can't be handed a visit. They couldn't sign in to move or give up the time, and their invitation can still be withdrawn. They can be booked as a guest.
-- **Should booking a member show a counselor their phone and topic?** It does, since it's then an appointment like any other. So a counselor can now see those without the member's having signed up, though the member is told who booked them.
+- **What if a member has taken another appointment since they were marked, or is no longer a member?** While the visit is live, clearing their mark is then refused, with the reason. It would give them two appointments, or give a former member a time, and the rules below forbid both. It can be cleared once the visit is over, or once they've given up the other appointment or are a member again.
+- **What if they've put their name down for other visits since?** Clearing gives them their appointment back, so their name comes off those. The counselor is asked first, but the member isn't told, since clearing sends no update. Should they be?
 
 ## Rules that always hold
 
 ### Who may see and do what
 - A **visitor** can join and sign in, and sees nothing else.
 - A **member** sees every visit, how many names it has, and their own choices, appointment, marks and updates. Of other people they see only counts, and never a guest's name or anyone else's mark.
-- A **counselor** proposes, edits, hands over and cancels visits, sees whose names are on each, books members and guests, marks who came, and invites and disables members. Counselors can't put their own names down.
+- A **counselor** proposes, edits, hands over and cancels visits, sees whose names are on each, books members and guests, marks who came, clears marks, and invites and disables members. Counselors can't put their own names down.
 - An **admin** is a counselor who also gives out roles.
 - A member's phone number and what they'd like to talk about are shown only to them, and to counselors on the row of the appointment that they hold. A marked row doesn't show them.
 
 ### Names and appointments
 A time **begins** at its own start, and **ends** its minutes later. It's **booked** if a member's appointment, a guest or a mark has it, and otherwise **free**.
-- No member holds two appointments, even if two visits reach their minimum at the same moment, or a counselor's booking meets a sign-up, a move or a confirmation.
+- No member holds two appointments, even if two visits reach their minimum at the same moment, or a counselor's booking or clearing meets a sign-up, a move or a confirmation.
 - Nobody who has an appointment has their name down anywhere else.
 - A visit is confirmed as soon as it has its minimum, and never with fewer.
 - When a visit is confirmed, everyone whose name was on it gets an appointment there.
-- Only you can put your name on a visit that's gathering them. You only get an appointment at a visit that you chose, or that a counselor books you into.
+- Only you can put your name on a visit that's gathering them. You only get an appointment at a visit that you chose, or that a counselor books you into, or back again when your mark is cleared.
 - Only a current member's name counts toward a minimum or holds a time. That goes for a sign-up that's still on its way when they're disabled or made a counselor.
-- You keep your place. Nobody else can take your name off, or move or end your appointment, except that a counselor can cancel that visit, mark your time or end your membership. Your names come off when you get an appointment, whoever books it.
+- You keep your place. Nobody else can take your name off, or move or end your appointment, except that a counselor can cancel that visit, mark your time or end your membership. Your names come off when you get an appointment, whoever books it or gives it back.
 - Only a counselor, or the server as it starts, can take a former member off a visit that's still on.
 - No visit has more booked times than its limit. Each is one of the visit's times, and no time is given twice.
 - A confirmed visit stays on, however many people withdraw. Only a counselor can call it off.
@@ -31,8 +31,10 @@ A time **begins** at its own start, and **ends** its minutes later. It's **booke
 ### Guests and marks
 - Only a counselor books or removes a guest, and only while the visit is live. A marked guest can't be removed.
 - Only a counselor marks a time, and only a booked one that has begun. Marking stops 168 hours after the visit ends, or when it's canceled. Nothing is marked automatically.
-- A mark can be switched, but not removed. Whoever is marked stays on that visit's record at that time, even if they're disabled or the visit is canceled.
+- A mark can be switched or cleared. Whoever is marked stays on that visit's record at that time, even if they're disabled or the visit is canceled.
 - A mark ends that appointment and no other. The time stays booked.
+- Only a counselor clears a mark, and only while it could be switched.
+- Clearing leaves the same name at that time, and doesn't change how many times that visit has booked. While the visit is live, the time is that person's unmarked appointment again, like any other. Once it's over, only its record changes.
 
 ### Visits
 A visit is **live** while it's gathering names or confirmed, and isn't over. A **current counselor** is a counselor or an admin who has accepted their invitation and isn't disabled.
@@ -46,7 +48,7 @@ A visit is **live** while it's gathering names or confirmed, and isn't over. A *
 ### Updates and mail
 - Everyone on a visit gets an update when it's confirmed, is canceled or lapses.
 - A member whom a counselor books gets an update that names that counselor.
-- A member gets no more news of an appointment once it's marked, and no mail about the mark.
+- A member gets no news of an appointment while it's marked. Marking and clearing send no update and no mail.
 - A counselor gets an update when someone else cancels their visit, hands it away or hands them one.
 - Each member with an appointment gets an update when its directions change, and unread news of their booking isn't lost by it.
 - Nobody misses the mail about a cancellation, new directions, or a booking that someone else's action gave them, because of the cap on mail.
@@ -58,8 +60,12 @@ A visit is **live** while it's gathering names or confirmed, and isn't over. A *
 - Appointments run back to back from the visit's start. When it's confirmed, times go in the order that names were put down. A latecomer gets the earliest free time that hasn't begun, even while the visit is under way, and is refused if there's none. The board offers just those places.
 - A member can move to any free time that hasn't begun, even if their own has passed. So they can tell which of those times are taken, but not by whom.
 - A counselor finds a member by part of a name or an address, among the first 8 matches with any exact one first, and is told how many other visits they'll come off. If that number has changed by the time they press, they're asked again. A member who already has an appointment is refused, and the refusal names that visit.
+- Someone who is invited and hasn't accepted can only be booked as a guest. A counselor's booking shows the member's phone and topic, as any appointment does.
 - A guest has a name of up to 80 characters that isn't blank, and gets no mail, even of a cancellation.
-- Marking a row, or removing its guest, is refused if someone else has that time by then.
+- Marking a row, clearing it or removing its guest is refused if someone else has that time by then.
+- Clearing a time that has no mark is refused. A cleared time can be marked again. Unread news that the mark took away doesn't come back.
+- If clearing would take a member off other visits, the counselor is told how many, and asked first. If that number has changed by the time they press, nothing is cleared.
+- "Open times" in the rounds counts the free times that haven't ended. The row of a free time says "Unused" once it has ended, and "Open" until then, even at a canceled visit.
 - A member sees their marks on that visit's page, and on the board while it's there.
 - The history gives booked, seen, missed and unmarked times for held visits only. A canceled visit's marks are on its page.
 - A confirmed visit takes more people up to its limit. There's no waiting list.
