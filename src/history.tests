@@ -33,7 +33,7 @@ test "the history has each closed visit, latest first, with how it ended and its
     ]
 
     tab.click("Pier")
-    expect tab.texts(css("td:nth-child(2)")) == ["ann", "bo", "Open"]
+    expect tab.texts(css("td:nth-child(2)")) == ["ann", "bo", "Unused"]
     expect ann.send(Server.history.list()) fails e and e.kind is :forbidden
   })
 }
@@ -71,7 +71,7 @@ test "a saved visit that was held with no marks has everyone's time, and all are
     tab = cara.open_tab("/history")
     expect rows_of(tab) == ["Tower | Mar 2, 2027 | Cara | Held | 3 | 2 | 3 | 0 | 0 | 3"]
     tab.click("Tower")
-    expect tab.texts(css("td:nth-child(2)")) == ["Ann", "Bo", "Cy", "Open", "Open", "Open"]
+    expect tab.texts(css("td:nth-child(2)")) == ["Ann", "Bo", "Cy", "Unused", "Unused", "Unused"]
   })
 }
 

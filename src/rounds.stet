@@ -15,11 +15,12 @@ pub data Attendee {
   topic: Text = "",
 }
 
-// One of a visit's times, which is open if it has no attendee, and what a counselor can do there
+// One of a visit's times, which is free if it has no attendee, and what a counselor can do there
 // now.
 pub data Sitting {
   slot: Size,
   attendee: Attendee?,
+  has_ended: Bool,
   can_book: Bool,
   can_mark: Bool,
   can_remove: Bool,
@@ -81,6 +82,7 @@ fn sittings_of(db: State, staff: Staff, now: Moment, id: Str) -> List<Sitting> {
     Sitting {
       slot,
       attendee: line.map(it => attendee(db, staff, Appointment { visit_id: id, slot }, it)),
+      has_ended: saved.time_of(slot + 1) <= now,
       can_book: line is none and saved.can_book(slot, now),
       can_mark: line is not none and saved.can_mark(slot, now),
       can_remove: is_unmarked_guest and saved.is_live(now),

@@ -98,6 +98,24 @@ fn pick_member(tab: BrowserTab, typed: Str, name: Str) {
   tab.click(css("[role=option]", text: "{name} {email_of(name)}"))
 }
 
+test "a free time is open until it ends, and is then unused" {
+  play(() => {
+    Day { cara, .. } = tower_day()
+    set_clock(11, 59)
+    tab = cara.open_tab("/rounds")
+    expect tab.texts(css(".stats dd")) == ["1", "2", "4"]
+    expect names_on(tab) == ["Ann", "Bo", "Open", "Open", "Open", "Open"]
+
+    set_clock(12, 0)
+    tab.reload()
+    expect tab.texts(css(".stats dd")) == ["1", "2", "3"]
+    expect names_on(tab) == ["Ann", "Bo", "Unused", "Open", "Open", "Open"]
+
+    set_clock(12, 20)
+    expect becomes_true(5s, () => tab.texts(css(".stats dd")) == ["1", "2", "2"])
+  })
+}
+
 test "a counselor finds a member, is told what they'll come off, and books them" {
   is_in_rounds = each(true, false)
   play(() => {
@@ -139,7 +157,7 @@ test "a counselor books a guest into a time that hasn't ended, by a name that is
     // A name isn't matched against anyone's.
     tab.type("Guest's name", "Ann")
     tab.click("Book this guest")
-    expect names_on(tab) == ["Ann", "Bo", "Open", "Ann Guest", "Open", "Open"]
+    expect names_on(tab) == ["Ann", "Bo", "Unused", "Ann Guest", "Open", "Open"]
     expect tab.is_visible("3 of 6 booked") and seen_by(cara, tower).count == 3
   })
 }
@@ -199,6 +217,9 @@ test "a cancellation says who would lose a time, and leaves the record of who ca
     tab.click("Call it off")
     expect tab.texts(css(".came .badge")) == ["Seen", "Unmarked", "Unmarked", "Unmarked"]
     expect tab.count(css("td button")) == 0
+
+    // Nobody can book these, but they haven't ended.
+    expect names_on(tab)[4..] == ["Open", "Open"]
   })
 }
 

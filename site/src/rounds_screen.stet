@@ -27,7 +27,7 @@ view RoundsScreen(edit only_mine: Bool = false) at "/rounds" in Shell {
       <div><dt>"Appointments"</dt><dd>"{@shown.sum(roster => roster.visit.count)}"</dd></div>
       <div>
         <dt>"Open times"</dt>
-        <dd>"{@shown.sum(roster => roster.visit.details.limit - roster.visit.count)}"</dd>
+        <dd>"{@shown.sum(roster => roster.sittings.count(it => it.can_book))}"</dd>
       </div>
     </dl>
   }
