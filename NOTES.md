@@ -64,7 +64,7 @@ A visit is **live** while it's gathering names or confirmed, and isn't over. A *
 - A guest has a name of up to 80 characters that isn't blank, and gets no mail, even of a cancellation.
 - Marking a row, clearing it or removing its guest is refused if someone else has that time by then.
 - Clearing a time that has no mark is refused. A cleared time can be marked again. Unread news that the mark took away doesn't come back.
-- If clearing would take a member off other visits, the counselor is told how many, and asked first. If that number has changed by the time they press, nothing is cleared.
+- If clearing would take a member off other visits, the counselor is told how many, and asked first. It's refused if by then it would take them off a different number, other than none.
 - "Open times" in the rounds counts the free times that haven't ended. The row of a free time says "Unused" once it has ended, and "Open" until then, even at a canceled visit.
 - A member sees their marks on that visit's page, and on the board while it's there.
 - The history gives booked, seen, missed and unmarked times for held visits only. A canceled visit's marks are on its page.

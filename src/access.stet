@@ -50,6 +50,14 @@ pub fn State.choices_held(self, _staff: Staff, member_id: Str) -> Int {
   @plan_of(member_id).choice_ids().size
 }
 
+// How many visits whoever has this line of a sheet would come off, were its mark cleared.
+pub fn State.cost_of_clearing(self, staff: Staff, at: Visit, line: Entry, now: Moment) -> Int {
+  match line.holder {
+    :member(id) if line.mark is not none and at.is_live(now) => @choices_held(staff, id)
+    else => 0
+  }
+}
+
 // This reads the account, since `tx.role` is from when the request began, and may be out of date.
 fn check_is_member(tx: Tx) {
   if not is_current_member(tx, tx.user_id) {

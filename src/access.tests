@@ -5,7 +5,9 @@ import server/scenarios { TestClient, anonymous, checkpoint, move_clock, wait }
 import server/two_worlds
 import ./account { email_of, joined, mailed_code, signed_in }
 import ./main { play }
-import ./office { booking, counselor, details_for, marking, propose, seen_by, sign_up, signing_up }
+import ./office {
+  booking, clearing, counselor, details_for, marking, propose, seen_by, sign_up, signing_up,
+}
 import ./people { invited }
 import ./profiles { AboutMe }
 import ./roles { Role }
@@ -277,8 +279,8 @@ test "only counselors can tell what a member's email address is" {
   })
 }
 
-// Gives two_worlds a change of time, bookings, a mark, a handover and a cancellation that work, to
-// copy. The member, who is Bo, is left with no appointment.
+// Gives two_worlds a change of time, bookings, a mark, a clearing, a handover and a cancellation
+// that work, to copy. The member, who is Bo, is left with no appointment.
 fn try_a_time(member: TestClient, staff: TestClient) {
   depot = staff.send(Server.scheduling.propose(details_for("Depot", 1, 4, day: 1, hour: 4)))
   sign_up(member, [depot])
@@ -286,6 +288,8 @@ fn try_a_time(member: TestClient, staff: TestClient) {
   member.send(Server.sign_ups.give_up(depot))
   staff.send(booking(staff, "bo", depot, 0))
   move_clock(1h)
+  staff.send(marking(staff, depot, 0, :missed))
+  staff.send(clearing(staff, depot, 0))
   staff.send(marking(staff, depot, 0, :seen))
   staff.send(Server.sheet.book_guest(depot, 1, "Ike"))
   staff.send(Server.sheet.remove_guest(depot, 1, Seen.of(:guest("Ike"))))
@@ -308,6 +312,7 @@ fn pry(outsider: TestClient, visit_id: Str) {
   _ = outsider.post_call(Server.sheet.book_member(visit_id, 3, "nobody", Seen.of(0)))
   _ = outsider.post_call(Server.sheet.book_guest(visit_id, 2, "Gus"))
   _ = outsider.post_call(Server.sheet.mark(visit_id, 2, Seen.of(:guest("Gus")), :seen))
+  _ = outsider.post_call(Server.sheet.clear_mark(visit_id, 2, Seen.of(:guest("Gus")), Seen.of(0)))
   _ = outsider.post_call(Server.sheet.remove_guest(visit_id, 2, Seen.of(:guest("Gus"))))
 }
 
@@ -390,6 +395,8 @@ fn add_mark(clerk: TestClient, member: TestClient) {
   shaft = clerk.send(Server.scheduling.propose(details_for("Shaft", 1, 3, day: 1, hour: hour)))
   sign_up(member, [shaft])
   move_clock(1h)
+  clerk.send(marking(clerk, shaft, 0, :missed))
+  clerk.send(clearing(clerk, shaft, 0))
   clerk.send(marking(clerk, shaft, 0, :seen))
 }
 

@@ -11,7 +11,8 @@ pub type Holder = member(id: Text) | guest(name: GuestName)
 
 pub type Mark = seen | missed
 
-// A member's appointment only becomes an entry when it's marked, which ends it.
+// A member's appointment only becomes an entry when it's marked, which ends it. So a member's entry
+// has a mark, unless that was cleared once the visit was over.
 pub data Entry { holder: Holder, mark: Mark? = none }
 
 // `visit` finds a visit's entries, by its id.

@@ -29,17 +29,7 @@ pub fn State.mark(edit self, tx: Tx, visit_id: Str, slot: Size, mark: Mark) {
 
   saved = @visit(visit_id)
   holder = @holder_at(visit_id, slot) else fail calls.invalid("Nobody has that time.")
-  if not saved.can_mark(slot, tx.now) {
-    fail calls.invalid(
-      if saved.status is :canceled {
-        "The visit to {saved.site()} has been canceled."
-      } else if tx.now < saved.time_of(slot) {
-        "That time hasn't begun yet."
-      } else {
-        "Marks can't be changed once a visit has been over for 7 days."
-      }
-    )
-  }
+  saved.check_can_mark(slot, tx.now)
 
   // A member who was marked before, or whose visit has closed, may have another appointment by now.
   if holder is :member(member_id)
@@ -48,6 +38,44 @@ pub fn State.mark(edit self, tx: Tx, visit_id: Str, slot: Size, mark: Mark) {
   }
 
   @entries.put((visit_id, slot), Entry { holder, mark })
+}
+
+// While the visit is live, a member gets their appointment back. Otherwise just the entry changes.
+pub fn State.clear_mark(edit self, tx: Tx, visit_id: Str, slot: Size) {
+  saved = @visit(visit_id)
+  some(Entry { holder, mark: some(_) }) =
+    @entries.get((visit_id, slot)) else fail calls.invalid("That time has no mark.")
+  saved.check_can_mark(slot, tx.now)
+  match holder {
+    :member(member_id) if saved.is_live(tx.now) =>
+      @give_back(tx, member_id, Appointment { visit_id, slot })
+    else => @entries.put((visit_id, slot), Entry { holder })
+  }
+}
+
+// As with any appointment, the member's name comes off other visits. They aren't told.
+fn State.give_back(edit self, tx: Tx, member_id: Str, marked: Appointment) {
+  if not is_current_member(tx, member_id) {
+    fail calls.invalid(
+      "They're no longer a member, so they can't have the appointment back. You can clear the mark once the visit is over."
+    )
+  }
+
+  if @plan_of(member_id) is :appointment(held) {
+    at = @visit(held.visit_id).site_and_day()
+    fail calls.invalid(
+      "They now have another appointment, at {at}, and can only hold one. You can clear the mark once this visit is over."
+    )
+  }
+
+  @entries.remove((marked.visit_id, marked.slot))
+
+  // They may have been this visit's counselor since the mark, and been told that they needn't go.
+  if @notices.get((member_id, marked.visit_id))?.event == :handed_away {
+    @notices.remove((member_id, marked.visit_id))
+  }
+
+  @plans.put(member_id, :appointment(marked))
 }
 
 // Who has this time, or had it when the visit closed.

@@ -2,9 +2,11 @@
 import calls { Edit, Seen }
 import tasks
 import server/scenarios { TestClient, checkpoint, kill, set_peer, start, wait }
+import ./history { Attendance }
 import ./main { play }
 import ./office {
-  Day, booking, mail_to, marking, refusal, seen_by, set_clock, sign_up, signing_up, tower_day,
+  Day, booking, clearing, mail_to, marking, refusal, seen_by, set_clock, sign_up, signing_up,
+  tower_day,
 }
 import ./people { id_of }
 import ./profiles { AboutMe }
@@ -175,5 +177,129 @@ test "of a mark and that member's move at once, just one is accepted" {
       expect (statuses, record_of(cara, tower)[1..]) is ([200, 400], ["1 Bo missed"])
         | ([400, 200], ["4 Bo unmarked"])
     })
+  })
+}
+
+// ## Clearing a mark
+
+test "clearing a mark gives the appointment back with no news, and the member can move it" {
+  play(() => {
+    Day { tower, cara, bo, .. } = tower_day()
+    write_profile(bo)
+    set_clock(11, 25)
+    since = checkpoint()
+    cara.send(marking(cara, tower, 1, :missed))
+    cara.send(clearing(cara, tower, 1))
+    expect mail_to("Bo", since).is_empty() and bo.send(Server.updates.mine()).is_empty()
+    kill()
+    start([])
+    expect record_of(cara, tower) == ["0 Ann unmarked", "1 Bo unmarked 555-0100 Pension"]
+    expect (seen_by(bo, tower).count, seen_by(bo, tower).mine) == (2, :booked(1))
+    expect bo.send(Server.visits.my_marks(tower)).is_empty()
+
+    bo.send(Server.sign_ups.change_time(tower, 3))
+    expect record_of(cara, tower) == ["0 Ann unmarked", "3 Bo unmarked 555-0100 Pension"]
+    cara.send(Server.sheet.book_guest(tower, 1, "Gus"))
+  })
+}
+
+test "a cancellation is news to someone whose mark was cleared, and stops clearing" {
+  is_cleared = each(true, false)
+  play(() => {
+    Day { tower, cara, dev, ann, bo, .. } = tower_day()
+    set_clock(11, 10)
+    since = checkpoint()
+    cara.send(marking(cara, tower, 0, :seen))
+    if is_cleared { dev.send(clearing(dev, tower, 0)) }
+    set_clock(11, 15)
+    cara.send(Server.scheduling.cancel(tower, Seen.of(:confirmed), ""))
+    if is_cleared {
+      for (name, member) in [("Ann", ann), ("Bo", bo)] {
+        expect mail_to(name, since) is [sent] and sent.contains("your appointment is off")
+        expect member.send(Server.updates.mine()).map(it => it.news) == [:canceled(true)]
+      }
+
+      expect record_of(cara, tower) == ["0 Ann unmarked", "1 Bo unmarked"]
+    } else {
+      set_clock(11, 30)
+      expect refusal(dev, clearing(dev, tower, 0)) == "The visit to Tower has been canceled."
+      expect record_of(cara, tower) == ["0 Ann seen", "1 Bo unmarked"]
+    }
+  })
+}
+
+test "a guest whose mark is cleared still has the time, and can be removed again" {
+  play(() => {
+    Day { tower, cara, .. } = tower_day()
+    cara.send(Server.sheet.book_guest(tower, 2, "Gus"))
+    set_clock(11, 45)
+    cara.send(marking(cara, tower, 2, :seen))
+    removing = Server.sheet.remove_guest(tower, 2, Seen.of(:guest("Gus")))
+    expect refusal(cara, removing) == "That time has been marked, so it stays on the record."
+    cara.send(clearing(cara, tower, 2))
+    expect seen_by(cara, tower).count == 3 and record_of(cara, tower)[2] == "2 Gus unmarked"
+    cara.send(removing)
+    expect seen_by(cara, tower).count == 2
+  })
+}
+
+fn attendance_of(staff: TestClient) -> Attendance? {
+  staff.send(Server.history.list())[0].attendance
+}
+
+test "once the visit is over, clearing changes just its record, for 168 hours" {
+  play(() => {
+    Day { tower, cara, bo, .. } = tower_day()
+    write_profile(bo)
+    set_clock(11, 30)
+    cara.send(marking(cara, tower, 0, :seen))
+    cara.send(marking(cara, tower, 1, :missed))
+    set_clock(13, 30)
+    wait(5s)
+    cara.send(clearing(cara, tower, 1))
+    expect attendance_of(cara) == Attendance { booked: 2, seen: 1, missed: 0, unmarked: 1 }
+    expect record_of(cara, tower) == ["0 Ann seen", "1 Bo unmarked"]
+    expect seen_by(bo, tower).mine is :not_down
+    expect bo.send(Server.visits.my_marks(tower)).is_empty()
+    expect refusal(cara, clearing(cara, tower, 1)) == "That time has no mark."
+
+    cara.send(marking(cara, tower, 1, :seen))
+    expect attendance_of(cara) == Attendance { booked: 2, seen: 2, missed: 0, unmarked: 0 }
+    set_clock(12, 59, days_later: 7)
+    cara.send(clearing(cara, tower, 0))
+    expect attendance_of(cara) == Attendance { booked: 2, seen: 1, missed: 0, unmarked: 1 }
+    set_clock(13, 0, days_later: 7)
+    expect refusal(cara, clearing(cara, tower, 1))
+      == "Marks can't be changed once a visit has been over for 7 days."
+    expect record_of(cara, tower) == ["0 Ann unmarked", "1 Bo seen"]
+  })
+}
+
+test "only a counselor clears, only a time that has a mark, and other members can't tell" {
+  play(() => {
+    Day { tower, cara, dev, ann, di, .. } = tower_day()
+    set_clock(11, 30)
+    cara.send(marking(cara, tower, 0, :seen))
+    expect ann.send(clearing(cara, tower, 0)) fails e and e.kind is :forbidden
+    expect refusal(cara, clearing(cara, tower, 1)) == "That time has no mark."
+    for (slot, why) in [
+      (2, "Nobody has that time."),
+      (0, "Someone else has that time now. Check the sheet."),
+    ] {
+      expect refusal(cara, Server.sheet.clear_mark(tower, slot, Seen.of(:guest("Gus")), Seen.of(0)))
+        == why
+    }
+
+    asking = [
+      di.new_call(Server.visits.upcoming()),
+      di.new_call(Server.visits.one(tower)),
+      di.new_call(Server.visits.my_marks(tower)),
+      di.new_call(Server.sign_ups.free_slots(tower)),
+      di.new_call(Server.updates.mine()),
+    ]
+    shown = asking.map(call => call.send().body)
+    dev.send(clearing(dev, tower, 0))
+    expect asking.map(call => call.send().body) == shown
+    expect seen_by(ann, tower).mine == :booked(0)
   })
 }

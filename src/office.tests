@@ -71,6 +71,12 @@ pub fn marking(staff: TestClient, id: Str, slot: Size, mark: Mark) -> ExportCall
   Server.sheet.mark(id, slot, Seen.of(holder), mark)
 }
 
+pub fn clearing(staff: TestClient, id: Str, slot: Size) -> ExportCall<()> {
+  sittings = staff.send(Server.rounds.roster(id)).sittings
+  shown = sittings[slot].attendee else panic("that time is open")
+  Server.sheet.clear_mark(id, slot, Seen.of(shown.holder), Seen.of(shown.cost_of_clearing))
+}
+
 // Waits for any mail that's on its way, and returns the text of each that this person was sent.
 pub fn mail_to(name: Str, since: Checkpoint) -> List<Text> {
   wait(30s)

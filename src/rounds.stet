@@ -13,6 +13,7 @@ pub data Attendee {
   trade: Text = "",
   phone: Text = "",
   topic: Text = "",
+  cost_of_clearing: Int = 0,  // how many visits they'd come off, were their mark cleared
 }
 
 // One of a visit's times, which is free if it has no attendee, and what a counselor can do there
@@ -81,7 +82,10 @@ fn sittings_of(db: State, staff: Staff, now: Moment, id: Str) -> List<Sitting> {
     is_unmarked_guest = line is some(it) and it.holder is :guest(_) and it.mark is none
     Sitting {
       slot,
-      attendee: line.map(it => attendee(db, staff, Appointment { visit_id: id, slot }, it)),
+      attendee: line.map(it => Attendee {
+        ..attendee(db, staff, Appointment { visit_id: id, slot }, it),
+        cost_of_clearing: db.cost_of_clearing(staff, saved, it, now),
+      }),
       has_ended: saved.time_of(slot + 1) <= now,
       can_book: line is none and saved.can_book(slot, now),
       can_mark: line is not none and saved.can_mark(slot, now),

@@ -121,7 +121,16 @@ pub State is saved_state.Stored {
     )
     proved require kept_mark_times
 
-    kept_marks = tx.keeps_rule("whoever is marked stays on the record", marks_stay(before, after))
+    kept_clearing_times = tx.keeps_rule(
+      "only a counselor clears a mark, and only while it could be switched",
+      marks_are_cleared_in_time(before, after, tx),
+    )
+    proved require kept_clearing_times
+
+    kept_marks = tx.keeps_rule(
+      "whoever is marked keeps that time, as an appointment if it's cleared at a live visit",
+      marked_times_are_kept(before, after, tx),
+    )
     proved require kept_marks
 
     has_true_outcomes = outcomes_are_true(before, after)

@@ -1,7 +1,7 @@
 // What the rules in rules.stet ask of the entries that a change has touched.
 part of state
 
-// The two rules that follow this cover an entry that has a mark.
+// The three rules that follow this cover an entry that has a mark.
 fn guests_come_and_go_in_time(before: State, after: State, tx: Tx) -> Bool {
   after.entries.all_changes(before.entries, ((id, slot), old_entry, new_entry) => {
     if old_entry?.mark is not none or new_entry?.mark is not none { return true }
@@ -19,13 +19,22 @@ fn marks_are_made_in_time(before: State, after: State, tx: Tx) -> Bool {
   after.entries.all_changes(before.entries, ((id, slot), _, new_entry) => {
     now = new_entry else return true
     if now.mark is none { return true }
-    is_counselor(tx)
-      and before.has_on_sheet(id, slot, now.holder)
-      and before.visits.get(id) is some(at)
-      and at.status is :confirmed | :finished
-      and at.time_of(slot) <= tx.now
-      and tx.now < at.ends() + 168h
+    before.may_change_mark(id, slot, tx) and before.has_on_sheet(id, slot, now.holder)
   })
+}
+
+fn marks_are_cleared_in_time(before: State, after: State, tx: Tx) -> Bool {
+  after.entries.all_changes(before.entries, ((id, slot), old_entry, new_entry) => {
+    old_entry?.mark is none or new_entry?.mark is not none or before.may_change_mark(id, slot, tx)
+  })
+}
+
+fn State.may_change_mark(self, visit_id: Str, slot: Int, tx: Tx) -> Bool {
+  is_counselor(tx)
+    and @visits.get(visit_id) is some(at)
+    and at.status is :confirmed | :finished
+    and at.time_of(slot) <= tx.now
+    and tx.now < at.ends() + 168h
 }
 
 fn State.has_on_sheet(self, visit_id: Str, slot: Int, holder: Holder) -> Bool {
@@ -35,11 +44,18 @@ fn State.has_on_sheet(self, visit_id: Str, slot: Int, holder: Holder) -> Bool {
     or @outcomes.get(visit_id)?.booked.get(time) == id
 }
 
-fn marks_stay(before: State, after: State) -> Bool {
-  after.entries.all_changes(before.entries, (_, old_entry, new_entry) => {
+fn marked_times_are_kept(before: State, after: State, tx: Tx) -> Bool {
+  after.entries.all_changes(before.entries, ((id, slot), old_entry, new_entry) => {
     was = old_entry else return true
-    was.mark is none
-      or (new_entry is some(now) and now.holder == was.holder and now.mark is not none)
+    if was.mark is none { return true }
+    is_live = before.visits.get(id)?.is_live(tx.now) == true
+    if was.holder is :member(member_id) and new_entry?.mark is none and is_live {
+      return after.plans.get(member_id) is some(:appointment(held))
+        and held.visit_id == id
+        and held.slot == slot
+    }
+
+    new_entry?.holder == was.holder
   })
 }
 

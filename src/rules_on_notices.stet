@@ -37,11 +37,13 @@ fn State.bears_out(self, person_id: Str, visit_id: Str, event: Event) -> Bool {
   }
 }
 
-// Most places are won or lost by someone else's doing, so a notice is the only way to find out.
+// Most places are won or lost by someone else's doing, so a notice is the only way to find out. An
+// appointment that comes back when its mark is cleared isn't news.
 fn members_are_told(before: State, after: State) -> Bool {
   after.plans.all_changes(before.plans, (member_id, old_plan, new_plan) => {
     if new_plan is some(:appointment(held)) {
       return old_plan is some(:appointment(_))
+        or before.has_marked(member_id, held)
         or after.notices.get((member_id, held.visit_id))?.event is some(:booked(_))
     }
 
@@ -59,6 +61,7 @@ fn bookings_name_their_counselor(before: State, after: State, tx: Tx) -> Bool {
   after.plans.all_changes(before.plans, (member_id, old_plan, new_plan) => {
     some(:appointment(held)) = new_plan else return true
     if member_id == tx.user_id or old_plan?.is_on(held.visit_id) == true { return true }
+    if before.has_marked(member_id, held) { return true }  // It's given back, and not booked.
     after.notices.get((member_id, held.visit_id)) is some(saved)
       and saved.booked_by == tx.user_id
       and not saved.is_capped

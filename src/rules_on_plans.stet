@@ -6,8 +6,9 @@ part of state
 fn sign_ups_are_own_and_in_time(before: State, after: State, tx: Tx) -> Bool {
   after.plans.all_changes(before.plans, (member_id, old_plan, new_plan) => match new_plan {
     some(:choices(chosen)) => chosen.all((id, _) => after.may_be_on(id, member_id, old_plan, tx))
-    some(:appointment(held)) =>
-      after.may_hold(held, member_id, old_plan, tx) or before.may_book(held, member_id, tx)
+    some(:appointment(held)) => after.may_hold(held, member_id, old_plan, tx)
+      or before.may_book(held, member_id, tx)
+      or before.may_give_back(held, member_id, tx)
     none => true
   })
 }
@@ -34,6 +35,13 @@ fn State.may_book(self, held: Appointment, member_id: Str, tx: Tx) -> Bool {
     and @visits.get(held.visit_id) is some(it)
     and it.status is :confirmed
     and tx.now < it.time_of(held.slot + 1)
+}
+
+fn State.may_give_back(self, held: Appointment, member_id: Str, tx: Tx) -> Bool {
+  is_counselor(tx)
+    and is_current_member(tx, member_id)
+    and @has_marked(member_id, held)
+    and @visits.get(held.visit_id)?.is_live(tx.now) == true
 }
 
 // The store doesn't say whose account has changed. It may be the caller's own, or anyone's if the

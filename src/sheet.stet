@@ -4,7 +4,7 @@ import text_search
 import unicode
 import server/backend { Staff, Tx }
 import ./account
-import ./entry { GuestName, Holder, Mark }
+import ./entry { Entry, GuestName, Holder, Mark }
 import ./plan { Appointment }
 import ./state { database, State }
 
@@ -87,7 +87,7 @@ export mutation remove_guest(
 ) {
   claim db.has_same_plans(old db) and db.has_same_visits(old db)
 
-  check_holder(db, staff, id, slot, seen)
+  _ = checked_line(db, staff, id, slot, seen)
   db.remove_guest(tx, id, slot)
 }
 
@@ -102,12 +102,38 @@ export mutation mark(
 ) {
   claim db.has_same_visits(old db)
 
-  check_holder(db, staff, id, slot, seen)
+  _ = checked_line(db, staff, id, slot, seen)
   db.mark(tx, id, slot, mark)
 }
 
+// `told` is how many other visits the counselor was told that the member would come off.
+export mutation clear_mark(
+  staff: Staff,
+  edit db: State,
+  edit tx: Tx,
+  id: Text,
+  slot: Size,
+  seen: Seen<Holder>,
+  told: Seen<Int>,
+) {
+  claim db.has_same_visits(old db)
+
+  line = checked_line(db, staff, id, slot, seen)
+  cost = db.cost_of_clearing(staff, db.visit(id), line, tx.now)
+  db.clear_mark(tx, id, slot)
+
+  // As in `book_member`, this comes last, and nothing is saved if it refuses.
+  if cost > 0 {
+    told.check_unchanged(
+      cost,
+      message: "Their name is now down for {cost.with_noun("other visit", "other visits")}. Press Clear again if you still want to.",
+    )
+  }
+}
+
 // A time can change hands while a sheet is on the screen, so `seen` is who the counselor saw there.
-fn check_holder(db: State, staff: Staff, id: Str, slot: Size, seen: Seen<Holder>) {
+fn checked_line(db: State, staff: Staff, id: Str, slot: Size, seen: Seen<Holder>) -> Entry {
   line = db.booked_times(staff, id).get(slot) else fail calls.invalid("Nobody has that time.")
   seen.check_unchanged(line.holder, message: "Someone else has that time now. Check the sheet.")
+  line
 }

@@ -516,9 +516,68 @@ test "a mark can be switched, but whoever is marked stays on the record" {
   expect broken_in(before, copy tx, db => write_mark(edit db, "bo", 0, mark: :missed)) is none
   expect broken_in(before, copy tx, db => write_mark(edit db, "cy", 0)) == marking_rule
 
-  rule = "whoever is marked stays on the record"
-  expect broken_in(before, copy tx, db => write_mark(edit db, "bo", 0, mark: none)) == rule
-  expect broken_in(before, copy tx, db => db.entries.remove(("yard", 0))) == rule
+  expect broken_in(before, copy tx, db => write_mark(edit db, "bo", 0, mark: none)) == keeping_rule
+  expect broken_in(before, copy tx, db => db.entries.remove(("yard", 0))) == keeping_rule
+}
+
+const keeping_rule =
+  "whoever is marked keeps that time, as an appointment if it's cleared at a live visit"
+
+// The sample, once Bo is marked at the yard's first time, and Gus at its last.
+fn state_with_marks() -> State {
+  var sample = sample_state()
+  mark_bo(edit sample)
+  sample.entries.put(("yard", 2), Entry { holder: :guest("Gus"), mark: :seen })
+  sample
+}
+
+fn give_back_to(edit db: State, name: Str, slot: Size = 0) {
+  db.entries.remove(("yard", 0))
+  appoint(edit db, name, "yard", slot)
+}
+
+test "only a counselor clears a mark, and only while it could be switched" {
+  (by, now) = (each(counselor, "bo", ""), start + each(40m - 1ms, 40m, 169h - 1ms, 169h))
+  status = each(Status.confirmed, :finished, :canceled)
+  var before = state_with_marks()
+  set_status(edit before, "yard", status)
+  is_allowed = by == counselor and start + 40m <= now < start + 169h and status is not :canceled
+  expect broken_in(before, tx_of(by, now), db => seat_guest(edit db, "yard", 2))
+    == if is_allowed {
+      none
+    } else {
+      some("only a counselor clears a mark, and only while it could be switched")
+    }
+}
+
+test "clearing leaves the same name at that time, and in the record alone once the visit is over" {
+  (before, tx) = (state_with_marks(), tx_of(counselor, start + 1h))
+  expect broken_in(before, copy tx, db => write_mark(edit db, "bo", 0, mark: none)) is none
+  expect broken_in(before, copy tx, db => write_mark(edit db, "cy", 0, mark: none)) == keeping_rule
+  expect broken_in(before, copy tx, db => seat_guest(edit db, "yard", 2, name: "Hal"))
+    == keeping_rule
+  expect broken_in(before, copy tx, db => db.entries.remove(("yard", each(0, 2)))) == keeping_rule
+}
+
+test "only a counselor gives a marked time back, to the member who had it, while the visit is live" {
+  (by, now) = (each(counselor, "bo", ""), start + each(1h - 1ms, 1h))
+  (name, slot) = each(("bo", 0), ("bo", 1), ("cy", 0))
+  is_allowed = by == counselor and now < start + 1h and (name, slot) == ("bo", 0)
+  expect broken_in(
+    state_with_marks(),
+    tx_of(by, now),
+    db => give_back_to(edit db, name, slot: slot),
+  ) == if is_allowed { none } else { some(consent_rule) }
+}
+
+test "a marked time isn't given back to a former member, or in place of another appointment" {
+  var before = state_with_marks(), tx = unseating("bo")
+  before.visits.put("yard", Visit { ..before.visit("yard"), starts: Moment.epoch() })
+  expect broken_in(before, tx, db => give_back_to(edit db, "bo")) == consent_rule
+
+  appoint(edit before, "bo", "yard", 1)
+  expect broken_in(before, tx_of(counselor, Moment.epoch()), db => give_back_to(edit db, "bo"))
+    == "nobody else can take your unmarked appointment while you're a member and its visit is on"
 }
 
 test "one counselor's visits don't overlap" {

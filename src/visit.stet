@@ -74,11 +74,24 @@ pub fn Visit.can_book(self, slot: Size, now: Moment) -> Bool {
   @status is :confirmed and slot < @details.limit and now < @time_of(slot + 1)
 }
 
-// Whether a counselor may mark this time, if it's booked.
+// Whether a counselor may mark this time, if it's booked, or clear its mark.
 pub fn Visit.can_mark(self, slot: Size, now: Moment) -> Bool {
   @status is :confirmed | :finished
     and slot < @details.limit
     and @time_of(slot) <= now < @ends() + marking_period
+}
+
+pub fn Visit.check_can_mark(self, slot: Size, now: Moment) {
+  if @can_mark(slot, now) { return }
+  fail calls.invalid(
+    if @status is :canceled {
+      "The visit to {@site()} has been canceled."
+    } else if now < @time_of(slot) {
+      "That time hasn't begun yet."
+    } else {
+      "Marks can't be changed once a visit has been over for 7 days."
+    }
+  )
 }
 
 // A visit is open to edits until it starts.
