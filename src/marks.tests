@@ -2,11 +2,12 @@
 import calls { Edit, Seen }
 import tasks
 import server/scenarios { TestClient, checkpoint, kill, set_peer, start, wait }
+import ./account { signed_in }
 import ./history { Attendance }
 import ./main { play }
 import ./office {
-  Day, booking, clearing, mail_to, marking, refusal, seen_by, set_clock, sign_up, signing_up,
-  tower_day,
+  Day, booking, clearing, mail_to, marking, propose, refusal, seen_by, set_clock, sign_up,
+  signing_up, tower_day,
 }
 import ./people { id_of }
 import ./profiles { AboutMe }
@@ -301,5 +302,118 @@ test "only a counselor clears, only a time that has a mark, and other members ca
     dev.send(clearing(dev, tower, 0))
     expect asking.map(call => call.send().body) == shown
     expect seen_by(ann, tower).mine == :booked(0)
+  })
+}
+
+// ## Clearing, when the member has moved on
+
+test "a member who has another appointment keeps it, and their mark until the visit is over" {
+  is_at_tower = each(true, false)
+  play(() => {
+    Day { tower, bridge, cara, bo, .. } = tower_day()
+    set_clock(11, 25)
+    cara.send(marking(cara, tower, 1, :missed))
+    sign_up(bo, [if is_at_tower { copy tower } else { copy bridge }])
+    at = if is_at_tower { "Tower on March 2" } else { "Bridge on March 16" }
+    expect refusal(cara, clearing(cara, tower, 1))
+      == "They now have another appointment, at {at}, and can only hold one. You can clear the mark once this visit is over."
+    expect record_of(cara, tower)[1] == "1 Bo missed"
+
+    set_clock(13, 0)
+    cara.send(clearing(cara, tower, 1))
+    wait(5s)
+    expect record_of(cara, tower)[1] == "1 Bo unmarked"
+    expect seen_by(bo, tower).count == if is_at_tower { 3 } else { 2 }
+    expect seen_by(bo, bridge).mine == if is_at_tower { :not_down } else { :booked(1) }
+  })
+}
+
+test "someone who is no longer a member keeps their mark until the visit is over" {
+  is_disabled = each(true, false)
+  play(() => {
+    Day { tower, cara, .. } = tower_day()
+    set_clock(11, 25)
+    cara.send(marking(cara, tower, 1, :missed))
+    id = id_of(cara, "Bo")
+    signed_in("admin").send(
+      if is_disabled {
+        Server.people.set_disabled(id, true)
+      } else {
+        Server.people.set_role(id, :counselor)
+      }
+    )
+    expect refusal(cara, clearing(cara, tower, 1))
+      == "They're no longer a member, so they can't have the appointment back. You can clear the mark once the visit is over."
+
+    set_clock(13, 0)
+    cara.send(clearing(cara, tower, 1))
+    kill()
+    start([])
+    expect record_of(cara, tower) == ["0 Ann unmarked", "1 Bo unmarked"]
+  })
+}
+
+test "clearing takes a member off other visits only at a live visit, and if the counselor knew" {
+  is_over = each(false, true)
+  play(() => {
+    Day { tower, cara, bo, .. } = tower_day()
+    set_clock(11, 25)
+    cara.send(marking(cara, tower, 1, :missed))
+    (stale, mill) = (clearing(cara, tower, 1), propose(cara, "Mill", 2, 4))
+    sign_up(bo, [mill])
+    expect refusal(cara, stale)
+      == "Their name is now down for 1 other visit. Press Clear again if you still want to."
+    expect record_of(cara, tower)[1] == "1 Bo missed" and seen_by(bo, mill).mine is :name_down
+
+    (knowing, since) = (clearing(cara, tower, 1), checkpoint())
+    if is_over { set_clock(13, 0) }
+    cara.send(knowing)
+    expect (seen_by(bo, mill).mine, seen_by(bo, mill).count)
+      == if is_over { (:name_down, 1) } else { (:booked_elsewhere, 0) }
+    expect mail_to("Bo", since).is_empty() and bo.send(Server.updates.mine()).is_empty()
+  })
+}
+
+test "a member who gets their appointment back isn't left with news that they needn't go" {
+  play(() => {
+    Day { tower, cara, bo, .. } = tower_day()
+    set_clock(11, 25)
+    cara.send(marking(cara, tower, 1, :missed))
+    (admin, id) = (signed_in("admin"), id_of(cara, "Bo"))
+    admin.send(Server.people.set_role(id, :counselor))
+    for name in ["Bo", "Cara"] {
+      cara.send(Server.scheduling.hand_over(tower, id_of(cara, name)))
+    }
+
+    expect bo.send(Server.updates.mine()).map(it => it.news) == [:handed_away("Cara")]
+    admin.send(Server.people.set_role(id, :member))
+    cara.send(clearing(cara, tower, 1))
+    expect seen_by(bo, tower).mine == :booked(1)
+
+    admin.send(Server.people.set_role(id, :counselor))
+    expect bo.send(Server.updates.mine()).is_empty()
+  })
+}
+
+test "of two clearings and that member's sign-up elsewhere at once, just one is accepted" {
+  play(() => {
+    Day { tower, bridge, cara, dev, bo, .. } = tower_day()
+    set_clock(11, 25)
+    cara.send(marking(cara, tower, 1, :missed))
+    sent = [
+      cara.new_call(clearing(cara, tower, 1)),
+      dev.new_call(clearing(dev, tower, 1)),
+      bo.new_call(signing_up(bo, bridge)),
+    ]
+    simulate(only: [], () => {
+      statuses = tasks.map_index(3, i => sent[i].send().status())
+      expect statuses.sorted() == [200, 400, 400] and seen_by(bo, tower).count == 2
+      expect (record_of(cara, tower)[1], seen_by(bo, bridge).mine)
+        == if statuses[2] == 200 {
+          ("1 Bo missed", :booked(1))
+        } else {
+          ("1 Bo unmarked", :booked_elsewhere)
+        }
+    })
   })
 }
