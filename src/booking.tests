@@ -21,11 +21,12 @@ type DayStep =
   | book_guest(VisitNumber, SlotNumber)
   | remove_guest(VisitNumber, SlotNumber)
   | mark(VisitNumber, SlotNumber, Mark)
+  | clear(VisitNumber, SlotNumber)
   | wait_ten_minutes
   | close_those_due
 
-// A guest's has no member.
-data Line { member: Int?, mark: Mark? = none }
+// A guest's has no member. A member's `is_only_record` if it was cleared once the visit was over.
+data Line { member: Int?, mark: Mark? = none, is_only_record: Bool = false }
 
 // Each time is 20 minutes long. `starts` and every `now` are in minutes.
 data Sheet {
@@ -103,6 +104,21 @@ fn model_step(edit sheets: List<Sheet>, step: Step, now: Int) {
   }
 }
 
+fn model_clear(edit sheets: List<Sheet>, visit: Int, slot: Int, now: Int) {
+  ends = sheets[visit].ends()
+  if slot >= sheets[visit].times.size or now >= ends + 168 * 60 { return }
+  line = copy sheets[visit].times[slot] else return
+  if line.mark is none { return }
+  if line.member is some(member) and now < ends {
+    if not has_appointment(sheets, member) { model_book(edit sheets, member, visit, slot) }
+  } else {
+    sheets[visit].times[slot] = Line {
+      member: line.member,
+      is_only_record: line.member is not none,
+    }
+  }
+}
+
 fn model_day_step(edit sheets: List<Sheet>, step: DayStep, edit now: Int) {
   match step {
     :by_member(own) => model_step(edit sheets, own, now)
@@ -127,6 +143,7 @@ fn model_day_step(edit sheets: List<Sheet>, step: DayStep, edit now: Int) {
         if edit sheet.times[slot] is some(line) { line.mark = mark }
       }
     }
+    :clear(visit, slot) => model_clear(edit sheets, visit, slot, now)
     :wait_ten_minutes => now += 10
     :close_those_due => for edit sheet in sheets {
       if now >= if sheet.is_confirmed { sheet.ends() } else { sheet.starts } {
@@ -188,6 +205,7 @@ fn Office.day_step(edit self, step: DayStep, count: Int) {
     :remove_guest(visit, slot) =>
       @change("carmen", (it, tx) => it.remove_guest(tx, "{visit}", slot))
     :mark(visit, slot, mark) => @change("carmen", (it, tx) => it.mark(tx, "{visit}", slot, mark))
+    :clear(visit, slot) => @change("carmen", (it, tx) => it.clear_mark(tx, "{visit}", slot))
     :wait_ten_minutes => {}
     :close_those_due => for visit in 0..3 {
       @change("", (it, tx) => close_if_due(edit it, edit tx, "{visit}"))
@@ -271,5 +289,39 @@ test "each step is taken or refused to the minute, as each time begins and ends"
     :remove_guest(0, slot),
     :close_those_due,
     :mark(0, slot, :missed),
+  ])
+}
+
+test "clearings come out as they would on paper" (steps: List<DayStep>) {
+  set_time_limit(2m)
+
+  // Every time that has begun is marked first, since few drawn runs would clear one otherwise.
+  marks: List<DayStep> = [
+    :mark(0, 0, :seen), :mark(0, 1, :missed), :mark(2, 0, :seen), :mark(2, 1, :missed),
+  ]
+  compare(busy_morning, each(30, 50, 80, 90 + 168 * 60 - 20), marks + steps)
+}
+
+test "a mark is cleared to the minute, whatever its member has done since" {
+  set_time_limit(2m)
+
+  // The clearing comes ten minutes later, and the visit ends at minute 90.
+  minute = each(9, 10, 79, 80, 80 + 168 * 60 - 1, 80 + 168 * 60)
+  since = each(
+    DayStep.by_member(:put_down(0, 0)),
+    :by_member(:put_down(0, 1)),
+    :by_member(:put_down(0, 2)),
+    :book_member(0, 2, 2),
+    :close_those_due,
+  )
+
+  compare(busy_morning, minute, [
+    :mark(0, 0, :missed),
+    since,
+    :wait_ten_minutes,
+    :clear(0, 0),
+    :close_those_due,
+    :mark(0, 0, :seen),
+    :clear(0, 0),
   ])
 }

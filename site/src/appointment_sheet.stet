@@ -47,7 +47,9 @@ pub view AppointmentSheet(roster: Roster) {
     view cell(line, field) {
       sitting = roster.sittings.get(line.slot) else return
       match (field, sitting.attendee) {
-        ("name", none) => <span class="muted">{if sitting.has_ended { "Unused" } else { "Open" }}</span>
+        ("name", none) => <span class="muted">
+          {if sitting.has_ended { "Unused" } else { "Open" }}
+        </span>
         ("name", some(attendee)) if attendee.holder is :guest(_) => <span class="guest">
           "{line.name} "<span class="badge">"Guest"</span>
         </span>
