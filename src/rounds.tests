@@ -187,6 +187,49 @@ test "a counselor marks the times that have begun, and removes an unmarked guest
   })
 }
 
+test "a counselor clears a marked row, and the member's page has the appointment again" {
+  is_in_rounds = each(true, false)
+  play(() => {
+    Day { tower, cara, bo, .. } = tower_day()
+    about = bo.send(Server.profiles.mine())
+    _ = bo.send(Server.profiles.update(Edit.of(about, AboutMe { ..about, phone: "555-0100" })))
+    set_clock(11, 25)
+    tab = cara.open_tab(if is_in_rounds { "/rounds" } else { "/visits/{tower}" })
+    expect not tab.is_visible("Clear")
+    tab.click("Mark Bo at 11:20 AM Missed")
+    expect not tab.is_visible("555-0100") and not tab.is_visible("Clear Ann at 11:00 AM")
+    his = bo.open_tab("/visits/{tower}")
+    expect his.count(css(".my-mark")) == 1 and his.count(css(".ticket")) == 0
+
+    tab.click("Clear Bo at 11:20 AM")
+    expect marks_on(tab).is_empty() and not tab.is_visible("Clear") and tab.is_visible("555-0100")
+    expect becomes_true(5s, () => his.texts(css(".ticket strong")) == ["11:20 AM"])
+    expect his.count(css(".my-mark")) == 0 and his.is_visible("2 of 6 booked")
+    wait(1s)
+    tab.click("Mark Bo at 11:20 AM Seen")
+    expect marks_on(tab) == ["Seen"]
+  })
+}
+
+test "a counselor is asked before a clearing that would take the member off other visits" {
+  play(() => {
+    Day { tower, cara, bo, .. } = tower_day()
+    set_clock(11, 25)
+    cara.send(marking(cara, tower, 1, :missed))
+    mill = propose(cara, "Mill", 2, 4)
+    sign_up(bo, [mill])
+    tab = cara.open_tab("/rounds")
+    tab.click("Clear Bo at 11:20 AM")
+    expect tab.has_text(css("dialog"), "they'll come off 1 other visit. They won't be told.")
+    tab.click("Cancel")
+    expect marks_on(tab) == ["Missed"] and seen_by(bo, mill).mine is :name_down
+
+    tab.click("Clear Bo at 11:20 AM")
+    tab.click("Clear the mark")
+    expect marks_on(tab).is_empty() and seen_by(bo, mill).mine is :booked_elsewhere
+  })
+}
+
 test "a held visit's page takes marks for 168 hours, and then only shows them" {
   play(() => {
     Day { tower, cara, .. } = tower_day()
@@ -195,7 +238,7 @@ test "a held visit's page takes marks for 168 hours, and then only shows them" {
     wait(5s)
     tab = cara.open_tab("/visits/{tower}")
     tab.click("Mark Bo at 11:20 AM Missed")
-    expect tab.count(css("td button")) == 6
+    expect tab.count(css("td button")) == 7 and tab.is_visible("Clear Bo at 11:20 AM")
     set_clock(13, 0, days_later: 7)
     expect becomes_true(5s, () => tab.count(css("td button")) == 0)
     expect tab.texts(css(".came .badge")) == ["Unmarked", "Missed", "Unmarked"]
@@ -230,12 +273,19 @@ test "the buttons are in reach on a phone, and paper has the directions and boxe
     revise(cara, tower, it => { it.directions = "Use gate 4" })
     cara.send(Server.sheet.book_guest(tower, 2, "W".repeat(80)))
     set_clock(11, 45)
+    cara.send(marking(cara, tower, 1, :missed))
     tab = cara.open_tab("/rounds")
+    expect tab.is_visible("Clear Bo at 11:20 AM")
     for width in [320, 390, 844] {
       tab.resize(width, 800)
       for box in tab.bounding_boxes(css("td button")) {
         expect box.height >= 44.0 and box.width >= 44.0 and box.x + box.width <= F64(width)
       }
+
+      // A second tap on Missed mustn't land on Clear.
+      (missed, clear) =
+        (tab.bounding_boxes(css(".missed"))[1], tab.bounding_boxes(css(".clear"))[0])
+      expect clear.y >= missed.y + missed.height
     }
 
     expect not tab.is_visible(css(".ticks"))

@@ -1,5 +1,5 @@
-// A confirmed visit's times, who has each, and the buttons for booking and marking them.
-import calls
+// A confirmed visit's times, who has each, and the buttons for booking, marking and clearing them.
+import calls { Seen }
 import fields
 import icons { Icon }
 import extra/data_table
@@ -100,6 +100,20 @@ view AttendeeButtons(visit: Listing, sitting: Sitting, attendee: Attendee) {
     }
   }
 
+  // Marking the time again wouldn't put their name back on those visits, so this asks first.
+  fn clear() {
+    cost = attendee.cost_of_clearing
+    is_sure = cost == 0 or await dialog.confirm(
+      "Clear the mark for {@who}?",
+      detail: "They'll have this appointment again, so they'll come off {cost.with_noun("other visit", "other visits")}. They won't be told.",
+      accept: "Clear the mark",
+    )
+
+    if is_sure {
+      await Server.sheet.clear_mark(visit.id, sitting.slot, @decision.seen, Seen.of(cost))
+    }
+  }
+
   <div class="row-buttons screen-only">
     if sitting.can_mark {
       for mark in Mark.all key mark {
@@ -112,6 +126,9 @@ view AttendeeButtons(visit: Listing, sitting: Sitting, attendee: Attendee) {
           if attendee.mark == mark { <Icon name={icons.check}/> }
           {title_of(mark)}
         </button>
+      }
+      if attendee.mark is not none {
+        <button class="ghost clear" aria-label="Clear {@who}" on.click={await clear()}>"Clear"</button>
       }
     } else if attendee.mark is some(mark) {
       <MarkBadge mark={mark}/>
