@@ -103,13 +103,15 @@ view AttendeeButtons(visit: Listing, sitting: Sitting, attendee: Attendee) {
   // Marking the time again wouldn't put their name back on those visits, so this asks first.
   fn clear() {
     cost = attendee.cost_of_clearing
-    is_sure = cost == 0 or await dialog.confirm(
-      "Clear the mark for {@who}?",
-      detail: "They'll have this appointment again, so they'll come off {cost.with_noun("other visit", "other visits")}. They won't be told.",
-      accept: "Clear the mark",
-    )
+    is_sure = cost == 0
+      or await dialog.confirm(
+        "Clear the mark for {@who}?",
+        detail: "They'll have this appointment again, so they'll come off {cost.with_noun("other visit", "other visits")}. They won't be told.",
+        accept: "Clear the mark",
+      )
 
     if is_sure {
+      // allow(unchecked-edit): `cost` is the number that was in the question.
       await Server.sheet.clear_mark(visit.id, sitting.slot, @decision.seen, Seen.of(cost))
     }
   }
@@ -128,7 +130,9 @@ view AttendeeButtons(visit: Listing, sitting: Sitting, attendee: Attendee) {
         </button>
       }
       if attendee.mark is not none {
-        <button class="ghost clear" aria-label="Clear {@who}" on.click={await clear()}>"Clear"</button>
+        <button class="ghost clear" aria-label="Clear {@who}" on.click={await clear()}>
+          "Clear"
+        </button>
       }
     } else if attendee.mark is some(mark) {
       <MarkBadge mark={mark}/>
