@@ -7,21 +7,17 @@ proof fn has_no_more(rows: SpecMap<Text, Plan>, others: SpecMap<Text, Plan>) {
   if every id in rows.keys() { others.has(id) } { pigeonhole(rows.keys(), id => id, others.keys()) }
 }
 
-proof fn has_one_more(rows: SpecMap<Text, Plan>, fewer: SpecMap<Text, Plan>, member_id: Text) {
-  claim if is_one_more(rows, fewer, member_id) { rows.size() == fewer.size() + 1 }
+proof fn has_one_more<K: Key, V>(rows: SpecMap<K, V>, fewer: SpecMap<K, V>, added: K) {
+  claim if is_one_more(rows, fewer, added) { rows.size() == fewer.size() + 1 }
 
-  if is_one_more(rows, fewer, member_id) {
-    pigeonhole(rows.keys(), id => id, fewer.keys() + [member_id])
-    pigeonhole(fewer.keys() + [member_id], id => id, rows.keys())
+  if is_one_more(rows, fewer, added) {
+    pigeonhole(rows.keys(), id => id, fewer.keys() + [added])
+    pigeonhole(fewer.keys() + [added], id => id, rows.keys())
   }
 }
 
-spec fn is_one_more(
-  rows: SpecMap<Text, Plan>,
-  fewer: SpecMap<Text, Plan>,
-  member_id: Text,
-) -> Bool {
-  not fewer.has(member_id) and every id: Text { rows.has(id) == (fewer.has(id) or id == member_id) }
+spec fn is_one_more<K: Key, V>(rows: SpecMap<K, V>, fewer: SpecMap<K, V>, added: K) -> Bool {
+  not fewer.has(added) and every id: K { rows.has(id) == (fewer.has(id) or id == added) }
 }
 
 proof fn State.counts_no_entries(self, visit_id: Text) {

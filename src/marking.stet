@@ -42,6 +42,45 @@ pub fn State.mark(edit self, tx: Tx, visit_id: Str, slot: Size, mark: Mark) {
 
 // While the visit is live, a member gets their appointment back. Otherwise just the entry changes.
 pub fn State.clear_mark(edit self, tx: Tx, visit_id: Str, slot: Size) {
+  spec member = old @member_to_get_back(visit_id, slot, tx.now)
+  claim succeeds
+    == old (@entries.row((visit_id, slot))?.mark is not none
+      and @is_markable(visit_id, slot, tx.now)
+      and if member is some(id) {
+        is_current_member(tx, id) and @plans.row(id) is not some(:appointment(_))
+      })
+
+  // The same person has that time, unmarked, and nobody else's place changes.
+  claim if succeeds {
+    if member is some(id) {
+      @holds(id, visit_id, slot)
+        and not @has_entry(visit_id, slot)
+        and @plans.differs_only_at(old @plans, id)
+    } else {
+      old @entries.row((visit_id, slot)) is some(marked)
+        and @entries.row((visit_id, slot)) == Entry { holder: marked.holder }
+        and identical(@plans, old @plans)
+    }
+  }
+
+  claim @entries.differs_only_at(old @entries, (visit_id, slot))
+  claim if succeeds {
+    @booked_at(visit_id) + @entries_at(visit_id)
+      == old (@booked_at(visit_id) + @entries_at(visit_id))
+  }
+
+  claim every id: Text { @names_on(id) <= old @names_on(id) }
+
+  // It costs nobody an appointment, and nobody is sent an update.
+  claim every id: Text {
+    if old @plans.row(id) is some(:appointment(_)) { identical(@plans.row(id), old @plans.row(id)) }
+  }
+
+  claim every about: (Text, Text) {
+    @notices.row(about) is none or identical(@notices.row(about), old @notices.row(about))
+  }
+
+  spec was = self
   saved = @visit(visit_id)
   some(Entry { holder, mark: some(_) }) =
     @entries.get((visit_id, slot)) else fail calls.invalid("That time has no mark.")
@@ -51,10 +90,18 @@ pub fn State.clear_mark(edit self, tx: Tx, visit_id: Str, slot: Size) {
       @give_back(tx, member_id, Appointment { visit_id, slot })
     else => @entries.put((visit_id, slot), Entry { holder })
   }
+
+  // An appointment that's given back is one more of those, and one entry fewer.
+  proof if member is some(id) {
+    has_one_more(@booked_rows(visit_id), was.booked_rows(visit_id), id)
+    has_one_more(was.entry_rows(visit_id), @entry_rows(visit_id), (visit_id, slot))
+  }
 }
 
 // As with any appointment, the member's name comes off other visits. They aren't told.
 fn State.give_back(edit self, tx: Tx, member_id: Str, marked: Appointment) {
+  claim every id: Text { @names_on(id) <= old @names_on(id) }
+
   if not is_current_member(tx, member_id) {
     fail calls.invalid(
       "They're no longer a member, so they can't have the appointment back. You can clear the mark once the visit is over."

@@ -73,6 +73,16 @@ spec fn State.is_markable(self, visit_id: Str, slot: Int, now: Moment) -> Bool {
     and now < it.ends() + 168h
 }
 
+// Who would have an appointment again, were the mark at this time cleared.
+spec fn State.member_to_get_back(self, visit_id: Text, slot: Int, now: Moment) -> Text? {
+  if @entries.row((visit_id, slot))?.holder is some(:member(id))
+      and @visits.row(visit_id)?.is_live(now) == true {
+    id
+  } else {
+    none
+  }
+}
+
 // How many times a member could still take.
 pub spec fn State.places_at(self, visit_id: Str, now: Moment) -> Int {
   limit = @visits.row(visit_id)?.details.limit else 0
