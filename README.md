@@ -2,7 +2,7 @@
 
 A union benefits office's job site sign-up. A counselor proposes visits, each with a minimum turnout and a limit on appointments. Members put their names down for every visit that they could make. The first to reach its minimum is confirmed, everyone on it gets a time and an email, and their names come off the rest. Counselors can hand visits to each other, and get their confirmed rounds to print, and a history of which visits drew people and who came.
 
-On the day, members can still take any free time that hasn't begun. From a sheet's rows, a counselor books a member or a guest, and marks each time Seen or Missed. **A guest's name isn't matched against members or other guests.** So someone who is booked as a guest can also hold a member's appointment, or another time as a guest.
+On the day, members can still take any free time that hasn't begun. From a sheet's rows, a counselor books a member or a guest, marks each time Seen or Missed, and clears a mark that was a mistake. **A guest's name isn't matched against members or other guests.** So someone who is booked as a guest can also hold a member's appointment, or another time as a guest.
 
     ADMIN_EMAIL=you@example.com ADMIN_PASSWORD=a-long-password stet run --watch
 
@@ -18,19 +18,19 @@ NOTES.md has the rules and the open questions. The server is in src/, where plan
 - An appointment is only held at a confirmed visit, and is never swapped for one at another. Each appointment, guest and marked time is at one of that visit's times, and no time is given twice, so no visit is over its limit.
 - A confirmed visit stays on until it ends, unless a counselor cancels it. One that's gathering names stays open until it starts, unless it's confirmed or a counselor cancels it. A closed visit stays closed.
 - Only you can put your name down, and only as a current member and before the visit starts. You never take or move to a time that has begun.
-- Only a counselor can book you at a visit that you didn't choose, and only at a confirmed one, into a time that hasn't ended. The same goes for booking a guest. Only a counselor removes a guest, and only an unmarked one while the visit is live.
-- Only a counselor marks a time, and the mark is of whoever has it. It's never made or switched before that time begins, once the visit is canceled, or from 168 hours after the visit ends. Whoever is marked stays at that time, with a mark.
+- Only a counselor can book you at a visit that you didn't choose, and only at a confirmed one, into a time that hasn't ended. The same goes for booking a guest. A counselor can also give a current member their own marked time back while the visit is live, even if that time has ended. Only a counselor removes a guest, and only an unmarked one while the visit is live.
+- Only a counselor marks a time, and the mark is of whoever has it. Only a counselor clears one. It's never made, switched or cleared before that time begins, once the visit is canceled, or from 168 hours after the visit ends. Switching or clearing leaves the same person at that time, and clearing a member's mark at a live visit makes it their appointment.
 - Only you can change your time. Nobody else can end your appointment, unless it's marked, that visit is canceled or over, or you're no longer a member. In that last case, only a counselor or the server's start can.
 - Nobody else can take your name off, unless you get an appointment, that visit is canceled or lapses, or you're no longer a member. Again, only a counselor or the server's start can then.
 - Only a counselor proposes, edits or hands over a visit. It begins in its proposer's name, and only changes hands while it's live. Its place and time are fixed while it has a name or is confirmed. One counselor's visits that haven't closed never overlap.
 - A live visit is only ever given to a current counselor, whether by a proposal or a handover.
 - A closed visit has a record of its count, and of who had each time. That's true at the close, and only its marks change afterwards.
-- An update is saved for each member who gets an appointment, loses a place to a cancellation or a lapse, or is booked at a visit whose directions change. If a counselor booked them, it records which, and is exempt from the cap on mail. Later news doesn't replace unread news of a booking that still stands.
+- An update is saved for each member who gets an appointment (unless it's given back by clearing a mark), loses a place to a cancellation or a lapse, or is booked at a visit whose directions change. If a counselor booked them, it records which, and is exempt from the cap on mail. Later news doesn't replace unread news of a booking that still stands.
 - An update is saved for a counselor when their visit is confirmed, or someone else cancels it. One is saved for both counselors at a handover, except for whoever made it, or one who is booked there as a member.
 - An update only goes to someone on that visit, or its old or new counselor. Its kind of news is true for as long as it's kept, and while it's true nobody else can remove it, though later news may replace it.
 - Only you can change your profile, and only you or a counselor can set your name.
 
-Those rules go by who makes a change, and not by what they asked for. So it's proved separately that saving a profile or dismissing an update costs you no place and changes no visit, that disabling someone or changing their role changes no visit, that an edit cancels nothing, that a cancellation changes no other visit, and that no proposal, edit or cancellation hands a visit over. None of those, nor a handover or a member's booking by a counselor, changes a guest or a mark. Booking and marking change no visit. Booking a member changes nobody else's place, a guest's booking or removal changes no member's, and a mark ends just the appointment at that time. A handover changes that visit's counselor, and no other part of any visit, and nobody's place. A new mutation isn't covered in that way until it has such a claim.
+Those rules go by who makes a change, and not by what they asked for. So it's proved separately that saving a profile or dismissing an update costs you no place and changes no visit, that disabling someone or changing their role changes no visit, that an edit cancels nothing, that a cancellation changes no other visit, and that no proposal, edit or cancellation hands a visit over. None of those, nor a handover or a member's booking by a counselor, changes a guest or a mark. Booking, marking and clearing change no visit. Booking a member changes nobody else's place, a guest's booking or removal changes no member's, and a mark ends just the appointment at that time. Clearing leaves that visit's count of booked times as it was, costs nobody an appointment, changes nobody else's place or mark, and saves no update. Once the visit is over, it changes nobody's place at all. A handover changes that visit's counselor, and no other part of any visit, and nobody's place. A new mutation isn't covered in that way until it has such a claim.
 
 **Nobody is disabled or made a member while they have a live visit.** That's proved of the two mutations that do it, and the compiler checks that no other code disables, deletes or demotes an account. The one exception is an invitation, which sets a role, and it's only tested that one is refused for someone who has already accepted.
 
@@ -40,6 +40,7 @@ The proofs start from an empty store. Rows that another release saved aren't cov
 - A member with no appointment can put their name on any visit that's gathering names and hasn't started. At a confirmed one, they get the earliest free time that hasn't begun, and are only refused if there's none. Confirming gives everyone on the visit an appointment there.
 - A member can move to any free time that hasn't begun.
 - A counselor can book a guest, or a current member who has accepted any invitation and has no appointment, into any free time that hasn't ended at a confirmed visit. They can remove an unmarked guest while it's live, and mark any booked time from when it begins until marking stops.
+- A counselor can clear any mark for as long as it could be switched, and never a time that has none. The one exception is at a live visit, for a member who has another appointment by then, or is no longer a member.
 - A member can always give up an appointment, which frees that time and leaves the visit on. They can take their name off any visit at which they aren't booked, which leaves their other choices.
 - A counselor can lower the minimum of a visit that's gathering names and hasn't started.
 - A handover is accepted just if the visit is live, the person is a current counselor, and it overlaps none of their visits that haven't closed.
@@ -54,7 +55,7 @@ The proofs start from an empty store. Rows that another release saved aren't cov
 
 **Checked on every change, and not proved:** that someone who is disabled or made a counselor is left on no visit. That check wouldn't notice a job that changed an account, so package.stet forbids the permission that one would need. Each start takes off any such name that's in the saved rows, and is proved to leave every current member's place as it is.
 
-**Only tested:** that nothing else gives away who signed up, withdrew or was at a closed visit, a guest's name, or another member's marks, updates, profile or address. Those tests compare what an outsider is sent in two runs that differ in a secret, and read a member's mail word for word. Also who counts as a current member, races, crashes, lost replies, the order of times at a confirmation, the other choices that an update lists, working out when a visit starts, which time zones are offered and refused, closing a visit on time, which visits a refusal names or are marked as needing a counselor, sending mail (who gets it, what it says, that it isn't doubled, its order, and that it keeps to the cap), which updates are shown, finding a member and counting the visits that they'd come off, the history's counts of marks, and everything on the page.
+**Only tested:** that nothing else gives away who signed up, withdrew or was at a closed visit, a guest's name, or another member's marks, updates, profile or address. Those tests compare what an outsider is sent in two runs that differ in a secret, and read a member's mail word for word. Also who counts as a current member, races, crashes, lost replies, the order of times at a confirmation, the other choices that an update lists, working out when a visit starts, which time zones are offered and refused, closing a visit on time, which visits a refusal names or are marked as needing a counselor, sending mail (who gets it, what it says, that it isn't doubled, its order, and that it keeps to the cap), which updates are shown, finding a member, counting the visits that a booking or a clearing would take them off, the history's counts of marks, which free times are counted as open or called unused, and everything on the page.
 
 ## Page parts
 The page uses Stet's look, data_table, dialog, toasts, menus, tabs, combobox, avatar and icons. The board has no tabs, so that a member sees all the visits together. It leaves out relative_time, since people plan around a visit's date and not "in 3 days". A handover's list of counselors is a plain select, since an office has too few to need combobox's search.
