@@ -11,51 +11,94 @@ Open http://127.0.0.1:8081, sign in as that admin, and propose a visit. In anoth
 NOTES.md has the rules and the open questions. The server is in src/, where plan.stet, booking.stet and confirming.stet are the heart of it, entry.stet, walk_ups.stet and marking.stet run the day, and rules.stet, valid_state.stet and access.stet guard it. The page is in site/src/. To check a change, run `stet prove --thorough` and `stet test --thorough --scripts`, which needs Chromium.
 
 ## What's proved, and what's tested
-**No member can hold two appointments, or an appointment and other choices.** A member has one saved row, which is either their choices or one appointment, so there's no way to write it.
+**No member can hold two appointments, or an appointment and other choices.** A member has one saved row, which is either their choices or one appointment, so there's no way to write it. A member is an account, so a person with two email addresses can be two members.
 
-**Proved for every mutation and job,** taking Stet's store and sign-in on trust:
-- A visit is confirmed in the change that brings it to its minimum, whether that's a sign-up or an edit, and never with fewer. No name is left waiting on one that's confirmed or closed.
-- An appointment is only held at a confirmed visit, and is never swapped for one at another. Each appointment, guest and marked time is at one of that visit's times, and no time is given twice, so no visit is over its limit.
-- A confirmed visit stays on until it ends, unless a counselor cancels it. One that's gathering names stays open until it starts, unless it's confirmed or a counselor cancels it. A closed visit stays closed.
-- Only you can put your name down, and only as a current member and before the visit starts. You never take or move to a time that has begun.
-- Only a counselor can book you at a visit that you didn't choose, and only at a confirmed one, into a time that hasn't ended. The same goes for booking a guest. A counselor can also give a current member their own marked time back while the visit is live, even if that time has ended. Only a counselor removes a guest, and only an unmarked one while the visit is live.
-- Only a counselor marks a time, and the mark is of whoever has it. Only a counselor clears one. It's never made, switched or cleared before that time begins, once the visit is canceled, or from 168 hours after the visit ends. Switching or clearing leaves the same person at that time, and clearing a member's mark at a live visit makes it their appointment.
-- Only you can change your time. Nobody else can end your appointment, unless it's marked, that visit is canceled or over, or you're no longer a member. In that last case, only a counselor or the server's start can.
-- Nobody else can take your name off, unless you get an appointment, that visit is canceled or lapses, or you're no longer a member. Again, only a counselor or the server's start can then.
-- Only a counselor proposes, edits or hands over a visit. It begins in its proposer's name, and only changes hands while it's live. Its place and time are fixed while it has a name or is confirmed. One counselor's visits that haven't closed never overlap.
-- A live visit is only ever given to a current counselor, whether by a proposal or a handover.
-- A closed visit has a record of its count, and of who had each time. That's true at the close, and only its marks change afterwards.
-- An update is saved for each member who gets an appointment (unless it's given back by clearing a mark), loses a place to a cancellation or a lapse, or is booked at a visit whose directions change. If a counselor booked them, it records which, and is exempt from the cap on mail. Later news doesn't replace unread news of a booking that still stands.
-- An update is saved for a counselor when their visit is confirmed, or someone else cancels it. One is saved for both counselors at a handover, except for whoever made it, or one who is booked there as a member.
-- An update only goes to someone on that visit, or its old or new counselor. Its kind of news is true for as long as it's kept, and while it's true nobody else can remove it, though later news may replace it.
+A visit is *live* while it's gathering names or confirmed, and isn't over. It *closes* when it ends, is canceled, or *lapses* by reaching its start short of names. An *update* is news on someone's board, and is what their mail is written from.
+
+Three limits apply to all the proofs:
+- They take Stet's store and sign-in on trust, and start from an empty store. Rows that another release saved aren't covered, but the server tests their counts, times, overlaps, records and updates as it starts.
+- They're about what the server saves and sends. The page and the mail are only tested.
+- A *time* is one of a visit's appointments in order: its first, its second and so on. **The hour that people are shown for it is only tested,** and REVIEWS.md has two cases where it misleads.
+
+### Proved of every change
+**Visits**
+- A visit is confirmed by the sign-up or edit that brings it to its minimum, and never with fewer. No name is left waiting on one that's confirmed or closed.
+- Unless a counselor cancels it, a visit gathers names until it's confirmed or starts, and a confirmed one stays on until it ends. A closed visit stays closed.
+- Only a counselor proposes, edits or hands over a visit. It begins in its proposer's name, only changes hands while it's live, and only goes to a current counselor.
+- A visit's place and time are fixed while it has a name or is confirmed.
+- One counselor's visits that haven't closed never overlap.
+- A closed visit keeps a true record of its count, and of who had each time. Only its marks change afterwards. The record has each member's account and not their name, so it shows whatever they call themselves now.
+
+**Names and appointments**
+- Only you can put your name down, and only as a current member and before the visit starts.
+- An appointment is only held at a confirmed visit, and is never swapped for one at another.
+- Every appointment, guest and mark is at one of the visit's times, and no time is given twice. So no visit is over its limit.
+- Only you can change your time. You never take or move to one that has begun.
+- Only a counselor can book a guest, or book you at a visit that you didn't choose. The visit has to be confirmed, and the time can't have ended, unless it's your own that comes back when its mark is cleared.
+- Nobody else can end your appointment, unless it's marked or the visit closes.
+- Nobody else can take your name off a visit, unless you get an appointment or that visit closes.
+- Those last two have one exception. Once you're no longer a member, a counselor can take you off, and so can the server as it starts.
 - Only you can change your profile, and only you or a counselor can set your name.
 
-Those rules go by who makes a change, and not by what they asked for. So it's proved separately that saving a profile or dismissing an update costs you no place and changes no visit, that disabling someone or changing their role changes no visit, that an edit cancels nothing, that a cancellation changes no other visit, and that no proposal, edit or cancellation hands a visit over. None of those, nor a handover or a member's booking by a counselor, changes a guest or a mark. Booking, marking and clearing change no visit. Booking a member changes nobody else's place, a guest's booking or removal changes no member's, and a mark ends just the appointment at that time. Clearing leaves that visit's count of booked times as it was, costs nobody an appointment, changes nobody else's place or mark, and saves no update. Once the visit is over, it changes nobody's place at all. A handover changes that visit's counselor, and no other part of any visit, and nobody's place. A new mutation isn't covered in that way until it has such a claim.
+**Guests and marks**
+- Only a counselor removes a guest, and only an unmarked one while the visit is live.
+- Only a counselor makes, switches or clears a mark. They can only do so from when that time begins until 168 hours after the visit ends, and not once it's canceled.
+- A mark is of whoever has that time, and switching or clearing it leaves the same person there.
+- Clearing a member's mark at a live visit makes that time their appointment again, even if it has ended. It's only given back to a current member.
 
-**Nobody is disabled or made a member while they have a live visit.** That's proved of the two mutations that do it, and the compiler checks that no other code disables, deletes or demotes an account. The one exception is an invitation, which sets a role, and it's only tested that one is refused for someone who has already accepted.
+**Updates**
+- A member gets an update when they get an appointment, unless it comes back by clearing a mark. If a counselor booked them, it records which, and the cap on mail doesn't apply to it.
+- A member gets an update when they lose a place to a cancellation or a lapse, or when the directions for their appointment change. Unread news of a booking that still stands isn't lost to later news.
+- A counselor has an update when their visit is confirmed, or someone else cancels it. That a confirmation replaces unread news of a handover isn't proved.
+- Both counselors get an update at a handover, except for whoever made it, or one who is booked there as a member.
+- An update only goes to someone on that visit, or its old or new counselor.
+- An update's kind, such as "booked" or "canceled", is true for as long as it's kept. While it's true, nobody else can remove it, though later news may replace it. The sites and people that it names are only tested.
 
-The proofs start from an empty store. Rows that another release saved aren't covered, but a start tests their counts, times, guests' and marks' times, overlaps, outcomes and updates.
+### Proved of each action
+The rules above say who may make a change, and not which button makes it. So these are proved one by one, and a new action has no such proof until it's given one. Most are about the function that does the work. That each request calls it rightly, and refuses a screen that's out of date, is only tested.
 
-**Proved to be accepted,** since a server that refused everything would keep those rules. These are about the functions that the mutations call. The mutations' own refusals, such as of a screen that's out of date, are only tested, except for a handover's.
-- A member with no appointment can put their name on any visit that's gathering names and hasn't started. At a confirmed one, they get the earliest free time that hasn't begun, and are only refused if there's none. Confirming gives everyone on the visit an appointment there.
-- A member can move to any free time that hasn't begun.
-- A counselor can book a guest, or a current member who has accepted any invitation and has no appointment, into any free time that hasn't ended at a confirmed visit. They can remove an unmarked guest while it's live, and mark any booked time from when it begins until marking stops.
-- A counselor can clear any mark for as long as it could be switched, and never a time that has none. The one exception is at a live visit, for a member who has another appointment by then, or is no longer a member.
+**What's accepted,** since a server that refused everything would keep every rule:
+- A member with no appointment can put their name on any visit that's gathering names and hasn't started. Confirming it gives everyone on it an appointment there.
+- At a confirmed visit, such a member gets the earliest free time that hasn't begun, and is only refused if there's none.
+- A member can move to any free time at their visit that hasn't begun.
 - A member can always give up an appointment, which frees that time and leaves the visit on. They can take their name off any visit at which they aren't booked, which leaves their other choices.
+- A counselor can book any free time that hasn't ended at a confirmed visit. It can be for a guest, or for a current member who has accepted any invitation and has no appointment.
+- A counselor can remove an unmarked guest while the visit is live.
+- While marks can be changed, a counselor can mark any booked time and clear any mark. The exception is clearing at a live visit, which is refused if that member has another appointment by then, or is no longer a member. Clearing a time that has no mark is refused.
 - A counselor can lower the minimum of a visit that's gathering names and hasn't started.
-- A handover is accepted just if the visit is live, the person is a current counselor, and it overlaps none of their visits that haven't closed.
-- The cap on mail only holds back news of a booking that the member's own change made, and only once 10 mails have been counted in the last 24 hours. Counting each as it's sent is only tested.
+- A handover is accepted exactly when the visit is live, the person is a current counselor, and it overlaps none of their visits that haven't closed.
+- The cap on mail only holds back news of a booking that the member made themselves, and only once 10 mails have been counted in the last 24 hours.
 
-**Proved of what's shown:**
-- The count that's sent for a visit is exactly its names while it's gathering them, and its booked times once it's confirmed, including guests and marked times. The places left at a confirmed visit are exactly its free times that haven't begun. Turning those into "Needs 2 more names" or "3 places left" is only tested.
-- What a member is sent about a visit, alone or in the list, depends on other people only by its count and its places left, so it has no guest's name and no mark. That includes a refusal, and a visit that has closed. It doesn't cover the other queries, the mutations' replies, which visits are listed and in what order, or how long a reply takes.
+**What's left alone:**
+- Saving a profile or dismissing an update changes no visit, and nobody's place.
+- Disabling someone or changing their role changes no visit.
+- An edit cancels nothing, and a cancellation changes no other visit. Neither hands a visit over, and nor does a proposal.
+- A handover changes just that visit's counselor, and nobody's place.
+- Booking a member changes no visit, and nobody else's place.
+- None of the above changes a guest or a mark.
+- Booking or removing a guest changes no visit, and no member's place.
+- A mark changes no visit, and ends just the appointment at that time.
+- Clearing changes no visit, no count of booked times, and nobody else's place or mark. It costs nobody an appointment, and saves no update. At a live visit it does take that member's name off other visits, but once the visit is over it changes nobody's place.
+
+**Nobody is disabled or made a member while they have a live visit.** That's proved of both actions, and the compiler checks that no other code disables, deletes or demotes an account. The one exception is an invitation, which sets a role. It's only tested that someone who has accepted can't be invited again.
+
+### Proved of what's sent
+- A visit's count is exactly its names while it's gathering them, and its booked times once it's confirmed, including guests and marked times. A confirmed visit's places left are exactly its free times that haven't begun.
+- A visit's details, alone or on the board, tell a member nothing about other members or guests but that count and the places left. That holds for a refusal, and for a closed visit. It doesn't cover anything else that they're sent, which visits are listed and in what order, or how long a reply takes.
 - The marks that a member is sent for a visit are all of their own there, and no others.
-- The sheet of a confirmed visit has the name of every member with an appointment, at their time. Any visit's sheet has each guest and each mark at its time. The names on those rows, a closed visit's unmarked members, which buttons a row gets, picking the visits for the rounds, and drawing them, are only tested.
-- Just two functions can read a saved profile. One gives you your own, and the other gives a counselor that of a member who has an unmarked appointment at the very time in question. What's done with it afterwards is only tested.
+- A confirmed visit's sheet has the name of every member with an appointment, at their time. Any visit's sheet has each guest and each mark at its time. The rest of the sheet is only tested: that free times are empty, the names on guests' and marked rows, a closed visit's unmarked members, and each row's buttons.
+- Just two functions can read a saved profile. One gives you your own. The other gives a counselor that of the member who has an unmarked appointment at the time in question. What's done with it afterwards is only tested.
 
-**Checked on every change, and not proved:** that someone who is disabled or made a counselor is left on no visit. That check wouldn't notice a job that changed an account, so package.stet forbids the permission that one would need. Each start takes off any such name that's in the saved rows, and is proved to leave every current member's place as it is.
+### Checked on every change, and not proved
+Someone who is disabled or made a counselor is left with no appointment or choice. That check wouldn't notice a background job that changed an account, so package.stet forbids the permission that one would need. The server also takes off any such name as it starts, which is proved to leave every current member's place alone.
 
-**Only tested:** that nothing else gives away who signed up, withdrew or was at a closed visit, a guest's name, or another member's marks, updates, profile or address. Those tests compare what an outsider is sent in two runs that differ in a secret, and read a member's mail word for word. Also who counts as a current member, races, crashes, lost replies, the order of times at a confirmation, the other choices that an update lists, working out when a visit starts, which time zones are offered and refused, closing a visit on time, which visits a refusal names or are marked as needing a counselor, sending mail (who gets it, what it says, that it isn't doubled, its order, and that it keeps to the cap), which updates are shown, finding a member, counting the visits that a booking or a clearing would take them off, the history's counts of marks, which free times are counted as open or called unused, and everything on the page.
+### Only tested
+- **The rest of privacy:** that nothing else gives away who signed up, withdrew or was at a closed visit, a guest's name, or another member's marks, updates, profile or address. Those tests compare what an outsider is sent in two runs that differ in a secret, and read a member's mail word for word.
+- **Faults:** races, crashes and lost replies.
+- **Scheduling:** that a good proposal or cancellation is accepted, which time zones are offered and refused, working out when a visit starts, the order of times at a confirmation, and closing a visit on time.
+- **Accounts:** who counts as a current member, finding one, and which visits a refusal names or are marked as needing a counselor.
+- **Mail:** who gets it, what it says, its order, that it isn't doubled, and counting it toward the cap.
+- **Lists and figures:** which updates are shown, which visits are in the rounds, the history's counts, which free times are open or unused, and how many visits a booking or a clearing would take a member off.
 
 ## Page parts
 The page uses Stet's look, data_table, dialog, toasts, menus, tabs, combobox, avatar and icons. The board has no tabs, so that a member sees all the visits together. It leaves out relative_time, since people plan around a visit's date and not "in 3 days". A handover's list of counselors is a plain select, since an office has too few to need combobox's search.
