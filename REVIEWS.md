@@ -37,3 +37,46 @@ These follow README.md or NOTES.md, but could hurt someone. I tried each.
 - **A member can change the name on a closed record.** Eight days after Tower, Bo renames himself Ann, and its sheet has "Ann Seen" and "Ann Missed". Should the record keep the name as it was?
 - **One person can hold two times.** ann@example.com and ann+2@example.com are two members, and each got an appointment. So did a guest called Ann, beside the member. While anyone may join, one person with several addresses could also make up a minimum.
 - **Disabling a member by mistake loses their appointment.** Enabling them doesn't bring it back, and they get no update or mail, so they may still turn up.
+
+## 2027-01-09, of 53653da
+The code is the same as in the review above, so I looked elsewhere, with the built server, a mail relay and Chromium 156. I tried:
+- **Members' screens:** repeated taps, several dates at one site, five browser languages, a screen 320 wide, and plain HTTP on a local name.
+- **Counselors' screens:** an edit form while others sign up or edit, reloading a half-typed proposal, searches for zones and for names with accents or curly apostrophes, printing from dark mode, and a history of 5,000 visits.
+- **Accounts:** joining with a taken or invited address, changing an invitation of a higher rank, ADMIN_EMAIL set to a member's, and pages left open through a sign-out, a demotion, a disabling and someone else's sign-in.
+- **Mail and data:** a relay that refuses seven of twelve members in different ways, with a restart meanwhile. Also upgrading from 6a3c1eb and f1bdc8f, each killed with mail on its way, a second server on the same folder, and data files cut short.
+
+I saw no leak or panic, the upgrades lost nothing that I looked for, and nothing was slow. I didn't try `stet release` or out/backup.
+
+### Bugs, worst first
+**1. On a member's phone, a second tap undoes their sign-up or moves their appointment.** These are like the first bug above, on other screens. Use a touch screen of 390 by 800.
+- Mill needs 3 names. Tap "Put my name down", on the board or on Mill's page, and tap the same spot 0.6 or 0.9 seconds later.
+  - Right: the name is down. Someone who taps again to be sure hasn't asked to come off.
+  - Seen: the second tap is on "Take my name off", and the name comes off with no question. So Mill is a name short, and they won't be booked.
+- Tower is confirmed, with eight times of 20 minutes from 11:00 AM and no directions. Ann has 11:00, Bo has 11:20, and she has no update. On her board, tap "Change time", and tap the same spot 0.5 or 0.8 seconds later.
+  - Right: she keeps 11:00 until she chooses a time.
+  - Seen: she's moved to 1:00 PM, and 11:00 is free for anyone. Her ticket changes, but there's no question, message or mail, so her only mail still says 11:00. This depends on the layout, and didn't happen at 390 by 664 or 360 by 740.
+- Taps 0.3 seconds apart did no harm in either case.
+
+**2. The edit form can throw away a new date and address, and then save without them.** Tower is on January 20 at 1 Tower Road, and has no names. Cara opens Edit, and enters January 27, "99 New Road" and the directions "Gate 9". While the form is open, Ann puts her name down and takes it off again. Cara then presses "Save changes".
+- Right: the visit moves, as it has no names, or else Cara is told that her date and address were dropped.
+- Seen: the save succeeds, with "Gate 9" at 1 Tower Road on January 20. The form only explains that the visit can't move while Ann's name is down. After that the fields are back with their old values, and nothing says so.
+
+**3. An update says that a member is booked at a site, and so came off that same site.** Propose Tower for January 20, 21 and 22, as "Propose another date" invites, each with a minimum of 2. Ann puts her name down for all three, and Bo for the 20th.
+- Right: she can tell which visits she came off, which are those on the 21st and the 22nd. Backing several dates at one's own site is an ordinary use of the spec.
+- Seen: "You're booked at Tower on Jan 20, so your name came off Tower and Tower."
+
+**4. Two spaces inside a member's name hide them from a search for it.** Invite `José  Núñez`, with two spaces, at j@example.com. Once he has accepted, search for a member to book by "Jose Nunez".
+- Right: he's found, since a page draws the two spaces as one. Accents aren't the trouble, as "nunez" finds him.
+- Seen: no match, at which the dialog suggests booking a guest. The fifth bug above is similar, but needs eight other matches.
+
+**5. The rounds can say that nothing is confirmed when something is.** Cara's Tower is confirmed, and Dev has no confirmed visit. Dev opens the rounds, and turns on "Only mine".
+- Right: it says that none of Dev's is confirmed.
+- Seen: "Nothing is confirmed yet. A visit comes here once it has enough names."
+
+### For the owner to decide
+These break no written rule, but could hurt someone. I tried each.
+- **A counselor isn't told when a colleague edits their visit.** Dev changed the directions of Cara's confirmed visit from Gate 1 to Gate 9, and its limit from 12 to 20. The members were mailed, but Cara got no update or mail, so she could wait at the wrong gate. Nor was she told when Dev moved her proposal by a week.
+- **Typing "pacific" as a time zone offers Canada/Pacific, and no US zone.** "mountain" and "central" also put Canada first. In January 2027, this release has each of those an hour ahead of the US zone of that name. So an 11:00 AM visit in Los Angeles is shown as 11:00, but starts at 10:00 there, which is when it would lapse. Only the form shows a visit's zone, and it stops doing so once a name is down.
+- **A disabled admin's invitations still work.** Al invites his own second address as an admin, and is then disabled. He opens the link, which lasts a week, and is an admin again. Should disabling someone withdraw the invitations that they sent?
+- **A member whose mailbox is full may never get their booking's mail.** A relay's 552 ends it after one try, as does a 550 for an unknown address. That's only in the server's log, so no counselor knows to phone them. The other five refusals were sent five minutes later.
+- **Changing one's time sends no mail.** So the last mail that a member has gives a time that's no longer theirs.
