@@ -11,6 +11,7 @@ import ./rounds
 import ./scheduling
 import ./sheet
 import ./sign_ups
+import ./updates
 import ./visits { Listing, Standing }
 
 pub fn counselor(name: Str = "Carmen") -> TestClient { invited(name, :counselor).0 }
@@ -107,6 +108,35 @@ pub fn tower_day() -> Day {
   sign_up(cy, [bridge])
   wait(5s)
   Day { tower, bridge, cara, dev, ann, bo, cy, di }
+}
+
+// Here Tower has eight times, and every update has been read. Mill is on March 9, needs 3 names and
+// has none.
+pub data QuietDay {
+  tower: Text,
+  mill: Text,
+  cara: TestClient,
+  dev: TestClient,
+  ann: TestClient,
+  bo: TestClient,
+  cy: TestClient,
+  di: TestClient,
+}
+
+pub fn quiet_day() -> QuietDay {
+  (cara, dev) = (counselor("Cara"), counselor("Dev"))
+  (ann, bo, cy, di) = (invited("Ann").0, invited("Bo").0, invited("Cy").0, invited("Di").0)
+  (tower, mill) = (propose(cara, "Tower", 2, 8, day: 2), propose(cara, "Mill", 3, 8, day: 9))
+  for member in [copy ann, copy bo] { sign_up(member, [tower]) }
+  wait(5s)
+  for person in [copy cara, copy ann, copy bo] { dismiss_updates(person) }
+  QuietDay { tower, mill, cara, dev, ann, bo, cy, di }
+}
+
+fn dismiss_updates(person: TestClient) {
+  for update in person.send(Server.updates.mine()) {
+    person.send(Server.updates.dismiss(update.visit_id, update.at))
+  }
 }
 
 // Moves to this time on the site's clocks, on Tower's day or some days after.

@@ -1,0 +1,94 @@
+// Someone taps a button, and taps the same spot again to be sure. These scenes need Chromium, since
+// what's under their finger by then depends on the layout.
+import calls { Edit }
+import test_tabs { BrowserTab, css, open_blank_tab }
+import server/scenarios { wait }
+import ./account { sign_in_by_form }
+import ./main { play }
+import ./office { QuietDay, quiet_day, seen_by, set_clock }
+import ./profiles { AboutMe }
+import ./rounds
+
+with scenarios, test_tabs
+
+fn phone_of(name: Str, address: Str) -> BrowserTab {
+  tab = open_blank_tab(browser: name)
+  tab.add_touch_screen()
+  tab.resize(390, 800)
+  tab.visit(address)
+  sign_in_by_form(tab, name, "a-password")
+  wait(2s)
+  tab
+}
+
+// In pixels from the window's corner.
+data Spot { x: F64, y: F64 }
+
+// Scrolls to the target first, if it's out of sight.
+fn middle_of(tab: BrowserTab, target: Str) -> Spot {
+  tab.hover(target)
+  box = tab.bounding_box(target)
+  Spot { x: box.x + box.width / 2.0, y: box.y + box.height / 2.0 }
+}
+
+// The selector of all that can be tapped, which is just a dialog while one is open.
+fn front_of(tab: BrowserTab) -> Str {
+  if tab.count(css("dialog")) > 0 { "dialog" } else { "html" }
+}
+
+// Taps whatever is there.
+fn tap_at(tab: BrowserTab, spot: Spot) {
+  front = css(front_of(tab))
+  box = tab.bounding_box(front)
+  tab.finger_down(front, spot.x - box.x, spot.y - box.y)
+  tab.finger_up()
+}
+
+fn tap_twice(tab: BrowserTab, target: Str, gap: Duration) {
+  spot = middle_of(tab, target)
+  tap_at(tab, spot)
+  wait(gap)
+  tap_at(tab, spot)
+}
+
+test "a second tap leaves a name down, and a later one takes it off" {
+  set_time_limit(2m)
+  (gap, is_on_board) = (each(600ms, 900ms), each(true, false))
+  play(() => {
+    QuietDay { mill, di, .. } = quiet_day()
+    tab = phone_of("Di", if is_on_board { "/" } else { "/visits/{mill}" })
+    tap_twice(tab, "Put my name down for Mill", gap)
+    expect (seen_by(di, mill).mine, seen_by(di, mill).count) == (:name_down, 1)
+    wait(2s)
+    tab.tap("Take my name off Mill")
+    expect seen_by(di, mill).count == 0
+  })
+}
+
+test "a second tap on Change time doesn't choose one" {
+  set_time_limit(2m)
+  gap = each(600ms, 900ms)
+  play(() => {
+    QuietDay { tower, ann, .. } = quiet_day()
+    tab = phone_of("Ann", "/")
+    tap_twice(tab, "Change time", gap)
+    expect seen_by(ann, tower).mine == :booked(0) and tab.is_visible("Keep my time")
+  })
+}
+
+const long_topic = "Adding my daughter to the health plan, and what my pension will be if I retire at 62. I also have a question about a bill."
+
+test "a second tap on Missed doesn't clear the mark, or mark the next member" {
+  set_time_limit(2m)
+  (gap, (trade, topic)) = (each(600ms, 900ms), each(("", ""), ("Ironworker", long_topic)))
+  play(() => {
+    QuietDay { tower, cara, ann, .. } = quiet_day()
+    about = ann.send(Server.profiles.mine())
+    written = AboutMe { ..about, trade, phone: "555-0100", topic }
+    _ = ann.send(Server.profiles.update(Edit.of(about, written)))
+    set_clock(11, 30)
+    tap_twice(phone_of("Cara", "/rounds"), "Mark Ann at 11:00 AM Missed", gap)
+    expect cara.send(Server.rounds.roster(tower)).sittings[..2].map(it => it.attendee?.mark)
+      == [some(:missed), none]
+  })
+}
