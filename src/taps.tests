@@ -1,13 +1,16 @@
 // Someone taps a button, and taps the same spot again to be sure. These scenes need Chromium, since
 // what's under their finger by then depends on the layout.
-import calls { Edit }
+import calls { Edit, Seen }
 import test_tabs { BrowserTab, css, open_blank_tab }
-import server/scenarios { wait }
+import server/scenarios { checkpoint, wait }
 import ./account { sign_in_by_form }
 import ./main { play }
-import ./office { QuietDay, quiet_day, seen_by, set_clock }
+import ./office { QuietDay, propose, quiet_day, seen_by, set_clock, sign_up }
+import ./people
 import ./profiles { AboutMe }
 import ./rounds
+import ./scheduling
+import ./updates
 
 with scenarios, test_tabs
 
@@ -90,5 +93,64 @@ test "a second tap on Missed doesn't clear the mark, or mark the next member" {
     tap_twice(phone_of("Cara", "/rounds"), "Mark Ann at 11:00 AM Missed", gap)
     expect cara.send(Server.rounds.roster(tower)).sittings[..2].map(it => it.attendee?.mark)
       == [some(:missed), none]
+  })
+}
+
+// ## Any button
+
+// All that a tap could save.
+fn everything(day: QuietDay) -> List<Text> {
+  asking = [
+    day.dev.new_call(Server.rounds.roster(day.tower)),
+    day.dev.new_call(Server.rounds.roster(day.mill)),
+    day.dev.new_call(Server.people.list()),
+    day.ann.new_call(Server.updates.mine()),
+    day.cara.new_call(Server.updates.mine()),
+    day.cy.new_call(Server.updates.mine()),
+  ]
+  asking.map(call => call.send().body)
+}
+
+// Scrolls to one of the buttons, if there are any.
+fn pick_button(tab: BrowserTab, number: Int) -> Spot? {
+  buttons = css(if front_of(tab) == "dialog" { "dialog button" } else { "main button" })
+  if tab.count(buttons) == 0 { return none }
+  boxes = tab.bounding_boxes(buttons)
+  place = number % boxes.size
+  tab.scroll_by(css(front_of(tab)), 0.0, boxes[place].y - 300.0)
+  wait(2s)
+  box = tab.bounding_boxes(buttons)[place]
+  Spot { x: box.x + box.width / 2.0, y: box.y + box.height / 2.0 }
+}
+
+test "on any screen and at any size, a second tap within a second saves nothing more" {
+  set_time_limit(5m)
+  (width, height) = each((320, 568), (390, 800), (1280, 800))
+  (name, address) = each(("Ann", "/"), ("Cy", "/"), ("Cara", "/rounds"), ("Cara", "/people"))
+  play(() => {
+    day = quiet_day()
+    for gone in [4, 5] {
+      id = propose(day.cara, "Pier", 2, 4, day: gone)
+      sign_up(day.cy, [id])
+      day.dev.send(Server.scheduling.cancel(id, Seen.of(:gathering), ""))
+    }
+
+    set_clock(11, 30)
+    tab = phone_of(name, address)
+    tab.resize(width, height)
+    for number in 0..10 {
+      spot = pick_button(tab, number * 3 / 2) else break
+      again_at = checkpoint().at + [550, 750, 950][number % 3]
+      tap_at(tab, spot)
+      wait(300ms)
+      saved = everything(day)
+      wait(1ms * (again_at - checkpoint().at))
+
+      // A finger doesn't land on just the same pixel twice.
+      slip = F64(2 * number - 9)
+      tap_at(tab, Spot { x: spot.x + slip, y: spot.y - slip })
+      wait(2s)
+      expect everything(day) == saved
+    }
   })
 }
