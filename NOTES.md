@@ -55,6 +55,7 @@ A visit is **live** while it's gathering names or confirmed, and isn't over. A *
 - An update is only kept while it's true, and nobody else can dismiss it.
 
 ## Other rules that a user would notice
+- A second tap or click within a second of the last, and within 22 pixels of it, does nothing, on any screen. That goes for a third one too, until they pause. Fields and a table's sorting and paging still take it, and scrolling or typing in between makes it a new tap.
 - Anyone who can confirm an email address may join, and counts toward a minimum. If `anyone_may_join` in share/joining.stet is false, counselors invite everyone instead.
 - Lowering a minimum to the names that are down confirms the visit, just as a sign-up would.
 - Appointments run back to back from the visit's start. When it's confirmed, times go in the order that names were put down. A latecomer gets the earliest free time that hasn't begun, even while the visit is under way, and is refused if there's none. The board offers just those places.

@@ -256,6 +256,7 @@ test "lowering the minimum to the names that are down confirms the visit" with t
     // Her name locks the date, and the one that was typed is dropped.
     sign_up(ann, [pier, mill])
     expect becomes_true(15s, () => not tab.is_visible("Date"))
+    tab.click("Minimum turnout")
     tab.type("Minimum turnout", "1")
     tab.type("Directions on site (optional)", "Gate B")
     expect tab.is_visible("It has that many names already, so saving will confirm it.")

@@ -3,9 +3,9 @@
 import calls { Edit, Seen }
 import test_tabs { BrowserTab, css, open_blank_tab }
 import server/scenarios { checkpoint, wait }
-import ./account { sign_in_by_form }
+import ./account { email_of, sign_in_by_form }
 import ./main { play }
-import ./office { QuietDay, propose, quiet_day, seen_by, set_clock, sign_up }
+import ./office { QuietDay, counselor, propose, quiet_day, seen_by, set_clock, sign_up }
 import ./people
 import ./profiles { AboutMe }
 import ./rounds
@@ -93,6 +93,81 @@ test "a second tap on Missed doesn't clear the mark, or mark the next member" {
     tap_twice(phone_of("Cara", "/rounds"), "Mark Ann at 11:00 AM Missed", gap)
     expect cara.send(Server.rounds.roster(tower)).sittings[..2].map(it => it.attendee?.mark)
       == [some(:missed), none]
+  })
+}
+
+test "a second tap is dropped even if the page has loaded afresh, as it does at a sign-in" {
+  set_time_limit(2m)
+  play(() => {
+    QuietDay { mill, di, .. } = quiet_day()
+    tab = phone_of("Di", "/visits/{mill}")
+    spot = middle_of(tab, "Put my name down for Mill")
+    tap_at(tab, spot)
+    tab.reload()
+    wait(600ms)
+    tap_at(tab, spot)
+    expect seen_by(di, mill).mine is :name_down
+  })
+}
+
+test "a second click is dropped too, but not a key" {
+  set_time_limit(2m)
+  play(() => {
+    QuietDay { mill, di, .. } = quiet_day()
+    tab = di.open_tab("/")
+    tab.resize(390, 800)
+    tab.click("Put my name down for Mill")
+    wait(600ms)
+    tab.pointer_down()
+    tab.pointer_up()
+    expect seen_by(di, mill).mine is :name_down
+    tab.press_in("Take my name off Mill", "enter")
+    expect seen_by(di, mill).mine is :not_down
+  })
+}
+
+test "a quick tap on the next button counts, and so does one after a scroll" {
+  set_time_limit(2m)
+  play(() => {
+    QuietDay { tower, cara, .. } = quiet_day()
+    set_clock(11, 30)
+    tab = phone_of("Cara", "/rounds")
+    for mark in ["Seen", "Missed"] {
+      tab.tap("Mark Ann at 11:00 AM {mark}")
+      wait(600ms)
+    }
+
+    expect tab.texts(css("td [aria-pressed=true]")) == ["Missed"]
+    spot = middle_of(tab, "Clear Ann at 11:00 AM")
+    tap_at(tab, spot)
+    next = tab.bounding_box("Mark Bo at 11:20 AM Seen")
+    tab.scroll_by(css("html"), 0.0, next.y + next.height / 2.0 - spot.y)
+    wait(600ms)
+    tap_at(tab, Spot { x: spot.x - 15.0, y: spot.y })
+    expect cara.send(Server.rounds.roster(tower)).sittings[..2].map(it => it.attendee?.mark)
+      == [none, some(:seen)]
+  })
+}
+
+test "a switch and a table's sorting and paging take quick presses" {
+  set_time_limit(2m)
+  play(() => {
+    cara = counselor("Cara")
+    for number in 10..70 {
+      _ = cara.send(Server.people.invite("M{number}", email_of("m{number}"), :member))
+    }
+
+    tab = cara.open_tab("/rounds")
+    for is_on in [true, false] {
+      tab.click("Only mine")
+      expect tab.is_checked("Only mine") == is_on
+    }
+
+    tab.click("People")
+    for _ in 0..2 { tab.click("Email") }
+    expect tab.texts(css("td .name"))[0] == "M69"
+    for _ in 0..2 { tab.click("Next page") }
+    expect tab.texts(css("td .name"))[0] == "M19"
   })
 }
 

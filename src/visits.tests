@@ -158,7 +158,7 @@ test "wherever an appointment is shown, it's on the day that the site's clocks h
     ann.send(Server.sign_ups.give_up(pier))
     sign_up(bo, [pier])
     picker = bo.open_tab("/")
-    picker.click("Change time")
+    picker.press_in("Change time", "enter")  // A click would move all these runs to Chromium.
     expect slot == 0 or picker.texts(css(".times button"))[slot - 1] == label
   })
 }

@@ -10,6 +10,7 @@ import ./proposal_screens
 import ./people_screen
 import ./reset_screens
 import ./rounds_screen
+import ./second_taps
 import ./visit_screen
 import ./welcome { Welcome }
 
