@@ -14,6 +14,9 @@ limits src/main.stet
 // The sites that the page may load from or send to. It checks each address against this as it runs (stet doc NEEDS, Pages).
 limits site
   may connect to self
+  // These go by the device's clock rules, which may not be the ones that the mail was written by.
+  nobody may use locale.moment_time, locale.moment_date, locale.date_time
+  nobody may use locale.local_date, locale.utc_offset, locale.moment_at
 
 ui site/
 shared share/  // Both the server and the page may import these files, so anyone can read them.

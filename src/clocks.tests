@@ -1,8 +1,13 @@
 // The day and the hour that people are given, on the page and in their mail.
 import test_tabs { css }
-import server/scenarios { checkpoint }
+import time
+import tzdata
+import zone { LocalTime, Zone }
+import server/scenarios { checkpoint, wait }
+import ../share/details { Occasion }
 import ./main { play }
-import ./office { QuietDay, details_for, mail_to, quiet_day, sign_up }
+import ./office { QuietDay, booking, counselor, details_for, mail_to, quiet_day, seen_by, sign_up }
+import ./people { invited }
 import ./scheduling
 import ./sign_ups
 import ./visits
@@ -59,5 +64,91 @@ test "on the night that the clocks go back, each time that comes twice says whic
     expect times[..2] == ["11:00 AM", "11:20 AM"]
     expect times[8..]
       == ["1:00 AM CDT", "1:20 AM CDT", "1:40 AM CDT", "1:00 AM CST", "1:20 AM CST", "1:40 AM CST"]
+  })
+}
+
+// ## Any zone
+
+// What a clock on the site's wall shows. If it shows the same within two hours either way, this has
+// the name of the time that it's keeping, or its offset from UTC if that has no name.
+fn wall_clock(site: Zone, at: Moment) -> Text {
+  shown = site.format("%-I:%M %p", at)
+  if [-2h, -1h, -30m, 30m, 1h, 2h].all(gap => site.format("%-I:%M %p", at + gap) != shown) {
+    return shown
+  }
+
+  name = site.format("%Z", at)
+  "{shown} {if name[0] is '+' | '-' { site.format("UTC%:z", at) } else { name }}"
+}
+
+// Their clocks change at midnight, by half an hour or two, in either half of the year, and to times
+// that have no name.
+table Place | zone: Str {
+  chicago   | "America/Chicago"
+  havana    | "America/Havana"
+  santiago  | "America/Santiago"
+  nuuk      | "America/Nuuk"
+  dublin    | "Europe/Dublin"
+  cairo     | "Africa/Cairo"
+  lord_howe | "Australia/Lord_Howe"
+  troll     | "Antarctica/Troll"
+}
+
+type QuarterHours = Int where 0 <= it <= 16
+type Limit = Int where 1 <= it <= 12
+type Length = Int where 5 <= it <= 60
+
+test "around any change of the clocks, the form, the pages and the mail give the site's own times" (
+  place: Place,
+  is_second_change: Bool,
+  early_by: QuarterHours,
+  limit: Limit,
+  minutes_each: Length,
+  pick: u8,
+) {
+  set_time_limit(5m)
+  site = tzdata.load(place.zone) else panic("that's a zone")
+  var change = time.Date { year: 2027, month: 3, day: 2 }.start_of_day()
+  for _ in 0..=Int(is_second_change) {
+    change = site.next_change(change) else panic("it has summer time")
+  }
+
+  LocalTime { date, time: first_time } = site.to_local(change - 15m * early_by)
+  var details = details_for("Pier", 1, limit)
+  details.occasion = Occasion {
+    ..details.occasion,
+    date,
+    first_time,
+    zone: place.zone,
+    minutes_each,
+  }
+
+  slot = Int(pick) % limit
+  play(() => {
+    (cara, ann) = (counselor("Cara"), invited("Ann").0)
+    pier = cara.send(Server.scheduling.propose(details))
+    starts = seen_by(cara, pier).starts
+    at = List.filled_by(limit + 1, number => starts + 1m * minutes_each * number)
+    hours = "{wall_clock(site, starts)} to {wall_clock(site, at[limit])}"
+    expect cara.open_tab("/visits/{pier}/edit").has_text(css("form"), " would run from {hours}.")
+
+    sign_up(ann, [pier])
+    ann.send(Server.sign_ups.give_up(pier))
+    wait(5s)
+    since = checkpoint()
+    cara.send(booking(cara, "Ann", pier, slot))
+    (day, hour) = (site.format("%A, %B %-d", at[slot]), wall_clock(site, at[slot]))
+    expect mail_to("Ann", since) is [sent] and sent.contains("Your appointment: {day} at {hour}\n")
+    board = ann.open_tab("/")
+    expect board.texts(css(".ticket .time > *"))[1..3] == [hour, "{day}, 2027"]
+    expect board.is_visible(hours)
+
+    sheet = cara.open_tab("/rounds").texts(css("td:nth-child(1)"))
+    expect Set.of(sheet).size == limit
+    for number, shown in sheet {
+      weekday = site.format("%a ", at[number])
+      prefix = if weekday == site.format("%a ", starts) { "" } else { weekday }
+      expect shown == "{prefix}{wall_clock(site, at[number])}"
+    }
   })
 }
