@@ -45,6 +45,10 @@ A visit is **live** while it's gathering names or confirmed, and isn't over. A *
 - One counselor's visits can't overlap, even as proposals, since both might be confirmed.
 - A visit that's canceled or over stays that way, and so does the record of who was on it. Only its marks can change.
 
+### Times
+- Every page gives the day and the hour that the mail gives, whatever clock rules the reader's device has.
+- No two times of a visit read alike. One that the site's clocks show twice has a label that says which, wherever it's shown, printed or mailed. No other time has one.
+
 ### Updates and mail
 - Everyone on a visit gets an update when it's confirmed, is canceled or lapses.
 - A member whom a counselor books gets an update that names that counselor.
@@ -76,6 +80,8 @@ A visit is **live** while it's gathering names or confirmed, and isn't over. A *
 - Taking a name off a visit that has just been confirmed is refused, so that nobody loses an appointment that they haven't seen.
 - A visit that's short of names when it would have started lapses.
 - Times are shown as the job site's clocks show them, whatever the reader's device is set to. An appointment that falls after midnight is shown with its own day.
+- A repeated time's label is the zone's own, such as CDT or CST. If the zone has no such names, it's the offset, such as UTC-03:00. A visit that's proposed for a repeated time starts at the first of the two.
+- The form's preview gives the hours that the board will. Until it has a date and a zone that has that time, it assumes that the clocks don't change.
 - EST and MST ignore summer time, so they aren't offered, and are refused for a visit that's proposed or moved. Any change to its place, time or minutes each is a move. A visit that's saved in one keeps its zone and times, but a proposal that's copied from it starts with no zone. Typing EST, CST, MST or PST offers America/New_York, America/Chicago, America/Denver or America/Los_Angeles first.
 - A visit is at most a year ahead and 12 hours long, with up to 100 appointments of 5 to 120 minutes.
 - Any counselor can edit or cancel any visit. They can hand a live one, even if it's under way, to any current counselor, themselves included, unless it overlaps one of that person's. The board, the rounds, later mail and the history then follow the new counselor. Members aren't told. Handing a visit to the counselor who has it changes nothing.

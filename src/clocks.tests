@@ -10,6 +10,7 @@ import ./office { QuietDay, booking, counselor, details_for, mail_to, quiet_day,
 import ./people { invited }
 import ./scheduling
 import ./sign_ups
+import ./visit { Visit }
 import ./visits
 
 with scenarios, test_tabs
@@ -100,7 +101,7 @@ type Length = Int where 5 <= it <= 60
 
 test "around any change of the clocks, the form, the pages and the mail give the site's own times" (
   place: Place,
-  is_second_change: Bool,
+  is_last_change: Bool,
   early_by: QuarterHours,
   limit: Limit,
   minutes_each: Length,
@@ -108,12 +109,16 @@ test "around any change of the clocks, the form, the pages and the mail give the
 ) {
   set_time_limit(5m)
   site = tzdata.load(place.zone) else panic("that's a zone")
-  var change = time.Date { year: 2027, month: 3, day: 2 }.start_of_day()
-  for _ in 0..=Int(is_second_change) {
-    change = site.next_change(change) else panic("it has summer time")
+  (march, december) =
+    (time.Date { year: 2027, month: 3, day: 2 }, time.Date { year: 2027, month: 12, day: 31 })
+  change = if is_last_change {
+    site.previous_change(december.start_of_day())
+  } else {
+    site.next_change(march.start_of_day())
   }
 
-  LocalTime { date, time: first_time } = site.to_local(change - 15m * early_by)
+  LocalTime { date, time: first_time } =
+    site.to_local((change else panic("it has summer time")) - 15m * early_by)
   var details = details_for("Pier", 1, limit)
   details.occasion = Occasion {
     ..details.occasion,
@@ -151,4 +156,24 @@ test "around any change of the clocks, the form, the pages and the mail give the
       expect shown == "{prefix}{wall_clock(site, at[number])}"
     }
   })
+}
+
+// This goes back to 2014, when Moscow's clocks went back and its time kept its name.
+test "in every zone, a visit's timetable has what its mail would say, and no two times alike" {
+  set_time_limit(2m)
+  year = each(2014, 2027, 2028)
+  for name in tzdata.names() {
+    site = tzdata.load(name) else panic("it's listed")
+    var change = time.Date { year, month: 1, day: 1 }.start_of_day()
+    while site.next_change(change) is some(next) and time.date(next).year == year {
+      change = next
+      var details = details_for("Pier", 1, 12)
+      (details.occasion.zone, details.occasion.minutes_each) = (name, 30)
+      saved = Visit { details, counselor_id: "", starts: change - 3h }
+      times = saved.timetable()
+      shown = List.filled_by(13, slot => times.at(slot))
+      expect shown == List.filled_by(13, slot => saved.clock_at(slot))
+      expect Set.of(shown.map(it => "{it.time} {it.label else ""}")).size == 13
+    }
+  }
 }

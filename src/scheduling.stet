@@ -1,12 +1,14 @@
 // What counselors do to visits.
 import calls { Edit, Seen }
+import time
 import tzdata
 import unicode
-import zone { LocalTime }
 import server/backend { Now, Staff, Tx }
-import ../share/details { Details, Occasion }
+import ../share/details { Details, Headcount, Minutes, Occasion, time_before_slot }
+import ../share/timetable { Hours }
 import ../share/zones
 import ./account
+import ./site_clock
 import ./state { database, State }
 import ./visit { Reason, Status, Visit }
 
@@ -28,6 +30,23 @@ export query find_zones(_staff: Staff, typed: Text) -> List<Text> {
   if zones.city_for(wanted.upper_ascii()) is some(city) { found.insert(0, city) }
   found.truncate(8)
   found
+}
+
+// The parts of a visit's form that its hours depend on.
+pub data Timing {
+  date: time.Date,
+  first_time: time.TimeOfDay,
+  zone: Text,
+  minutes_each: Minutes,
+  limit: Headcount,
+}
+
+// The hours that the board would give, or none if there's no such zone, or no such time there.
+export query preview_hours(_staff: Staff, timing: Timing) -> Hours? {
+  site_zone = try tzdata.load(timing.zone)
+  starts = try site_clock.first_showing(site_zone, timing.date, timing.first_time)
+  ends = starts + time_before_slot(timing.limit, timing.minutes_each)
+  Hours { starts: site_clock.read(site_zone, starts), ends: site_clock.read(site_zone, ends) }
 }
 
 // Returns the new visit's id.
@@ -135,13 +154,10 @@ fn start_of(occasion: Occasion) -> Moment {
     )
   }
 
-  match site_zone.to_moment(LocalTime { date: occasion.date, time: occasion.first_time }) {
-    :unique(starts) | :ambiguous(starts, _) => starts
-    :skipped(_, _) => fail calls.invalid(
-      "The clocks go forward then, so there's no such time that day.",
-      field: "occasion.first_time",
-    )
-  }
+  site_clock.first_showing(site_zone, occasion.date, occasion.first_time) else fail calls.invalid(
+    "The clocks go forward then, so there's no such time that day.",
+    field: "occasion.first_time",
+  )
 }
 
 fn check_start(proposed: Visit, now: Moment) {

@@ -44,16 +44,11 @@ export query mine(user: User, db: State) -> List<Update> {
         :new_directions(about.details.directions, unread_booking.map(ids => sites_of(db, ids)))
     }
 
-    date = if visits.standing(db.own_plan(user), id) is :booked(slot) {
-      about.site_zone().to_local(about.time_of(slot)).date
-    } else {
-      about.details.occasion.date
-    }
-
+    slot = if visits.standing(db.own_plan(user), id) is :booked(held) { held } else { 0 }
     found.push(Update {
       visit_id: id,
       site: about.site(),
-      date,
+      date: about.clock_at(slot).date,
       news,
       booked_by: saved.booked_by.map(counselor_id => account.name_of(db, counselor_id)),
       reason: db.cancel_reason(id),

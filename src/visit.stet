@@ -4,6 +4,8 @@ import tzdata
 import zone { Zone }
 import server/store
 import ../share/details { Details, time_before_slot }
+import ../share/timetable { ClockTime, Timetable }
+import ./site_clock
 
 // How long after a visit ends its times can be marked.
 const marking_period = 168h
@@ -40,6 +42,26 @@ pub fn Visit.ends(self) -> Moment {
   claim result.micros() == min(@starts.micros() + length, 1 << 59)
 
   @time_of(@details.limit)
+}
+
+// What the site's clocks show when this time begins.
+pub fn Visit.clock_at(self, slot: Int) -> ClockTime {
+  site_clock.read(@site_zone(), @time_of(slot))
+}
+
+pub fn Visit.timetable(self) -> Timetable {
+  site = @site_zone()
+  var times = Timetable {
+    first: site_clock.read(site, @starts),
+    minutes_each: @details.occasion.minutes_each,
+  }
+
+  for slot in 1..=@details.limit {
+    shown = site_clock.read(site, @time_of(slot))
+    if shown != times.at(slot) { times.changes.push((slot, shown)) }
+  }
+
+  times
 }
 
 // When it lapses for want of names, or if it's confirmed, when it's over.

@@ -2,9 +2,11 @@
 // else's sign-up, long after a member has put their phone away.
 import error
 import smtp
+import zone
 import server/jobs { Queue }
 import server/mail
 import server/saved_state { Tx }
+import ../share/timetable { ClockTime }
 import ./account
 import ./mail_settings { Mailer }
 import ./notice { MailJob, MailQueue, Notice }
@@ -74,9 +76,9 @@ fn letter_for(db: State, visit_id: Str, news: Notice, slot: Size?) -> Letter? {
 }
 
 fn confirmed_letter(about: Visit) -> Letter {
-  starts = local(about, "%A, %B %-d at %-I:%M %p", about.starts)
+  starts = day_and_hour(about.clock_at(0))
   Letter {
-    subject: "Your visit on {local(about, "%A, %B %-d", about.starts)} is confirmed",
+    subject: "Your visit on {day_of(about.clock_at(0))} is confirmed",
     text: "The visit to {about.site()} has enough names. It starts on {starts}. Here's who is coming:",
   }
 }
@@ -89,7 +91,7 @@ fn booked_letter(about: Visit, slot: Int, booker: Text?) -> Letter {
   }
 
   Letter {
-    subject: "Your benefits appointment is on {local(about, "%A, %B %-d", about.time_of(slot))}",
+    subject: "Your benefits appointment is on {day_of(about.clock_at(slot))}",
     text: appointment_text(opening, about, slot),
   }
 }
@@ -98,7 +100,7 @@ fn booked_letter(about: Visit, slot: Int, booker: Text?) -> Letter {
 fn new_directions_letter(about: Visit, slot: Int, booker: Text?) -> Letter {
   booking = if booker is some(name) { "{name} has booked you an appointment. " } else { "" }
   change = if about.details.directions.is_blank() { "been removed" } else { "changed" }
-  day = local(about, "%A, %B %-d", about.time_of(slot))
+  day = day_of(about.clock_at(slot))
   Letter {
     subject: "New directions for your benefits appointment on {day}",
     text: appointment_text(
@@ -112,7 +114,7 @@ fn new_directions_letter(about: Visit, slot: Int, booker: Text?) -> Letter {
 fn appointment_text(opening: Str, about: Visit, slot: Int) -> Text {
   paragraphs([
     opening,
-    "Your appointment: {local(about, "%A, %B %-d at %-I:%M %p", about.time_of(slot))}",
+    "Your appointment: {day_and_hour(about.clock_at(slot))}",
     "Where: {about.details.occasion.address}",
     about.details.directions,
     "Your name is off any other visits. To change your time, or if you can't make it, go here:",
@@ -120,7 +122,7 @@ fn appointment_text(opening: Str, about: Visit, slot: Int) -> Text {
 }
 
 fn canceled_letter(about: Visit, had_appointment: Bool, reason: Str) -> Letter {
-  day = local(about, "%A, %B %-d", about.starts)
+  day = day_of(about.clock_at(0))
   loss = if had_appointment { "your appointment is off" } else { "your name is off its list" }
   Letter {
     subject: "The benefits visit on {day} is canceled",
@@ -133,7 +135,7 @@ fn canceled_letter(about: Visit, had_appointment: Bool, reason: Str) -> Letter {
 }
 
 fn canceled_by_colleague_letter(about: Visit, reason: Str) -> Letter {
-  day = local(about, "%A, %B %-d", about.starts)
+  day = day_of(about.clock_at(0))
   Letter {
     subject: "Your visit on {day} is canceled",
     text: paragraphs([
@@ -146,10 +148,10 @@ fn canceled_by_colleague_letter(about: Visit, reason: Str) -> Letter {
 fn handed_to_you_letter(about: Visit) -> Letter {
   progress = if about.status is :confirmed { "confirmed" } else { "still gathering names" }
   Letter {
-    subject: "The visit on {local(about, "%A, %B %-d", about.starts)} is now yours",
+    subject: "The visit on {day_of(about.clock_at(0))} is now yours",
     text: paragraphs([
       "The visit to {about.site()} has been handed over to you. It's {progress}.",
-      "When: {local(about, "%A, %B %-d at %-I:%M %p", about.starts)}",
+      "When: {day_and_hour(about.clock_at(0))}",
       "Where: {about.details.occasion.address}",
       about.details.directions,
       "Here's who has signed up:",
@@ -158,7 +160,7 @@ fn handed_to_you_letter(about: Visit) -> Letter {
 }
 
 fn handed_away_letter(about: Visit, successor: Str) -> Letter {
-  day = local(about, "%A, %B %-d", about.starts)
+  day = day_of(about.clock_at(0))
   Letter {
     subject: "Your visit on {day} has been handed over",
     text: "The visit to {about.site()} on {day} has been handed over to {successor}, so you don't need to go.",
@@ -167,5 +169,11 @@ fn handed_away_letter(about: Visit, successor: Str) -> Letter {
 
 fn paragraphs(texts: List<Text>) -> Text { texts.filter(it => not it.is_blank()).join("\n\n") }
 
-// Formats a moment as the site's clocks show it.
-fn local(about: Visit, pattern: Str, at: Moment) -> Text { about.site_zone().format(pattern, at) }
+fn day_of(at: ClockTime) -> Text { zone.format("%A, %B %-d", at.date.start_of_day()) }
+
+fn hour_of(at: ClockTime) -> Text {
+  hour = zone.format("%-I:%M %p", at.date.at(at.time))
+  if at.label is some(label) { "{hour} {label}" } else { hour }
+}
+
+fn day_and_hour(at: ClockTime) -> Text { "{day_of(at)} at {hour_of(at)}" }

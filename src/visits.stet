@@ -1,6 +1,7 @@
 // The visits as everyone sees them, which is with counts and no names.
 import server/backend { Now, User }
 import ../share/details { Details }
+import ../share/timetable { Timetable }
 import ./account
 import ./entry { Mark }
 import ./plan { Plan }
@@ -17,6 +18,7 @@ pub data Listing {
   counselor: Text,
   starts: Moment,
   ends: Moment,
+  timetable: Timetable,
   status: Status,
   is_open: Bool,  // It's active, and hasn't started.
   count: Int,
@@ -40,6 +42,7 @@ pub fn listing(db: State, user: User, now: Moment, id: Str) -> Listing {
     counselor: account.name_of(db, saved.counselor_id),
     starts: saved.starts,
     ends: saved.ends(),
+    timetable: saved.timetable(),
     status: saved.status,
     is_open: saved.is_active() and now < saved.starts,
     count,

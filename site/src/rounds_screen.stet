@@ -40,7 +40,7 @@ view Round(roster: Roster) {
 
   <article class="card stack round">
     <div class="heading">
-      <DateBlock date={@occasion.date}/>
+      <DateBlock date={@visit.timetable.first.date}/>
       <div>
         <h2><a href="/visits/{@visit.id}">{@occasion.site}</a></h2>
         <p class="muted">"{when.hours(@visit)} · {@occasion.address} · {@visit.counselor}"</p>

@@ -11,7 +11,7 @@ import ./when
 
 pub view VisitCard(visit: Listing, is_counselor: Bool) {
   <li class="card visit" class.chosen={visit.mine is :name_down | :booked(_)}>
-    <DateBlock date={visit.details.occasion.date}/>
+    <DateBlock date={visit.timetable.first.date}/>
     <div class="about">
       <h3><a href="/visits/{visit.id}">{visit.details.occasion.site}</a></h3>
       <p><Icon name={icons.clock}/>{when.hours(visit)}</p>

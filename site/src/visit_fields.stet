@@ -2,9 +2,10 @@
 import editing { Draft }
 import locale
 import widgets/combobox { Combobox }
-import ../../share/details { Details, Occasion, time_before_slot }
-import ../../src/scheduling
+import ../../share/details { Details, Headcount, Occasion, time_before_slot }
+import ../../src/scheduling { Timing }
 import ./layout { Field }
+import ./when
 
 pub view OccasionFields(edit occasion: Draft<Occasion>) {
   <h2>"Where and when"</h2>
@@ -68,13 +69,37 @@ pub view TurnoutFields(edit details: Draft<Details>, is_confirmed: Bool = false)
       required
     />
   </div>
-  if describe_hours(@details) is some(hours) { <p class="alert" role="status">{hours}</p> }
+  <HoursPreview occasion={@details.occasion} limit={@details.limit.value()}/>
 }
 
-// Returns none until the fields that it needs are filled in.
-fn describe_hours(draft: Draft<Details>) -> Text? {
-  (first, limit) = (try draft.occasion.first_time.value(), try draft.limit.value())
-  last = first.plus(time_before_slot(limit, try draft.occasion.minutes_each.value()))
-  count = limit.with_noun("appointment", "appointments")
-  "{count} would run from {locale.time(first)} to {locale.time(last)}."
+// This is blank until the fields that it needs are filled in.
+view HoursPreview(occasion: Draft<Occasion>, limit: Headcount?) {
+  (some(first_time), some(minutes_each), some(count)) =
+    (occasion.first_time.value(), occasion.minutes_each.value(), limit) else return
+
+  // Without a date and a zone, there's no telling whether the clocks change meanwhile.
+  last = first_time.plus(time_before_slot(count, minutes_each))
+  usual = "{locale.time(first_time)} to {locale.time(last)}"
+
+  <p class="alert" role="status">
+    "{count.with_noun("appointment", "appointments")} would run from "
+    if occasion.date.value() is some(date) {
+      <SiteHours
+        timing={Timing { date, first_time, zone: occasion.zone.text(), minutes_each, limit: count }}
+        otherwise={usual}
+      />
+    } else {
+      "{usual}."
+    }
+  </p>
+}
+
+view SiteHours(timing: Timing, otherwise: Str) {
+  live answer = Server.scheduling.preview_hours(timing)
+
+  match @answer {
+    none => "…"
+    some(none) => "{otherwise}."
+    some(some(hours)) => "{when.span(hours)}."
+  }
 }

@@ -1,35 +1,29 @@
 // Dates and times as the job site's clocks show them, whatever the reader's device is set to.
 import locale
-import ../../share/details { time_before_slot }
+import ../../share/timetable { ClockTime, Hours }
 import ../../src/visits { Listing }
 
-pub fn day(visit: Listing) -> Text { locale.date(visit.details.occasion.date, :full) }
+pub fn day(visit: Listing) -> Text { locale.date(visit.timetable.first.date, :full) }
 
-fn clock(visit: Listing, at: Moment) -> Text {
-  locale.moment_time(at, zone: visit.details.occasion.zone)
+fn clock(at: ClockTime) -> Text {
+  if at.label is some(label) { "{locale.time(at.time)} {label}" } else { locale.time(at.time) }
 }
 
-fn weekday(visit: Listing, at: Moment) -> Text {
-  locale.moment_date(at, :short_weekday, zone: visit.details.occasion.zone)
-}
+pub fn span(shown: Hours) -> Text { "{clock(shown.starts)} to {clock(shown.ends)}" }
 
 pub fn hours(visit: Listing) -> Text {
-  "{clock(visit, visit.starts)} to {clock(visit, visit.ends)}"
-}
-
-fn start_of_slot(visit: Listing, number: Int) -> Moment {
-  visit.starts + time_before_slot(number, visit.details.occasion.minutes_each)
+  span(Hours { starts: visit.timetable.first, ends: visit.timetable.at(visit.details.limit) })
 }
 
 // An appointment's day and its time, to show together. A visit may run past midnight.
 pub fn slot_in_full(visit: Listing, number: Int) -> (Text, Text) {
-  at = start_of_slot(visit, number)
-  (locale.moment_date(at, :full, zone: visit.details.occasion.zone), clock(visit, at))
+  at = visit.timetable.at(number)
+  (locale.date(at.date, :full), clock(at))
 }
 
 // An appointment's time, with its weekday if that isn't the visit's.
 pub fn slot(visit: Listing, number: Int) -> Text {
-  at = start_of_slot(visit, number)
-  if weekday(visit, at) == weekday(visit, visit.starts) { return clock(visit, at) }
-  "{weekday(visit, at)} {clock(visit, at)}"
+  at = visit.timetable.at(number)
+  if at.date == visit.timetable.first.date { return clock(at) }
+  "{locale.date(at.date, :short_weekday)} {clock(at)}"
 }
