@@ -1,9 +1,12 @@
 import calls { Seen }
 import test_tabs { css }
-import server/scenarios { checkpoint, set_peer, wait }
+import server/scenarios { checkpoint, kill, set_peer, start, wait }
 import ./account { joined, signed_in }
 import ./main { play }
-import ./office { counselor, mail_to, propose, revise, sign_up }
+import ./office {
+  QuietDay, counselor, details_for, mail_to, marking, propose, quiet_day, revise, seen_by,
+  set_clock, sign_up,
+}
 import ./people { invited }
 import ./scheduling
 import ./sign_ups
@@ -194,5 +197,76 @@ test "news of a booking goes once the visit is over, or the member is made a cou
     expect bo.send(Server.updates.mine()).is_empty() and ann.send(Server.updates.mine()).size == 1
     wait(9h)
     expect ann.send(Server.updates.mine()).is_empty()
+  })
+}
+
+// ## Which visits a member came off
+
+test "an update names each visit that a member came off by its day and hour, as they were" {
+  play(() => {
+    QuietDay { cara, cy, di, .. } = quiet_day()
+    yards = [(16, 11), (16, 18), (17, 11)].map(((day, hour)) => {
+      cara.send(Server.scheduling.propose(details_for("Yard", 2, 6, day: day, hour: hour)))
+    })
+
+    sign_up(cy, yards)
+    sign_up(di, yards[..1])
+    told = "You're booked at Yard on Mar 16, so your name came off Yard on Mar 16 at 6:00 PM and Yard on Mar 17 at 11:00 AM."
+    expect cy.open_tab("/").texts(css(".update p")) == [told]
+
+    revise(cara, yards[2], it => {
+      it.occasion = details_for("Pier", 2, 6, day: 18, hour: 9).occasion
+    })
+
+    expect cy.open_tab("/").texts(css(".update p")) == [told]
+    kill()
+    start([])
+    expect cy.open_tab("/").texts(css(".update p")) == [told]
+  })
+}
+
+test "a member is told of a clearing just if it takes them off other visits, whatever the cap" {
+  set_time_limit(2m)
+  is_down_for_mill = each(true, false)
+  play(() => {
+    QuietDay { tower, mill, cara, bo, .. } = quiet_day()
+    set_clock(10, 0)
+    for _ in 0..11 {
+      bo.send(Server.sign_ups.give_up(tower))
+      sign_up(bo, [tower])
+      wait(2s)
+    }
+
+    set_clock(11, 25)
+    cara.send(marking(cara, tower, 1, :missed))
+    if is_down_for_mill { sign_up(bo, [mill]) }
+    (tab, since) = (cara.open_tab("/rounds"), checkpoint())
+    tab.click("Clear Bo at 11:20 AM")
+    if is_down_for_mill {
+      expect tab.has_text(css("dialog"), "they'll come off 1 other visit. They'll be told.")
+      tab.click("Clear the mark")
+    }
+
+    sent = mail_to("Bo", since)
+    shown = bo.open_tab("/").texts(css(".update p"))
+    expect seen_by(bo, tower).mine == :booked(1) and seen_by(bo, mill).count == 0
+    if not is_down_for_mill {
+      expect sent.is_empty() and shown.is_empty()
+      return
+    }
+
+    expect shown == [
+      "You have your appointment at Tower on Mar 2 at 11:20 AM again, so your name came off Mill on Mar 9 at 11:00 AM.",
+    ]
+
+    expect sent.map(it => it.lines().filter(line => line != "")) == [
+      [
+        "You have your appointment at Tower again, so your name came off Mill on March 9 at 11:00 AM.",
+        "Your appointment: Tuesday, March 2 at 11:20 AM",
+        "Where: 1 Tower Road",
+        "Your name is off any other visits. To change your time, or if you can't make it, go here:",
+        "https://app.example/visits/{tower}",
+      ],
+    ]
   })
 }
