@@ -40,6 +40,10 @@ fn State.book_names(edit self, edit tx: Tx, visit_id: Str) {
     }
   }
 
+  claim every id: Text {
+    if old @has_chosen(id, visit_id) { @names_lost_choices(old self, id, visit_id) }
+  }
+
   claim @booked_at(visit_id) >= old @names_on(visit_id)
   claim every id: Text { @names_on(id) <= old @names_on(id) }
 
@@ -64,6 +68,10 @@ fn State.book_names(edit self, edit tx: Tx, visit_id: Str) {
           identical(@notices.row((person_id, id)), was.notices.row((person_id, id)))
         }
       }
+    }
+
+    invariant every id: Text {
+      if member_ids[..done].has(id) { @names_lost_choices(was, id, visit_id) }
     }
 
     invariant next_slot == min(@booked_at(visit_id), largest_count)
@@ -103,6 +111,7 @@ fn State.book(
   claim identical(@plans.row(member_id), some(:appointment(appointment)))
   claim @notices.differs_only_at(old @notices, (member_id, appointment.visit_id))
   claim @has_new_booking(member_id, appointment.visit_id, tx.now)
+  claim @names_lost_choices(old self, member_id, appointment.visit_id)
   claim @notices.row((member_id, appointment.visit_id)) is some(saved)
     and saved.booked_by == booked_by
     and (member_id == tx.user_id or not saved.is_capped)

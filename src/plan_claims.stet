@@ -110,6 +110,13 @@ spec fn State.has_new_booking(self, member_id: Text, visit_id: Text, now: Moment
     and saved.event is :booked(_)
 }
 
+// Whether their news of this visit names just the other visits that their name `was` on.
+spec fn State.names_lost_choices(self, was: State, member_id: Text, visit_id: Text) -> Bool {
+  @news_for(member_id, visit_id)?.booking() is some(named) and every id: Text {
+    named.has(id) == (id != visit_id and was.has_chosen(member_id, id))
+  }
+}
+
 // Whether they've just been told of new directions, along with any booking that `was` unread.
 spec fn State.has_new_directions(
   self,

@@ -148,6 +148,12 @@ pub State is saved_state.Stored {
       has_named_bookers,
     )
 
+    has_named_choices = lost_choices_are_named(before, after)
+    tx.guard_rule(
+      "a member who comes off visits by getting an appointment is told which",
+      has_named_choices,
+    )
+
     kept_handovers_told = tx.keeps_rule(
       "both counselors are told of a handover, unless they made it",
       handovers_are_told(before, after, tx),
@@ -169,6 +175,7 @@ pub State is saved_state.Stored {
     if not tx.skips_proof {
       proved require if before.is_valid() { is_told }
       proved require if before.is_valid() { has_named_bookers }
+      proved require if before.is_valid() { has_named_choices }
       proved require if before.is_valid() { has_told_directions }
       proved require if before.is_valid() and before.has_true_notices() { has_own_notices }
       proved require if before.is_valid() and before.has_true_notices() { has_kept_bookings }

@@ -46,8 +46,9 @@ fn appoint(edit db: State, name: Str, visit_id: Str, slot: Size) {
 
 // Gives someone a new appointment, and tells them.
 fn book_in(edit db: State, name: Str, visit_id: Str, slot: Size) {
+  came_off = db.plan_of(id_of(name)).choice_ids().filter(id => id != visit_id)
   appoint(edit db, name, visit_id, slot)
-  tell(edit db, name, visit_id, :booked([]))
+  tell(edit db, name, visit_id, :booked(came_off))
 }
 
 fn set_status(edit db: State, id: Str, status: Status) {
@@ -687,6 +688,22 @@ test "everyone on a visit is told when it's confirmed, is canceled or lapses" {
     tell(edit db, "bo", "yard", :canceled(false))
   }) == rule
 }
+
+test "a member who comes off visits by getting an appointment is told which" {
+  named = each<List<Text>>([], ["pier"], ["pier", "mill"], ["pier", "mill", "shaft"])
+  expect broken_by("ann", db => {
+    appoint(edit db, "ann", "yard", 1)
+    tell(edit db, "ann", "yard", :booked(named))
+  }) == if named.size == 2 { none } else { some(naming_rule) }
+
+  var before = state_with_marks()
+  choose(edit before, "ann", ["pier"])
+  choose(edit before, "bo", ["mill"])
+  expect broken_in(before, tx_of(counselor, start), db => give_back_to(edit db, "bo"))
+    == naming_rule
+}
+
+const naming_rule = "a member who comes off visits by getting an appointment is told which"
 
 test "everyone who is booked is told of new directions, and keeps unread news of their booking" {
   var before = sample_state()
