@@ -51,6 +51,7 @@ A visit is **live** while it's gathering names or confirmed, and isn't over. A *
 
 ### Updates and mail
 - Everyone on a visit gets an update when it's confirmed, is canceled or lapses.
+- A member who comes off visits by getting an appointment is told which, however they get it. The update gives each one's site, day and starting time as they were then. One that an earlier release saved gives just the sites, as they are now.
 - A member whom a counselor books gets an update that names that counselor.
 - A member gets no news of an appointment while it's marked. Marking and clearing send no update and no mail.
 - A counselor gets an update when someone else cancels their visit, hands it away or hands them one.

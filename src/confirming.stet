@@ -99,6 +99,20 @@ fn State.names_in_order(self, visit_id: Str) -> List<Text> {
   member_ids.sorted_by(id => @plan_of(id).chosen_at(visit_id) else Moment.epoch())
 }
 
+// The visits that a member would come off by getting an appointment at this one, as they are now.
+fn State.other_choices(self, member_id: Str, visit_id: Str) -> List<LostChoice> {
+  claim every id: Text {
+    if id != visit_id and @has_chosen(member_id, id) { result.has(@as_lost_choice(id)) }
+  }
+
+  claim every lost in result {
+    lost.visit_id != visit_id and @has_chosen(member_id, lost.visit_id)
+  }
+
+  ids = @plan_of(member_id).choice_ids().filter(id => id != visit_id)
+  ids.map(id => LostChoice { visit_id: id, heading: @visits.get(id)?.heading() })
+}
+
 // The appointment takes the place of the member's choices, so their name comes off all the others.
 fn State.book(
   edit self,
@@ -122,7 +136,7 @@ fn State.book(
   }
 
   spec booked = @booked_rows(appointment.visit_id)
-  came_off = @plan_of(member_id).choice_ids().filter(id => id != appointment.visit_id)
+  came_off = @other_choices(member_id, appointment.visit_id)
   @plans.put(member_id, :appointment(appointment))
   proof has_one_more(@booked_rows(appointment.visit_id), booked, member_id)
   @notify(edit tx, member_id, appointment.visit_id, :booked(came_off), booked_by: booked_by)

@@ -1,17 +1,28 @@
 // News for one person about one visit. Later news of that visit replaces it.
 import json { Json }
 import server/jobs
+import server/store
+import ./visit { Heading }
 
-// `came_off` has the ids of the other visits that the member's name was on.
+// A visit that a member's name came off. It may be moved once it has no names, so this keeps its
+// heading from then. An earlier release saved just the id.
+pub data LostChoice { visit_id: Text, heading: Heading? }
+
+pub LostChoice is store.Row {
+  version = 2
+  fn upgrade(take old: Text) -> LostChoice { LostChoice { visit_id: old, heading: none } }
+}
+
+// `came_off` has the other visits that the member's name was on.
 pub type Event =
   | confirmed
-  | booked(came_off: List<Text>)
+  | booked(came_off: List<LostChoice>)
   | canceled(had_appointment: Bool)
   | lapsed
   | handed_to_you
   | handed_away
   | canceled_by_colleague
-  | new_directions(unread_booking: List<Text>?)
+  | new_directions(unread_booking: List<LostChoice>?)
 
 pub table Event.is_for_counselors(self) -> Bool {
   :confirmed or :handed_to_you or :handed_away or :canceled_by_colleague => true
@@ -19,7 +30,7 @@ pub table Event.is_for_counselors(self) -> Bool {
 }
 
 // The `came_off` of a booking that this is news of. New directions carry that along if it's unread.
-pub fn Event.booking(self) -> List<Text>? {
+pub fn Event.booking(self) -> List<LostChoice>? {
   match self {
     :booked(came_off) => came_off
     :new_directions(unread_booking) => unread_booking

@@ -112,9 +112,17 @@ spec fn State.has_new_booking(self, member_id: Text, visit_id: Text, now: Moment
 
 // Whether their news of this visit names just the other visits that their name `was` on.
 spec fn State.names_lost_choices(self, was: State, member_id: Text, visit_id: Text) -> Bool {
-  @news_for(member_id, visit_id)?.booking() is some(named) and every id: Text {
-    named.has(id) == (id != visit_id and was.has_chosen(member_id, id))
-  }
+  @news_for(member_id, visit_id)?.booking() is some(named)
+    and every id: Text {
+      if id != visit_id and was.has_chosen(member_id, id) { named.has(was.as_lost_choice(id)) }
+    }
+    and every lost in named {
+      lost.visit_id != visit_id and was.has_chosen(member_id, lost.visit_id)
+    }
+}
+
+spec fn State.as_lost_choice(self, visit_id: Text) -> LostChoice {
+  LostChoice { visit_id, heading: @visits.row(visit_id)?.heading() }
 }
 
 // Whether they've just been told of new directions, along with any booking that `was` unread.

@@ -68,13 +68,16 @@ fn bookings_name_their_counselor(before: State, after: State, tx: Tx) -> Bool {
   })
 }
 
-// However they got the appointment, its news names each of their other choices, and no other visit.
+// However they got the appointment, its news names each of their other choices as it was then, and
+// no other visit.
 fn lost_choices_are_named(before: State, after: State) -> Bool {
   after.plans.all_changes(before.plans, (member_id, old_plan, new_plan) => {
     (some(:choices(chosen)), some(:appointment(held))) = (old_plan, new_plan) else return true
     named = after.notices.get((member_id, held.visit_id))?.event.booking() else []
-    chosen.all((id, _) => id == held.visit_id or named.has(id))
-      and named.all(id => id != held.visit_id and chosen.has(id))
+    chosen.all((id, _) => {
+      id == held.visit_id
+        or named.has(LostChoice { visit_id: id, heading: before.visits.get(id)?.heading() })
+    }) and named.all(lost => lost.visit_id != held.visit_id and chosen.has(lost.visit_id))
   })
 }
 

@@ -42,7 +42,7 @@ test "a member whom a counselor books comes off other visits, and is told by who
       ]
 
     expect cy.open_tab("/").texts(css(".update p"))
-      == ["Dev booked you at Tower on Mar 2, so your name came off Bridge."]
+      == ["Dev booked you at Tower on Mar 2, so your name came off Bridge on Mar 16 at 11:00 AM."]
 
     // It's his like any other.
     cy.send(Server.sign_ups.change_time(tower, 5))

@@ -29,7 +29,7 @@ import server/saved_state { Tx }
 import server/store
 import ../share/details { Details }
 import ./entry { Entry, EntryIndexes, GuestName, Holder, Mark }
-import ./notice { Event, MailJob, MailQueue, Notice }
+import ./notice { Event, LostChoice, MailJob, MailQueue, Notice }
 import ./plan { Appointment, Plan, PlanIndexes }
 import ./roles { Role }
 import ./visit { Outcome, Reason, Status, Visit, VisitIndexes }

@@ -2,6 +2,7 @@
 // rule were weakened or removed.
 import ./fake_accounts { accept_invitation, demote, disable, id_of, promote, tx_of }
 import ./office { details_for }
+import ./visit { Heading }
 
 const counselor = "carmen"
 const start = Moment.epoch() + 24h
@@ -46,7 +47,7 @@ fn appoint(edit db: State, name: Str, visit_id: Str, slot: Size) {
 
 // Gives someone a new appointment, and tells them.
 fn book_in(edit db: State, name: Str, visit_id: Str, slot: Size) {
-  came_off = db.plan_of(id_of(name)).choice_ids().filter(id => id != visit_id)
+  came_off = db.other_choices(id_of(name), visit_id)
   appoint(edit db, name, visit_id, slot)
   tell(edit db, name, visit_id, :booked(came_off))
 }
@@ -693,8 +694,21 @@ test "a member who comes off visits by getting an appointment is told which" {
   named = each<List<Text>>([], ["pier"], ["pier", "mill"], ["pier", "mill", "shaft"])
   expect broken_by("ann", db => {
     appoint(edit db, "ann", "yard", 1)
-    tell(edit db, "ann", "yard", :booked(named))
+    tell(edit db, "ann", "yard", :booked(as_lost(named)))
   }) == if named.size == 2 { none } else { some(naming_rule) }
+
+  pier = sample_state().visit("pier").heading()
+  for heading in [
+    none,
+    some(Heading { ..pier, site: "Dock" }),
+    some(Heading { ..pier, starts: start + 1h }),
+  ] {
+    expect broken_by("ann", db => {
+      appoint(edit db, "ann", "yard", 1)
+      named_wrongly = as_lost(["mill"]) + [LostChoice { visit_id: "pier", heading }]
+      tell(edit db, "ann", "yard", :booked(named_wrongly))
+    }) == naming_rule
+  }
 
   var before = state_with_marks()
   choose(edit before, "ann", ["pier"])
@@ -703,14 +717,18 @@ test "a member who comes off visits by getting an appointment is told which" {
     == naming_rule
 }
 
+fn as_lost(ids: List<Text>) -> List<LostChoice> {
+  ids.map(id => LostChoice { visit_id: id, heading: sample_state().visit(id).heading() })
+}
+
 const naming_rule = "a member who comes off visits by getting an appointment is told which"
 
 test "everyone who is booked is told of new directions, and keeps unread news of their booking" {
   var before = sample_state()
-  tell(edit before, "bo", "yard", :booked(["mill"]))
+  tell(edit before, "bo", "yard", :booked(as_lost(["mill"])))
   now = Moment.epoch() + 1s
   (event, rule) = each<(Event?, Text?)>(
-    (some(Event.new_directions(["mill"])), none),
+    (some(Event.new_directions(as_lost(["mill"]))), none),
     (none, some("everyone who is booked is told of new directions")),
     (some(Event.new_directions(none)), some("later news doesn't replace unread news of a booking")),
   )

@@ -1,21 +1,25 @@
 // What has happened to someone's visits while they weren't looking.
 import time
 import server/backend { User }
+import ../share/timetable { ClockTime }
 import ./account
+import ./notice { LostChoice }
 import ./state { State }
 import ./visits
 
-// `came_off` and `unread_booking` have the sites of the member's other choices, and `to` is a
-// counselor's name.
+// A visit that a member came off. An update that an earlier release saved doesn't have its start.
+pub data OtherVisit { site: Text, starts: ClockTime? }
+
+// `came_off` and `unread_booking` have the member's other choices, and `to` is a counselor's name.
 pub type News =
   | confirmed
-  | booked(came_off: List<Text>)
+  | booked(came_off: List<OtherVisit>)
   | canceled(had_appointment: Bool)
   | lapsed
   | handed_to_you
   | handed_away(to: Text)
   | canceled_by_colleague
-  | new_directions(directions: Text, unread_booking: List<Text>?)
+  | new_directions(directions: Text, unread_booking: List<OtherVisit>?)
 
 pub data Update {
   key visit_id: Text,
@@ -34,14 +38,16 @@ export query mine(user: User, db: State) -> List<Update> {
     about = db.visit(id)
     news: News = match saved.event {
       :confirmed => :confirmed
-      :booked(came_off) => :booked(sites_of(db, came_off))
+      :booked(came_off) => :booked(other_visits(db, came_off))
       :canceled(had_appointment) => :canceled(had_appointment)
       :lapsed => :lapsed
       :handed_to_you => :handed_to_you
       :handed_away => :handed_away(account.name_of(db, about.counselor_id))
       :canceled_by_colleague => :canceled_by_colleague
-      :new_directions(unread_booking) =>
-        :new_directions(about.details.directions, unread_booking.map(ids => sites_of(db, ids)))
+      :new_directions(unread_booking) => :new_directions(
+        about.details.directions,
+        unread_booking.map(lost => other_visits(db, lost)),
+      )
     }
 
     slot = if visits.standing(db.own_plan(user), id) is :booked(held) { held } else { 0 }
@@ -59,7 +65,12 @@ export query mine(user: User, db: State) -> List<Update> {
   found.sorted_by(update => update.at).reversed()
 }
 
-fn sites_of(db: State, ids: [Text]) -> List<Text> { ids.map(id => db.visit(id).site()) }
+fn other_visits(db: State, came_off: [LostChoice]) -> List<OtherVisit> {
+  came_off.map(lost => match lost.heading {
+    some(then) => OtherVisit { site: then.site, starts: then.clock_at_start() }
+    none => OtherVisit { site: db.visit(lost.visit_id).site(), starts: none }
+  })
+}
 
 // `at` says which update they read, so that a newer one about the same visit stays.
 export mutation dismiss(user: User, edit db: State, id: Text, at: Moment) {

@@ -30,8 +30,9 @@ test "everyone on a visit is told when it's confirmed, and which choices they've
     expect mail_to("cy", since).is_empty() and cy.send(Server.updates.mine()).is_empty()
 
     tab = ann.open_tab("/")
-    expect tab.texts(css(".update p"))
-      == ["You're booked at Pier on Mar 3, so your name came off Mill and Yard."]
+    expect tab.texts(css(".update p")) == [
+      "You're booked at Pier on Mar 3, so your name came off Mill on Mar 4 at 11:00 AM and Yard on Mar 5 at 11:00 AM.",
+    ]
     tab.click("Dismiss the update about Pier")
     tab.reload()
     expect tab.count(css(".update")) == 0 and tab.count(css(".ticket")) == 1
@@ -136,7 +137,7 @@ test "a booked member is told of new directions, and still of their booking" {
       and not sent.contains("Use gate 1")
     expect mail_to("bo", since) is [to_bo] and to_bo.contains("Wednesday, March 3 at 11:00 AM")
     expect ann.open_tab("/").texts(css(".update p")) == [
-      "You're booked at Tower on Mar 3, so your name came off Mill. Its directions have changed: Use gate 4",
+      "You're booked at Tower on Mar 3, so your name came off Mill on Mar 4 at 11:00 AM. Its directions have changed: Use gate 4",
     ]
 
     (told, later) = (ann.send(Server.updates.mine()), checkpoint())

@@ -18,9 +18,22 @@ pub data Visit { details: Details, counselor_id: Text, starts: Moment, status: S
 
 pub fn Visit.site(self) -> Text { @details.occasion.site }
 
-pub fn Visit.site_zone(self) -> Zone {
-  tzdata.load(@details.occasion.zone) else panic("proposing checks the zone")
+pub fn Visit.site_zone(self) -> Zone { zone_named(@details.occasion.zone) }
+
+fn zone_named(name: Str) -> Zone { tzdata.load(name) else panic("proposing checks the zone") }
+
+// What a member tells one visit from another by.
+pub data Heading { site: Text, zone: Text, starts: Moment }
+
+pub fn Visit.heading(self) -> Heading {
+  claim result.site == @details.occasion.site
+    and result.zone == @details.occasion.zone
+    and result.starts == @starts
+
+  Heading { site: @site(), zone: @details.occasion.zone, starts: @starts }
 }
+
+pub fn Heading.clock_at_start(self) -> ClockTime { site_clock.read(zone_named(@zone), @starts) }
 
 // How a refusal names it, since a site may have several.
 pub fn Visit.site_and_day(self) -> Text { "{@site()} on {@site_zone().format("%B %-d", @starts)}" }

@@ -1,6 +1,7 @@
 // What has happened to someone's visits, which stays until they dismiss it.
 import locale
-import ../../src/updates { Update }
+import ../../src/updates { OtherVisit, Update }
+import ./when
 
 pub view UpdateList(listed: List<Update>) {
   for update in listed {
@@ -42,10 +43,17 @@ fn describe(update: Update) -> Text? {
   }
 }
 
-fn describe_booking(name: Str, came_off: [Text], booked_by: Text?) -> Text {
+fn describe_booking(name: Str, came_off: [OtherVisit], booked_by: Text?) -> Text {
   booked = if booked_by is some(counselor) { "{counselor} booked you" } else { "You're booked" }
   if came_off.is_empty() { return "{booked} at {name}." }
-  "{booked} at {name}, so your name came off {locale.list(came_off)}."
+  "{booked} at {name}, so your name came off {list_visits(came_off)}."
+}
+
+fn list_visits(visits: [OtherVisit]) -> Text {
+  locale.list(visits.map(it => match it.starts {
+    some(at) => "{it.site} on {when.day_and_hour(at)}"
+    none => it.site
+  }))
 }
 
 fn describe_change(directions: Str) -> Text {

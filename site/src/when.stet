@@ -9,6 +9,10 @@ fn clock(at: ClockTime) -> Text {
   if at.label is some(label) { "{locale.time(at.time)} {label}" } else { locale.time(at.time) }
 }
 
+pub fn day_and_hour(at: ClockTime) -> Text {
+  "{locale.date(at.date, :month_and_day)} at {clock(at)}"
+}
+
 pub fn span(shown: Hours) -> Text { "{clock(shown.starts)} to {clock(shown.ends)}" }
 
 pub fn hours(visit: Listing) -> Text {
