@@ -1,8 +1,7 @@
 # Notes
 
 ## Open questions about the spec
-- **What if a member has taken another appointment since they were marked, or is no longer a member?** While the visit is live, clearing their mark is then refused, with the reason. It would give them two appointments, or give a former member a time, and the rules below forbid both. It can be cleared once the visit is over, or once they've given up the other appointment or are a member again.
-- **What if they've put their name down for other visits since?** Clearing gives them their appointment back, so their name comes off those. The counselor is asked first, but the member isn't told, since clearing sends no update. Should they be?
+None.
 
 ## Rules that always hold
 
@@ -53,10 +52,10 @@ A visit is **live** while it's gathering names or confirmed, and isn't over. A *
 - Everyone on a visit gets an update when it's confirmed, is canceled or lapses.
 - A member who comes off visits by getting an appointment is told which, however they get it. The update gives each one's site, day and starting time as they were then. One that an earlier release saved gives just the sites, as they are now.
 - A member whom a counselor books gets an update that names that counselor.
-- A member gets no news of an appointment while it's marked. Marking and clearing send no update and no mail.
+- A member gets no news of an appointment while it's marked. Marking sends no update and no mail. Nor does clearing, unless it takes the member off other visits. They then get both, which give their appointment and name those visits.
 - A counselor gets an update when someone else cancels their visit, hands it away or hands them one.
 - Each member with an appointment gets an update when its directions change, and unread news of their booking isn't lost by it.
-- Nobody misses the mail about a cancellation, new directions, or a booking that someone else's action gave them, because of the cap on mail.
+- Nobody misses the mail about a cancellation, new directions, a clearing, or a booking that someone else's action gave them, because of the cap on mail.
 - An update is only kept while it's true, and nobody else can dismiss it.
 
 ## Other rules that a user would notice
@@ -69,8 +68,9 @@ A visit is **live** while it's gathering names or confirmed, and isn't over. A *
 - Someone who is invited and hasn't accepted can only be booked as a guest. A counselor's booking shows the member's phone and topic, as any appointment does.
 - A guest has a name of up to 80 characters that isn't blank, and gets no mail, even of a cancellation.
 - Marking a row, clearing it or removing its guest is refused if someone else has that time by then.
+- While the visit is live, clearing a member's mark is refused, with the reason, if they have another appointment by then or are no longer a member. It can be cleared once the visit is over.
 - Clearing a time that has no mark is refused. A cleared time can be marked again. Unread news that the mark took away doesn't come back.
-- If clearing would take a member off other visits, the counselor is told how many, and asked first. It's refused if by then it would take them off a different number, other than none.
+- If clearing would take a member off other visits, the counselor is asked first, and told how many and that the member will be told. It's refused if by then it would take them off a different number, other than none.
 - "Open times" in the rounds counts the free times that haven't ended. The row of a free time says "Unused" once it has ended, and "Open" until then, even at a canceled visit.
 - A member sees their marks on that visit's page, and on the board while it's there.
 - The history gives booked, seen, missed and unmarked times for held visits only. A canceled visit's marks are on its page.

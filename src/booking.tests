@@ -205,7 +205,7 @@ fn Office.day_step(edit self, step: DayStep, count: Int) {
     :remove_guest(visit, slot) =>
       @change("carmen", (it, tx) => it.remove_guest(tx, "{visit}", slot))
     :mark(visit, slot, mark) => @change("carmen", (it, tx) => it.mark(tx, "{visit}", slot, mark))
-    :clear(visit, slot) => @change("carmen", (it, tx) => it.clear_mark(tx, "{visit}", slot))
+    :clear(visit, slot) => @change("carmen", (it, tx) => it.clear_mark(edit tx, "{visit}", slot))
     :wait_ten_minutes => {}
     :close_those_due => for visit in 0..3 {
       @change("", (it, tx) => close_if_due(edit it, edit tx, "{visit}"))

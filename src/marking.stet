@@ -41,7 +41,7 @@ pub fn State.mark(edit self, tx: Tx, visit_id: Str, slot: Size, mark: Mark) {
 }
 
 // While the visit is live, a member gets their appointment back. Otherwise just the entry changes.
-pub fn State.clear_mark(edit self, tx: Tx, visit_id: Str, slot: Size) {
+pub fn State.clear_mark(edit self, edit tx: Tx, visit_id: Str, slot: Size) {
   spec member = old @member_to_get_back(visit_id, slot, tx.now)
   claim succeeds
     == old (@entries.row((visit_id, slot))?.mark is not none
@@ -71,13 +71,27 @@ pub fn State.clear_mark(edit self, tx: Tx, visit_id: Str, slot: Size) {
 
   claim every id: Text { @names_on(id) <= old @names_on(id) }
 
-  // It costs nobody an appointment, and nobody is sent an update.
+  // It costs nobody an appointment.
   claim every id: Text {
     if old @plans.row(id) is some(:appointment(_)) { identical(@plans.row(id), old @plans.row(id)) }
   }
 
-  claim every about: (Text, Text) {
-    @notices.row(about) is none or identical(@notices.row(about), old @notices.row(about))
+  // Only a member who comes off other visits is sent an update, and the cap doesn't apply to it.
+  claim every person_id: Text {
+    every id: Text {
+      if succeeds
+          and member == person_id
+          and id == visit_id
+          and any other_id: Text { other_id != id and old @has_chosen(person_id, other_id) } {
+        @notices.row((person_id, id)) is some(told)
+          and told.event is :given_back(_)
+          and told.at == tx.now
+          and not told.is_capped
+      } else {
+        @notices.row((person_id, id)) is none
+          or identical(@notices.row((person_id, id)), old @notices.row((person_id, id)))
+      }
+    }
   }
 
   spec was = self
@@ -87,7 +101,7 @@ pub fn State.clear_mark(edit self, tx: Tx, visit_id: Str, slot: Size) {
   saved.check_can_mark(slot, tx.now)
   match holder {
     :member(member_id) if saved.is_live(tx.now) =>
-      @give_back(tx, member_id, Appointment { visit_id, slot })
+      @give_back(edit tx, member_id, Appointment { visit_id, slot })
     else => @entries.put((visit_id, slot), Entry { holder })
   }
 
@@ -98,8 +112,8 @@ pub fn State.clear_mark(edit self, tx: Tx, visit_id: Str, slot: Size) {
   }
 }
 
-// As with any appointment, the member's name comes off other visits. They aren't told.
-fn State.give_back(edit self, tx: Tx, member_id: Str, marked: Appointment) {
+// As with any appointment, the member's name comes off other visits. They're only told if it does.
+fn State.give_back(edit self, edit tx: Tx, member_id: Str, marked: Appointment) {
   claim every id: Text { @names_on(id) <= old @names_on(id) }
 
   if not is_current_member(tx, member_id) {
@@ -122,7 +136,11 @@ fn State.give_back(edit self, tx: Tx, member_id: Str, marked: Appointment) {
     @notices.remove((member_id, marked.visit_id))
   }
 
+  came_off = @other_choices(member_id, marked.visit_id)
   @plans.put(member_id, :appointment(marked))
+  if not came_off.is_empty() {
+    @notify(edit tx, member_id, marked.visit_id, :given_back(came_off))
+  }
 }
 
 // Who has this time, or had it when the visit closed.

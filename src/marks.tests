@@ -370,7 +370,8 @@ test "clearing takes a member off other visits only at a live visit, and if the 
     cara.send(knowing)
     expect (seen_by(bo, mill).mine, seen_by(bo, mill).count)
       == if is_over { (:name_down, 1) } else { (:booked_elsewhere, 0) }
-    expect mail_to("Bo", since).is_empty() and bo.send(Server.updates.mine()).is_empty()
+    expect (mail_to("Bo", since).size, bo.send(Server.updates.mine()).size)
+      == if is_over { (0, 0) } else { (1, 1) }
   })
 }
 

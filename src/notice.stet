@@ -13,7 +13,8 @@ pub LostChoice is store.Row {
   fn upgrade(take old: Text) -> LostChoice { LostChoice { visit_id: old, heading: none } }
 }
 
-// `came_off` has the other visits that the member's name was on.
+// `came_off` has the other visits that the member's name was on. An appointment is `given_back`
+// when its mark is cleared, which is only news if there were any.
 pub type Event =
   | confirmed
   | booked(came_off: List<LostChoice>)
@@ -23,16 +24,18 @@ pub type Event =
   | handed_away
   | canceled_by_colleague
   | new_directions(unread_booking: List<LostChoice>?)
+  | given_back(came_off: List<LostChoice>)
 
 pub table Event.is_for_counselors(self) -> Bool {
   :confirmed or :handed_to_you or :handed_away or :canceled_by_colleague => true
-  :booked(_) or :canceled(_) or :lapsed or :new_directions(_)            => false
+  :booked(_) or :given_back(_) or :new_directions(_) => false
+  :canceled(_) or :lapsed                            => false
 }
 
 // The `came_off` of a booking that this is news of. New directions carry that along if it's unread.
 pub fn Event.booking(self) -> List<LostChoice>? {
   match self {
-    :booked(came_off) => came_off
+    :booked(came_off) | :given_back(came_off) => came_off
     :new_directions(unread_booking) => unread_booking
     else => none
   }

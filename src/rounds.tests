@@ -220,7 +220,7 @@ test "a counselor is asked before a clearing that would take the member off othe
     sign_up(bo, [mill])
     tab = cara.open_tab("/rounds")
     tab.click("Clear Bo at 11:20 AM")
-    expect tab.has_text(css("dialog"), "they'll come off 1 other visit. They won't be told.")
+    expect tab.has_text(css("dialog"), "they'll come off 1 other visit. They'll be told.")
     tab.click("Cancel")
     expect marks_on(tab) == ["Missed"] and seen_by(bo, mill).mine is :name_down
 

@@ -175,10 +175,10 @@ pub State is saved_state.Stored {
     if not tx.skips_proof {
       proved require if before.is_valid() { is_told }
       proved require if before.is_valid() { has_named_bookers }
-      proved require if before.is_valid() { has_named_choices }
       proved require if before.is_valid() { has_told_directions }
       proved require if before.is_valid() and before.has_true_notices() { has_own_notices }
       proved require if before.is_valid() and before.has_true_notices() { has_kept_bookings }
+      proved require if before.is_valid() and before.has_true_notices() { has_named_choices }
       proved require if before.is_valid() { has_true_outcomes }
       proved require if before.is_valid() { after.is_valid() }
       proved require if before.has_no_overlaps() { after.has_no_overlaps() }

@@ -28,7 +28,7 @@ fn State.bears_out(self, person_id: Str, visit_id: Str, event: Event) -> Bool {
   is_booked = @plan_of(person_id).has_appointment(visit_id)
   match event {
     :confirmed => about.status is :confirmed and about.counselor_id == person_id
-    :booked(_) | :new_directions(_) => is_booked
+    :booked(_) | :given_back(_) | :new_directions(_) => is_booked
     :canceled(_) => about.status is :canceled
     :lapsed => about.status is :lapsed
     :handed_to_you => about.is_active() and about.counselor_id == person_id
@@ -38,7 +38,7 @@ fn State.bears_out(self, person_id: Str, visit_id: Str, event: Event) -> Bool {
 }
 
 // Most places are won or lost by someone else's doing, so a notice is the only way to find out. An
-// appointment that comes back when its mark is cleared isn't news.
+// appointment that comes back when its mark is cleared isn't news in itself.
 fn members_are_told(before: State, after: State) -> Bool {
   after.plans.all_changes(before.plans, (member_id, old_plan, new_plan) => {
     if new_plan is some(:appointment(held)) {

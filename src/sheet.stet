@@ -120,7 +120,7 @@ export mutation clear_mark(
 
   line = checked_line(db, staff, id, slot, seen)
   cost = db.cost_of_clearing(staff, db.visit(id), line, tx.now)
-  db.clear_mark(tx, id, slot)
+  db.clear_mark(edit tx, id, slot)
 
   // As in `book_member`, this comes last, and nothing is saved if it refuses.
   if cost > 0 {

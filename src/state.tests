@@ -639,6 +639,7 @@ test "a notice is only kept while it's true" {
   event = each(
     Event.confirmed,
     :booked([]),
+    :given_back([]),
     :canceled(false),
     :lapsed,
     :handed_to_you,
@@ -646,7 +647,7 @@ test "a notice is only kept while it's true" {
   )
   expect broken_by("ann", db => tell(edit db, "ann", "pier", event)) == rule
   expect broken_by("bo", db => tell(edit db, "bo", "yard", event))
-    == if event is :booked(_) { none } else { some(rule) }
+    == if event is :booked(_) | :given_back(_) { none } else { some(rule) }
   expect broken_by(counselor, db => tell(edit db, counselor, "pier", :handed_away)) == rule
 }
 
@@ -715,6 +716,10 @@ test "a member who comes off visits by getting an appointment is told which" {
   choose(edit before, "bo", ["mill"])
   expect broken_in(before, tx_of(counselor, start), db => give_back_to(edit db, "bo"))
     == naming_rule
+  expect broken_in(before, tx_of(counselor, start), db => {
+    give_back_to(edit db, "bo")
+    tell(edit db, "bo", "yard", :given_back(as_lost(["mill"])))
+  }) is none
 }
 
 fn as_lost(ids: List<Text>) -> List<LostChoice> {

@@ -20,6 +20,7 @@ pub type News =
   | handed_away(to: Text)
   | canceled_by_colleague
   | new_directions(directions: Text, unread_booking: List<OtherVisit>?)
+  | given_back(begins: ClockTime, came_off: List<OtherVisit>)
 
 pub data Update {
   key visit_id: Text,
@@ -36,9 +37,12 @@ export query mine(user: User, db: State) -> List<Update> {
   var found = List<Update>()
   for id, saved in db.own_notices(user) {
     about = db.visit(id)
+    slot = if visits.standing(db.own_plan(user), id) is :booked(held) { held } else { 0 }
+    begins = about.clock_at(slot)
     news: News = match saved.event {
       :confirmed => :confirmed
       :booked(came_off) => :booked(other_visits(db, came_off))
+      :given_back(came_off) => :given_back(begins, other_visits(db, came_off))
       :canceled(had_appointment) => :canceled(had_appointment)
       :lapsed => :lapsed
       :handed_to_you => :handed_to_you
@@ -50,11 +54,10 @@ export query mine(user: User, db: State) -> List<Update> {
       )
     }
 
-    slot = if visits.standing(db.own_plan(user), id) is :booked(held) { held } else { 0 }
     found.push(Update {
       visit_id: id,
       site: about.site(),
-      date: about.clock_at(slot).date,
+      date: begins.date,
       news,
       booked_by: saved.booked_by.map(counselor_id => account.name_of(db, counselor_id)),
       reason: db.cancel_reason(id),

@@ -95,7 +95,7 @@ spec fn State.has_true_notices(self) -> Bool {
 spec fn State.is_true(self, person_id: Text, visit_id: Text, event: Event) -> Bool {
   @visits.row(visit_id) is some(it) and match event {
     :confirmed => it.status is :confirmed and it.counselor_id == person_id
-    :booked(_) | :new_directions(_) => @is_booked(person_id, visit_id)
+    :booked(_) | :given_back(_) | :new_directions(_) => @is_booked(person_id, visit_id)
     :canceled(_) => it.status is :canceled
     :lapsed => it.status is :lapsed
     :handed_to_you => it.status is :gathering | :confirmed and it.counselor_id == person_id

@@ -9,7 +9,7 @@ import server/saved_state { Tx }
 import ../share/timetable { ClockTime }
 import ./account
 import ./mail_settings { Mailer }
-import ./notice { MailJob, MailQueue, Notice }
+import ./notice { LostChoice, MailJob, MailQueue, Notice }
 import ./state { database, State }
 import ./visit { Visit }
 
@@ -65,6 +65,7 @@ fn letter_for(db: State, visit_id: Str, news: Notice, slot: Size?) -> Letter? {
   match news.event {
     :confirmed => confirmed_letter(about)
     :booked(_) => booked_letter(about, try slot, booker)
+    :given_back(came_off) => given_back_letter(about, try slot, came_off)
     :canceled(had_appointment) =>
       canceled_letter(about, had_appointment, db.cancel_reason(visit_id))
     :lapsed => none
@@ -93,6 +94,23 @@ fn booked_letter(about: Visit, slot: Int, booker: Text?) -> Letter {
   Letter {
     subject: "Your benefits appointment is on {day_of(about.clock_at(slot))}",
     text: appointment_text(opening, about, slot),
+  }
+}
+
+fn given_back_letter(about: Visit, slot: Int, came_off: [LostChoice]) -> Letter {
+  named = came_off.map(lost => {
+    then = lost.heading else panic("no earlier release saved this news")
+    at = then.clock_at_start()
+    "{then.site} on {zone.format("%B %-d", at.date.start_of_day())} at {hour_of(at)}"
+  })
+
+  Letter {
+    subject: "You have your benefits appointment on {day_of(about.clock_at(slot))} again",
+    text: appointment_text(
+      "You have your appointment at {about.site()} again, so your name came off {named.join(", and ")}.",
+      about,
+      slot,
+    ),
   }
 }
 

@@ -106,7 +106,7 @@ view AttendeeButtons(visit: Listing, sitting: Sitting, attendee: Attendee) {
     is_sure = cost == 0
       or await dialog.confirm(
         "Clear the mark for {@who}?",
-        detail: "They'll have this appointment again, so they'll come off {cost.with_noun("other visit", "other visits")}. They won't be told.",
+        detail: "They'll have this appointment again, so they'll come off {cost.with_noun("other visit", "other visits")}. They'll be told.",
         accept: "Clear the mark",
       )
 

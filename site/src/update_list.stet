@@ -8,7 +8,7 @@ pub view UpdateList(listed: List<Update>) {
     words = describe(update) else continue
     <div
       class="alert update"
-      class.success={update.news is :confirmed | :booked(_)}
+      class.success={update.news is :confirmed | :booked(_) | :given_back(_, _)}
       class.warning={update.news is :canceled(_) | :canceled_by_colleague | :new_directions(_, _)}
       role="status"
     >
@@ -32,6 +32,7 @@ fn describe(update: Update) -> Text? {
     :confirmed => "Your visit to {name} has enough names, and is now on your rounds."
     :booked(came_off) if came_off.is_empty() and update.booked_by is none => none
     :booked(came_off) => describe_booking(name, came_off, update.booked_by)
+    :given_back(begins, came_off) => "You have your appointment at {update.site} on {when.day_and_hour(begins)} again, so your name came off {list_visits(came_off)}."
     :canceled(true) => "The visit to {name} was canceled, so your appointment is off. {reason}"
     :canceled(false) => "The visit to {name} was canceled, so your name came off it. {reason}"
     :lapsed => "The visit to {name} didn't get enough names in time."
