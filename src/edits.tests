@@ -1,0 +1,102 @@
+// What a counselor is told when a colleague edits their visit.
+import test_tabs { css }
+import server/scenarios { Checkpoint, TestClient, checkpoint, set_peer, wait }
+import ./main { play }
+import ./office { QuietDay, mail_to, quiet_day, revise, sign_up }
+import ./updates
+
+with scenarios, test_tabs
+
+fn updates_of(person: TestClient) -> List<Text> { person.open_tab("/").texts(css(".update p")) }
+
+// Each mail's paragraphs, but for its link.
+fn letters_to(name: Str, since: Checkpoint) -> List<List<Text>> {
+  mail_to(name, since).map(it => {
+    it.lines().filter(line => line != "" and not line.starts_with("http")).map(line => copy line)
+  })
+}
+
+test "a counselor is told of a colleague's new directions, as the members are" {
+  play(() => {
+    QuietDay { tower, cara, dev, ann, bo, .. } = quiet_day()
+    since = checkpoint()
+    revise(dev, tower, it => { it.directions = "Gate 9" })
+    expect updates_of(cara) == [
+      "A colleague has edited your visit to Tower. It's confirmed for Mar 2 from 11:00 AM to 1:40 PM, at 1 Tower Road. Directions: Gate 9",
+    ]
+
+    expect letters_to("Cara", since) == [
+      [
+        "A colleague has edited your visit to Tower. It's confirmed.",
+        "When: Tuesday, March 2 from 11:00 AM to 1:40 PM",
+        "Where: 1 Tower Road",
+        "Gate 9",
+        "Here's who has signed up:",
+      ],
+    ]
+
+    expect mail_to("Dev", since).is_empty() and updates_of(dev).is_empty()
+    for (name, member) in [("Ann", ann), ("Bo", bo)] {
+      expect updates_of(member) == ["The directions for Tower on Mar 2 have changed: Gate 9"]
+      expect mail_to(name, since) is [sent] and sent.contains("Gate 9")
+    }
+  })
+}
+
+test "a counselor is told of a colleague's move, but not of her own or of a save with no change" {
+  play(() => {
+    QuietDay { mill, cara, dev, .. } = quiet_day()
+    since = checkpoint()
+    revise(dev, mill, it => { it.occasion.date.day = 10 })
+    expect updates_of(cara) == [
+      "A colleague has edited your visit to Mill. It's still gathering names for Mar 10 from 11:00 AM to 1:40 PM, at 1 Mill Road. It has no directions.",
+    ]
+
+    expect letters_to("Cara", since) is [sent]
+      and sent[..2] == [
+        "A colleague has edited your visit to Mill. It's still gathering names.",
+        "When: Wednesday, March 10 from 11:00 AM to 1:40 PM",
+      ]
+
+    (told_at, later) = (cara.send(Server.updates.mine())[0].at, checkpoint())
+    revise(dev, mill, _ => {})
+    revise(cara, mill, it => { it.directions = "Gate 3" })
+    expect mail_to("Cara", later).is_empty()
+    expect cara.send(Server.updates.mine()).map(it => it.at) == [told_at]
+  })
+}
+
+test "an edit that confirms the visit is one update and one mail, which have both" {
+  play(() => {
+    QuietDay { mill, cara, dev, cy, .. } = quiet_day()
+    sign_up(cy, [mill])
+    since = checkpoint()
+    revise(dev, mill, it => { (it.minimum, it.directions) = (1, "Gate 2") })
+    expect updates_of(cara) == [
+      "A colleague has edited your visit to Mill. It's confirmed for Mar 9 from 11:00 AM to 1:40 PM, at 1 Mill Road. Directions: Gate 2",
+    ]
+
+    expect letters_to("Cara", since) is [sent]
+      and sent[0].ends_with("It's confirmed.")
+      and sent.has("Gate 2")
+  })
+}
+
+test "a sign-up that confirms the visit doesn't bury an edit that she hasn't read or been mailed" {
+  play(() => {
+    QuietDay { mill, cara, dev, cy, di, .. } = quiet_day()
+    since = checkpoint()
+    set_peer("smtp", :down)
+    revise(dev, mill, it => { (it.minimum, it.directions) = (2, "Gate 2") })
+    wait(1s)
+    for member in [cy, di] { sign_up(member, [mill]) }
+    set_peer("smtp", :ok)
+    wait(15m)
+    expect updates_of(cara) is [shown]
+      and shown.contains("It's confirmed")
+      and shown.contains("Gate 2")
+    expect letters_to("Cara", since) is [sent] and sent.has("Gate 2")
+    expect since.outgoing_calls("MAIL cara@example.com")[0].header("Subject")
+      == "Your visit on Tuesday, March 9 is confirmed"
+  })
+}
