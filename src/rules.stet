@@ -160,6 +160,12 @@ pub State is saved_state.Stored {
     )
     proved require kept_handovers_told
 
+    kept_edits_told = tx.keeps_rule(
+      "a counselor is told whenever someone else edits their visit",
+      edits_are_told(before, after, tx),
+    )
+    proved require kept_edits_told
+
     has_told_directions = new_directions_are_told(before, after, tx)
     tx.guard_rule("everyone who is booked is told of new directions", has_told_directions)
 

@@ -101,6 +101,17 @@ fn counselors_are_told(before: State, after: State, tx: Tx) -> Bool {
   })
 }
 
+// A former counselor who is booked there is told as a member.
+fn edits_are_told(before: State, after: State, tx: Tx) -> Bool {
+  after.visits.all_changes(before.visits, (id, old_visit, new_visit) => {
+    (some(was), some(now)) = (old_visit, new_visit) else return true
+    was.details == now.details
+      or now.counselor_id == tx.user_id
+      or (after.notices.get((now.counselor_id, id)) is some(saved) and saved.at == tx.now)
+      or after.plan_of(now.counselor_id).has_appointment(id)
+  })
+}
+
 // The place and the time are fixed by then, so the directions are all that can make a booking's
 // mail wrong. A notice from before this change may have been mailed already.
 fn new_directions_are_told(before: State, after: State, tx: Tx) -> Bool {
