@@ -54,6 +54,7 @@ A visit is **live** while it's gathering names or confirmed, and isn't over. A *
 - A member whom a counselor books gets an update that names that counselor.
 - A member gets no news of an appointment while it's marked. Marking sends no update and no mail. Nor does clearing, unless it takes the member off other visits. They then get both, which give their appointment and name those visits.
 - A counselor gets an update when someone else cancels their visit, hands it away or hands them one.
+- A counselor gets one update and one mail whenever someone else's edit changes their visit, even if it also confirms it. Both say that it's theirs and whether it's confirmed, and give its site, day, hours, address and directions as they are by then. So they may replace unread news of that visit. A later confirmation is added to unread news of an edit, and doesn't replace it.
 - Each member with an appointment gets an update when its directions change, and unread news of their booking isn't lost by it.
 - Nobody misses the mail about a cancellation, new directions, a clearing, or a booking that someone else's action gave them, because of the cap on mail.
 - An update is only kept while it's true, and nobody else can dismiss it.
@@ -90,7 +91,7 @@ A visit is **live** while it's gathering names or confirmed, and isn't over. A *
 - A saved live visit whose counselor has left shows "Needs a counselor" to counselors, until it's handed over or closes, or that counselor is back. It goes on taking names.
 - A visit can't be edited once it has started. A confirmed visit's minimum is fixed, and a limit can't be lowered past anyone's place, a guest's included.
 - A member who is disabled or made a counselor comes off every visit, apart from their marked times, and isn't told.
-- Members are emailed when they get an appointment, when its directions change, and when a visit that they're on is canceled. Those whose names are only down aren't told of new directions. A counselor is emailed when their visit is confirmed, and when someone else cancels it or hands it to them or from them. A lapse is only shown on the page. Mail that's still waiting isn't sent once its news has been dismissed or is out of date, which later news of that visit makes it. The mail about new directions says all that a booking's does, including which counselor booked it while that news is unread, so nothing is lost if it takes that one's place. A person is sent one mail at a time, so a cancellation doesn't overtake its booking.
+- Members are emailed when they get an appointment, when its directions change, and when a visit that they're on is canceled. Those whose names are only down aren't told of new directions. A counselor is emailed when their visit is confirmed, and when someone else edits it, cancels it or hands it to them or from them. Their own edit is only news if it confirms the visit, and a save that changes nothing is never news. A lapse is only shown on the page. Mail that's still waiting isn't sent once its news has been dismissed or is out of date, which later news of that visit makes it. The mail about new directions says all that a booking's does, including which counselor booked it while that news is unread, so nothing is lost if it takes that one's place. A person is sent one mail at a time, so a cancellation doesn't overtake its booking.
 - A member is sent at most 10 mails in any 24 hours for appointments that their own sign-up gave them on the spot, including a sign-up that confirms the visit. Past that, the booking stands and its mail is dropped. Only mail that was sent counts, and the count starts again at a restart.
 - A disabled account gets no mail about visits, and a counselor who has been demoted gets no news of their rounds.
 - Counselors can see who was booked at a past visit, but not those members' profiles.

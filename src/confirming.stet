@@ -1,8 +1,9 @@
 // How a visit's names become appointments.
 part of state
 
-// Confirms a visit that has reached its minimum.
-fn State.confirm_if_ready(edit self, edit tx: Tx, visit_id: Str) {
+// Confirms a visit that has reached its minimum. If a colleague has just edited it, or its
+// counselor hasn't read of an earlier edit, they're told of both at once.
+fn State.confirm_if_ready(edit self, edit tx: Tx, visit_id: Str, is_just_edited: Bool = false) {
   claim if succeeds and old @is_valid_but_for(visit_id) { @is_valid() }
 
   wanted = @visit(visit_id)
@@ -10,7 +11,14 @@ fn State.confirm_if_ready(edit self, edit tx: Tx, visit_id: Str) {
 
   proof has_no_more(@booked_rows(visit_id), SpecMap<Text, Plan>())
   @visits.put(visit_id, Visit { ..wanted, status: :confirmed })
-  @notify(edit tx, wanted.counselor_id, visit_id, :confirmed)
+  is_edited =
+    is_just_edited or @notices.get((wanted.counselor_id, visit_id))?.event is some(:edited(_))
+  @notify(
+    edit tx,
+    wanted.counselor_id,
+    visit_id,
+    if is_edited { :edited(true) } else { :confirmed },
+  )
   @book_names(edit tx, visit_id)
 }
 

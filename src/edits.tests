@@ -1,8 +1,13 @@
 // What a counselor is told when a colleague edits their visit.
+import calls { Edit, Seen }
+import tasks
 import test_tabs { css }
 import server/scenarios { Checkpoint, TestClient, checkpoint, set_peer, wait }
+import ../share/details { Details }
 import ./main { play }
-import ./office { QuietDay, mail_to, quiet_day, revise, sign_up }
+import ./office { QuietDay, mail_to, quiet_day, revise, seen_by, sign_up, signing_up }
+import ./people { id_of, restart_with_accounts }
+import ./scheduling
 import ./updates
 
 with scenarios, test_tabs
@@ -98,5 +103,52 @@ test "a sign-up that confirms the visit doesn't bury an edit that she hasn't rea
     expect letters_to("Cara", since) is [sent] and sent.has("Gate 2")
     expect since.outgoing_calls("MAIL cara@example.com")[0].header("Subject")
       == "Your visit on Tuesday, March 9 is confirmed"
+  })
+}
+
+test "a counselor is told of an edit, in whichever order it and the last name arrive" {
+  play(() => {
+    QuietDay { mill, cara, dev, cy, di, .. } = quiet_day()
+    revise(cara, mill, it => { it.minimum = 2 })
+    sign_up(cy, [mill])
+    saved = seen_by(dev, mill).details
+    sent = [
+      dev.new_call(Server.scheduling.update(mill, Edit.of(saved, Details {
+        ..saved,
+        directions: "Gate 2",
+      }))),
+      di.new_call(signing_up(di, mill)),
+    ]
+    simulate(only: [], () => {
+      expect tasks.map_index(2, i => sent[i].send().status()) == [200, 200]
+      expect cara.send(Server.updates.mine()).map(it => it.news) is [:edited(shown)]
+        and shown.is_confirmed
+        and shown.directions == "Gate 2"
+    })
+  })
+}
+
+test "news of an edit replaces that of a handover, and goes when the visit does" {
+  play(() => {
+    QuietDay { tower, mill, cara, dev, .. } = quiet_day()
+    for id in [copy tower, copy mill] {
+      revise(dev, id, it => { it.limit = 7 })
+    }
+
+    cara.send(Server.scheduling.cancel(tower, Seen.of(:confirmed), ""))
+    cara.send(Server.scheduling.hand_over(mill, id_of(cara, "Dev")))
+    expect updates_of(cara).is_empty()
+    revise(cara, mill, it => { it.limit = 6 })
+    expect updates_of(dev) is [shown] and shown.contains("your visit to Mill")
+  })
+}
+
+test "a former counselor who is booked at their own visit keeps the news of their booking" {
+  play(() => {
+    QuietDay { tower, cara, dev, .. } = quiet_day()
+    restart_with_accounts(demoted: [id_of(dev, "Cara")])
+    sign_up(cara, [tower])
+    revise(dev, tower, it => { it.limit = 7 })
+    expect cara.send(Server.updates.mine()).map(it => it.news) == [:booked([])]
   })
 }

@@ -14,7 +14,8 @@ pub LostChoice is store.Row {
 }
 
 // `came_off` has the other visits that the member's name was on. An appointment is `given_back`
-// when its mark is cleared, which is only news if there were any.
+// when its mark is cleared, which is only news if there were any. A visit is `edited` by someone
+// other than its counselor, `and_confirmed` if that edit confirmed it or was unread when it was.
 pub type Event =
   | confirmed
   | booked(came_off: List<LostChoice>)
@@ -25,9 +26,11 @@ pub type Event =
   | canceled_by_colleague
   | new_directions(unread_booking: List<LostChoice>?)
   | given_back(came_off: List<LostChoice>)
+  | edited(and_confirmed: Bool)
 
 pub table Event.is_for_counselors(self) -> Bool {
   :confirmed or :handed_to_you or :handed_away or :canceled_by_colleague => true
+  :edited(_)                                         => true
   :booked(_) or :given_back(_) or :new_directions(_) => false
   :canceled(_) or :lapsed                            => false
 }

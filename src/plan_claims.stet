@@ -114,7 +114,7 @@ spec fn State.has_new_booking(self, member_id: Text, visit_id: Text, now: Moment
 spec fn State.names_lost_choices(self, was: State, member_id: Text, visit_id: Text) -> Bool {
   @news_for(member_id, visit_id)?.booking() is some(named)
     and every id: Text {
-      if id != visit_id and was.has_chosen(member_id, id) { named.has(was.as_lost_choice(id)) }
+      if id != visit_id and was.has_chosen(member_id, id) { named.has(@as_lost_choice(id)) }
     }
     and every lost in named {
       lost.visit_id != visit_id and was.has_chosen(member_id, lost.visit_id)

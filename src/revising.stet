@@ -24,7 +24,7 @@ pub fn State.revise_visit(edit self, edit tx: Tx, id: Str, details: Details, sta
     @visits.row(id) is some(it) and it.status is :gathering | :confirmed
   }
 
-  // New directions are told to just those who are booked, and no other edit is news by itself.
+  // New directions are told to just those who are booked, and no other edit is news to a member.
   spec has_new_directions = old @visits.row(id)?.details.directions != details.directions
   claim every member_id: Text {
     if succeeds and old @is_valid() {
@@ -36,6 +36,15 @@ pub fn State.revise_visit(edit self, edit tx: Tx, id: Str, details: Details, sta
         identical(@notices.row((member_id, id)), old @notices.row((member_id, id)))
       }
     }
+  }
+
+  // Unless it confirms the visit, a counselor's own edit isn't news to them, and nor is a save that
+  // changes nothing.
+  claim if old @visits.row(id) is some(was)
+      and (was.counselor_id == tx.user_id or was.details == details)
+      and @visits.row(id)?.status == was.status
+      and not @is_booked(was.counselor_id, id) {
+    identical(@notices.row((was.counselor_id, id)), old @notices.row((was.counselor_id, id)))
   }
 
   claim if succeeds and old @is_valid() { @is_valid() }
@@ -68,7 +77,12 @@ pub fn State.revise_visit(edit self, edit tx: Tx, id: Str, details: Details, sta
   // Anyone whom this edit goes on to book gets the new directions with their booking.
   if details.directions != saved.details.directions { @tell_of_directions(edit tx, id) }
   prove if old @is_valid() { @is_valid_but_for(id) }
-  @confirm_if_ready(edit tx, id)
+  is_by_colleague = details != saved.details and saved.counselor_id != tx.user_id
+  @confirm_if_ready(edit tx, id, is_just_edited: is_by_colleague)
+
+  // A counselor who was made a member under an earlier release may be booked at their own visit.
+  is_told = @visit(id).status != saved.status or @plan_of(saved.counselor_id).has_appointment(id)
+  if is_by_colleague and not is_told { @notify(edit tx, saved.counselor_id, id, :edited(false)) }
 }
 
 fn State.tell_of_directions(edit self, edit tx: Tx, visit_id: Str) {

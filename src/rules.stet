@@ -172,6 +172,9 @@ pub State is saved_state.Stored {
     has_kept_bookings = unread_bookings_are_kept(before, after)
     tx.guard_rule("later news doesn't replace unread news of a booking", has_kept_bookings)
 
+    has_kept_edits = unread_edits_are_kept(before, after)
+    tx.guard_rule("later news doesn't replace unread news of an edit", has_kept_edits)
+
     has_own_notices = notices_stay_with_their_people(before, after, tx)
     tx.guard_rule(
       "a notice goes to someone on its visit, and nobody else can dismiss it",
@@ -185,6 +188,7 @@ pub State is saved_state.Stored {
       proved require if before.is_valid() and before.has_true_notices() { has_own_notices }
       proved require if before.is_valid() and before.has_true_notices() { has_kept_bookings }
       proved require if before.is_valid() and before.has_true_notices() { has_named_choices }
+      proved require if before.is_valid() and before.has_true_notices() { has_kept_edits }
       proved require if before.is_valid() { has_true_outcomes }
       proved require if before.is_valid() { after.is_valid() }
       proved require if before.has_no_overlaps() { after.has_no_overlaps() }

@@ -32,6 +32,8 @@ fn State.bears_out(self, person_id: Str, visit_id: Str, event: Event) -> Bool {
     :canceled(_) => about.status is :canceled
     :lapsed => about.status is :lapsed
     :handed_to_you => about.is_active() and about.counselor_id == person_id
+    :edited(and_confirmed) => about.counselor_id == person_id
+      and (about.status is :confirmed or (about.status is :gathering and not and_confirmed))
     :handed_away => about.counselor_id != person_id and not is_booked
     :canceled_by_colleague => about.status is :canceled and about.counselor_id == person_id
   }
@@ -72,13 +74,19 @@ fn bookings_name_their_counselor(before: State, after: State, tx: Tx) -> Bool {
 // no other visit.
 fn lost_choices_are_named(before: State, after: State) -> Bool {
   after.plans.all_changes(before.plans, (member_id, old_plan, new_plan) => {
-    (some(:choices(chosen)), some(:appointment(held))) = (old_plan, new_plan) else return true
-    named = after.notices.get((member_id, held.visit_id))?.event.booking() else []
-    chosen.all((id, _) => {
-      id == held.visit_id
-        or named.has(LostChoice { visit_id: id, heading: before.visits.get(id)?.heading() })
-    }) and named.all(lost => lost.visit_id != held.visit_id and chosen.has(lost.visit_id))
+    (some(:choices(_)), some(:appointment(held))) = (old_plan, new_plan) else return true
+    after.has_named_choices(before, member_id, held.visit_id)
   })
+}
+
+fn State.has_named_choices(self, before: State, member_id: Str, visit_id: Str) -> Bool {
+  claim if @names_lost_choices(before, member_id, visit_id) { result }
+
+  some(:choices(chosen)) = before.plans.get(member_id) else return true
+  named = @notices.get((member_id, visit_id))?.event.booking() else []
+  chosen.all((id, _) => {
+    id == visit_id or named.has(LostChoice { visit_id: id, heading: @visits.get(id)?.heading() })
+  }) and named.all(lost => lost.visit_id != visit_id and chosen.has(lost.visit_id))
 }
 
 fn State.has_told_of_lost_choice(self, member_id: Str, visit_id: Str) -> Bool {
@@ -107,8 +115,21 @@ fn edits_are_told(before: State, after: State, tx: Tx) -> Bool {
     (some(was), some(now)) = (old_visit, new_visit) else return true
     was.details == now.details
       or now.counselor_id == tx.user_id
-      or (after.notices.get((now.counselor_id, id)) is some(saved) and saved.at == tx.now)
+      or (after.notices.get((now.counselor_id, id)) is some(saved)
+        and saved.event is :edited(_)
+        and saved.at == tx.now)
       or after.plan_of(now.counselor_id).has_appointment(id)
+  })
+}
+
+// News of an edit has all of the visit's details, and no other news for a counselor does.
+fn unread_edits_are_kept(before: State, after: State) -> Bool {
+  after.notices.all_changes(before.notices, ((person_id, id), old_notice, new_notice) => {
+    (some(was), some(now)) = (old_notice, new_notice) else return true
+    was.event is not :edited(_)
+      or now.event is :edited(_)
+      or not after.bears_out(person_id, id, was.event)
+      or after.plan_of(person_id).has_appointment(id)
   })
 }
 

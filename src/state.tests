@@ -643,6 +643,7 @@ test "a notice is only kept while it's true" {
     :canceled(false),
     :lapsed,
     :handed_to_you,
+    :edited(false),
     :canceled_by_colleague,
   )
   expect broken_by("ann", db => tell(edit db, "ann", "pier", event)) == rule
@@ -744,6 +745,36 @@ test "everyone who is booked is told of new directions, and keeps unread news of
       db.notices.put((id_of("bo"), "yard"), Notice { event: told, at: now })
     }
   }) == rule
+}
+
+test "a counselor is told whenever someone else edits their visit" {
+  now = Moment.epoch() + 1s
+  (event, at) = (each(Event.edited(false), :handed_to_you), each(now, Moment.epoch()))
+  expect broken_by(counselor, now: now, db => {
+    _ = db.visits.update("mill", it => { it.details.limit = 4 })
+    db.notices.put(("dev", "mill"), Notice { event, at })
+  })
+    == if event is :edited(_) and at == now {
+      none
+    } else {
+      some("a counselor is told whenever someone else edits their visit")
+    }
+}
+
+test "later news doesn't replace unread news of an edit" {
+  var before = sample_state()
+  tell(edit before, counselor, "pier", :edited(false))
+  event = each(Event.confirmed, :edited(true))
+  expect broken_in(before, tx_of("cy", Moment.epoch()), db => {
+    confirm_pier(edit db)
+    book_in(edit db, "cy", "pier", 1)
+    tell(edit db, counselor, "pier", event)
+  })
+    == if event is :edited(_) {
+      none
+    } else {
+      some("later news doesn't replace unread news of an edit")
+    }
 }
 
 test "a notice goes to someone on its visit, and nobody else can dismiss it" {

@@ -1,7 +1,7 @@
 // What has happened to someone's visits while they weren't looking.
 import time
 import server/backend { User }
-import ../share/timetable { ClockTime }
+import ../share/timetable { ClockTime, Hours }
 import ./account
 import ./notice { LostChoice }
 import ./state { State }
@@ -9,6 +9,9 @@ import ./visits
 
 // A visit that a member came off. An update that an earlier release saved doesn't have its start.
 pub data OtherVisit { site: Text, starts: ClockTime? }
+
+// What a counselor needs in order to turn up at their visit, as it is now.
+pub data Briefing { is_confirmed: Bool, hours: Hours, address: Text, directions: Text }
 
 // `came_off` and `unread_booking` have the member's other choices, and `to` is a counselor's name.
 pub type News =
@@ -21,6 +24,7 @@ pub type News =
   | canceled_by_colleague
   | new_directions(directions: Text, unread_booking: List<OtherVisit>?)
   | given_back(begins: ClockTime, came_off: List<OtherVisit>)
+  | edited(Briefing)
 
 pub data Update {
   key visit_id: Text,
@@ -48,6 +52,12 @@ export query mine(user: User, db: State) -> List<Update> {
       :handed_to_you => :handed_to_you
       :handed_away => :handed_away(account.name_of(db, about.counselor_id))
       :canceled_by_colleague => :canceled_by_colleague
+      :edited(_) => :edited(Briefing {
+        is_confirmed: about.status is :confirmed,
+        hours: Hours { starts: about.clock_at(0), ends: about.clock_at(about.details.limit) },
+        address: about.details.occasion.address,
+        directions: about.details.directions,
+      })
       :new_directions(unread_booking) => :new_directions(
         about.details.directions,
         unread_booking.map(lost => other_visits(db, lost)),

@@ -99,6 +99,8 @@ spec fn State.is_true(self, person_id: Text, visit_id: Text, event: Event) -> Bo
     :canceled(_) => it.status is :canceled
     :lapsed => it.status is :lapsed
     :handed_to_you => it.status is :gathering | :confirmed and it.counselor_id == person_id
+    :edited(and_confirmed) => it.counselor_id == person_id
+      and (it.status is :confirmed or (it.status is :gathering and not and_confirmed))
     :handed_away => it.counselor_id != person_id and not @is_booked(person_id, visit_id)
     :canceled_by_colleague => it.status is :canceled and it.counselor_id == person_id
   }

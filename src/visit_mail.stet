@@ -70,6 +70,7 @@ fn letter_for(db: State, visit_id: Str, news: Notice, slot: Size?) -> Letter? {
       canceled_letter(about, had_appointment, db.cancel_reason(visit_id))
     :lapsed => none
     :handed_to_you => handed_to_you_letter(about)
+    :edited(and_confirmed) => edited_letter(about, and_confirmed)
     :handed_away => handed_away_letter(about, account.name_of(db, about.counselor_id))
     :canceled_by_colleague => canceled_by_colleague_letter(about, db.cancel_reason(visit_id))
     :new_directions(_) => new_directions_letter(about, try slot, booker)
@@ -163,18 +164,39 @@ fn canceled_by_colleague_letter(about: Visit, reason: Str) -> Letter {
   }
 }
 
+// This says all that the mail of a confirmation or a handover does, since it may take one's place.
+fn edited_letter(about: Visit, and_confirmed: Bool) -> Letter {
+  (starts, ends) = (about.clock_at(0), about.clock_at(about.details.limit))
+  Letter {
+    subject: "Your visit on {day_of(starts)} {if and_confirmed { "is confirmed" } else { "has been edited" }}",
+    text: counselor_text(
+      "A colleague has edited your visit to {about.site()}.",
+      about,
+      "{day_of(starts)} from {hour_of(starts)} to {hour_of(ends)}",
+    ),
+  }
+}
+
 fn handed_to_you_letter(about: Visit) -> Letter {
-  progress = if about.status is :confirmed { "confirmed" } else { "still gathering names" }
   Letter {
     subject: "The visit on {day_of(about.clock_at(0))} is now yours",
-    text: paragraphs([
-      "The visit to {about.site()} has been handed over to you. It's {progress}.",
-      "When: {day_and_hour(about.clock_at(0))}",
-      "Where: {about.details.occasion.address}",
-      about.details.directions,
-      "Here's who has signed up:",
-    ]),
+    text: counselor_text(
+      "The visit to {about.site()} has been handed over to you.",
+      about,
+      day_and_hour(about.clock_at(0)),
+    ),
   }
+}
+
+fn counselor_text(opening: Str, about: Visit, when: Str) -> Text {
+  progress = if about.status is :confirmed { "confirmed" } else { "still gathering names" }
+  paragraphs([
+    "{opening} It's {progress}.",
+    "When: {when}",
+    "Where: {about.details.occasion.address}",
+    about.details.directions,
+    "Here's who has signed up:",
+  ])
 }
 
 fn handed_away_letter(about: Visit, successor: Str) -> Letter {

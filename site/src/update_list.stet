@@ -1,6 +1,6 @@
 // What has happened to someone's visits, which stays until they dismiss it.
 import locale
-import ../../src/updates { OtherVisit, Update }
+import ../../src/updates { Briefing, OtherVisit, Update }
 import ./when
 
 pub view UpdateList(listed: List<Update>) {
@@ -9,7 +9,9 @@ pub view UpdateList(listed: List<Update>) {
     <div
       class="alert update"
       class.success={update.news is :confirmed | :booked(_) | :given_back(_, _)}
-      class.warning={update.news is :canceled(_) | :canceled_by_colleague | :new_directions(_, _)}
+      class.warning={
+        update.news is :canceled(_) | :canceled_by_colleague | :new_directions(_, _) | :edited(_)
+      }
       role="status"
     >
       <p>{words}</p>
@@ -37,6 +39,7 @@ fn describe(update: Update) -> Text? {
     :canceled(false) => "The visit to {name} was canceled, so your name came off it. {reason}"
     :lapsed => "The visit to {name} didn't get enough names in time."
     :handed_to_you => "The visit to {name} has been handed over to you."
+    :edited(now) => "A colleague has edited your visit to {update.site}. {describe_visit(now)}"
     :handed_away(to) => "Your visit to {name} has been handed over to {to}."
     :canceled_by_colleague => "Your visit to {name} was canceled, so you don't need to go. {reason}"
     :new_directions(directions, none) => "The directions for {name} {describe_change(directions)}"
@@ -55,6 +58,18 @@ fn list_visits(visits: [OtherVisit]) -> Text {
     some(at) => "{it.site} on {when.day_and_hour(at)}"
     none => it.site
   }))
+}
+
+fn describe_visit(visit: Briefing) -> Text {
+  progress = if visit.is_confirmed { "confirmed" } else { "still gathering names" }
+  day = locale.date(visit.hours.starts.date, :month_and_day)
+  directions = if visit.directions.is_blank() {
+    "It has no directions."
+  } else {
+    "Directions: {visit.directions}"
+  }
+
+  "It's {progress} for {day} from {when.span(visit.hours)}, at {visit.address}. {directions}"
 }
 
 fn describe_change(directions: Str) -> Text {
