@@ -1,8 +1,9 @@
 // The edit form, while members put their names down and take them off.
 import test_tabs { BrowserTab, css }
-import server/scenarios { wait }
+import server/scenarios { TestClient, wait }
+import ../share/details { Details }
 import ./main { play }
-import ./office { QuietDay, quiet_day, seen_by, sign_up }
+import ./office { QuietDay, quiet_day, revise, seen_by, sign_up }
 import ./sign_ups
 
 with scenarios, test_tabs
@@ -39,4 +40,83 @@ test "a new date and address are said not to be saved while a name is down, and 
     expect ("{saved.occasion.date}", saved.occasion.address)
       == if comes_off { ("2027-03-10", "99 New Road") } else { ("2027-03-09", "1 Mill Road") }
   })
+}
+
+// ## Any order
+
+// `word` is what a warning calls it.
+table Part     | label: Str                      | word: Str            | typed: Str {
+  site         | "Job site"                      | "job site"           | "Dock"
+  address      | "Address"                       | "address"            | "99 New Road"
+  date         | "Date"                          | "date"               | "2027-03-10"
+  first_time   | "First appointment"             | "starting time"      | "09:00"
+  minutes_each | "Minutes each"                  | "appointment length" | "30"
+  directions   | "Directions on site (optional)" | "directions"         | "Gate 9"
+  minimum      | "Minimum turnout"               | "minimum"            | "4"
+  limit        | "Limit on appointments"         | "limit"              | "6"
+}
+
+fn text_of(part: Part, details: Details) -> Text {
+  match part {
+    :site => details.occasion.site
+    :address => details.occasion.address
+    :date => "{details.occasion.date}"
+    :first_time => "{details.occasion.first_time}".first_bytes(5)
+    :minutes_each => "{details.occasion.minutes_each}"
+    :directions => details.directions
+    :minimum => "{details.minimum}"
+    :limit => "{details.limit}"
+  }
+}
+
+// Mill is confirmed if both members' names are down at once.
+type Step = enter(Part) | toggle_cy | toggle_di
+
+test "whatever names come and go, each change is saved unless the form said that it wouldn't be" (
+  first: [Part; 3],
+  steps: [Step; 6],
+) {
+  set_time_limit(5m)
+  play(() => {
+    QuietDay { mill, cara, cy, di, .. } = quiet_day()
+    revise(cara, mill, it => { it.minimum = 2 })
+    (tab, before) = (cara.open_tab("/visits/{mill}/edit"), seen_by(cara, mill).details)
+    var entered = Set<Part>()
+    for step in first.map(it => Step.enter(it)) + steps {
+      match step {
+        :enter(part) => if tab.is_visible(part.label) and tab.is_enabled(part.label) {
+          tab.type(part.label, part.typed)
+          entered.add(part)
+        }
+        :toggle_cy => toggle(cy, mill)
+        :toggle_di => toggle(di, mill)
+      }
+
+      wait(3s)
+    }
+
+    (visit, said) = (seen_by(cara, mill), warnings(tab).join(" "))
+    save(tab)
+    expect tab.address() == "/visits/{mill}"
+    after = seen_by(cara, mill).details
+    for part in Part.all {
+      can_change = match part {
+        :directions | :limit => true
+        :minimum => visit.status is :gathering
+        else => visit.status is :gathering and visit.count == 0
+      }
+
+      expect said.contains(part.word) == (entered.has(part) and not can_change)
+      expect text_of(part, after)
+        == if entered.has(part) and can_change { part.typed } else { text_of(part, before) }
+    }
+  })
+}
+
+fn toggle(member: TestClient, id: Str) {
+  match seen_by(member, id).mine {
+    :name_down => member.send(Server.sign_ups.take_name_off(id))
+    :booked(_) => member.send(Server.sign_ups.give_up(id))
+    else => sign_up(member, [id])
+  }
 }
