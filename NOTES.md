@@ -90,6 +90,7 @@ A visit is **live** while it's gathering names or confirmed, and isn't over. A *
 - Disabling someone, or making them a member, is refused while they have a live visit, and the refusal names those visits.
 - A saved live visit whose counselor has left shows "Needs a counselor" to counselors, until it's handed over or closes, or that counselor is back. It goes on taking names.
 - A visit can't be edited once it has started. A confirmed visit's minimum is fixed, and a limit can't be lowered past anyone's place, a guest's included.
+- The edit form keeps what was typed while names come and go. While a name or a confirmation rules out a new place, time or minimum, the form names those changes, and saving keeps just the rest. It also says when a new limit is too low, and that one has to be raised before anything is saved.
 - A member who is disabled or made a counselor comes off every visit, apart from their marked times, and isn't told.
 - Members are emailed when they get an appointment, when its directions change, and when a visit that they're on is canceled. Those whose names are only down aren't told of new directions. A counselor is emailed when their visit is confirmed, and when someone else edits it, cancels it or hands it to them or from them. Their own edit is only news if it confirms the visit, and a save that changes nothing is never news. A lapse is only shown on the page. Mail that's still waiting isn't sent once its news has been dismissed or is out of date, which later news of that visit makes it. The mail about new directions says all that a booking's does, including which counselor booked it while that news is unread, so nothing is lost if it takes that one's place. A person is sent one mail at a time, so a cancellation doesn't overtake its booking.
 - A member is sent at most 10 mails in any 24 hours for appointments that their own sign-up gave them on the spot, including a sign-up that confirms the visit. Past that, the booking stands and its mail is dropped. Only mail that was sent counts, and the count starts again at a restart.

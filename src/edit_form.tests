@@ -3,7 +3,7 @@ import test_tabs { BrowserTab, css }
 import server/scenarios { TestClient, wait }
 import ../share/details { Details }
 import ./main { play }
-import ./office { QuietDay, quiet_day, revise, seen_by, sign_up }
+import ./office { QuietDay, details_for, quiet_day, revise, seen_by, sign_up }
 import ./sign_ups
 
 with scenarios, test_tabs
@@ -39,6 +39,103 @@ test "a new date and address are said not to be saved while a name is down, and 
     expect tab.address() == "/visits/{mill}" and saved.directions == "Gate 9"
     expect ("{saved.occasion.date}", saved.occasion.address)
       == if comes_off { ("2027-03-10", "99 New Road") } else { ("2027-03-09", "1 Mill Road") }
+  })
+}
+
+test "a save that's refused while a name is down loses nothing that was typed" {
+  limit = each("2", "40")  // The page refuses the first, and the server the second.
+  play(() => {
+    QuietDay { mill, cara, di, .. } = quiet_day()
+    tab = cara.open_tab("/visits/{mill}/edit")
+    tab.type("Date", "2027-03-10")
+    tab.type("Limit on appointments", limit)
+    sign_up(di, [mill])
+    wait(5s)
+    save(tab)
+    expect tab.address() == "/visits/{mill}/edit"
+    expect warnings(tab) == ["The new date won't be saved."]
+
+    di.send(Server.sign_ups.take_name_off(mill))
+    wait(5s)
+    tab.type("Limit on appointments", "6")
+    save(tab)
+    expect seen_by(cara, mill).details == details_for("Mill", 3, 6, day: 10)
+  })
+}
+
+test "the form says when a booking has ruled out a lower limit" {
+  play(() => {
+    QuietDay { tower, cara, bo, .. } = quiet_day()
+    tab = cara.open_tab("/visits/{tower}/edit")
+    tab.type("Limit on appointments", "4")
+    bo.send(Server.sign_ups.change_time(tower, 3))
+    wait(5s)
+    expect warnings(tab).is_empty()
+    bo.send(Server.sign_ups.change_time(tower, 4))
+    wait(5s)
+    expect warnings(tab)
+      == ["The new limit won't be saved. Raise it to at least 5 to save the rest."]
+    save(tab)
+    expect tab.is_visible("The limit has to be at least 5, to keep everyone's place.")
+    expect tab.attribute("Limit on appointments", "aria-invalid") == "true"
+  })
+}
+
+test "a locked field that's half typed doesn't stop the rest, or change the preview" {
+  play(() => {
+    QuietDay { mill, cara, di, .. } = quiet_day()
+    tab = cara.open_tab("/visits/{mill}/edit")
+    tab.type("Address", "")
+    tab.type("First appointment", "09:00")
+    tab.type("Time zone", "America/Den")
+    tab.type("Limit on appointments", "6")
+    sign_up(di, [mill])
+    wait(5s)
+    expect warnings(tab) == ["The new address, starting time, and time zone won't be saved."]
+    expect tab.is_visible("6 appointments would run from 11:00 AM to 1:00 PM.")
+    save(tab)
+    expect seen_by(cara, mill).details == details_for("Mill", 3, 6, day: 9)
+  })
+}
+
+test "a colleague's move isn't taken for her own change, or undone by her save" {
+  comes_off = each(true, false)
+  play(() => {
+    QuietDay { mill, cara, dev, di, .. } = quiet_day()
+    tab = cara.open_tab("/visits/{mill}/edit")
+    tab.type("Address", "99 New Road")
+    tab.type(directions_label, "Gate 9")
+    revise(dev, mill, it => { it.occasion.date.day = 11 })
+    sign_up(di, [mill])
+    wait(5s)
+    expect warnings(tab) == ["The new address won't be saved."]
+    if comes_off { di.send(Server.sign_ups.take_name_off(mill)) }
+
+    // The first press is stopped, to show her his change.
+    for _ in 0..2 {
+      wait(5s)
+      save(tab)
+    }
+
+    saved = seen_by(cara, mill).details
+    expect (saved.occasion.date.day, saved.directions) == (11, "Gate 9")
+    expect saved.occasion.address == if comes_off { "99 New Road" } else { "1 Mill Road" }
+  })
+}
+
+test "a colleague's move that overtakes her save isn't undone when she saves again" {
+  play(() => {
+    QuietDay { mill, cara, dev, .. } = quiet_day()
+    tab = cara.open_tab("/visits/{mill}/edit")
+    tab.type(directions_label, "Gate 9")
+    tab.set_network(:late_request(1s))
+    save(tab)
+    revise(dev, mill, it => { it.occasion.date.day = 11 })
+    wait(5s)
+    expect tab.value("Date") == "2027-03-11"
+    save(tab)
+    saved = seen_by(cara, mill).details
+    expect (saved.occasion.date.day, saved.directions) == (11, "Gate 9")
   })
 }
 

@@ -253,7 +253,7 @@ test "lowering the minimum to the names that are down confirms the visit" with t
     tab.click("Edit")
     tab.type("Date", "2027-03-10")
 
-    // Her name locks the date, and the one that was typed is dropped.
+    // Her name locks the date, so the one that was typed isn't saved.
     sign_up(ann, [pier, mill])
     expect becomes_true(15s, () => not tab.is_visible("Date"))
     tab.click("Minimum turnout")

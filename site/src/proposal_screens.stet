@@ -1,14 +1,15 @@
 // The screens where a counselor proposes a visit or edits one.
+import calls { Edit }
 import editing { Draft }
 import locale
 import router
 import ../../share/details { Details }
 import ../../share/zones
 import ../../src/scheduling
-import ../../src/rounds
+import ../../src/rounds { Roster }
 import ../../src/visits { Listing }
 import ./layout { Shell }
-import ./visit_fields { OccasionFields, TurnoutFields }
+import ./visit_fields { HoursPreview, OccasionFields, TurnoutFields }
 import ./when
 
 view ProposeScreen(like: Text? = none) at "/propose" in Shell {
@@ -49,6 +50,7 @@ view ProposalForm(template: Details?) {
   >
     <OccasionFields occasion={edit @draft.occasion}/>
     <TurnoutFields details={edit @draft}/>
+    <HoursPreview occasion={@draft.occasion} limit={@draft.limit.value()}/>
     <footer>
       <button
         type="button"
@@ -69,20 +71,39 @@ view EditScreen(id: Text) at "/visits/{id}/edit" in Shell {
 
   <title>"Edit a visit"</title>
   <h1>"Edit the visit to {@roster.visit.details.occasion.site}"</h1>
-  <EditForm visit={@roster.visit}/>
+  <EditForm visit={@roster.visit} least_limit={least_limit(@roster)}/>
 }
 
-view EditForm(visit: Listing) {
+// A lower limit drops the last times, so it has to reach the latest one that's booked.
+fn least_limit(roster: Roster) -> Int {
+  last = roster.sittings.last_where(it => it.attendee is not none) else return roster.visit.count
+  last.slot + 1
+}
+
+view EditForm(visit: Listing, least_limit: Int) {
   var draft = Draft.of(visit.details)
   live is_confirmed = visit.status is :confirmed
   live is_agreed = @is_confirmed or visit.count > 0
+  live unsaved = ruled_out(@draft, visit.details, @is_agreed, @is_confirmed)
+  var set_aside: Draft<Details>? = none
 
-  // A name may go down while this is open, and what was typed in a locked field can't be saved.
-  task drop_locked_changes {
-    restart on @is_agreed, @is_confirmed
-
+  // What was typed in a locked part stays in the draft, since the name may come off again. So it's
+  // only left out for the moment in which the form is read.
+  fn leave_out_locked_parts() {
+    @set_aside = @draft
     if @is_agreed { @draft.occasion.set(visit.details.occasion) }
     if @is_confirmed { @draft.minimum.set(visit.details.minimum) }
+  }
+
+  fn put_back() {
+    typed = @set_aside.take() else return
+    @draft.occasion = typed.occasion
+    @draft.minimum = typed.minimum
+  }
+
+  fn save(change: Edit<Details>) {
+    put_back()
+    await Server.scheduling.update(visit.id, change)
   }
 
   <form
@@ -90,7 +111,11 @@ view EditForm(visit: Listing) {
     edits={edit @draft}
     key={visit.id}
     on.submit={
-      await Server.scheduling.update(visit.id, form)
+      // `save` isn't reached if a field doesn't fit.
+      _in_any_case = on_exit(() => put_back())
+      leave_out_locked_parts()
+      await save(form)
+      form.reset()
       router.push("/visits/{visit.id}")
     }
   >
@@ -103,6 +128,20 @@ view EditForm(visit: Listing) {
       <OccasionFields occasion={edit @draft.occasion}/>
     }
     <TurnoutFields details={edit @draft} is_confirmed={@is_confirmed}/>
+    <HoursPreview
+      occasion={if @is_agreed { Draft.of(visit.details.occasion) } else { @draft.occasion }}
+      limit={@draft.limit.value()}
+    />
+    if not @unsaved.is_empty() {
+      <p class="alert warning unsaved" role="alert">
+        "The new {locale.list(@unsaved)} won't be saved."
+      </p>
+    }
+    if @draft.limit.value() is some(limit) and limit < least_limit {
+      <p class="alert warning unsaved" role="alert">
+        "The new limit won't be saved. Raise it to at least {least_limit} to save the rest."
+      </p>
+    }
     if not @is_confirmed and @draft.minimum.value() is some(minimum) and minimum <= visit.count {
       <p class="alert warning">"It has that many names already, so saving will confirm it."</p>
     }
@@ -119,4 +158,24 @@ view EditForm(visit: Listing) {
       <button class="primary">"Save changes"</button>
     </footer>
   </form>
+}
+
+// What to call each part that has been changed and is now locked.
+fn ruled_out(
+  draft: Draft<Details>,
+  saved: Details,
+  is_agreed: Bool,
+  is_confirmed: Bool,
+) -> List<Text> {
+  (typed, agreed) = (draft.occasion, saved.occasion)
+  parts: List<(Text, Bool)> = [
+    ("job site", is_agreed and typed.site.value() != agreed.site),
+    ("address", is_agreed and typed.address.value() != agreed.address),
+    ("date", is_agreed and typed.date.value() != agreed.date),
+    ("starting time", is_agreed and typed.first_time.value() != agreed.first_time),
+    ("appointment length", is_agreed and typed.minutes_each.value() != agreed.minutes_each),
+    ("time zone", is_agreed and typed.zone.value() != agreed.zone),
+    ("minimum", is_confirmed and draft.minimum.value() != saved.minimum),
+  ]
+  parts.filter(it => it.1).map(it => it.0)
 }

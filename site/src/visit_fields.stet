@@ -69,11 +69,10 @@ pub view TurnoutFields(edit details: Draft<Details>, is_confirmed: Bool = false)
       required
     />
   </div>
-  <HoursPreview occasion={@details.occasion} limit={@details.limit.value()}/>
 }
 
 // This is blank until the fields that it needs are filled in.
-view HoursPreview(occasion: Draft<Occasion>, limit: Headcount?) {
+pub view HoursPreview(occasion: Draft<Occasion>, limit: Headcount?) {
   (some(first_time), some(minutes_each), some(count)) =
     (occasion.first_time.value(), occasion.minutes_each.value(), limit) else return
 
