@@ -68,6 +68,28 @@ test "on the night that the clocks go back, each time that comes twice says whic
   })
 }
 
+test "a label isn't cut off on the sheet, or among the times to change to" {
+  set_time_limit(2m)
+  var details = details_for("Night", 1, 12, hour: 23)
+  (details.occasion.zone, details.occasion.date) = each(
+    ("America/Chicago", time.Date { year: 2027, month: 11, day: 6 }),
+    ("Australia/Lord_Howe", time.Date { year: 2027, month: 4, day: 3 }),
+  )
+  play(() => {
+    (cara, ann) = (counselor("Cara"), invited("Ann").0)
+    sign_up(ann, [cara.send(Server.scheduling.propose(details))])
+    (sheet, picker) = (cara.open_tab("/rounds"), ann.open_tab("/"))
+    picker.click("Change time")
+    for width in [1280, 900, 320] {
+      for (tab, times) in [(sheet, css("td:nth-child(1)")), (picker, css(".times button"))] {
+        tab.resize(width, 800)
+        expect tab.texts(times).any(it => it is "Sun 1:40 AM CDT" | "Sun 1:40 AM UTC+11:00")
+        expect not tab.overflows_horizontally(times)
+      }
+    }
+  })
+}
+
 // ## Any zone
 
 // What a clock on the site's wall shows. If it shows the same within two hours either way, this has

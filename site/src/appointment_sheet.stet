@@ -28,7 +28,7 @@ const whole_visit = data_table.Query { page_size: most_appointments }
 
 pub view AppointmentSheet(roster: Roster) {
   live columns = [
-    data_table.column("time", "Time", sortable: false, width: 120, cell_class: "card-top"),
+    data_table.column("time", "Time", sortable: false, width: 120, cell_class: "card-top wrap"),
     data_table.column("name", "Name", sortable: false, width: 170, cell_class: "card-top wrap"),
     data_table.column("trade", "Trade", sortable: false, width: 130, cell_class: "wrap"),
     data_table.column("phone", "Phone", sortable: false, width: 150, cell_class: "wrap"),

@@ -14,7 +14,7 @@
 .ticket button { min-height: 2.75rem; background: #ffffff26; color: white }
 .ticket button:hover { background: #ffffff40 }
 .times { display: grid; grid-template-columns: repeat(auto-fill, minmax(6.5rem, 1fr)); gap: .5rem }
-.times button { min-height: 2.75rem }
+.times button { min-height: 2.75rem; white-space: normal }
 
 @media (min-width: 44rem) {
   .ticket { grid-template-columns: 2fr 3fr }
