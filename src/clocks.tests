@@ -183,7 +183,7 @@ test "around any change of the clocks, the form, the pages and the mail give the
 // This goes back to 2014, when Moscow's clocks went back and its time kept its name.
 test "in every zone, a visit's timetable has what its mail would say, and no two times alike" {
   set_time_limit(2m)
-  year = each(2014, 2027, 2028)
+  (year, early_by) = (each(2014, 2027, 2028), each(-30m, 3h, 6h + 30m))
   for name in tzdata.names() {
     site = tzdata.load(name) else panic("it's listed")
     var change = time.Date { year, month: 1, day: 1 }.start_of_day()
@@ -191,7 +191,7 @@ test "in every zone, a visit's timetable has what its mail would say, and no two
       change = next
       var details = details_for("Pier", 1, 12)
       (details.occasion.zone, details.occasion.minutes_each) = (name, 30)
-      saved = Visit { details, counselor_id: "", starts: change - 3h }
+      saved = Visit { details, counselor_id: "", starts: change - early_by }
       times = saved.timetable()
       shown = List.filled_by(13, slot => times.at(slot))
       expect shown == List.filled_by(13, slot => saved.clock_at(slot))

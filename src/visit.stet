@@ -69,6 +69,10 @@ pub fn Visit.timetable(self) -> Timetable {
     minutes_each: @details.occasion.minutes_each,
   }
 
+  // Every board lists every visit, and most are more than a day from any change of the clocks.
+  is_near_change = site.next_change(@starts - 24h) is some(change) and change <= @ends() + 24h
+  if not is_near_change { return times }
+
   for slot in 1..=@details.limit {
     shown = site_clock.read(site, @time_of(slot))
     if shown != times.at(slot) { times.changes.push((slot, shown)) }
