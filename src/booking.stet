@@ -99,13 +99,6 @@ pub fn State.sign_up(edit self, edit tx: Tx, visit_id: Str) {
     }
   }
 
-  // Everyone whom it books is told which other visits they came off.
-  claim every id: Text {
-    if succeeds and @is_booked(id, visit_id) and not old @is_booked(id, visit_id) {
-      @names_lost_choices(old self, id, visit_id)
-    }
-  }
-
   claim if succeeds and old @is_valid() { @is_valid() }
 
   check_is_member(tx)
