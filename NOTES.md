@@ -1,7 +1,7 @@
 # Notes
 
 ## Open questions about the spec
-None.
+- **Should a member still be told which visits they came off, if their time is marked before they've read of it?** A mark takes away unread news of that appointment, and its mail if that's still waiting, since a member gets no news of a marked time. That can happen to a walk-up who is booked and marked Seen at once. Their board still shows that their name is down nowhere.
 
 ## Rules that always hold
 

@@ -18,7 +18,7 @@ A visit is *live* while it's gathering names or confirmed, and isn't over. It *c
 Three limits apply to all the proofs:
 - They take Stet's store and sign-in on trust, and start from an empty store. Rows that another release saved aren't covered, but the server tests their counts, times, overlaps, records and updates as it starts.
 - They're about what the server saves and sends. The page and the mail are only tested.
-- A *time* is one of a visit's appointments in order: its first, its second and so on. **The hour that people are shown for it is only tested,** and REVIEWS.md has two cases where it misleads.
+- A *time* is one of a visit's appointments in order: its first, its second and so on. **The hour that people are shown for it is only tested.** The server works it out for both the page and the mail, and the compiler checks that the page calls none of Stet's functions that go by the device's clock rules.
 
 ### Proved of every change
 **Visits**
@@ -48,11 +48,13 @@ Three limits apply to all the proofs:
 
 **Updates**
 - A member gets an update when they get an appointment, unless it comes back by clearing a mark. If a counselor booked them, it records which, and the cap on mail doesn't apply to it.
+- If getting an appointment takes a member off other visits, they get an update, even when it comes back by clearing a mark. It records each of those visits' site and start at that moment, and no other visit.
 - A member gets an update when they lose a place to a cancellation or a lapse, or when the directions for their appointment change. Unread news of a booking that still stands isn't lost to later news.
 - A counselor has an update when their visit is confirmed, or someone else cancels it. That a confirmation replaces unread news of a handover isn't proved.
+- A counselor gets a new update whenever someone else changes their visit's details. While it's unread, only news of another edit replaces it, until the visit closes or changes hands. Both leave out a former counselor who is booked there as a member.
 - Both counselors get an update at a handover, except for whoever made it, or one who is booked there as a member.
 - An update only goes to someone on that visit, or its old or new counselor.
-- An update's kind, such as "booked" or "canceled", is true for as long as it's kept. While it's true, nobody else can remove it, though later news may replace it. The sites and people that it names are only tested.
+- An update's kind, such as "booked" or "canceled", is true for as long as it's kept. While it's true, nobody else can remove it, though later news may replace it. The words that are shown for it are only tested.
 
 ### Proved of each action
 The rules above say who may make a change, and not which button makes it. So these are proved one by one, and a new action has no such proof until it's given one. Most are about the function that does the work. That each request calls it rightly, and refuses a screen that's out of date, is only tested.
@@ -73,12 +75,13 @@ The rules above say who may make a change, and not which button makes it. So the
 - Saving a profile or dismissing an update changes no visit, and nobody's place.
 - Disabling someone or changing their role changes no visit.
 - An edit cancels nothing, and a cancellation changes no other visit. Neither hands a visit over, and nor does a proposal.
+- Unless it confirms the visit, a counselor's own edit gives them no update about it, and nor does a save that changes nothing.
 - A handover changes just that visit's counselor, and nobody's place.
 - Booking a member changes no visit, and nobody else's place.
 - None of the above changes a guest or a mark.
 - Booking or removing a guest changes no visit, and no member's place.
 - A mark changes no visit, and ends just the appointment at that time.
-- Clearing changes no visit, no count of booked times, and nobody else's place or mark. It costs nobody an appointment, and saves no update. At a live visit it does take that member's name off other visits, but once the visit is over it changes nobody's place.
+- Clearing changes no visit, no count of booked times, and nobody else's place or mark. It costs nobody an appointment. At a live visit it does take that member's name off other visits, but once the visit is over it changes nobody's place. It only saves an update for a member who comes off other visits, and the cap on mail doesn't apply to that.
 
 **Nobody is disabled or made a member while they have a live visit.** That's proved of both actions, and the compiler checks that no other code disables, deletes or demotes an account. The one exception is an invitation, which sets a role. It's only tested that someone who has accepted can't be invited again.
 
@@ -98,6 +101,8 @@ Someone who is disabled or made a counselor is left with no appointment or choic
 - **Scheduling:** that a good proposal or cancellation is accepted, which time zones are offered and refused, working out when a visit starts, the order of times at a confirmation, and closing a visit on time.
 - **Accounts:** who counts as a current member, finding one, and which visits a refusal names or are marked as needing a counselor.
 - **Mail:** who gets it, what it says, its order, that it isn't doubled, and counting it toward the cap.
+- **Hours:** that the form's preview, the pages and the mail agree, and that no two times of a visit read alike. Those tests go through every zone's changes of the clocks in three years, and read the pages and the mail for eight zones.
+- **The page:** that a second tap saves nothing more, and that the edit form keeps what was typed or says what won't be saved.
 - **Lists and figures:** which updates are shown, which visits are in the rounds, the history's counts, which free times are open or unused, and how many visits a booking or a clearing would take a member off.
 
 ## Page parts

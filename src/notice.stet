@@ -30,9 +30,8 @@ pub type Event =
 
 pub table Event.is_for_counselors(self) -> Bool {
   :confirmed or :handed_to_you or :handed_away or :canceled_by_colleague => true
-  :edited(_)                                         => true
-  :booked(_) or :given_back(_) or :new_directions(_) => false
-  :canceled(_) or :lapsed                            => false
+  :edited(_) => true
+  :booked(_) or :given_back(_) or :new_directions(_) or :canceled(_) or :lapsed => false
 }
 
 // The `came_off` of a booking that this is news of. New directions carry that along if it's unread.
