@@ -426,10 +426,16 @@ test "a booked time is one of its visit's times" {
   for slot in [1, 2] {
     var before = sample_state()
     appoint(edit before, "bo", "yard", slot)
-    lowered = Visit { ..before.visit("yard"), details: details_for("Pier", 2, 2) }
-    expect broken_in(before, tx_of(counselor, Moment.epoch()), db => db.visits.put("yard", lowered))
-      == if slot == 2 { some(rule) } else { none }
+    expect broken_in(before, tx_of(counselor, Moment.epoch()), db => {
+      edit_yard(edit db, it => { it.limit = 2 })
+    }) == if slot == 2 { some(rule) } else { none }
   }
+}
+
+// The yard is Eva's, so this tells her.
+fn edit_yard(edit db: State, change: fn(edit Details), now: Moment = Moment.epoch()) {
+  _ = db.visits.update("yard", it => change(edit it.details))
+  db.notices.put(("eva", "yard"), Notice { event: :edited(false), at: now })
 }
 
 fn seat_guest(edit db: State, visit_id: Str, slot: Int, name: GuestName = "Gus") {
@@ -465,7 +471,7 @@ test "a guest's time is one of the visit's, isn't given twice, and is in its out
   rule = "a booked time is one of its visit's times"
   expect broken_by(counselor, db => seat_guest(edit db, "yard", 3)) == rule
   expect broken_in(state_with_guest(), tx_of(counselor, Moment.epoch()), db => {
-    _ = db.visits.update("yard", it => { it.details.limit = 2 })
+    edit_yard(edit db, it => { it.limit = 2 })
   }) == rule
 
   expect broken_by(counselor, db => seat_guest(edit db, "yard", 0)) == "no time is given twice"
@@ -740,7 +746,7 @@ test "everyone who is booked is told of new directions, and keeps unread news of
   )
 
   expect broken_in(before, tx_of(counselor, now), db => {
-    _ = db.visits.update("yard", it => { it.details.directions = "Use gate 4" })
+    edit_yard(edit db, it => { it.directions = "Use gate 4" }, now: now)
     if event is some(told) {
       db.notices.put((id_of("bo"), "yard"), Notice { event: told, at: now })
     }
