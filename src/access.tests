@@ -6,7 +6,8 @@ import server/two_worlds
 import ./account { email_of, joined, mailed_code, signed_in }
 import ./main { play }
 import ./office {
-  booking, clearing, counselor, details_for, marking, propose, seen_by, sign_up, signing_up,
+  booking, clearing, counselor, details_for, letters_to, marking, propose, seen_by, sent_to,
+  sign_up, signing_up, subjects,
 }
 import ./people { invited }
 import ./profiles { AboutMe }
@@ -207,14 +208,14 @@ test "a member's mail says nothing of anyone else" {
     wait(1m)
     end_visit(carmen, pier, :canceled)
     wait(1m)
-    sent = since.outgoing_calls("MAIL {email_of("bo")}")
+    sent = sent_to("bo", since)
     expect sent.map(it => it.header("To")) == ["bo@example.com", "bo@example.com"]
-    expect sent.map(it => it.header("Subject")) == [
+    expect subjects(sent) == [
       "Your benefits appointment is on Wednesday, March 3",
       "The benefits visit on Wednesday, March 3 is canceled",
     ]
 
-    expect sent.map(it => it.body.lines().filter(line => line != "")) == [
+    expect letters_to("bo", since) == [
       [
         "The visit to Pier has enough names, and it's on.",
         "Your appointment: Wednesday, March 3 at 11:00 AM",

@@ -1,25 +1,19 @@
 // What a counselor is told when a colleague edits their visit.
 import calls { Edit, Seen }
 import tasks
-import test_tabs { css }
-import server/scenarios { Checkpoint, TestClient, checkpoint, set_peer, wait }
+import test_tabs
+import server/scenarios { checkpoint, set_peer, wait }
 import ../share/details { Details }
 import ./main { play }
-import ./office { QuietDay, mail_to, quiet_day, revise, seen_by, sign_up, signing_up }
+import ./office {
+  QuietDay, letters_to, mail_to, news_of, quiet_day, revise, seen_by, sent_to, sign_up, signing_up,
+  subjects, updates_of,
+}
 import ./people { id_of, restart_with_accounts }
 import ./scheduling
 import ./updates
 
 with scenarios, test_tabs
-
-fn updates_of(person: TestClient) -> List<Text> { person.open_tab("/").texts(css(".update p")) }
-
-// Each mail's paragraphs, but for its link.
-fn letters_to(name: Str, since: Checkpoint) -> List<List<Text>> {
-  mail_to(name, since).map(it => {
-    it.lines().filter(line => line != "" and not line.starts_with("http")).map(line => copy line)
-  })
-}
 
 test "a counselor is told of a colleague's new directions, as the members are" {
   play(() => {
@@ -37,6 +31,7 @@ test "a counselor is told of a colleague's new directions, as the members are" {
         "Where: 1 Tower Road",
         "Gate 9",
         "Here's who has signed up:",
+        "https://app.example/visits/{tower}",
       ],
     ]
 
@@ -101,8 +96,7 @@ test "a sign-up that confirms the visit doesn't bury an edit that she hasn't rea
       and shown.contains("It's confirmed")
       and shown.contains("Gate 2")
     expect letters_to("Cara", since) is [sent] and sent.has("Gate 2")
-    expect since.outgoing_calls("MAIL cara@example.com")[0].header("Subject")
-      == "Your visit on Tuesday, March 9 is confirmed"
+    expect subjects(sent_to("Cara", since)) == ["Your visit on Tuesday, March 9 is confirmed"]
   })
 }
 
@@ -121,7 +115,7 @@ test "a counselor is told of an edit, in whichever order it and the last name ar
     ]
     simulate(only: [], () => {
       expect tasks.map_index(2, i => sent[i].send().status()) == [200, 200]
-      expect cara.send(Server.updates.mine()).map(it => it.news) is [:edited(shown)]
+      expect news_of(cara) is [:edited(shown)]
         and shown.is_confirmed
         and shown.directions == "Gate 2"
     })
@@ -149,6 +143,6 @@ test "a former counselor who is booked at their own visit keeps the news of thei
     restart_with_accounts(demoted: [id_of(dev, "Cara")])
     sign_up(cara, [tower])
     revise(dev, tower, it => { it.limit = 7 })
-    expect cara.send(Server.updates.mine()).map(it => it.news) == [:booked([])]
+    expect news_of(cara) == [:booked([])]
   })
 }

@@ -2,21 +2,19 @@
 import calls { Edit, Seen }
 import tasks
 import test_tabs { css }
-import server/scenarios { TestClient, becomes_true, checkpoint, move_clock, wait }
+import server/scenarios { becomes_true, checkpoint, move_clock, wait }
 import ./account { email_of, joined, signed_in }
 import ./history
 import ./main { play }
-import ./office { counselor, details_for, mail_to, propose, refusal, seen_by, sign_up }
+import ./office {
+  counselor, details_for, dismiss_updates, mail_to, news_of, propose, refusal, seen_by, sign_up,
+  updates_of,
+}
 import ./people { invited, restart_with_accounts }
 import ./rounds
 import ./scheduling
-import ./updates { News }
 
 with scenarios, test_tabs
-
-fn news_of(person: TestClient) -> List<News> {
-  person.send(Server.updates.mine()).map(it => it.news)
-}
 
 test "a visit that's handed over keeps its names, and its old counselor can then leave" {
   play(() => {
@@ -34,10 +32,8 @@ test "a visit that's handed over keeps its names, and its old counselor can then
     expect mail_to("Dev", since) is [to_dev]
       and to_dev.contains("Tower has been handed over to you. It's still gathering names.")
       and to_dev.contains("When: Wednesday, March 3 at 11:00 AM")
-    expect cara.open_tab("/").texts(css(".update p"))
-      == ["Your visit to Tower on Mar 3 has been handed over to Dev."]
-    expect dev.open_tab("/").texts(css(".update p"))
-      == ["The visit to Tower on Mar 3 has been handed over to you."]
+    expect updates_of(cara) == ["Your visit to Tower on Mar 3 has been handed over to Dev."]
+    expect updates_of(dev) == ["The visit to Tower on Mar 3 has been handed over to you."]
     expect mail_to("ann", since).is_empty() and mail_to("admin", since).is_empty()
 
     admin.send(disabling)
@@ -125,10 +121,7 @@ test "a former counselor who is booked at their own visit is only told of it as 
     tower = propose(cara, "Tower", 1, 4, day: 1)
     restart_with_accounts(demoted: [cara_id])
     sign_up(cara, [tower])
-    if is_read {
-      cara.send(Server.updates.dismiss(tower, cara.send(Server.updates.mine())[0].at))
-    }
-
+    if is_read { dismiss_updates(cara) }
     dev.send(Server.scheduling.hand_over(tower, dev_id))
     expect news_of(cara) == if is_read { [] } else { [:booked([])] }
     expect seen_by(cara, tower).mine == :booked(0)

@@ -6,7 +6,7 @@ import ./account { signed_in }
 import ./history { Attendance }
 import ./main { play }
 import ./office {
-  Day, booking, clearing, mail_to, marking, propose, refusal, seen_by, set_clock, sign_up,
+  Day, booking, clearing, mail_to, marking, news_of, propose, refusal, seen_by, set_clock, sign_up,
   signing_up, tower_day,
 }
 import ./people { id_of }
@@ -69,12 +69,12 @@ test "a member who is marked can sign up there again, and only that row has thei
     (shown, since) = (ann.send(Server.visits.upcoming()), checkpoint())
     cara.send(marking(cara, tower, 1, :missed))
     expect ann.send(Server.visits.upcoming()) == shown
-    expect mail_to("Bo", since).is_empty() and bo.send(Server.updates.mine()).is_empty()
+    expect mail_to("Bo", since).is_empty() and news_of(bo).is_empty()
 
     expect bo.send(signing_up(bo, tower)) == :booked(2)
     cara.send(marking(cara, tower, 1, :seen))
     expect record_of(cara, tower)[1..] == ["1 Bo seen", "2 Bo unmarked 555-0100 Pension"]
-    expect bo.send(Server.updates.mine()).map(it => it.news) == [:booked([])]
+    expect news_of(bo) == [:booked([])]
   })
 }
 
@@ -106,8 +106,8 @@ test "a cancellation isn't news to someone who is marked, keeps their mark, and 
     set_clock(11, 15)
     cara.send(Server.scheduling.cancel(tower, Seen.of(:confirmed), ""))
     expect mail_to("Bo", since).size == 1 and mail_to("Ann", since).is_empty()
-    expect bo.send(Server.updates.mine()).map(it => it.news) == [:canceled(true)]
-    expect ann.send(Server.updates.mine()).is_empty()
+    expect news_of(bo) == [:canceled(true)]
+    expect news_of(ann).is_empty()
 
     set_clock(11, 30)
     for slot in [0, 1] {
@@ -191,7 +191,7 @@ test "clearing a mark gives the appointment back with no news, and the member ca
     since = checkpoint()
     cara.send(marking(cara, tower, 1, :missed))
     cara.send(clearing(cara, tower, 1))
-    expect mail_to("Bo", since).is_empty() and bo.send(Server.updates.mine()).is_empty()
+    expect mail_to("Bo", since).is_empty() and news_of(bo).is_empty()
     kill()
     start([])
     expect record_of(cara, tower) == ["0 Ann unmarked", "1 Bo unmarked 555-0100 Pension"]
@@ -217,7 +217,7 @@ test "a cancellation is news to someone whose mark was cleared, and stops cleari
     if is_cleared {
       for (name, member) in [("Ann", ann), ("Bo", bo)] {
         expect mail_to(name, since) is [sent] and sent.contains("your appointment is off")
-        expect member.send(Server.updates.mine()).map(it => it.news) == [:canceled(true)]
+        expect news_of(member) == [:canceled(true)]
       }
 
       expect record_of(cara, tower) == ["0 Ann unmarked", "1 Bo unmarked"]
@@ -370,8 +370,7 @@ test "clearing takes a member off other visits only at a live visit, and if the 
     cara.send(knowing)
     expect (seen_by(bo, mill).mine, seen_by(bo, mill).count)
       == if is_over { (:name_down, 1) } else { (:booked_elsewhere, 0) }
-    expect (mail_to("Bo", since).size, bo.send(Server.updates.mine()).size)
-      == if is_over { (0, 0) } else { (1, 1) }
+    expect (mail_to("Bo", since).size, news_of(bo).size) == if is_over { (0, 0) } else { (1, 1) }
   })
 }
 
@@ -386,13 +385,13 @@ test "a member who gets their appointment back isn't left with news that they ne
       cara.send(Server.scheduling.hand_over(tower, id_of(cara, name)))
     }
 
-    expect bo.send(Server.updates.mine()).map(it => it.news) == [:handed_away("Cara")]
+    expect news_of(bo) == [:handed_away("Cara")]
     admin.send(Server.people.set_role(id, :member))
     cara.send(clearing(cara, tower, 1))
     expect seen_by(bo, tower).mine == :booked(1)
 
     admin.send(Server.people.set_role(id, :counselor))
-    expect bo.send(Server.updates.mine()).is_empty()
+    expect news_of(bo).is_empty()
   })
 }
 

@@ -1,8 +1,11 @@
 // What the scenes share. A scene starts on Monday, March 1, 2027, at 09:00 UTC, which is 3 AM in
 // Chicago, where these visits are.
 import calls { Edit, ExportCall, Seen }
+import test_tabs { BrowserTab, css }
 import time
-import server/scenarios { Checkpoint, TestClient, checkpoint, last_as_reply, move_clock, wait }
+import server/scenarios {
+  Checkpoint, OutgoingCall, TestClient, checkpoint, last_as_reply, move_clock, wait,
+}
 import ../share/details { Details, Occasion }
 import ./account { email_of }
 import ./entry { Mark }
@@ -11,7 +14,7 @@ import ./rounds
 import ./scheduling
 import ./sheet
 import ./sign_ups
-import ./updates
+import ./updates { News }
 import ./visits { Listing, Standing }
 
 pub fn counselor(name: Str = "Carmen") -> TestClient { invited(name, :counselor).0 }
@@ -78,10 +81,41 @@ pub fn clearing(staff: TestClient, id: Str, slot: Size) -> ExportCall<()> {
   Server.sheet.clear_mark(id, slot, Seen.of(shown.holder), Seen.of(shown.cost_of_clearing))
 }
 
+// ## Updates and mail
+
+// The words of each update on a board that's open.
+pub fn updates_on(tab: BrowserTab) -> List<Text> { tab.texts(css(".update p")) }
+
+// The same, on a board that's opened now.
+pub fn updates_of(person: TestClient) -> List<Text> { updates_on(person.open_tab("/")) }
+
+// What the server sends for each update, even one that the board wouldn't show.
+pub fn news_of(person: TestClient) -> List<News> {
+  person.send(Server.updates.mine()).map(it => it.news)
+}
+
+pub fn dismiss_updates(person: TestClient) {
+  for update in person.send(Server.updates.mine()) {
+    person.send(Server.updates.dismiss(update.visit_id, update.at))
+  }
+}
+
+// Each mail that the relay has been given for this person so far.
+pub fn sent_to(name: Str, since: Checkpoint) -> List<OutgoingCall> {
+  since.outgoing_calls("MAIL {email_of(name)}")
+}
+
+pub fn subjects(sent: [OutgoingCall]) -> List<Text> { sent.map(it => it.header("Subject")) }
+
 // Waits for any mail that's on its way, and returns the text of each that this person was sent.
 pub fn mail_to(name: Str, since: Checkpoint) -> List<Text> {
   wait(30s)
-  since.outgoing_calls("MAIL {email_of(name)}").map(call => last_as_reply([call]).body)
+  sent_to(name, since).map(call => last_as_reply([call]).body)
+}
+
+// The same, as each mail's paragraphs, of which the last is its link.
+pub fn letters_to(name: Str, since: Checkpoint) -> List<List<Text>> {
+  mail_to(name, since).map(it => it.lines().filter(line => line != "").map(line => copy line))
 }
 
 // ## Tower's day
@@ -131,12 +165,6 @@ pub fn quiet_day() -> QuietDay {
   wait(5s)
   for person in [copy cara, copy ann, copy bo] { dismiss_updates(person) }
   QuietDay { tower, mill, cara, dev, ann, bo, cy, di }
-}
-
-fn dismiss_updates(person: TestClient) {
-  for update in person.send(Server.updates.mine()) {
-    person.send(Server.updates.dismiss(update.visit_id, update.at))
-  }
 }
 
 // Moves to this time on the site's clocks, on Tower's day or some days after.

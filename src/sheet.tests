@@ -3,11 +3,11 @@ import calls { Edit, Seen }
 import tasks
 import test_tabs { css }
 import server/scenarios { TestClient, checkpoint, set_peer, wait }
-import ./account { email_of, joined, signed_in }
+import ./account { email_of, signed_in }
 import ./main { play }
 import ./office {
-  Day, booking, counselor, mail_to, propose, refusal, revise, seen_by, set_clock, sign_up,
-  signing_up, tower_day,
+  Day, booking, counselor, letters_to, mail_to, propose, refusal, revise, seen_by, set_clock,
+  sign_up, signing_up, tower_day, updates_of, updates_on,
 }
 import ./people { id_of, invited }
 import ./profiles { AboutMe }
@@ -35,13 +35,13 @@ test "a member whom a counselor books comes off other visits, and is told by who
     later = checkpoint()
     dev.send(booking(dev, "Cy", tower, 4))
     expect seen_by(cy, tower).mine == :booked(4) and seen_by(cy, bridge).count == 0
-    expect mail_to("Cy", later) is [sent]
-      and sent.lines().filter(line => line != "")[..2] == [
+    expect letters_to("Cy", later) is [sent]
+      and sent[..2] == [
         "Dev has booked you an appointment at Tower.",
         "Your appointment: Tuesday, March 2 at 12:20 PM",
       ]
 
-    expect cy.open_tab("/").texts(css(".update p"))
+    expect updates_of(cy)
       == ["Dev booked you at Tower on Mar 2, so your name came off Bridge on Mar 16 at 11:00 AM."]
 
     // It's his like any other.
@@ -124,14 +124,14 @@ test "news of new directions still names the counselor whose booking is unread" 
     set_peer("smtp", :down)
     dev.send(booking(dev, "Di", tower, 4))
     tab = di.open_tab("/")
-    expect tab.texts(css(".update p")) == ["Dev booked you at Tower on Mar 2."]
+    expect updates_on(tab) == ["Dev booked you at Tower on Mar 2."]
     wait(1s)
     revise(cara, tower, it => { it.directions = "Use gate 4" })
     set_peer("smtp", :ok)
     wait(2m)
     expect mail_to("Di", since) is [sent]
       and sent.starts_with("Dev has booked you an appointment. The visit to Tower is on, and")
-    expect tab.texts(css(".update p"))
+    expect updates_on(tab)
       == ["Dev booked you at Tower on Mar 2. Its directions have changed: Use gate 4"]
   })
 }

@@ -4,8 +4,8 @@ import server/scenarios { checkpoint, kill, set_peer, start, wait }
 import ./account { joined, signed_in }
 import ./main { play }
 import ./office {
-  QuietDay, counselor, details_for, mail_to, marking, propose, quiet_day, revise, seen_by,
-  set_clock, sign_up,
+  QuietDay, counselor, details_for, letters_to, mail_to, marking, news_of, propose, quiet_day,
+  revise, seen_by, set_clock, sign_up, updates_of, updates_on,
 }
 import ./people { invited }
 import ./scheduling
@@ -27,10 +27,10 @@ test "everyone on a visit is told when it's confirmed, and which choices they've
       and to_ann.contains("Wednesday, March 3 at 11:00 AM")
       and to_ann.contains("https://app.example/visits/{pier}")
     expect mail_to("bo", since) is [to_bo] and to_bo.contains("Wednesday, March 3 at 11:20 AM")
-    expect mail_to("cy", since).is_empty() and cy.send(Server.updates.mine()).is_empty()
+    expect mail_to("cy", since).is_empty() and news_of(cy).is_empty()
 
     tab = ann.open_tab("/")
-    expect tab.texts(css(".update p")) == [
+    expect updates_on(tab) == [
       "You're booked at Pier on Mar 3, so your name came off Mill on Mar 4 at 11:00 AM and Yard on Mar 5 at 11:00 AM.",
     ]
     tab.click("Dismiss the update about Pier")
@@ -50,7 +50,7 @@ test "a cancellation replaces the news of a booking, and isn't dismissed along w
     carmen.send(Server.scheduling.cancel(pier, Seen.of(:confirmed), "Flooded."))
     ann.send(Server.updates.dismiss(pier, booked_at))
     expect mail_to("ann", since) is [sent] and sent.contains("your appointment is off.\n\nFlooded.")
-    expect ann.open_tab("/").texts(css(".update p"))
+    expect updates_of(ann)
       == ["The visit to Pier on Mar 3 was canceled, so your appointment is off. Flooded."]
   })
 }
@@ -64,7 +64,7 @@ test "a member is told of each choice that's canceled or lapses, newest first" {
     carmen.send(Server.scheduling.cancel(mill, Seen.of(:gathering), "Rain."))
     wait(9h)
     expect mail_to("ann", since) is [sent] and sent.contains("your name is off its list")
-    expect ann.open_tab("/").texts(css(".update p")) == [
+    expect updates_of(ann) == [
       "The visit to Pier on Mar 1 didn't get enough names in time.",
       "The visit to Mill on Mar 3 was canceled, so your name came off it. Rain.",
     ]
@@ -83,7 +83,7 @@ test "mail waits out a broken relay, and isn't sent for an appointment that's be
     set_peer("smtp", :ok)
     wait(15m)
     expect mail_to("bo", since).size == 1 and mail_to("ann", since).is_empty()
-    expect ann.send(Server.updates.mine()).is_empty()
+    expect news_of(ann).is_empty()
   })
 }
 
@@ -93,12 +93,12 @@ test "a counselor is told when their own visit is confirmed" {
     (pier, since) = (propose(carmen, "Pier", 1, 5), checkpoint())
     sign_up(ann, [pier])
     expect mail_to("Carmen", since) is [sent] and sent.contains("Wednesday, March 3 at 11:00 AM")
-    expect mail_to("Dev", since).is_empty() and dev.send(Server.updates.mine()).is_empty()
-    expect carmen.open_tab("/").texts(css(".update p"))
+    expect mail_to("Dev", since).is_empty() and news_of(dev).is_empty()
+    expect updates_of(carmen)
       == ["Your visit to Pier on Mar 3 has enough names, and is now on your rounds."]
 
     dev.send(Server.scheduling.cancel(pier, Seen.of(:confirmed), ""))
-    expect carmen.send(Server.updates.mine()).map(it => it.news) == [:canceled_by_colleague]
+    expect news_of(carmen) == [:canceled_by_colleague]
   })
 }
 
@@ -115,9 +115,9 @@ test "a counselor is told why a colleague canceled their visit, but not of their
     expect mail_to("Dev", since) is [sent]
       and sent.contains("Tower on Wednesday, March 3")
       and sent.contains("Site closed")
-    expect dev.open_tab("/").texts(css(".update p"))
+    expect updates_of(dev)
       == ["Your visit to Tower on Mar 3 was canceled, so you don't need to go. Site closed"]
-    expect mail_to("Cara", since).is_empty() and cara.send(Server.updates.mine()).is_empty()
+    expect mail_to("Cara", since).is_empty() and news_of(cara).is_empty()
   })
 }
 
@@ -136,7 +136,7 @@ test "a booked member is told of new directions, and still of their booking" {
       and sent.contains("Use gate 4")
       and not sent.contains("Use gate 1")
     expect mail_to("bo", since) is [to_bo] and to_bo.contains("Wednesday, March 3 at 11:00 AM")
-    expect ann.open_tab("/").texts(css(".update p")) == [
+    expect updates_of(ann) == [
       "You're booked at Tower on Mar 3, so your name came off Mill on Mar 4 at 11:00 AM. Its directions have changed: Use gate 4",
     ]
 
@@ -157,7 +157,7 @@ test "each change of directions is news, even once the last has been read, or if
     }
 
     tab = ann.open_tab("/")
-    expect tab.texts(css(".update p"))
+    expect updates_on(tab)
       == ["You're booked at Tower on Mar 3. Its directions have changed: Use gate 4"]
     tab.click("Dismiss the update about Tower")
     wait(30s)
@@ -165,9 +165,9 @@ test "each change of directions is news, even once the last has been read, or if
     since = checkpoint()
     revise(cara, tower, it => { it.directions = "" })
     expect mail_to("ann", since) is [sent] and sent.contains("its directions have been removed.")
-    expect tab.texts(css(".update p")) == ["The directions for Tower on Mar 3 have been removed."]
+    expect updates_on(tab) == ["The directions for Tower on Mar 3 have been removed."]
     ann.send(Server.sign_ups.give_up(tower))
-    expect ann.send(Server.updates.mine()).is_empty()
+    expect news_of(ann).is_empty()
   })
 }
 
@@ -177,7 +177,7 @@ test "a name that's only down isn't told of new directions, until its booking ha
     (tower, since) = (propose(cara, "Tower", 2, 4), checkpoint())
     sign_up(ann, [tower])
     revise(cara, tower, it => { it.directions = "Use gate 3" })
-    expect mail_to("ann", since).is_empty() and ann.send(Server.updates.mine()).is_empty()
+    expect mail_to("ann", since).is_empty() and news_of(ann).is_empty()
 
     revise(cara, tower, it => {
       it.directions = "Use gate 4"
@@ -185,7 +185,7 @@ test "a name that's only down isn't told of new directions, until its booking ha
     })
 
     expect mail_to("ann", since) is [sent] and sent.contains("Use gate 4")
-    expect ann.send(Server.updates.mine()).map(it => it.news) == [:booked([])]
+    expect news_of(ann) == [:booked([])]
   })
 }
 
@@ -195,9 +195,9 @@ test "news of a booking goes once the visit is over, or the member is made a cou
     pier = propose(carmen, "Pier", 1, 2, day: 1)
     for member in [copy ann, copy bo] { sign_up(member, [pier]) }
     signed_in("admin").send(Server.people.set_role(bo_id, :counselor))
-    expect bo.send(Server.updates.mine()).is_empty() and ann.send(Server.updates.mine()).size == 1
+    expect news_of(bo).is_empty() and news_of(ann).size == 1
     wait(9h)
-    expect ann.send(Server.updates.mine()).is_empty()
+    expect news_of(ann).is_empty()
   })
 }
 
@@ -213,16 +213,16 @@ test "an update names each visit that a member came off by its day and hour, as 
     sign_up(cy, yards)
     sign_up(di, yards[..1])
     told = "You're booked at Yard on Mar 16, so your name came off Yard on Mar 16 at 6:00 PM and Yard on Mar 17 at 11:00 AM."
-    expect cy.open_tab("/").texts(css(".update p")) == [told]
+    expect updates_of(cy) == [told]
 
     revise(cara, yards[2], it => {
       it.occasion = details_for("Pier", 2, 6, day: 18, hour: 9).occasion
     })
 
-    expect cy.open_tab("/").texts(css(".update p")) == [told]
+    expect updates_of(cy) == [told]
     kill()
     start([])
-    expect cy.open_tab("/").texts(css(".update p")) == [told]
+    expect updates_of(cy) == [told]
   })
 }
 
@@ -248,8 +248,8 @@ test "a member is told of a clearing just if it takes them off other visits, wha
       tab.click("Clear the mark")
     }
 
-    sent = mail_to("Bo", since)
-    shown = bo.open_tab("/").texts(css(".update p"))
+    sent = letters_to("Bo", since)
+    shown = updates_of(bo)
     expect seen_by(bo, tower).mine == :booked(1) and seen_by(bo, mill).count == 0
     if not is_down_for_mill {
       expect sent.is_empty() and shown.is_empty()
@@ -260,7 +260,7 @@ test "a member is told of a clearing just if it takes them off other visits, wha
       "You have your appointment at Tower on Mar 2 at 11:20 AM again, so your name came off Mill on Mar 9 at 11:00 AM.",
     ]
 
-    expect sent.map(it => it.lines().filter(line => line != "")) == [
+    expect sent == [
       [
         "You have your appointment at Tower again, so your name came off Mill on March 9 at 11:00 AM.",
         "Your appointment: Tuesday, March 2 at 11:20 AM",

@@ -2,23 +2,18 @@
 import calls { Seen }
 import tasks
 import server/scenarios {
-  Checkpoint, OutgoingCall, TestClient, checkpoint, move_clock, set_disk_fault, set_peer, wait,
+  OutgoingCall, TestClient, checkpoint, move_clock, set_disk_fault, set_peer, wait,
 }
-import ./account { email_of, joined, signed_in }
+import ./account { joined, signed_in }
 import ./main { play }
-import ./office { counselor, mail_to, propose, revise, sign_up, signing_up }
+import ./office {
+  counselor, letters_to, mail_to, news_of, propose, revise, sent_to, sign_up, signing_up, subjects,
+}
 import ./people { invited, restart_with_accounts }
 import ./scheduling
 import ./sign_ups
-import ./updates
 
 with scenarios
-
-fn sent_to(name: Str, since: Checkpoint) -> List<OutgoingCall> {
-  since.outgoing_calls("MAIL {email_of(name)}")
-}
-
-fn subjects(sent: [OutgoingCall]) -> List<Text> { sent.map(it => it.header("Subject")) }
 
 fn booked(day: Str) -> Text { "Your benefits appointment is on {day}" }
 fn canceled(day: Str) -> Text { "The benefits visit on {day} is canceled" }
@@ -80,7 +75,7 @@ test "directions that change while the relay is down leave one mail, with all th
     wait(15m)
     expect subjects(sent_to("ann", since))
       == ["New directions for your benefits appointment on Wednesday, March 3"]
-    expect mail_to("ann", since)[0].lines().filter(line => line != "") == [
+    expect letters_to("ann", since)[0] == [
       "The visit to Pier is on, and its directions have changed.",
       "Your appointment: Wednesday, March 3 at 11:40 AM",
       "Where: 1 Pier Road",
@@ -146,8 +141,7 @@ test "news only reaches an account that's in use, and news of rounds only a coun
     expect sent_to("ann", since).size == if change is :disabled { 0 } else { 1 }
     expect sent_to("carmen", since).size == if is_counselor { 1 } else { 0 }
     if change is not :disabled {
-      expect signed_in("carmen").send(Server.updates.mine()).size
-        == if is_counselor { 1 } else { 0 }
+      expect news_of(signed_in("carmen")).size == if is_counselor { 1 } else { 0 }
     }
   })
 }
@@ -292,7 +286,7 @@ test "a member who books 12 times in an hour gets 10 mails, and still that of a 
     since = checkpoint()
     for _ in 0..12 { book_again(bo, tower) }
     expect mail_to("bo", since).size == 10
-    expect bo.send(Server.updates.mine()).map(it => it.news) == [:booked([])]
+    expect news_of(bo) == [:booked([])]
 
     cara.send(Server.scheduling.cancel(tower, Seen.of(:confirmed), ""))
     wait(1m)
