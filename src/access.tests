@@ -1,4 +1,4 @@
-import calls { Edit, Seen }
+import calls { Seen }
 import server/access_test { Customer }
 import server/request_search
 import server/scenarios { TestClient, anonymous, checkpoint, move_clock, wait }
@@ -6,11 +6,10 @@ import server/two_worlds
 import ./account { email_of, joined, mailed_code, signed_in }
 import ./main { play }
 import ./office {
-  booking, clearing, counselor, details_for, letters_to, marking, propose, seen_by, sent_to,
-  sign_up, signing_up, subjects,
+  booking, clearing, counselor, details_for, letters_to, marking, propose, revise, revising,
+  seen_by, sent_to, sign_up, signing_up, subjects, write_profile, writing_profile,
 }
 import ./people { invited }
-import ./profiles { AboutMe }
 import ./roles { Role }
 import ./scheduling
 import ./sign_ups
@@ -201,7 +200,7 @@ test "a member's mail says nothing of anyone else" {
   play(() => {
     (carmen, bo, other) = (counselor(), joined("bo"), joined(name))
     (pier, mill) = (propose(carmen, "Pier", 2, 4), propose(carmen, "Mill", 3, 4, day: 4))
-    _ = other.send(writing_topic(other, "My knee"))
+    write_profile(other, it => { it.topic = "My knee" })
     since = checkpoint()
     sign_up(other, [mill][..other_choices])
     for member in [bo, other] { sign_up(member, [pier]) }
@@ -257,8 +256,8 @@ test "a profile is hidden from other members, and from counselors until there's 
     _ = worlds.secretly_either(
       owner: ann,
       outsiders: [copy bo, copy carmen, anonymous()],
-      () => ann.post_call(writing_topic(ann, "My knee")),
-      () => ann.post_call(writing_topic(ann, "My back")),
+      () => ann.post_call(writing_profile(ann, it => { it.topic = "My knee" })),
+      () => ann.post_call(writing_profile(ann, it => { it.topic = "My back" })),
     )
 
     for outsider in [bo, carmen] { pry(outsider, pier) }
@@ -301,13 +300,12 @@ fn try_a_time(member: TestClient, staff: TestClient) {
 
 // Makes the calls that two_worlds can't make up by itself. Some are refused, which it compares too.
 fn pry(outsider: TestClient, visit_id: Str) {
-  details = seen_by(outsider, visit_id).details
   _ = outsider.post_call(signing_up(outsider, visit_id))
   for slot in [0, 3] {
     _ = outsider.post_call(Server.sign_ups.change_time(visit_id, slot))
   }
 
-  _ = outsider.post_call(Server.scheduling.update(visit_id, Edit.of(details, details)))
+  _ = outsider.post_call(revising(outsider, visit_id, _ => {}))
   _ = outsider.post_call(Server.scheduling.propose(details_for("Mill", 2, 4, day: 9)))
   _ = outsider.post_call(Server.scheduling.hand_over(visit_id, "nobody"))
   _ = outsider.post_call(Server.sheet.book_member(visit_id, 3, "nobody", Seen.of(0)))
@@ -315,11 +313,6 @@ fn pry(outsider: TestClient, visit_id: Str) {
   _ = outsider.post_call(Server.sheet.mark(visit_id, 2, Seen.of(:guest("Gus")), :seen))
   _ = outsider.post_call(Server.sheet.clear_mark(visit_id, 2, Seen.of(:guest("Gus")), Seen.of(0)))
   _ = outsider.post_call(Server.sheet.remove_guest(visit_id, 2, Seen.of(:guest("Gus"))))
-}
-
-fn writing_topic(member: TestClient, topic: Str) -> calls.ExportCall<AboutMe> {
-  saved = member.send(Server.profiles.mine())
-  Server.profiles.update(Edit.of(saved, AboutMe { ..saved, topic }))
 }
 
 // This sends generated requests, moves the clock and restarts the server.
@@ -371,7 +364,7 @@ fn set_up_users(name: Str) -> Customer {
 // This uses each of a visit's mutations, so that the search has a working request to vary. The
 // member ends with a topic, an update and an appointment, and one visit is left gathering names.
 fn add_visits(clerk: TestClient, member: TestClient, name: Str) {
-  _ = member.send(writing_topic(member, "{name}'s pension"))
+  write_profile(member, it => { it.topic = "{name}'s pension" })
   (pier, mill) = (propose(clerk, "Pier", 3, 3), propose(clerk, "Mill", 2, 3, day: 4))
   sign_up(member, [pier, mill])
   member.send(Server.sign_ups.take_name_off(pier))
@@ -386,8 +379,7 @@ fn add_visits(clerk: TestClient, member: TestClient, name: Str) {
   clerk.send(booking(clerk, name, yard, 1))
   member.send(Server.sign_ups.give_up(yard))
   sign_up(member, [yard])
-  lowering = Edit.of(details_for("Pier", 3, 3), details_for("Pier", 2, 3))
-  _ = clerk.send(Server.scheduling.update(pier, lowering))
+  revise(clerk, pier, it => { it.minimum = 2 })
 }
 
 // The visit starts on the next hour, which is 6 earlier on its site's clocks than in UTC.

@@ -6,7 +6,7 @@ import zone { LocalTime, Zone }
 import server/scenarios { checkpoint, wait }
 import ../share/details { Occasion }
 import ./main { play }
-import ./office { QuietDay, booking, counselor, details_for, mail_to, quiet_day, seen_by, sign_up }
+import ./office { Day, booking, counselor, details_for, mail_to, quiet_day, seen_by, sign_up }
 import ./people { invited }
 import ./scheduling
 import ./sign_ups
@@ -21,7 +21,7 @@ test "the page gives the hour that the mail does, though the browser has other c
   var details = details_for("Port", 1, 6, day: 5)
   details.occasion.zone = "America/Havana"
   play(() => {
-    QuietDay { cara, cy, .. } = quiet_day()
+    Day { cara, cy, .. } = quiet_day()
     (port, since) = (cara.send(Server.scheduling.propose(details)), checkpoint())
     tab = cy.open_tab("/")
     tab.click("Put my name down for Port")
@@ -36,7 +36,7 @@ test "the page gives the hour that the mail does, though the browser has other c
 test "on the night that the clocks go back, each time that comes twice says which it is" {
   set_time_limit(2m)
   play(() => {
-    QuietDay { tower, cara, ann, bo, cy, di, .. } = quiet_day()
+    Day { tower, cara, ann, bo, cy, di, .. } = quiet_day()
     form = cara.open_tab("/propose?like={tower}")
     for (label, text) in [
       ("Job site", "Night"),

@@ -3,7 +3,7 @@ import test_tabs { BrowserTab, css }
 import server/scenarios { TestClient, wait }
 import ../share/details { Details }
 import ./main { play }
-import ./office { QuietDay, details_for, quiet_day, revise, seen_by, sign_up }
+import ./office { Day, details_for, quiet_day, revise, seen_by, sign_up }
 import ./sign_ups
 
 with scenarios, test_tabs
@@ -18,7 +18,7 @@ fn save(tab: BrowserTab) { tab.press_in("Save changes", "enter") }
 test "a new date and address are said not to be saved while a name is down, and are once it's off" {
   comes_off = each(true, false)
   play(() => {
-    QuietDay { mill, cara, di, .. } = quiet_day()
+    Day { proposal: mill, cara, di, .. } = quiet_day()
     tab = cara.open_tab("/visits/{mill}/edit")
     tab.type("Date", "2027-03-10")
     tab.type("Address", "99 New Road")
@@ -45,7 +45,7 @@ test "a new date and address are said not to be saved while a name is down, and 
 test "a save that's refused while a name is down loses nothing that was typed" {
   limit = each("2", "40")  // The page refuses the first, and the server the second.
   play(() => {
-    QuietDay { mill, cara, di, .. } = quiet_day()
+    Day { proposal: mill, cara, di, .. } = quiet_day()
     tab = cara.open_tab("/visits/{mill}/edit")
     tab.type("Date", "2027-03-10")
     tab.type("Limit on appointments", limit)
@@ -65,7 +65,7 @@ test "a save that's refused while a name is down loses nothing that was typed" {
 
 test "the form says when a booking has ruled out a lower limit" {
   play(() => {
-    QuietDay { tower, cara, bo, .. } = quiet_day()
+    Day { tower, cara, bo, .. } = quiet_day()
     tab = cara.open_tab("/visits/{tower}/edit")
     tab.type("Limit on appointments", "4")
     bo.send(Server.sign_ups.change_time(tower, 3))
@@ -83,7 +83,7 @@ test "the form says when a booking has ruled out a lower limit" {
 
 test "a locked field that's half typed doesn't stop the rest, or change the preview" {
   play(() => {
-    QuietDay { mill, cara, di, .. } = quiet_day()
+    Day { proposal: mill, cara, di, .. } = quiet_day()
     tab = cara.open_tab("/visits/{mill}/edit")
     tab.type("Address", "")
     tab.type("First appointment", "09:00")
@@ -101,7 +101,7 @@ test "a locked field that's half typed doesn't stop the rest, or change the prev
 test "a colleague's move isn't taken for her own change, or undone by her save" {
   comes_off = each(true, false)
   play(() => {
-    QuietDay { mill, cara, dev, di, .. } = quiet_day()
+    Day { proposal: mill, cara, dev, di, .. } = quiet_day()
     tab = cara.open_tab("/visits/{mill}/edit")
     tab.type("Address", "99 New Road")
     tab.type(directions_label, "Gate 9")
@@ -125,7 +125,7 @@ test "a colleague's move isn't taken for her own change, or undone by her save" 
 
 test "a colleague's move that overtakes her save isn't undone when she saves again" {
   play(() => {
-    QuietDay { mill, cara, dev, .. } = quiet_day()
+    Day { proposal: mill, cara, dev, .. } = quiet_day()
     tab = cara.open_tab("/visits/{mill}/edit")
     tab.type(directions_label, "Gate 9")
     tab.set_network(:late_request(1s))
@@ -175,7 +175,7 @@ test "whatever names come and go, each change is saved unless the form said that
 ) {
   set_time_limit(5m)
   play(() => {
-    QuietDay { mill, cara, cy, di, .. } = quiet_day()
+    Day { proposal: mill, cara, cy, di, .. } = quiet_day()
     revise(cara, mill, it => { it.minimum = 2 })
     (tab, before) = (cara.open_tab("/visits/{mill}/edit"), seen_by(cara, mill).details)
     var entered = Set<Part>()

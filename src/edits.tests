@@ -1,15 +1,15 @@
 // What a counselor is told when a colleague edits their visit.
-import calls { Edit, Seen }
+import calls { Seen }
 import tasks
 import test_tabs
 import server/scenarios { checkpoint, set_peer, wait }
-import ../share/details { Details }
+import ./earlier_data { restart_with_accounts }
 import ./main { play }
 import ./office {
-  QuietDay, letters_to, mail_to, news_of, quiet_day, revise, seen_by, sent_to, sign_up, signing_up,
+  Day, letters_to, mail_to, news_of, quiet_day, revise, revising, sent_to, sign_up, signing_up,
   subjects, updates_of,
 }
-import ./people { id_of, restart_with_accounts }
+import ./people { id_of }
 import ./scheduling
 import ./updates
 
@@ -17,7 +17,7 @@ with scenarios, test_tabs
 
 test "a counselor is told of a colleague's new directions, as the members are" {
   play(() => {
-    QuietDay { tower, cara, dev, ann, bo, .. } = quiet_day()
+    Day { tower, cara, dev, ann, bo, .. } = quiet_day()
     since = checkpoint()
     revise(dev, tower, it => { it.directions = "Gate 9" })
     expect updates_of(cara) == [
@@ -45,7 +45,7 @@ test "a counselor is told of a colleague's new directions, as the members are" {
 
 test "a counselor is told of a colleague's move, but not of her own or of a save with no change" {
   play(() => {
-    QuietDay { mill, cara, dev, .. } = quiet_day()
+    Day { proposal: mill, cara, dev, .. } = quiet_day()
     since = checkpoint()
     revise(dev, mill, it => { it.occasion.date.day = 10 })
     expect updates_of(cara) == [
@@ -68,7 +68,7 @@ test "a counselor is told of a colleague's move, but not of her own or of a save
 
 test "an edit that confirms the visit is one update and one mail, which have both" {
   play(() => {
-    QuietDay { mill, cara, dev, cy, .. } = quiet_day()
+    Day { proposal: mill, cara, dev, cy, .. } = quiet_day()
     sign_up(cy, [mill])
     since = checkpoint()
     revise(dev, mill, it => { (it.minimum, it.directions) = (1, "Gate 2") })
@@ -84,7 +84,7 @@ test "an edit that confirms the visit is one update and one mail, which have bot
 
 test "a sign-up that confirms the visit doesn't bury an edit that she hasn't read or been mailed" {
   play(() => {
-    QuietDay { mill, cara, dev, cy, di, .. } = quiet_day()
+    Day { proposal: mill, cara, dev, cy, di, .. } = quiet_day()
     since = checkpoint()
     set_peer("smtp", :down)
     revise(dev, mill, it => { (it.minimum, it.directions) = (2, "Gate 2") })
@@ -102,15 +102,11 @@ test "a sign-up that confirms the visit doesn't bury an edit that she hasn't rea
 
 test "a counselor is told of an edit, in whichever order it and the last name arrive" {
   play(() => {
-    QuietDay { mill, cara, dev, cy, di, .. } = quiet_day()
+    Day { proposal: mill, cara, dev, cy, di, .. } = quiet_day()
     revise(cara, mill, it => { it.minimum = 2 })
     sign_up(cy, [mill])
-    saved = seen_by(dev, mill).details
     sent = [
-      dev.new_call(Server.scheduling.update(mill, Edit.of(saved, Details {
-        ..saved,
-        directions: "Gate 2",
-      }))),
+      dev.new_call(revising(dev, mill, it => { it.directions = "Gate 2" })),
       di.new_call(signing_up(di, mill)),
     ]
     simulate(only: [], () => {
@@ -124,7 +120,7 @@ test "a counselor is told of an edit, in whichever order it and the last name ar
 
 test "news of an edit replaces that of a handover, and goes when the visit does" {
   play(() => {
-    QuietDay { tower, mill, cara, dev, .. } = quiet_day()
+    Day { tower, proposal: mill, cara, dev, .. } = quiet_day()
     for id in [copy tower, copy mill] {
       revise(dev, id, it => { it.limit = 7 })
     }
@@ -139,7 +135,7 @@ test "news of an edit replaces that of a handover, and goes when the visit does"
 
 test "a former counselor who is booked at their own visit keeps the news of their booking" {
   play(() => {
-    QuietDay { tower, cara, dev, .. } = quiet_day()
+    Day { tower, cara, dev, .. } = quiet_day()
     restart_with_accounts(demoted: [id_of(dev, "Cara")])
     sign_up(cara, [tower])
     revise(dev, tower, it => { it.limit = 7 })

@@ -1,16 +1,17 @@
 // These scenes hand visits from one counselor to another.
-import calls { Edit, Seen }
+import calls { Seen }
 import tasks
 import test_tabs { css }
 import server/scenarios { becomes_true, checkpoint, move_clock, wait }
 import ./account { email_of, joined, signed_in }
+import ./earlier_data { restart_with_accounts }
 import ./history
 import ./main { play }
 import ./office {
-  counselor, details_for, dismiss_updates, mail_to, news_of, propose, refusal, seen_by, sign_up,
-  updates_of,
+  counselor, details_for, dismiss_updates, mail_to, news_of, propose, refusal, revise, seen_by,
+  sign_up, updates_of,
 }
-import ./people { invited, restart_with_accounts }
+import ./people { invited }
 import ./rounds
 import ./scheduling
 
@@ -57,9 +58,7 @@ test "a counselor takes a visit once it doesn't overlap their own, and only the 
       == "That overlaps the visit to Mill, and a counselor can't be at both."
     expect seen_by(ann, tower).counselor == "Cara" and news_of(cara) == [:confirmed]
 
-    var later = copy noon
-    later.occasion.first_time.minute = 20
-    _ = dev.send(Server.scheduling.update(mill, Edit.of(noon, later)))
+    revise(dev, mill, it => { it.occasion.first_time.minute = 20 })
     dev.send(taking)
     expect seen_by(ann, tower).mine == :booked(0)
     expect dev.send(Server.rounds.confirmed()).map(it => (it.visit.id, it.is_mine))

@@ -1,5 +1,5 @@
 // Who came. Tower's slots are 0 at 11:00, 1 at 11:20, and so on.
-import calls { Edit, Seen }
+import calls { Seen }
 import tasks
 import server/scenarios { TestClient, checkpoint, kill, set_peer, start, wait }
 import ./account { signed_in }
@@ -7,7 +7,7 @@ import ./history { Attendance }
 import ./main { play }
 import ./office {
   Day, booking, clearing, mail_to, marking, news_of, propose, refusal, seen_by, set_clock, sign_up,
-  signing_up, tower_day,
+  signing_up, tower_day, write_profile,
 }
 import ./people { id_of }
 import ./profiles { AboutMe }
@@ -28,16 +28,12 @@ fn record_of(staff: TestClient, id: Str) -> List<Text> {
   })
 }
 
-fn write_profile(member: TestClient) {
-  saved = member.send(Server.profiles.mine())
-  changed = AboutMe { ..saved, phone: "555-0100", topic: "Pension" }
-  _ = member.send(Server.profiles.update(Edit.of(saved, changed)))
-}
+fn add_phone_and_topic(edit about: AboutMe) { (about.phone, about.topic) = ("555-0100", "Pension") }
 
 test "a mark ends an appointment and keeps its time, and switching it ends no later one" {
   play(() => {
-    Day { tower, bridge, cara, dev, ann, cy, .. } = tower_day()
-    write_profile(ann)
+    Day { tower, proposal: bridge, cara, dev, ann, cy, .. } = tower_day()
+    write_profile(ann, add_phone_and_topic)
     set_clock(11, 19)
     expect record_of(cara, tower) == ["0 Ann unmarked 555-0100 Pension", "1 Bo unmarked"]
     expect ann.send(marking(cara, tower, 0, :seen)) fails e and e.kind is :forbidden
@@ -64,7 +60,7 @@ test "a mark ends an appointment and keeps its time, and switching it ends no la
 test "a member who is marked can sign up there again, and only that row has their profile" {
   play(() => {
     Day { tower, cara, ann, bo, .. } = tower_day()
-    write_profile(bo)
+    write_profile(bo, add_phone_and_topic)
     set_clock(11, 30)
     (shown, since) = (ann.send(Server.visits.upcoming()), checkpoint())
     cara.send(marking(cara, tower, 1, :missed))
@@ -80,7 +76,7 @@ test "a member who is marked can sign up there again, and only that row has thei
 
 test "marking goes on until 168 hours after the visit, and leaves a later appointment alone" {
   play(() => {
-    Day { tower, bridge, cara, ann, .. } = tower_day()
+    Day { tower, proposal: bridge, cara, ann, .. } = tower_day()
     set_clock(13, 0)
     wait(5s)
     sign_up(ann, [bridge])
@@ -186,7 +182,7 @@ test "of a mark and that member's move at once, just one is accepted" {
 test "clearing a mark gives the appointment back with no news, and the member can move it" {
   play(() => {
     Day { tower, cara, bo, .. } = tower_day()
-    write_profile(bo)
+    write_profile(bo, add_phone_and_topic)
     set_clock(11, 25)
     since = checkpoint()
     cara.send(marking(cara, tower, 1, :missed))
@@ -251,7 +247,7 @@ fn attendance_of(staff: TestClient) -> Attendance? {
 test "once the visit is over, clearing changes just its record, for 168 hours" {
   play(() => {
     Day { tower, cara, bo, .. } = tower_day()
-    write_profile(bo)
+    write_profile(bo, add_phone_and_topic)
     set_clock(11, 30)
     cara.send(marking(cara, tower, 0, :seen))
     cara.send(marking(cara, tower, 1, :missed))
@@ -310,7 +306,7 @@ test "only a counselor clears, only a time that has a mark, and other members ca
 test "a member who has another appointment keeps it, and their mark until the visit is over" {
   is_at_tower = each(true, false)
   play(() => {
-    Day { tower, bridge, cara, bo, .. } = tower_day()
+    Day { tower, proposal: bridge, cara, bo, .. } = tower_day()
     set_clock(11, 25)
     cara.send(marking(cara, tower, 1, :missed))
     sign_up(bo, [if is_at_tower { copy tower } else { copy bridge }])
@@ -397,7 +393,7 @@ test "a member who gets their appointment back isn't left with news that they ne
 
 test "of two clearings and that member's sign-up elsewhere at once, just one is accepted" {
   play(() => {
-    Day { tower, bridge, cara, dev, bo, .. } = tower_day()
+    Day { tower, proposal: bridge, cara, dev, bo, .. } = tower_day()
     set_clock(11, 25)
     cara.send(marking(cara, tower, 1, :missed))
     sent = [

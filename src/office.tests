@@ -10,6 +10,7 @@ import ../share/details { Details, Occasion }
 import ./account { email_of }
 import ./entry { Mark }
 import ./people { invited }
+import ./profiles { AboutMe }
 import ./rounds
 import ./scheduling
 import ./sheet
@@ -45,12 +46,28 @@ pub fn refusal<T: Owned>(client: TestClient, call: ExportCall<T>) -> Text {
 
 pub fn seen_by(client: TestClient, id: Str) -> Listing { client.send(Server.visits.one(id)) }
 
-// Edits a visit's details, from what they are now.
-pub fn revise(by: TestClient, id: Str, change: fn(edit Details)) {
-  saved = seen_by(by, id).details
+// The call that a counselor's page would send, were they to edit the visit as it is now.
+pub fn revising(staff: TestClient, id: Str, change: fn(edit Details)) -> ExportCall<Details> {
+  saved = seen_by(staff, id).details
   var changed = copy saved
   change(edit changed)
-  _ = by.send(Server.scheduling.update(id, Edit.of(saved, changed)))
+  Server.scheduling.update(id, Edit.of(saved, changed))
+}
+
+pub fn revise(staff: TestClient, id: Str, change: fn(edit Details)) {
+  _ = staff.send(revising(staff, id, change))
+}
+
+// The call that a member's page would send, were they to edit their profile as it is now.
+pub fn writing_profile(member: TestClient, change: fn(edit AboutMe)) -> ExportCall<AboutMe> {
+  saved = member.send(Server.profiles.mine())
+  var changed = copy saved
+  change(edit changed)
+  Server.profiles.update(Edit.of(saved, changed))
+}
+
+pub fn write_profile(member: TestClient, change: fn(edit AboutMe)) {
+  _ = member.send(writing_profile(member, change))
 }
 
 // The call that a member's page would send, were they to look at the visit now.
@@ -119,12 +136,13 @@ pub fn letters_to(name: Str, since: Checkpoint) -> List<List<Text>> {
 }
 
 // ## Tower's day
-// Tower is Cara's confirmed visit on March 2, with six times of 20 minutes from 11:00 AM. Ann has
-// 11:00 and Bo has 11:20. Bridge is two weeks later, needs 2 names, and has Cy's.
+// Tower is Cara's confirmed visit on March 2, with times of 20 minutes from 11:00 AM. Ann has 11:00
+// and Bo has 11:20. `proposal` is a later visit of Cara's, which is gathering names. A scene begins
+// on the day before, and the mail so far has been sent.
 
 pub data Day {
   tower: Text,
-  bridge: Text,
+  proposal: Text,
   cara: TestClient,
   dev: TestClient,
   ann: TestClient,
@@ -133,38 +151,29 @@ pub data Day {
   di: TestClient,
 }
 
-// The scene is then at the day before, and the mail so far has been sent.
+fn day_with(times_at_tower: Int, later: Details) -> Day {
+  (cara, dev) = (counselor("Cara"), counselor("Dev"))
+  (ann, bo, cy, di) = (invited("Ann").0, invited("Bo").0, invited("Cy").0, invited("Di").0)
+  tower = propose(cara, "Tower", 2, times_at_tower, day: 2)
+  proposal = cara.send(Server.scheduling.propose(later))
+  for member in [copy ann, copy bo] { sign_up(member, [tower]) }
+  wait(5s)
+  Day { tower, proposal, cara, dev, ann, bo, cy, di }
+}
+
+// Tower has six times. The proposal is Bridge, on March 16, which needs 2 names and has Cy's.
 pub fn tower_day() -> Day {
-  (cara, dev) = (counselor("Cara"), counselor("Dev"))
-  (ann, bo, cy, di) = (invited("Ann").0, invited("Bo").0, invited("Cy").0, invited("Di").0)
-  (tower, bridge) = (propose(cara, "Tower", 2, 6, day: 2), propose(cara, "Bridge", 2, 6, day: 16))
-  for member in [copy ann, copy bo] { sign_up(member, [tower]) }
-  sign_up(cy, [bridge])
-  wait(5s)
-  Day { tower, bridge, cara, dev, ann, bo, cy, di }
+  day = day_with(6, details_for("Bridge", 2, 6, day: 16))
+  sign_up(day.cy, [day.proposal])
+  day
 }
 
-// Here Tower has eight times, and every update has been read. Mill is on March 9, needs 3 names and
-// has none.
-pub data QuietDay {
-  tower: Text,
-  mill: Text,
-  cara: TestClient,
-  dev: TestClient,
-  ann: TestClient,
-  bo: TestClient,
-  cy: TestClient,
-  di: TestClient,
-}
-
-pub fn quiet_day() -> QuietDay {
-  (cara, dev) = (counselor("Cara"), counselor("Dev"))
-  (ann, bo, cy, di) = (invited("Ann").0, invited("Bo").0, invited("Cy").0, invited("Di").0)
-  (tower, mill) = (propose(cara, "Tower", 2, 8, day: 2), propose(cara, "Mill", 3, 8, day: 9))
-  for member in [copy ann, copy bo] { sign_up(member, [tower]) }
-  wait(5s)
-  for person in [copy cara, copy ann, copy bo] { dismiss_updates(person) }
-  QuietDay { tower, mill, cara, dev, ann, bo, cy, di }
+// Tower has eight times, and every update has been dismissed. The proposal is Mill, on March 9,
+// which needs 3 names and has none.
+pub fn quiet_day() -> Day {
+  day = day_with(8, details_for("Mill", 3, 8, day: 9))
+  for person in [copy day.cara, copy day.ann, copy day.bo] { dismiss_updates(person) }
+  day
 }
 
 // Moves to this time on the site's clocks, on Tower's day or some days after.

@@ -1,13 +1,9 @@
 import calls { Seen }
 import tasks
 import test_tabs { css }
-import server/rules
-import server/saved_state
-import server/scenarios {
-  TestClient, anonymous, becomes_true, checkpoint, kill, main_host, move_clock, start, wait,
-}
+import server/scenarios { TestClient, anonymous, becomes_true, checkpoint, move_clock, start, wait }
 import ./account { email_of, joined, mailed_code, signed_in }
-import ./fake_accounts
+import ./earlier_data { restart_with_accounts }
 import ./main { play }
 import ./office { counselor, details_for, propose, refusal, seen_by, sign_up, signing_up }
 import ./people
@@ -180,23 +176,6 @@ test "a sign-up that's on its way when its member is disabled or made a counselo
     expect statuses == [refused_with, 200]
     expect seen_by(carmen, pier).status is :gathering and seen_by(carmen, pier).count == 0
   })
-}
-
-// Stops the server, changes these accounts in its data without touching any visit, and starts it
-// again. An earlier release could leave its data like that.
-pub fn restart_with_accounts(promoted: [Text] = [], demoted: [Text] = [], disabled: [Text] = []) {
-  kill()
-  main_host().run_function(() => {
-    with saved_state.Store = database.open(state.store_options) {
-      database.change(rules.no_caller(), (_, tx) => {
-        for id in promoted { fake_accounts.promote(edit tx, id) }
-        for id in demoted { fake_accounts.demote(edit tx, id) }
-        for id in disabled { fake_accounts.disable(edit tx, id) }
-      })
-    }
-  })
-
-  start([])
 }
 
 test "counselors can still work on data that has two counselors' names on a visit" with scenarios {

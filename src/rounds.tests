@@ -1,10 +1,10 @@
-import calls { Edit }
 import test_tabs { BrowserTab, css }
 import server/scenarios { becomes_true, wait }
 import ./account { email_of, joined }
 import ./main { play }
 import ./office {
   Day, counselor, details_for, marking, propose, revise, seen_by, set_clock, sign_up, tower_day,
+  write_profile,
 }
 import ./profiles { AboutMe }
 import ./sheet
@@ -78,7 +78,7 @@ test "nothing about a member is cut off on the sheet" {
 
   play(() => {
     (carmen, ann) = (counselor(), joined("ann"))
-    _ = ann.send(Server.profiles.update(Edit.of(ann.send(Server.profiles.mine()), about)))
+    write_profile(ann, it => { it = about })
     sign_up(ann, [carmen.send(Server.scheduling.propose(details_for("Pier", 1, 6, hour: 23)))])
     tab = carmen.open_tab("/rounds")
     for width in [1280, 900, 390] {
@@ -119,7 +119,7 @@ test "a free time is open until it ends, and is then unused" {
 test "a counselor finds a member, is told what they'll come off, and books them" {
   is_in_rounds = each(true, false)
   play(() => {
-    Day { tower, bridge, dev, cy, .. } = tower_day()
+    Day { tower, proposal: bridge, dev, cy, .. } = tower_day()
     tab = dev.open_tab(if is_in_rounds { "/rounds" } else { "/visits/{tower}" })
     tab.click("Book 12:20 PM at Tower")
     pick_member(tab, "an", "Ann")
@@ -191,8 +191,7 @@ test "a counselor clears a marked row, and the member's page has the appointment
   is_in_rounds = each(true, false)
   play(() => {
     Day { tower, cara, bo, .. } = tower_day()
-    about = bo.send(Server.profiles.mine())
-    _ = bo.send(Server.profiles.update(Edit.of(about, AboutMe { ..about, phone: "555-0100" })))
+    write_profile(bo, it => { it.phone = "555-0100" })
     set_clock(11, 25)
     tab = cara.open_tab(if is_in_rounds { "/rounds" } else { "/visits/{tower}" })
     expect not tab.is_visible("Clear")

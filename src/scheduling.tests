@@ -1,17 +1,14 @@
-import calls { ExportCall }
 import test_tabs { css, open_blank_tab }
 import time
 import tzdata
-import server/http
-import server/saved_state
-import server/scenarios {
-  TestClient, anonymous, becomes_true, kill, main_host, move_clock, start, wait,
-}
+import server/scenarios { anonymous, becomes_true, kill, move_clock, start, wait }
 import ./account { joined, sign_in_by_form }
+import ./earlier_data { restart_after }
 import ./main { play }
-import ./office { counselor, details_for, propose, refusal, seen_by, sign_up, signing_up }
+import ./office {
+  counselor, details_for, propose, refusal, revise, revising, seen_by, sign_up, signing_up,
+}
 import ./people { invited }
-import ./roles { Role }
 import ./visits
 import ./sign_ups
 import ./rounds
@@ -112,26 +109,12 @@ test "any zone that's called by an American abbreviation keeps that city's time 
         } else {
           moved = propose(carmen, "Mill", 2, 3, day: month + 1)
           expect refusal(carmen, Server.scheduling.propose(wanted)).contains("ignores summer time")
-          expect refusal(carmen, updating(carmen, moved, wanted)).contains("ignores summer time")
+          expect refusal(carmen, revising(carmen, moved, it => { it = copy wanted }))
+            .contains("ignores summer time")
         }
       }
     }
   })
-}
-
-// Stops the server, saves a visit without the mutations' checks, and starts it again.
-fn restart_with_visit(id: Text, saved: Visit) {
-  kill()
-  main_host().run_function(() => {
-    with saved_state.Store = database.open(state.store_options) {
-      http.as_staff(Role.counselor.rank(), staff => database.change(staff, (db, tx) => {
-        saved_state.act_as(edit tx, saved.counselor_id)
-        db.add_visit(id, saved)
-      }))
-    }
-  })
-
-  start([])
 }
 
 test "a visit that was saved in EST keeps its time when it's edited, but isn't moved or copied in it"
@@ -142,7 +125,8 @@ test "a visit that was saved in EST keeps its time when it's edited, but isn't m
     details.occasion.date = time.Date { year: 2027, month: 7, day: 14 }
     details.occasion.zone = "EST"
     starts = time.parse("2027-07-14T16:00:00Z") else panic("that's a time")
-    restart_with_visit("pier", Visit { details, counselor_id, starts })
+    saved = Visit { details, counselor_id, starts }
+    restart_after((db, _) => db.add_visit("pier", saved), counselor_id: counselor_id)
 
     tab = carmen.open_tab("/visits/pier/edit")
     tab.type("Directions on site (optional)", "Use gate 4")
@@ -151,8 +135,8 @@ test "a visit that was saved in EST keeps its time when it's edited, but isn't m
     shown = seen_by(carmen, "pier")
     expect shown.starts == starts and shown.details.occasion == details.occasion
 
-    details.occasion.date.day = 15
-    expect refusal(carmen, updating(carmen, "pier", details)).contains("EST ignores summer time.")
+    moving = revising(carmen, "pier", it => { it.occasion.date.day = 15 })
+    expect refusal(carmen, moving).contains("EST ignores summer time.")
     tab.click("Propose another date")
     expect tab.value("Job site") == "Pier" and tab.value("Time zone") == ""
   })
@@ -205,23 +189,20 @@ test "one counselor's visits can't overlap, but may be back to back" {
   })
 }
 
-fn updating(by: TestClient, id: Str, details: Details) -> ExportCall<Details> {
-  Server.scheduling.update(id, Edit.of(seen_by(by, id).details, details))
-}
-
 test "a visit can be moved until it has a name, and nobody signs up for a move they haven't seen" {
   play(() => {
     (carmen, ann) = (counselor(), joined("ann"))
     pier = propose(carmen, "Pier", 2, 3)
     out_of_date = signing_up(ann, pier)
-    _ = carmen.send(updating(carmen, pier, details_for("Pier", 2, 3, day: 9)))
+    revise(carmen, pier, it => { it.occasion.date.day = 9 })
     expect seen_by(ann, pier).starts == time.parse("2027-03-09T17:00:00Z")
     expect refusal(ann, out_of_date).contains("That visit's place or time has changed.")
-    expect refusal(carmen, updating(carmen, pier, details_for("Pier", 2, 3, day: 1, hour: 1)))
+    too_early = details_for("Pier", 2, 3, day: 1, hour: 1)
+    expect refusal(carmen, revising(carmen, pier, it => { it = too_early }))
       == "That date and time have already passed."
 
     sign_up(ann, [pier])
-    moving_back = updating(carmen, pier, details_for("Pier", 2, 3))
+    moving_back = revising(carmen, pier, it => { it.occasion.date.day = 3 })
     expect refusal(carmen, moving_back).contains("Members have signed up for this place and time")
     expect ann.send(moving_back) fails e and e.kind is :forbidden
   })
@@ -232,16 +213,16 @@ test "a limit can't be lowered under the people who have signed up" {
     (carmen, ann, bo) = (counselor(), joined("ann"), joined("bo"))
     pier = propose(carmen, "Pier", 3, 5)
     for member in [ann, copy bo] { sign_up(member, [pier]) }
-    expect refusal(carmen, updating(carmen, pier, details_for("Pier", 1, 1)))
+    expect refusal(carmen, revising(carmen, pier, it => { it = details_for("Pier", 1, 1) }))
       == "The limit has to be at least 2, to keep everyone's place."
 
-    _ = carmen.send(updating(carmen, pier, details_for("Pier", 2, 5)))
+    revise(carmen, pier, it => { it.minimum = 2 })
     bo.send(Server.sign_ups.change_time(pier, 3))
-    expect refusal(carmen, updating(carmen, pier, details_for("Pier", 2, 3)))
+    expect refusal(carmen, revising(carmen, pier, it => { it.limit = 3 }))
       == "The limit has to be at least 4, to keep everyone's place."
-    expect refusal(carmen, updating(carmen, pier, details_for("Pier", 4, 4)))
+    expect refusal(carmen, revising(carmen, pier, it => { it = details_for("Pier", 4, 4) }))
       == "The visit has been confirmed, so its minimum can't change."
-    expect refusal(carmen, updating(carmen, pier, details_for("Pier", 2, 4))) == ""
+    expect refusal(carmen, revising(carmen, pier, it => { it.limit = 4 })) == ""
   })
 }
 
@@ -271,11 +252,11 @@ test "an edit can't stretch a visit into the counselor's next, or overwrite anot
     carmen = counselor()
     pier = propose(carmen, "Pier", 2, 3)
     _ = carmen.send(Server.scheduling.propose(details_for("Mill", 2, 3, hour: 12)))
-    expect refusal(carmen, updating(carmen, pier, details_for("Pier", 2, 4)))
+    expect refusal(carmen, revising(carmen, pier, it => { it.limit = 4 }))
       .contains("That overlaps the visit to Mill")
 
-    out_of_date = updating(carmen, pier, details_for("Pier", 1, 3))
-    _ = carmen.send(updating(carmen, pier, details_for("Pier", 3, 3)))
+    out_of_date = revising(carmen, pier, it => { it.minimum = 1 })
+    revise(carmen, pier, it => { it.minimum = 3 })
     expect carmen.send(out_of_date) fails e and e.code == "changed_elsewhere"
     expect seen_by(carmen, pier).details == details_for("Pier", 3, 3)
   })
@@ -298,7 +279,7 @@ test "canceling a confirmed visit frees its members, and says why" with test_tab
     expect ann.open_tab("/visits/{pier}").is_visible("The site is flooded.")
     expect ann.send(Server.visits.upcoming()).map(it => (it.id, it.mine)) == [(mill, :not_down)]
     expect refusal(ann, signing_up(ann, pier)) == "The visit to Pier has been canceled."
-    expect refusal(carmen, updating(carmen, pier, details_for("Pier", 1, 6))).contains("canceled")
+    expect refusal(carmen, revising(carmen, pier, it => { it.limit = 6 })).contains("canceled")
     expect refusal(carmen, Server.scheduling.cancel(pier, Seen.of(:canceled), ""))
       .contains("nothing to cancel")
   })
@@ -343,8 +324,7 @@ test "an appointment is held until its visit is over, and then the member may si
     expect refusal(bo, signing_up(bo, pier))
       == "Sorry, the last appointment at Pier has begun or been taken."
     expect refusal(ann, Server.sign_ups.change_time(pier, 2)).contains("already begun")
-    raising = Edit.of(details_for("Pier", 1, 3, day: 1), details_for("Pier", 1, 4, day: 1))
-    expect refusal(carmen, Server.scheduling.update(pier, raising))
+    expect refusal(carmen, revising(carmen, pier, it => { it.limit = 4 }))
       == "The visit to Pier has already started."
     expect refusal(ann, signing_up(ann, mill)).contains("You already have an appointment")
 

@@ -1,5 +1,5 @@
 // These scenes call the server directly. Tower's slots are 0 at 11:00, 1 at 11:20, and so on.
-import calls { Edit, Seen }
+import calls { Seen }
 import tasks
 import test_tabs { css }
 import server/scenarios { TestClient, checkpoint, set_peer, wait }
@@ -7,10 +7,9 @@ import ./account { email_of, signed_in }
 import ./main { play }
 import ./office {
   Day, booking, counselor, letters_to, mail_to, propose, refusal, revise, seen_by, set_clock,
-  sign_up, signing_up, tower_day, updates_of, updates_on,
+  sign_up, signing_up, tower_day, updates_of, updates_on, write_profile,
 }
 import ./people { id_of, invited }
-import ./profiles { AboutMe }
 import ./rounds
 import ./sign_ups
 
@@ -22,7 +21,7 @@ const not_free = "That time is no longer free. Please choose another."
 
 test "a member whom a counselor books comes off other visits, and is told by whom, even at the cap" {
   play(() => {
-    Day { tower, bridge, dev, cy, .. } = tower_day()
+    Day { tower, proposal: bridge, dev, cy, .. } = tower_day()
     since = checkpoint()
     for _ in 0..11 {
       sign_up(cy, [tower])
@@ -68,7 +67,7 @@ test "a counselor's bookings don't count toward the cap" {
 
 test "only a counselor books, and only a current member with no appointment, into a free time" {
   play(() => {
-    Day { tower, bridge, cara, dev, ann, di, .. } = tower_day()
+    Day { tower, proposal: bridge, cara, dev, ann, di, .. } = tower_day()
     dev.send(booking(dev, "Cy", tower, 4))
     for slot in [4, 6] {
       expect refusal(dev, booking(dev, "Di", tower, slot)) == not_free
@@ -108,7 +107,7 @@ test "a counselor can book a time that has begun, until it ends or the visit doe
 
 test "a booking is asked about again if the member's name has gone down elsewhere since" {
   play(() => {
-    Day { tower, bridge, cara, cy, .. } = tower_day()
+    Day { tower, proposal: bridge, cara, cy, .. } = tower_day()
     stale = booking(cara, "Cy", tower, 2)
     sign_up(cy, [propose(cara, "Mill", 2, 4)])
     expect refusal(cara, stale)
@@ -151,8 +150,7 @@ test "a counselor finds current members by part of a name or an address, an exac
     expect found_by(admin, " zo@example.com")
       == ["Zo", "Alzo", "Bozo", "Cyzo", "Dizo", "Edzo", "Jozo", "Lozo"]
 
-    saved = zo.send(Server.profiles.mine())
-    _ = zo.send(Server.profiles.update(Edit.of(saved, AboutMe { ..saved, name: "José Núñez" })))
+    write_profile(zo, it => { it.name = "José Núñez" })
     expect found_by(admin, "NUNE") == ["José Núñez"]
     for typed in ["Zoe", "Zora", "Zoltan", " "] { expect found_by(admin, typed).is_empty() }
   })
@@ -171,7 +169,7 @@ fn removing(id: Str, slot: Size, name: GuestName) -> calls.ExportCall<()> {
 
 test "a guest holds a time and counts as booked, and can be removed while the visit is live" {
   play(() => {
-    Day { tower, bridge, cara, dev, ann, di, .. } = tower_day()
+    Day { tower, proposal: bridge, cara, dev, ann, di, .. } = tower_day()
     since = checkpoint()
     cara.send(Server.sheet.book_guest(tower, 5, "Gus"))
     tab = ann.open_tab("/visits/{tower}")
@@ -272,7 +270,7 @@ test "a member who signs up just as two counselors book them gets one appointmen
 
 test "of a counselor's booking and another visit's confirmation at once, just one gets the member" {
   play(() => {
-    Day { tower, bridge, cara, cy, di, .. } = tower_day()
+    Day { tower, proposal: bridge, cara, cy, di, .. } = tower_day()
     sent = [cara.new_call(booking(cara, "Cy", tower, 2)), di.new_call(signing_up(di, bridge))]
     simulate(only: [], () => {
       replies = tasks.map_index(2, i => sent[i].send())

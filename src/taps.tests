@@ -1,11 +1,11 @@
 // Someone taps a button, and taps the same spot again to be sure. These scenes need Chromium, since
 // what's under their finger by then depends on the layout.
-import calls { Edit, Seen }
+import calls { Seen }
 import test_tabs { BrowserTab, css, open_blank_tab }
 import server/scenarios { checkpoint, wait }
 import ./account { email_of, sign_in_by_form }
 import ./main { play }
-import ./office { QuietDay, counselor, propose, quiet_day, seen_by, set_clock, sign_up }
+import ./office { Day, counselor, propose, quiet_day, seen_by, set_clock, sign_up, write_profile }
 import ./people
 import ./profiles { AboutMe }
 import ./rounds
@@ -58,7 +58,7 @@ test "a second tap leaves a name down, and a later one takes it off" {
   set_time_limit(2m)
   (gap, is_on_board) = (each(600ms, 900ms), each(true, false))
   play(() => {
-    QuietDay { mill, di, .. } = quiet_day()
+    Day { proposal: mill, di, .. } = quiet_day()
     tab = phone_of("Di", if is_on_board { "/" } else { "/visits/{mill}" })
     tap_twice(tab, "Put my name down for Mill", gap)
     expect (seen_by(di, mill).mine, seen_by(di, mill).count) == (:name_down, 1)
@@ -72,7 +72,7 @@ test "a second tap on Change time doesn't choose one" {
   set_time_limit(2m)
   gap = each(600ms, 900ms)
   play(() => {
-    QuietDay { tower, ann, .. } = quiet_day()
+    Day { tower, ann, .. } = quiet_day()
     tab = phone_of("Ann", "/")
     tap_twice(tab, "Change time", gap)
     expect seen_by(ann, tower).mine == :booked(0) and tab.is_visible("Keep my time")
@@ -85,10 +85,8 @@ test "a second tap on Missed doesn't clear the mark, or mark the next member" {
   set_time_limit(2m)
   (gap, (trade, topic)) = (each(600ms, 900ms), each(("", ""), ("Ironworker", long_topic)))
   play(() => {
-    QuietDay { tower, cara, ann, .. } = quiet_day()
-    about = ann.send(Server.profiles.mine())
-    written = AboutMe { ..about, trade, phone: "555-0100", topic }
-    _ = ann.send(Server.profiles.update(Edit.of(about, written)))
+    Day { tower, cara, ann, .. } = quiet_day()
+    write_profile(ann, it => { it = AboutMe { ..it, trade, phone: "555-0100", topic } })
     set_clock(11, 30)
     tap_twice(phone_of("Cara", "/rounds"), "Mark Ann at 11:00 AM Missed", gap)
     expect cara.send(Server.rounds.roster(tower)).sittings[..2].map(it => it.attendee?.mark)
@@ -99,7 +97,7 @@ test "a second tap on Missed doesn't clear the mark, or mark the next member" {
 test "a second tap is dropped even if the page has loaded afresh, as it does at a sign-in" {
   set_time_limit(2m)
   play(() => {
-    QuietDay { mill, di, .. } = quiet_day()
+    Day { proposal: mill, di, .. } = quiet_day()
     tab = phone_of("Di", "/visits/{mill}")
     spot = middle_of(tab, "Put my name down for Mill")
     tap_at(tab, spot)
@@ -113,7 +111,7 @@ test "a second tap is dropped even if the page has loaded afresh, as it does at 
 test "a second click is dropped too, but not a key" {
   set_time_limit(2m)
   play(() => {
-    QuietDay { mill, di, .. } = quiet_day()
+    Day { proposal: mill, di, .. } = quiet_day()
     tab = di.open_tab("/")
     tab.resize(390, 800)
     tab.click("Put my name down for Mill")
@@ -129,7 +127,7 @@ test "a second click is dropped too, but not a key" {
 test "a quick tap on the next button counts, and so does one after a scroll" {
   set_time_limit(2m)
   play(() => {
-    QuietDay { tower, cara, .. } = quiet_day()
+    Day { tower, cara, .. } = quiet_day()
     set_clock(11, 30)
     tab = phone_of("Cara", "/rounds")
     for mark in ["Seen", "Missed"] {
@@ -174,10 +172,10 @@ test "a switch and a table's sorting and paging take quick presses" {
 // ## Any button
 
 // All that a tap could save.
-fn everything(day: QuietDay) -> List<Text> {
+fn everything(day: Day) -> List<Text> {
   asking = [
     day.dev.new_call(Server.rounds.roster(day.tower)),
-    day.dev.new_call(Server.rounds.roster(day.mill)),
+    day.dev.new_call(Server.rounds.roster(day.proposal)),
     day.dev.new_call(Server.people.list()),
     day.ann.new_call(Server.updates.mine()),
     day.cara.new_call(Server.updates.mine()),

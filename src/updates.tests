@@ -4,8 +4,8 @@ import server/scenarios { checkpoint, kill, set_peer, start, wait }
 import ./account { joined, signed_in }
 import ./main { play }
 import ./office {
-  QuietDay, counselor, details_for, letters_to, mail_to, marking, news_of, propose, quiet_day,
-  revise, seen_by, set_clock, sign_up, updates_of, updates_on,
+  Day, counselor, details_for, letters_to, mail_to, marking, news_of, propose, quiet_day, revise,
+  seen_by, set_clock, sign_up, updates_of, updates_on,
 }
 import ./people { invited }
 import ./scheduling
@@ -205,7 +205,7 @@ test "news of a booking goes once the visit is over, or the member is made a cou
 
 test "an update names each visit that a member came off by its day and hour, as they were" {
   play(() => {
-    QuietDay { cara, cy, di, .. } = quiet_day()
+    Day { cara, cy, di, .. } = quiet_day()
     yards = [(16, 11), (16, 18), (17, 11)].map(((day, hour)) => {
       cara.send(Server.scheduling.propose(details_for("Yard", 2, 6, day: day, hour: hour)))
     })
@@ -230,7 +230,7 @@ test "a member is told of a clearing just if it takes them off other visits, wha
   set_time_limit(2m)
   is_down_for_mill = each(true, false)
   play(() => {
-    QuietDay { tower, mill, cara, bo, .. } = quiet_day()
+    Day { tower, proposal: mill, cara, bo, .. } = quiet_day()
     set_clock(10, 0)
     for _ in 0..11 {
       bo.send(Server.sign_ups.give_up(tower))

@@ -5,11 +5,12 @@ import server/scenarios {
   OutgoingCall, TestClient, checkpoint, move_clock, set_disk_fault, set_peer, wait,
 }
 import ./account { joined, signed_in }
+import ./earlier_data { restart_with_accounts }
 import ./main { play }
 import ./office {
   counselor, letters_to, mail_to, news_of, propose, revise, sent_to, sign_up, signing_up, subjects,
 }
-import ./people { invited, restart_with_accounts }
+import ./people { invited }
 import ./scheduling
 import ./sign_ups
 

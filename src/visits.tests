@@ -228,7 +228,7 @@ test "a visit whose last time has begun offers no appointment, and no change of 
 
 test "a visit that's under way offers just the free times that haven't begun" {
   play(() => {
-    Day { tower, bridge, bo, cy, di, .. } = tower_day()
+    Day { tower, proposal: bridge, bo, cy, di, .. } = tower_day()
     set_clock(11, 40)
     tab = cy.open_tab("/")
     expect turnouts(tab) == ["Needs 1 more name", "Confirmed, under way, 3 places left"]
