@@ -1,9 +1,12 @@
 // The edit form, while members put their names down and take them off.
+import calls { Seen }
 import test_tabs { BrowserTab, css }
 import server/scenarios { TestClient, wait }
 import ../share/details { Details }
 import ./main { play }
 import ./office { Day, details_for, quiet_day, revise, seen_by, sign_up }
+import ./scheduling
+import ./sheet
 import ./sign_ups
 
 with scenarios, test_tabs
@@ -78,6 +81,42 @@ test "the form says when a booking has ruled out a lower limit" {
     save(tab)
     expect tab.is_visible("The limit has to be at least 5, to keep everyone's place.")
     expect tab.attribute("Limit on appointments", "aria-invalid") == "true"
+  })
+}
+
+test "a guest rules out a lower limit, until they're removed" {
+  play(() => {
+    Day { tower, cara, dev, .. } = quiet_day()
+    cara.send(Server.sheet.book_guest(tower, 5, "Gus"))
+    tab = cara.open_tab("/visits/{tower}/edit")
+    tab.type("Limit on appointments", "5")
+    expect warnings(tab)
+      == ["The new limit won't be saved. Raise it to at least 6 to save the rest."]
+    save(tab)
+    expect tab.address() == "/visits/{tower}/edit"
+
+    dev.send(Server.sheet.remove_guest(tower, 5, Seen.of(:guest("Gus"))))
+    wait(5s)
+    expect warnings(tab).is_empty()
+    save(tab)
+    expect tab.address() == "/visits/{tower}" and seen_by(cara, tower).details.limit == 5
+  })
+}
+
+test "a form that outlasts its visit goes on warning of the places that the visit had" {
+  is_confirmed = each(true, false)
+  play(() => {
+    Day { tower, proposal: mill, cara, dev, bo, cy, di, .. } = quiet_day()
+    bo.send(Server.sign_ups.change_time(tower, 4))
+    for member in [cy, di] { sign_up(member, [mill]) }
+    (id, least) = if is_confirmed { (tower, 5) } else { (mill, 2) }
+    tab = cara.open_tab("/visits/{id}/edit")
+    tab.type("Limit on appointments", "1")
+    dev.send(Server.scheduling.cancel(id, Seen.of(seen_by(dev, id).status), ""))
+    wait(5s)
+    expect not tab.is_visible("Date")
+    expect warnings(tab)
+      == ["The new limit won't be saved. Raise it to at least {least} to save the rest."]
   })
 }
 

@@ -6,8 +6,8 @@ import server/scenarios { checkpoint, set_peer, wait }
 import ./earlier_data { restart_with_accounts }
 import ./main { play }
 import ./office {
-  Day, letters_to, mail_to, news_of, quiet_day, revise, revising, sent_to, sign_up, signing_up,
-  subjects, updates_of,
+  Day, dismiss_updates, letters_to, mail_to, news_of, quiet_day, revise, revising, sent_to, sign_up,
+  signing_up, subjects, updates_of,
 }
 import ./people { id_of }
 import ./scheduling
@@ -97,6 +97,45 @@ test "a sign-up that confirms the visit doesn't bury an edit that she hasn't rea
       and shown.contains("Gate 2")
     expect letters_to("Cara", since) is [sent] and sent.has("Gate 2")
     expect subjects(sent_to("Cara", since)) == ["Your visit on Tuesday, March 9 is confirmed"]
+  })
+}
+
+test "her own edit that confirms the visit is added to a colleague's, just if that's unread" {
+  is_dismissed = each(false, true)
+  play(() => {
+    Day { proposal: mill, cara, dev, cy, .. } = quiet_day()
+    sign_up(cy, [mill])
+    first = checkpoint()
+    revise(dev, mill, it => { it.directions = "Gate 2" })
+    expect mail_to("Cara", first).size == 1
+    if is_dismissed { dismiss_updates(cara) }
+
+    since = checkpoint()
+    revise(cara, mill, it => { it.minimum = 1 })
+    (shown, letters) = (updates_of(cara), letters_to("Cara", since))
+    expect subjects(sent_to("Cara", since)) == ["Your visit on Tuesday, March 9 is confirmed"]
+    if is_dismissed {
+      expect shown == ["Your visit to Mill on Mar 9 has enough names, and is now on your rounds."]
+      expect letters[0][0].starts_with("The visit to Mill has enough names.")
+    } else {
+      expect shown == [
+        "A colleague has edited your visit to Mill. It's confirmed for Mar 9 from 11:00 AM to 1:40 PM, at 1 Mill Road. Directions: Gate 2",
+      ]
+
+      expect letters[0].has("Gate 2")
+    }
+  })
+}
+
+test "a cancellation replaces the unread updates about an edit" {
+  play(() => {
+    Day { tower, cara, dev, ann, .. } = quiet_day()
+    revise(dev, tower, it => { it.directions = "Gate 9" })
+    dev.send(Server.scheduling.cancel(tower, Seen.of(:confirmed), "Rain"))
+    expect updates_of(cara)
+      == ["Your visit to Tower on Mar 2 was canceled, so you don't need to go. Rain"]
+    expect updates_of(ann)
+      == ["The visit to Tower on Mar 2 was canceled, so your appointment is off. Rain"]
   })
 }
 

@@ -49,6 +49,22 @@ test "an admin invites someone as a counselor, demotes them, and disables them"
   })
 }
 
+test "an invitation can be withdrawn until it's accepted, which ends its link and frees its address"
+    with scenarios {
+  play(() => {
+    (cara, (_, ann_id), since) = (counselor("Cara"), invited("Ann"), checkpoint())
+    inviting = Server.people.invite("Flo", email_of("Flo"), :member)
+    flo_id = cara.send(inviting)
+    choosing = Server.reset.set_password(mailed_code("Flo", since), "a-password")
+    cara.send(Server.people.withdraw(flo_id))
+    expect cara.send(Server.people.list()).map(it => it.name).sorted() == ["Admin", "Ann", "Cara"]
+    expect refusal(anonymous(), choosing) == "This link has been used or has expired."
+    expect refusal(cara, inviting) == ""
+    expect refusal(cara, Server.people.withdraw(ann_id))
+      == "That account may be in use, so it can't be withdrawn."
+  })
+}
+
 test "staff can't give a role, or change their equals or an admin" with scenarios {
   play(() => {
     ((ann, _), _) = (invited("ann", :counselor), invited("bo", :counselor))

@@ -4,8 +4,8 @@ import server/scenarios { checkpoint, kill, set_peer, start, wait }
 import ./account { joined, signed_in }
 import ./main { play }
 import ./office {
-  Day, counselor, details_for, letters_to, mail_to, marking, news_of, propose, quiet_day, revise,
-  seen_by, set_clock, sign_up, updates_of, updates_on,
+  Day, booking, clearing, counselor, details_for, letters_to, mail_to, marking, news_of, propose,
+  quiet_day, revise, seen_by, sent_to, set_clock, sign_up, subjects, updates_of, updates_on,
 }
 import ./people { invited }
 import ./scheduling
@@ -269,5 +269,46 @@ test "a member is told of a clearing just if it takes them off other visits, wha
         "https://app.example/visits/{tower}",
       ],
     ]
+  })
+}
+
+test "a clearing names every visit that the member came off, in the order that they chose them" {
+  play(() => {
+    Day { tower, proposal: mill, cara, bo, .. } = quiet_day()
+    yard = propose(cara, "Yard", 3, 8, day: 16)
+    set_clock(11, 25)
+    cara.send(marking(cara, tower, 1, :missed))
+    since = checkpoint()
+    sign_up(bo, [yard, mill])
+    cara.send(clearing(cara, tower, 1))
+    expect updates_of(bo) == [
+      "You have your appointment at Tower on Mar 2 at 11:20 AM again, so your name came off Yard on Mar 16 at 11:00 AM and Mill on Mar 9 at 11:00 AM.",
+    ]
+
+    expect letters_to("Bo", since).map(it => it[0]) == [
+      "You have your appointment at Tower again, so your name came off Yard on March 16 at 11:00 AM, and Mill on March 9 at 11:00 AM.",
+    ]
+
+    expect subjects(sent_to("Bo", since))
+      == ["You have your benefits appointment on Tuesday, March 2 again"]
+  })
+}
+
+test "a mark takes away a walk-up's unread update, and clearing doesn't bring it back" {
+  play(() => {
+    Day { tower, proposal: mill, cara, cy, .. } = quiet_day()
+    sign_up(cy, [mill])
+    set_clock(11, 45)
+    cara.send(booking(cara, "Cy", tower, 2))
+    expect updates_of(cy)
+      == ["Cara booked you at Tower on Mar 2, so your name came off Mill on Mar 9 at 11:00 AM."]
+    wait(30s)
+
+    since = checkpoint()
+    cara.send(marking(cara, tower, 2, :seen))
+    expect news_of(cy).is_empty()
+    cara.send(clearing(cara, tower, 2))
+    expect news_of(cy).is_empty() and mail_to("Cy", since).is_empty()
+    expect seen_by(cy, tower).mine == :booked(2) and seen_by(cy, mill).count == 0
   })
 }
