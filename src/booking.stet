@@ -154,7 +154,7 @@ pub fn State.change_time(edit self, tx: Tx, wanted: Appointment) {
     and @is_offered(wanted.visit_id, wanted.slot, tx.now))
   claim if may_move { succeeds }
   claim if succeeds { @holds(tx.user_id, wanted.visit_id, wanted.slot) }
-  claim every id: Text { @names_on(id) <= old @names_on(id) }
+  claim @adds_no_names(old self)
 
   held = @plan_of(tx.user_id).appointment_held()
   if held?.visit_id != wanted.visit_id {

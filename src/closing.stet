@@ -53,12 +53,12 @@ fn State.release_names(edit self, edit tx: Tx, visit_id: Str, event: Event) {
     }
   }
 
-  claim every id: Text { @names_on(id) <= old @names_on(id) }
+  claim @adds_no_names(old self)
 
   spec was = self
   member_ids = @names_in_order(visit_id)
   for done, member_id in member_ids {
-    invariant every id: Text { @names_on(id) <= was.names_on(id) }
+    invariant @adds_no_names(was)
     invariant every id: Text {
       if member_ids[..done].has(id) {
         @has_dropped(was, id, visit_id)
@@ -97,12 +97,12 @@ fn State.release_appointments(edit self, edit tx: Tx, visit_id: Str, is_canceled
     identical(@plans.row(id), if old @is_booked(id, visit_id) { none } else { old @plans.row(id) })
   }
 
-  claim every id: Text { @names_on(id) <= old @names_on(id) }
+  claim @adds_no_names(old self)
 
   spec was = self
   member_ids = @plans.all_with_key(it => it.appointment, visit_id).keys()
   for done, member_id in member_ids {
-    invariant every id: Text { @names_on(id) <= was.names_on(id) }
+    invariant @adds_no_names(was)
     invariant every id: Text {
       identical(@plans.row(id), if member_ids[..done].has(id) { none } else { was.plans.row(id) })
     }
@@ -129,7 +129,7 @@ fn State.release_appointment(
   is_canceled: Bool,
 ) {
   claim @plans.differs_only_at(old @plans, member_id) and @plans.row(member_id) is none
-  claim every id: Text { @names_on(id) <= old @names_on(id) }
+  claim @adds_no_names(old self)
   claim @notices.differs_only_at(old @notices, (member_id, visit_id))
   claim @news_for(member_id, visit_id)
     == if is_canceled { some(Event.canceled(true)) } else { none }

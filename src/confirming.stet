@@ -53,7 +53,7 @@ fn State.book_names(edit self, edit tx: Tx, visit_id: Str) {
   }
 
   claim @booked_at(visit_id) >= old @names_on(visit_id)
-  claim every id: Text { @names_on(id) <= old @names_on(id) }
+  claim @adds_no_names(old self)
 
   spec was = self
   member_ids = @names_in_order(visit_id)
@@ -83,7 +83,7 @@ fn State.book_names(edit self, edit tx: Tx, visit_id: Str) {
     }
 
     invariant next_slot == min(@booked_at(visit_id), largest_count)
-    invariant every id: Text { @names_on(id) <= was.names_on(id) }
+    invariant @adds_no_names(was)
     invariant every id: Text {
       if member_ids[..done].has(id) {
         @is_booked(id, visit_id)
@@ -138,7 +138,7 @@ fn State.book(
     and saved.booked_by == booked_by
     and (member_id == tx.user_id or not saved.is_capped)
 
-  claim every id: Text { @names_on(id) <= old @names_on(id) }
+  claim @adds_no_names(old self)
   claim if not old @is_booked(member_id, appointment.visit_id) {
     @booked_at(appointment.visit_id) == old @booked_at(appointment.visit_id) + 1
   }

@@ -15,7 +15,7 @@ pub fn State.mark(edit self, tx: Tx, visit_id: Str, slot: Size, mark: Mark) {
   }
 
   claim @entries.differs_only_at(old @entries, (visit_id, slot))
-  claim every id: Text { @names_on(id) <= old @names_on(id) }
+  claim @adds_no_names(old self)
 
   // It ends the appointment at that time, and no other.
   claim every id: Text {
@@ -69,7 +69,7 @@ pub fn State.clear_mark(edit self, edit tx: Tx, visit_id: Str, slot: Size) {
       == old (@booked_at(visit_id) + @entries_at(visit_id))
   }
 
-  claim every id: Text { @names_on(id) <= old @names_on(id) }
+  claim @adds_no_names(old self)
 
   // It costs nobody an appointment.
   claim every id: Text {
@@ -114,7 +114,7 @@ pub fn State.clear_mark(edit self, edit tx: Tx, visit_id: Str, slot: Size) {
 
 // As with any appointment, the member's name comes off other visits. They're only told if it does.
 fn State.give_back(edit self, edit tx: Tx, member_id: Str, marked: Appointment) {
-  claim every id: Text { @names_on(id) <= old @names_on(id) }
+  claim @adds_no_names(old self)
 
   if not is_current_member(tx, member_id) {
     fail calls.invalid(

@@ -158,6 +158,13 @@ spec fn State.entries_at(self, visit_id: Str) -> Int { @entry_rows(visit_id).siz
 
 spec fn State.names_on(self, visit_id: Str) -> Int { @name_rows(visit_id).size() }
 
+// Whether no visit has more names than it had in `was`. A valid state has no visit that's
+// gathering names and has its minimum, and the prover can't follow a count through an edit of the
+// plans unaided. So a function that edits them claims this, to show that it leaves none to confirm.
+spec fn State.adds_no_names(self, was: State) -> Bool {
+  every id: Text { @names_on(id) <= was.names_on(id) }
+}
+
 spec fn State.booked_at(self, visit_id: Str) -> Int { @booked_rows(visit_id).size() }
 
 // Whether the visit has this status, and hasn't started.

@@ -19,7 +19,7 @@ pub fn State.take_name_off(edit self, tx: Tx, visit_id: Str) {
 fn State.remove_choice(edit self, member_id: Str, visit_id: Str) {
   claim @has_dropped(old self, member_id, visit_id)
   claim @plans.differs_only_at(old @plans, member_id)
-  claim every id: Text { @names_on(id) <= old @names_on(id) }
+  claim @adds_no_names(old self)
 
   some(:choices(chosen)) = @plans.get(member_id) else return
   var rest = copy chosen
@@ -34,7 +34,7 @@ pub fn State.give_up_appointment(edit self, tx: Tx, visit_id: Str) fails nothing
     if old @is_booked(tx.user_id, visit_id) { none } else { old @plans.row(tx.user_id) },
   )
   claim identical(@visits, old @visits)
-  claim every id: Text { @names_on(id) <= old @names_on(id) }
+  claim @adds_no_names(old self)
   claim every slot: Size {
     if old (@is_valid() and @holds(tx.user_id, visit_id, slot)) { @is_free(visit_id, slot) }
   }
@@ -54,14 +54,14 @@ pub fn State.give_up_appointment(edit self, tx: Tx, visit_id: Str) fails nothing
 // toward a minimum or hold a time.
 pub fn State.remove_former_member(edit self, tx: Tx, member_id: Str) {
   claim is_current_member(tx, member_id) or @plans.row(member_id) is none
-  claim every id: Text { @names_on(id) <= old @names_on(id) }
+  claim @adds_no_names(old self)
 
   if not is_current_member(tx, member_id) { @remove_plan(member_id) }
 }
 
 // Any news of their appointment goes with it, and so does mail of that which is still waiting.
 fn State.remove_plan(edit self, member_id: Str) {
-  claim every id: Text { @names_on(id) <= old @names_on(id) }
+  claim @adds_no_names(old self)
 
   if @plan_of(member_id) is :appointment(held)
       and @notices.get((member_id, held.visit_id))?.event.is_for_counselors() == false {
