@@ -2,65 +2,6 @@
 // runs those one at a time, so of two sign-ups that race, the second sees all that the first did.
 part of state
 
-fn State.plan_of(self, member_id: Str) -> Plan { @plans.get(member_id) else :choices(Map()) }
-
-// How many names are down for a visit that's still gathering them.
-pub fn State.choice_count(self, visit_id: Str) -> Int {
-  claim result == min(@names_on(visit_id), largest_count)
-
-  @plans.count_by(it => it.choice, visit_id)
-}
-
-pub fn State.appointment_count(self, visit_id: Str) -> Int {
-  claim result == min(@booked_at(visit_id), largest_count)
-
-  @plans.count_by(it => it.appointment, visit_id)
-}
-
-fn State.entry_count(self, visit_id: Str) -> Int {
-  claim result == min(@entries_at(visit_id), largest_count)
-
-  @entries.count_by(it => it.visit, visit_id)
-}
-
-fn State.is_taken(self, visit_id: Str, slot: Size) -> Bool {
-  claim result
-    == (@has_entry(visit_id, slot) or any member_id: Text { @holds(member_id, visit_id, slot) })
-
-  @entries.has((visit_id, slot)) or @plans.count_by(it => it.slot, (visit_id, slot)) > 0
-}
-
-// The free times that a member could still take, earliest first.
-pub fn State.offered_slots(self, visit_id: Str, now: Moment) -> List<Size> {
-  claim succeeds == (@visits.row(visit_id) is not none)
-  claim if succeeds {
-    every slot: Size { result.has(slot) == @is_offered(visit_id, slot, now) }
-  }
-
-  claim if succeeds {
-    every slot in result { result[0] <= slot }
-  }
-
-  claim if succeeds { result.size == @places_at(visit_id, now) }
-
-  saved = @visit(visit_id)
-  var offered = List<Size>()
-  for slot in 0..saved.details.limit {
-    invariant every earlier: Size {
-      offered.has(earlier) == (earlier < slot and @is_offered(visit_id, earlier, now))
-    }
-
-    invariant every earlier in offered { offered[0] <= earlier }
-    invariant offered.size == range_list(0, slot).count(it => @is_offered(visit_id, it, now))
-
-    if saved.is_active() and now < saved.time_of(slot) and not @is_taken(visit_id, slot) {
-      offered.push(slot)
-    }
-  }
-
-  offered
-}
-
 // Puts the caller's name down. If the visit is confirmed already, or this confirms it, they get an
 // appointment.
 pub fn State.sign_up(edit self, edit tx: Tx, visit_id: Str) {

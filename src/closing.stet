@@ -139,79 +139,4 @@ fn State.release_appointment(
   if is_canceled { @notify(edit tx, member_id, visit_id, :canceled(true)) }
 }
 
-// How many names or booked times a visit has, or had when it closed.
-pub fn State.headcount(self, id: Str) -> Int {
-  claim if @is_valid() { @is_turnout(id, result) }
-
-  proof has_no_more(@name_rows(id), SpecMap<Text, Plan>())
-  proof has_no_more(@booked_rows(id), SpecMap<Text, Plan>())
-  proof @counts_no_entries(id)
-  proof if @is_valid() and @visits.row(id) is some(it) { @limit_is_kept(id, it.details.limit) }
-  @outcomes.get(id)?.count else @choice_count(id) + @appointment_count(id) + @entry_count(id)
-}
-
 pub fn State.cancel_reason(self, id: Str) -> Text { @outcomes.get(id)?.reason else "" }
-
-fn State.members_by_slot(self, id: Str) -> Map<Size, Text> {
-  claim every slot, member_id in result { @holds(member_id, id, slot) }
-  claim every member_id: Text {
-    if @plans.row(member_id) is some(:appointment(held)) and held.visit_id == id {
-      result.has(held.slot)
-    }
-  }
-
-  var booked = Map<Size, Text>()
-  member_ids = @plans.all_with_key(it => it.appointment, id).keys()
-  for done, member_id in member_ids {
-    invariant every slot, holder in booked { @holds(holder, id, slot) }
-    invariant every earlier in member_ids[..done] {
-      if @plans.row(earlier) is some(:appointment(held)) { booked.has(held.slot) }
-    }
-
-    if @plans.get(member_id) is some(:appointment(held)) { booked[held.slot] = member_id }
-  }
-
-  booked
-}
-
-// Each booked slot of a visit, with a member's appointment put as an entry too.
-fn State.sheet_of(self, id: Str) -> Map<Size, Entry> {
-  claim every slot: Size {
-    if @entries.row((id, slot)) is some(it) { result.get(slot) == it }
-  }
-
-  claim every member_id: Text {
-    every slot: Size {
-      if @is_valid() and @holds(member_id, id, slot) {
-        result.get(slot) == Entry { holder: :member(member_id) }
-      }
-    }
-  }
-
-  var lines = Map<Size, Entry>()
-  booked = @outcomes.get(id)?.booked else @members_by_slot(id)
-  for slot, member_id in booked {
-    invariant every earlier, holder_id in booked {
-      _rest.has(earlier) or lines.get(earlier) == Entry { holder: :member(holder_id) }
-    }
-
-    lines[slot] = Entry { holder: :member(member_id) }
-  }
-
-  spec appointments = lines
-  times = @entries.all().under(id).keys()
-  for done, time in times {
-    invariant every slot: Size {
-      lines.get(slot)
-        == if times[..done].has((id, slot)) {
-          @entries.row((id, slot))
-        } else {
-          appointments.get(slot)
-        }
-    }
-
-    if @entries.get(time) is some(it) { lines[time.1] = it }
-  }
-
-  lines
-}

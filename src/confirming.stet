@@ -98,15 +98,6 @@ fn State.book_names(edit self, edit tx: Tx, visit_id: Str) {
   }
 }
 
-fn State.names_in_order(self, visit_id: Str) -> List<Text> {
-  claim every id: Text { result.has(id) == @has_chosen(id, visit_id) }
-  claim every i in 0..result.size { not result[..i].has(result[i]) }
-  claim result.size == @names_on(visit_id)
-
-  member_ids = @plans.all_with_key(it => it.choice, visit_id).keys()
-  member_ids.sorted_by(id => @plan_of(id).chosen_at(visit_id) else Moment.epoch())
-}
-
 // The visits that a member would come off by getting an appointment at this one, as they are now.
 fn State.other_choices(self, member_id: Str, visit_id: Str) -> List<LostChoice> {
   claim every id: Text {

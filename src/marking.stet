@@ -142,19 +142,3 @@ fn State.give_back(edit self, edit tx: Tx, member_id: Str, marked: Appointment) 
     @notify(edit tx, member_id, marked.visit_id, :given_back(came_off))
   }
 }
-
-// Who has this time, or had it when the visit closed.
-fn State.holder_at(self, visit_id: Str, slot: Size) -> Holder? {
-  claim if @entries.row((visit_id, slot)) is some(it) { result == it.holder }
-  claim every id: Text {
-    if @is_valid() and not @has_entry(visit_id, slot) {
-      (result == some(:member(id)))
-        == (@holds(id, visit_id, slot) or @outcomes.row(visit_id)?.booked.get(slot) == id)
-    }
-  }
-
-  if @entries.get((visit_id, slot)) is some(it) { return it.holder }
-  if @outcomes.get(visit_id) is some(it) { return :member(try it.booked.get(slot)) }
-  (member_id, _) = try @plans.find(it => it.slot, (visit_id, slot))
-  :member(member_id)
-}

@@ -114,31 +114,3 @@ fn State.tell_of_directions(edit self, edit tx: Tx, visit_id: Str) {
     @notify(edit tx, member_id, visit_id, event, booked_by: unread?.booked_by)
   }
 }
-
-// A lower limit drops the last slots, so it has to reach the latest one that's booked.
-fn State.least_limit(self, id: Str) -> Int {
-  claim result >= min(@names_on(id), largest_count)
-  claim every member_id: Text {
-    if @is_booked(member_id, id) { @slot_of(member_id) < result }
-  }
-
-  claim every slot: Int {
-    if @has_entry(id, slot) { slot < result }
-  }
-
-  claim if @booked_at(id) == 0 and @entries_at(id) == 0 { result <= @names_on(id) }
-
-  var least = max(@choice_count(id), @appointment_count(id))
-  booked = @members_by_slot(id)
-  for slot, _ in booked {
-    invariant @booked_at(id) > 0 or least <= @names_on(id)
-    invariant least >= min(@names_on(id), largest_count)
-    invariant every earlier, _ in booked { _rest.has(earlier) or earlier < least }
-
-    least = max(least, slot + 1)
-  }
-
-  for (_, slot) in @entries.all().under(id).keys() { least = max(least, slot + 1) }
-
-  least
-}

@@ -4,6 +4,7 @@ part access
 part booking
 part closing
 part confirming
+part count_lemmas
 part counting
 part mail_cap
 part marking
