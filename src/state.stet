@@ -2,13 +2,18 @@
 // the reply is sent. Only this module's parts can reach the tables that aren't `pub`.
 part access
 part booking
+part claims/counts
+part claims/notices
+part claims/plans
+part claims/privacy
+part claims/times
+part claims/unchanged
+part claims/visits
 part closing
 part confirming
-part count_lemmas
 part counting
 part mail_cap
 part marking
-part plan_claims
 part revising
 part rules
 part rules_on_entries
