@@ -1,4 +1,8 @@
-// What counselors do to visits.
+// How counselors propose, edit and cancel visits. An export's address has its module's name, so the
+// parts stay in this module, where the pages that are open expect them.
+part handovers
+part zone_lookup
+
 import calls { Edit, Seen }
 import time
 import tzdata
@@ -19,34 +23,6 @@ const longest_visit = 12h
 // What a new proposal starts from, if it's to be like another visit.
 export query template(_staff: Staff, db: State, like: Text?) -> Details? {
   db.visit(try like).details
-}
-
-// The first few time zones that have these words in their names, after the city that they stand
-// for.
-export query find_zones(_staff: Staff, typed: Text) -> List<Text> {
-  wanted = typed.trim().lower_ascii().replace(" ", "_")
-  var found = tzdata.names()
-    .filter(name => name.lower_ascii().contains(wanted) and not zones.is_abbreviation(name))
-  if zones.city_for(wanted.upper_ascii()) is some(city) { found.insert(0, city) }
-  found.truncate(8)
-  found
-}
-
-// The parts of a visit's form that its hours depend on.
-pub data Timing {
-  date: time.Date,
-  first_time: time.TimeOfDay,
-  zone: Text,
-  minutes_each: Minutes,
-  limit: Headcount,
-}
-
-// The hours that the board would give, or none if there's no such zone, or no such time there.
-export query preview_hours(_staff: Staff, timing: Timing) -> Hours? {
-  site_zone = try tzdata.load(timing.zone)
-  starts = try site_clock.first_showing(site_zone, timing.date, timing.first_time)
-  ends = starts + time_before_slot(timing.limit, timing.minutes_each)
-  Hours { starts: site_clock.read(site_zone, starts), ends: site_clock.read(site_zone, ends) }
 }
 
 // Returns the new visit's id.
@@ -109,38 +85,6 @@ export mutation cancel(
   }
 
   db.cancel_visit(staff, edit tx, id, reason)
-}
-
-// Two counselors may have the same name, so each has their address too.
-pub data Colleague { key id: Text, name: Text, email: Text }
-
-// The current counselors, by name, but for the one who has this visit.
-export query successors(_staff: Staff, id: Text) -> List<Colleague> {
-  db = database.state()
-  holder_id = db.visit(id).counselor_id
-  others = database.members()
-    .list().items
-    .filter(it => state.is_current_counselor(it) and it.id != holder_id)
-  found =
-    others.map(it => Colleague { id: it.id, name: account.name_of(db, it.id), email: it.name })
-  found.sorted_by(it => unicode.name_key(it.name))
-}
-
-// The ids of the live visits whose counselor has left, which only an earlier release could save.
-export query needing_a_counselor(_staff: Staff, now: Now) -> List<Text> {
-  (db, accounts) = (database.state(), database.members())
-  db.live_visit_ids(now).filter(id => {
-    not state.is_current_counselor(accounts.get(db.visit(id).counselor_id))
-  })
-}
-
-export mutation hand_over(staff: Staff, edit db: State, edit tx: Tx, id: Text, counselor_id: Text) {
-  claim succeeds == old db.can_be_handed(id, counselor_id, tx)
-  claim if succeeds { db.has_handed(old db, id, counselor_id) }
-  claim db.has_same_plans(old db) and db.has_same_entries(old db)
-
-  db.hand_over(staff, edit tx, id, counselor_id)
-  check_no_overlap(db, id, db.visit(id))  // If this refuses, the handover isn't saved.
 }
 
 fn start_of(occasion: Occasion) -> Moment {
