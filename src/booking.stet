@@ -53,7 +53,9 @@ pub fn State.sign_up(edit self, edit tx: Tx, visit_id: Str) {
     :choices(_) if wanted.status is :gathering => {
       @add_choice(tx.user_id, visit_id, tx.now)
       prove if old @is_valid() { @is_valid_but_for(visit_id) }
-      @confirm_if_ready(edit tx, visit_id)
+      if not @is_ready(visit_id) { return }
+      @tell_of_edit_or_confirmation(edit tx, visit_id, is_edited: false, is_confirmed: true)
+      @confirm(edit tx, visit_id)
     }
     :choices(_) => {
       slot = @offered_slots(visit_id, tx.now).first() else {

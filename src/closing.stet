@@ -31,7 +31,7 @@ fn State.close(edit self, edit tx: Tx, id: Str, status: Status, reason: Reason) 
   @visits.put(id, Visit { ..saved, status })
   @notices.remove((saved.counselor_id, id))
   if status is :canceled and saved.counselor_id != tx.user_id {
-    @notify(edit tx, saved.counselor_id, id, :canceled_by_colleague)
+    @tell_counselor(edit tx, saved.counselor_id, id, :canceled_by_colleague)
   }
 
   if saved.status is :gathering {

@@ -1,24 +1,19 @@
 // How a visit's names become appointments.
 part of state
 
-// Confirms a visit that has reached its minimum. If a colleague has just edited it, or its
-// counselor hasn't read of an earlier edit, they're told of both at once.
-fn State.confirm_if_ready(edit self, edit tx: Tx, visit_id: Str, is_just_edited: Bool = false) {
-  claim if succeeds and old @is_valid_but_for(visit_id) { @is_valid() }
+// Whether a visit is gathering names and has reached its minimum, and so has to be confirmed.
+fn State.is_ready(self, visit_id: Str) -> Bool {
+  @visits.get(visit_id) is some(it)
+    and it.status is :gathering
+    and @choice_count(visit_id) >= it.details.minimum
+}
 
-  wanted = @visit(visit_id)
-  if wanted.status is not :gathering or @choice_count(visit_id) < wanted.details.minimum { return }
+// Everyone on the visit is booked and told. The caller tells its counselor.
+fn State.confirm(edit self, edit tx: Tx, visit_id: Str) {
+  claim if succeeds and old (@is_valid_but_for(visit_id) and @is_ready(visit_id)) { @is_valid() }
 
   proof has_no_more(@booked_rows(visit_id), SpecMap<Text, Plan>())
-  @visits.put(visit_id, Visit { ..wanted, status: :confirmed })
-  is_edited =
-    is_just_edited or @notices.get((wanted.counselor_id, visit_id))?.event is some(:edited(_))
-  @notify(
-    edit tx,
-    wanted.counselor_id,
-    visit_id,
-    if is_edited { :edited(true) } else { :confirmed },
-  )
+  @visits.put(visit_id, Visit { ..@visit(visit_id), status: :confirmed })
   @book_names(edit tx, visit_id)
 }
 
@@ -112,7 +107,14 @@ fn State.other_choices(self, member_id: Str, visit_id: Str) -> List<LostChoice> 
   ids.map(id => LostChoice { visit_id: id, heading: @visits.get(id)?.heading() })
 }
 
-// The appointment takes the place of the member's choices, so their name comes off all the others.
+// The appointment takes the place of the member's choices. Returns the visits that they came off.
+fn State.appoint(edit self, member_id: Str, appointment: Appointment) -> List<LostChoice> {
+  came_off = @other_choices(member_id, appointment.visit_id)
+  @plans.put(member_id, :appointment(appointment))
+  came_off
+}
+
+// Gives a member a new appointment, and tells them.
 fn State.book(
   edit self,
   edit tx: Tx,
@@ -135,8 +137,7 @@ fn State.book(
   }
 
   spec booked = @booked_rows(appointment.visit_id)
-  came_off = @other_choices(member_id, appointment.visit_id)
-  @plans.put(member_id, :appointment(appointment))
+  came_off = @appoint(member_id, appointment)
   proof has_one_more(@booked_rows(appointment.visit_id), booked, member_id)
   @notify(edit tx, member_id, appointment.visit_id, :booked(came_off), booked_by: booked_by)
 }

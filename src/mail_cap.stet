@@ -4,6 +4,11 @@ part of state
 const most_capped_mails = 10
 const cap_period = 24h
 
+// The cap is only on mail of an appointment that the member's own sign-up gave them on the spot.
+fn is_own_booking(tx: Tx, person_id: Str, event: Event) -> Bool {
+  event is :booked(_) and person_id == tx.user_id
+}
+
 // When this member was sent each mail that still counts toward the cap.
 fn State.recent_capped_mail(self, member_id: Str, now: Moment) -> List<Moment> {
   (@capped_mail.get(member_id) else []).filter(at => now - at < cap_period)

@@ -136,8 +136,7 @@ fn State.give_back(edit self, edit tx: Tx, member_id: Str, marked: Appointment) 
     @notices.remove((member_id, marked.visit_id))
   }
 
-  came_off = @other_choices(member_id, marked.visit_id)
-  @plans.put(member_id, :appointment(marked))
+  came_off = @appoint(member_id, marked)
   if not came_off.is_empty() {
     @notify(edit tx, member_id, marked.visit_id, :given_back(came_off))
   }

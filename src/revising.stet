@@ -50,7 +50,22 @@ pub fn State.revise_visit(edit self, edit tx: Tx, id: Str, details: Details, sta
   claim if succeeds and old @is_valid() { @is_valid() }
 
   saved = @visit(id)
-  saved.check_is_open(tx.now)
+  @check_can_revise(id, details, starts, tx.now)
+  @visits.put(id, Visit { ..saved, details, starts })
+  prove if old @is_valid() { @is_valid_but_for(id) }
+
+  // Anyone whom this edit goes on to book gets the new directions with their booking.
+  if details.directions != saved.details.directions { @tell_of_directions(edit tx, id) }
+  is_edited = details != saved.details and saved.counselor_id != tx.user_id
+  is_confirmed = @is_ready(id)
+  @tell_of_edit_or_confirmation(edit tx, id, is_edited, is_confirmed)
+  if is_confirmed { @confirm(edit tx, id) }
+}
+
+// Refuses an edit that comes too late, or that would go back on what people have signed up for.
+fn State.check_can_revise(self, id: Str, details: Details, starts: Moment, now: Moment) {
+  saved = @visit(id)
+  saved.check_is_open(now)
   is_moved = details.occasion != saved.details.occasion or starts != saved.starts
   if is_moved and (saved.status is :confirmed or @choice_count(id) > 0) {
     fail calls.invalid(
@@ -70,47 +85,5 @@ pub fn State.revise_visit(edit self, edit tx: Tx, id: Str, details: Details, sta
       "The limit has to be at least {least}, to keep everyone's place.",
       field: "limit",
     )
-  }
-
-  @visits.put(id, Visit { ..saved, details, starts })
-
-  // Anyone whom this edit goes on to book gets the new directions with their booking.
-  if details.directions != saved.details.directions { @tell_of_directions(edit tx, id) }
-  prove if old @is_valid() { @is_valid_but_for(id) }
-  is_by_colleague = details != saved.details and saved.counselor_id != tx.user_id
-  @confirm_if_ready(edit tx, id, is_just_edited: is_by_colleague)
-
-  // A counselor who was made a member under an earlier release may be booked at their own visit.
-  is_told = @visit(id).status != saved.status or @plan_of(saved.counselor_id).has_appointment(id)
-  if is_by_colleague and not is_told { @notify(edit tx, saved.counselor_id, id, :edited(false)) }
-}
-
-fn State.tell_of_directions(edit self, edit tx: Tx, visit_id: Str) {
-  claim every person_id: Text {
-    every id: Text {
-      if id == visit_id and @is_booked(person_id, id) {
-        @has_new_directions(old self, person_id, id, tx.now)
-      } else {
-        identical(@notices.row((person_id, id)), old @notices.row((person_id, id)))
-      }
-    }
-  }
-
-  spec was = self
-  member_ids = @plans.all_with_key(it => it.appointment, visit_id).keys()
-  for done, member_id in member_ids {
-    invariant every person_id: Text {
-      every id: Text {
-        if id == visit_id and member_ids[..done].has(person_id) {
-          @has_new_directions(was, person_id, id, tx.now)
-        } else {
-          identical(@notices.row((person_id, id)), was.notices.row((person_id, id)))
-        }
-      }
-    }
-
-    unread = @notices.get((member_id, visit_id))
-    event = Event.new_directions(unread?.event.booking())
-    @notify(edit tx, member_id, visit_id, event, booked_by: unread?.booked_by)
   }
 }

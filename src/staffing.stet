@@ -30,13 +30,3 @@ pub fn State.hand_over(edit self, _staff: Staff, edit tx: Tx, id: Str, counselor
   @tell_of_handover(edit tx, saved.counselor_id, id, :handed_away)
   @tell_of_handover(edit tx, counselor_id, id, :handed_to_you)
 }
-
-fn State.tell_of_handover(edit self, edit tx: Tx, person_id: Str, visit_id: Str, event: Event) {
-  // A counselor who was made a member under an earlier release may be booked at their own visit.
-  is_booked = @plan_of(person_id).has_appointment(visit_id)
-  if person_id != tx.user_id and not is_booked {
-    @notify(edit tx, person_id, visit_id, event)
-  } else if @notices.get((person_id, visit_id))?.event.is_for_counselors() == true {
-    @notices.remove((person_id, visit_id))
-  }
-}

@@ -22,6 +22,7 @@ part rules_on_outcomes
 part rules_on_plans
 part rules_on_visits
 part staffing
+part telling
 part valid_state
 part walk_ups
 part withdrawing
@@ -90,27 +91,4 @@ pub fn State.add_visit(edit self, id: Str, take proposed: Visit) {
 
   proof has_no_more(@name_rows(id), SpecMap<Text, Plan>())
   @visits.insert(id, proposed)
-}
-
-// A visit lapses at the time that it would have started, which is too late for a mail to help.
-fn State.notify(
-  edit self,
-  edit tx: Tx,
-  person_id: Str,
-  visit_id: Str,
-  event: Event,
-  booked_by: Text? = none,
-) {
-  claim @notices.differs_only_at(old @notices, (person_id, visit_id))
-  claim @news_for(person_id, visit_id) == event
-  claim @notices.row((person_id, visit_id))?.at == tx.now
-  claim @notices.row((person_id, visit_id)) is some(saved) and saved.booked_by == booked_by
-  claim if person_id != tx.user_id { @notices.row((person_id, visit_id))?.is_capped == false }
-
-  is_capped = event is :booked(_) and person_id == tx.user_id
-  @notices.put((person_id, visit_id), Notice { event, at: tx.now, is_capped, booked_by })
-  person = tx.members.get(person_id) else return
-  if event is not :lapsed and is_for_rank(event, person.role) {
-    MailQueue {}.add(edit tx, person_id, MailJob { person_id, visit_id })
-  }
 }
