@@ -50,10 +50,10 @@ pub fn State.choices_held(self, _staff: Staff, member_id: Str) -> Int {
   @plan_of(member_id).choice_ids().size
 }
 
-// How many visits whoever has this line of a sheet would come off, were its mark cleared.
-pub fn State.cost_of_clearing(self, staff: Staff, at: Visit, line: Entry, now: Moment) -> Int {
-  match line.holder {
-    :member(id) if line.mark is not none and at.is_live(now) => @choices_held(staff, id)
+// How many visits whoever has this entry would come off, were its mark cleared.
+pub fn State.cost_of_clearing(self, staff: Staff, at: Visit, entry: Entry, now: Moment) -> Int {
+  match entry.holder {
+    :member(id) if entry.mark is not none and at.is_live(now) => @choices_held(staff, id)
     else => 0
   }
 }
@@ -143,7 +143,7 @@ pub fn State.remove_own_notice(edit self, user: User, visit_id: Str) {
 
 // What to tell someone by mail, with their slot if they have an appointment. A notice that's newer
 // than `queued_at` has a job of its own.
-pub fn State.news_to_mail(
+pub fn State.notice_to_mail(
   self,
   person: members.Member,
   visit_id: Str,

@@ -46,7 +46,7 @@ fn State.release_names(edit self, edit tx: Tx, visit_id: Str, event: Event) {
   claim every person_id: Text {
     every id: Text {
       if id == visit_id and old @has_chosen(person_id, id) {
-        @news_for(person_id, id) == event
+        @event_for(person_id, id) == event
       } else {
         identical(@notices.row((person_id, id)), old @notices.row((person_id, id)))
       }
@@ -70,7 +70,7 @@ fn State.release_names(edit self, edit tx: Tx, visit_id: Str, event: Event) {
     invariant every person_id: Text {
       every id: Text {
         if id == visit_id and member_ids[..done].has(person_id) {
-          @news_for(person_id, id) == event
+          @event_for(person_id, id) == event
         } else {
           identical(@notices.row((person_id, id)), was.notices.row((person_id, id)))
         }
@@ -86,7 +86,7 @@ fn State.release_appointments(edit self, edit tx: Tx, visit_id: Str, is_canceled
   claim every person_id: Text {
     every id: Text {
       if id == visit_id and old @is_booked(person_id, id) {
-        @news_for(person_id, id) == if is_canceled { some(Event.canceled(true)) } else { none }
+        @event_for(person_id, id) == if is_canceled { some(Event.canceled(true)) } else { none }
       } else {
         identical(@notices.row((person_id, id)), old @notices.row((person_id, id)))
       }
@@ -110,7 +110,7 @@ fn State.release_appointments(edit self, edit tx: Tx, visit_id: Str, is_canceled
     invariant every person_id: Text {
       every id: Text {
         if id == visit_id and member_ids[..done].has(person_id) {
-          @news_for(person_id, id) == if is_canceled { some(Event.canceled(true)) } else { none }
+          @event_for(person_id, id) == if is_canceled { some(Event.canceled(true)) } else { none }
         } else {
           identical(@notices.row((person_id, id)), was.notices.row((person_id, id)))
         }
@@ -131,7 +131,7 @@ fn State.release_appointment(
   claim @plans.differs_only_at(old @plans, member_id) and @plans.row(member_id) is none
   claim @adds_no_names(old self)
   claim @notices.differs_only_at(old @notices, (member_id, visit_id))
-  claim @news_for(member_id, visit_id)
+  claim @event_for(member_id, visit_id)
     == if is_canceled { some(Event.canceled(true)) } else { none }
 
   @plans.remove(member_id)

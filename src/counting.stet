@@ -77,21 +77,21 @@ fn State.sheet_of(self, id: Str) -> Map<Size, Entry> {
     }
   }
 
-  var lines = Map<Size, Entry>()
+  var by_slot = Map<Size, Entry>()
   booked = @outcomes.get(id)?.booked else @members_by_slot(id)
   for slot, member_id in booked {
     invariant every earlier, holder_id in booked {
-      _rest.has(earlier) or lines.get(earlier) == Entry { holder: :member(holder_id) }
+      _rest.has(earlier) or by_slot.get(earlier) == Entry { holder: :member(holder_id) }
     }
 
-    lines[slot] = Entry { holder: :member(member_id) }
+    by_slot[slot] = Entry { holder: :member(member_id) }
   }
 
-  spec appointments = lines
+  spec appointments = by_slot
   times = @entries.all().under(id).keys()
   for done, time in times {
     invariant every slot: Size {
-      lines.get(slot)
+      by_slot.get(slot)
         == if times[..done].has((id, slot)) {
           @entries.row((id, slot))
         } else {
@@ -99,10 +99,10 @@ fn State.sheet_of(self, id: Str) -> Map<Size, Entry> {
         }
     }
 
-    if @entries.get(time) is some(it) { lines[time.1] = it }
+    if @entries.get(time) is some(it) { by_slot[time.1] = it }
   }
 
-  lines
+  by_slot
 }
 
 fn State.members_by_slot(self, id: Str) -> Map<Size, Text> {

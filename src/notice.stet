@@ -1,4 +1,8 @@
-// News for one person about one visit. Later news of that visit replaces it.
+// What one person has to be told about one visit. A later notice of that visit replaces it.
+//
+// This file's types are saved and those in updates.stet are sent, so there are two sets of names. A
+// `Notice` is the saved row, and its `Event` is what happened. The board is sent it as an `Update`,
+// whose `News` is that event with the names and hours filled in. The mail is written from it too.
 import json { Json }
 import server/jobs
 import server/store
@@ -14,7 +18,7 @@ pub LostChoice is store.Row {
 }
 
 // `came_off` has the other visits that the member's name was on. An appointment is `given_back`
-// when its mark is cleared, which is only news if there were any. A visit is `edited` by someone
+// when its mark is cleared, which is only told if there were any. A visit is `edited` by someone
 // other than its counselor, `and_confirmed` if that edit confirmed it or was unread when it was.
 pub type Event =
   | confirmed
@@ -34,8 +38,9 @@ pub table Event.is_for_counselors(self) -> Bool {
   :booked(_) or :given_back(_) or :new_directions(_) or :canceled(_) or :lapsed => false
 }
 
-// The `came_off` of a booking that this is news of. New directions carry that along if it's unread.
-pub fn Event.booking(self) -> List<LostChoice>? {
+// The visits that the member came off, or none if this doesn't tell of a booking. New directions
+// carry an unread booking's along, in the field that's saved as `unread_booking`.
+pub fn Event.lost_choices(self) -> List<LostChoice>? {
   match self {
     :booked(came_off) | :given_back(came_off) => came_off
     :new_directions(unread_booking) => unread_booking
@@ -45,7 +50,7 @@ pub fn Event.booking(self) -> List<LostChoice>? {
 
 // `is_capped` marks an appointment that the member's own sign-up gave them on the spot. Only that
 // mail counts toward the cap, or is dropped by it. `booked_by` is the id of the counselor who made
-// the booking that this is news of, if one did.
+// the booking that this tells of, if one did.
 pub data Notice { event: Event, at: Moment, is_capped: Bool = false, booked_by: Text? = none }
   where not @is_capped or @event is :booked(_)
 

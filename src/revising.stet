@@ -24,7 +24,7 @@ pub fn State.revise_visit(edit self, edit tx: Tx, id: Str, details: Details, sta
     @visits.row(id) is some(it) and it.status is :gathering | :confirmed
   }
 
-  // New directions are told to just those who are booked, and no other edit is news to a member.
+  // New directions are told to just those who are booked, and no other edit is told to a member.
   spec has_new_directions = old @visits.row(id)?.details.directions != details.directions
   claim every member_id: Text {
     if succeeds and old @is_valid() {
@@ -38,7 +38,7 @@ pub fn State.revise_visit(edit self, edit tx: Tx, id: Str, details: Details, sta
     }
   }
 
-  // Unless it confirms the visit, a counselor's own edit isn't news to them, and nor is a save that
+  // Unless it confirms the visit, a counselor's own edit isn't told to them, and nor is a save that
   // changes nothing.
   claim if old @visits.row(id) is some(was)
       and (was.counselor_id == tx.user_id or was.details == details)

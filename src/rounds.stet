@@ -16,8 +16,8 @@ pub data Attendee {
   cost_of_clearing: Int = 0,  // how many visits they'd come off, were their mark cleared
 }
 
-// One of a visit's times, which is free if it has no attendee, and what a counselor can do there
-// now.
+// A row of a visit's sheet. It's one of the visit's times, which is free if it has no attendee, and
+// what a counselor can do there now. The `Entry` that it's made from says only who has the time.
 pub data Sitting {
   slot: Size,
   attendee: Attendee?,
@@ -78,24 +78,24 @@ fn sittings_of(db: State, staff: Staff, now: Moment, id: Str) -> List<Sitting> {
   booked = db.booked_times(staff, id)
   if saved.status is not :confirmed and booked.is_empty() { return [] }
   List.filled_by(saved.details.limit, slot => {
-    line = booked.get(slot)
-    is_unmarked_guest = line is some(it) and it.holder is :guest(_) and it.mark is none
+    entry = booked.get(slot)
+    is_unmarked_guest = entry is some(it) and it.holder is :guest(_) and it.mark is none
     Sitting {
       slot,
-      attendee: line.map(it => Attendee {
+      attendee: entry.map(it => Attendee {
         ..attendee(db, staff, Appointment { visit_id: id, slot }, it),
         cost_of_clearing: db.cost_of_clearing(staff, saved, it, now),
       }),
       has_ended: saved.time_of(slot + 1) <= now,
-      can_book: line is none and saved.can_book(slot, now),
-      can_mark: line is not none and saved.can_mark(slot, now),
+      can_book: entry is none and saved.can_book(slot, now),
+      can_mark: entry is not none and saved.can_mark(slot, now),
       can_remove: is_unmarked_guest and saved.is_live(now),
     }
   })
 }
 
-fn attendee(db: State, staff: Staff, at: Appointment, line: Entry) -> Attendee {
-  Entry { holder, mark } = line
+fn attendee(db: State, staff: Staff, at: Appointment, entry: Entry) -> Attendee {
+  Entry { holder, mark } = entry
   match holder {
     :guest(name) => Attendee { holder, mark, name }
     :member(member_id) => {

@@ -7,18 +7,19 @@ part of state
 fn notices_fit(before: State, after: State) -> Bool {
   after.notices.all_changes(
     before.notices,
-    ((person_id, id), _, _) => after.has_no_false_news(person_id, id),
+    ((person_id, id), _, _) => after.has_no_false_notice(person_id, id),
   )
     and after.plans.all_changes(before.plans, (member_id, old_plan, _) => {
-      old_plan is not some(:appointment(held)) or after.has_no_false_news(member_id, held.visit_id)
+      old_plan is not some(:appointment(held))
+        or after.has_no_false_notice(member_id, held.visit_id)
     })
     and after.visits.all_changes(before.visits, (id, old_visit, new_visit) => {
-      (old_visit is not some(was) or after.has_no_false_news(was.counselor_id, id))
-        and (new_visit is not some(now) or after.has_no_false_news(now.counselor_id, id))
+      (old_visit is not some(was) or after.has_no_false_notice(was.counselor_id, id))
+        and (new_visit is not some(now) or after.has_no_false_notice(now.counselor_id, id))
     })
 }
 
-fn State.has_no_false_news(self, person_id: Str, visit_id: Str) -> Bool {
+fn State.has_no_false_notice(self, person_id: Str, visit_id: Str) -> Bool {
   saved = @notices.get((person_id, visit_id)) else return true
   @bears_out(person_id, visit_id, saved.event)
 }
@@ -40,7 +41,7 @@ fn State.bears_out(self, person_id: Str, visit_id: Str, event: Event) -> Bool {
 }
 
 // Most places are won or lost by someone else's doing, so a notice is the only way to find out. An
-// appointment that comes back when its mark is cleared isn't news in itself.
+// appointment that comes back when its mark is cleared needs none in itself.
 fn members_are_told(before: State, after: State) -> Bool {
   after.plans.all_changes(before.plans, (member_id, old_plan, new_plan) => {
     if new_plan is some(:appointment(held)) {
@@ -70,8 +71,8 @@ fn bookings_name_their_counselor(before: State, after: State, tx: Tx) -> Bool {
   })
 }
 
-// However they got the appointment, its news names each of their other choices as it was then, and
-// no other visit.
+// However they got the appointment, its notice names each of their other choices as it was then,
+// and no other visit.
 fn lost_choices_are_named(before: State, after: State) -> Bool {
   after.plans.all_changes(before.plans, (member_id, old_plan, new_plan) => {
     (some(:choices(_)), some(:appointment(held))) = (old_plan, new_plan) else return true
@@ -83,7 +84,7 @@ fn State.has_named_choices(self, before: State, member_id: Str, visit_id: Str) -
   claim if @names_lost_choices(before, member_id, visit_id) { result }
 
   some(:choices(chosen)) = before.plans.get(member_id) else return true
-  named = @notices.get((member_id, visit_id))?.event.booking() else []
+  named = @notices.get((member_id, visit_id))?.event.lost_choices() else []
   chosen.all((id, _) => {
     id == visit_id or named.has(LostChoice { visit_id: id, heading: @visits.get(id)?.heading() })
   }) and named.all(lost => lost.visit_id != visit_id and chosen.has(lost.visit_id))
@@ -103,9 +104,9 @@ fn State.has_told_of_lost_choice(self, member_id: Str, visit_id: Str) -> Bool {
 fn counselors_are_told(before: State, after: State, tx: Tx) -> Bool {
   after.visits.all_changes(before.visits, (id, old_visit, new_visit) => {
     now = new_visit else return true
-    is_news =
+    needs_notice =
       now.status is :confirmed or (now.status is :canceled and now.counselor_id != tx.user_id)
-    not is_news or old_visit?.status == now.status or after.notices.has((now.counselor_id, id))
+    not needs_notice or old_visit?.status == now.status or after.notices.has((now.counselor_id, id))
   })
 }
 
@@ -122,7 +123,7 @@ fn edits_are_told(before: State, after: State, tx: Tx) -> Bool {
   })
 }
 
-// News of an edit has all of the visit's details, and no other news for a counselor does.
+// An edit's notice gives all of the visit's details, and no other notice for a counselor does.
 fn unread_edits_are_kept(before: State, after: State) -> Bool {
   after.notices.all_changes(before.notices, ((person_id, id), old_notice, new_notice) => {
     (some(was), some(now)) = (old_notice, new_notice) else return true
@@ -147,8 +148,8 @@ fn new_directions_are_told(before: State, after: State, tx: Tx) -> Bool {
 fn unread_bookings_are_kept(before: State, after: State) -> Bool {
   after.notices.all_changes(before.notices, ((member_id, id), old_notice, new_notice) => {
     (some(was), some(now)) = (old_notice, new_notice) else return true
-    was.event.booking() is none
-      or (now.event.booking() == was.event.booking() and now.booked_by == was.booked_by)
+    was.event.lost_choices() is none
+      or (now.event.lost_choices() == was.event.lost_choices() and now.booked_by == was.booked_by)
       or not after.plan_of(member_id).has_appointment(id)
   })
 }

@@ -1,4 +1,7 @@
 // What counselors do from the rows of a visit's sheet.
+//
+// A sheet may be out of date, so a request says what the counselor was shown. The parameters that
+// carry that are sent by name, as `seen` and `told`, so go by their types to tell which is which.
 import calls { Seen }
 import text_search
 import unicode
@@ -9,6 +12,12 @@ import ./plan { Appointment }
 import ./state { database, State }
 
 const most_matches = 8
+
+// Who the counselor was shown at that time.
+pub type ShownHolder = Seen<Holder>
+
+// How many other visits the counselor was told that the member would come off.
+pub type ShownCost = Seen<Int>
 
 // `choices` is how many visits their name is down for.
 pub data Candidate { key id: Text, name: Text, email: Text, choices: Int }
@@ -42,7 +51,6 @@ export query find_members(staff: Staff, typed: Text) -> List<Candidate> {
   found
 }
 
-// `seen` is how many other visits the counselor was told that the member would come off.
 export mutation book_member(
   staff: Staff,
   edit db: State,
@@ -50,17 +58,17 @@ export mutation book_member(
   id: Text,
   slot: Size,
   member_id: Text,
-  seen: Seen<Int>,
+  seen: ShownCost,
 ) {
   claim db.has_same_visits(old db) and db.has_same_entries(old db)
 
-  choices = db.choices_held(staff, member_id)
+  cost = db.choices_held(staff, member_id)
   db.book_member(edit tx, member_id, Appointment { visit_id: id, slot })
 
   // If this refuses, the booking isn't saved. It comes last, since the other refusals say more.
   seen.check_unchanged(
-    choices,
-    message: "Their name is now down for {choices.with_noun("other visit", "other visits")}. Do you still want to book them?",
+    cost,
+    message: "Their name is now down for {cost.with_noun("other visit", "other visits")}. Do you still want to book them?",
   )
 }
 
@@ -83,11 +91,11 @@ export mutation remove_guest(
   edit tx: Tx,
   id: Text,
   slot: Size,
-  seen: Seen<Holder>,
+  seen: ShownHolder,
 ) {
   claim db.has_same_plans(old db) and db.has_same_visits(old db)
 
-  _ = checked_line(db, staff, id, slot, seen)
+  _ = checked_entry(db, staff, id, slot, seen)
   db.remove_guest(tx, id, slot)
 }
 
@@ -97,29 +105,28 @@ export mutation mark(
   edit tx: Tx,
   id: Text,
   slot: Size,
-  seen: Seen<Holder>,
+  seen: ShownHolder,
   mark: Mark,
 ) {
   claim db.has_same_visits(old db)
 
-  _ = checked_line(db, staff, id, slot, seen)
+  _ = checked_entry(db, staff, id, slot, seen)
   db.mark(tx, id, slot, mark)
 }
 
-// `told` is how many other visits the counselor was told that the member would come off.
 export mutation clear_mark(
   staff: Staff,
   edit db: State,
   edit tx: Tx,
   id: Text,
   slot: Size,
-  seen: Seen<Holder>,
-  told: Seen<Int>,
+  seen: ShownHolder,
+  told: ShownCost,
 ) {
   claim db.has_same_visits(old db)
 
-  line = checked_line(db, staff, id, slot, seen)
-  cost = db.cost_of_clearing(staff, db.visit(id), line, tx.now)
+  entry = checked_entry(db, staff, id, slot, seen)
+  cost = db.cost_of_clearing(staff, db.visit(id), entry, tx.now)
   db.clear_mark(edit tx, id, slot)
 
   // As in `book_member`, this comes last, and nothing is saved if it refuses.
@@ -131,9 +138,9 @@ export mutation clear_mark(
   }
 }
 
-// A time can change hands while a sheet is on the screen, so `seen` is who the counselor saw there.
-fn checked_line(db: State, staff: Staff, id: Str, slot: Size, seen: Seen<Holder>) -> Entry {
-  line = db.booked_times(staff, id).get(slot) else fail calls.invalid("Nobody has that time.")
-  seen.check_unchanged(line.holder, message: "Someone else has that time now. Check the sheet.")
-  line
+// A time can change hands while a sheet is on the screen.
+fn checked_entry(db: State, staff: Staff, id: Str, slot: Size, shown: ShownHolder) -> Entry {
+  entry = db.booked_times(staff, id).get(slot) else fail calls.invalid("Nobody has that time.")
+  shown.check_unchanged(entry.holder, message: "Someone else has that time now. Check the sheet.")
+  entry
 }

@@ -12,7 +12,7 @@ fn State.notify(
   booked_by: Text? = none,
 ) {
   claim @notices.differs_only_at(old @notices, (person_id, visit_id))
-  claim @news_for(person_id, visit_id) == event
+  claim @event_for(person_id, visit_id) == event
   claim @notices.row((person_id, visit_id))?.at == tx.now
   claim @notices.row((person_id, visit_id)) is some(saved) and saved.booked_by == booked_by
   claim if person_id != tx.user_id { @notices.row((person_id, visit_id))?.is_capped == false }
@@ -93,7 +93,7 @@ fn State.tell_of_directions(edit self, edit tx: Tx, visit_id: Str) {
     }
 
     unread = @notices.get((member_id, visit_id))
-    event = Event.new_directions(unread?.event.booking())
+    event = Event.new_directions(unread?.event.lost_choices())
     @notify(edit tx, member_id, visit_id, event, booked_by: unread?.booked_by)
   }
 }

@@ -1,4 +1,5 @@
-// What has happened to someone's visits while they weren't looking.
+// What has happened to someone's visits while they weren't looking. An update is a notice as the
+// board is sent it, which notice.stet explains.
 import time
 import server/backend { User }
 import ../share/timetable { ClockTime, Hours }

@@ -83,7 +83,7 @@ spec fn State.outcomes_match_statuses(self) -> Bool {
   }
 }
 
-// Nobody is shown, or mailed, news that has stopped being true.
+// Nobody is shown, or mailed, a notice that has stopped being true.
 spec fn State.has_true_notices(self) -> Bool {
   every person_id: Text {
     every id: Text {

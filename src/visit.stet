@@ -86,15 +86,23 @@ pub fn Visit.closes(self) -> Moment {
   if @status is :gathering { @starts } else { @ends() }
 }
 
+// ## Active, live and open
+// Each of these is narrower than the one before. For a visit that's gathering names, live and open
+// are the same.
+
+// It hasn't been closed. This goes by the status alone, as the indexes have to.
 pub fn Visit.is_active(self) -> Bool { @status is :gathering | :confirmed }
 
-// This goes by the clock too, since the job that closes a visit can run late.
+// It's active, and isn't over by the clock either, since the job that closes it can run late.
 pub fn Visit.is_live(self, now: Moment) -> Bool {
   claim result
     == ((@status is :gathering and now < @starts) or (@status is :confirmed and now < @ends()))
 
   @is_active() and now < @closes()
 }
+
+// It's live and hasn't started, so it can still be edited.
+pub fn Visit.is_open(self, now: Moment) -> Bool { @is_active() and now < @starts }
 
 pub fn Visit.check_is_live(self, now: Moment) {
   claim succeeds == @is_live(now)
@@ -107,6 +115,17 @@ pub fn Visit.check_is_live(self, now: Moment) {
       fail calls.invalid("The visit to {@site()} didn't get enough names in time.")
   }
 }
+
+pub fn Visit.check_is_open(self, now: Moment) {
+  claim succeeds == (@status is :gathering | :confirmed and now < @starts)
+
+  @check_is_live(now)
+  if not @is_open(now) {
+    fail calls.invalid("The visit to {@site()} has already started.")
+  }
+}
+
+// ## Booking and marking
 
 // Whether a counselor may book someone into this time, if it's free.
 pub fn Visit.can_book(self, slot: Size, now: Moment) -> Bool {
@@ -133,15 +152,7 @@ pub fn Visit.check_can_mark(self, slot: Size, now: Moment) {
   )
 }
 
-// A visit is open to edits until it starts.
-pub fn Visit.check_is_open(self, now: Moment) {
-  claim succeeds == (@status is :gathering | :confirmed and now < @starts)
-
-  @check_is_live(now)
-  if @starts <= now {
-    fail calls.invalid("The visit to {@site()} has already started.")
-  }
-}
+// ## Indexes and outcomes
 
 // `active` and `closed` have their visits in the order that they start.
 pub data VisitIndexes {

@@ -35,8 +35,8 @@ pub fn send_notices() {
 fn send(mailer: Mailer, site_url: Href, job: MailJob, queued_at: Moment) -> Bool {
   db = database.state()
   person = database.members().get(job.person_id) else return false
-  (news, slot) = db.news_to_mail(person, job.visit_id, queued_at, Clock.now()) else return false
-  letter = letter_for(db, job.visit_id, news, slot) else return false
+  (notice, slot) = db.notice_to_mail(person, job.visit_id, queued_at, Clock.now()) else return false
+  letter = letter_for(db, job.visit_id, notice, slot) else return false
   address = smtp.Address.parse_international(person.name)
     else fail jobs.give_up(error.other("that address can't be mailed"))
 
@@ -49,7 +49,7 @@ fn send(mailer: Mailer, site_url: Href, job: MailJob, queued_at: Moment) -> Bool
   }
 
   with mail.Transport = mailer.relay { jobs.require_sent(mail.try_send("", message)) }
-  news.is_capped
+  notice.is_capped
 }
 
 fn count_if_capped(edit db: State, edit tx: Tx, job: MailJob, is_capped: Bool) {
@@ -59,10 +59,10 @@ fn count_if_capped(edit db: State, edit tx: Tx, job: MailJob, is_capped: Bool) {
 }
 
 // Returns none if there's nothing to say.
-fn letter_for(db: State, visit_id: Str, news: Notice, slot: Size?) -> Letter? {
+fn letter_for(db: State, visit_id: Str, notice: Notice, slot: Size?) -> Letter? {
   about = db.visit(visit_id) catch _ { panic("a notice's visit is never removed") }
-  booker = news.booked_by.map(id => account.name_of(db, id))
-  match news.event {
+  booker = notice.booked_by.map(id => account.name_of(db, id))
+  match notice.event {
     :confirmed => confirmed_letter(about)
     :booked(_) => booked_letter(about, try slot, booker)
     :given_back(came_off) => given_back_letter(about, try slot, came_off)
@@ -100,7 +100,7 @@ fn booked_letter(about: Visit, slot: Int, booker: Text?) -> Letter {
 
 fn given_back_letter(about: Visit, slot: Int, came_off: [LostChoice]) -> Letter {
   named = came_off.map(lost => {
-    then = lost.heading else panic("no earlier release saved this news")
+    then = lost.heading else panic("no earlier release saved this event")
     at = then.clock_at_start()
     "{then.site} on {zone.format("%B %-d", at.date.start_of_day())} at {hour_of(at)}"
   })

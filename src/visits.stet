@@ -20,7 +20,7 @@ pub data Listing {
   ends: Moment,
   timetable: Timetable,
   status: Status,
-  is_open: Bool,  // It's active, and hasn't started.
+  is_open: Bool,  // See `Visit.is_open`.
   count: Int,
   places_left: Int,  // The free times that haven't begun, if it's confirmed.
   mine: Standing,
@@ -44,7 +44,7 @@ pub fn listing(db: State, user: User, now: Moment, id: Str) -> Listing {
     ends: saved.ends(),
     timetable: saved.timetable(),
     status: saved.status,
-    is_open: saved.is_active() and now < saved.starts,
+    is_open: saved.is_open(now),
     count,
     places_left,
     mine: standing(db.own_plan(user), id),

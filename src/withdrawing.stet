@@ -59,7 +59,7 @@ pub fn State.remove_former_member(edit self, tx: Tx, member_id: Str) {
   if not is_current_member(tx, member_id) { @remove_plan(member_id) }
 }
 
-// Any news of their appointment goes with it, and so does mail of that which is still waiting.
+// Any notice of their appointment goes with it, and so does mail of that which is still waiting.
 fn State.remove_plan(edit self, member_id: Str) {
   claim @adds_no_names(old self)
 
@@ -106,7 +106,7 @@ fn State.remove_former_members(edit self, tx: Tx) {
           @notices.row((person_id, id)),
           if was.is_booked(person_id, id)
               and @plans.row(person_id) is none
-              and was.news_for(person_id, id)?.is_for_counselors() == false {
+              and was.event_for(person_id, id)?.is_for_counselors() == false {
             none
           } else {
             was.notices.row((person_id, id))

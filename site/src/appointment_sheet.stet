@@ -13,7 +13,8 @@ import ./booking_dialog { BookingDialog }
 import ./marks { MarkBadge, title_of }
 import ./when
 
-data Line {
+// A sitting's text, as the table takes it.
+data SittingText {
   slot: Int,
   time: Text,
   name: Text = "",
@@ -22,7 +23,7 @@ data Line {
   topic: Text = "",
 }
 
-Line is fields.Fields
+SittingText is fields.Fields
 
 const whole_visit = data_table.Query { page_size: most_appointments }
 
@@ -35,8 +36,8 @@ pub view AppointmentSheet(roster: Roster) {
     data_table.column("topic", "Wants to talk about", sortable: false, cell_class: "wrap topic"),
     data_table.column("came", "Who came", width: 220, cell_class: "wrap came", has_data: false),
   ]
-  live lines = roster.sittings.map(sitting => line_for(roster, sitting))
-  live table = data_table.table(@lines, line => "{line.slot}", @columns, whole_visit)
+  live texts = roster.sittings.map(sitting => text_of(roster, sitting))
+  live table = data_table.table(@texts, text => "{text.slot}", @columns, whole_visit)
   var slot_to_book: Size? = none
 
   <data_table.Table
@@ -44,14 +45,14 @@ pub view AppointmentSheet(roster: Roster) {
     table={@table}
     label="Appointments at {roster.visit.details.occasion.site}"
   >
-    view cell(line, field) {
-      sitting = roster.sittings.get(line.slot) else return
+    view cell(text, field) {
+      sitting = roster.sittings.get(text.slot) else return
       match (field, sitting.attendee) {
         ("name", none) => <span class="muted">
           {if sitting.has_ended { "Unused" } else { "Open" }}
         </span>
         ("name", some(attendee)) if attendee.holder is :guest(_) => <span class="guest">
-          "{line.name} "<span class="badge">"Guest"</span>
+          "{text.name} "<span class="badge">"Guest"</span>
         </span>
         ("came", _) => {
           if sitting.attendee is some(attendee) {
@@ -59,7 +60,7 @@ pub view AppointmentSheet(roster: Roster) {
           } else if sitting.can_book {
             <div class="row-buttons screen-only">
               <button
-                aria-label="Book {line.time} at {roster.visit.details.occasion.site}"
+                aria-label="Book {text.time} at {roster.visit.details.occasion.site}"
                 on.click={@slot_to_book = sitting.slot}
               >
                 <Icon name={icons.user_plus}/>"Book"
@@ -68,7 +69,7 @@ pub view AppointmentSheet(roster: Roster) {
           }
           <TickBoxes marked={sitting.attendee?.mark}/>
         }
-        else => "{@table.cell_text(line, field)}"
+        else => "{@table.cell_text(text, field)}"
       }
     }
   </data_table.Table>
@@ -77,10 +78,10 @@ pub view AppointmentSheet(roster: Roster) {
   }
 }
 
-fn line_for(roster: Roster, sitting: Sitting) -> Line {
-  open = Line { slot: sitting.slot, time: when.slot(roster.visit, sitting.slot) }
-  Attendee { name, trade, phone, topic, .. } = sitting.attendee else return open
-  Line { ..open, name, trade, phone, topic }
+fn text_of(roster: Roster, sitting: Sitting) -> SittingText {
+  free = SittingText { slot: sitting.slot, time: when.slot(roster.visit, sitting.slot) }
+  Attendee { name, trade, phone, topic, .. } = sitting.attendee else return free
+  SittingText { ..free, name, trade, phone, topic }
 }
 
 view AttendeeButtons(visit: Listing, sitting: Sitting, attendee: Attendee) {

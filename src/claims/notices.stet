@@ -1,7 +1,7 @@
 // The words that the claims about notices use. None of this runs.
 part of state
 
-spec fn State.news_for(self, person_id: Text, visit_id: Text) -> Event? {
+spec fn State.event_for(self, person_id: Text, visit_id: Text) -> Event? {
   @notices.row((person_id, visit_id))?.event
 }
 
@@ -11,9 +11,9 @@ spec fn State.has_new_booking(self, member_id: Text, visit_id: Text, now: Moment
     and saved.event is :booked(_)
 }
 
-// Whether their news of this visit names just the other visits that their name `was` on.
+// Whether their notice of this visit names just the other visits that their name `was` on.
 spec fn State.names_lost_choices(self, was: State, member_id: Text, visit_id: Text) -> Bool {
-  @news_for(member_id, visit_id)?.booking() is some(named)
+  @event_for(member_id, visit_id)?.lost_choices() is some(named)
     and every id: Text {
       if id != visit_id and was.has_chosen(member_id, id) { named.has(@as_lost_choice(id)) }
     }
@@ -37,6 +37,6 @@ spec fn State.has_new_directions(
   @notices.row((member_id, visit_id)) is some(saved)
     and saved.at == now
     and saved.event is :new_directions(unread_booking)
-    and unread_booking == was.news_for(member_id, visit_id)?.booking()
+    and unread_booking == was.event_for(member_id, visit_id)?.lost_choices()
     and saved.booked_by == was.notices.row((member_id, visit_id))?.booked_by
 }

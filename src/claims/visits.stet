@@ -1,7 +1,7 @@
 // The words that the claims about visits and their handovers use. None of this runs.
 part of state
 
-// Whether the visit has this status, and hasn't started.
+// Whether the visit has this status and hasn't started, which is to be open if it's an active one.
 spec fn State.is_open_as(self, status: Status, visit_id: Str, now: Moment) -> Bool {
   @visits.row(visit_id) is some(it) and it.status == status and now < it.starts
 }
