@@ -90,6 +90,14 @@ pub fn State.booked_times(self, _staff: Staff, visit_id: Str) -> Map<Size, Entry
   @sheet_of(visit_id)
 }
 
+// The least limit, for the edit form. That can outlast its visit, whose names and appointments are
+// then in its outcome.
+pub fn State.limit_to_keep(self, _staff: Staff, visit_id: Str) -> Int {
+  least = @least_limit(visit_id)
+  outcome = @outcomes.get(visit_id) else return least
+  max(least, if outcome.booked.keys().max() is some(last) { last + 1 } else { outcome.count })
+}
+
 pub fn State.mark_count(self, _staff: Staff, visit_id: Str, mark: Mark) -> Int {
   @entries.all().under(visit_id).values().count(it => it.mark == mark)
 }

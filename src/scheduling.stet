@@ -7,7 +7,7 @@ import calls { Edit, Seen }
 import time
 import tzdata
 import unicode
-import server/backend { Now, Staff, Tx }
+import server/backend { Now, Staff, Tx, User }
 import ../share/details { Details, Headcount, Minutes, Occasion, time_before_slot }
 import ../share/timetable { Hours }
 import ../share/zones
@@ -15,6 +15,7 @@ import ./account
 import ./site_clock
 import ./state { database, State }
 import ./visit { Reason, Status, Visit }
+import ./visits { Listing }
 
 // These catch a slip of the keyboard, such as the wrong year.
 const furthest_ahead = 24h * 366
@@ -23,6 +24,16 @@ const longest_visit = 12h
 // What a new proposal starts from, if it's to be like another visit.
 export query template(_staff: Staff, db: State, like: Text?) -> Details? {
   db.visit(try like).details
+}
+
+// What the edit form works from.
+pub data Editable { visit: Listing, least_limit: Int }
+
+export query editable(staff: Staff, db: State, now: Now, id: Text) -> Editable {
+  Editable {
+    visit: visits.listing(db, User.of_staff(staff), now, id),
+    least_limit: db.limit_to_keep(staff, id),
+  }
 }
 
 // Returns the new visit's id.

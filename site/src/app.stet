@@ -5,9 +5,10 @@ import site
 import ./layout { Layout }
 import ./account_screen
 import ./board_screen
+import ./edit_screen
 import ./history_screen
-import ./proposal_screens
 import ./people_screen
+import ./propose_screen
 import ./reset_screens
 import ./rounds_screen
 import ./second_taps

@@ -2,7 +2,7 @@
 import editing { Draft }
 import locale
 import widgets/combobox { Combobox }
-import ../../share/details { Details, Headcount, Occasion, time_before_slot }
+import ../../share/details { Details, Directions, Headcount, Occasion, time_before_slot }
 import ../../src/scheduling { Timing }
 import ./layout { Field }
 import ./when
@@ -41,16 +41,19 @@ view ZoneField(edit zone: Draft<Text>) {
   </div>
 }
 
-pub view TurnoutFields(edit details: Draft<Details>, is_confirmed: Bool = false) {
+pub view DirectionsField(edit directions: Draft<Directions>) {
   <div>
     <label>
       "Directions on site (optional)"
       <textarea
-        value={edit @details.directions}
+        value={edit @directions}
         placeholder="Which gate to use, and where to find you"
       ></textarea>
     </label>
   </div>
+}
+
+pub view TurnoutFields(edit details: Draft<Details>, is_minimum_locked: Bool = false) {
   <h2>"Turnout"</h2>
   <div class="columns">
     <Field
@@ -58,7 +61,7 @@ pub view TurnoutFields(edit details: Draft<Details>, is_confirmed: Bool = false)
       hint="The visit is confirmed as soon as it has this many names."
       type="number"
       value={edit @details.minimum}
-      disabled={is_confirmed}
+      disabled={is_minimum_locked}
       required
     />
     <Field
