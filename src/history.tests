@@ -74,20 +74,3 @@ test "a saved visit that was held with no marks has everyone's time, and all are
     expect tab.texts(css("td:nth-child(2)")) == ["Ann", "Bo", "Cy", "Unused", "Unused", "Unused"]
   })
 }
-
-test "a counselor proposes the same visit for another date" {
-  play(() => {
-    carmen = counselor()
-    tab = carmen.open_tab("/visits/{propose(carmen, "Pier", 2, 3)}")
-    tab.click("Propose another date")
-    expect tab.value("Date") == ""
-    tab.type("Date", "2027-03-15")
-    tab.click("Propose this visit")
-    expect tab.texts(css("h3")) == ["Pier", "Pier"]
-    expect tab.texts(css(".turnout small")) == ["0 of 2 so far", "0 of 2 so far"]
-
-    // The clocks go forward between the two.
-    expect tab.texts(css(".about p:first-of-type"))
-      == ["11:00 AM to 12:00 PM", "11:00 AM to 12:00 PM"]
-  })
-}

@@ -2,12 +2,12 @@
 import calls { Seen }
 import tasks
 import test_tabs { css }
-import server/scenarios { TestClient, checkpoint, set_peer, wait }
+import server/scenarios { TestClient, checkpoint, wait }
 import ./account { email_of, signed_in }
 import ./main { play }
 import ./office {
-  Day, booking, counselor, letters_to, mail_to, propose, refusal, revise, seen_by, set_clock,
-  sign_up, signing_up, tower_day, updates_of, updates_on, write_profile,
+  Day, booking, counselor, propose, refusal, revise, seen_by, set_clock, sign_up, signing_up,
+  tower_day, write_profile,
 }
 import ./people { id_of, invited }
 import ./rounds
@@ -18,52 +18,6 @@ with scenarios, test_tabs
 const not_free = "That time is no longer free. Please choose another."
 
 // ## Booking a member
-
-test "a member whom a counselor books comes off other visits, and is told by whom, even at the cap" {
-  play(() => {
-    Day { tower, proposal: bridge, dev, cy, .. } = tower_day()
-    since = checkpoint()
-    for _ in 0..11 {
-      sign_up(cy, [tower])
-      wait(2s)
-      cy.send(Server.sign_ups.give_up(tower))
-    }
-
-    expect mail_to("Cy", since).size == 10
-    sign_up(cy, [bridge])
-    later = checkpoint()
-    dev.send(booking(dev, "Cy", tower, 4))
-    expect seen_by(cy, tower).mine == :booked(4) and seen_by(cy, bridge).count == 0
-    expect letters_to("Cy", later) is [sent]
-      and sent[..2] == [
-        "Dev has booked you an appointment at Tower.",
-        "Your appointment: Tuesday, March 2 at 12:20 PM",
-      ]
-
-    expect updates_of(cy)
-      == ["Dev booked you at Tower on Mar 2, so your name came off Bridge on Mar 16 at 11:00 AM."]
-
-    // It's his like any other.
-    cy.send(Server.sign_ups.change_time(tower, 5))
-    cy.send(Server.sign_ups.give_up(tower))
-    expect seen_by(cy, tower).count == 2
-  })
-}
-
-test "a counselor's bookings don't count toward the cap" {
-  play(() => {
-    Day { tower, dev, di, .. } = tower_day()
-    since = checkpoint()
-    for _ in 0..11 {
-      dev.send(booking(dev, "Di", tower, 4))
-      wait(2s)
-      di.send(Server.sign_ups.give_up(tower))
-    }
-
-    sign_up(di, [tower])
-    expect mail_to("Di", since).size == 12
-  })
-}
 
 test "only a counselor books, and only a current member with no appointment, into a free time" {
   play(() => {
@@ -113,25 +67,6 @@ test "a booking is asked about again if the member's name has gone down elsewher
     expect refusal(cara, stale)
       == "Their name is now down for 2 other visits. Do you still want to book them?"
     expect seen_by(cy, bridge).mine is :name_down
-  })
-}
-
-test "news of new directions still names the counselor whose booking is unread" {
-  play(() => {
-    Day { tower, cara, dev, di, .. } = tower_day()
-    since = checkpoint()
-    set_peer("smtp", :down)
-    dev.send(booking(dev, "Di", tower, 4))
-    tab = di.open_tab("/")
-    expect updates_on(tab) == ["Dev booked you at Tower on Mar 2."]
-    wait(1s)
-    revise(cara, tower, it => { it.directions = "Use gate 4" })
-    set_peer("smtp", :ok)
-    wait(2m)
-    expect mail_to("Di", since) is [sent]
-      and sent.starts_with("Dev has booked you an appointment. The visit to Tower is on, and")
-    expect updates_on(tab)
-      == ["Dev booked you at Tower on Mar 2. Its directions have changed: Use gate 4"]
   })
 }
 

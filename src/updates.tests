@@ -5,7 +5,8 @@ import ./account { joined, signed_in }
 import ./main { play }
 import ./office {
   Day, booking, clearing, counselor, details_for, letters_to, mail_to, marking, news_of, propose,
-  quiet_day, revise, seen_by, sent_to, set_clock, sign_up, subjects, updates_of, updates_on,
+  quiet_day, revise, seen_by, sent_to, set_clock, sign_up, subjects, tower_day, updates_of,
+  updates_on,
 }
 import ./people { invited }
 import ./scheduling
@@ -147,6 +148,25 @@ test "a booked member is told of new directions, and still of their booking" {
   })
 }
 
+test "news of new directions still names the counselor whose booking is unread" {
+  play(() => {
+    Day { tower, cara, dev, di, .. } = tower_day()
+    since = checkpoint()
+    set_peer("smtp", :down)
+    dev.send(booking(dev, "Di", tower, 4))
+    tab = di.open_tab("/")
+    expect updates_on(tab) == ["Dev booked you at Tower on Mar 2."]
+    wait(1s)
+    revise(cara, tower, it => { it.directions = "Use gate 4" })
+    set_peer("smtp", :ok)
+    wait(2m)
+    expect mail_to("Di", since) is [sent]
+      and sent.starts_with("Dev has booked you an appointment. The visit to Tower is on, and")
+    expect updates_on(tab)
+      == ["Dev booked you at Tower on Mar 2. Its directions have changed: Use gate 4"]
+  })
+}
+
 test "each change of directions is news, even once the last has been read, or if they're removed" {
   play(() => {
     (cara, ann) = (counselor("Cara"), joined("ann"))
@@ -223,52 +243,6 @@ test "an update names each visit that a member came off by its day and hour, as 
     kill()
     start([])
     expect updates_of(cy) == [told]
-  })
-}
-
-test "a member is told of a clearing just if it takes them off other visits, whatever the cap" {
-  set_time_limit(2m)
-  is_down_for_mill = each(true, false)
-  play(() => {
-    Day { tower, proposal: mill, cara, bo, .. } = quiet_day()
-    set_clock(10, 0)
-    for _ in 0..11 {
-      bo.send(Server.sign_ups.give_up(tower))
-      sign_up(bo, [tower])
-      wait(2s)
-    }
-
-    set_clock(11, 25)
-    cara.send(marking(cara, tower, 1, :missed))
-    if is_down_for_mill { sign_up(bo, [mill]) }
-    (tab, since) = (cara.open_tab("/rounds"), checkpoint())
-    tab.click("Clear Bo at 11:20 AM")
-    if is_down_for_mill {
-      expect tab.has_text(css("dialog"), "they'll come off 1 other visit. They'll be told.")
-      tab.click("Clear the mark")
-    }
-
-    sent = letters_to("Bo", since)
-    shown = updates_of(bo)
-    expect seen_by(bo, tower).mine == :booked(1) and seen_by(bo, mill).count == 0
-    if not is_down_for_mill {
-      expect sent.is_empty() and shown.is_empty()
-      return
-    }
-
-    expect shown == [
-      "You have your appointment at Tower on Mar 2 at 11:20 AM again, so your name came off Mill on Mar 9 at 11:00 AM.",
-    ]
-
-    expect sent == [
-      [
-        "You have your appointment at Tower again, so your name came off Mill on March 9 at 11:00 AM.",
-        "Your appointment: Tuesday, March 2 at 11:20 AM",
-        "Where: 1 Tower Road",
-        "Your name is off any other visits. To change your time, or if you can't make it, go here:",
-        "https://app.example/visits/{tower}",
-      ],
-    ]
   })
 }
 

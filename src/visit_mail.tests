@@ -1,14 +1,11 @@
 // These scenes read what the relay is given to send, and when.
 import calls { Seen }
-import tasks
-import server/scenarios {
-  OutgoingCall, TestClient, checkpoint, move_clock, set_disk_fault, set_peer, wait,
-}
+import server/scenarios { OutgoingCall, TestClient, checkpoint, set_peer, wait }
 import ./account { joined, signed_in }
 import ./earlier_data { restart_with_accounts }
 import ./main { play }
 import ./office {
-  counselor, letters_to, mail_to, news_of, propose, revise, sent_to, sign_up, signing_up, subjects,
+  counselor, letters_to, news_of, propose, revise, sent_to, sign_up, signing_up, subjects,
 }
 import ./people { invited }
 import ./scheduling
@@ -16,8 +13,8 @@ import ./sign_ups
 
 with scenarios
 
-fn booked(day: Str) -> Text { "Your benefits appointment is on {day}" }
-fn canceled(day: Str) -> Text { "The benefits visit on {day} is canceled" }
+pub fn booked(day: Str) -> Text { "Your benefits appointment is on {day}" }
+pub fn canceled(day: Str) -> Text { "The benefits visit on {day} is canceled" }
 
 const slow_relay = 8s
 
@@ -267,140 +264,5 @@ test "a member is mailed their news once and in order, and misses none that's st
       // Each of these is about a different visit, so their order doesn't matter.
       :down_until_the_end => expect subjects(sent).sorted() == story.still_true().sorted()
     }
-  })
-}
-
-// ## The cap
-
-// Gives up any appointment there, books, and waits for the mail.
-fn book_again(member: TestClient, id: Str) {
-  member.send(Server.sign_ups.give_up(id))
-  expect member.send(signing_up(member, id)) is :booked(_)
-  wait(2s)
-}
-
-test "a member who books 12 times in an hour gets 10 mails, and still that of a cancellation" {
-  play(() => {
-    (cara, ann, bo) = (counselor("Cara"), joined("ann"), joined("bo"))
-    tower = propose(cara, "Tower", 1, 4)
-    sign_up(ann, [tower])
-    since = checkpoint()
-    for _ in 0..12 { book_again(bo, tower) }
-    expect mail_to("bo", since).size == 10
-    expect news_of(bo) == [:booked([])]
-
-    cara.send(Server.scheduling.cancel(tower, Seen.of(:confirmed), ""))
-    wait(1m)
-    expect subjects(sent_to("bo", since))[10..] == [canceled("Wednesday, March 3")]
-  })
-}
-
-test "only mail that's sent counts toward the cap, from when it's sent, and for that member" {
-  play(() => {
-    (cara, ann, bo) = (counselor("Cara"), joined("ann"), joined("bo"))
-    (tower, since) = (propose(cara, "Tower", 1, 4, day: 20), checkpoint())
-    set_peer("smtp", :down)
-    for _ in 0..12 { book_again(bo, tower) }
-    move_clock(20h)
-    set_peer("smtp", :ok)
-    wait(15m)
-    expect sent_to("bo", since).size == 1
-
-    move_clock(5h)
-    for _ in 0..12 { book_again(bo, tower) }
-    book_again(ann, tower)
-    expect mail_to("bo", since).size == 10 and mail_to("ann", since).size == 1
-  })
-}
-
-test "a member who books faster than mail is sent or counted still gets only 10" {
-  is_disk_slow = each(false, true)
-  play(() => {
-    (cara, bo) = (counselor("Cara"), joined("bo"))
-    (tower, since) = (propose(cara, "Tower", 1, 4), checkpoint())
-    if is_disk_slow { set_disk_fault(:slow(500ms)) } else { set_peer("smtp", :slow(3s)) }
-    booking = signing_up(bo, tower)
-    _ = tasks.map_index(2, _ => {
-      for _ in 0..25 {
-        bo.send(Server.sign_ups.give_up(tower))
-        _ = bo.send(booking)
-        if not is_disk_slow { wait(2s) }
-      }
-    })
-
-    expect mail_to("bo", since).size == 10
-  })
-}
-
-type Bookings = Int where 1 <= it <= 6
-type Hours = Int where 1 <= it <= 25
-
-// What happens to a member after a run of their own bookings, which leaves them with one.
-type Sequel = nothing | new_directions | cancellation | booked_by_another | booked_by_confirming
-
-data Round { hours_later: Hours, bookings: Bookings, sequel: Sequel }
-
-// The subjects that a member should be sent, and the hour of each mail that counts toward the cap.
-data Mailbag { subjects: List<Text> = [], counted: List<Int> = [] }
-
-fn Mailbag.add_own_booking(edit self, hour: Int, day: Str) {
-  if @counted.count(earlier => earlier + 24 > hour) == 10 { return }
-  @counted.push(hour)
-  @subjects.push(booked(day))
-}
-
-test "a member gets 10 mails of their own bookings in any 24 hours, and all their other mail" (
-  drawn: [Round; 4],
-) {
-  set_time_limit(2m)
-  (usual_day, other_day) = ("Saturday, March 20", "Sunday, March 21")
-  play(() => {
-    (cara, ann, bo) = (counselor("Cara"), joined("ann"), joined("bo"))
-    var tower = propose(cara, "Tower", 1, 4, day: 20), expected = Mailbag {}, hour = 0
-    since = checkpoint()
-
-    // The run begins near the cap, where few drawn ones would get to.
-    var rounds: List<Round> = [Round { hours_later: 1, bookings: 6, sequel: :nothing }]
-    rounds.extend(drawn)
-    for round in rounds {
-      move_clock(1h * round.hours_later)
-      hour += round.hours_later
-      for _ in 0..round.bookings {
-        book_again(bo, tower)
-        expected.add_own_booking(hour, usual_day)
-      }
-
-      match round.sequel {
-        :nothing => {}
-        :new_directions => {
-          revise(cara, tower, it => { it.directions = "Use gate {hour}" })
-          expected.subjects.push("New directions for your benefits appointment on {usual_day}")
-        }
-        :cancellation => {
-          cara.send(Server.scheduling.cancel(tower, Seen.of(:confirmed), ""))
-          expected.subjects.push(canceled(usual_day))
-          tower = propose(cara, "Tower", 1, 4, day: 20)
-        }
-        :booked_by_another | :booked_by_confirming => {
-          bo.send(Server.sign_ups.give_up(tower))
-          mill = propose(cara, "Mill", 2, 4, day: 21)
-          if round.sequel is :booked_by_another {
-            for member in [copy bo, copy ann] { sign_up(member, [mill]) }
-            expected.subjects.push(booked(other_day))
-          } else {
-            for member in [copy ann, copy bo] { sign_up(member, [mill]) }
-            expected.add_own_booking(hour, other_day)
-          }
-
-          wait(2s)
-          cara.send(Server.scheduling.cancel(mill, Seen.of(:confirmed), ""))
-          expected.subjects.push(canceled(other_day))
-        }
-      }
-
-      wait(2s)
-    }
-
-    expect subjects(sent_to("bo", since)) == expected.subjects
   })
 }

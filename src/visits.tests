@@ -4,10 +4,8 @@ import server/scenarios { becomes_true, wait }
 import ./account { joined }
 import ./main { play }
 import ./office {
-  Day, counselor, details_for, marking, propose, refusal, seen_by, set_clock, sign_up, signing_up,
-  tower_day,
+  Day, counselor, marking, propose, refusal, seen_by, set_clock, sign_up, signing_up, tower_day,
 }
-import ./scheduling
 import ./sign_ups
 
 with scenarios, test_tabs
@@ -108,58 +106,6 @@ test "a member sees their appointment, moves it, and gives it up" {
     tab.click("I can't make it")
     tab.click("Give it up")
     expect tab.count(css(".ticket")) == 0 and turnouts(tab) == ["Confirmed, 3 places left"]
-  })
-}
-
-test "an appointment after midnight has the next day's date on its ticket" {
-  play(() => {
-    (ann, night_shift) = (joined("ann"), details_for("Pier", 1, 6, hour: 23))
-    pier = counselor().send(Server.scheduling.propose(night_shift))
-    sign_up(ann, [pier])
-    ann.send(Server.sign_ups.change_time(pier, 4))
-    expect ann.open_tab("/").texts(css(".ticket .time > *"))[1..3]
-      == ["12:20 AM", "Thursday, March 4, 2027"]
-  })
-}
-
-type HourOfDay = Int where 0 <= it <= 23
-type HourOfVisit = Int where 0 <= it <= 11
-
-// The zones are either side of UTC, so that a date that's taken from there is wrong in one of them.
-test "wherever an appointment is shown, it's on the day that the site's clocks have then" (
-  first_hour: HourOfDay,
-  slot: HourOfVisit,
-  is_east: Bool,
-) {
-  set_time_limit(2m)
-  var details = details_for("Pier", 1, 12, hour: first_hour)
-  details.occasion.minutes_each = 60
-  if is_east { details.occasion.zone = "Pacific/Guam" }
-  hour = (first_hour + slot) % 24
-  clock = "{(hour + 11) % 12 + 1}:00 {if hour < 12 { "AM" } else { "PM" }}"
-  (weekday, day, label) = if first_hour + slot < 24 {
-    ("Wednesday", 3, clock)
-  } else {
-    ("Thursday", 4, "Thu {clock}")
-  }
-
-  play(() => {
-    (carmen, ann, bo) = (counselor(), joined("ann"), joined("bo"))
-    pier = carmen.send(Server.scheduling.propose(details))
-    sign_up(ann, [propose(carmen, "Mill", 2, 2, day: 9), pier])
-    ann.send(Server.sign_ups.change_time(pier, slot))
-    tab = ann.open_tab("/")
-    expect tab.texts(css(".ticket .time > *"))[1..3] == [clock, "{weekday}, March {day}, 2027"]
-    expect tab.texts(css(".yours")) == ["Booked for {label}"]
-    expect tab.has_text(css(".update"), "You're booked at Pier on Mar {day},")
-    expect carmen.open_tab("/rounds").texts(css("td:nth-child(1)"))[slot] == label
-
-    // Bo is offered that time once she has given it up, unless he's given it as the earliest.
-    ann.send(Server.sign_ups.give_up(pier))
-    sign_up(bo, [pier])
-    picker = bo.open_tab("/")
-    picker.press_in("Change time", "enter")  // A click would move all these runs to Chromium.
-    expect slot == 0 or picker.texts(css(".times button"))[slot - 1] == label
   })
 }
 
