@@ -10,7 +10,10 @@ fn State.is_ready(self, visit_id: Str) -> Bool {
 
 // Everyone on the visit is booked and told. The caller tells its counselor.
 fn State.confirm(edit self, edit tx: Tx, visit_id: Str) {
-  claim if succeeds and old (@is_valid_but_for(visit_id) and @is_ready(visit_id)) { @is_valid() }
+  spec has_minimum = old (@visits.row(visit_id) is some(it)
+    and it.status is :gathering
+    and @names_on(visit_id) >= it.details.minimum)
+  claim if succeeds and has_minimum and old @is_valid_but_for(visit_id) { @is_valid() }
 
   proof has_no_more(@booked_rows(visit_id), SpecMap<Text, Plan>())
   @visits.put(visit_id, Visit { ..@visit(visit_id), status: :confirmed })
