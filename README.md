@@ -1,24 +1,85 @@
 # Enough Names for a Visit
 
-A union benefits office's job site sign-up. A counselor proposes visits, each with a minimum turnout and a limit on appointments. Members put their names down for every visit that they could make. The first to reach its minimum is confirmed, everyone on it gets a time and an email, and their names come off the rest. Counselors can hand visits to each other, and get their confirmed rounds to print, and a history of which visits drew people and who came.
+This is a web app for a union benefits office whose counselors visit construction sites. It finds out which visits enough members would come to, and gives those members their appointments.
 
-On the day, members can still take any free time that hasn't begun. From a sheet's rows, a counselor books a member or a guest, marks each time Seen or Missed, and clears a mark that was a mistake. **A guest's name isn't matched against members or other guests.** So someone who is booked as a guest can also hold a member's appointment, or another time as a guest.
+A counselor proposes visits, each with a minimum turnout and a limit on appointments. Members put their names down for every visit that they could make. The first visit to reach its minimum is confirmed. Everyone on it gets a time and an email, and their names come off the rest.
 
-    ADMIN_EMAIL=you@example.com ADMIN_PASSWORD=a-long-password stet run --watch
+The counselors' *rounds* list the confirmed visits, each with a sheet to print. From a sheet, a counselor books a member or a guest who walks up, marks each time Seen or Missed, and clears a mark that was a mistake. Counselors can also hand visits to each other, and see a history of which visits drew people.
 
-Open http://127.0.0.1:8081, sign in as that admin, and propose a visit. In another browser, create a member's account with the code that's printed in place of a mail. The admin invites counselors on the People screen. It needs Node 22.15 or later.
+## Try it
+You need Stet, and Node 22.15 or later. Start the server from this folder:
 
-NOTES.md has the rules and the open questions. The server is in src/, where plan.stet, booking.stet and confirming.stet are the heart of it, entry.stet, walk_ups.stet and marking.stet run the day, and rules.stet, valid_state.stet and access.stet guard it. The page is in site/src/. To check a change, run `stet prove --thorough` and `stet test --thorough --scripts`, which needs Chromium.
+    ADMIN_EMAIL=you@example.com ADMIN_PASSWORD=a-long-password stet run
 
-## What's proved, and what's tested
-**No member can hold two appointments, or an appointment and other choices.** A member has one saved row, which is either their choices or one appointment, so there's no way to write it. A member is an account, so a person with two email addresses can be two members.
+It saves its data in the folder data/, and prints each mail in the terminal instead of sending it.
 
-A visit is *live* while it's gathering names or confirmed, and isn't over. It *closes* when it ends, is canceled, or *lapses* by reaching its start short of names. An *update* is news on someone's board, and is what their mail is written from.
+1. Open http://127.0.0.1:8080, and sign in as `you@example.com` with the password `a-long-password`. You're the admin, who is also a counselor.
+2. Press **Propose a visit**. Enter `Tower` as the job site, `1 Tower Road` as the address, any day next week as the date, and 11:00 AM as the first appointment. Enter `America/Chicago` as the time zone and `1` as the minimum turnout, and press **Propose this visit**. The board says that Tower "Needs 1 more name".
+3. Open the same address in a private window, and press **Create an account**. Enter `ann@example.com`, the name `Ann` and the password `another-password`, and press **Join**. Enter the code from the mail in the terminal, and press **Join** again.
+4. As Ann, press **Put my name down**. Her name brings Tower to its minimum, so the page says "You're booked at Tower for 11:00 AM."
+5. Back in the first window, press **Rounds**. Tower is there with "1 of 8 booked", and its sheet has Ann at 11:00 AM.
 
-Three limits apply to all the proofs:
-- They take Stet's store and sign-in on trust, and start from an empty store. Rows that another release saved aren't covered, but the server tests their counts, times, overlaps, records and updates as it starts.
-- They're about what the server saves and sends. The page and the mail are only tested.
-- A *time* is one of a visit's appointments in order: its first, its second and so on. **The hour that people are shown for it is only tested.** The server works it out for both the page and the mail, and the compiler checks that the page calls none of Stet's functions that go by the device's clock rules.
+Press Ctrl-C to stop the server. In a real office, the admin would next invite the other counselors on the People screen.
+
+## The words that it uses
+- A visit is *gathering names* until it's confirmed. It *lapses* if it reaches its start short of names. It *closes* when it ends, lapses or is canceled, and it's *live* until then.
+- A *time* is one of a visit's appointments in order: its first, its second and so on. It *begins* at its own start, and *ends* its minutes later. It's *booked* if a member, a guest or a mark has it, and otherwise it's *free*.
+- A *current* member or counselor is one who has that role and isn't disabled. A current counselor, who may be an admin, has also accepted their invitation.
+- An *update* is a message on someone's board, and is what their mail is written from.
+
+## What's proved, and what's only tested
+The compiler proves these of the server, whatever requests arrive and in whatever order. [All that's proved](#all-thats-proved) is listed at the end of this page.
+- **No member holds two appointments,** or an appointment and other choices. Each account has one saved row, which is either its choices or one appointment.
+- **A visit is confirmed as soon as it has its minimum,** and never with fewer. Everyone on it gets an appointment.
+- **A confirmed visit stays on** until it ends or a counselor cancels it, however many people withdraw.
+- **No time is given twice,** no visit is over its limit, and no counselor has two live visits that overlap.
+- **A member keeps their appointment.** Nobody else can move it. Nobody else can end it either, unless it's marked, the visit closes or they stop being a member.
+- **A visit's listing tells a member only counts** of the other people on it.
+
+The proofs take Stet's store and sign-in on trust, and start from an empty store. They don't cover rows that another release saved, but the server tests those rows' counts, times, overlaps, records and updates as it starts.
+
+One rule is checked on every change, and isn't proved. It's that someone who is disabled or made a counselor is left with no appointment or choice. That check wouldn't notice a background job that changed an account, so package.stet forbids the permission that one would need. The server also takes off any such name as it starts, which is proved to leave every current member's place alone.
+
+The rest is only tested:
+- **The page** is tested, including that a second tap saves nothing more, and that the edit form keeps what was typed or says what won't be saved.
+- **The mail** is tested for who gets it, what it says, its order, that it isn't doubled, and how it's counted toward the cap on mail.
+- **The hour that people are shown** is tested through every zone's changes of the clocks in three years, and on the form, the pages and the mail for eight zones. Those tests check that all three agree, and that no two times of a visit read alike. The compiler checks that the page calls none of Stet's functions that go by the device's clock rules.
+- **The rest of privacy** is tested by comparing what an outsider is sent in two runs that differ in a secret, and by reading a member's mail word for word. That covers who signed up, withdrew or was at a closed visit, a guest's name, and another member's marks, updates, profile and address.
+- **Races, crashes and lost replies** are simulated.
+- **Scheduling** is tested for accepting a good proposal or cancellation, which time zones are offered and refused, when a visit starts, the order of times at a confirmation, and closing a visit on time.
+- **Accounts** are tested for who counts as a current member, finding one, withdrawing an invitation, and which visits a refusal names or are marked as needing a counselor.
+- **Lists and figures** are tested. Those are which updates are shown, which visits are in the rounds, the history's counts, which free times are open or unused, and how many visits a booking or a clearing would take a member off.
+
+## Known limits
+- A member is an account, so a person with two email addresses can be two members. A guest's name isn't matched against members or other guests, so one person can hold a time as each.
+- The invitations that an admin sent still work after that admin is disabled or demoted. Withdraw any that you don't want on the People screen.
+- Typing "pacific", "mountain" or "central" as a time zone offers a Canadian zone first. Typing PST, MST or CST offers the US one.
+- A stray space in a member's name can hide them from a search. Search by their email address instead.
+- With "Only mine" on in the rounds, "Nothing is confirmed yet" is only about your own visits.
+- If the mail relay refuses a mail for good, that's only in the server's log, so no counselor is told.
+- Changing your own time sends no mail, so your last mail still gives the old time.
+- A member who has been marked isn't told if that visit is canceled.
+- Enabling a disabled member doesn't bring their appointment back.
+
+## Putting it online
+Stet's support for web pages is experimental, so try the app in the browsers that your members use.
+
+Run `stet release`, which proves and tests the program and writes it to out/. Add `--target x86_64-linux-gnu` if the server is that kind of machine and yours isn't. Copy all of out/ to the server, and run out/main there with these environment variables:
+- HOST=0.0.0.0 serves other machines, and PORT is 8080 by default. HOSTS lists the names that people call it by, separated by commas, such as visits.example.org. The server refuses any other, apart from an address or a local name such as localhost.
+- STET_BEHIND_PROXY=https says that a proxy in front of it handles TLS. With no proxy, as on a local network, set it to `none`. Passwords and cookies then travel unencrypted.
+- DATA is the folder that it saves in, which has to be on a disk that lasts. After the first start, set DATA_THERE=1, so that it won't start empty if that disk is missing.
+- ADMIN_EMAIL and ADMIN_PASSWORD add an admin. Use an address that's yours, since its mail can reset the password. If no admin can sign in, a new address adds another. Any admin can demote or disable the others.
+- SMTP is the mail relay's HOST:PORT, and SMTP_LOGIN is user:password@HOST if it needs a login. MAIL_FROM is the sender's address, and SITE_URL is where a mail's links lead. Without these the server starts, but nobody can join or be mailed. SMTP=log prints the mail instead.
+
+To make a backup, stop the server, copy the whole DATA folder, and start it again. Never copy that folder while the server is running. To restore a backup, stop the server and put the copy in the folder's place. Make one before each upgrade, since an earlier release may refuse data that a later one has saved.
+
+## Changing it
+NOTES.md has the rules that the program has to keep, and AGENTS.md says where things are. The server is in src/, and the page is in site/src/. `stet run --watch` serves the app at http://127.0.0.1:8081 and takes each edit as you make it. To check a change, run `stet prove --thorough` and then `stet test --thorough --scripts`, which needs Chromium.
+
+The page uses Stet's look, data_table, dialog, toasts, menus, tabs, combobox, avatar and icons. The board has no tabs, so that a member sees all the visits together. It leaves out relative_time, since people plan around a visit's date and not "in 3 days". A handover's list of counselors is a plain select, since an office has too few to need combobox's search.
+
+## All that's proved
+These are about what the server saves and sends, within the limits that are given [above](#whats-proved-and-whats-only-tested).
 
 ### Proved of every change
 **Visits**
@@ -49,17 +110,17 @@ Three limits apply to all the proofs:
 **Updates**
 - A member gets an update when they get an appointment, unless it comes back by clearing a mark. If a counselor booked them, it records which, and the cap on mail doesn't apply to it.
 - If getting an appointment takes a member off other visits, they get an update, even when it comes back by clearing a mark. It records each of those visits' site and start at that moment, and no other visit.
-- A member gets an update when they lose a place to a cancellation or a lapse, or when the directions for their appointment change. Unread news of a booking that still stands isn't lost to later news.
-- A counselor has an update when their visit is confirmed, or someone else cancels it. That a confirmation replaces unread news of a handover isn't proved.
-- A counselor gets a new update whenever someone else changes their visit's details. While it's unread, only news of another edit replaces it, until the visit closes or changes hands. Both leave out a former counselor who is booked there as a member.
+- A member gets an update when they lose a place to a cancellation or a lapse, or when the directions for their appointment change. An unread update about a booking that still stands isn't lost to a later one.
+- A counselor has an update when their visit is confirmed, or someone else cancels it. That a confirmation replaces an unread update about a handover isn't proved.
+- A counselor gets a new update whenever someone else changes their visit's details. While it's unread, only one about another edit replaces it, until the visit closes or changes hands. Both leave out a former counselor who is booked there as a member.
 - Both counselors get an update at a handover, except for whoever made it, or one who is booked there as a member.
 - An update only goes to someone on that visit, or its old or new counselor.
-- An update's kind, such as "booked" or "canceled", is true for as long as it's kept. While it's true, nobody else can remove it, though later news may replace it. The words that are shown for it are only tested.
+- An update's kind, such as "booked" or "canceled", is true for as long as it's kept. While it's true, nobody else can remove it, though a later one may replace it. The words that are shown for it are only tested.
 
 ### Proved of each action
 The rules above say who may make a change, and not which button makes it. So these are proved one by one, and a new action has no such proof until it's given one. Most are about the function that does the work. That each request calls it rightly, and refuses a screen that's out of date, is only tested.
 
-**What's accepted,** since a server that refused everything would keep every rule:
+**These requests are accepted.** That's proved too, since a server that refused everything would keep every rule.
 - A member with no appointment can put their name on any visit that's gathering names and hasn't started. Confirming it gives everyone on it an appointment there.
 - At a confirmed visit, such a member gets the earliest free time that hasn't begun, and is only refused if there's none.
 - A member can move to any free time at their visit that hasn't begun.
@@ -69,9 +130,9 @@ The rules above say who may make a change, and not which button makes it. So the
 - While marks can be changed, a counselor can mark any booked time and clear any mark. The exception is clearing at a live visit, which is refused if that member has another appointment by then, or is no longer a member. Clearing a time that has no mark is refused.
 - A counselor can lower the minimum of a visit that's gathering names and hasn't started.
 - A handover is accepted exactly when the visit is live, the person is a current counselor, and it overlaps none of their visits that haven't closed.
-- The cap on mail only holds back news of a booking that the member made themselves, and only once 10 mails have been counted in the last 24 hours.
+- The cap on mail only holds back the mail of a booking that the member made themselves, and only once 10 mails have been counted in the last 24 hours.
 
-**What's left alone:**
+**These things are left alone.**
 - Saving a profile or dismissing an update changes no visit, and nobody's place.
 - Disabling someone or changing their role changes no visit.
 - An edit cancels nothing, and a cancellation changes no other visit. Neither hands a visit over, and nor does a proposal.
@@ -91,29 +152,3 @@ The rules above say who may make a change, and not which button makes it. So the
 - The marks that a member is sent for a visit are all of their own there, and no others.
 - A confirmed visit's sheet has the name of every member with an appointment, at their time. Any visit's sheet has each guest and each mark at its time. The rest of the sheet is only tested: that free times are empty, the names on guests' and marked rows, a closed visit's unmarked members, and each row's buttons.
 - Just two functions can read a saved profile. One gives you your own. The other gives a counselor that of the member who has an unmarked appointment at the time in question. What's done with it afterwards is only tested.
-
-### Checked on every change, and not proved
-Someone who is disabled or made a counselor is left with no appointment or choice. That check wouldn't notice a background job that changed an account, so package.stet forbids the permission that one would need. The server also takes off any such name as it starts, which is proved to leave every current member's place alone.
-
-### Only tested
-- **The rest of privacy:** that nothing else gives away who signed up, withdrew or was at a closed visit, a guest's name, or another member's marks, updates, profile or address. Those tests compare what an outsider is sent in two runs that differ in a secret, and read a member's mail word for word.
-- **Faults:** races, crashes and lost replies.
-- **Scheduling:** that a good proposal or cancellation is accepted, which time zones are offered and refused, working out when a visit starts, the order of times at a confirmation, and closing a visit on time.
-- **Accounts:** who counts as a current member, finding one, and which visits a refusal names or are marked as needing a counselor.
-- **Mail:** who gets it, what it says, its order, that it isn't doubled, and counting it toward the cap.
-- **Hours:** that the form's preview, the pages and the mail agree, and that no two times of a visit read alike. Those tests go through every zone's changes of the clocks in three years, and read the pages and the mail for eight zones.
-- **The page:** that a second tap saves nothing more, and that the edit form keeps what was typed or says what won't be saved.
-- **Lists and figures:** which updates are shown, which visits are in the rounds, the history's counts, which free times are open or unused, and how many visits a booking or a clearing would take a member off.
-
-## Page parts
-The page uses Stet's look, data_table, dialog, toasts, menus, tabs, combobox, avatar and icons. The board has no tabs, so that a member sees all the visits together. It leaves out relative_time, since people plan around a visit's date and not "in 3 days". A handover's list of counselors is a plain select, since an office has too few to need combobox's search.
-
-## Putting it online
-Stet's pages are experimental, and `stet doc KNOWN.pages` lists their known bugs.
-
-For a hosting service, run `stet release --verify --target x86_64-linux-gnu` and then `stet deploy docker`, which adds a Dockerfile and out/backup. Ship everything in out/, and give it these settings. `stet doc DEPLOY BACKUPS` has the rest.
-- HOST=0.0.0.0 serves other machines, and PORT is 8080 by default. HOSTS lists the names that people call it by, separated by commas, such as visits.example.org. The server refuses any other, apart from an address or a local name such as localhost.
-- STET_BEHIND_PROXY=https says that a proxy in front of it handles TLS. With no proxy, as on a local network, set it to `none`. Passwords and cookies then travel unencrypted.
-- DATA is the folder that it saves in, which has to be on a disk that lasts. After the first start, set DATA_THERE=1, so that it won't start empty if that disk is missing. Back it up with `out/backup --from FOLDER --to NEW_FOLDER`, and never with cp.
-- ADMIN_EMAIL and ADMIN_PASSWORD add an admin. Use an address that's yours, since its mail can reset the password. If no admin can sign in, a new address adds another. Any admin can demote or disable the others.
-- SMTP is the mail relay's HOST:PORT, and SMTP_LOGIN is user:password@HOST if it needs a login. MAIL_FROM is the sender's address, and SITE_URL is where a mail's links lead. Without these the server starts, but nobody can join or be mailed. SMTP=log prints the mail instead.
