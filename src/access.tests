@@ -6,8 +6,8 @@ import server/two_worlds
 import ./account { email_of, joined, mailed_code, signed_in }
 import ./main { play }
 import ./office {
-  booking, clearing, counselor, details_for, letters_to, marking, propose, revise, revising,
-  seen_by, sent_to, sign_up, signing_up, subjects, write_profile, writing_profile,
+  booking, clearing, counselor, details_for, dismiss_updates, letters_to, marking, propose, revise,
+  revising, seen_by, sent_to, sign_up, signing_up, subjects, write_profile, writing_profile,
 }
 import ./people { invited }
 import ./roles { Role }
@@ -377,6 +377,7 @@ fn add_visits(clerk: TestClient, member: TestClient, name: Str) {
   clerk.send(Server.sheet.book_guest(yard, 1, "Guest of {name}"))
   clerk.send(Server.sheet.remove_guest(yard, 1, Seen.of(:guest("Guest of {name}"))))
   clerk.send(booking(clerk, name, yard, 1))
+  dismiss_updates(member)
   member.send(Server.sign_ups.give_up(yard))
   sign_up(member, [yard])
   revise(clerk, pier, it => { it.minimum = 2 })
